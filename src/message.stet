@@ -1,0 +1,42 @@
+// A message is what a label's check bytes protect: the text in UTF-8, zeros to fill any spare room,
+// and then the text's CRC-32, with its highest byte first.
+import crc
+
+pub const checksum_size = 4
+
+// A serial number, and then each service detail on a line of its own. Anyone can stick a label on a
+// heater, so the same rule holds for text that's read as for text that's printed.
+pub type LabelText = Text where is_label_text(it)
+
+fn is_label_text(text: Str) -> Bool {
+  not text.is_empty() and text.chars.all(c => c == '\n' or not c.is_unsafe_to_print())
+}
+
+pub fn pack(text: LabelText, size: Size) -> List<u8> {
+  require text.size + checksum_size <= size
+
+  claim result.size == size
+  claim vouches_for(result, text)
+
+  var message = copy text.bytes
+  message.grow_to(size - checksum_size, 0)
+  message.put_be32(crc.crc32(0, text))
+  message
+}
+
+pub fn unpack(message: [u8]) -> LabelText? {
+  claim if result is some(text) { vouches_for(message, text) }
+
+  if message.size < checksum_size { return none }
+  padded = message[..message.size - checksum_size]
+  (bytes, _) = padded.cut(0)
+  if message.be32(padded.size) != crc.crc32(0, bytes) { return none }
+  LabelText.of(try bytes.utf8())
+}
+
+// Whether the message begins with this text and ends with its checksum.
+pub spec fn vouches_for(message: [u8], text: Str) -> Bool {
+  message.size >= text.size + 4
+    and message[..text.size] == text.bytes
+    and message.be32(message.size - 4) == crc.crc32(0, text)
+}
