@@ -1,0 +1,93 @@
+// A patch is 3 by 3 dots, and holds one byte. The eight outer dots are its bits, lowest first in
+// reading order, and the middle one makes the number of dark dots even. Zero would be blank, so
+// it's the middle dot alone. Thus every patch has both dark and light dots, and can be read by
+// comparing them with each other, whatever has happened to the rest of the label.
+
+pub const side = 3
+pub const dot_count = side * side
+
+// Has a bit for each dot, lowest first in reading order, which is set if the dot is dark.
+pub type Pattern = u16 where it < 512
+
+// No byte is blank, so a blank pattern stands for a patch that couldn't be made out.
+pub const unknown: Pattern = 0
+
+const middle_dot: Pattern = 0b000_010_000
+
+// If a patch's dots differ by less than this, out of 255, the difference is taken for dirt or
+// noise.
+const min_contrast = 16
+
+pub fn of_byte(byte: u8) -> Pattern {
+  claim to_byte(result) == byte
+  claim result != 0 and result != 0b111_111_111
+
+  outer = u16(byte & 0x0f) | (u16(byte & 0xf0) << 1)
+  if byte == 0 or byte.count_ones() % 2 == 1 { outer | middle_dot } else { outer }
+}
+
+// Returns none if no byte has this pattern.
+pub fn to_byte(pattern: Pattern) -> u8? {
+  if pattern == middle_dot { return 0 }
+  if pattern == unknown or pattern.count_ones() % 2 == 1 { return none }
+  u8((pattern & 0x0f) | ((pattern >> 1) & 0xf0))
+}
+
+pub fn is_dark(pattern: Pattern, dot: Size) -> Bool {
+  require dot < dot_count
+
+  (pattern >> dot) & 1 == 1
+}
+
+// Returns the pattern after a quarter turn clockwise.
+pub fn turned(pattern: Pattern) -> Pattern {
+  var result_bits = u16(0)
+  for dot, source in [6, 3, 0, 7, 4, 1, 8, 5, 2] { result_bits |= ((pattern >> source) & 1) << dot }
+  result_bits
+}
+
+// Reads a patch from the gray of each dot, where 0 is black. It's unknown if it's smudged, which
+// means that its dots are all much alike, or that one is in the middle fifth of their range.
+pub fn from_grays(grays: [u8; dot_count]) -> Pattern {
+  tested claim every byte: u8 {
+    if shows(grays, of_byte(byte)) { result == of_byte(byte) }
+  }
+
+  tested claim if every a in grays {
+    every b in grays { Int(a) - Int(b) < 16 }
+  } {
+    result == unknown
+  }
+
+  var darkest = 255, lightest = 0
+  for gray in grays {
+    darkest = min(darkest, gray)
+    lightest = max(lightest, gray)
+  }
+
+  contrast = lightest - darkest
+  if contrast < min_contrast { return unknown }
+
+  var dark_dots = u16(0), light_dots = u16(0)
+  for dot, gray in grays {
+    dark_dots |= u16(Int(5 * (Int(gray) - darkest) < 2 * contrast)) << dot
+    light_dots |= u16(Int(5 * (lightest - Int(gray)) < 2 * contrast)) << dot
+  }
+
+  if dark_dots | light_dots == 0b111_111_111 { dark_dots } else { unknown }
+}
+
+// Whether the grays show this pattern clearly: every light dot is lighter than every dark one by at
+// least 16, and by at least two thirds of the difference between any two dots.
+spec fn shows(grays: [u8; dot_count], pattern: Pattern) -> Bool {
+  every dark in 0..9 {
+    every light in 0..9 {
+      if is_dark(pattern, dark) and not is_dark(pattern, light) {
+        gap = Int(grays[light]) - Int(grays[dark])
+        gap >= 16 and every a in 0..9 {
+          every b in 0..9 { 3 * gap >= 2 * (Int(grays[a]) - Int(grays[b])) }
+        }
+      }
+    }
+  }
+}
