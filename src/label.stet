@@ -1,0 +1,74 @@
+// Turns text into a grid of patches, and a grid that may be damaged or turned back into text.
+import ./grid { Grid }
+import ./header { Guess }
+import ./layout { Layout }
+import ./message { LabelText }
+import ./patch
+import ./reed_solomon
+
+pub data Reading {
+  text: LabelText,
+  wrong_patches: Size,    // These looked like a byte, but not the one that was printed.
+  unknown_patches: Size,  // These were smudged, or didn't look like any byte.
+}
+
+pub fn encode(text: LabelText, layout: Layout) -> Grid {
+  require text.size <= layout.capacity()
+
+  bytes = message.pack(text, layout.message_size())
+  encoder = reed_solomon.Encoder(layout.check_size())
+  var label = grid.of(layout.side, (_, _) => patch.unknown), start: Size = 0
+  header.stamp(edit label, layout)
+  for places in layout.blocks() {
+    end = start + places.size - layout.check_size()
+    for i, byte in encoder.encode(bytes[start..end]) {
+      label.patches[places[i]] = patch.of_byte(byte ^ mask(places[i]))
+    }
+
+    start = end
+  }
+
+  label
+}
+
+// Tries each guess in turn, since only the final checksum can say which is right.
+pub fn decode(seen: Grid, guesses: [Guess]) -> Reading? {
+  require guesses.all(guess => guess.layout.side == seen.side)
+
+  for guess in guesses {
+    upright = seen.turned(guess.turns)
+    bytes = repaired_message(upright, guess.layout) else continue
+    text = message.unpack(bytes) else continue
+    return count_damage(upright, text, guess.layout)
+  }
+
+  none
+}
+
+fn repaired_message(upright: Grid, layout: Layout) -> List<u8>? {
+  var bytes = List<u8>()
+  for places in layout.blocks() {
+    received = places.map(at => patch.to_byte(upright.patches[at]).map(byte => byte ^ mask(at)))
+    block = try reed_solomon.repair(received, layout.check_size())
+    bytes.extend(block[..block.size - layout.check_size()])
+  }
+
+  bytes
+}
+
+fn count_damage(upright: Grid, text: LabelText, layout: Layout) -> Reading {
+  var reading = Reading { text, wrong_patches: 0, unknown_patches: 0 }
+  for at, printed in encode(text, layout).patches {
+    if patch.to_byte(upright.patches[at]) is none {
+      reading.unknown_patches += 1
+    } else if upright.patches[at] != printed {
+      reading.wrong_patches += 1
+    }
+  }
+
+  reading
+}
+
+// Each byte is mixed with one that depends on its place, so that repeated letters and padding don't
+// print as stripes.
+fn mask(at: Size) -> u8 { layout.scramble(u32(at)) }

@@ -1,0 +1,92 @@
+import random
+import ./samples { heater, is_in_corner, random_label }
+
+fn read_grid(seen: Grid) -> Reading? {
+  decode(seen, header.guesses(seen.side, (row, column) => seen.at(row, column)))
+}
+
+// The worst thing that can happen to a patch is to become another byte.
+fn falsify(edit label: Grid, at: Size, edit rng: random.Rng) {
+  byte = patch.to_byte(label.patches[at]) else panic("the patch was already spoiled")
+  label.patches[at] = patch.of_byte(byte ^ u8(1 + rng.below(255)))
+}
+
+test "an undamaged label reads the same in all four rotations" (text: LabelText) {
+  chosen = layout.smallest(text.size, each(layout.Protection.all)) else panic("it's too long")
+  label = encode(text, chosen)
+  for turns in 0..4 {
+    expect read_grid(label.turned(turns)) == Reading { text, wrong_patches: 0, unknown_patches: 0 }
+  }
+}
+
+test "the whole allowance is repaired, in one block and with three headers forged" (seed: u32) {
+  var rng = random.new(seed)
+  (text, chosen) = random_label(edit rng)
+  var label = encode(text, chosen)
+  blocks = chosen.blocks()
+  for at in rng.sample(blocks[rng.below(blocks.size)], chosen.patch_allowance()) {
+    falsify(edit label, at, edit rng)
+  }
+
+  // The forged headers outvote the true one, for another protection and orientation.
+  var forged = copy label
+  header.stamp(edit forged, Layout { ..chosen, protection: layout.Protection.all[rng.below(4)] })
+  forged = forged.turned(rng.below(4))
+  spared = rng.below(4)
+  for at in 0..label.patches.size {
+    if [0, 1, 2, 3].any(corner => corner != spared and is_in_corner(at, chosen.side, corner, 2)) {
+      label.patches[at] = forged.patches[at]
+    }
+  }
+
+  expect read_grid(label.turned(rng.below(4)))?.text == text
+}
+
+test "twice the allowance is repaired if the patches are unknown" (seed: u32) {
+  var rng = random.new(seed)
+  (text, chosen) = random_label(edit rng)
+  var label = encode(text, chosen)
+  count = 2 * chosen.patch_allowance()
+  for at in rng.sample(chosen.blocks()[0], count) { label.patches[at] = patch.unknown }
+  expect read_grid(label) == Reading { text, wrong_patches: 0, unknown_patches: count }
+}
+
+test "a corner of the stated size is repaired, whatever shows through" (seed: u32) {
+  var rng = random.new(seed)
+  (text, chosen) = random_label(edit rng)
+  var label = encode(text, chosen)
+  corner = rng.below(4)
+  size = chosen.corner_allowance()
+  for at in 0..label.patches.size {
+    if is_in_corner(at, chosen.side, corner, size) { falsify(edit label, at, edit rng) }
+  }
+
+  expect read_grid(label) == Reading { text, wrong_patches: size * size, unknown_patches: 0 }
+}
+
+test "with any amount of damage, the result is the text or nothing" (seed: u32) {
+  var rng = random.new(seed)
+  (text, chosen) = random_label(edit rng)
+  var label = encode(text, chosen)
+  places = chosen.blocks()[0]
+  for at in rng.sample(places, rng.below(places.size + 1)) {
+    if rng.chance(0.8) {
+      label.patches[at] = patch.unknown
+    } else {
+      falsify(edit label, at, edit rng)
+    }
+  }
+
+  expect (read_grid(label)?.text else text) == text
+}
+
+test "a repair that goes wrong is caught by the checksum" {
+  // With every check byte spent on unknown patches, one wrong patch can't be noticed in its block.
+  chosen = Layout { side: 11, protection: :medium }
+  var label = encode(heater, chosen), rng = random.new(1)
+  places = chosen.blocks()[0]
+  for at in places.last_items(chosen.check_size()) { label.patches[at] = patch.unknown }
+  falsify(edit label, places[0], edit rng)
+  expect repaired_message(label, chosen) is not none
+  expect read_grid(label) is none
+}

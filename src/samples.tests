@@ -1,0 +1,22 @@
+// Labels for the tests of several modules.
+import random
+import ./layout { Layout, Protection }
+import ./message { LabelText }
+
+pub const heater: LabelText = "WH-204817\nInstalled 2024-03-18\nAnode rod due 2028"
+
+// Returns a layout of one to three blocks, and a text that fits it and often fills it.
+pub fn random_label(edit rng: random.Rng) -> (LabelText, Layout) {
+  layout = Layout { side: 7 + rng.below(18), protection: Protection.all[rng.below(4)] }
+  size = if rng.chance(0.5) { layout.capacity() } else { 1 + rng.below(layout.capacity()) }
+  var text = ""
+  for _ in 0..size { text.push(u8(' ' + rng.below(95))) }
+  (text, layout)
+}
+
+// Whether the patch is in the square of this size at a corner, numbered from 0 to 3.
+pub fn is_in_corner(at: Size, side: Size, corner: Size, size: Size) -> Bool {
+  row = if corner < 2 { at / side } else { side - 1 - at / side }
+  column = if corner % 2 == 0 { at % side } else { side - 1 - at % side }
+  row < size and column < size
+}
