@@ -1,0 +1,57 @@
+// What years in a basement, and then a camera, do to a picture of a label.
+import random
+import ./picture { Picture }
+
+pub data Area { x: Int, y: Int, width: Int, height: Int }
+
+// Makes a picture from a function of x and y.
+pub fn painted(width: Int, height: Int, gray_at: fn(Int, Int) -> Int) -> Picture {
+  pixels = List.filled_by(width * height, at => u8(gray_at(at % width, at / width).clamp(0, 255)))
+  Picture { width, height, pixels }
+}
+
+// Beyond the edge, this is the nearest pixel.
+fn gray(image: Picture, x: Int, y: Int) -> Int {
+  image.pixels[y.clamp(0, image.height - 1) * image.width + x.clamp(0, image.width - 1)]
+}
+
+pub fn rotated(image: Picture, turns: Size) -> Picture {
+  if turns == 0 { return image }
+  rotated(
+    painted(image.height, image.width, (x, y) => gray(image, y, image.height - 1 - x)),
+    turns - 1,
+  )
+}
+
+// Each new pixel is the average of four points in the old picture.
+pub fn resized(image: Picture, width: Int, height: Int) -> Picture {
+  painted(width, height, (x, y) => {
+    var total = 0
+    for (dx, dy) in [(1, 1), (1, 3), (3, 1), (3, 3)] {
+      total += gray(
+        image,
+        (4 * x + dx) * image.width / (4 * width),
+        (4 * y + dy) * image.height / (4 * height),
+      )
+    }
+
+    total / 4
+  })
+}
+
+// Fades the ink, dims the light by half from one corner to the other, blurs and adds noise.
+pub fn photographed(image: Picture, edit rng: random.Rng) -> Picture {
+  diagonal = image.width + image.height
+  painted(image.width, image.height, (x, y) => {
+    neighbors =
+      gray(image, x - 1, y) + gray(image, x + 1, y) + gray(image, x, y - 1) + gray(image, x, y + 1)
+    faded = 70 + (4 * gray(image, x, y) + neighbors) / 8 * 160 / 255
+    faded * (2 * diagonal - x - y) / (2 * diagonal) + rng.below(9) - 4
+  })
+}
+
+pub fn paint(edit image: Picture, area: Area, gray_at: fn(Int, Int) -> u8) {
+  for y in area.y..area.y + area.height {
+    for x in area.x..area.x + area.width { image.pixels[y * image.width + x] = gray_at(x, y) }
+  }
+}

@@ -1,0 +1,91 @@
+// Reads a label from a straightened picture, by trying each size of label until one makes sense.
+import ./drawing
+import ./grid
+import ./header
+import ./label { Reading }
+import ./layout { Side }
+import ./patch { Pattern }
+import ./picture { Extent, Picture }
+
+// Dots can't be told apart at less than a pixel each. This leaves room for an error of measurement.
+const min_dot_pixels = 0.9
+
+// A dot's gray is the average of 3 by 3 samples.
+const samples_per_dot = 3
+
+// Two positions along one axis of a picture. Pixel n covers the positions from n to n + 1.
+data Span { start: F64, end: F64 }
+
+// Where a label may be. Its patches begin `inset` dots inside each end of the two spans.
+data Outline { across: Span, down: Span, inset: F64 }
+
+// Where the dots are along one axis of a picture.
+data Ruler { first_dot: F64, dot_pixels: F64, extent: Extent }
+
+pub fn find_label(image: Picture) -> Reading? {
+  whole_picture = Outline {
+    across: Span { start: 0.0, end: F64(image.width) },
+    down: Span { start: 0.0, end: F64(image.height) },
+    inset: F64(drawing.border),
+  }
+
+  read_outline(image, whole_picture)
+}
+
+fn read_outline(image: Picture, outline: Outline) -> Reading? {
+  for side in layout.min_side..=layout.max_side {
+    across = Ruler(outline.across, outline.inset, side, image.width)
+    down = Ruler(outline.down, outline.inset, side, image.height)
+    if min(across.dot_pixels, down.dot_pixels) < min_dot_pixels { break }
+
+    // The corners rule out a wrong size before the rest is looked at.
+    guesses = header.guesses(side, (row, column) => {
+      read_patch(image, down.samples(row), across.samples(column))
+    })
+
+    if guesses.is_empty() { continue }
+    rows = List.filled_by(side, row => down.samples(row))
+    columns = List.filled_by(side, column => across.samples(column))
+    seen = grid.of(side, (row, column) => read_patch(image, rows[row], columns[column]))
+    if label.decode(seen, guesses) is some(reading) { return reading }
+  }
+
+  none
+}
+
+fn Ruler.new(span: Span, inset: F64, side: Side, extent: Extent) -> Ruler {
+  dot_pixels = (span.end - span.start) / (F64(side * patch.side) + 2.0 * inset)
+  Ruler { first_dot: span.start + (inset + 0.5) * dot_pixels, dot_pixels, extent }
+}
+
+// The pixels to look at along one axis, for each of a patch's dots.
+type Samples = [[Size; samples_per_dot]; patch.side]
+
+// The samples keep to the middle half of each dot, away from its blurred edges. In a dot of two
+// pixels or less, they're all the same pixel.
+fn Ruler.samples(self, line: Size) -> Samples {
+  spread = max(@dot_pixels / 4.0 - 0.5, 0.0)
+  var pixels: Samples = [[0; samples_per_dot]; patch.side]
+  for dot in 0..patch.side {
+    center = @first_dot + F64(line * patch.side + dot) * @dot_pixels
+    for i, position in [center - spread, center, center + spread] {
+      pixels[dot][i] = position.to_int_clamped(0, @extent - 1)
+    }
+  }
+
+  pixels
+}
+
+fn read_patch(image: Picture, rows: Samples, columns: Samples) -> Pattern {
+  var grays = [u8(0); patch.dot_count]
+  for dot in 0..patch.dot_count {
+    var total = 0
+    for y in rows[dot / patch.side] {
+      for x in columns[dot % patch.side] { total += image.pixels[y * image.width + x] }
+    }
+
+    grays[dot] = u8(total / (samples_per_dot * samples_per_dot))
+  }
+
+  patch.from_grays(grays)
+}
