@@ -2,19 +2,21 @@
 import cli
 import io
 import ./drawing
-import ./label
+import ./label { Reading }
 import ./layout { Layout, Protection }
 import ./message { LabelText }
 import ./picture { Zoom }
+import ./scan
 
 // Prints dot labels for equipment, and reads them back despite damage.
 type Command =
   | print(serial: Serial, details: List<Text>, PrintOptions)  // make a label, as a PGM picture
+  | read(picture: cli.FileOrDash)  // show the text of the label in a PGM picture
 
 data PrintOptions {
-  out: cli.FileOrDash,               // where to write the picture, or - for standard output
+  out: cli.FileOrDash,               // where to write the picture
   protection: Protection = :medium,  // repair 10, 20, 30 or 40 percent
-  dot_size: Zoom = 8,                // the width of a dot in pixels, from 1 to 64
+  dot_size: Zoom = 8,                // the width of a dot
 }
 
 type Serial = Text where not it.is_blank() and not it.has('\n'), "has to be one line, and not blank"
@@ -25,6 +27,7 @@ PrintOptions is cli.Cli {
   out as "-o --out FILE", protection as "-p --protection", dot_size as "--dot-size PIXELS"
 }
 
+const exit_unreadable: u8 = 1
 const exit_bad_input: u8 = 2
 const exit_lost_output: u8 = 3
 
@@ -58,9 +61,37 @@ fn describe(chosen: Layout, text_size: Size) -> Text {
     """
 }
 
+fn read_label(file: cli.FileOrDash) -> u8 {
+  image = picture.parse(io.reader_or_stdin(file.path()).read_all()) catch e {
+    return match e {
+      io.Error(reason) => io.report(exit_bad_input, "dotlabel: {reason}")
+      picture.Invalid(problem) => io.report(exit_bad_input, "dotlabel: {file}: {problem.message}")
+    }
+  }
+
+  reading = scan.find_label(image)
+    else return io.report(exit_unreadable, "dotlabel: no label found, or it's too damaged to read")
+
+  io.write_stdout("{reading.text}\n") catch e {
+    return io.report(exit_lost_output, "dotlabel: {e}")
+  }
+
+  report_damage(reading)
+  0
+}
+
+// This lets a technician replace a label before it's past repair.
+fn report_damage(reading: Reading) {
+  if reading.unknown_patches + reading.wrong_patches == 0 { return }
+  io.print_error(
+    "repaired patches: {reading.unknown_patches} unknown, {reading.wrong_patches} wrong"
+  )
+}
+
 fn main() -> u8 {
   command = cli.read<Command>("dotlabel") catch e { return cli.report(e) }
   match command {
     :print(serial, details, options) => print_label([serial] + details, options)
+    :read(file) => read_label(file)
   }
 }

@@ -1,5 +1,5 @@
 // These tests run the real main on a simulated machine.
-import server/scenarios { CommandResult, read_file_bytes, run_command }
+import server/scenarios { CommandResult, read_file_bytes, run_command, write_file }
 
 fn with_tool(scene: fn()) { scenarios.run(main, autostart: false, scene) }
 
@@ -42,5 +42,48 @@ test "print says so if the picture can't be saved" with scenarios {
   with_tool(() => {
     expect run_command("print WH-1 -o nowhere/label.pgm")
       == refusal(3, "\"nowhere/label.pgm\": no such file or folder")
+  })
+}
+
+// Prints a label of 9 by 9 patches, and returns its file. The last 35 by 35 bytes are its dots.
+fn printed_file() -> List<u8> {
+  _ = run_command("print WH-204817 'Zoë, 2024' 'Anode 2028' --dot-size 1 -o label.pgm")
+  read_file_bytes("label.pgm") else panic("nothing was printed")
+}
+
+fn scrape_rows(edit file: [u8], first: Size, count: Size) {
+  start = file.size - 35 * 35 + first * 35
+  file[start..start + count * 35].fill(255)
+}
+
+const printed_lines = "WH-204817\nZoë, 2024\nAnode 2028\n"
+
+test "read shows what print was given, from a file or standard input" with scenarios {
+  with_tool(() => {
+    file = printed_file()
+    expect run_command("read label.pgm") == CommandResult { stdout: printed_lines }
+    expect run_command("read -", input: file) == CommandResult { stdout: printed_lines }
+  })
+}
+
+test "read says what it repaired, and shows nothing if it can't" with scenarios {
+  with_tool(() => {
+    var file = printed_file()
+    scrape_rows(edit file, 10, 6)
+    expect run_command("read -", input: file)
+      == CommandResult { stdout: printed_lines, stderr: "repaired patches: 18 unknown, 0 wrong\n" }
+
+    scrape_rows(edit file, 16, 3)
+    expect run_command("read -", input: file)
+      == refusal(1, "no label found, or it's too damaged to read")
+  })
+}
+
+test "read refuses what isn't a picture" with scenarios {
+  with_tool(() => {
+    write_file("notes.txt", "WH-204817")
+    expect run_command("read notes.txt")
+      == refusal(2, "notes.txt: it isn't a gray picture in PGM format")
+    expect run_command("read x") == refusal(2, "\"x\": no such file or folder")
   })
 }

@@ -24,6 +24,15 @@ expect_text err 'allowance: any 13 spoiled patches'
 expect_exit 0 "$PROGRAM" print WH-204817 'Installed 2024-03-18' --out -
 cmp out label.pgm
 
+printf 'WH-204817\nInstalled 2024-03-18\n' > expected
+expect_exit 0 "$PROGRAM" read label.pgm
+diff expected out
+"$PROGRAM" print WH-204817 'Installed 2024-03-18' -p extreme -o - | "$PROGRAM" read - | diff expected -
+
+head -c 5000 label.pgm > short.pgm
+expect_exit 2 "$PROGRAM" read short.pgm
+expect_text err 'fewer pixels'
+
 expect_exit 2 "$PROGRAM" print "$(printf 'WH-\377')" --out bad.pgm
 expect_text err "isn't UTF-8"
 
