@@ -55,3 +55,11 @@ pub fn paint(edit image: Picture, area: Area, gray_at: fn(Int, Int) -> u8) {
     for x in area.x..area.x + area.width { image.pixels[y * image.width + x] = gray_at(x, y) }
   }
 }
+
+// Places the picture at x and y on a background of this size. It's cropped where it doesn't fit.
+pub fn mounted(image: Picture, on: Area, background: Int) -> Picture {
+  painted(on.width, on.height, (x, y) => {
+    is_inside = 0 <= x - on.x < image.width and 0 <= y - on.y < image.height
+    if is_inside { gray(image, x - on.x, y - on.y) } else { background }
+  })
+}

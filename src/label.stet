@@ -1,16 +1,19 @@
 // Turns text into a grid of patches, and a grid that may be damaged or turned back into text.
 import ./grid { Grid }
 import ./header { Guess }
-import ./layout { Layout }
+import ./layout { Layout, Side }
 import ./message { LabelText }
 import ./patch
 import ./reed_solomon
 
 pub data Reading {
   text: LabelText,
+  side: Side,
   wrong_patches: Size,    // These looked like a byte, but not the one that was printed.
   unknown_patches: Size,  // These were smudged, or didn't look like any byte.
 }
+
+pub fn Reading.spoiled_patches(self) -> Int { @wrong_patches + @unknown_patches }
 
 pub fn encode(text: LabelText, layout: Layout) -> Grid {
   require text.size <= layout.capacity()
@@ -57,7 +60,7 @@ fn repaired_message(upright: Grid, layout: Layout) -> List<u8>? {
 }
 
 fn count_damage(upright: Grid, text: LabelText, layout: Layout) -> Reading {
-  var reading = Reading { text, wrong_patches: 0, unknown_patches: 0 }
+  var reading = Reading { text, side: layout.side, wrong_patches: 0, unknown_patches: 0 }
   for at, printed in encode(text, layout).patches {
     if patch.to_byte(upright.patches[at]) is none {
       reading.unknown_patches += 1

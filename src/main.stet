@@ -82,7 +82,7 @@ fn read_label(file: cli.FileOrDash) -> u8 {
 
 // This lets a technician replace a label before it's past repair.
 fn report_damage(reading: Reading) {
-  if reading.unknown_patches + reading.wrong_patches == 0 { return }
+  if reading.spoiled_patches() == 0 { return }
   io.print_error(
     "repaired patches: {reading.unknown_patches} unknown, {reading.wrong_patches} wrong"
   )

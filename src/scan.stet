@@ -1,5 +1,6 @@
 // Reads a label from a straightened picture, by trying each size of label until one makes sense.
 import ./drawing
+import ./frame { Span }
 import ./grid
 import ./header
 import ./label { Reading }
@@ -13,9 +14,6 @@ const min_dot_pixels = 0.9
 // A dot's gray is the average of 3 by 3 samples.
 const samples_per_dot = 3
 
-// Two positions along one axis of a picture. Pixel n covers the positions from n to n + 1.
-data Span { start: F64, end: F64 }
-
 // Where a label may be. Its patches begin `inset` dots inside each end of the two spans.
 data Outline { across: Span, down: Span, inset: F64 }
 
@@ -23,34 +21,59 @@ data Outline { across: Span, down: Span, inset: F64 }
 data Ruler { first_dot: F64, dot_pixels: F64, extent: Extent }
 
 pub fn find_label(image: Picture) -> Reading? {
+  // A picture that's cropped to the label's edges is read without the frame, which may be gone.
   whole_picture = Outline {
     across: Span { start: 0.0, end: F64(image.width) },
     down: Span { start: 0.0, end: F64(image.height) },
     inset: F64(drawing.border),
   }
 
-  read_outline(image, whole_picture)
-}
+  var best: Reading? = none
+  improve(edit best, image, whole_picture)
+  if best?.spoiled_patches() == 0 { return best }
 
-fn read_outline(image: Picture, outline: Outline) -> Reading? {
-  for side in layout.min_side..=layout.max_side {
-    across = Ruler(outline.across, outline.inset, side, image.width)
-    down = Ruler(outline.down, outline.inset, side, image.height)
-    if min(across.dot_pixels, down.dot_pixels) < min_dot_pixels { break }
-
-    // The corners rule out a wrong size before the rest is looked at.
-    guesses = header.guesses(side, (row, column) => {
-      read_patch(image, down.samples(row), across.samples(column))
-    })
-
-    if guesses.is_empty() { continue }
-    rows = List.filled_by(side, row => down.samples(row))
-    columns = List.filled_by(side, column => across.samples(column))
-    seen = grid.of(side, (row, column) => read_patch(image, rows[row], columns[column]))
-    if label.decode(seen, guesses) is some(reading) { return reading }
+  // An outline that's a little off can still be read, but shows damage that isn't there. So the
+  // search only stops early for a perfect label.
+  inset = F64(drawing.border - drawing.margin) - 0.5
+  for found in frame.candidates(image) {
+    improve(edit best, image, Outline { across: found.across, down: found.down, inset })
+    if best?.spoiled_patches() == 0 { break }
   }
 
-  none
+  best
+}
+
+// Replaces `best` if the outline gives a reading with less damage.
+fn improve(edit best: Reading?, image: Picture, outline: Outline) {
+  if best is some(known) {
+    reading = read_label(image, outline, known.side) else return
+    if reading.spoiled_patches() < known.spoiled_patches() { best = reading }
+    return
+  }
+
+  for side in layout.min_side..=layout.max_side {
+    best = read_label(image, outline, side)
+    if best is not none { return }
+  }
+}
+
+fn read_label(image: Picture, outline: Outline, side: Side) -> Reading? {
+  across = Ruler(outline.across, outline.inset, side, image.width)
+  down = Ruler(outline.down, outline.inset, side, image.height)
+  if min(across.dot_pixels, down.dot_pixels) < min_dot_pixels { return none }
+
+  // The corners rule out a wrong size before the rest is looked at.
+  guesses = header.guesses(side, (row, column) => {
+    read_patch(image, down.samples(row), across.samples(column))
+  })
+
+  if guesses.is_empty() { return none }
+  rows = List.filled_by(side, row => down.samples(row))
+  columns = List.filled_by(side, column => across.samples(column))
+  label.decode(
+    grid.of(side, (row, column) => read_patch(image, rows[row], columns[column])),
+    guesses,
+  )
 }
 
 fn Ruler.new(span: Span, inset: F64, side: Side, extent: Extent) -> Ruler {

@@ -1,5 +1,5 @@
 import random
-import ./basement { Area, paint, painted, photographed, resized, rotated }
+import ./basement { Area, mounted, paint, painted, photographed, resized, rotated }
 import ./layout { Layout }
 import ./message { LabelText }
 import ./samples { heater, is_in_corner, random_label }
@@ -11,7 +11,9 @@ fn printed(text: LabelText, chosen: Layout, dot_pixels: Int) -> Picture {
   resized(image, image.width * dot_pixels, image.height * dot_pixels)
 }
 
-fn undamaged(text: LabelText) -> Reading { Reading { text, wrong_patches: 0, unknown_patches: 0 } }
+fn undamaged(text: LabelText, chosen: Layout) -> Reading {
+  Reading { text, side: chosen.side, wrong_patches: 0, unknown_patches: 0 }
+}
 
 test "an undamaged label reads the same in all four rotations, at any scale" (seed: u32) {
   var rng = random.new(seed)
@@ -19,14 +21,15 @@ test "an undamaged label reads the same in all four rotations, at any scale" (se
   small = printed(text, chosen, 1)
   stretched = resized(small, 2 * small.width + rng.below(50), 2 * small.width + rng.below(50))
   for turns in 0..4 {
-    expect find_label(rotated(small, turns)) == undamaged(text)
-    expect find_label(rotated(stretched, turns)) == undamaged(text)
+    expect find_label(rotated(small, turns)) == undamaged(text, chosen)
+    expect find_label(rotated(stretched, turns)) == undamaged(text, chosen)
   }
 }
 
 test "fading, uneven light, blur and noise cost nothing" (seed: u32) {
   var rng = random.new(seed)
-  expect find_label(photographed(printed(heater, heater_layout, 4), edit rng)) == undamaged(heater)
+  expect find_label(photographed(printed(heater, heater_layout, 4), edit rng))
+    == undamaged(heater, heater_layout)
 }
 
 test "the allowance is repaired, even with the border and 12 header patches gone too" (seed: u32) {
@@ -54,10 +57,60 @@ test "a rust spot marks the patches under it as unknown, and costs no others" {
   var image = printed(heater, heater_layout, 2), rng = random.new(1)
   paint(edit image, Area { x: 26, y: 20, width: 30, height: 36 }, (_, _) => u8(80 + rng.below(12)))
   expect heater_layout.patch_allowance() == 21
-  expect find_label(image) == Reading { text: heater, wrong_patches: 0, unknown_patches: 30 }
+  expect find_label(image)
+    == Reading { text: heater, side: 11, wrong_patches: 0, unknown_patches: 30 }
 }
 
 test "a picture of anything else has no label" (seed: u32, width: u8, height: u8) {
   var rng = random.new(seed)
   expect find_label(painted(1 + Int(width), 1 + Int(height), (_, _) => 255 * rng.below(2))) is none
+}
+
+// Puts the label on a tank of any gray, with up to a third of its width around it on each side.
+fn on_tank(image: Picture, edit rng: random.Rng) -> Picture {
+  most = image.width / 3
+  (x, y) = (rng.below(most), rng.below(most))
+  (width, height) = (x + image.width + rng.below(most), y + image.height + rng.below(most))
+  mounted(image, Area { x, y, width, height }, rng.below(256))
+}
+
+test "a label is found on any background, at any scale and in any rotation" (seed: u32) {
+  var rng = random.new(seed)
+  (text, chosen) = random_label(edit rng)
+  small = printed(text, chosen, 1)
+  width = 3 * small.width + rng.below(small.width)
+  image = photographed(on_tank(resized(small, width, width + rng.below(9)), edit rng), edit rng)
+  expect find_label(rotated(image, rng.below(4))) == undamaged(text, chosen)
+}
+
+test "a label is found if its margin is cropped, as far as the frame" {
+  dot_pixels = each(1, 2, 5)
+  image = printed(heater, heater_layout, dot_pixels)
+  for crop in 1..=2 * dot_pixels {
+    area = Area { x: -crop, y: -crop, width: image.width - 2 * crop, height: image.height - crop }
+    expect find_label(mounted(image, area, 0)) == undamaged(heater, heater_layout)
+  }
+}
+
+test "a label is found with its stated corner torn off, frame and all" (seed: u32) {
+  var rng = random.new(seed)
+  (text, chosen) = random_label(edit rng)
+  var image = printed(text, chosen, 3)
+  torn = 3 * (4 + 3 * chosen.corner_allowance())
+  behind = u8(rng.below(256))
+  (x, y) = (rng.below(2) * (image.width - torn), rng.below(2) * (image.width - torn))
+  paint(edit image, Area { x, y, width: torn, height: torn }, (_, _) => behind)
+  expect find_label(on_tank(image, edit rng))?.text == text
+}
+
+test "a label is found with straight scratches through it, light or dark" (seed: u32) {
+  var rng = random.new(seed)
+  var image = printed(heater, Layout { side: 17, protection: :extreme }, 3)
+  for _ in 0..3 {
+    at = rng.below(image.width - 2)
+    gray = u8(255 * rng.below(2))
+    paint(edit image, Area { x: at, y: 0, width: 2, height: image.height }, (_, _) => gray)
+  }
+
+  expect find_label(on_tank(image, edit rng))?.text == heater
 }
