@@ -49,44 +49,40 @@ pub fn turned(pattern: Pattern) -> Pattern {
 // Reads a patch from the gray of each dot, where 0 is black. It's unknown if it's smudged, which
 // means that its dots are all much alike, or that one is in the middle fifth of their range.
 pub fn from_grays(grays: [u8; dot_count]) -> Pattern {
-  tested claim every byte: u8 {
+  claim every byte: u8 {
     if shows(grays, of_byte(byte)) { result == of_byte(byte) }
   }
 
-  tested claim if every a in grays {
-    every b in grays { Int(a) - Int(b) < 16 }
-  } {
-    result == unknown
-  }
+  claim if spread(grays) < 16 { result == unknown }
 
-  var darkest = 255, lightest = 0
-  for gray in grays {
-    darkest = min(darkest, gray)
-    lightest = max(lightest, gray)
-  }
-
-  contrast = lightest - darkest
+  darkest = grays.min() else panic("a patch has dots")
+  lightest = grays.max() else panic("a patch has dots")
+  contrast = Int(lightest - darkest)
   if contrast < min_contrast { return unknown }
 
-  var dark_dots = u16(0), light_dots = u16(0)
-  for dot, gray in grays {
-    dark_dots |= u16(Int(5 * (Int(gray) - darkest) < 2 * contrast)) << dot
-    light_dots |= u16(Int(5 * (lightest - Int(gray)) < 2 * contrast)) << dot
-  }
-
-  if dark_dots | light_dots == 0b111_111_111 { dark_dots } else { unknown }
+  dark_dots = dots_darker_than(grays, darkest + (2 * contrast).ceil_div(5))
+  dots_not_light = dots_darker_than(grays, lightest - (2 * contrast).ceil_div(5) + 1)
+  if dark_dots == dots_not_light { dark_dots } else { unknown }
 }
 
+fn dots_darker_than(grays: [u8; dot_count], limit: Int) -> Pattern {
+  claim every dot in 0..9 { is_dark(result, dot) == (grays[dot] < limit) }
+
+  var dots = u16(0)
+  for dot in 0..dot_count { dots |= u16(Int(grays[dot] < limit)) << dot }
+  dots
+}
+
+spec fn spread(grays: [u8; dot_count]) -> Int { Int(grays.max() else 0) - Int(grays.min() else 0) }
+
 // Whether the grays show this pattern clearly: every light dot is lighter than every dark one by at
-// least 16, and by at least two thirds of the difference between any two dots.
+// least 16, and by at least two thirds of the difference between the lightest and the darkest.
 spec fn shows(grays: [u8; dot_count], pattern: Pattern) -> Bool {
   every dark in 0..9 {
     every light in 0..9 {
       if is_dark(pattern, dark) and not is_dark(pattern, light) {
         gap = Int(grays[light]) - Int(grays[dark])
-        gap >= 16 and every a in 0..9 {
-          every b in 0..9 { 3 * gap >= 2 * (Int(grays[a]) - Int(grays[b])) }
-        }
+        gap >= 16 and 3 * gap >= 2 * spread(grays)
       }
     }
   }
