@@ -38,6 +38,11 @@ pub fn encode(text: LabelText, layout: Layout) -> Grid {
 pub fn decode(seen: Grid, guesses: [Guess]) -> Reading? {
   require guesses.all(guess => guess.layout.side == seen.side)
 
+  // The text has passed its checksum.
+  claim if result is some(sure) {
+    any message.unpack(_) returned some(text) { text == sure.text }
+  }
+
   for guess in guesses {
     upright = seen.turned(guess.turns)
     bytes = repaired_message(upright, guess.layout) else continue
@@ -60,8 +65,12 @@ fn repaired_message(upright: Grid, layout: Layout) -> List<u8>? {
 }
 
 fn count_damage(upright: Grid, text: LabelText, layout: Layout) -> Reading {
+  claim result.text == text
+
   var reading = Reading { text, side: layout.side, wrong_patches: 0, unknown_patches: 0 }
   for at, printed in encode(text, layout).patches {
+    invariant reading.text == text
+
     if patch.to_byte(upright.patches[at]) is none {
       reading.unknown_patches += 1
     } else if upright.patches[at] != printed {

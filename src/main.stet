@@ -62,6 +62,13 @@ fn describe(chosen: Layout, text_size: Size) -> Text {
 }
 
 fn read_label(file: cli.FileOrDash) -> u8 {
+  // Nothing is shown but a text that has passed its checksum.
+  claim before io.write_stdout(shown) {
+    any message.unpack(_) returned some(text) { shown == "{text}\n".bytes }
+  }
+
+  claim never uses Stdout except [io.write_stdout]
+
   image = picture.parse(io.reader_or_stdin(file.path()).read_all()) catch e {
     return match e {
       io.Error(reason) => io.report(exit_bad_input, "dotlabel: {reason}")

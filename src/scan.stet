@@ -5,6 +5,7 @@ import ./grid
 import ./header
 import ./label { Reading }
 import ./layout { Side }
+import ./message
 import ./patch { Pattern }
 import ./picture { Extent, Picture }
 
@@ -21,6 +22,11 @@ data Outline { across: Span, down: Span, inset: F64 }
 data Ruler { first_dot: F64, dot_pixels: F64, extent: Extent }
 
 pub fn find_label(image: Picture) -> Reading? {
+  // The text has passed its checksum. The claims below pass this up from `label.decode`.
+  claim if result is some(sure) {
+    any message.unpack(_) returned some(text) { text == sure.text }
+  }
+
   // A picture that's cropped to the label's edges is read without the frame, which may be gone.
   whole_picture = Outline {
     across: Span { start: 0.0, end: F64(image.width) },
@@ -36,6 +42,10 @@ pub fn find_label(image: Picture) -> Reading? {
   // search only stops early for a perfect label.
   inset = F64(drawing.border - drawing.margin) - 0.5
   for found in frame.candidates(image) {
+    invariant if best is some(sure) {
+      any message.unpack(_) returned some(text) { text == sure.text }
+    }
+
     improve(edit best, image, Outline { across: found.across, down: found.down, inset })
     if best?.spoiled_patches() == 0 { break }
   }
@@ -45,6 +55,9 @@ pub fn find_label(image: Picture) -> Reading? {
 
 // Replaces `best` if the outline gives a reading with less damage.
 fn improve(edit best: Reading?, image: Picture, outline: Outline) {
+  claim best == old best
+    or (best is some(sure) and any message.unpack(_) returned some(text) { text == sure.text })
+
   if best is some(known) {
     reading = read_label(image, outline, known.side) else return
     if reading.spoiled_patches() < known.spoiled_patches() { best = reading }
@@ -52,12 +65,18 @@ fn improve(edit best: Reading?, image: Picture, outline: Outline) {
   }
 
   for side in layout.min_side..=layout.max_side {
+    invariant best is none
+
     best = read_label(image, outline, side)
     if best is not none { return }
   }
 }
 
 fn read_label(image: Picture, outline: Outline, side: Side) -> Reading? {
+  claim if result is some(sure) {
+    any message.unpack(_) returned some(text) { text == sure.text }
+  }
+
   across = Ruler(outline.across, outline.inset, side, image.width)
   down = Ruler(outline.down, outline.inset, side, image.height)
   if min(across.dot_pixels, down.dot_pixels) < min_dot_pixels { return none }
