@@ -1,0 +1,136 @@
+#!/usr/bin/env python3
+"""Checks the built program against a plain, separate version of the format, up to the largest label.
+
+Labels stay on heaters for years, so a change to the format has to fail here.
+"""
+import os
+import random
+import subprocess
+import zlib
+
+PERCENT = {"low": 10, "medium": 20, "high": 30, "extreme": 40}
+
+
+def ceil_div(a, b):
+    return -(-a // b)
+
+
+def multiply(a, b):
+    product = 0
+    for bit in range(7, -1, -1):
+        product = (product << 1) ^ (0x11D if product & 0x80 else 0) ^ (a if b >> bit & 1 else 0)
+    return product
+
+
+PRODUCTS = [[multiply(a, b) for b in range(256)] for a in range(256)]
+
+
+def check_bytes(data, count):
+    generator, root = [1], 1
+    for _ in range(count):
+        generator = [a ^ PRODUCTS[root][b] for a, b in zip(generator + [0], [0] + generator)]
+        root = multiply(root, 2)
+    rest = [0] * count
+    for byte in data:
+        times = PRODUCTS[byte ^ rest[0]]
+        rest = [a ^ times[b] for a, b in zip(rest[1:] + [0], generator[1:])]
+    return bytes(rest)
+
+
+def scramble(n):
+    mixed = (n + 1) * 0x9E3779B1 % 2**32
+    return (mixed ^ mixed >> 15) * 0x85EBCA6B % 2**32 >> 24
+
+
+def shape(side, percent):
+    """Returns the number of blocks, the allowance and the capacity."""
+    body = side * side - 16
+    blocks = ceil_div(body, 255)
+    allowance = ceil_div(ceil_div(body, blocks) * percent, 100)
+    return blocks, allowance, body - 2 * allowance * blocks - 4
+
+
+def plain_label(text, percent):
+    """Returns the side, the byte at each (row, column), and each block's places."""
+    side = next(side for side in range(6, 256) if shape(side, percent)[2] >= len(text))
+    count, allowance, capacity = shape(side, percent)
+    fields = bytes([side, percent])
+    header = fields + zlib.crc32(fields).to_bytes(4, "big")[2:]
+    edges = {0: 0, 1: 1, side - 2: 0, side - 1: 1}
+    label = {(r, c): header[2 * edges[r] + edges[c]] for r in edges for c in edges}
+
+    body = [(r, c) for r in range(side) for c in range(side) if (r, c) not in label]
+    blocks = [[] for _ in range(count)]
+    for i, place in enumerate(body):
+        first = scramble(i // count) if i // count < len(body) // count else 0
+        blocks[(first + i) % count].append(place)
+
+    message = text.ljust(capacity, b"\0") + zlib.crc32(text).to_bytes(4, "big")
+    for places in blocks:
+        size = len(places) - 2 * allowance
+        data, message = message[:size], message[size:]
+        for (r, c), byte in zip(places, data + check_bytes(data, 2 * allowance)):
+            label[r, c] = byte ^ scramble(r * side + c)
+    return side, label, blocks
+
+
+def draw(side, label):
+    width = 3 * side + 8
+    rows = [bytearray([255] * width) for _ in range(width)]
+    for i in range(2, width - 2):
+        rows[2][i] = rows[-3][i] = rows[i][2] = rows[i][-3] = 0
+    for (r, c), byte in label.items():
+        dots = [byte >> bit & 1 for bit in range(8)]
+        dots.insert(4, sum(dots) % 2 if byte else 1)
+        for i, is_dark in enumerate(dots):
+            rows[4 + 3 * r + i // 3][4 + 3 * c + i % 3] = 0 if is_dark else 255
+    return rows
+
+
+def pgm(rows, zoom=1):
+    lines = [bytes(gray for gray in row for _ in range(zoom)) * zoom for row in rows]
+    return b"P5\n%d %d\n255\n" % (len(rows[0]) * zoom, len(rows) * zoom) + b"".join(lines)
+
+
+def run(arguments, picture=b""):
+    command = [os.environ["PROGRAM"], *arguments]
+    return subprocess.run(command, input=picture, capture_output=True, timeout=20)
+
+
+def check(protection, size, rng):
+    percent = PERCENT[protection]
+    text = bytes(rng.choices(b"ABCDEFGHIJKLMNOPQRSTUVWXYZ0123456789", k=size))
+    side, label, blocks = plain_label(text, percent)
+    printed = run(["print", text, "-p", protection, "--dot-size", "1", "-o", "-"])
+    assert printed.stdout == pgm(draw(side, label)), f"{size} bytes at {protection} print wrongly"
+
+    # Every block gets all the wrong bytes that it can bear. Then the label goes on a tank, upside down.
+    allowance = shape(side, percent)[1]
+    assert b"any %d spoiled patches" % allowance in printed.stderr
+    for places in blocks:
+        for place in rng.sample(places, allowance):
+            label[place] ^= rng.randrange(1, 256)
+    rows = [b"\x60" * 9 + row[::-1] + b"\x60" * 30 for row in reversed(draw(side, label))]
+    reading = run(["read", "-"], pgm(rows, zoom=3))
+    assert (reading.returncode, reading.stdout) == (0, text + b"\n"), reading.stderr
+    assert reading.stderr == b"repaired patches: 0 unknown, %d wrong\n" % (allowance * len(blocks))
+
+    # A block that's wholly lost is too much.
+    for place in blocks[-1]:
+        label[place] = rng.randrange(256)
+    reading = run(["read", "-"], pgm(draw(side, label)))
+    assert (reading.returncode, reading.stdout) == (1, b"")
+
+
+def main():
+    rng = random.Random(1)
+    for protection, percent in PERCENT.items():
+        for side in [7, 16, 17, 40]:
+            capacity = shape(side, percent)[2]
+            check(protection, capacity, rng)
+            check(protection, capacity + 1, rng)
+    for protection in ["low", "extreme"]:
+        check(protection, shape(255, PERCENT[protection])[2], rng)
+
+
+main()
