@@ -15,6 +15,9 @@ pub data Frame { across: Span, down: Span }
 // A dark line right across the picture. Its depth is how much darker it is than both its sides.
 data Line { position: F64, depth: F64 }
 
+// The lines that may be sides of the frame.
+pub type Lines { vertical: List<Line>, horizontal: List<Line> }
+
 // How many lines are tried on each axis. The frame is usually among the deepest, unless there are
 // dark scratches, and among the outermost, unless the background is cluttered.
 const deepest_lines = 4
@@ -26,15 +29,21 @@ const min_depth_share = 1.0 / 16.0
 // How many times as long one side of a frame may be as the other.
 const max_stretch = 1.25
 
-// Returns the likeliest frames first.
-pub fn candidates(image: Picture) -> List<Frame> {
+// How many pairs of lines on each axis are tried as part of a frame that has lost a side.
+const pairs_to_complete = 3
+
+pub fn find_lines(image: Picture) -> Lines {
   (column_grays, row_grays) = average_grays(image)
-  horizontal_spans = spans(column_grays)
+  Lines { vertical: likely_lines(column_grays), horizontal: likely_lines(row_grays) }
+}
+
+// Returns the squares that four of the lines make, with the darkest first.
+pub fn Lines.whole_frames(self) -> List<Frame> {
+  vertical_pairs = pairs(@vertical)
   var frames = List<(Frame, F64)>()
-  for (down, down_depth) in spans(row_grays) {
-    for (across, across_depth) in horizontal_spans {
-      stretch = (across.end - across.start) / (down.end - down.start)
-      if 1.0 / max_stretch <= stretch <= max_stretch {
+  for (down, down_depth) in pairs(@horizontal) {
+    for (across, across_depth) in vertical_pairs {
+      if 1.0 / max_stretch <= across.length() / down.length() <= max_stretch {
         frames.push((Frame { across, down }, across_depth + down_depth))
       }
     }
@@ -42,6 +51,43 @@ pub fn candidates(image: Picture) -> List<Frame> {
 
   frames.sort_by(((_, depth)) => -depth)
   frames.map(((frame, _)) => frame)
+}
+
+// Returns the squares that three of the lines imply, for a frame whose fourth side has worn away.
+pub fn Lines.open_frames(self) -> List<Frame> {
+  var frames = List<Frame>()
+  for (across, _) in pairs(@vertical).first_items(pairs_to_complete) {
+    for down in spans_from(@horizontal, across.length()) { frames.push(Frame { across, down }) }
+  }
+
+  for (down, _) in pairs(@horizontal).first_items(pairs_to_complete) {
+    for across in spans_from(@vertical, down.length()) { frames.push(Frame { across, down }) }
+  }
+
+  frames
+}
+
+pub fn Span.length(self) -> F64 { @end - @start }
+
+// Returns each span of this length that starts or ends at one of the lines.
+fn spans_from(lines: [Line], length: F64) -> List<Span> {
+  lines.flat_map(line => [
+    Span { start: line.position, end: line.position + length },
+    Span { start: line.position - length, end: line.position },
+  ])
+}
+
+// Returns each pair of the lines and its total depth, with the deepest first.
+fn pairs(lines: [Line]) -> List<(Span, F64)> {
+  var found = List<(Span, F64)>()
+  for first in lines {
+    for second in lines.filter(line => line.position > first.position) {
+      found.push((Span { start: first.position, end: second.position }, first.depth + second.depth))
+    }
+  }
+
+  found.sort_by(((_, depth)) => -depth)
+  found
 }
 
 // Returns the average of each column, and of each row.
@@ -60,22 +106,13 @@ simd fn average_grays(image: Picture) -> (List<F64>, List<F64>) {
   (column_totals.map(total => F64(total) / F64(image.height)), row_grays)
 }
 
-// Returns each pair of likely lines, with their total depth.
-fn spans(grays: [F64]) -> List<(Span, F64)> {
+fn likely_lines(grays: [F64]) -> List<Line> {
   lines = dark_lines(grays)
   var likely = lines.sorted_by(line => -line.depth)
   likely.truncate(deepest_lines)
   for line in lines.first_items(outermost_lines) { likely.push_unique(line) }
   for line in lines.last_items(outermost_lines) { likely.push_unique(line) }
-
-  var pairs = List<(Span, F64)>()
-  for first in likely {
-    for second in likely.filter(line => line.position > first.position) {
-      pairs.push((Span { start: first.position, end: second.position }, first.depth + second.depth))
-    }
-  }
-
-  pairs
+  likely
 }
 
 // Returns the valleys, in order. Each is placed halfway between its walls, at half its depth, which
@@ -92,10 +129,17 @@ fn dark_lines(grays: [F64]) -> List<Line> {
     bottom = turns[i]
     depth = min(padded[turns[i - 1]], padded[turns[i + 1]]) - padded[bottom]
     level = padded[bottom] + depth / 2.0
-    middle = (crossing(padded, bottom, -1, level) + crossing(padded, bottom, 1, level)) / 2.0
+    (start, end) = (crossing(padded, bottom, -1, level), crossing(padded, bottom, 1, level))
+
+    // A valley that runs off the picture is more often a dark background than the frame. Its far
+    // wall is only the added paper, so it gets no credit for its depth.
+    runs_off = start < 1.0 or end > F64(grays.size)
 
     // Index 1 of `padded` is the first pixel, whose middle is at 0.5.
-    lines.push(Line { position: middle - 0.5, depth })
+    lines.push(Line {
+      position: (start + end) / 2.0 - 0.5,
+      depth: if runs_off { 0.0 } else { depth },
+    })
   }
 
   lines

@@ -1,6 +1,6 @@
 // Reads a label from a straightened picture, by trying each size of label until one makes sense.
 import ./drawing
-import ./frame { Span }
+import ./frame { Frame, Span }
 import ./grid
 import ./header
 import ./label { Reading }
@@ -38,19 +38,26 @@ pub fn find_label(image: Picture) -> Reading? {
   improve(edit best, image, whole_picture)
   if best?.spoiled_patches() == 0 { return best }
 
-  // An outline that's a little off can still be read, but shows damage that isn't there. So the
-  // search only stops early for a perfect label.
+  lines = frame.find_lines(image)
+  try_frames(edit best, image, lines.whole_frames())
+  if best is none { try_frames(edit best, image, lines.open_frames()) }
+  best
+}
+
+// A frame that's a little off can still be read, but shows damage that isn't there. So this only
+// stops early for a perfect label.
+fn try_frames(edit best: Reading?, image: Picture, frames: [Frame]) {
+  claim best == old best
+    or (best is some(sure) and any message.unpack(_) returned some(text) { text == sure.text })
+
   inset = F64(drawing.border - drawing.margin) - 0.5
-  for found in frame.candidates(image) {
-    invariant if best is some(sure) {
-      any message.unpack(_) returned some(text) { text == sure.text }
-    }
+  for found in frames {
+    invariant best == old best
+      or (best is some(sure) and any message.unpack(_) returned some(text) { text == sure.text })
 
     improve(edit best, image, Outline { across: found.across, down: found.down, inset })
     if best?.spoiled_patches() == 0 { break }
   }
-
-  best
 }
 
 // Replaces `best` if the outline gives a reading with less damage.
@@ -96,7 +103,7 @@ fn read_label(image: Picture, outline: Outline, side: Side) -> Reading? {
 }
 
 fn Ruler.new(span: Span, inset: F64, side: Side, extent: Extent) -> Ruler {
-  dot_pixels = (span.end - span.start) / (F64(side * patch.side) + 2.0 * inset)
+  dot_pixels = span.length() / (F64(side * patch.side) + 2.0 * inset)
   Ruler { first_dot: span.start + (inset + 0.5) * dot_pixels, dot_pixels, extent }
 }
 

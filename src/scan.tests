@@ -114,3 +114,18 @@ test "a label is found with straight scratches through it, light or dark" (seed:
 
   expect find_label(on_tank(image, edit rng))?.text == heater
 }
+
+fn check_lost_frame_side(seed: u32) {
+  var rng = random.new(seed)
+  (text, chosen) = random_label(edit rng)
+  var image = printed(text, chosen, 3)
+  gray = u8(rng.below(256))
+  paint(edit image, Area { x: 0, y: 0, width: 3 * 4, height: image.height }, (_, _) => gray)
+  expect find_label(on_tank(rotated(image, rng.below(4)), edit rng))?.text == text
+}
+
+test "a label is found with one side of its frame scraped off or rusted over" (seed: u32) {
+  check_lost_frame_side(seed)
+}
+
+test "a dark background isn't taken for the frame's other sides" { check_lost_frame_side(239) }
