@@ -58,6 +58,7 @@ fn describe(chosen: Layout, text_size: Size) -> Text {
   """
     label: {chosen.side} by {chosen.side} patches, holding {text_size} of {chosen.capacity()} bytes
     allowance: any {patches} spoiled patches, or {2 * patches} unknown ones, or a missing corner of {corner} by {corner}
+    it also needs one corner whole, and three sides of the frame if the picture isn't cropped
     """
 }
 

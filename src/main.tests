@@ -13,6 +13,7 @@ test "print writes a picture and states the allowance" with scenarios {
       stderr: """
         label: 9 by 9 patches, holding 30 of 35 bytes
         allowance: any 13 spoiled patches, or 26 unknown ones, or a missing corner of 4 by 4
+        it also needs one corner whole, and three sides of the frame if the picture isn't cropped
 
         """,
     }
