@@ -91,7 +91,7 @@ fn pairs(lines: [Line]) -> List<(Span, F64)> {
 }
 
 // Returns the average of each column, and of each row.
-simd fn average_grays(image: Picture) -> (List<F64>, List<F64>) {
+fn average_grays(image: Picture) -> (List<F64>, List<F64>) {
   var column_totals = List.filled(image.width, 0), row_grays = List<F64>()
   for row in image.pixels.chunks(image.width) {
     var row_total = 0
