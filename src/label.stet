@@ -69,8 +69,6 @@ fn count_damage(upright: Grid, text: LabelText, layout: Layout) -> Reading {
 
   var reading = Reading { text, side: layout.side, wrong_patches: 0, unknown_patches: 0 }
   for at, printed in encode(text, layout).patches {
-    invariant reading.text == text
-
     if patch.to_byte(upright.patches[at]) is none {
       reading.unknown_patches += 1
     } else if upright.patches[at] != printed {

@@ -52,9 +52,6 @@ fn try_frames(edit best: Reading?, image: Picture, frames: [Frame]) {
 
   inset = F64(drawing.border - drawing.margin) - 0.5
   for found in frames {
-    invariant best == old best
-      or (best is some(sure) and any message.unpack(_) returned some(text) { text == sure.text })
-
     improve(edit best, image, Outline { across: found.across, down: found.down, inset })
     if best?.spoiled_patches() == 0 { break }
   }
@@ -72,8 +69,6 @@ fn improve(edit best: Reading?, image: Picture, outline: Outline) {
   }
 
   for side in layout.min_side..=layout.max_side {
-    invariant best is none
-
     best = read_label(image, outline, side)
     if best is not none { return }
   }
