@@ -83,6 +83,14 @@ test "a label is found on any background, at any scale and in any rotation" (see
   expect find_label(rotated(image, rng.below(4))) == undamaged(text, chosen)
 }
 
+test "a label is found at only two to three pixels to a dot" (seed: u32) {
+  var rng = random.new(seed)
+  (text, chosen) = random_label(edit rng)
+  small = printed(text, chosen, 1)
+  width = 2 * small.width + rng.below(small.width)
+  expect find_label(on_tank(resized(small, width, width), edit rng)) == undamaged(text, chosen)
+}
+
 test "a label is found if its margin is cropped, as far as the frame" {
   dot_pixels = each(1, 2, 5)
   image = printed(heater, heater_layout, dot_pixels)
