@@ -1,5 +1,3 @@
-import arrays
-
 test of_byte {
   0x00 => 0b000_010_000
   0x01 => 0b000_010_001
@@ -24,11 +22,10 @@ test "every byte is read in bright light, in dim light and when faded" {
   (ink, paper) = each((u8(0), u8(255)), (u8(0), u8(16)), (u8(239), u8(255)))
   for byte in 0..256 {
     pattern = of_byte(u8(byte))
-    grays = arrays.map([0, 1, 2, 3, 4, 5, 6, 7, 8], dot => if is_dark(pattern, dot) {
-      ink
-    } else {
-      paper
-    })
+    var grays = [paper; 9]
+    for dot in 0..9 {
+      if is_dark(pattern, dot) { grays[dot] = ink }
+    }
 
     expect from_grays(grays) == pattern
   }
