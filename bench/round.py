@@ -16,7 +16,7 @@ import zlib
 WIDTH, HEIGHT = 4000, 3000
 PROTECTIONS = ["low", "medium", "high", "extreme"]
 LARGEST = {"low": 51_745, "extreme": 12_985}
-ROUNDS = 15
+SECONDS = 12
 
 
 def printed_dots(program, text, protection):
@@ -116,7 +116,8 @@ def compare(folder, programs):
     jobs += [["print", *arguments, "-o", out] for arguments in prints]
     times = {program: [[] for _ in jobs] for program in programs}
     answers = {}
-    for _ in range(ROUNDS):
+    deadline = time.monotonic() + SECONDS
+    while time.monotonic() < deadline:
         for program in programs:
             for i, job in enumerate(jobs):
                 elapsed, answer = timed([program, *job])
