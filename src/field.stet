@@ -13,6 +13,17 @@ type Logarithm = u16 where it <= log_of_zero
 const powers = power_table()
 const logarithms = logarithm_table()
 
+// How many bytes are multiplied at once. A list is quickest if it's padded to a multiple of this.
+pub const lanes = 32
+
+// A factor's products with each value of a byte's two halves. A vector looks these up by shuffles.
+data Multiplier { low: [u8; 16], high: [u8; 16] }
+
+const multipliers = multiplier_table()
+
+// Row n has the nth powers of 2^0, 2^1, ….
+const power_rows = power_row_table()
+
 fn power_table() -> [u8; 2 * log_of_zero + 1] {
   var entries = [u8(0); 2 * log_of_zero + 1], value = u8(1)
   for exponent in 0..log_of_zero {
@@ -29,6 +40,27 @@ fn logarithm_table() -> [Logarithm; 256] {
   entries
 }
 
+fn multiplier_table() -> [Multiplier; 256] {
+  var entries = [Multiplier { low: [0; 16], high: [0; 16] }; 256]
+  for factor, edit entry in entries {
+    for half in 0..16 {
+      entry.low[half] = multiply(u8(factor), u8(half))
+      entry.high[half] = multiply(u8(factor), u8(half << 4))
+    }
+  }
+
+  entries
+}
+
+fn power_row_table() -> [[u8; 256]; 256] {
+  var rows = [[u8(0); 256]; 256]
+  for n in 0..256 {
+    for exponent in 0..256 { rows[n][exponent] = power(n * exponent) }
+  }
+
+  rows
+}
+
 // Returns 2 to the power of the exponent, which may be negative.
 pub fn power(exponent: Int) -> u8 { powers[exponent.floor_mod(order)] }
 
@@ -41,20 +73,29 @@ pub fn divide(a: u8, b: u8) -> u8 {
 }
 
 // Adds `factor` times each term to the matching byte of `sums`.
-pub fn add_multiple(edit sums: [u8], terms: [u8], factor: u8) {
+pub simd fn add_multiple(edit sums: [u8], terms: [u8], factor: u8) {
   require sums.size == terms.size
 
-  for i, term in terms { sums[i] ^= multiply(term, factor) }
+  Multiplier { low, high } = multipliers[factor]
+  for i, term in terms { sums[i] ^= low[term & 15] ^ high[term >> 4] }
 }
 
-// Returns the value at each point of a polynomial whose highest coefficient comes first. The points
-// are the inner loop, so that no lookup has to wait for the one before it.
-pub fn evaluate(coefficients: [u8], points: [u8]) -> List<u8> {
-  claim result.size == points.size
+// Returns the values at 2^0, 2^1, … of a polynomial whose highest coefficient comes first.
+pub simd fn evaluate(coefficients: [u8], count: Size) -> List<u8> {
+  require coefficients.size <= 256, count <= 256
 
-  var values = List.filled(points.size, u8(0))
-  for coefficient in coefficients {
-    for i, point in points { values[i] = multiply(values[i], point) ^ coefficient }
+  tested claim result.size == count
+
+  var values = List<u8>()
+  for first in 0..count by lanes {
+    var sums = [u8(0); lanes]
+    for i, coefficient in coefficients {
+      Multiplier { low, high } = multipliers[coefficient]
+      terms = power_rows[coefficients.size - 1 - i][first..first + lanes]
+      for k in 0..lanes { sums[k] ^= low[terms[k] & 15] ^ high[terms[k] >> 4] }
+    }
+
+    values.extend(sums[..min(lanes, count - first)])
   }
 
   values

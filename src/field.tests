@@ -1,3 +1,5 @@
+import ./plain_reed_solomon
+
 // Multiplies by shifts, with no tables.
 fn plain_multiply(a: u8, b: u8) -> u8 {
   var product = 0
@@ -28,5 +30,16 @@ test power {
   -1  => 0x8e
 }
 
-// 3x^2 + 5, at 0, 1 and 2.
-expect evaluate([3, 0, 5], [0, 1, 2]) == [5, 6, 9]
+// 3x^2 + 5, at 1 and 2.
+expect evaluate([3, 0, 5], 2) == [6, 9]
+
+test "the vector loops match one product at a time" (bytes: List<u8>, factor: u8, count: u8) {
+  terms = bytes.first_items(256)
+  var sums = terms.reversed()
+  add_multiple(edit sums, terms, factor)
+  expect sums
+    == List.filled_by(terms.size, i => terms[terms.size - 1 - i] ^ multiply(terms[i], factor))
+
+  points = List.filled_by(Int(count) + 1, i => power(i))
+  expect evaluate(terms, points.size) == plain_reed_solomon.evaluate(terms, points)
+}

@@ -5,27 +5,35 @@ import ./field
 
 pub const max_block_size = field.order
 
-pub type Encoder { generator: List<u8> } where generator.size > 0
+// The divisor is the product of (x + 2^i) for each check byte, without its leading 1. Zeros pad it
+// to a whole number of vectors.
+pub type Encoder { check_size: Size, divisor: List<u8> } where divisor.size >= check_size
 
 pub fn Encoder.new(check_size: Size) -> Encoder {
-  Encoder { generator: product_of_factors(roots(check_size)) }
+  var product = List.filled(1 + check_size.round_up(field.lanes), u8(0))
+  product[0] = 1
+  for done in 0..check_size {
+    root = field.power(done)
+    for i in reverse 0..=done { product[i + 1] ^= field.multiply(product[i], root) }
+  }
+
+  Encoder { check_size, divisor: product[1..] }
 }
 
 // Returns the data followed by its check bytes.
 pub fn Encoder.encode(self, data: [u8]) -> List<u8> {
-  require data.size + @generator.size - 1 <= max_block_size
-
-  divisor = @generator[1..]
+  require data.size + @check_size <= max_block_size
 
   // Long division leaves the remainder at the end, and the quotient where the data belongs.
   var block = copy data
-  block.grow_by(divisor.size, 0)
+  block.grow_by(@divisor.size, 0)
   for i in 0..data.size {
     factor = block[i]
-    field.add_multiple(edit block[i + 1..i + 1 + divisor.size], divisor, factor)
+    field.add_multiple(edit block[i + 1..i + 1 + @divisor.size], @divisor, factor)
   }
 
   block[..data.size].copy_from(data)
+  block.truncate(data.size + @check_size)
   block
 }
 
@@ -35,98 +43,79 @@ pub fn Encoder.encode(self, data: [u8]) -> List<u8> {
 pub fn repair(received: [u8?], check_size: Size) -> List<u8>? {
   require check_size <= received.size <= max_block_size
 
-  claim if result is some(repaired) { repaired.size == received.size }
+  tested claim if result is some(repaired) { repaired.size == received.size }
 
   // Each position is known by a power of 2, which is called its locator.
-  locators = List.filled_by(received.size, i => field.power(received.size - 1 - i))
+  last = received.size - 1
   var block = List.filled(received.size, u8(0)), unknown = List<u8>()
   for i, byte in received {
-    if byte is some(known) { block[i] = known } else { unknown.push(locators[i]) }
+    if byte is some(known) { block[i] = known } else { unknown.push(field.power(last - i)) }
   }
 
   if unknown.size > check_size { return none }
-  syndromes = field.evaluate(block, roots(check_size))
+  syndromes = field.evaluate(block, check_size)
   if syndromes.all(syndrome => syndrome == 0) { return block }
 
   // The damaged positions are the polynomial's roots, and all of those have to be in the block.
-  polynomial = try locator_polynomial(syndromes, unknown)
-  var damaged = List<Size>()
-  for i, value in field.evaluate(polynomial, locators) {
-    if value == 0 { damaged.push(i) }
-  }
+  (locator, degree) = try find_locator(syndromes, unknown)
+  values = field.evaluate(locator.polynomial[..degree + 1], block.size)
+  if values.count(value => value == 0) != degree { return none }
 
-  if damaged.size != polynomial.size - 1 { return none }
-  for i, change in changes(syndromes, polynomial, damaged.map(at => locators[at])) {
-    block[damaged[i]] ^= change
+  // This is Forney's formula. `evaluate` reads both lists backward, which multiplies the two halves
+  // of the fraction by the same power of the locator.
+  derivative = List.filled_by(degree, i => if i % 2 == 0 { locator.polynomial[i + 1] } else { 0 })
+  numerators = field.evaluate(locator.product[..degree], block.size)
+  denominators = field.evaluate(derivative, block.size)
+  for exponent, value in values {
+    if value != 0 { continue }
+    fraction = field.divide(numerators[exponent], denominators[exponent])
+    block[last - exponent] ^= field.multiply(field.power(exponent), fraction)
   }
 
   block
 }
 
-// Returns the product of (1 + locator * x) over the damaged positions, with the lowest coefficient
-// first, or none if there are too many. This is Berlekamp-Massey, started from the unknown bytes.
-fn locator_polynomial(syndromes: [u8], unknown: [u8]) -> List<u8>? {
-  require unknown.size <= syndromes.size
+// A polynomial with the lowest coefficient first. It has room for a vector to run past its end.
+type Coefficients = [u8; max_block_size + 1 + field.lanes]
 
-  var polynomial = product_of_factors(unknown), degree = unknown.size
-  polynomial.grow_to(syndromes.size + 1, 0)
+// A polynomial and its product with the syndromes. Keeping the product up to date takes only whole
+// vectors, where working out one of its coefficients would take a byte at a time.
+data Locator { polynomial: Coefficients, product: Coefficients }
 
-  // This is the polynomial from before the degree last grew, scaled, and shifted once each step.
-  var earlier = copy polynomial
+// Adds `other` times factor * x^shift. Only the terms up to x^top mean anything afterward.
+fn Locator.add(edit self, other: Locator, factor: u8, shift: Size, top: Size) {
+  count = (top + 1 - shift).round_up(field.lanes)
+  field.add_multiple(edit @polynomial[shift..shift + count], other.polynomial[..count], factor)
+  field.add_multiple(edit @product[shift..shift + count], other.product[..count], factor)
+}
+
+// Returns the product of (1 + locator * x) over the damaged positions, and its degree, or none if
+// there are too many. This is Berlekamp-Massey, started from the unknown bytes.
+fn find_locator(syndromes: [u8], unknown: [u8]) -> (Locator, Size)? {
+  require unknown.size <= syndromes.size <= max_block_size
+
+  zero: Coefficients = [0; max_block_size + 1 + field.lanes]
+  var current = Locator { polynomial: zero, product: zero }, degree = unknown.size
+  current.polynomial[0] = 1
+  current.product[..syndromes.size].copy_from(syndromes)
+  for locator in unknown { current.add(copy current, locator, 1, syndromes.size) }
+
+  // These are from before the degree last grew.
+  var earlier = current, earlier_discrepancy = u8(1), shift: Size = 0
   for step in unknown.size..syndromes.size {
-    _ = earlier.pop()
-    earlier.insert(0, 0)
-    discrepancy = product_coefficient(polynomial, syndromes, step)
+    shift += 1
+    discrepancy = current.product[step]
     if discrepancy == 0 { continue }
 
-    var corrected = copy polynomial
-    field.add_multiple(edit corrected, earlier, discrepancy)
+    before = current
+    current.add(earlier, field.divide(discrepancy, earlier_discrepancy), shift, syndromes.size)
     if 2 * degree <= step + unknown.size {
       degree = step + 1 + unknown.size - degree
-      earlier.fill(0)
-      field.add_multiple(edit earlier, polynomial, field.divide(1, discrepancy))
+      (earlier, earlier_discrepancy, shift) = (before, discrepancy, 0)
     }
-
-    polynomial = corrected
   }
 
   wrong_count = degree - unknown.size
   if unknown.size + 2 * wrong_count > syndromes.size { return none }
-  polynomial.truncate(degree + 1)
-  polynomial
-}
-
-// Returns what to add at each damaged position, by Forney's formula. `evaluate` reads both lists
-// backward, which multiplies the two halves of the fraction by the same power of the locator.
-fn changes(syndromes: [u8], polynomial: [u8], locators: [u8]) -> List<u8> {
-  evaluator = List.filled_by(locators.size, i => product_coefficient(polynomial, syndromes, i))
-  derivative = List.filled_by(locators.size, i => if i % 2 == 0 { polynomial[i + 1] } else { 0 })
-  numerators = field.evaluate(evaluator, locators)
-  denominators = field.evaluate(derivative, locators)
-  List.filled_by(locators.size, i => {
-    field.multiply(locators[i], field.divide(numerators[i], denominators[i]))
-  })
-}
-
-// Returns the coefficient of x^exponent in a product of polynomials that have the lowest first.
-fn product_coefficient(a: [u8], b: [u8], exponent: Size) -> u8 {
-  require exponent < a.size, exponent < b.size
-
-  var sum = u8(0)
-  for i in 0..=exponent { sum ^= field.multiply(a[i], b[exponent - i]) }
-  sum
-}
-
-fn roots(check_size: Size) -> List<u8> { List.filled_by(check_size, i => field.power(i)) }
-
-// Multiplies out (x + a)(x + b)…, with the highest coefficient first. The same list, read with the
-// lowest first, is (1 + ax)(1 + bx)….
-fn product_of_factors(constants: [u8]) -> List<u8> {
-  var product = List.filled(constants.size + 1, u8(0))
-  product[0] = 1
-  for done, constant in constants {
-    for i in reverse 0..=done { product[i + 1] ^= field.multiply(product[i], constant) }
-  }
-
-  product
+  (current, degree)
 }

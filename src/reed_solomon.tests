@@ -1,4 +1,5 @@
 import random
+import ./plain_reed_solomon
 
 // QR codes use the same code, and this is their well-known example, "HELLO WORLD" at level 1-M.
 test "the check bytes match a published example" {
@@ -57,3 +58,17 @@ test "whatever arrives, a result is a true block within reach of it" (seed: u32)
 }
 
 expect repair([none, none, none, 0], 2) is none
+
+test "encoding and repair match the plain version, on both sides of the limit" (seed: u32) {
+  var rng = random.new(seed)
+  size = if rng.chance(0.2) { max_block_size } else { 1 + rng.below(max_block_size) }
+  check_size = rng.below(1 + if rng.chance(0.3) { min(size, 6) } else { size })
+  data = rng.bytes(size - check_size)
+  block = Encoder(check_size).encode(data)
+  expect block == plain_reed_solomon.encode(data, check_size)
+
+  unknown = rng.below(check_size + 1)
+  wrong = min((check_size - unknown) / 2 + rng.below(3), size - unknown)
+  received = damaged(block, wrong, unknown, edit rng)
+  expect repair(received, check_size) == plain_reed_solomon.repair(received, check_size)
+}
