@@ -9,7 +9,12 @@ pub data Grid { side: GridSide, patches: List<Pattern> } where patches.size == s
 
 // Makes a grid from a function of the row and the column.
 pub fn of(side: GridSide, patch_at: fn(Size, Size) -> Pattern) -> Grid {
-  Grid { side, patches: List.filled_by(side * side, at => patch_at(at / side, at % side)) }
+  var patches = List.filled(side * side, patch.unknown)
+  for row in 0..side {
+    for column, edit pattern in patches.chunk(row, side) { pattern = patch_at(row, column) }
+  }
+
+  Grid { side, patches }
 }
 
 pub fn Grid.at(self, row: Size, column: Size) -> Pattern {
@@ -20,10 +25,21 @@ pub fn Grid.at(self, row: Size, column: Size) -> Pattern {
 
 // Returns the grid after this many quarter turns clockwise.
 pub fn Grid.turned(self, turns: Size) -> Grid {
-  var grid = copy self
-  for _ in 0..turns {
-    grid = of(@side, (row, column) => patch.turned(grid.at(@side - 1 - column, row)))
-  }
+  of(@side, (row, column) => {
+    (from_row, from_column) = before_turning(row, column, @side, turns)
+    patch.turned(@at(from_row, from_column), turns)
+  })
+}
 
-  grid
+// Returns the row and the column that a patch had before this many quarter turns clockwise.
+pub fn before_turning(row: Size, column: Size, side: GridSide, turns: Size) -> (Size, Size) {
+  require row < side, column < side
+
+  last = side - 1
+  match turns % 4 {
+    0 => (row, column)
+    1 => (last - column, row)
+    2 => (last - row, last - column)
+    else => (column, last - row)
+  }
 }

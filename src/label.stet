@@ -22,7 +22,8 @@ pub fn encode(text: LabelText, layout: Layout) -> Grid {
   encoder = reed_solomon.Encoder(layout.check_size())
   var label = grid.of(layout.side, (_, _) => patch.unknown), start: Size = 0
   header.stamp(edit label, layout)
-  for places in layout.blocks() {
+  for number in 0..layout.block_count() {
+    places = layout.block(number)
     end = start + places.size - layout.check_size()
     for i, byte in encoder.encode(bytes[start..end]) {
       label.patches[places[i]] = patch.of_byte(byte ^ mask(places[i]))
@@ -55,7 +56,8 @@ pub fn decode(seen: Grid, guesses: [Guess]) -> Reading? {
 
 fn repaired_message(upright: Grid, layout: Layout) -> List<u8>? {
   var bytes = List<u8>()
-  for places in layout.blocks() {
+  for number in 0..layout.block_count() {
+    places = layout.block(number)
     received = places.map(at => patch.to_byte(upright.patches[at]).map(byte => byte ^ mask(at)))
     block = try reed_solomon.repair(received, layout.check_size())
     bytes.extend(block[..block.size - layout.check_size()])

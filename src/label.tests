@@ -24,8 +24,7 @@ test "the whole allowance is repaired, in one block and with three headers forge
   var rng = random.new(seed)
   (text, chosen) = random_label(edit rng)
   var label = encode(text, chosen)
-  blocks = chosen.blocks()
-  for at in rng.sample(blocks[rng.below(blocks.size)], chosen.patch_allowance()) {
+  for at in rng.sample(chosen.block(rng.below(chosen.block_count())), chosen.patch_allowance()) {
     falsify(edit label, at, edit rng)
   }
 
@@ -48,7 +47,7 @@ test "twice the allowance is repaired if the patches are unknown" (seed: u32) {
   (text, chosen) = random_label(edit rng)
   var label = encode(text, chosen)
   count = 2 * chosen.patch_allowance()
-  for at in rng.sample(chosen.blocks()[0], count) { label.patches[at] = patch.unknown }
+  for at in rng.sample(chosen.block(0), count) { label.patches[at] = patch.unknown }
   expect read_grid(label)
     == Reading { text, side: chosen.side, wrong_patches: 0, unknown_patches: count }
 }
@@ -71,7 +70,7 @@ test "with any amount of damage, the result is the text or nothing" (seed: u32) 
   var rng = random.new(seed)
   (text, chosen) = random_label(edit rng)
   var label = encode(text, chosen)
-  places = chosen.blocks()[0]
+  places = chosen.block(0)
   for at in rng.sample(places, rng.below(places.size + 1)) {
     if rng.chance(0.8) {
       label.patches[at] = patch.unknown
@@ -87,7 +86,7 @@ test "a repair that goes wrong is caught by the checksum" {
   // With every check byte spent on unknown patches, one wrong patch can't be noticed in its block.
   chosen = Layout { side: 11, protection: :medium }
   var label = encode(heater, chosen), rng = random.new(1)
-  places = chosen.blocks()[0]
+  places = chosen.block(0)
   for at in places.last_items(chosen.check_size()) { label.patches[at] = patch.unknown }
   falsify(edit label, places[0], edit rng)
   expect repaired_message(label, chosen) is not none

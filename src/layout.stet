@@ -50,7 +50,7 @@ pub fn Layout.message_size(self) -> Int { @body_size() - @block_count() * @check
 // How many patches aren't in a header.
 fn Layout.body_size(self) -> Size { @side * @side - 4 * header_side * header_side }
 
-fn Layout.block_count(self) -> Size { @body_size().ceil_div(reed_solomon.max_block_size) }
+pub fn Layout.block_count(self) -> Size { @body_size().ceil_div(reed_solomon.max_block_size) }
 
 // How many check bytes each block has.
 pub fn Layout.check_size(self) -> Size { 2 * @patch_allowance() }
@@ -63,38 +63,95 @@ pub fn Layout.patch_allowance(self) -> Size {
 
 // The side of the largest square of patches that can be missing from any one corner.
 pub fn Layout.corner_allowance(self) -> Size {
-  last = @side - 1
   var allowance: Size = @side
-  for block in @blocks() {
-    for (row, column) in [(0, 0), (0, last), (last, 0), (last, last)] {
-      distances = block.map(at => max((at / @side - row).abs(), (at % @side - column).abs()))
-
-      // The square has to stop short of the first patch that this block can't spare.
-      allowance = min(allowance, distances.sorted()[@patch_allowance()])
-    }
+  for corner in 0..4 {
+    allowance = @largest_square(corner >= 2, corner % 2 == 1, allowance)
   }
 
   allowance
 }
 
-// Returns each block's patches, which are numbered row by row across the whole label.
-//
-// The patches are dealt out like cards, so that a scrape is shared among the blocks. Each full
-// round starts at a scrambled block, or else some straight scratch would keep hitting the same one.
-pub fn Layout.blocks(self) -> List<List<Size>> {
-  body = List.filled_by(@side * @side, at => at).filter(at => not @is_in_header(at))
-  var blocks = List.filled(@block_count(), List<Size>()), round = u32(0)
-  for patches in body.chunks(blocks.size) {
-    first = if patches.size == blocks.size { Int(scramble(round)) } else { 0 }
-    for i, at in patches { blocks[(first + i) % @block_count()].push(at) }
-    round += 1
+// Grows a square from one corner, up to `limit`. It has to stop short of the first patch that some
+// block can't spare.
+fn Layout.largest_square(self, is_at_bottom: Bool, is_at_right: Bool, limit: Size) -> Size {
+  deal = Deal(self)
+  spare = @patch_allowance()
+  var losses = List.filled(deal.block_count, 0)
+  for size in header_side..limit {
+    for step in 0..=2 * size {
+      (down, across) = (min(step, size), min(2 * size - step, size))
+      row = if is_at_bottom { @side - 1 - down } else { down }
+      column = if is_at_right { @side - 1 - across } else { across }
+      if is_near_edge(row, @side) and is_near_edge(column, @side) { continue }
+
+      edit loss = losses[deal.block_of(@body_index(row, column))]
+      loss += 1
+      if loss > spare { return size }
+    }
   }
 
-  blocks
+  limit
 }
 
-fn Layout.is_in_header(self, at: Size) -> Bool {
-  is_near_edge(at / @side, @side) and is_near_edge(at % @side, @side)
+// Returns a block's patches, which are numbered row by row across the whole label.
+pub fn Layout.block(self, number: Size) -> List<Size> {
+  require number < @block_count()
+
+  deal = Deal(self)
+  var places = List<Size>()
+  places.reserve(reed_solomon.max_block_size)
+  for round in 0..=deal.full_rounds {
+    index = deal.index_for(number, round)
+    if index < @body_size() { places.push(@place_of(index)) }
+  }
+
+  places
+}
+
+// The patches outside the headers are dealt out like cards, so that a scrape is shared among the
+// blocks. Each full round starts at a scrambled block, or else some straight scratch would keep
+// hitting the same one.
+data Deal { block_count: u32, full_rounds: u32 } where block_count > 0
+
+fn Deal.new(layout: Layout) -> Deal {
+  block_count = u32(layout.block_count())
+  Deal { block_count, full_rounds: u32(layout.body_size()) / block_count }
+}
+
+fn Deal.first_block(self, round: u32) -> u32 {
+  if round < @full_rounds { u32(scramble(round)) % @block_count } else { 0 }
+}
+
+fn Deal.block_of(self, index: Size) -> Size {
+  (@first_block(u32(index) / @block_count) + u32(index)) % @block_count
+}
+
+fn Deal.index_for(self, block: Size, round: u32) -> Size {
+  turn = block - @first_block(round)
+  Int(round) * @block_count + if turn < 0 { turn + @block_count } else { turn }
+}
+
+// Returns how many patches outside the headers come before this one.
+fn Layout.body_index(self, row: Size, column: Size) -> Size {
+  header_rows_above = min(row, header_side) + max(row - (@side - header_side), 0)
+  headers_passed = 2 * header_rows_above + Int(is_near_edge(row, @side))
+  row * @side + column - headers_passed * header_side
+}
+
+// Undoes `body_index`, and returns the patch's number across the whole label.
+fn Layout.place_of(self, index: Size) -> Size {
+  short_row = @side - 2 * header_side
+  top_size = header_side * short_row
+  bottom_start = @body_size() - top_size
+  headers_passed = if index < top_size {
+    2 * (index / short_row) + 1
+  } else if index < bottom_start {
+    2 * header_side
+  } else {
+    2 * (header_side + (index - bottom_start) / short_row) + 1
+  }
+
+  index + headers_passed * header_side
 }
 
 fn is_near_edge(line: Size, side: Side) -> Bool { line < header_side or line >= side - header_side }

@@ -39,8 +39,24 @@ pub fn is_dark(pattern: Pattern, dot: Size) -> Bool {
   (pattern >> dot) & 1 == 1
 }
 
-// Returns the pattern after a quarter turn clockwise.
-pub fn turned(pattern: Pattern) -> Pattern {
+// Returns the pattern after this many quarter turns clockwise.
+pub fn turned(pattern: Pattern, turns: Size = 1) -> Pattern { turned_patterns[turns % 4][pattern] }
+
+const turned_patterns = turn_table()
+
+fn turn_table() -> [[Pattern; 512]; 4] {
+  var entries = [[unknown; 512]; 4]
+  for pattern in 0..512 {
+    entries[0][pattern] = u16(pattern)
+    for turns in 1..4 {
+      entries[turns][pattern] = turned_once(entries[turns - 1][pattern])
+    }
+  }
+
+  entries
+}
+
+fn turned_once(pattern: Pattern) -> Pattern {
   var result_bits = u16(0)
   for dot, source in [6, 3, 0, 7, 4, 1, 8, 5, 2] { result_bits |= ((pattern >> source) & 1) << dot }
   result_bits

@@ -20,3 +20,7 @@ pub fn is_in_corner(at: Size, side: Size, corner: Size, size: Size) -> Bool {
   column = if corner % 2 == 0 { at % side } else { side - 1 - at % side }
   row < size and column < size
 }
+
+pub fn blocks_of(layout: Layout) -> List<List<Size>> {
+  List.filled_by(layout.block_count(), number => layout.block(number))
+}

@@ -41,7 +41,7 @@ test "the allowance is repaired, even with the border and 12 header patches gone
   headers = List
     .filled_by(side * side, at => Size(at))
     .filter(at => [0, 1, 2, 3].any(corner => is_in_corner(at, side, corner, 2)))
-  spoiled = rng.sample(chosen.blocks()[0], chosen.patch_allowance()) + rng.sample(headers, 12)
+  spoiled = rng.sample(chosen.block(0), chosen.patch_allowance()) + rng.sample(headers, 12)
   for at in 0..side * side {
     area = Area { x: 4 + at % side * 3, y: 4 + at / side * 3, width: 3, height: 3 }
     paint(edit image, area, (x, y) => {
