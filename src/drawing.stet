@@ -2,7 +2,7 @@
 // the patches. The frame and the gap are each one dot thick.
 import ./grid { Grid }
 import ./patch
-import ./picture { Picture }
+import ./picture { Zoom }
 
 pub const margin = 2
 
@@ -15,22 +15,27 @@ const paper: u8 = 255
 // The width in dots of a label with this many patches along each side, including its border.
 pub fn width_in_dots(side: Size) -> Size { side * patch.side + 2 * border }
 
-// Returns a picture with one pixel for each dot.
-pub fn draw(label: Grid) -> Picture {
+// Passes the label's PGM file to `add`, in pieces.
+pub fn write<E>(label: Grid, dot_pixels: Zoom, add: fn([u8]) fails E) {
   width = width_in_dots(label.side)
-  pixels = List.filled_by(width * width, at => {
-    if is_dark(label, at / width, at % width) { ink } else { paper }
-  })
-
-  Picture { width, height: width, pixels }
+  picture.write(width, width, dot_pixels, (y, edit row) => draw_row(label, y, edit row), add)
 }
 
-fn is_dark(label: Grid, y: Size, x: Size) -> Bool {
-  last = width_in_dots(label.side) - 1
-  depth = min(min(x, last - x), min(y, last - y))
-  if depth < border { return depth == margin }
+// Draws one row of dots, with a pixel for each.
+fn draw_row(label: Grid, y: Size, edit row: [u8]) {
+  require y < row.size, row.size == width_in_dots(label.side)
 
-  (row, column) = (y - border, x - border)
-  pattern = label.at(row / patch.side, column / patch.side)
-  patch.is_dark(pattern, row % patch.side * patch.side + column % patch.side)
+  last = row.size - 1
+  depth = min(y, last - y)
+  row.fill(paper)
+  if depth == margin { row[margin..row.size - margin].fill(ink) }
+  if depth > margin { (row[margin], row[last - margin]) = (ink, ink) }
+  if depth < border { return }
+
+  first_dot = (y - border) % patch.side * patch.side
+  for column, pattern in label.patches.chunk((y - border) / patch.side, label.side) {
+    for dot, edit pixel in row[border..].chunk(column, patch.side) {
+      pixel = paper - (paper - ink) * u8(Int(patch.is_dark(pattern, first_dot + dot)))
+    }
+  }
 }

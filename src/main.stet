@@ -43,8 +43,11 @@ fn print_label(lines: [Text], options: PrintOptions) -> u8 {
     )
   }
 
-  image = drawing.draw(label.encode(text, chosen))
-  io.save_or_print(options.out.path(), add => image.write(options.dot_size, add)) catch e {
+  patches = label.encode(text, chosen)
+  io.save_or_print(
+    options.out.path(),
+    add => drawing.write(patches, options.dot_size, add),
+  ) catch e {
     return io.report(exit_lost_output, "dotlabel: {e}")
   }
 

@@ -24,14 +24,49 @@ const whitespace = ascii_set(" \t\r\n\u{b}\u{c}")
 const digits = ascii_set("0123456789")
 const line_end = ascii_set("\r\n")
 
-// Passes a binary PGM file to `add`, a row at a time.
-pub fn Picture.write<E>(self, zoom: Zoom, add: fn([u8]) fails E) {
-  add("P5\n{@width * zoom} {@height * zoom}\n255\n")
-  var wide_row = List<u8>()
-  for row in @pixels.chunks(@width) {
-    wide_row.clear()
-    for pixel in row { wide_row.grow_by(zoom, pixel) }
-    for _ in 0..zoom { add(wide_row) }
+// A piece of this size is written without another copy, and fills whole pages of the file.
+const piece_size = 64 * 1024
+
+// Passes a binary PGM file to `add`, in pieces. `draw_row` fills in each row of pixels in turn.
+pub fn write<E>(
+  width: Extent,
+  height: Extent,
+  zoom: Zoom,
+  draw_row: fn(Size, edit [u8]),
+  add: fn([u8]) fails E,
+) {
+  var row = List.filled(width, u8(0)), wide_row = List.filled(width * zoom + 7, u8(0))
+  var piece = List<u8>()
+  piece.reserve(piece_size)
+  piece.extend("P5\n{width * zoom} {height * zoom}\n255\n")
+  for y in 0..height {
+    draw_row(y, edit row[..])
+    widen(row, zoom, edit wide_row)
+    for _ in 0..zoom {
+      var rest = wide_row[..width * zoom]
+      while piece.size + rest.size >= piece_size {
+        room = piece_size - piece.size
+        piece.extend(rest[..room])
+        add(piece)
+        piece.clear()
+        rest = rest[room..]
+      }
+
+      piece.extend(rest)
+    }
+  }
+
+  add(piece)
+}
+
+// Repeats each pixel `zoom` times. It writes 8 bytes at once, so it needs 7 to spare at the end.
+fn widen(row: [u8], zoom: Zoom, edit wide_row: [u8]) {
+  require wide_row.size == row.size * zoom + 7
+
+  for x, pixel in row {
+    word = u64(pixel) * 0x0101_0101_0101_0101
+    wide_row.store_le64(x * zoom, word)
+    for offset in 8..zoom by 8 { wide_row.store_le64(x * zoom + offset, word) }
   }
 }
 

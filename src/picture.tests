@@ -1,6 +1,13 @@
 fn written(picture: Picture, zoom: Zoom) -> List<u8> {
   var file = List<u8>()
-  picture.write(zoom, bytes => file.extend(bytes))
+  write(
+    picture.width,
+    picture.height,
+    zoom,
+    (y, edit row) => row.copy_from(picture.pixels.chunk(y, picture.width)),
+    bytes => file.extend(bytes),
+  )
+
   file
 }
 
@@ -9,6 +16,17 @@ fn parsed(file: [u8]) -> Picture { parse(copy file) }
 test "writing makes each pixel a square" {
   picture = Picture { width: 2, height: 1, pixels: [7, 9] }
   expect written(picture, 2) == concat(["P5\n4 2\n255\n", [7, 7, 9, 9, 7, 7, 9, 9]])
+}
+
+test "nothing is lost where one piece of the file ends and the next begins" {
+  (width, height, zoom) = each((70_000, 2, 1), (1100, 1, 61), (33, 31, 9), (255, 257, 1))
+  pixels = List.filled_by(width * height, at => u8.wrap(at * 7))
+  var expected = concat(["P5\n{width * zoom} {height * zoom}\n255\n"])
+  for row in pixels.chunks(width) {
+    expected.extend(row.flat_map(pixel => List.filled(zoom, pixel)).repeat(zoom))
+  }
+
+  expect written(Picture { width, height, pixels }, zoom) == expected
 }
 
 test "parsing undoes writing, even if the pixels look like whitespace or a comment" (

@@ -1,7 +1,10 @@
 // Labels for the tests of several modules.
 import random
+import ./drawing
+import ./grid { Grid }
 import ./layout { Layout, Protection }
 import ./message { LabelText }
+import ./picture { Picture }
 
 pub const heater: LabelText = "WH-204817\nInstalled 2024-03-18\nAnode rod due 2028"
 
@@ -23,4 +26,11 @@ pub fn is_in_corner(at: Size, side: Size, corner: Size, size: Size) -> Bool {
 
 pub fn blocks_of(layout: Layout) -> List<List<Size>> {
   List.filled_by(layout.block_count(), number => layout.block(number))
+}
+
+// Returns a picture with one pixel for each dot.
+pub fn drawn(label: Grid) -> Picture {
+  var file = List<u8>()
+  drawing.write(label, 1, bytes => file.extend(bytes))
+  picture.parse(file) catch e { panic("it printed a bad file: {e.message}") }
 }

@@ -2,12 +2,12 @@ import random
 import ./basement { Area, mounted, paint, painted, photographed, resized, rotated }
 import ./layout { Layout }
 import ./message { LabelText }
-import ./samples { heater, is_in_corner, random_label }
+import ./samples { drawn, heater, is_in_corner, random_label }
 
 const heater_layout = Layout { side: 11, protection: :medium }
 
 fn printed(text: LabelText, chosen: Layout, dot_pixels: Int) -> Picture {
-  image = drawing.draw(label.encode(text, chosen))
+  image = drawn(label.encode(text, chosen))
   resized(image, image.width * dot_pixels, image.height * dot_pixels)
 }
 
