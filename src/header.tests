@@ -1,11 +1,10 @@
+import random
+import ./samples { guesses_for }
+
 fn stamped(layout: Layout) -> Grid {
   var label = grid.of(layout.side, (_, _) => patch.unknown)
   stamp(edit label, layout)
   label
-}
-
-fn guesses_for(label: Grid) -> List<Guess> {
-  guesses(label.side, (row, column) => label.at(row, column))
 }
 
 test "whole headers leave no doubt about any layout's orientation" {
@@ -36,4 +35,46 @@ test "one patch from each corner is enough, and three in all aren't" {
   expect guesses_for(label) == [Guess { turns: 0, layout: printed, votes: 4 }]
   label.patches[0] = patch.unknown
   expect guesses_for(label).is_empty()
+}
+
+// Turns the corners instead of the header, and works out each header afresh.
+fn plain_guesses(side: Side, take corners: Grid) -> List<Guess> {
+  var found = List<Guess>()
+  for turns in 0..4 {
+    for protection in Protection.all {
+      layout = Layout { side, protection }
+      votes = count_votes(corners, header_of(layout))
+      if votes >= min_votes { found.push(Guess { turns, layout, votes }) }
+    }
+
+    corners = corners.turned(1)
+  }
+
+  found.sort_by(guess => -guess.votes)
+  found
+}
+
+fn count_votes(corners: Grid, header: Grid) -> Size {
+  var votes: Size = 0
+  for row in 0..corners.side {
+    for column in 0..corners.side {
+      votes += Int(corners.at(row, column) == header.at(row % header_side, column % header_side))
+    }
+  }
+
+  votes
+}
+
+test "the votes match the plain version, for any mix of headers" (side: Side, seed: u32) {
+  var rng = random.new(seed)
+  headers = List.filled_by(1 + rng.below(4), _ => {
+    header_of(Layout { side, protection: Protection.all[rng.below(4)] }).turned(rng.below(4))
+  })
+
+  corners = grid.of(corners_side, (row, column) => {
+    if rng.chance(0.3) { return u16(rng.below(512)) }
+    headers[rng.below(headers.size)].at(row % header_side, column % header_side)
+  })
+
+  expect guesses(side, corners.patches) == plain_guesses(side, corners)
 }

@@ -1,9 +1,7 @@
 import random
-import ./samples { heater, is_in_corner, random_label }
+import ./samples { guesses_for, heater, is_in_corner, random_label }
 
-fn read_grid(seen: Grid) -> Reading? {
-  decode(seen, header.guesses(seen.side, (row, column) => seen.at(row, column)))
-}
+fn read_grid(seen: Grid) -> Reading? { decode(seen, guesses_for(seen)) }
 
 // The worst thing that can happen to a patch is to become another byte.
 fn falsify(edit label: Grid, at: Size, edit rng: random.Rng) {

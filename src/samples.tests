@@ -2,6 +2,7 @@
 import random
 import ./drawing
 import ./grid { Grid }
+import ./header { Guess }
 import ./layout { Layout, Protection }
 import ./message { LabelText }
 import ./picture { Picture }
@@ -33,4 +34,12 @@ pub fn drawn(label: Grid) -> Picture {
   var file = List<u8>()
   drawing.write(label, 1, bytes => file.extend(bytes))
   picture.parse(file) catch e { panic("it printed a bad file: {e.message}") }
+}
+
+pub fn guesses_for(label: Grid) -> List<Guess> {
+  corners = grid.of(header.corners_side, (row, column) => {
+    label.at(header.line_in_label(row, label.side), header.line_in_label(column, label.side))
+  })
+
+  header.guesses(label.side, corners.patches)
 }

@@ -84,10 +84,15 @@ fn read_label(image: Picture, outline: Outline, side: Side) -> Reading? {
   if min(across.dot_pixels, down.dot_pixels) < min_dot_pixels { return none }
 
   // The corners rule out a wrong size before the rest is looked at.
-  guesses = header.guesses(side, (row, column) => {
-    read_patch(image, down.samples(row), across.samples(column))
+  corners = grid.of(header.corners_side, (row, column) => {
+    read_patch(
+      image,
+      down.samples(header.line_in_label(row, side)),
+      across.samples(header.line_in_label(column, side)),
+    )
   })
 
+  guesses = header.guesses(side, corners.patches)
   if guesses.is_empty() { return none }
   rows = List.filled_by(side, row => down.samples(row))
   columns = List.filled_by(side, column => across.samples(column))
