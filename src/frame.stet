@@ -4,7 +4,6 @@
 // average gray of the picture's columns or rows. It still does when much of it has been scraped
 // off. But scratches, shadows and rows of dots make valleys too, so this only proposes frames to
 // try.
-import ./picture { Picture }
 
 // Two positions along one axis of a picture. Pixel n covers the positions from n to n + 1.
 pub data Span { start: F64, end: F64 }
@@ -32,8 +31,8 @@ const max_stretch = 1.25
 // How many pairs of lines on each axis are tried as part of a frame that has lost a side.
 const pairs_to_complete = 3
 
-pub fn find_lines(image: Picture) -> Lines {
-  (column_grays, row_grays) = average_grays(image)
+// Takes the average gray of each of the picture's columns, and of each row.
+pub fn find_lines(column_grays: [F64], row_grays: [F64]) -> Lines {
   Lines { vertical: likely_lines(column_grays), horizontal: likely_lines(row_grays) }
 }
 
@@ -88,22 +87,6 @@ fn pairs(lines: [Line]) -> List<(Span, F64)> {
 
   found.sort_by(((_, depth)) => -depth)
   found
-}
-
-// Returns the average of each column, and of each row.
-fn average_grays(image: Picture) -> (List<F64>, List<F64>) {
-  var column_totals = List.filled(image.width, 0), row_grays = List<F64>()
-  for row in image.pixels.chunks(image.width) {
-    var row_total = 0
-    for x, gray in row {
-      column_totals[x] += gray
-      row_total += gray
-    }
-
-    row_grays.push(F64(row_total) / F64(image.width))
-  }
-
-  (column_totals.map(total => F64(total) / F64(image.height)), row_grays)
 }
 
 fn likely_lines(grays: [F64]) -> List<Line> {

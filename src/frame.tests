@@ -1,4 +1,5 @@
 import ./basement { painted }
+import ./plain_scan
 
 test "a line is placed at its middle, even at an edge or between two pixels" {
   expect dark_lines([0.0, 200.0, 200.0, 40.0, 40.0, 200.0, 195.0, 200.0])
@@ -6,7 +7,9 @@ test "a line is placed at its middle, even at an edge or between two pixels" {
 }
 
 test "a plain picture has no frame" {
-  expect find_lines(painted(each(1, 30), each(1, 30), (_, _) => 200)).whole_frames().is_empty()
+  expect plain_scan.find_lines(painted(each(1, 30), each(1, 30), (_, _) => 200))
+    .whole_frames()
+    .is_empty()
 }
 
 test "the darkest lines that make a square come first" {
@@ -15,7 +18,7 @@ test "the darkest lines that make a square come first" {
   })
 
   down = Span { start: 5.5, end: 35.5 }
-  expect find_lines(image).whole_frames() == [
+  expect plain_scan.find_lines(image).whole_frames() == [
     Frame { across: Span { start: 10.5, end: 40.5 }, down },
     Frame { across: Span { start: 10.5, end: 43.5 }, down },
   ]
@@ -25,7 +28,7 @@ test "any picture can be searched" (grays: List<u8>, width: u8) {
   columns = 1 + Int(width) % 8
   if grays.size < columns { return }
   image = painted(columns, grays.size / columns, (x, y) => grays[y * columns + x])
-  expect find_lines(image)
+  expect plain_scan.find_lines(image)
     .whole_frames()
     .all(frame => 0.0 < frame.across.start < frame.across.end < F64(columns))
 }

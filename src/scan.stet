@@ -1,4 +1,5 @@
 // Reads a label from a straightened picture, by trying each size of label until one makes sense.
+import ./averages
 import ./drawing
 import ./frame { Frame, Span }
 import ./grid
@@ -38,7 +39,10 @@ pub fn find_label(image: Picture) -> Reading? {
   improve(edit best, image, whole_picture)
   if best?.spoiled_patches() == 0 { return best }
 
-  lines = frame.find_lines(image)
+  var totals = averages.Totals(image.width)
+  totals.add(image.pixels)
+  (column_grays, row_grays) = totals.averages()
+  lines = frame.find_lines(column_grays, row_grays)
   try_frames(edit best, image, lines.whole_frames())
   if best is none { try_frames(edit best, image, lines.open_frames()) }
   best
