@@ -1,0 +1,36 @@
+import random
+import ./basement { painted }
+
+test "each job runs once, and sees its own rows, batch after batch" (seed: u32) {
+  var rng = random.new(seed)
+  (width, height) = if rng.chance(0.1) {
+    (3000, 30)
+  } else {
+    (1 + rng.below(30), 1 + rng.below(200))
+  }
+
+  image = painted(width, height, (x, y) => (7 * x + y) % 256)
+  var window = Window(width, height)
+  for _ in 0..3 {
+    left = rng.below(width)
+    columns = Range { start: left, end: left + 1 + rng.below(width - left) }
+    jobs = List.filled_by(rng.below(20), _ => {
+      (top, step) = (rng.below(height), rng.below(9))
+      [u32(top), u32(min(top + step, height - 1)), u32(min(top + 2 * step, height - 1))]
+    })
+
+    var runs = List.filled(jobs.size, 0)
+    window.plan(columns, jobs.size, job => jobs[job])
+    while window.next_band() is some(band) {
+      window.slide(band, image.pixels[band.start * width + left..], (job, view) => {
+        runs[job] += 1
+        for y in jobs[job] {
+          row = image.pixels.chunk(y, width)[columns.start..columns.end]
+          expect view.pixels[view.row_start(y)..].starts_with(row)
+        }
+      })
+    }
+
+    expect runs.all(count => count == 1)
+  }
+}
