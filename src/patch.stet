@@ -81,6 +81,38 @@ pub fn from_grays(grays: [u8; dot_count]) -> Pattern {
   if dark_dots == dots_not_light { dark_dots } else { unknown }
 }
 
+// Reads 16 patches at once, each in a lane of its own. `grays` has a row for each dot.
+pub inline fn from_gray_lanes(grays: [[u8; 16]; dot_count]) -> [Pattern; 16] {
+  var darkest = [u8(255); 16], lightest = [u8(0); 16]
+  for dot in 0..dot_count {
+    for k in 0..16 { darkest[k] = min(darkest[k], grays[dot][k]) }
+    for k in 0..16 { lightest[k] = max(lightest[k], grays[dot][k]) }
+  }
+
+  var reach = [u16(0); 16], is_smudged = [u16(0); 16], dots = [u16(0); 16]
+  for k in 0..16 {
+    contrast = u16(lightest[k] - darkest[k])
+    reach[k] = (2 * contrast + 4) / 5
+    is_smudged[k] = if contrast < min_contrast { 1 } else { 0 }
+  }
+
+  for dot in 0..dot_count {
+    for k in 0..16 {
+      is_dark_dot = u16(grays[dot][k]) < u16(darkest[k]) + reach[k]
+      is_light_dot = u16(grays[dot][k]) + reach[k] > u16(lightest[k])
+      dots[k] |= if is_dark_dot { u16(1) << dot } else { 0 }
+      is_smudged[k] |= if is_dark_dot == is_light_dot { 1 } else { 0 }
+    }
+  }
+
+  var patterns = [unknown; 16]
+  for k in 0..16 {
+    patterns[k] = if is_smudged[k] == 0 { dots[k] } else { unknown }
+  }
+
+  patterns
+}
+
 fn dots_darker_than(grays: [u8; dot_count], limit: Int) -> Pattern {
   claim every dot in 0..9 { is_dark(result, dot) == (grays[dot] < limit) }
 
