@@ -3,7 +3,7 @@ import ./grid { Grid }
 import ./header { Guess }
 import ./layout { Layout, Side }
 import ./message { LabelText }
-import ./patch
+import ./patch { Pattern }
 import ./reed_solomon
 
 pub data Reading {
@@ -58,12 +58,22 @@ fn repaired_message(upright: Grid, layout: Layout) -> List<u8>? {
   var bytes = List<u8>()
   for number in 0..layout.block_count() {
     places = layout.block(number)
-    received = places.map(at => patch.to_byte(upright.patches[at]).map(byte => byte ^ mask(at)))
-    block = try reed_solomon.repair(received, layout.check_size())
+    block = try repaired_block(places.map(at => upright.patches[at]), places, layout)
     bytes.extend(block[..block.size - layout.check_size()])
   }
 
   bytes
+}
+
+// Returns a block's bytes, from its patches, which are upright, and their places in the label.
+pub fn repaired_block(patterns: [Pattern], places: [Size], layout: Layout) -> List<u8>? {
+  require patterns.size == places.size
+
+  received = List.filled_by(places.size, i => {
+    patch.to_byte(patterns[i]).map(byte => byte ^ mask(places[i]))
+  })
+
+  reed_solomon.repair(received, layout.check_size())
 }
 
 fn count_damage(upright: Grid, text: LabelText, layout: Layout) -> Reading {

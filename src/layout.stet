@@ -61,6 +61,9 @@ pub fn Layout.patch_allowance(self) -> Size {
   (longest_block * Int(@protection.percent)).ceil_div(100)
 }
 
+// A label with more unknown patches than this can't be read, wherever they are.
+pub fn Layout.most_unknown(self) -> Size { @side * @side - @message_size() }
+
 // The side of the largest square of patches that can be missing from any one corner.
 pub fn Layout.corner_allowance(self) -> Size {
   var allowance: Size = @side

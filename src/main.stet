@@ -80,7 +80,8 @@ fn read_label(file: cli.FileOrDash) -> u8 {
     }
   }
 
-  reading = scan.find_label(image)
+  found = scan.find_label(image) catch e { return io.report(exit_bad_input, "dotlabel: {e}") }
+  reading = found
     else return io.report(exit_unreadable, "dotlabel: no label found, or it's too damaged to read")
 
   io.write_stdout("{reading.text}\n") catch e {

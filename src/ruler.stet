@@ -18,6 +18,12 @@ pub inline fn Ruler.new(span: Span, inset: F64, side: Side, extent: Extent) -> R
   Ruler { first_dot: span.start + (inset + 0.5) * dot_pixels, dot_pixels, extent }
 }
 
+// Where a label's patches start and end. Every sample is at least a quarter of a dot inside that.
+pub fn Ruler.span(self, side: Side) -> Span {
+  start = @first_dot - @dot_pixels / 2.0
+  Span { start, end: start + F64(side * patch.side) * @dot_pixels }
+}
+
 // The first, middle and last pixel to look at, for each dot from the start of some patch.
 pub type Samples = [[u32; dot_lanes]; samples_per_dot]
 

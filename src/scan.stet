@@ -1,144 +1,146 @@
-// Reads a label from a straightened picture, by trying each size of label until one makes sense.
-import ./averages
+// Reads a label from a straightened photo. It tries each outline in turn, and each size of label in
+// it, until one makes sense. The trials are sampled in batches, which doesn't change which one
+// wins.
+import ./averages { Totals }
 import ./drawing
 import ./frame { Frame, Span }
-import ./grid
 import ./header
 import ./label { Reading }
-import ./layout { Side }
+import ./layout { Side, max_side, min_side }
 import ./message
-import ./patch { Pattern }
-import ./picture { Extent, Picture }
+import ./patch
+import ./photo { Photo }
+import ./ruler { samples_per_dot }
+import ./sampler { Sampler }
+import ./trial { Candidate, Outline, Trials }
 
-// Dots can't be told apart at less than a pixel each. This leaves room for an error of measurement.
-const min_dot_pixels = 0.9
+// Some of the outlines, from `first` up to `end`, with a range of sizes.
+data Attempt { first: Size, end: Size, smallest: Side = min_side, largest: Side = max_side }
 
-// A dot's gray is the average of 3 by 3 samples.
-const samples_per_dot = 3
+// The first outline is nearly always right, so it's tried a few sizes at a time, up to each of
+// these. The larger sizes go together, because their corners share most of their rows.
+const size_steps: List<Side> = [7, 9, 11, 13, 15, 18, 22, 28, 38, 60, 120, max_side]
 
-// Where a label may be. Its patches begin `inset` dots inside each end of the two spans.
-data Outline { across: Span, down: Span, inset: F64 }
+// How many outlines are tried before all the rest are tried at once.
+const likely_outlines = 5
 
-// Where the dots are along one axis of a picture.
-data Ruler { first_dot: F64, dot_pixels: F64, extent: Extent }
-
-pub fn find_label(image: Picture) -> Reading? {
+pub fn find_label<P: Photo>(image: P) -> Reading? {
   // The text has passed its checksum. The claims below pass this up from `label.decode`.
-  claim if result is some(sure) {
+  tested claim if succeeds and result is some(sure) {
     any message.unpack(_) returned some(text) { text == sure.text }
   }
 
   // A picture that's cropped to the label's edges is read without the frame, which may be gone.
-  whole_picture = Outline {
-    across: Span { start: 0.0, end: F64(image.width) },
-    down: Span { start: 0.0, end: F64(image.height) },
-    inset: F64(drawing.border),
-  }
+  whole_picture = [
+    Outline {
+      across: Span { start: 0.0, end: F64(image.width()) },
+      down: Span { start: 0.0, end: F64(image.height()) },
+      inset: F64(drawing.border),
+    },
+  ]
 
-  var best: Reading? = none
-  improve(edit best, image, whole_picture)
-  if best?.spoiled_patches() == 0 { return best }
+  var eye = Sampler(image), totals = Totals(image.width())
+  cropped = Trials(image, whole_picture, min_side, max_side).survey(edit eye, image, edit totals)
+  unframed = first_reading(edit eye, image, cropped).map(((reading, _)) => reading)
+  if unframed?.spoiled_patches() == 0 { return unframed }
 
-  var totals = averages.Totals(image.width)
-  totals.add(image.pixels)
   (column_grays, row_grays) = totals.averages()
   lines = frame.find_lines(column_grays, row_grays)
-  try_frames(edit best, image, lines.whole_frames())
-  if best is none { try_frames(edit best, image, lines.open_frames()) }
+  whole_frames = lines.whole_frames().map(outline_of)
+  if unframed is some(reading) { return improved(edit eye, image, reading, whole_frames) }
+
+  // A frame that has lost a side only counts if no whole frame can be read.
+  outlines = whole_frames + lines.open_frames().map(outline_of)
+  for attempt in attempts(outlines.size) {
+    trials = Trials(image, outlines[attempt.first..attempt.end], attempt.smallest, attempt.largest)
+    (reading, index) =
+      first_reading(edit eye, image, trials.candidates(edit eye, image)) else continue
+    winner = attempt.first + index
+    end = if winner < whole_frames.size { whole_frames.size } else { outlines.size }
+    return improved(edit eye, image, reading, outlines[winner + 1..end])
+  }
+
+  none
+}
+
+fn outline_of(found: Frame) -> Outline {
+  inset = F64(drawing.border - drawing.margin) - 0.5
+  Outline { across: found.across, down: found.down, inset }
+}
+
+// Divides up the trials, in order.
+fn attempts(outline_count: Size) -> List<Attempt> {
+  var all = List<Attempt>(), smallest: Int = min_side
+  for largest in size_steps {
+    all.push(Attempt { first: 0, end: min(outline_count, 1), smallest, largest })
+    smallest = largest + 1
+  }
+
+  all.push(Attempt { first: 1, end: min(outline_count, likely_outlines) })
+  all.push(Attempt { first: likely_outlines, end: outline_count })
+  all.filter(attempt => attempt.first < attempt.end)
+}
+
+// Returns the reading of the first candidate that has one, and the index of its outline.
+fn first_reading<P: Photo>(
+  edit eye: Sampler,
+  image: P,
+  take candidates: List<Candidate>,
+) -> (Reading, Size)? {
+  thin_out(edit candidates, edit eye, image)
+  for candidate in candidates {
+    if read_label(edit eye, image, candidate, none) is some(reading) {
+      return (reading, candidate.outline)
+    }
+  }
+
+  none
+}
+
+// A frame that's a little off can still be read, but shows damage that isn't there. So this returns
+// the first reading with the least damage, among `best` and those of its size in other outlines.
+fn improved<P: Photo>(
+  edit eye: Sampler,
+  image: P,
+  take best: Reading,
+  outlines: [Outline],
+) -> Reading {
+  if best.spoiled_patches() == 0 { return best }
+
+  var candidates = Trials(image, outlines, best.side, best.side).candidates(edit eye, image)
+  candidates.retain(candidate => spoiled_headers(candidate) < best.spoiled_patches())
+  thin_out(edit candidates, edit eye, image)
+  for candidate in candidates {
+    if spoiled_headers(candidate) >= best.spoiled_patches() { continue }
+    reading = read_label(edit eye, image, candidate, best.spoiled_patches()) else continue
+    if reading.spoiled_patches() < best.spoiled_patches() { best = reading }
+  }
+
   best
 }
 
-// A frame that's a little off can still be read, but shows damage that isn't there. So this only
-// stops early for a perfect label.
-fn try_frames(edit best: Reading?, image: Picture, frames: [Frame]) {
-  claim best == old best
-    or (best is some(sure) and any message.unpack(_) returned some(text) { text == sure.text })
+// Any reading of the candidate has at least this many spoiled patches.
+fn spoiled_headers(candidate: Candidate) -> Int { header.patch_count - candidate.guesses[0].votes }
 
-  inset = F64(drawing.border - drawing.margin) - 0.5
-  for found in frames {
-    improve(edit best, image, Outline { across: found.across, down: found.down, inset })
-    if best?.spoiled_patches() == 0 { break }
+// Screening fetches about the whole photo, so it only pays if the grids would fetch more.
+fn thin_out<P: Photo>(edit candidates: List<Candidate>, edit eye: Sampler, image: P) {
+  grid_rows = candidates.sum(candidate => candidate.side * patch.side * samples_per_dot)
+  if candidates.size > 1 and grid_rows > image.height() {
+    trial.screen(edit candidates, edit eye, image)
   }
 }
 
-// Replaces `best` if the outline gives a reading with less damage.
-fn improve(edit best: Reading?, image: Picture, outline: Outline) {
-  claim best == old best
-    or (best is some(sure) and any message.unpack(_) returned some(text) { text == sure.text })
-
-  if best is some(known) {
-    reading = read_label(image, outline, known.side) else return
-    if reading.spoiled_patches() < known.spoiled_patches() { best = reading }
-    return
-  }
-
-  for side in layout.min_side..=layout.max_side {
-    best = read_label(image, outline, side)
-    if best is not none { return }
-  }
-}
-
-fn read_label(image: Picture, outline: Outline, side: Side) -> Reading? {
-  claim if result is some(sure) {
-    any message.unpack(_) returned some(text) { text == sure.text }
-  }
-
-  across = Ruler(outline.across, outline.inset, side, image.width)
-  down = Ruler(outline.down, outline.inset, side, image.height)
-  if min(across.dot_pixels, down.dot_pixels) < min_dot_pixels { return none }
-
-  // The corners rule out a wrong size before the rest is looked at.
-  corners = grid.of(header.corners_side, (row, column) => {
-    read_patch(
-      image,
-      down.samples(header.line_in_label(row, side)),
-      across.samples(header.line_in_label(column, side)),
-    )
-  })
-
-  guesses = header.guesses(side, corners.patches)
-  if guesses.is_empty() { return none }
-  rows = List.filled_by(side, row => down.samples(row))
-  columns = List.filled_by(side, column => across.samples(column))
+// It may return none in place of a reading with `to_beat` or more spoiled patches.
+fn read_label<P: Photo>(
+  edit eye: Sampler,
+  image: P,
+  candidate: Candidate,
+  to_beat: Size?,
+) -> Reading? {
+  var limit: Size = 0
+  for guess in candidate.guesses { limit = max(limit, guess.layout.most_unknown() + 1) }
   label.decode(
-    grid.of(side, (row, column) => read_patch(image, rows[row], columns[column])),
-    guesses,
+    try candidate.grid(edit eye, image, min(limit, to_beat else limit)),
+    candidate.guesses,
   )
-}
-
-fn Ruler.new(span: Span, inset: F64, side: Side, extent: Extent) -> Ruler {
-  dot_pixels = span.length() / (F64(side * patch.side) + 2.0 * inset)
-  Ruler { first_dot: span.start + (inset + 0.5) * dot_pixels, dot_pixels, extent }
-}
-
-// The pixels to look at along one axis, for each of a patch's dots.
-type Samples = [[Size; samples_per_dot]; patch.side]
-
-// The samples keep to the middle half of each dot, away from its blurred edges. In a dot of two
-// pixels or less, they're all the same pixel.
-fn Ruler.samples(self, line: Size) -> Samples {
-  spread = max(@dot_pixels / 4.0 - 0.5, 0.0)
-  var pixels: Samples = [[0; samples_per_dot]; patch.side]
-  for dot in 0..patch.side {
-    center = @first_dot + F64(line * patch.side + dot) * @dot_pixels
-    for i, position in [center - spread, center, center + spread] {
-      pixels[dot][i] = position.to_int_clamped(0, @extent - 1)
-    }
-  }
-
-  pixels
-}
-
-fn read_patch(image: Picture, rows: Samples, columns: Samples) -> Pattern {
-  var grays = [u8(0); patch.dot_count]
-  for dot in 0..patch.dot_count {
-    var total = 0
-    for y in rows[dot / patch.side] {
-      for x in columns[dot % patch.side] { total += image.pixels[y * image.width + x] }
-    }
-
-    grays[dot] = u8(total / (samples_per_dot * samples_per_dot))
-  }
-
-  patch.from_grays(grays)
 }

@@ -2,6 +2,8 @@ import random
 import ./basement { Area, mounted, paint, painted, photographed, resized, rotated }
 import ./layout { Layout }
 import ./message { LabelText }
+import ./picture { Picture }
+import ./plain_scan
 import ./samples { drawn, heater, is_in_corner, random_label }
 
 const heater_layout = Layout { side: 11, protection: :medium }
@@ -9,6 +11,13 @@ const heater_layout = Layout { side: 11, protection: :medium }
 fn printed(text: LabelText, chosen: Layout, dot_pixels: Int) -> Picture {
   image = drawn(label.encode(text, chosen))
   resized(image, image.width * dot_pixels, image.height * dot_pixels)
+}
+
+// Every picture in these tests is also read by the plain version, which has to agree.
+fn found_in(image: Picture) -> Reading? {
+  reading = find_label(image)
+  expect reading == plain_scan.find_label(image)
+  reading
 }
 
 fn undamaged(text: LabelText, chosen: Layout) -> Reading {
@@ -21,14 +30,14 @@ test "an undamaged label reads the same in all four rotations, at any scale" (se
   small = printed(text, chosen, 1)
   stretched = resized(small, 2 * small.width + rng.below(50), 2 * small.width + rng.below(50))
   for turns in 0..4 {
-    expect find_label(rotated(small, turns)) == undamaged(text, chosen)
-    expect find_label(rotated(stretched, turns)) == undamaged(text, chosen)
+    expect found_in(rotated(small, turns)) == undamaged(text, chosen)
+    expect found_in(rotated(stretched, turns)) == undamaged(text, chosen)
   }
 }
 
 test "fading, uneven light, blur and noise cost nothing" (seed: u32) {
   var rng = random.new(seed)
-  expect find_label(photographed(printed(heater, heater_layout, 4), edit rng))
+  expect found_in(photographed(printed(heater, heater_layout, 4), edit rng))
     == undamaged(heater, heater_layout)
 }
 
@@ -49,7 +58,7 @@ test "the allowance is repaired, even with the border and 12 header patches gone
     })
   }
 
-  expect find_label(rotated(image, rng.below(4)))?.text == text
+  expect found_in(rotated(image, rng.below(4)))?.text == text
 }
 
 test "a rust spot marks the patches under it as unknown, and costs no others" {
@@ -57,13 +66,13 @@ test "a rust spot marks the patches under it as unknown, and costs no others" {
   var image = printed(heater, heater_layout, 2), rng = random.new(1)
   paint(edit image, Area { x: 26, y: 20, width: 30, height: 36 }, (_, _) => u8(80 + rng.below(12)))
   expect heater_layout.patch_allowance() == 21
-  expect find_label(image)
+  expect found_in(image)
     == Reading { text: heater, side: 11, wrong_patches: 0, unknown_patches: 30 }
 }
 
 test "a picture of anything else has no label" (seed: u32, width: u8, height: u8) {
   var rng = random.new(seed)
-  expect find_label(painted(1 + Int(width), 1 + Int(height), (_, _) => 255 * rng.below(2))) is none
+  expect found_in(painted(1 + Int(width), 1 + Int(height), (_, _) => 255 * rng.below(2))) is none
 }
 
 // Puts the label on a tank of any gray, with up to a third of its width around it on each side.
@@ -80,7 +89,7 @@ test "a label is found on any background, at any scale and in any rotation" (see
   small = printed(text, chosen, 1)
   width = 3 * small.width + rng.below(small.width)
   image = photographed(on_tank(resized(small, width, width + rng.below(9)), edit rng), edit rng)
-  expect find_label(rotated(image, rng.below(4))) == undamaged(text, chosen)
+  expect found_in(rotated(image, rng.below(4))) == undamaged(text, chosen)
 }
 
 test "a label is found at only two to three pixels to a dot" (seed: u32) {
@@ -88,7 +97,7 @@ test "a label is found at only two to three pixels to a dot" (seed: u32) {
   (text, chosen) = random_label(edit rng)
   small = printed(text, chosen, 1)
   width = 2 * small.width + rng.below(small.width)
-  expect find_label(on_tank(resized(small, width, width), edit rng)) == undamaged(text, chosen)
+  expect found_in(on_tank(resized(small, width, width), edit rng)) == undamaged(text, chosen)
 }
 
 test "a label is found if its margin is cropped, as far as the frame" {
@@ -96,7 +105,7 @@ test "a label is found if its margin is cropped, as far as the frame" {
   image = printed(heater, heater_layout, dot_pixels)
   for crop in 1..=2 * dot_pixels {
     area = Area { x: -crop, y: -crop, width: image.width - 2 * crop, height: image.height - crop }
-    expect find_label(mounted(image, area, 0)) == undamaged(heater, heater_layout)
+    expect found_in(mounted(image, area, 0)) == undamaged(heater, heater_layout)
   }
 }
 
@@ -108,7 +117,7 @@ test "a label is found with its stated corner torn off, frame and all" (seed: u3
   behind = u8(rng.below(256))
   (x, y) = (rng.below(2) * (image.width - torn), rng.below(2) * (image.width - torn))
   paint(edit image, Area { x, y, width: torn, height: torn }, (_, _) => behind)
-  expect find_label(on_tank(image, edit rng))?.text == text
+  expect found_in(on_tank(image, edit rng))?.text == text
 }
 
 test "a label is found with straight scratches through it, light or dark" (seed: u32) {
@@ -120,7 +129,7 @@ test "a label is found with straight scratches through it, light or dark" (seed:
     paint(edit image, Area { x: at, y: 0, width: 2, height: image.height }, (_, _) => gray)
   }
 
-  expect find_label(on_tank(image, edit rng))?.text == heater
+  expect found_in(on_tank(image, edit rng))?.text == heater
 }
 
 fn check_lost_frame_side(seed: u32) {
@@ -129,7 +138,7 @@ fn check_lost_frame_side(seed: u32) {
   var image = printed(text, chosen, 3)
   gray = u8(rng.below(256))
   paint(edit image, Area { x: 0, y: 0, width: 3 * 4, height: image.height }, (_, _) => gray)
-  expect find_label(on_tank(rotated(image, rng.below(4)), edit rng))?.text == text
+  expect found_in(on_tank(rotated(image, rng.below(4)), edit rng))?.text == text
 }
 
 test "a label is found with one side of its frame scraped off or rusted over" (seed: u32) {
@@ -137,3 +146,53 @@ test "a label is found with one side of its frame scraped off or rusted over" (s
 }
 
 test "a dark background isn't taken for the frame's other sides" { check_lost_frame_side(239) }
+
+// Returns a label with rust, scratches or noise on it, which may be far more than it can bear.
+fn battered(chosen: Layout, dot_pixels: Int, edit rng: random.Rng) -> Picture {
+  var image = printed("WH-{rng.below(10)}", chosen, dot_pixels)
+  size = image.width
+  for _ in 0..rng.below(5) {
+    (width, height) = (1 + rng.below(size >> rng.below(5)), 1 + rng.below(size >> rng.below(3)))
+    area = Area { x: rng.below(size - width + 1), y: rng.below(size - height + 1), width, height }
+    (gray, is_noise) = (u8(rng.below(256)), rng.chance(0.3))
+    paint(edit image, area, (_, _) => if is_noise { u8(255 * rng.below(2)) } else { gray })
+  }
+
+  rotated(image, rng.below(4))
+}
+
+test "any damage gives the plain version's answer, down to the counts" (seed: u32) {
+  var rng = random.new(seed)
+  chosen = Layout { side: 7 + rng.below(30), protection: layout.Protection.all[rng.below(4)] }
+  image = battered(chosen, 1 + rng.below(2), edit rng)
+  _ = found_in(if rng.chance(0.8) { on_tank(image, edit rng) } else { image })
+}
+
+test "of two labels, it shows the one that the plain version does" (seed: u32) {
+  var rng = random.new(seed)
+  sides = [7 + rng.below(3), 7 + rng.below(3)]
+  labels = sides.map(side => battered(Layout { side, protection: :high }, 2, edit rng))
+  var image = painted(160, 160, (_, _) => 255)
+  for i, each_label in labels {
+    (x, y, width) = (80 * i, 80 * rng.below(2), each_label.width)
+    area = Area { x, y, width, height: width }
+    paint(edit image, area, (at_x, at_y) => each_label.pixels[(at_y - y) * width + at_x - x])
+  }
+
+  _ = found_in(image)
+}
+
+test "every outline is tried at every size once, in order" {
+  count = each(0, 1, 2, likely_outlines, 40)
+  var next = 0
+  for attempt in attempts(count) {
+    for outline in attempt.first..attempt.end {
+      for side in attempt.smallest..=attempt.largest {
+        expect (outline, side) == (next / 250, min_side + next % 250)
+        next += 1
+      }
+    }
+  }
+
+  expect next == 250 * count
+}

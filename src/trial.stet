@@ -1,0 +1,171 @@
+// A trial lays a label of one size over one outline in a photo. This reads what it would hold.
+import ./averages { Totals }
+import ./frame { Span }
+import ./grid { Grid }
+import ./header { Guess }
+import ./label
+import ./layout { Side, header_side }
+import ./patch { Pattern }
+import ./photo { Photo }
+import ./picture { Extent }
+import ./ruler { Ruler }
+import ./sampler { Batch, Sampler, Strip }
+import ./window { Range }
+
+// Dots can't be told apart at less than a pixel each. This leaves room for an error of measurement.
+const min_dot_pixels = 0.9
+
+// Where a label may be. Its patches begin `inset` dots inside each end of the two spans.
+pub data Outline { across: Span, down: Span, inset: F64 }
+
+// A trial whose corners look like headers. `outline` is an index in the list that was tried.
+pub data Candidate { outline: Size, side: Side, across: Ruler, down: Ruler, guesses: List<Guess> }
+
+// A hard picture takes tens of thousands of these, so they're kept small.
+data Trial { outline: u16, side: u8 }
+
+// Every size in a range, over each of some outlines.
+pub type Trials { outlines: [Outline], width: Extent, height: Extent, trials: List<Trial> }
+
+pub fn Trials.new<P: Photo>(
+  image: P,
+  outlines: [Outline],
+  smallest: Side,
+  largest: Side,
+) -> Trials {
+  var all = Trials { outlines, width: image.width(), height: image.height(), trials: [] }
+  all.trials.reserve(outlines.size * (largest - smallest + 1))
+  for outline in 0..outlines.size {
+    for side in smallest..=largest {
+      trial = Trial { outline: u16(outline), side: u8(side) }
+      (across, down) = all.rulers(trial)
+      if min(across.dot_pixels, down.dot_pixels) < min_dot_pixels { break }
+      all.trials.push(trial)
+    }
+  }
+
+  all
+}
+
+// Returns the trials that their corners don't rule out, in order.
+pub fn Trials.candidates<P: Photo>(self, edit eye: Sampler, image: P) -> List<Candidate> {
+  corners = eye.read(image, @batch(), Int.max_value(), number => @corner_strip(number))
+  @vote(corners else panic("there was no limit"))
+}
+
+// Like `candidates`, and adds up the whole photo in the same pass.
+pub fn Trials.survey<P: Photo>(
+  self,
+  edit eye: Sampler,
+  image: P,
+  edit totals: Totals,
+) -> List<Candidate> {
+  @vote(eye.survey(image, @batch(), edit totals, number => @corner_strip(number)))
+}
+
+inline fn Trials.rulers(self, trial: Trial) -> (Ruler, Ruler) {
+  Outline { across, down, inset } = @outlines[trial.outline]
+  (Ruler(across, inset, trial.side, @width), Ruler(down, inset, trial.side, @height))
+}
+
+fn Trials.batch(self) -> Batch {
+  columns = columns_under(@outlines.map(outline => outline.across), @width)
+  Batch { strip_count: @trials.size * header.corners_side, pairs_per_strip: 2, columns }
+}
+
+inline fn Trials.corner_strip(self, number: Size) -> Strip {
+  trial = @trials[number / header.corners_side]
+  (across, down) = @rulers(trial)
+  row = u8(header.line_in_label(number % header.corners_side, trial.side))
+  last_column = trial.side - header_side
+  Strip { across, down, row, first_column: 0, step: last_column, last_column }
+}
+
+fn Trials.vote(self, corners: [Pattern]) -> List<Candidate> {
+  var found = List<Candidate>()
+  for i, trial in @trials {
+    guesses = header.guesses(trial.side, corners.chunk(i, header.patch_count))
+    if guesses.is_empty() { continue }
+    (across, down) = @rulers(trial)
+    found.push(Candidate { outline: trial.outline, side: trial.side, across, down, guesses })
+  }
+
+  found
+}
+
+// Returns the columns of pixels that any of the spans touches.
+fn columns_under(spans: [Span], width: Extent) -> Range {
+  var start = width - 1, last = 0
+  for span in spans {
+    start = min(start, span.start.to_int_clamped(0, width - 1))
+    last = max(last, span.end.to_int_clamped(0, width - 1))
+  }
+
+  Range { start: min(start, last), end: last + 1 }
+}
+
+// Returns the grid, unless it finds `unknown_limit` unknown patches first.
+pub fn Candidate.grid<P: Photo>(self, edit eye: Sampler, image: P, unknown_limit: Size) -> Grid? {
+  // If the side is odd, the last two pairs of each row share a patch, which is counted twice.
+  pairs = @side.ceil_div(2)
+  limit = unknown_limit + @side % 2 * @side
+  columns = columns_under([@across.span(@side)], image.width())
+  batch = Batch { strip_count: @side, pairs_per_strip: u8(pairs), columns }
+  patterns = try eye.read(image, batch, limit, row => @strip(row, 0))
+  grid.of(@side, (row, column) => {
+    patterns[2 * pairs * row + if column == @side - 1 { 2 * pairs - 1 } else { column }]
+  })
+}
+
+inline fn Candidate.strip(self, row: Size, first_column: Size) -> Strip {
+  Strip {
+    across: @across,
+    down: @down,
+    row: u8(row),
+    first_column: u8(first_column),
+    step: 2,
+    last_column: u8(@side - 2),
+  }
+}
+
+// A patch of some candidate, as it's seen in the photo.
+data Probe { candidate: u32, row: u8, column: u8 }
+
+// Drops each guess whose first block can't be repaired, and any candidate that's left with none.
+// That takes one pass for all of them, where reading their grids would take one each.
+pub fn screen<P: Photo>(edit candidates: List<Candidate>, edit eye: Sampler, image: P) {
+  var probes = List<Probe>()
+  for i, candidate in candidates {
+    for guess in candidate.guesses {
+      for at in guess.layout.block(0) {
+        side = candidate.side
+        (row, column) = grid.before_turning(at / side, at % side, side, guess.turns)
+        probes.push(Probe { candidate: u32(i), row: u8(row), column: u8(column) })
+      }
+    }
+  }
+
+  columns = columns_under(candidates.map(each => each.across.span(each.side)), image.width())
+  batch = Batch { strip_count: probes.size, pairs_per_strip: 1, columns }
+  pairs = eye.read(image, batch, Int.max_value(), number => {
+    probe = probes[number]
+    candidates[probe.candidate].strip(probe.row, probe.column)
+  }) else panic("there was no limit")
+
+  var next: Size = 0
+  for edit candidate in candidates {
+    side = candidate.side
+    candidate.guesses.retain(guess => {
+      places = guess.layout.block(0)
+      upright = List.filled_by(places.size, i => {
+        is_second = probes[next + i].column == side - 1
+        patch.turned(pairs[2 * (next + i) + Int(is_second)], guess.turns)
+      })
+
+      next += places.size
+      label.repaired_block(upright, places, guess.layout) is not none
+    })
+  }
+
+  candidates.retain(candidate => not candidate.guesses.is_empty())
+}
