@@ -5,7 +5,8 @@ import ./drawing
 import ./label { Reading }
 import ./layout { Layout, Protection }
 import ./message { LabelText }
-import ./picture { Zoom }
+import ./photo { Photo }
+import ./picture { Extent, Zoom }
 import ./scan
 
 // Prints dot labels for equipment, and reads them back despite damage.
@@ -73,14 +74,13 @@ fn read_label(file: cli.FileOrDash) -> u8 {
 
   claim never uses Stdout except [io.write_stdout]
 
-  image = picture.parse(io.reader_or_stdin(file.path()).read_all()) catch e {
+  found = search(file.path()) catch e {
     return match e {
       io.Error(reason) => io.report(exit_bad_input, "dotlabel: {reason}")
       picture.Invalid(problem) => io.report(exit_bad_input, "dotlabel: {file}: {problem.message}")
     }
   }
 
-  found = scan.find_label(image) catch e { return io.report(exit_bad_input, "dotlabel: {e}") }
   reading = found
     else return io.report(exit_unreadable, "dotlabel: no label found, or it's too damaged to read")
 
@@ -90,6 +90,53 @@ fn read_label(file: cli.FileOrDash) -> u8 {
 
   report_damage(reading)
   0
+}
+
+// A file of the usual kind is read in place, a few rows at a time. Anything else is read whole.
+fn search(path: Path?) -> Reading? {
+  opened = if path is some(named) { open_if_regular(named) } else { io.open_stdin() }
+  bytes = match take opened {
+    some(file) => {
+      if raw_header(file) is some(header) {
+        return scan.find_label(PhotoFile { file: take file, header })
+      }
+
+      file.into_reader().read_all()
+    }
+    none => io.reader_or_stdin(path).read_all()
+  }
+
+  scan.find_label(picture.parse(bytes))
+}
+
+fn open_if_regular(path: Path) -> io.File? {
+  // If it can't be looked at, opening it the other way says why.
+  stat = try (io.stat(path) catch _ { none })
+  if stat.kind is :file { io.open(path) } else { none }
+}
+
+// Returns none unless the file's first bytes have a whole header, and all of its pixels follow raw.
+fn raw_header(file: io.File) -> picture.Header? {
+  var first_bytes = [u8(0); 512]
+  size = file.read_at(0, edit first_bytes)
+  header = picture.parse_header(first_bytes[..size]) catch _ { return none }
+  if header.is_raw() and header.width * header.height <= file.size() - header.start {
+    header
+  } else {
+    none
+  }
+}
+
+type PhotoFile { file: io.File, header: picture.Header }
+
+PhotoFile is Photo {
+  fn width(self) -> Extent { @header.width }
+  fn height(self) -> Extent { @header.height }
+
+  fn fetch(self, at: Size, edit pixels: [u8]) {
+    // Another program has cut the file short since it was opened.
+    if @file.read_at(@header.start + at, edit pixels) < pixels.size { fail @file.error(:busy) }
+  }
 }
 
 // This lets a technician replace a label before it's past repair.

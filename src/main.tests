@@ -88,3 +88,23 @@ test "read refuses what isn't a picture" with scenarios {
     expect run_command("read x") == refusal(2, "\"x\": no such file or folder")
   })
 }
+
+test "a file that can't be read in place gives the same answers" with scenarios {
+  with_tool(() => {
+    dots = copy printed_file().last_items(35 * 35)
+    files = [
+      concat(["P5\n#", "long ".repeat(200), "\n35 35\n255\n", dots]),
+      concat(["P5 35 35 65535\n", dots.flat_map(gray => [gray, gray])]),
+      concat(["P2 35 35 255\n", dots.map(gray => "{Int(gray)}").join(" ")]),
+    ]
+
+    for file in files {
+      write_file("other.pgm", file)
+      expect run_command("read other.pgm") == CommandResult { stdout: printed_lines }
+    }
+
+    write_file("short.pgm", concat(["P5 35 35 255\n", dots[1..]]))
+    expect run_command("read short.pgm")
+      == refusal(2, "short.pgm: it has fewer pixels than its header says")
+  })
+}

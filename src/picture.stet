@@ -18,7 +18,7 @@ pub table Invalid | message: LogLine {
   cut_short       | "it has fewer pixels than its header says"
 }
 
-type WhiteLevel = Int where 1 <= it <= 65_535
+pub type WhiteLevel = Int where 1 <= it <= 65_535
 
 const whitespace = ascii_set(" \t\r\n\u{b}\u{c}")
 const digits = ascii_set("0123456789")
@@ -70,8 +70,16 @@ fn widen(row: [u8], zoom: Zoom, edit wide_row: [u8]) {
   }
 }
 
-// Reads the first picture in a PGM file, which may be binary (P5) or text (P2).
-pub fn parse(take file: List<u8>) -> Picture fails Invalid {
+// The pixels begin at `start`, which is just after the whitespace that ends the header.
+pub data Header { is_binary: Bool, width: Extent, height: Extent, white: WhiteLevel, start: Size }
+
+// Whether this is the usual kind of file, whose bytes are the pixels already.
+pub fn Header.is_raw(self) -> Bool { @is_binary and @white == 255 }
+
+// If this succeeds on the start of a file, it gives the same on the whole of it.
+pub fn parse_header(file: [u8]) -> Header fails Invalid {
+  claim if succeeds { 1 <= result.start <= file.size }
+
   is_binary = file.starts_with("P5")
   if not is_binary and not file.starts_with("P2") { fail :not_pgm }
 
@@ -80,20 +88,25 @@ pub fn parse(take file: List<u8>) -> Picture fails Invalid {
   height = Extent.of(next_number(file, edit at) else fail :bad_header) else fail :bad_header
   white = WhiteLevel.of(next_number(file, edit at) else fail :bad_header) else fail :bad_header
   if not whitespace.has(file.get(at) else fail :cut_short) { fail :bad_header }
+  Header { is_binary, width, height, white, start: at + 1 }
+}
+
+// Reads the first picture in a PGM file, which may be binary (P5) or text (P2).
+pub fn parse(take file: List<u8>) -> Picture fails Invalid {
+  header = parse_header(file)
+  Header { is_binary, width, height, white, start } = header
 
   // Every pixel takes at least a byte, so a small file can't ask for a lot of memory.
-  start = at + 1
   count = width * height
   if count > file.size - start { fail :cut_short }
 
-  // This is the usual kind, whose bytes are the pixels already.
-  if is_binary and white == 255 {
+  if header.is_raw() {
     file.truncate(start + count)
     file.remove_range(0, start)
     return Picture { width, height, pixels: file }
   }
 
-  var pixels = List.filled(count, u8(0))
+  var pixels = List.filled(count, u8(0)), at: Size = start - 1
   for i in 0..count {
     level = if not is_binary {
       next_number(file, edit at) else fail if at == file.size { :cut_short } else { :bad_pixel }

@@ -27,6 +27,10 @@ cmp out label.pgm
 printf 'WH-204817\nInstalled 2024-03-18\n' > expected
 expect_exit 0 "$PROGRAM" read label.pgm
 diff expected out
+"$PROGRAM" read - < label.pgm | diff expected -
+mkfifo pipe
+cat label.pgm > pipe &
+"$PROGRAM" read pipe | diff expected -
 "$PROGRAM" print WH-204817 'Installed 2024-03-18' -p extreme -o - | "$PROGRAM" read - | diff expected -
 
 head -c 5000 label.pgm > short.pgm
