@@ -1,4 +1,5 @@
 // Where a label's dots are along one axis of a picture, and which pixels stand for each.
+import hint
 import ./frame { Span }
 import ./layout { Side }
 import ./patch
@@ -30,14 +31,29 @@ pub type Samples = [[u32; dot_lanes]; samples_per_dot]
 // The samples keep to the middle half of each dot, away from its blurred edges. In a dot of two
 // pixels or less, they're all the same pixel.
 pub inline fn Ruler.samples(self, line: u8) -> Samples {
+  last = u32(@extent - 1)
+  if last > vector_limit { return @samples_in_huge_picture(line) }
+  @samples_by(line, position => min(u32(position.to_int_clamped(0, vector_limit)), last))
+}
+
+// Vectors only turn positions into pixels quickly if the limit is a constant, and no more than
+// this.
+const vector_limit = 1 << 30
+
+fn Ruler.samples_in_huge_picture(self, line: u8) -> Samples {
+  hint.no_inline()
+  @samples_by(line, position => u32(position.to_int_clamped(0, @extent - 1)))
+}
+
+inline fn Ruler.samples_by(self, line: u8, pixel_at: fn(F64) -> u32) -> Samples {
   spread = max(@dot_pixels / 4.0 - 0.5, 0.0)
   first = F64(Int(line) * patch.side)
   var pixels: Samples = [[0; dot_lanes]; samples_per_dot]
   for dot in 0..dot_lanes {
     center = @first_dot + (first + F64(dot)) * @dot_pixels
-    pixels[0][dot] = u32((center - spread).to_int_clamped(0, @extent - 1))
-    pixels[1][dot] = u32(center.to_int_clamped(0, @extent - 1))
-    pixels[2][dot] = u32((center + spread).to_int_clamped(0, @extent - 1))
+    pixels[0][dot] = pixel_at(center - spread)
+    pixels[1][dot] = pixel_at(center)
+    pixels[2][dot] = pixel_at(center + spread)
   }
 
   pixels

@@ -1,8 +1,10 @@
 // Reads patches from a photo. A whole batch of them takes one pass down it, in which each row that
 // they need is fetched once. They're read in pairs, side by side, since a corner is that wide.
+import hint
 import ./averages { Totals }
 import ./patch { Pattern }
 import ./photo { Photo }
+import ./picture { Extent }
 import ./ruler { Ruler, Samples, dot_lanes, samples_per_dot }
 import ./window { Range, Window }
 
@@ -13,60 +15,51 @@ pub data Strip { across: Ruler, down: Ruler, row: u8, first_column: u8, step: u8
 // The strips of a batch have the same number of pairs, and lie within these columns of pixels.
 pub data Batch { strip_count: Size, pairs_per_strip: u8, columns: Range }
 
-// It keeps its memory from one batch to the next.
-pub type Sampler { window: Window, band: List<u8> = [] }
-
-pub fn Sampler.new<P: Photo>(image: P) -> Sampler {
-  Sampler { window: Window(image.width(), image.height()) }
-}
-
 // Returns each strip's patches in turn. It may give up, and return none, once it has found
 // `unknown_limit` patches that aren't any byte.
-pub fn Sampler.read<P: Photo>(
-  edit self,
+pub fn read_patches<P: Photo>(
   image: P,
   batch: Batch,
-  unknown_limit: Int,
+  unknown_limit: Size?,
   strip_at: fn(Size) -> Strip,
 ) -> List<Pattern>? {
-  var found = Found(batch)
-  plan(edit @window, batch, strip_at)
-  while @window.next_band() is some(band) {
-    if found.unknown_count >= unknown_limit { return none }
-    size = (band.end - 1 - band.start) * image.width() + @window.row_size()
-    @band.grow_to(size, 0)
-    image.fetch(band.start * image.width() + batch.columns.start, edit @band[..size])
-    read_band(edit @window, band, @band[..size], edit found, strip_at)
+  var found = Found(batch, counts_unknown: unknown_limit is not none), pixels = List<u8>()
+  var view = plan(image.width(), image.height(), batch, strip_at)
+  while view.next_band() is some(band) {
+    if unknown_limit is some(limit) and found.unknown_count >= limit { return none }
+    size = (band.size() - 1) * image.width() + batch.columns.size()
+    pixels.grow_to(size, 0)
+    image.fetch(band.start * image.width() + batch.columns.start, edit pixels[..size])
+    read_band(edit view, band, pixels[..size], edit found, strip_at)
   }
 
   found.finish()
 }
 
-// Like `read`, but fetches every pixel, and adds it to `totals`.
-pub fn Sampler.survey<P: Photo>(
-  edit self,
+// Like `read_patches`, but fetches every pixel, and adds it to `totals`.
+pub fn survey<P: Photo>(
   image: P,
   batch: Batch,
   edit totals: Totals,
   strip_at: fn(Size) -> Strip,
 ) -> List<Pattern> {
-  var found = Found(batch)
-  plan(edit @window, batch, strip_at)
+  var found = Found(batch, counts_unknown: false), pixels = List<u8>()
+  var view = plan(image.width(), image.height(), batch, strip_at)
   band_rows = max(window.band_bytes / image.width() / averages.group_rows, 1) * averages.group_rows
   for top in 0..image.height() by band_rows {
     band = Range { start: top, end: min(top + band_rows, image.height()) }
-    size = (band.end - top) * image.width()
-    @band.grow_to(size, 0)
-    image.fetch(top * image.width(), edit @band[..size])
-    totals.add(@band[..size])
-    read_band(edit @window, band, @band[batch.columns.start..size], edit found, strip_at)
+    size = band.size() * image.width()
+    pixels.grow_to(size, 0)
+    image.fetch(top * image.width(), edit pixels[..size])
+    totals.add(pixels[..size])
+    read_band(edit view, band, pixels[batch.columns.start..size], edit found, strip_at)
   }
 
   found.finish()
 }
 
-simd fn plan(edit view: Window, batch: Batch, strip_at: fn(Size) -> Strip) {
-  view.plan(batch.columns, batch.strip_count, number => {
+simd fn plan(width: Extent, height: Extent, batch: Batch, strip_at: fn(Size) -> Strip) -> Window {
+  Window(width, height, batch.columns, batch.strip_count, number => {
     strip = strip_at(number)
     strip.down.patch_samples(strip.row)
   })
@@ -81,10 +74,10 @@ simd fn read_band(
 ) {
   view.slide(band, pixels, (number, rows) => {
     strip = strip_at(number)
-    var starts = [Size(0); patch.side * samples_per_dot]
+    var starts: RowStarts = [0; patch.side * samples_per_dot]
     for i, y in strip.down.patch_samples(strip.row) { starts[i] = rows.row_start(y) }
     for pair in 0..found.pairs_per_strip {
-      column = u8(min(strip.first_column + pair * strip.step, strip.last_column))
+      column = u8(min(Int(strip.first_column) + Int(pair) * strip.step, strip.last_column))
       columns = strip.across.samples(column)
       found.add(number * found.pairs_per_strip + pair, dot_totals(rows, starts, columns))
     }
@@ -98,32 +91,55 @@ type DotTotals = [[u16; dot_lanes]; patch.side]
 
 type RowStarts = [Size; patch.side * samples_per_dot]
 
+// The smaller the dots are, the more of them fit in a vector.
 inline fn dot_totals(rows: Window, starts: RowStarts, columns: Samples) -> DotTotals {
-  if columns[2][pair_dots - 1] - columns[0][0] < window.overrun {
-    small_dot_totals(rows, starts, columns)
-  } else {
-    large_dot_totals(rows, starts, columns)
+  (firsts, lasts) = (columns[0], columns[samples_per_dot - 1])
+  if Int(lasts[5]) - firsts[0] < window.overrun {
+    return shuffled_totals(rows, starts, columns, firsts[0])
   }
-}
 
-// One vector holds all of a row's samples, and a shuffle picks them out.
-inline fn small_dot_totals(rows: Window, starts: RowStarts, columns: Samples) -> DotTotals {
-  left = columns[0][0]
+  if max(Int(lasts[2]) - firsts[0], Int(lasts[5]) - firsts[3]) >= window.overrun {
+    return scattered_totals(rows, starts, columns)
+  }
 
-  // Only the lanes past the pair can be beyond the vector, and those are never looked at.
-  var picks = [u8(0); 32]
-  for sample in 0..samples_per_dot {
+  var totals = shuffled_totals(rows, starts, columns, firsts[0])
+  second = shuffled_totals(rows, starts, columns, firsts[3])
+  for dot_row in 0..patch.side {
     for dot in 0..dot_lanes {
-      picks[sample * dot_lanes + dot] = u8(min(columns[sample][dot] - left, window.overrun - 1))
+      totals[dot_row][dot] = if dot < patch.side {
+        totals[dot_row][dot]
+      } else {
+        second[dot_row][dot]
+      }
     }
   }
 
+  totals
+}
+
+// Loads a vector from each row, starting at column `left`, and picks out the samples by a shuffle.
+// The totals mean nothing for dots that aren't in that vector.
+inline fn shuffled_totals(
+  rows: Window,
+  starts: RowStarts,
+  columns: Samples,
+  left: u32,
+) -> DotTotals {
+  var picks = [u8(0); 32]
+  for sample in 0..samples_per_dot {
+    for dot in 0..dot_lanes {
+      picks[sample * dot_lanes + dot] =
+        u8((Int(columns[sample][dot]) - left) & (window.overrun - 1))
+    }
+  }
+
+  from_left = rows.pixels[left - rows.columns.start..]
   var totals: DotTotals = [[0; dot_lanes]; patch.side]
   for dot_row in 0..patch.side {
     var sums = [u16(0); 32]
     for sample in 0..samples_per_dot {
-      at = starts[dot_row * samples_per_dot + sample] + left - rows.columns.start
-      row = rows.pixels[at..at + window.overrun]
+      at = starts[dot_row * samples_per_dot + sample]
+      row = from_left[at..at + window.overrun]
       var vector = [u8(0); window.overrun]
       for k in 0..window.overrun { vector[k] = row[k] }
       for k in 0..32 { sums[k] += u16(vector[picks[k]]) }
@@ -137,21 +153,24 @@ inline fn small_dot_totals(rows: Window, starts: RowStarts, columns: Samples) ->
   totals
 }
 
-inline fn large_dot_totals(rows: Window, starts: RowStarts, columns: Samples) -> DotTotals {
-  size = rows.row_size()
+// Loads one sample at a time, which vector code would only do more slowly.
+fn scattered_totals(rows: Window, starts: RowStarts, columns: Samples) -> DotTotals {
+  hint.no_inline()
+
+  (left, size) = (rows.columns.start, rows.columns.size())
   var totals: DotTotals = [[0; dot_lanes]; patch.side]
   for dot_row in 0..patch.side {
     upper = rows.pixels[starts[3 * dot_row]..][..size]
     middle = rows.pixels[starts[3 * dot_row + 1]..][..size]
     lower = rows.pixels[starts[3 * dot_row + 2]..][..size]
     for dot in 0..pair_dots {
-      var total = u16(0)
+      var total = 0
       for sample in 0..samples_per_dot {
-        x = columns[sample][dot] - rows.columns.start
-        total += u16(upper[x]) + u16(middle[x]) + u16(lower[x])
+        x = columns[sample][dot] - left
+        total += Int(upper[x]) + middle[x] + lower[x]
       }
 
-      totals[dot_row][dot] = total
+      totals[dot_row][dot] = u16(total)
     }
   }
 
@@ -164,6 +183,7 @@ const waiting_pairs = 8
 type Found {
   pairs_per_strip: u8,
   patterns: List<Pattern>,
+  counts_unknown: Bool,
   unknown_count: Size = 0,
 
   // The waiting pairs' totals, side by side for each row of dots, and where each pair belongs.
@@ -172,9 +192,9 @@ type Found {
   waiting: Size = 0,
 }
 
-fn Found.new(batch: Batch) -> Found {
+fn Found.new(batch: Batch, counts_unknown: Bool) -> Found {
   patterns = List.filled(2 * batch.strip_count * batch.pairs_per_strip, patch.unknown)
-  Found { pairs_per_strip: batch.pairs_per_strip, patterns }
+  Found { pairs_per_strip: batch.pairs_per_strip, patterns, counts_unknown }
 }
 
 inline fn Found.add(edit self, number: Size, totals: DotTotals) {
@@ -209,7 +229,10 @@ simd fn Found.flush(edit self) {
     @patterns[2 * @numbers[i] + 1] = patterns[2 * i + 1]
   }
 
-  @unknown_count += patterns.count(pattern => patch.to_byte(pattern) is none)
+  if @counts_unknown {
+    @unknown_count += patterns.count(pattern => patch.to_byte(pattern) is none)
+  }
+
   @waiting = 0
 }
 

@@ -36,14 +36,14 @@ test "each patch is the plain version's, at any scale and even off the edge" (se
     plain_scan.read_patch(image, rows, plain_samples(strip.across, column))
   }))
 
-  var sampler = Sampler(image), totals = Totals(width)
-  expect sampler.survey(image, batch, edit totals, number => strips[number]) == expected
+  var totals = Totals(width)
+  expect survey(image, batch, edit totals, number => strips[number]) == expected
   expect totals.averages() == plain_scan.average_grays(image)
-  expect sampler.read(image, batch, expected.size + 1, number => strips[number]) == expected
+  expect read_patches(image, batch, none, number => strips[number]) == expected
 
   // It only gives up if there are that many unknown patches.
   limit = rng.below(expected.size + 1)
-  patterns = sampler.read(image, batch, limit, number => strips[number])
+  patterns = read_patches(image, batch, limit, number => strips[number])
   unknown_count = expected.count(pattern => patch.to_byte(pattern) is none)
   expect patterns == expected or (patterns is none and unknown_count >= limit)
 }

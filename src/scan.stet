@@ -11,7 +11,6 @@ import ./message
 import ./patch
 import ./photo { Photo }
 import ./ruler { samples_per_dot }
-import ./sampler { Sampler }
 import ./trial { Candidate, Outline, Trials }
 
 // Some of the outlines, from `first` up to `end`, with a range of sizes.
@@ -39,25 +38,24 @@ pub fn find_label<P: Photo>(image: P) -> Reading? {
     },
   ]
 
-  var eye = Sampler(image), totals = Totals(image.width())
-  cropped = Trials(image, whole_picture, min_side, max_side).survey(edit eye, image, edit totals)
-  unframed = first_reading(edit eye, image, cropped).map(((reading, _)) => reading)
+  var totals = Totals(image.width())
+  cropped = Trials(image, whole_picture, min_side, max_side).survey(image, edit totals)
+  unframed = first_reading(image, cropped).map(((reading, _)) => reading)
   if unframed?.spoiled_patches() == 0 { return unframed }
 
   (column_grays, row_grays) = totals.averages()
   lines = frame.find_lines(column_grays, row_grays)
   whole_frames = lines.whole_frames().map(outline_of)
-  if unframed is some(reading) { return improved(edit eye, image, reading, whole_frames) }
+  if unframed is some(reading) { return improved(image, reading, whole_frames) }
 
   // A frame that has lost a side only counts if no whole frame can be read.
   outlines = whole_frames + lines.open_frames().map(outline_of)
   for attempt in attempts(outlines.size) {
     trials = Trials(image, outlines[attempt.first..attempt.end], attempt.smallest, attempt.largest)
-    (reading, index) =
-      first_reading(edit eye, image, trials.candidates(edit eye, image)) else continue
+    (reading, index) = first_reading(image, trials.candidates(image)) else continue
     winner = attempt.first + index
     end = if winner < whole_frames.size { whole_frames.size } else { outlines.size }
-    return improved(edit eye, image, reading, outlines[winner + 1..end])
+    return improved(image, reading, outlines[winner + 1..end])
   }
 
   none
@@ -82,16 +80,10 @@ fn attempts(outline_count: Size) -> List<Attempt> {
 }
 
 // Returns the reading of the first candidate that has one, and the index of its outline.
-fn first_reading<P: Photo>(
-  edit eye: Sampler,
-  image: P,
-  take candidates: List<Candidate>,
-) -> (Reading, Size)? {
-  thin_out(edit candidates, edit eye, image)
+fn first_reading<P: Photo>(image: P, take candidates: List<Candidate>) -> (Reading, Size)? {
+  thin_out(edit candidates, image)
   for candidate in candidates {
-    if read_label(edit eye, image, candidate, none) is some(reading) {
-      return (reading, candidate.outline)
-    }
+    if read_label(image, candidate, none) is some(reading) { return (reading, candidate.outline) }
   }
 
   none
@@ -99,20 +91,15 @@ fn first_reading<P: Photo>(
 
 // A frame that's a little off can still be read, but shows damage that isn't there. So this returns
 // the first reading with the least damage, among `best` and those of its size in other outlines.
-fn improved<P: Photo>(
-  edit eye: Sampler,
-  image: P,
-  take best: Reading,
-  outlines: [Outline],
-) -> Reading {
+fn improved<P: Photo>(image: P, take best: Reading, outlines: [Outline]) -> Reading {
   if best.spoiled_patches() == 0 { return best }
 
-  var candidates = Trials(image, outlines, best.side, best.side).candidates(edit eye, image)
+  var candidates = Trials(image, outlines, best.side, best.side).candidates(image)
   candidates.retain(candidate => spoiled_headers(candidate) < best.spoiled_patches())
-  thin_out(edit candidates, edit eye, image)
+  thin_out(edit candidates, image)
   for candidate in candidates {
     if spoiled_headers(candidate) >= best.spoiled_patches() { continue }
-    reading = read_label(edit eye, image, candidate, best.spoiled_patches()) else continue
+    reading = read_label(image, candidate, best.spoiled_patches()) else continue
     if reading.spoiled_patches() < best.spoiled_patches() { best = reading }
   }
 
@@ -123,24 +110,14 @@ fn improved<P: Photo>(
 fn spoiled_headers(candidate: Candidate) -> Int { header.patch_count - candidate.guesses[0].votes }
 
 // Screening fetches about the whole photo, so it only pays if the grids would fetch more.
-fn thin_out<P: Photo>(edit candidates: List<Candidate>, edit eye: Sampler, image: P) {
+fn thin_out<P: Photo>(edit candidates: List<Candidate>, image: P) {
   grid_rows = candidates.sum(candidate => candidate.side * patch.side * samples_per_dot)
-  if candidates.size > 1 and grid_rows > image.height() {
-    trial.screen(edit candidates, edit eye, image)
-  }
+  if candidates.size > 1 and grid_rows > image.height() { trial.screen(edit candidates, image) }
 }
 
 // It may return none in place of a reading with `to_beat` or more spoiled patches.
-fn read_label<P: Photo>(
-  edit eye: Sampler,
-  image: P,
-  candidate: Candidate,
-  to_beat: Size?,
-) -> Reading? {
+fn read_label<P: Photo>(image: P, candidate: Candidate, to_beat: Size?) -> Reading? {
   var limit: Size = 0
   for guess in candidate.guesses { limit = max(limit, guess.layout.most_unknown() + 1) }
-  label.decode(
-    try candidate.grid(edit eye, image, min(limit, to_beat else limit)),
-    candidate.guesses,
-  )
+  label.decode(try candidate.grid(image, min(limit, to_beat else limit)), candidate.guesses)
 }

@@ -9,7 +9,7 @@ import ./patch { Pattern }
 import ./photo { Photo }
 import ./picture { Extent }
 import ./ruler { Ruler }
-import ./sampler { Batch, Sampler, Strip }
+import ./sampler { Batch, Strip }
 import ./window { Range }
 
 // Dots can't be told apart at less than a pixel each. This leaves room for an error of measurement.
@@ -48,19 +48,14 @@ pub fn Trials.new<P: Photo>(
 }
 
 // Returns the trials that their corners don't rule out, in order.
-pub fn Trials.candidates<P: Photo>(self, edit eye: Sampler, image: P) -> List<Candidate> {
-  corners = eye.read(image, @batch(), Int.max_value(), number => @corner_strip(number))
+pub fn Trials.candidates<P: Photo>(self, image: P) -> List<Candidate> {
+  corners = sampler.read_patches(image, @batch(), none, number => @corner_strip(number))
   @vote(corners else panic("there was no limit"))
 }
 
 // Like `candidates`, and adds up the whole photo in the same pass.
-pub fn Trials.survey<P: Photo>(
-  self,
-  edit eye: Sampler,
-  image: P,
-  edit totals: Totals,
-) -> List<Candidate> {
-  @vote(eye.survey(image, @batch(), edit totals, number => @corner_strip(number)))
+pub fn Trials.survey<P: Photo>(self, image: P, edit totals: Totals) -> List<Candidate> {
+  @vote(sampler.survey(image, @batch(), edit totals, number => @corner_strip(number)))
 }
 
 inline fn Trials.rulers(self, trial: Trial) -> (Ruler, Ruler) {
@@ -105,13 +100,13 @@ fn columns_under(spans: [Span], width: Extent) -> Range {
 }
 
 // Returns the grid, unless it finds `unknown_limit` unknown patches first.
-pub fn Candidate.grid<P: Photo>(self, edit eye: Sampler, image: P, unknown_limit: Size) -> Grid? {
+pub fn Candidate.grid<P: Photo>(self, image: P, unknown_limit: Size) -> Grid? {
   // If the side is odd, the last two pairs of each row share a patch, which is counted twice.
   pairs = @side.ceil_div(2)
   limit = unknown_limit + @side % 2 * @side
   columns = columns_under([@across.span(@side)], image.width())
   batch = Batch { strip_count: @side, pairs_per_strip: u8(pairs), columns }
-  patterns = try eye.read(image, batch, limit, row => @strip(row, 0))
+  patterns = try sampler.read_patches(image, batch, limit, row => @strip(row, 0))
   grid.of(@side, (row, column) => {
     patterns[2 * pairs * row + if column == @side - 1 { 2 * pairs - 1 } else { column }]
   })
@@ -133,7 +128,7 @@ data Probe { candidate: u32, row: u8, column: u8 }
 
 // Drops each guess whose first block can't be repaired, and any candidate that's left with none.
 // That takes one pass for all of them, where reading their grids would take one each.
-pub fn screen<P: Photo>(edit candidates: List<Candidate>, edit eye: Sampler, image: P) {
+pub fn screen<P: Photo>(edit candidates: List<Candidate>, image: P) {
   var probes = List<Probe>()
   for i, candidate in candidates {
     for guess in candidate.guesses {
@@ -147,7 +142,7 @@ pub fn screen<P: Photo>(edit candidates: List<Candidate>, edit eye: Sampler, ima
 
   columns = columns_under(candidates.map(each => each.across.span(each.side)), image.width())
   batch = Batch { strip_count: probes.size, pairs_per_strip: 1, columns }
-  pairs = eye.read(image, batch, Int.max_value(), number => {
+  pairs = sampler.read_patches(image, batch, none, number => {
     probe = probes[number]
     candidates[probe.candidate].strip(probe.row, probe.column)
   }) else panic("there was no limit")

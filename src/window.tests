@@ -1,7 +1,7 @@
 import random
 import ./basement { painted }
 
-test "each job runs once, and sees its own rows, batch after batch" (seed: u32) {
+test "each job runs once, and sees its own rows" (seed: u32) {
   var rng = random.new(seed)
   (width, height) = if rng.chance(0.1) {
     (3000, 30)
@@ -10,7 +10,6 @@ test "each job runs once, and sees its own rows, batch after batch" (seed: u32) 
   }
 
   image = painted(width, height, (x, y) => (7 * x + y) % 256)
-  var window = Window(width, height)
   for _ in 0..3 {
     left = rng.below(width)
     columns = Range { start: left, end: left + 1 + rng.below(width - left) }
@@ -20,7 +19,7 @@ test "each job runs once, and sees its own rows, batch after batch" (seed: u32) 
     })
 
     var runs = List.filled(jobs.size, 0)
-    window.plan(columns, jobs.size, job => jobs[job])
+    var window = Window(width, height, columns, jobs.size, job => jobs[job])
     while window.next_band() is some(band) {
       window.slide(band, image.pixels[band.start * width + left..], (job, view) => {
         runs[job] += 1
