@@ -43,6 +43,15 @@ pub fn Totals.add(edit self, rows: [u8]) {
   }
 }
 
+// Adds the rows that come next, which were added up separately.
+pub fn Totals.append(edit self, take below: Totals) {
+  require below.width == @width
+
+  below.settle()
+  for x, total in below.columns { @columns[x] += total }
+  @row_grays.extend(below.row_grays)
+}
+
 // Returns the average of each column, and of each row.
 pub fn Totals.averages(take self) -> (List<F64>, List<F64>) {
   @settle()

@@ -1,6 +1,7 @@
 // The command line. This is the only module that touches files and streams.
 import cli
 import io
+import system { Disk }
 import ./drawing
 import ./label { Reading }
 import ./layout { Layout, Protection }
@@ -132,10 +133,16 @@ type PhotoFile { file: io.File, header: picture.Header }
 PhotoFile is Photo {
   fn width(self) -> Extent { @header.width }
   fn height(self) -> Extent { @header.height }
+  fn core_count(self) -> photo.CoreCount { photo.cores_for(@header.width, @header.height) }
 
   fn fetch(self, at: Size, edit pixels: [u8]) {
-    // Another program has cut the file short since it was opened.
-    if @file.read_at(@header.start + at, edit pixels) < pixels.size { fail @file.error(:busy) }
+    // No other task needs this core meanwhile, and a read that blocks is quicker than one that
+    // waits.
+    match Disk.read_at(@file.handle, @header.start + at, edit pixels) {
+      :ok(size) if size == pixels.size => {}
+      :ok(_) => fail @file.error(:busy)  // Another program has cut the file short.
+      :failed(reason) => fail @file.error(reason)
+    }
   }
 }
 

@@ -1,10 +1,24 @@
 // A picture whose pixels are fetched when they're needed, so that it doesn't have to be in memory.
+import cores
 import io
 import ./picture { Extent, Picture }
+
+pub type CoreCount = Int where 1 <= it <= max_cores
+
+// A core takes as long to start as a megabyte takes to read, so only a large photo pays for a few.
+const max_cores = 4
+const min_shared_pixels = 4_000_000
+
+pub fn cores_for(width: Extent, height: Extent) -> CoreCount {
+  if width * height < min_shared_pixels { 1 } else { min(cores.count(), max_cores) }
+}
 
 pub trait Photo {
   width(self) -> Extent
   height(self) -> Extent
+
+  // How many cores are worth sharing its work among.
+  core_count(self) -> CoreCount
 
   // Fills `pixels`, starting at pixel number `at`. They're numbered row by row.
   fetch(self, at: Size, edit pixels: [u8]) fails io.Error
@@ -13,5 +27,6 @@ pub trait Photo {
 pub Picture is Photo {
   fn width(self) -> Extent { @width }
   fn height(self) -> Extent { @height }
+  fn core_count(self) -> CoreCount { cores_for(@width, @height) }
   fn fetch(self, at: Size, edit pixels: [u8]) { pixels.copy_from(@pixels[at..at + pixels.size]) }
 }

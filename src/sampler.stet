@@ -12,8 +12,13 @@ import ./window { Range, Window }
 // after it, but none starts past `last_column`.
 pub data Strip { across: Ruler, down: Ruler, row: u8, first_column: u8, step: u8, last_column: u8 }
 
+// The rows of pixels that it needs, from the top down.
+pub inline fn Strip.rows(self) -> [u32; patch.side * samples_per_dot] { @down.patch_samples(@row) }
+
 // The strips of a batch have the same number of pairs, and lie within these columns of pixels.
 pub data Batch { strip_count: Size, pairs_per_strip: u8, columns: Range }
+
+pub fn Batch.strip_size(self) -> Size { 2 * Int(@pairs_per_strip) }
 
 // Returns each strip's patches in turn. It may give up, and return none, once it has found
 // `unknown_limit` patches that aren't any byte.
@@ -23,46 +28,73 @@ pub fn read_patches<P: Photo>(
   unknown_limit: Size?,
   strip_at: fn(Size) -> Strip,
 ) -> List<Pattern>? {
-  var found = Found(batch, counts_unknown: unknown_limit is not none), pixels = List<u8>()
-  var view = plan(image.width(), image.height(), batch, strip_at)
-  while view.next_band() is some(band) {
-    if unknown_limit is some(limit) and found.unknown_count >= limit { return none }
-    size = (band.size() - 1) * image.width() + batch.columns.size()
-    pixels.grow_to(size, 0)
-    image.fetch(band.start * image.width() + batch.columns.start, edit pixels[..size])
-    read_band(edit view, band, pixels[..size], edit found, strip_at)
-  }
-
-  found.finish()
+  Pass(image, batch, unknown_limit, strip_at).finish(image, strip_at)
 }
 
-// Like `read_patches`, but fetches every pixel, and adds it to `totals`.
+// Like `read_patches`, and also adds up every pixel in these rows. No strip may start above them.
 pub fn survey<P: Photo>(
   image: P,
+  rows: Range,
   batch: Batch,
-  edit totals: Totals,
   strip_at: fn(Size) -> Strip,
-) -> List<Pattern> {
-  var found = Found(batch, counts_unknown: false), pixels = List<u8>()
-  var view = plan(image.width(), image.height(), batch, strip_at)
+) -> (List<Pattern>, Totals) {
+  var pass = Pass(image, batch, none, strip_at), totals = Totals(image.width())
   band_rows = max(window.band_bytes / image.width() / averages.group_rows, 1) * averages.group_rows
-  for top in 0..image.height() by band_rows {
-    band = Range { start: top, end: min(top + band_rows, image.height()) }
+  for top in rows.start..rows.end by band_rows {
+    band = Range { start: top, end: min(top + band_rows, rows.end) }
     size = band.size() * image.width()
-    pixels.grow_to(size, 0)
-    image.fetch(top * image.width(), edit pixels[..size])
-    totals.add(pixels[..size])
-    read_band(edit view, band, pixels[batch.columns.start..size], edit found, strip_at)
+    pass.pixels.grow_to(size, 0)
+    image.fetch(top * image.width(), edit pass.pixels[..size])
+    totals.add(pass.pixels[..size])
+    read_band(
+      edit pass.view,
+      band,
+      pass.pixels[batch.columns.start..size],
+      edit pass.found,
+      strip_at,
+    )
   }
 
-  found.finish()
+  (pass.finish(image, strip_at) else panic("there was no limit"), totals)
+}
+
+// One pass down a photo. `pixels` has the band that was fetched last.
+type Pass { view: Window, found: Found, unknown_limit: Size?, pixels: List<u8> }
+
+fn Pass.new<P: Photo>(
+  image: P,
+  batch: Batch,
+  unknown_limit: Size?,
+  strip_at: fn(Size) -> Strip,
+) -> Pass {
+  view = plan(image.width(), image.height(), batch, strip_at)
+  var pixels = List<u8>()
+  pixels.reserve(window.band_bytes)
+  Pass {
+    view,
+    found: Found(batch, counts_unknown: unknown_limit is not none),
+    unknown_limit,
+    pixels,
+  }
+}
+
+// Fetches the rows that are still wanted, and no others unless they're close to those.
+fn Pass.finish<P: Photo>(take self, image: P, strip_at: fn(Size) -> Strip) -> List<Pattern>? {
+  columns = @view.columns
+  while @view.next_band() is some(band) {
+    if @unknown_limit is some(limit) and @found.unknown_count >= limit { return none }
+    size = (band.size() - 1) * image.width() + columns.size()
+    @pixels.grow_to(size, 0)
+    image.fetch(band.start * image.width() + columns.start, edit @pixels[..size])
+    read_band(edit @view, band, @pixels[..size], edit @found, strip_at)
+  }
+
+  @found.flush()
+  take @found.patterns
 }
 
 simd fn plan(width: Extent, height: Extent, batch: Batch, strip_at: fn(Size) -> Strip) -> Window {
-  Window(width, height, batch.columns, batch.strip_count, number => {
-    strip = strip_at(number)
-    strip.down.patch_samples(strip.row)
-  })
+  Window(width, height, batch.columns, batch.strip_count, number => strip_at(number).rows())
 }
 
 simd fn read_band(
@@ -75,7 +107,7 @@ simd fn read_band(
   view.slide(band, pixels, (number, rows) => {
     strip = strip_at(number)
     var starts: RowStarts = [0; patch.side * samples_per_dot]
-    for i, y in strip.down.patch_samples(strip.row) { starts[i] = rows.row_start(y) }
+    for i, y in strip.rows() { starts[i] = rows.row_start(y) }
     for pair in 0..found.pairs_per_strip {
       column = u8(min(Int(strip.first_column) + Int(pair) * strip.step, strip.last_column))
       columns = strip.across.samples(column)
@@ -193,7 +225,7 @@ type Found {
 }
 
 fn Found.new(batch: Batch, counts_unknown: Bool) -> Found {
-  patterns = List.filled(2 * batch.strip_count * batch.pairs_per_strip, patch.unknown)
+  patterns = List.filled(batch.strip_count * batch.strip_size(), patch.unknown)
   Found { pairs_per_strip: batch.pairs_per_strip, patterns, counts_unknown }
 }
 
@@ -234,9 +266,4 @@ simd fn Found.flush(edit self) {
   }
 
   @waiting = 0
-}
-
-fn Found.finish(take self) -> List<Pattern> {
-  @flush()
-  take @patterns
 }

@@ -1,6 +1,8 @@
 import random
 import ./basement { painted }
 import ./plain_scan
+import ./samples { SharedPicture }
+import ./zones
 
 fn any_ruler(extent: Int, edit rng: random.Rng) -> Ruler {
   dot_pixels = 0.9 + rng.float() * if rng.chance(0.5) { 3.0 } else { 20.0 }
@@ -14,12 +16,12 @@ fn plain_samples(axis: Ruler, line: Size) -> plain_scan.Samples {
 
 test "each patch is the plain version's, at any scale and even off the edge" (seed: u32) {
   var rng = random.new(seed)
-  (width, height, grain) = (1 + rng.below(200), 1 + rng.below(120), 1 + rng.below(20))
+  (width, height, grain) = (1 + rng.below(200), 1 + rng.below(1 << rng.below(8)), 1 + rng.below(20))
   levels =
     List.filled_by(97, _ => if rng.chance(0.1) { rng.below(256) } else { 230 * rng.below(2) })
   image =
     painted(width, height, (x, y) => levels[(x / grain + y / grain * 31) % 97] + rng.below(26))
-  strips = List.filled_by(rng.below(12), _ => Strip {
+  strips = List.filled_by(rng.below(30), _ => Strip {
     across: any_ruler(width, edit rng),
     down: any_ruler(height, edit rng),
     row: u8(rng.below(3)),
@@ -36,10 +38,17 @@ test "each patch is the plain version's, at any scale and even off the edge" (se
     plain_scan.read_patch(image, rows, plain_samples(strip.across, column))
   }))
 
-  var totals = Totals(width)
-  expect survey(image, batch, edit totals, number => strips[number]) == expected
+  (surveyed, totals) =
+    survey(image, Range { start: 0, end: height }, batch, number => strips[number])
+  expect surveyed == expected
   expect totals.averages() == plain_scan.average_grays(image)
   expect read_patches(image, batch, none, number => strips[number]) == expected
+
+  // It's the same if several cores share the work, even with fewer rows than cores.
+  shared_image = SharedPicture { image, cores: 1 + rng.below(4) }
+  (in_zones, zone_totals) = zones.survey(shared_image, batch, number => strips[number])
+  expect in_zones == expected and zone_totals.averages() == plain_scan.average_grays(image)
+  expect zones.read_patches(shared_image, batch, none, number => strips[number]) == expected
 
   // It only gives up if there are that many unknown patches.
   limit = rng.below(expected.size + 1)

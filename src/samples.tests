@@ -5,7 +5,8 @@ import ./grid { Grid }
 import ./header { Guess }
 import ./layout { Layout, Protection }
 import ./message { LabelText }
-import ./picture { Picture }
+import ./photo { CoreCount, Photo }
+import ./picture { Extent, Picture }
 
 pub const heater: LabelText = "WH-204817\nInstalled 2024-03-18\nAnode rod due 2028"
 
@@ -42,4 +43,14 @@ pub fn guesses_for(label: Grid) -> List<Guess> {
   })
 
   header.guesses(label.side, corners.patches)
+}
+
+// A picture of any size whose work is shared among some cores, as a large one's is.
+pub data SharedPicture { image: Picture, cores: CoreCount }
+
+pub SharedPicture is Photo {
+  fn width(self) -> Extent { @image.width }
+  fn height(self) -> Extent { @image.height }
+  fn core_count(self) -> CoreCount { @cores }
+  fn fetch(self, at: Size, edit pixels: [u8]) { @image.fetch(at, edit pixels) }
 }

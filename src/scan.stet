@@ -1,7 +1,6 @@
 // Reads a label from a straightened photo. It tries each outline in turn, and each size of label in
 // it, until one makes sense. The trials are sampled in batches, which doesn't change which one
 // wins.
-import ./averages { Totals }
 import ./drawing
 import ./frame { Frame, Span }
 import ./header
@@ -11,14 +10,14 @@ import ./message
 import ./patch
 import ./photo { Photo }
 import ./ruler { samples_per_dot }
-import ./trial { Candidate, Outline, Trials }
+import ./trial { Candidate, Outline }
 
 // Some of the outlines, from `first` up to `end`, with a range of sizes.
 data Attempt { first: Size, end: Size, smallest: Side = min_side, largest: Side = max_side }
 
-// The first outline is nearly always right, so it's tried a few sizes at a time, up to each of
-// these. The larger sizes go together, because their corners share most of their rows.
-const size_steps: List<Side> = [7, 9, 11, 13, 15, 18, 22, 28, 38, 60, 120, max_side]
+// The first outline is nearly always right, so it's tried in steps, up to each of these
+// sizes. The larger sizes go together, because their corners share most of their rows.
+const size_steps: List<Side> = [18, 40, max_side]
 
 // How many outlines are tried before all the rest are tried at once.
 const likely_outlines = 5
@@ -30,16 +29,13 @@ pub fn find_label<P: Photo>(image: P) -> Reading? {
   }
 
   // A picture that's cropped to the label's edges is read without the frame, which may be gone.
-  whole_picture = [
-    Outline {
-      across: Span { start: 0.0, end: F64(image.width()) },
-      down: Span { start: 0.0, end: F64(image.height()) },
-      inset: F64(drawing.border),
-    },
-  ]
+  whole_picture = Outline {
+    across: Span { start: 0.0, end: F64(image.width()) },
+    down: Span { start: 0.0, end: F64(image.height()) },
+    inset: F64(drawing.border),
+  }
 
-  var totals = Totals(image.width())
-  cropped = Trials(image, whole_picture, min_side, max_side).survey(image, edit totals)
+  (cropped, totals) = trial.survey(image, whole_picture)
   unframed = first_reading(image, cropped).map(((reading, _)) => reading)
   if unframed?.spoiled_patches() == 0 { return unframed }
 
@@ -51,8 +47,9 @@ pub fn find_label<P: Photo>(image: P) -> Reading? {
   // A frame that has lost a side only counts if no whole frame can be read.
   outlines = whole_frames + lines.open_frames().map(outline_of)
   for attempt in attempts(outlines.size) {
-    trials = Trials(image, outlines[attempt.first..attempt.end], attempt.smallest, attempt.largest)
-    (reading, index) = first_reading(image, trials.candidates(image)) else continue
+    tried = outlines[attempt.first..attempt.end]
+    candidates = trial.candidates(image, tried, attempt.smallest, attempt.largest)
+    (reading, index) = first_reading(image, candidates) else continue
     winner = attempt.first + index
     end = if winner < whole_frames.size { whole_frames.size } else { outlines.size }
     return improved(image, reading, outlines[winner + 1..end])
@@ -94,7 +91,7 @@ fn first_reading<P: Photo>(image: P, take candidates: List<Candidate>) -> (Readi
 fn improved<P: Photo>(image: P, take best: Reading, outlines: [Outline]) -> Reading {
   if best.spoiled_patches() == 0 { return best }
 
-  var candidates = Trials(image, outlines, best.side, best.side).candidates(image)
+  var candidates = trial.candidates(image, outlines, best.side, best.side)
   candidates.retain(candidate => spoiled_headers(candidate) < best.spoiled_patches())
   thin_out(edit candidates, image)
   for candidate in candidates {

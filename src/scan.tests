@@ -4,7 +4,7 @@ import ./layout { Layout }
 import ./message { LabelText }
 import ./picture { Picture }
 import ./plain_scan
-import ./samples { drawn, heater, is_in_corner, random_label }
+import ./samples { SharedPicture, drawn, heater, is_in_corner, random_label }
 
 const heater_layout = Layout { side: 11, protection: :medium }
 
@@ -13,10 +13,12 @@ fn printed(text: LabelText, chosen: Layout, dot_pixels: Int) -> Picture {
   resized(image, image.width * dot_pixels, image.height * dot_pixels)
 }
 
-// Every picture in these tests is also read by the plain version, which has to agree.
+// Every picture in these tests is also read by the plain version, and on several cores, and all
+// three have to agree.
 fn found_in(image: Picture) -> Reading? {
   reading = find_label(image)
   expect reading == plain_scan.find_label(image)
+  expect reading == find_label(SharedPicture { image, cores: 2 + image.width % 3 })
   reading
 }
 

@@ -1,16 +1,18 @@
 // A trial lays a label of one size over one outline in a photo. This reads what it would hold.
+import cores
 import ./averages { Totals }
 import ./frame { Span }
 import ./grid { Grid }
 import ./header { Guess }
 import ./label
-import ./layout { Side, header_side }
+import ./layout { Side, header_side, max_side, min_side }
 import ./patch { Pattern }
 import ./photo { Photo }
 import ./picture { Extent }
 import ./ruler { Ruler }
 import ./sampler { Batch, Strip }
 import ./window { Range }
+import ./zones
 
 // Dots can't be told apart at less than a pixel each. This leaves room for an error of measurement.
 const min_dot_pixels = 0.9
@@ -25,14 +27,70 @@ pub data Candidate { outline: Size, side: Side, across: Ruler, down: Ruler, gues
 data Trial { outline: u16, side: u8 }
 
 // Every size in a range, over each of some outlines.
-pub type Trials { outlines: [Outline], width: Extent, height: Extent, trials: List<Trial> }
+type Trials { outlines: [Outline], width: Extent, height: Extent, trials: List<Trial> }
 
-pub fn Trials.new<P: Photo>(
+// A batch of more trials than this is shared among the cores by size, and not by rows. Then nothing
+// has to be sorted out first, and only the core with the largest dots needs a tall window.
+const max_zoned_trials = 500
+
+// The largest side in each such share. They take about as long as each other.
+const share_ends: List<Side> = [18, 60, 150, max_side]
+
+// Tries each of the outlines at each size in a range, and returns the trials that their corners
+// don't rule out, in order.
+pub fn candidates<P: Photo>(
   image: P,
   outlines: [Outline],
   smallest: Side,
   largest: Side,
-) -> Trials {
+) -> List<Candidate> {
+  if outlines.size * (largest - smallest + 1) <= max_zoned_trials {
+    all = Trials(image, outlines, smallest, largest)
+    corners = zones.read_patches(image, all.batch(), none, number => all.corner_strip(number))
+    return all.vote(corners else panic("there was no limit"))
+  }
+
+  shares = List
+    .filled_by(share_ends.size, i => {
+      (
+        max(smallest, if i == 0 { smallest } else { share_ends[i - 1] + 1 }),
+        min(largest, share_ends[i]),
+      )
+    })
+    .filter(((first, last)) => first <= last)
+
+  var found = if image.core_count() == 1 {
+    shares.flat_map(((first, last)) => candidates_on_one_core(image, outlines, first, last))
+  } else {
+    cores
+      .map(shares, ((first, last)) => candidates_on_one_core(image, outlines, first, last))
+      .flatten()
+  }
+
+  found.sort_by(candidate => candidate.outline)
+  found
+}
+
+fn candidates_on_one_core<P: Photo>(
+  image: P,
+  outlines: [Outline],
+  smallest: Side,
+  largest: Side,
+) -> List<Candidate> {
+  all = Trials(image, outlines, smallest, largest)
+  corners = sampler.read_patches(image, all.batch(), none, number => all.corner_strip(number))
+  all.vote(corners else panic("there was no limit"))
+}
+
+// Like `candidates` for one outline and every size, and adds up the whole photo in the same pass.
+pub fn survey<P: Photo>(image: P, outline: Outline) -> (List<Candidate>, Totals) {
+  outlines = [outline]
+  all = Trials(image, outlines, min_side, max_side)
+  (corners, totals) = zones.survey(image, all.batch(), number => all.corner_strip(number))
+  (all.vote(corners), totals)
+}
+
+fn Trials.new<P: Photo>(image: P, outlines: [Outline], smallest: Side, largest: Side) -> Trials {
   var all = Trials { outlines, width: image.width(), height: image.height(), trials: [] }
   all.trials.reserve(outlines.size * (largest - smallest + 1))
   for outline in 0..outlines.size {
@@ -45,17 +103,6 @@ pub fn Trials.new<P: Photo>(
   }
 
   all
-}
-
-// Returns the trials that their corners don't rule out, in order.
-pub fn Trials.candidates<P: Photo>(self, image: P) -> List<Candidate> {
-  corners = sampler.read_patches(image, @batch(), none, number => @corner_strip(number))
-  @vote(corners else panic("there was no limit"))
-}
-
-// Like `candidates`, and adds up the whole photo in the same pass.
-pub fn Trials.survey<P: Photo>(self, image: P, edit totals: Totals) -> List<Candidate> {
-  @vote(sampler.survey(image, @batch(), edit totals, number => @corner_strip(number)))
 }
 
 inline fn Trials.rulers(self, trial: Trial) -> (Ruler, Ruler) {
@@ -106,7 +153,7 @@ pub fn Candidate.grid<P: Photo>(self, image: P, unknown_limit: Size) -> Grid? {
   limit = unknown_limit + @side % 2 * @side
   columns = columns_under([@across.span(@side)], image.width())
   batch = Batch { strip_count: @side, pairs_per_strip: u8(pairs), columns }
-  patterns = try sampler.read_patches(image, batch, limit, row => @strip(row, 0))
+  patterns = try zones.read_patches(image, batch, limit, row => @strip(row, 0))
   grid.of(@side, (row, column) => {
     patterns[2 * pairs * row + if column == @side - 1 { 2 * pairs - 1 } else { column }]
   })
@@ -142,7 +189,7 @@ pub fn screen<P: Photo>(edit candidates: List<Candidate>, image: P) {
 
   columns = columns_under(candidates.map(each => each.across.span(each.side)), image.width())
   batch = Batch { strip_count: probes.size, pairs_per_strip: 1, columns }
-  pairs = sampler.read_patches(image, batch, none, number => {
+  pairs = zones.read_patches(image, batch, none, number => {
     probe = probes[number]
     candidates[probe.candidate].strip(probe.row, probe.column)
   }) else panic("there was no limit")
