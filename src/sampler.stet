@@ -15,8 +15,42 @@ pub data Strip { across: Ruler, down: Ruler, row: u8, first_column: u8, step: u8
 // The rows of pixels that it needs, from the top down.
 pub inline fn Strip.rows(self) -> [u32; patch.side * samples_per_dot] { @down.patch_samples(@row) }
 
+inline fn Strip.columns(self, pair: u8) -> Samples {
+  @across.samples(u8(min(Int(@first_column) + Int(pair) * @step, @last_column)))
+}
+
 // The strips of a batch have the same number of pairs, and lie within these columns of pixels.
-pub data Batch { strip_count: Size, pairs_per_strip: u8, columns: Range }
+//
+// Where many strips overlap, the window has to be as tall as the tallest, and fresh memory is slow.
+// With `splits_tall_strips`, a tall one is read as three jobs, one for each row of dots.
+pub data Batch {
+  strip_count: Size,
+  pairs_per_strip: u8,
+  columns: Range,
+  splits_tall_strips: Bool = false,
+}
+
+const min_tall_dot_pixels = 12.0
+
+inline fn Batch.splits(self, strip: Strip) -> Bool {
+  @splits_tall_strips and strip.down.dot_pixels >= min_tall_dot_pixels
+}
+
+fn Batch.job_count(self) -> Size {
+  @strip_count * if @splits_tall_strips { patch.side } else { 1 }
+}
+
+// Returns a job's strip and its row of dots. A strip that isn't split is read by the job for its
+// last row. That has the lowest number, so it runs last even if the others end at the same pixel.
+inline fn Batch.task_of(self, job: Size) -> (Size, Size) {
+  if @splits_tall_strips {
+    (job / patch.side, last_dot_row - job % patch.side)
+  } else {
+    (job, last_dot_row)
+  }
+}
+
+const last_dot_row = patch.side - 1
 
 pub fn Batch.strip_size(self) -> Size { 2 * Int(@pairs_per_strip) }
 
@@ -94,7 +128,17 @@ fn Pass.finish<P: Photo>(take self, image: P, strip_at: fn(Size) -> Strip) -> Li
 }
 
 simd fn plan(width: Extent, height: Extent, batch: Batch, strip_at: fn(Size) -> Strip) -> Window {
-  Window(width, height, batch.columns, batch.strip_count, number => strip_at(number).rows())
+  Window(width, height, batch.columns, batch.job_count(), job => {
+    (number, dot_row) = batch.task_of(job)
+    strip = strip_at(number)
+    if not batch.splits(strip) {
+      return if dot_row == last_dot_row { strip.rows() } else { none }
+    }
+
+    all = strip.rows()
+    (a, b, c) = (all[3 * dot_row], all[3 * dot_row + 1], all[3 * dot_row + 2])
+    [a, a, a, b, b, b, c, c, c]
+  })
 }
 
 simd fn read_band(
@@ -104,16 +148,37 @@ simd fn read_band(
   edit found: Found,
   strip_at: fn(Size) -> Strip,
 ) {
-  view.slide(band, pixels, (number, rows) => {
+  view.slide(band, pixels, (job, rows) => {
+    (number, dot_row) = found.batch.task_of(job)
     strip = strip_at(number)
+    if found.batch.splits(strip) {
+      return read_dot_row(rows, strip, number, dot_row, edit found)
+    }
+
     var starts: RowStarts = [0; patch.side * samples_per_dot]
     for i, y in strip.rows() { starts[i] = rows.row_start(y) }
-    for pair in 0..found.pairs_per_strip {
-      column = u8(min(Int(strip.first_column) + Int(pair) * strip.step, strip.last_column))
-      columns = strip.across.samples(column)
-      found.add(number * found.pairs_per_strip + pair, dot_totals(rows, starts, columns))
+    for pair in 0..found.batch.pairs_per_strip {
+      columns = strip.columns(pair)
+      found.add(number * found.batch.pairs_per_strip + pair, dot_totals(rows, starts, columns))
     }
   })
+}
+
+simd fn read_dot_row(rows: Window, strip: Strip, number: Size, dot_row: Size, edit found: Found) {
+  hint.no_inline()
+
+  ys = strip.rows()
+  (a, b, c) = (ys[3 * dot_row], ys[3 * dot_row + 1], ys[3 * dot_row + 2])
+  starts = [rows.row_start(a), rows.row_start(b), rows.row_start(c)]
+  for pair in 0..found.batch.pairs_per_strip {
+    at = number * found.batch.pairs_per_strip + pair
+    totals = scattered_totals(rows, starts, strip.columns(pair))
+    if dot_row < last_dot_row {
+      found.upper_totals[at][dot_row] = totals
+    } else {
+      found.add(at, [found.upper_totals[at][0], found.upper_totals[at][1], totals])
+    }
+  }
 }
 
 const pair_dots = 2 * patch.side
@@ -131,7 +196,11 @@ inline fn dot_totals(rows: Window, starts: RowStarts, columns: Samples) -> DotTo
   }
 
   if max(Int(lasts[2]) - firsts[0], Int(lasts[5]) - firsts[3]) >= window.overrun {
-    return scattered_totals(rows, starts, columns)
+    return [
+      scattered_totals(rows, starts[0..3], columns),
+      scattered_totals(rows, starts[3..6], columns),
+      scattered_totals(rows, starts[6..9], columns),
+    ]
   }
 
   var totals = shuffled_totals(rows, starts, columns, firsts[0])
@@ -185,25 +254,25 @@ inline fn shuffled_totals(
   totals
 }
 
-// Loads one sample at a time, which vector code would only do more slowly.
-fn scattered_totals(rows: Window, starts: RowStarts, columns: Samples) -> DotTotals {
+// Adds up one row of dots a sample at a time, which vector code would only do more slowly.
+fn scattered_totals(rows: Window, starts: [Size], columns: Samples) -> [u16; dot_lanes] {
+  require starts.size == samples_per_dot
+
   hint.no_inline()
 
-  (left, size) = (rows.columns.start, rows.columns.size())
-  var totals: DotTotals = [[0; dot_lanes]; patch.side]
-  for dot_row in 0..patch.side {
-    upper = rows.pixels[starts[3 * dot_row]..][..size]
-    middle = rows.pixels[starts[3 * dot_row + 1]..][..size]
-    lower = rows.pixels[starts[3 * dot_row + 2]..][..size]
-    for dot in 0..pair_dots {
-      var total = 0
-      for sample in 0..samples_per_dot {
-        x = columns[sample][dot] - left
-        total += Int(upper[x]) + middle[x] + lower[x]
-      }
-
-      totals[dot_row][dot] = u16(total)
+  size = rows.columns.size()
+  upper = rows.pixels[starts[0]..][..size]
+  middle = rows.pixels[starts[1]..][..size]
+  lower = rows.pixels[starts[2]..][..size]
+  var totals = [u16(0); dot_lanes]
+  for dot in 0..pair_dots {
+    var total = 0
+    for sample in 0..samples_per_dot {
+      x = columns[sample][dot] - rows.columns.start
+      total += Int(upper[x]) + middle[x] + lower[x]
     }
+
+    totals[dot] = u16(total)
   }
 
   totals
@@ -213,8 +282,9 @@ fn scattered_totals(rows: Window, starts: RowStarts, columns: Samples) -> DotTot
 const waiting_pairs = 8
 
 type Found {
-  pairs_per_strip: u8,
+  batch: Batch,
   patterns: List<Pattern>,
+  upper_totals: List<[[u16; dot_lanes]; last_dot_row]>,  // These are for the pairs of split strips.
   counts_unknown: Bool,
   unknown_count: Size = 0,
 
@@ -226,7 +296,9 @@ type Found {
 
 fn Found.new(batch: Batch, counts_unknown: Bool) -> Found {
   patterns = List.filled(batch.strip_count * batch.strip_size(), patch.unknown)
-  Found { pairs_per_strip: batch.pairs_per_strip, patterns, counts_unknown }
+  split_pairs = if batch.splits_tall_strips { patterns.size / 2 } else { 0 }
+  upper_totals = List.filled(split_pairs, [[u16(0); dot_lanes]; last_dot_row])
+  Found { batch, patterns, upper_totals, counts_unknown }
 }
 
 inline fn Found.add(edit self, number: Size, totals: DotTotals) {

@@ -5,7 +5,7 @@ import ./samples { SharedPicture }
 import ./zones
 
 fn any_ruler(extent: Int, edit rng: random.Rng) -> Ruler {
-  dot_pixels = 0.9 + rng.float() * if rng.chance(0.5) { 3.0 } else { 20.0 }
+  dot_pixels = 0.9 + rng.float() * if rng.chance(0.5) { 3.0 } else { 35.0 }
   Ruler { first_dot: F64(extent) * (rng.float() - 0.2), dot_pixels, extent }
 }
 
@@ -31,7 +31,13 @@ test "each patch is the plain version's, at any scale and even off the edge" (se
   })
 
   columns = Range { start: 0, end: width }
-  batch = Batch { strip_count: strips.size, pairs_per_strip: u8(1 + rng.below(4)), columns }
+  batch = Batch {
+    strip_count: strips.size,
+    pairs_per_strip: u8(1 + rng.below(4)),
+    columns,
+    splits_tall_strips: rng.chance(0.5),
+  }
+
   expected = strips.flat_map(strip => List.filled_by(2 * batch.pairs_per_strip, i => {
     column = min(strip.first_column + i / 2 * strip.step, strip.last_column) + i % 2
     rows = plain_samples(strip.down, strip.row)

@@ -33,6 +33,9 @@ type Trials { outlines: [Outline], width: Extent, height: Extent, trials: List<T
 // has to be sorted out first, and only the core with the largest dots needs a tall window.
 const max_zoned_trials = 500
 
+// Beyond this, the halves of split strips would take more memory than a tall window.
+const max_split_trials = 2000
+
 // The largest side in each such share. They take about as long as each other.
 const share_ends: List<Side> = [18, 60, 150, max_side]
 
@@ -112,7 +115,13 @@ inline fn Trials.rulers(self, trial: Trial) -> (Ruler, Ruler) {
 
 fn Trials.batch(self) -> Batch {
   columns = columns_under(@outlines.map(outline => outline.across), @width)
-  Batch { strip_count: @trials.size * header.corners_side, pairs_per_strip: 2, columns }
+  strip_count = @trials.size * header.corners_side
+  Batch {
+    strip_count,
+    pairs_per_strip: 2,
+    columns,
+    splits_tall_strips: @trials.size <= max_split_trials,
+  }
 }
 
 inline fn Trials.corner_strip(self, number: Size) -> Strip {

@@ -46,20 +46,21 @@ pub type Window {
   slot_count: Size,
 }
 
-// `rows_of` lists a job's rows, with the highest first and the lowest last.
+// `rows_of` lists a job's rows, with the highest first and the lowest last, or is none to skip it.
+// Jobs that end at the same row run from the highest number to the lowest.
 pub inline fn Window.new<n>(
   width: Extent,
   height: Extent,
   columns: Range,
   job_count: Size,
-  rows_of: fn(Size) -> [u32; n],
+  rows_of: fn(Size) -> [u32; n]?,
 ) -> Window {
   require n > 0, job_count < no_job
 
   var marks = List.filled(height, u8(0)), rows = List.filled(height, Row {})
   var next_job = List.filled(job_count, no_job)
   for job, edit next in next_job {
-    needed = rows_of(job)
+    needed = rows_of(job) else continue
     for y in needed { marks[y] = 1 }
     edit last = rows[needed[n - 1]]
     next = replace(edit last.first_job, u32(job))
