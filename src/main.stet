@@ -1,8 +1,10 @@
 // The command line. This is the only module that touches files and streams.
 import cli
+import file_changes
 import io
 import system { Disk }
 import ./drawing
+import ./grid { Grid }
 import ./label { Reading }
 import ./layout { Layout, Protection }
 import ./message { LabelText }
@@ -45,16 +47,31 @@ fn print_label(lines: [Text], options: PrintOptions) -> u8 {
     )
   }
 
-  patches = label.encode(text, chosen)
-  io.save_or_print(
-    options.out.path(),
-    add => drawing.write(patches, options.dot_size, add),
-  ) catch e {
+  write_picture(label.encode(text, chosen), options.dot_size, options.out.path()) catch e {
     return io.report(exit_lost_output, "dotlabel: {e}")
   }
 
   io.print_error(describe(chosen, text.size))
   0
+}
+
+fn write_picture(patches: Grid, dot_size: Zoom, out: Path?) {
+  if out is some(path) and is_regular_or_new(path) {
+    // This saves just as `save_or_print` would, but writes each piece while it's still in the
+    // cache.
+    file_changes.save_by_writer(path, (edit writer) => drawing.write(patches, dot_size, piece => {
+      writer.add(piece)
+      writer.flush()
+    }))
+  } else {
+    io.save_or_print(out, add => drawing.write(patches, dot_size, add))
+  }
+}
+
+fn is_regular_or_new(path: Path) -> Bool {
+  // If it can't be looked at, saving it the other way says why.
+  stat = io.stat_no_follow(path) catch _ { return false }
+  (stat?.kind else :file) is :file
 }
 
 fn describe(chosen: Layout, text_size: Size) -> Text {

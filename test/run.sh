@@ -24,6 +24,13 @@ expect_text err 'allowance: any 13 spoiled patches'
 expect_exit 0 "$PROGRAM" print WH-204817 'Installed 2024-03-18' --out -
 cmp out label.pgm
 
+# An output that's a link is followed, and one that's a device is written in place.
+ln -s target.pgm link.pgm
+expect_exit 0 "$PROGRAM" print WH-204817 'Installed 2024-03-18' --out link.pgm
+test -L link.pgm
+cmp target.pgm label.pgm
+expect_exit 0 "$PROGRAM" print WH-204817 --out /dev/null
+
 printf 'WH-204817\nInstalled 2024-03-18\n' > expected
 expect_exit 0 "$PROGRAM" read label.pgm
 diff expected out
