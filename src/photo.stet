@@ -9,8 +9,15 @@ pub type CoreCount = Int where 1 <= it <= max_cores
 const max_cores = 4
 const min_shared_pixels = 4_000_000
 
+// Each core keeps a few numbers for every row and column, which would outweigh a thin picture.
+const min_shared_extent = 256
+
 pub fn cores_for(width: Extent, height: Extent) -> CoreCount {
-  if width * height < min_shared_pixels { 1 } else { min(cores.count(), max_cores) }
+  if width * height < min_shared_pixels or min(width, height) < min_shared_extent {
+    1
+  } else {
+    min(cores.count(), max_cores)
+  }
 }
 
 pub trait Photo {

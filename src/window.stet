@@ -57,7 +57,9 @@ pub inline fn Window.new<n>(
 ) -> Window {
   require n > 0, job_count < no_job
 
-  var marks = List.filled(height, u8(0)), rows = List.filled(height, Row {})
+  // A picture that's too narrow for any label has no jobs, and may have any number of rows.
+  row_count = if job_count == 0 { 0 } else { height }
+  var marks = List.filled(row_count, u8(0)), rows = List.filled(row_count, Row {})
   var next_job = List.filled(job_count, no_job)
   for job, edit next in next_job {
     needed = rows_of(job) else continue
