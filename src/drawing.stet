@@ -1,6 +1,6 @@
 // How a label looks. From the outside in, it has a blank margin, a dark frame, a blank gap and then
 // the patches. The frame and the gap are each one dot thick.
-import ./grid { Grid }
+import ./grid { Grid, GridSide }
 import ./patch
 import ./picture { Zoom }
 
@@ -13,7 +13,7 @@ const ink: u8 = 0
 const paper: u8 = 255
 
 // The width in dots of a label with this many patches along each side, including its border.
-pub fn width_in_dots(side: Size) -> Size { side * patch.side + 2 * border }
+pub fn width_in_dots(side: GridSide) -> Size { side * patch.side + 2 * border }
 
 // Passes the label's PGM file to `add`, in pieces.
 pub fn write<E>(label: Grid, dot_pixels: Zoom, add: fn([u8]) fails E) {

@@ -84,7 +84,7 @@ pub simd fn add_multiple(edit sums: [u8], terms: [u8], factor: u8) {
 pub simd fn evaluate(coefficients: [u8], count: Size) -> List<u8> {
   require coefficients.size <= 256, count <= 256
 
-  tested claim result.size == count
+  claim result.size == count
 
   var values = List<u8>()
   for first in 0..count by lanes {

@@ -112,6 +112,10 @@ fn read_label(file: cli.FileOrDash) -> u8 {
 
 // A file of the usual kind is read in place, a few rows at a time. Anything else is read whole.
 fn search(path: Path?) -> Reading? {
+  claim if succeeds and result is some(sure) {
+    any message.unpack(_) returned some(text) { text == sure.text }
+  }
+
   opened = if path is some(named) { open_if_regular(named) } else { io.open_stdin() }
   bytes = match take opened {
     some(file) => {

@@ -64,60 +64,38 @@ fn turned_once(pattern: Pattern) -> Pattern {
 
 // Reads a patch from the gray of each dot, where 0 is black. It's unknown if it's smudged, which
 // means that its dots are all much alike, or that one is in the middle fifth of their range.
-pub fn from_grays(grays: [u8; dot_count]) -> Pattern {
+pub inline fn from_grays(grays: [u8; dot_count]) -> Pattern {
   claim every byte: u8 {
     if shows(grays, of_byte(byte)) { result == of_byte(byte) }
   }
 
   claim if spread(grays) < 16 { result == unknown }
 
-  darkest = grays.min() else panic("a patch has dots")
-  lightest = grays.max() else panic("a patch has dots")
-  contrast = Int(lightest - darkest)
-  if contrast < min_contrast { return unknown }
-
-  dark_dots = dots_darker_than(grays, darkest + (2 * contrast).ceil_div(5))
-  dots_not_light = dots_darker_than(grays, lightest - (2 * contrast).ceil_div(5) + 1)
-  if dark_dots == dots_not_light { dark_dots } else { unknown }
+  // Nothing here branches, so a loop over several patches becomes vector code.
+  (darkest, lightest) = gray_range(grays)
+  contrast = u16(lightest - darkest)
+  reach = (2 * contrast + 4) / 5
+  dark_dots = dots_darker_than(grays, u16(darkest) + reach)
+  dots_not_light = dots_darker_than(grays, u16(lightest) + 1 - reach)
+  if (contrast >= min_contrast) & (dark_dots == dots_not_light) { dark_dots } else { unknown }
 }
 
-// Reads 16 patches at once, each in a lane of its own. `grays` has a row for each dot.
-pub inline fn from_gray_lanes(grays: [[u8; 16]; dot_count]) -> [Pattern; 16] {
-  var darkest = [u8(255); 16], lightest = [u8(0); 16]
-  for dot in 0..dot_count {
-    for k in 0..16 { darkest[k] = min(darkest[k], grays[dot][k]) }
-    for k in 0..16 { lightest[k] = max(lightest[k], grays[dot][k]) }
-  }
+inline fn gray_range(grays: [u8; dot_count]) -> (u8, u8) {
+  claim result.0 == grays.min() and result.1 == grays.max()
 
-  var reach = [u16(0); 16], is_smudged = [u16(0); 16], dots = [u16(0); 16]
-  for k in 0..16 {
-    contrast = u16(lightest[k] - darkest[k])
-    reach[k] = (2 * contrast + 4) / 5
-    is_smudged[k] = if contrast < min_contrast { 1 } else { 0 }
-  }
-
-  for dot in 0..dot_count {
-    for k in 0..16 {
-      is_dark_dot = u16(grays[dot][k]) < u16(darkest[k]) + reach[k]
-      is_light_dot = u16(grays[dot][k]) + reach[k] > u16(lightest[k])
-      dots[k] |= if is_dark_dot { u16(1) << dot } else { 0 }
-      is_smudged[k] |= if is_dark_dot == is_light_dot { 1 } else { 0 }
-    }
-  }
-
-  var patterns = [unknown; 16]
-  for k in 0..16 {
-    patterns[k] = if is_smudged[k] == 0 { dots[k] } else { unknown }
-  }
-
-  patterns
+  [a, b, c, d, e, f, g, h, i] = grays
+  darkest = min(min(min(a, b), min(c, d)), min(min(e, f), min(g, min(h, i))))
+  (darkest, max(max(max(a, b), max(c, d)), max(max(e, f), max(g, max(h, i)))))
 }
 
-fn dots_darker_than(grays: [u8; dot_count], limit: Int) -> Pattern {
+inline fn dots_darker_than(grays: [u8; dot_count], limit: u16) -> Pattern {
   claim every dot in 0..9 { is_dark(result, dot) == (grays[dot] < limit) }
 
   var dots = u16(0)
-  for dot in 0..dot_count { dots |= u16(Int(grays[dot] < limit)) << dot }
+  for dot in 0..dot_count {
+    dots |= if u16(grays[dot]) < limit { u16(1) << dot } else { 0 }
+  }
+
   dots
 }
 

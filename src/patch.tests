@@ -36,3 +36,31 @@ test "a patch that's scraped, rusted over or partly smeared is unknown" {
   expect from_grays([90, 105, 92, 104, 90, 103, 91, 105, 90]) == unknown
   expect from_grays([0, 255, 0, 255, 128, 255, 0, 255, 0]) == unknown
 }
+
+fn plain_from_grays(grays: [u8; dot_count]) -> Pattern {
+  darkest = grays.min() else panic("a patch has dots")
+  lightest = grays.max() else panic("a patch has dots")
+  contrast = Int(lightest - darkest)
+  if contrast < min_contrast { return unknown }
+
+  dark_dots = plain_dots_darker_than(grays, darkest + (2 * contrast).ceil_div(5))
+  dots_not_light = plain_dots_darker_than(grays, lightest - (2 * contrast).ceil_div(5) + 1)
+  if dark_dots == dots_not_light { dark_dots } else { unknown }
+}
+
+fn plain_dots_darker_than(grays: [u8; dot_count], limit: Int) -> Pattern {
+  var dots = u16(0)
+  for dot in 0..dot_count { dots |= u16(Int(grays[dot] < limit)) << dot }
+  dots
+}
+
+test "light, dark and smudged begin at exactly the plain version's grays" (low: u8, high: u8) {
+  for gray in 0..256 {
+    grays = [low, high, low, high, u8(gray), low, high, high, low]
+    expect from_grays(grays) == plain_from_grays(grays)
+  }
+}
+
+test "any grays are read as the plain version reads them" (grays: [u8; dot_count]) {
+  expect from_grays(grays) == plain_from_grays(grays)
+}

@@ -43,7 +43,7 @@ pub fn Encoder.encode(self, data: [u8]) -> List<u8> {
 pub fn repair(received: [u8?], check_size: Size) -> List<u8>? {
   require check_size <= received.size <= max_block_size
 
-  tested claim if result is some(repaired) { repaired.size == received.size }
+  claim if result is some(repaired) { repaired.size == received.size }
 
   // Each position is known by a power of 2, which is called its locator.
   last = received.size - 1

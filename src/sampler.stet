@@ -327,7 +327,13 @@ simd fn Found.flush(edit self) {
     }
   }
 
-  patterns = patch.from_gray_lanes(grays)
+  var patterns = [patch.unknown; 2 * waiting_pairs]
+  for k in 0..2 * waiting_pairs {
+    var dots = [u8(0); patch.dot_count]
+    for dot in 0..patch.dot_count { dots[dot] = grays[dot][k] }
+    patterns[k] = patch.from_grays(dots)
+  }
+
   for i in 0..@waiting {
     @patterns[2 * @numbers[i]] = patterns[2 * i]
     @patterns[2 * @numbers[i] + 1] = patterns[2 * i + 1]

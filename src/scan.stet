@@ -24,7 +24,7 @@ const likely_outlines = 5
 
 pub fn find_label<P: Photo>(image: P) -> Reading? {
   // The text has passed its checksum. The claims below pass this up from `label.decode`.
-  tested claim if succeeds and result is some(sure) {
+  claim if succeeds and result is some(sure) {
     any message.unpack(_) returned some(text) { text == sure.text }
   }
 
@@ -78,6 +78,10 @@ fn attempts(outline_count: Size) -> List<Attempt> {
 
 // Returns the reading of the first candidate that has one, and the index of its outline.
 fn first_reading<P: Photo>(image: P, take candidates: List<Candidate>) -> (Reading, Size)? {
+  claim if succeeds and result is some((sure, _)) {
+    any message.unpack(_) returned some(text) { text == sure.text }
+  }
+
   thin_out(edit candidates, image)
   for candidate in candidates {
     if read_label(image, candidate, none) is some(reading) { return (reading, candidate.outline) }
@@ -89,6 +93,10 @@ fn first_reading<P: Photo>(image: P, take candidates: List<Candidate>) -> (Readi
 // A frame that's a little off can still be read, but shows damage that isn't there. So this returns
 // the first reading with the least damage, among `best` and those of its size in other outlines.
 fn improved<P: Photo>(image: P, take best: Reading, outlines: [Outline]) -> Reading {
+  claim if succeeds {
+    result == old best or any message.unpack(_) returned some(text) { text == result.text }
+  }
+
   if best.spoiled_patches() == 0 { return best }
 
   var candidates = trial.candidates(image, outlines, best.side, best.side)
@@ -114,6 +122,10 @@ fn thin_out<P: Photo>(edit candidates: List<Candidate>, image: P) {
 
 // It may return none in place of a reading with `to_beat` or more spoiled patches.
 fn read_label<P: Photo>(image: P, candidate: Candidate, to_beat: Size?) -> Reading? {
+  claim if succeeds and result is some(sure) {
+    any message.unpack(_) returned some(text) { text == sure.text }
+  }
+
   var limit: Size = 0
   for guess in candidate.guesses { limit = max(limit, guess.layout.most_unknown() + 1) }
   label.decode(try candidate.grid(image, min(limit, to_beat else limit)), candidate.guesses)
