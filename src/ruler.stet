@@ -1,5 +1,4 @@
 // Where a label's dots are along one axis of a picture, and which pixels stand for each.
-import hint
 import ./frame { Span }
 import ./layout { Side }
 import ./patch
@@ -40,8 +39,7 @@ pub inline fn Ruler.samples(self, line: u8) -> Samples {
 // this.
 const vector_limit = 1 << 30
 
-fn Ruler.samples_in_huge_picture(self, line: u8) -> Samples {
-  hint.no_inline()
+simd fn Ruler.samples_in_huge_picture(self, line: u8) -> Samples {
   @samples_by(line, position => u32(position.to_int_clamped(0, @extent - 1)))
 }
 

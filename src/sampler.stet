@@ -1,6 +1,5 @@
 // Reads patches from a photo. A whole batch of them takes one pass down it, in which each row that
 // they need is fetched once. They're read in pairs, side by side, since a corner is that wide.
-import hint
 import ./averages { Totals }
 import ./patch { Pattern }
 import ./photo { Photo }
@@ -165,8 +164,6 @@ simd fn read_band(
 }
 
 simd fn read_dot_row(rows: Window, strip: Strip, number: Size, dot_row: Size, edit found: Found) {
-  hint.no_inline()
-
   ys = strip.rows()
   (a, b, c) = (ys[3 * dot_row], ys[3 * dot_row + 1], ys[3 * dot_row + 2])
   starts = [rows.row_start(a), rows.row_start(b), rows.row_start(c)]
@@ -196,11 +193,7 @@ inline fn dot_totals(rows: Window, starts: RowStarts, columns: Samples) -> DotTo
   }
 
   if max(Int(lasts[2]) - firsts[0], Int(lasts[5]) - firsts[3]) >= window.overrun {
-    return [
-      scattered_totals(rows, starts[0..3], columns),
-      scattered_totals(rows, starts[3..6], columns),
-      scattered_totals(rows, starts[6..9], columns),
-    ]
+    return large_dot_totals(rows, starts, columns)
   }
 
   var totals = shuffled_totals(rows, starts, columns, firsts[0])
@@ -254,25 +247,29 @@ inline fn shuffled_totals(
   totals
 }
 
-// Adds up one row of dots a sample at a time, which vector code would only do more slowly.
+// If this were inlined, `read_band` would lose its version for AVX-512.
+simd fn large_dot_totals(rows: Window, starts: RowStarts, columns: Samples) -> DotTotals {
+  [
+    scattered_totals(rows, starts[0..3], columns),
+    scattered_totals(rows, starts[3..6], columns),
+    scattered_totals(rows, starts[6..9], columns),
+  ]
+}
+
+// Adds up one row of dots, with a load for each sample.
 fn scattered_totals(rows: Window, starts: [Size], columns: Samples) -> [u16; dot_lanes] {
   require starts.size == samples_per_dot
-
-  hint.no_inline()
 
   size = rows.columns.size()
   upper = rows.pixels[starts[0]..][..size]
   middle = rows.pixels[starts[1]..][..size]
   lower = rows.pixels[starts[2]..][..size]
   var totals = [u16(0); dot_lanes]
-  for dot in 0..pair_dots {
-    var total = 0
-    for sample in 0..samples_per_dot {
-      x = columns[sample][dot] - rows.columns.start
-      total += Int(upper[x]) + middle[x] + lower[x]
+  for sample_columns in columns {
+    for dot, column in sample_columns[..pair_dots] {
+      x = column - rows.columns.start
+      totals[dot] += u16(upper[x]) + u16(middle[x]) + u16(lower[x])
     }
-
-    totals[dot] = u16(total)
   }
 
   totals

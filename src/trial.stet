@@ -33,11 +33,11 @@ type Trials { outlines: [Outline], width: Extent, height: Extent, trials: List<T
 // has to be sorted out first, and only the core with the largest dots needs a tall window.
 const max_zoned_trials = 500
 
-// Beyond this, the halves of split strips would take more memory than a tall window.
-const max_split_trials = 2000
+// The smallest and largest side in each such share. They take about as long as each other.
+const size_shares: List<(Side, Side)> = [(min_side, 18), (19, 60), (61, 150), (151, max_side)]
 
-// The largest side in each such share. They take about as long as each other.
-const share_ends: List<Side> = [18, 60, 150, max_side]
+// Beyond this, the totals that split strips keep would take more memory than a tall window.
+const max_split_trials = 2000
 
 // Tries each of the outlines at each size in a range, and returns the trials that their corners
 // don't rule out, in order.
@@ -53,13 +53,8 @@ pub fn candidates<P: Photo>(
     return all.vote(corners else panic("there was no limit"))
   }
 
-  shares = List
-    .filled_by(share_ends.size, i => {
-      (
-        max(smallest, if i == 0 { smallest } else { share_ends[i - 1] + 1 }),
-        min(largest, share_ends[i]),
-      )
-    })
+  shares = size_shares
+    .map(((first, last)) => (max(first, smallest), min(last, largest)))
     .filter(((first, last)) => first <= last)
 
   var found = if image.core_count() == 1 {

@@ -24,7 +24,7 @@ pub fn read_patches<P: Photo>(
     return sampler.read_patches(image, batch, unknown_limit, strip_at)
   }
 
-  zones = divide(image, batch, false, strip_at)
+  zones = divide(image, batch, is_survey: false, strip_at: strip_at)
   parts = cores.map(zones, zone => {
     sampler.read_patches(image, zone.share_of(batch), unknown_limit, i => strip_at(zone.strips[i]))
   })
@@ -44,7 +44,7 @@ pub fn survey<P: Photo>(
     return sampler.survey(image, Range { start: 0, end: image.height() }, batch, strip_at)
   }
 
-  zones = divide(image, batch, true, strip_at)
+  zones = divide(image, batch, is_survey: true, strip_at: strip_at)
   parts = cores.map(zones, zone => {
     sampler.survey(image, zone.rows, zone.share_of(batch), i => strip_at(zone.strips[i]))
   })
