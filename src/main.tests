@@ -108,3 +108,13 @@ test "a file that can't be read in place gives the same answers" with scenarios 
       == refusal(2, "short.pgm: it has fewer pixels than its header says")
   })
 }
+
+test "a file that's cut short while it's read is an error, and not a picture"
+    with Fs, Disk, FileInfo, FileControl = system.FakeDisk.new() {
+  io.save("label.pgm", "P5 2 2 255\nabcd")
+  file = io.open("label.pgm")
+  header = raw_header(file) else panic("the file is whole")
+  image = PhotoFile { file: take file, header }
+  io.open_to_write("label.pgm").resize(14)
+  expect scan.find_label(image) fails io.Error { reason: :busy, .. }
+}

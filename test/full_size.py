@@ -111,9 +111,14 @@ def check(protection, size, rng):
         for place in rng.sample(places, allowance):
             label[place] ^= rng.randrange(1, 256)
     rows = [b"\x60" * 9 + row[::-1] + b"\x60" * 30 for row in reversed(draw(side, label))]
-    reading = run(["read", "-"], pgm(rows, zoom=3))
-    assert (reading.returncode, reading.stdout) == (0, text + b"\n"), reading.stderr
-    assert reading.stderr == b"repaired patches: 0 unknown, %d wrong\n" % (allowance * len(blocks))
+    picture = pgm(rows, zoom=3)
+    with open("worn.pgm", "wb") as file:
+        file.write(picture)
+
+    # A pipe is read whole and a file in place. At the largest size, both are shared among the cores.
+    for reading in [run(["read", "-"], picture), run(["read", "worn.pgm"])]:
+        assert (reading.returncode, reading.stdout) == (0, text + b"\n"), reading.stderr
+        assert reading.stderr == b"repaired patches: 0 unknown, %d wrong\n" % (allowance * len(blocks))
 
     # A block that's wholly lost is too much.
     for place in blocks[-1]:
