@@ -24,3 +24,4 @@
 - A dot is 1 to 64 pixels wide, which keeps the largest picture under 2.5 GB.
 - `print` replaces its output file whole, and states the allowance on standard error.
 - `read` takes binary and text PGM of up to 16 bits, and only the first picture in a file.
+- If a picture's file is cut short while `read` is at work, that's a bad file, with exit code 2.

@@ -16,10 +16,18 @@ and a missing corner. Build it with `stet build -o tmp/dotlabel`.
 Pictures are gray PGM files, and `-` is standard input or output.
 
 `read` takes a straightened picture, in any quarter turn, with any margin and at two pixels or more
-to a dot. It says on standard error if it had to repair anything. A worn label in a 12-megapixel
-picture takes about 20 ms, and the largest label under a quarter of a second.
+to a dot. It says on standard error if it had to repair anything.
 
 The exit code is 1 if no label could be read, 2 for a bad argument or file, and 3 for lost output.
+
+## Speed
+On four cores, a worn label in a 12-megapixel picture takes about 4 ms and 5 MB. The largest label
+takes 10 ms, and giving up on one that can't be read takes up to about 20 ms and 7 MB. Printing takes
+2 ms, or 30 ms for the largest label, and most of that is the disk's.
+
+A binary PGM file with 255 levels is read in place, a few rows at a time. A pipe, or any other kind of
+PGM, is read into memory first. `STET_CORES=1` keeps it to one core, which takes about half as long
+again, but less CPU time and memory. bench/round.py makes and times a day's round of 50 labels.
 
 ## The allowance
 Each byte is a *patch* of 3 by 3 dots. The protection is the share of them that can be spoiled in any
@@ -42,21 +50,24 @@ Proved:
   text is too long only if no size will do. Working out a size's capacity is only tested.
 - Every byte has a patch of its own. From the grays of its nine dots alone, a patch is read exactly if
   light and dark are clearly apart, and is unknown if they're all within 15 levels. Finding the dots
-  in the picture is only tested.
-- No file can make the PGM parser panic.
+  in the picture, and averaging their pixels, is only tested.
+- No file can make the PGM parser panic. Fetching the pixels of a file that's read in place is only
+  tested.
 
 Only tested:
 - Damage within the allowance is repaired: wrong and unknown patches, forged headers and torn corners.
 - An undamaged label reads the same in all four rotations.
 - Labels are found despite fading, uneven light, blur, noise, scratches and a lost side of the frame.
   The pictures are simulated, not real photographs.
+- The search, on one core or several, finds the same text and the same damage as a plain version in
+  the tests. The repair, the layout and the drawing match plain versions too.
 - Pictures match a separate version of the format, in test/full_size.py, up to the largest label.
 - The rest of the reader doesn't panic. Its indexes and sums are checked as it runs.
 
 Text with control codes is refused, both when it's printed and when it's read.
 
 ## The format
-Each module in src/ begins with its part of the format. From the text to the picture, they are:
+Each module in src/ begins with its part of the format, or of the search. From the text to the picture, they are:
 
 | Module | Its job |
 |-|-|
@@ -67,4 +78,7 @@ Each module in src/ begins with its part of the format. From the text to the pic
 | header | the four corner headers, and the orientation |
 | label | all of those together |
 | drawing, picture | the frame, and PGM files |
-| frame, scan | finding and sampling a label in a picture |
+| averages, frame | the lines that may be the frame |
+| scan, trial | the order in which outlines and sizes are tried, and what rules one out |
+| ruler, sampler | which pixels stand for each dot, and reading patches in batches |
+| photo, window, zones | fetching just the rows that a batch needs, on several cores |
