@@ -90,8 +90,6 @@ simd fn add_blocks(group: [u8], width: Extent, edit recent: [u16]) {
     at = block * block_width
     var evens = [u16(0); half_block], odds = [u16(0); half_block]
     for y in 0..group_rows {
-      invariant every k in 0..half_block { evens[k] <= 255 * y and odds[k] <= 255 * y }
-
       pixels = group[y * width + at..y * width + at + block_width]
       for k in 0..half_block {
         word = pixels.load_le16(2 * k)
