@@ -26,8 +26,9 @@ takes 10 ms, and giving up on one that can't be read takes up to about 20 ms and
 2 ms, or 30 ms for the largest label, and most of that is the disk's.
 
 A binary PGM file with 255 levels is read in place, a few rows at a time. A pipe, or any other kind of
-PGM, is read into memory first. `STET_CORES=1` keeps it to one core, which takes about half as long
-again, but less CPU time and memory. bench/round.py makes and times a day's round of 50 labels.
+PGM, is read into memory first. `STET_CORES=1` keeps it to one core, which takes less CPU time and
+memory, but the reads of a day's round then take nearly twice as long. bench/round.py makes and times
+such a round.
 
 ## The allowance
 Each byte is a *patch* of 3 by 3 dots. The protection is the share of them that can be spoiled in any
