@@ -2,6 +2,8 @@
 // and then the text's CRC-32, with its highest byte first.
 import crc
 
+must not panic
+
 pub const checksum_size = 4
 
 // A serial number, and then each service detail on a line of its own. Anyone can stick a label on a
@@ -17,6 +19,7 @@ pub fn pack(text: LabelText, size: Size) -> List<u8> {
 
   claim result.size == size
   claim vouches_for(result, text)
+  claim is_packing(result, text)
 
   var message = copy text.bytes
   message.grow_to(size - checksum_size, 0)
@@ -27,9 +30,20 @@ pub fn pack(text: LabelText, size: Size) -> List<u8> {
 pub fn unpack(message: [u8]) -> LabelText? {
   claim if result is some(text) { vouches_for(message, text) }
 
+  // It accepts whatever `pack` made.
+  claim every text: LabelText {
+    if is_packing(message, text) { result == text }
+  }
+
   if message.size < checksum_size { return none }
   padded = message[..message.size - checksum_size]
   (bytes, _) = padded.cut(0)
+  prove every text: LabelText {
+    if is_packing(message, text) { bytes == text.bytes }
+  } by {
+    has_no_zero(text)
+  }
+
   if message.be32(padded.size) != crc.crc32(0, bytes) { return none }
   LabelText.of(try bytes.utf8())
 }
@@ -39,4 +53,18 @@ pub spec fn vouches_for(message: [u8], text: Str) -> Bool {
   message.size >= text.size + 4
     and message[..text.size] == text.bytes
     and message.be32(message.size - 4) == crc.crc32(0, text)
+}
+
+// Whether the message has nothing but zeros between this text and its checksum.
+pub spec fn is_packing(message: [u8], text: Str) -> Bool {
+  vouches_for(message, text) and every at in text.size..message.size - 4 { message[at] == 0 }
+}
+
+// A zero is a control code, so the padding can't be mistaken for text.
+proof fn has_no_zero(text: LabelText) {
+  claim every at in 0..text.size { text[at] != 0 } by {
+    utf8_chars_cut(text, at)
+    prove utf8_chars(text.bytes[at..])[0] == 0
+    prove utf8_chars(text).has(0)
+  }
 }
