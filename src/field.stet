@@ -1,5 +1,8 @@
 // Arithmetic on bytes as the field GF(256), with the polynomial x^8 + x^4 + x^3 + x^2 + 1.
 // Adding and subtracting are both `^`.
+part proofs/field
+
+must not panic
 
 // How many bytes aren't zero. Each of them is a power of 2.
 pub const order = 255
@@ -62,13 +65,24 @@ fn power_row_table() -> [[u8; 256]; 256] {
 }
 
 // Returns 2 to the power of the exponent, which may be negative.
-pub fn power(exponent: Int) -> u8 { powers[exponent.floor_mod(order)] }
+pub fn power(exponent: Int) -> u8 {
+  claim result == two_to(exponent)
 
-pub inline fn multiply(a: u8, b: u8) -> u8 { powers[logarithms[a] + logarithms[b]] }
+  powers[exponent.floor_mod(order)]
+}
+
+pub inline fn multiply(a: u8, b: u8) -> u8 {
+  claim result == times(a, b)
+
+  powers[logarithms[a] + logarithms[b]]
+}
 
 pub fn divide(a: u8, b: u8) -> u8 {
   require b != 0
 
+  claim times(result, b) == a
+
+  proof division_is_undone(a, b)
   multiply(a, power(-Int(logarithms[b])))
 }
 

@@ -1,0 +1,166 @@
+// The tables obey the laws of a field. Other proofs use just these laws, and never the tables.
+part of field
+
+pub spec fn times(a: u8, b: u8) -> u8 {
+  opaque
+  powers[logarithms[a] + logarithms[b]]
+}
+
+pub spec fn two_to(exponent: Int) -> u8 {
+  opaque
+  powers[exponent.floor_mod(order)]
+}
+
+fn doubled(a: u8) -> u8 {
+  (a <<% 1) ^ if a >= 0x80 { 0x1d } else { 0 }
+}
+
+// The build works these out, an entry at a time.
+const are_powers_right: Bool = every n in 0..order {
+  powers[n] != 0
+    and logarithms[powers[n]] == n
+    and powers[n + order] == powers[n]
+    and powers[n + 1] == doubled(powers[n])
+}
+
+const are_logarithms_right: Bool = every a in 1..256 {
+  logarithms[a] < order and powers[logarithms[a]] == a
+}
+
+const do_powers_end_in_zeros: Bool = every n in log_of_zero..powers.size { powers[n] == 0 }
+
+proof fn power_entry(n: Int) {
+  require 0 <= n < order
+  claim powers[n] != 0, logarithms[powers[n]] == n, powers[n + order] == powers[n]
+  claim powers[n + 1] == doubled(powers[n])
+  prove are_powers_right
+}
+
+proof fn has_logarithm(a: u8) {
+  claim if a != 0 { logarithms[a] < order and two_to(logarithms[a]) == a }
+  prove are_logarithms_right
+}
+
+pub proof fn times_zero(a: u8) {
+  claim times(a, 0) == 0, times(0, a) == 0
+  prove do_powers_end_in_zeros
+  prove logarithms[0] == log_of_zero
+}
+
+pub proof fn powers_differ(m: Int, n: Int) {
+  claim two_to(m) != 0
+  claim if 0 <= m < order and 0 <= n < order and m != n { two_to(m) != two_to(n) }
+
+  power_entry(m.floor_mod(order))
+  power_entry(n.floor_mod(order))
+}
+
+pub proof fn exponents_add(m: Int, n: Int) {
+  claim times(two_to(m), two_to(n)) == two_to(m + n)
+
+  power_entry(m.floor_mod(order))
+  power_entry(n.floor_mod(order))
+  power_entry((m + n).floor_mod(order))
+  sum = m.floor_mod(order) + n.floor_mod(order)
+  prove sum == (m + n).floor_mod(order) or sum == (m + n).floor_mod(order) + order
+}
+
+pub proof fn commutes(a: u8, b: u8) { claim times(a, b) == times(b, a) }
+
+pub proof fn times_one(a: u8) {
+  claim two_to(0) == 1, times(a, 1) == a, times(1, a) == a
+  prove two_to(0) == 1
+
+  has_logarithm(a)
+  times_zero(1)
+  exponents_add(logarithms[a], 0)
+  commutes(a, 1)
+}
+
+pub proof fn zero_product(a: u8, b: u8) {
+  claim (times(a, b) == 0) == (a == 0 or b == 0)
+
+  has_logarithm(a)
+  has_logarithm(b)
+  times_zero(a)
+  times_zero(b)
+  exponents_add(logarithms[a], logarithms[b])
+  powers_differ(logarithms[a] + logarithms[b], 0)
+}
+
+pub proof fn associates(a: u8, b: u8, c: u8) {
+  claim times(times(a, b), c) == times(a, times(b, c))
+
+  if a == 0 or b == 0 or c == 0 {
+    zero_product(a, b)
+    zero_product(b, c)
+    zero_product(times(a, b), c)
+    zero_product(a, times(b, c))
+  } else {
+    has_logarithm(a)
+    has_logarithm(b)
+    has_logarithm(c)
+    (i, j, k) = (Int(logarithms[a]), Int(logarithms[b]), Int(logarithms[c]))
+    exponents_add(i, j)
+    exponents_add(j, k)
+    exponents_add(i + j, k)
+    exponents_add(i, j + k)
+  }
+}
+
+proof fn twice(a: u8) {
+  claim times(two_to(1), a) == doubled(a)
+
+  has_logarithm(a)
+  times_zero(two_to(1))
+  prove logarithms[two_to(1)] == 1
+  if a != 0 { power_entry(logarithms[a]) }
+}
+
+// Doubling distributes, bit by bit, and so doubling n times does.
+proof fn power_distributes(n: Int, a: u8, b: u8) {
+  require n >= 0
+  decreases n
+  claim times(two_to(n), a ^ b) == times(two_to(n), a) ^ times(two_to(n), b)
+
+  if n == 0 {
+    times_one(a)
+    times_one(b)
+    times_one(a ^ b)
+  } else {
+    power_distributes(n - 1, doubled(a), doubled(b))
+    prove doubled(a ^ b) == doubled(a) ^ doubled(b) by bits
+    prove every x: u8 { times(two_to(n), x) == times(two_to(n - 1), doubled(x)) } by {
+      twice(x)
+      exponents_add(n - 1, 1)
+      associates(two_to(n - 1), two_to(1), x)
+    }
+  }
+}
+
+pub proof fn distributes(factor: u8, a: u8, b: u8) {
+  claim times(factor, a ^ b) == times(factor, a) ^ times(factor, b)
+  claim times(a ^ b, factor) == times(a, factor) ^ times(b, factor)
+
+  commutes(factor, a)
+  commutes(factor, b)
+  commutes(factor, a ^ b)
+  if factor == 0 {
+    times_zero(a)
+    times_zero(b)
+    times_zero(a ^ b)
+  } else {
+    has_logarithm(factor)
+    power_distributes(logarithms[factor], a, b)
+  }
+}
+
+proof fn division_is_undone(a: u8, b: u8) {
+  require b != 0
+  claim times(times(a, two_to(-Int(logarithms[b]))), b) == a
+
+  has_logarithm(b)
+  associates(a, two_to(-Int(logarithms[b])), b)
+  exponents_add(-Int(logarithms[b]), logarithms[b])
+  times_one(a)
+}
