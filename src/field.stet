@@ -90,8 +90,17 @@ pub fn divide(a: u8, b: u8) -> u8 {
 pub simd fn add_multiple(edit sums: [u8], terms: [u8], factor: u8) {
   require sums.size == terms.size
 
+  claim every i in 0..sums.size { sums[i] == (old sums)[i] ^ times(factor, terms[i]) }
+
   Multiplier { low, high } = multipliers[factor]
-  for i, term in terms { sums[i] ^= low[term & 15] ^ high[term >> 4] }
+  for i, term in terms {
+    invariant every k in 0..sums.size {
+      sums[k] == if k < i { (old sums)[k] ^ times(factor, terms[k]) } else { (old sums)[k] }
+    }
+
+    proof halves_add_up(factor, term)
+    sums[i] ^= low[term & 15] ^ high[term >> 4]
+  }
 }
 
 // Returns the values at 2^0, 2^1, … of a polynomial whose highest coefficient comes first.
@@ -99,18 +108,42 @@ pub simd fn evaluate(coefficients: [u8], count: Size) -> List<u8> {
   require coefficients.size <= 256, count <= 256
 
   claim result.size == count
+  claim every n in 0..count {
+    result[n] == value(coefficients, coefficients.size, two_to(n))
+  }
 
   var values = List<u8>()
   for first in 0..count by lanes {
+    invariant values.size == first
+    invariant every n in 0..first { values[n] == first_terms(coefficients, coefficients.size, n) }
+
     var sums = [u8(0); lanes]
     for i, coefficient in coefficients {
+      invariant every k in 0..lanes { sums[k] == first_terms(coefficients, i, first + k) }
+
       Multiplier { low, high } = multipliers[coefficient]
       terms = power_rows[coefficients.size - 1 - i][first..first + lanes]
-      for k in 0..lanes { sums[k] ^= low[terms[k] & 15] ^ high[terms[k] >> 4] }
+      for k in 0..lanes {
+        invariant every j in 0..k { sums[j] == first_terms(coefficients, i + 1, first + j) }
+        invariant every j in k..lanes { sums[j] == first_terms(coefficients, i, first + j) }
+
+        proof halves_add_up(coefficient, terms[k])
+        proof one_more_term(coefficients, i, first + k)
+        sums[k] ^= low[terms[k] & 15] ^ high[terms[k] >> 4]
+      }
     }
 
     values.extend(sums[..min(lanes, count - first)])
   }
 
   values
+}
+
+// The value at x of the polynomial that the first `count` coefficients make, with the highest
+// first.
+pub spec fn value(coefficients: [u8], count: Int, x: u8) -> u8 {
+  decreases count
+
+  if count <= 0 { return 0 }
+  times(value(coefficients, count - 1, x), x) ^ (coefficients.get(count - 1) else 0)
 }

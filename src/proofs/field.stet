@@ -15,35 +15,19 @@ fn doubled(a: u8) -> u8 {
   (a <<% 1) ^ if a >= 0x80 { 0x1d } else { 0 }
 }
 
-// The build works these out, an entry at a time.
-const are_powers_right: Bool = every n in 0..order {
-  powers[n] != 0
-    and logarithms[powers[n]] == n
-    and powers[n + order] == powers[n]
-    and powers[n + 1] == doubled(powers[n])
-}
-
-const are_logarithms_right: Bool = every a in 1..256 {
-  logarithms[a] < order and powers[logarithms[a]] == a
-}
-
-const do_powers_end_in_zeros: Bool = every n in log_of_zero..powers.size { powers[n] == 0 }
-
+// The prover checks the tables an entry at a time.
 proof fn power_entry(n: Int) {
   require 0 <= n < order
   claim powers[n] != 0, logarithms[powers[n]] == n, powers[n + order] == powers[n]
   claim powers[n + 1] == doubled(powers[n])
-  prove are_powers_right
 }
 
 proof fn has_logarithm(a: u8) {
   claim if a != 0 { logarithms[a] < order and two_to(logarithms[a]) == a }
-  prove are_logarithms_right
 }
 
 pub proof fn times_zero(a: u8) {
   claim times(a, 0) == 0, times(0, a) == 0
-  prove do_powers_end_in_zeros
   prove logarithms[0] == log_of_zero
 }
 
@@ -163,4 +147,68 @@ proof fn division_is_undone(a: u8, b: u8) {
   associates(a, two_to(-Int(logarithms[b])), b)
   exponents_add(-Int(logarithms[b]), logarithms[b])
   times_one(a)
+}
+
+fn has_every_product(entries: [Multiplier; 256]) -> Bool {
+  every factor in 0..256 {
+    every half in 0..16 {
+      entries[factor].low[half] == multiply(u8(factor), u8(half))
+        and entries[factor].high[half] == multiply(u8(factor), u8(16 * half))
+    }
+  }
+}
+
+proof fn multiplier_entry(entries: [Multiplier; 256], factor: Int, half: Int) {
+  require has_every_product(entries), 0 <= factor < 256, 0 <= half < 16
+  claim entries[factor].low[half] == times(u8(factor), u8(half))
+  claim entries[factor].high[half] == times(u8(factor), u8(16 * half))
+}
+
+proof fn halves_add_up(factor: u8, term: u8) {
+  claim multipliers[factor].low[term & 15] ^ multipliers[factor].high[term >> 4]
+    == times(factor, term)
+
+  multiplier_entry(multipliers, factor, term & 15)
+  multiplier_entry(multipliers, factor, term >> 4)
+  prove (term & 15) ^ u8(16 * (term >> 4)) == term by bits
+  distributes(factor, term & 15, u8(16 * (term >> 4)))
+}
+
+fn has_nth_powers(n: u8) -> Bool {
+  every exponent in 0..256 { power_rows[n][exponent] == powers[Int(n) * exponent % order] }
+}
+
+proof fn power_row_is_right(n: u8) { claim has_nth_powers(n) }
+
+proof fn power_row_entry(n: u8, exponent: Int) {
+  require has_nth_powers(n), 0 <= exponent < 256
+  claim power_rows[n][exponent] == two_to(n * exponent)
+}
+
+// What the first `count` terms of the whole polynomial add up to, at 2^n.
+spec fn first_terms(coefficients: [u8], count: Int, n: Int) -> u8 {
+  opaque
+
+  claim if count == 0 { result == 0 } by { times_zero(two_to((coefficients.size - count) * n)) }
+  claim if count == coefficients.size { result == value(coefficients, count, two_to(n)) } by {
+    times_one(value(coefficients, count, two_to(n)))
+  }
+
+  times(value(coefficients, count, two_to(n)), two_to((coefficients.size - count) * n))
+}
+
+proof fn one_more_term(coefficients: [u8], i: Int, n: Int) {
+  require 0 <= i < coefficients.size <= 256, 0 <= n < 256
+
+  spec left = coefficients.size - 1 - i
+  claim first_terms(coefficients, i + 1, n)
+    == first_terms(coefficients, i, n) ^ times(coefficients[i], power_rows[left][n])
+  power_row_is_right(u8(left))
+  power_row_entry(u8(left), n)
+  so_far = value(coefficients, i, two_to(n))
+  distributes(two_to(left * n), times(so_far, two_to(n)), coefficients[i])
+  associates(so_far, two_to(n), two_to(left * n))
+  exponents_add(n, left * n)
+  unfold first_terms(coefficients, i, n)
+  unfold first_terms(coefficients, i + 1, n)
 }
