@@ -145,5 +145,10 @@ pub spec fn value(coefficients: [u8], count: Int, x: u8) -> u8 {
   decreases count
 
   if count <= 0 { return 0 }
-  times(value(coefficients, count - 1, x), x) ^ (coefficients.get(count - 1) else 0)
+  times(value(coefficients, count - 1, x), x) ^ term(coefficients, count - 1)
+}
+
+// A polynomial's coefficients are zero outside its list.
+pub spec fn term(coefficients: [u8], i: Int) -> u8 {
+  if 0 <= i < coefficients.size { coefficients[i] } else { 0 }
 }

@@ -1,22 +1,49 @@
 // A Reed-Solomon code over bytes. A block is its data and then its check bytes. Read as a
 // polynomial with the highest coefficient first, it's zero at 2^0, 2^1, …, once for each check
 // byte.
-import ./field
+import ./field { term, times, two_to, value }
+import ./polynomial { is_sum }
+
+part proofs/encoder
 
 pub const max_block_size = field.order
 
+// Whether these bytes are a block with this many check bytes.
+pub spec fn is_block(bytes: [u8], check_size: Int) -> Bool {
+  every n in 0..check_size { value(bytes, bytes.size, two_to(n)) == 0 }
+}
+
 // The divisor is the product of (x + 2^i) for each check byte, without its leading 1. Zeros pad it
 // to a whole number of vectors.
-pub type Encoder { check_size: Size, divisor: List<u8> } where divisor.size >= check_size
+pub type Encoder { pub readonly check_size: Size, divisor: List<u8> }
+  where check_size <= divisor.size <= max_block_size + 1
+  claim is_generator([u8(1)] + @divisor, @check_size)
 
 pub fn Encoder.new(check_size: Size) -> Encoder {
+  require check_size <= max_block_size
+
+  claim result.check_size == check_size
+
   var product = List.filled(1 + check_size.round_up(field.lanes), u8(0))
   product[0] = 1
   for done in 0..check_size {
+    invariant product[0] == 1, is_generator(product, done)
+
     root = field.power(done)
-    for i in reverse 0..=done { product[i + 1] ^= field.multiply(product[i], root) }
+    spec before = product
+    for i in reverse 0..done + 1 {
+      invariant every k in 0..product.size {
+        product[k]
+          == if i < k <= done + 1 { before[k] ^ times(root, before[k - 1]) } else { before[k] }
+      }
+
+      product[i + 1] ^= field.multiply(root, product[i])
+    }
+
+    proof generator_grows(before, product, done)
   }
 
+  prove [u8(1)] + product[1..] == product
   Encoder { check_size, divisor: product[1..] }
 }
 
@@ -24,16 +51,28 @@ pub fn Encoder.new(check_size: Size) -> Encoder {
 pub fn Encoder.encode(self, data: [u8]) -> List<u8> {
   require data.size + @check_size <= max_block_size
 
+  claim result.size == data.size + @check_size and result[..data.size] == data
+  claim is_block(result, @check_size)
+
   // Long division leaves the remainder at the end, and the quotient where the data belongs.
   var block = copy data
   block.grow_by(@divisor.size, 0)
+  spec dividend = block
+  spec size = data.size + @check_size
+  proof division_starts(dividend, size, @check_size)
   for i in 0..data.size {
+    invariant is_remainder(block, i, dividend, size, @check_size)
+
+    spec before = block
     factor = block[i]
     field.add_multiple(edit block[i + 1..i + 1 + @divisor.size], @divisor, factor)
+    proof division_goes_on(before, block, i, dividend, size, @divisor, @check_size)
   }
 
+  spec remainder = block
   block[..data.size].copy_from(data)
   block.truncate(data.size + @check_size)
+  proof division_ends(remainder, dividend, block, @check_size)
   block
 }
 
@@ -59,15 +98,15 @@ pub fn repair(received: [u8?], check_size: Size) -> List<u8>? {
   // The damaged positions are the polynomial's roots, and all of those have to be in the block.
   (locator, degree) = try find_locator(syndromes, unknown)
   values = field.evaluate(locator.polynomial[..degree + 1], block.size)
-  if values.count(value => value == 0) != degree { return none }
+  if values.count(each => each == 0) != degree { return none }
 
   // This is Forney's formula. `evaluate` reads both lists backward, which multiplies the two halves
   // of the fraction by the same power of the locator.
   derivative = List.filled_by(degree, i => if i % 2 == 0 { locator.polynomial[i + 1] } else { 0 })
   numerators = field.evaluate(locator.product[..degree], block.size)
   denominators = field.evaluate(derivative, block.size)
-  for exponent, value in values {
-    if value != 0 { continue }
+  for exponent, found in values {
+    if found != 0 { continue }
     fraction = field.divide(numerators[exponent], denominators[exponent])
     block[last - exponent] ^= field.multiply(field.power(exponent), fraction)
   }
