@@ -1,10 +1,11 @@
 // A Reed-Solomon code over bytes. A block is its data and then its check bytes. Read as a
 // polynomial with the highest coefficient first, it's zero at 2^0, 2^1, …, once for each check
 // byte.
+import ./errors { is_product, scaled, total, weight }
 import ./field { term, times, two_to, value }
 import ./polynomial { is_sum }
 
-part proofs/encoder
+part proofs/encoder, proofs/locator
 
 pub const max_block_size = field.order
 
@@ -123,6 +124,11 @@ data Locator { polynomial: Coefficients, product: Coefficients }
 
 // Adds `other` times factor * x^shift. Only the terms up to x^top mean anything afterward.
 fn Locator.add(edit self, other: Locator, factor: u8, shift: Size, top: Size) {
+  require shift <= top <= max_block_size
+
+  claim @is_sum(old self, factor, other, shift, top)
+
+  proof field.times_zero(factor)
   count = (top + 1 - shift).round_up(field.lanes)
   field.add_multiple(edit @polynomial[shift..shift + count], other.polynomial[..count], factor)
   field.add_multiple(edit @product[shift..shift + count], other.product[..count], factor)
@@ -133,27 +139,68 @@ fn Locator.add(edit self, other: Locator, factor: u8, shift: Size, top: Size) {
 fn find_locator(syndromes: [u8], unknown: [u8]) -> (Locator, Size)? {
   require unknown.size <= syndromes.size <= max_block_size
 
+  claim if result is some((found, degree)) {
+    unknown.size <= degree
+      and 2 * degree - unknown.size <= syndromes.size
+      and found.fits(degree, syndromes, unknown)
+      and found.predicts(degree, syndromes.size)
+      and is_needed(degree, syndromes, unknown)
+  }
+
+  claim if result is none {
+    is_needed((syndromes.size + unknown.size) / 2 + 1, syndromes, unknown)
+  }
+
   zero: Coefficients = [0; max_block_size + 1 + field.lanes]
   var current = Locator { polynomial: zero, product: zero }, degree = unknown.size
   current.polynomial[0] = 1
   current.product[..syndromes.size].copy_from(syndromes)
-  for locator in unknown { current.add(copy current, locator, 1, syndromes.size) }
+  proof search_starts(current, syndromes, unknown)
+  for done, locator in unknown {
+    invariant current.fits(done, syndromes, unknown[..done])
+
+    spec before = current
+    current.add(copy current, locator, 1, syndromes.size)
+    proof takes_in_unknown(current, before, done, syndromes, unknown)
+  }
 
   // These are from before the degree last grew.
   var earlier = current, earlier_discrepancy = u8(1), shift: Size = 0
   for step in unknown.size..syndromes.size {
+    spec earlier_degree = step + unknown.size - degree - shift
+    spec earlier_step = step - shift - 1
+
+    invariant unknown.size <= degree, degree + shift <= step, earlier_discrepancy != 0
+    invariant current.fits(degree, syndromes, unknown), current.predicts(degree, step)
+    invariant is_needed(degree, syndromes, unknown)
+    invariant earlier.fits(earlier_degree, syndromes, unknown)
+    invariant if degree > unknown.size {
+      earlier.predicts(earlier_degree, earlier_step)
+        and term(earlier.product, earlier_step) == earlier_discrepancy
+    }
+
     shift += 1
     discrepancy = current.product[step]
     if discrepancy == 0 { continue }
 
     before = current
-    current.add(earlier, field.divide(discrepancy, earlier_discrepancy), shift, syndromes.size)
+    factor = field.divide(discrepancy, earlier_discrepancy)
+    current.add(earlier, factor, shift, syndromes.size)
+    spec grown = step + 1 + unknown.size - degree
+    proof correction_fits(
+      current, before, degree, factor, earlier, grown, shift, syndromes, unknown,
+    )
+    proof correction_predicts(
+      current, before, degree, factor, earlier, grown, shift, step, syndromes.size,
+    )
+    proof growth_is_needed(before, degree, step, syndromes, unknown)
     if 2 * degree <= step + unknown.size {
       degree = step + 1 + unknown.size - degree
       (earlier, earlier_discrepancy, shift) = (before, discrepancy, 0)
     }
   }
 
+  proof fewer_are_needed(degree, (syndromes.size + unknown.size) / 2 + 1, syndromes, unknown)
   wrong_count = degree - unknown.size
   if unknown.size + 2 * wrong_count > syndromes.size { return none }
   (current, degree)
