@@ -57,6 +57,14 @@ pub proof fn values_add(sum: [u8], p: [u8], factor: u8, q: [u8], shift: Int, n: 
   }
 }
 
+pub proof fn prefix_value(p: [u8], size: Int, n: Int, x: u8) {
+  require 0 <= n <= size <= p.size
+  decreases n
+  claim value(p[..size], n, x) == value(p, n, x)
+
+  if n > 0 { prefix_value(p, size, n - 1, x) }
+}
+
 // Zeros at the end don't spoil a root.
 pub proof fn root_stays(p: [u8], m: Int, n: Int, x: u8) {
   require m <= n, value(p, m, x) == 0, every i in m..n { term(p, i) == 0 }

@@ -5,13 +5,41 @@ import ./errors { is_product, scaled, total, weight }
 import ./field { term, times, two_to, value }
 import ./polynomial { is_sum }
 
-part proofs/encoder, proofs/locator
+part proofs/encoder, proofs/locator, proofs/repair
+
+must not panic
 
 pub const max_block_size = field.order
 
 // Whether these bytes are a block with this many check bytes.
 pub spec fn is_block(bytes: [u8], check_size: Int) -> Bool {
   every n in 0..check_size { value(bytes, bytes.size, two_to(n)) == 0 }
+}
+
+// How many check bytes it takes to repair what was received.
+pub spec fn damage(sent: [u8], received: [u8?]) -> Int {
+  unknown_count(received, received.size) + 2 * wrong_count(sent, received, received.size)
+}
+
+// These count among the first n bytes.
+pub spec fn unknown_count(received: [u8?], n: Int) -> Int {
+  require n <= received.size
+  claim result >= 0
+
+  if n <= 0 {
+    0
+  } else {
+    unknown_count(received, n - 1) + Int(received[n - 1] is none)
+  }
+}
+
+pub spec fn wrong_count(sent: [u8], received: [u8?], n: Int) -> Int {
+  require n <= received.size
+  claim result >= 0
+
+  if n <= 0 { return 0 }
+  wrong_count(sent, received, n - 1)
+    + Int(received[n - 1] is some(byte) and byte != term(sent, n - 1))
 }
 
 // The divisor is the product of (x + 2^i) for each check byte, without its leading 1. Zeros pad it
@@ -83,22 +111,49 @@ pub fn Encoder.encode(self, data: [u8]) -> List<u8> {
 pub fn repair(received: [u8?], check_size: Size) -> List<u8>? {
   require check_size <= received.size <= max_block_size
 
-  claim if result is some(repaired) { repaired.size == received.size }
+  // Any damage that the check bytes cover is repaired.
+  claim every sent: List<u8> {
+    if sent.size == received.size
+        and is_block(sent, check_size)
+        and damage(sent, received) <= check_size {
+      result == sent
+    }
+  }
+
+  // It never changes more than they cover.
+  claim if result is some(repaired) {
+    repaired.size == received.size and damage(repaired, received) <= check_size
+  }
 
   // Each position is known by a power of 2, which is called its locator.
   last = received.size - 1
   var block = List.filled(received.size, u8(0)), unknown = List<u8>()
   for i, byte in received {
+    invariant unknown.size == unknown_count(received, i)
+    invariant every k in 0..block.size {
+      block[k] == if k < i { received[k] else 0 } else { 0 }
+    }
+
+    invariant every k in 0..i { received[k] is not none or unknown.has(two_to(last - k)) }
+
     if byte is some(known) { block[i] = known } else { unknown.push(field.power(last - i)) }
   }
 
   if unknown.size > check_size { return none }
   syndromes = field.evaluate(block, check_size)
-  if syndromes.all(syndrome => syndrome == 0) { return block }
+  spec arrived = block
+  prove describes(received, arrived, unknown, syndromes)
+  if syndromes.all(syndrome => syndrome == 0) {
+    proof is_undamaged(received, arrived, unknown, syndromes)
+    return block
+  }
 
   // The damaged positions are the polynomial's roots, and all of those have to be in the block.
+  proof locator_is_found(received, arrived, unknown, syndromes)
   (locator, degree) = try find_locator(syndromes, unknown)
   values = field.evaluate(locator.polynomial[..degree + 1], block.size)
+  proof counts_roots(values, locator.polynomial, degree, values.size)
+  proof has_all_its_roots(locator, degree, received, arrived, unknown, syndromes)
   if values.count(each => each == 0) != degree { return none }
 
   // This is Forney's formula. `evaluate` reads both lists backward, which multiplies the two halves
@@ -107,11 +162,22 @@ pub fn repair(received: [u8?], check_size: Size) -> List<u8>? {
   numerators = field.evaluate(locator.product[..degree], block.size)
   denominators = field.evaluate(derivative, block.size)
   for exponent, found in values {
+    invariant every i in 0..block.size {
+      if i > last - exponent {
+        locator.corrects(degree, last - i, arrived[i], block[i])
+      } else {
+        block[i] == arrived[i]
+      }
+    }
+
+    proof polynomial.prefix_value(locator.polynomial, degree + 1, degree + 1, two_to(exponent))
     if found != 0 { continue }
+    proof forney(locator, degree, derivative, exponent, block.size)
     fraction = field.divide(numerators[exponent], denominators[exponent])
     block[last - exponent] ^= field.multiply(field.power(exponent), fraction)
   }
 
+  proof is_repaired(block, locator, degree, received, arrived, unknown, syndromes)
   block
 }
 
@@ -201,7 +267,7 @@ fn find_locator(syndromes: [u8], unknown: [u8]) -> (Locator, Size)? {
   }
 
   proof fewer_are_needed(degree, (syndromes.size + unknown.size) / 2 + 1, syndromes, unknown)
-  wrong_count = degree - unknown.size
-  if unknown.size + 2 * wrong_count > syndromes.size { return none }
+  wrong = degree - unknown.size
+  if unknown.size + 2 * wrong > syndromes.size { return none }
   (current, degree)
 }
