@@ -3,6 +3,8 @@
 import ./message
 import ./reed_solomon
 
+part proofs/layout
+
 // Below this there's no room beside the headers, and above it the side wouldn't fit in their byte.
 pub const min_side = 6
 pub const max_side = 255
@@ -19,6 +21,11 @@ pub table Protection | percent: u8 {
   high               | 30
   extreme            | 40
 }
+
+claim Protection.low.percent == 10
+  and Protection.medium.percent == 20
+  and Protection.high.percent == 30
+  and Protection.extreme.percent == 40
 
 pub data Layout { side: Side, protection: Protection }
 
@@ -43,21 +50,61 @@ pub fn smallest(text_size: Size, protection: Protection) -> Layout? {
 }
 
 // How many bytes of text the label holds.
-pub fn Layout.capacity(self) -> Int { @message_size() - message.checksum_size }
+pub fn Layout.capacity(self) -> Int {
+  // It's all that the blocks hold besides their check bytes, less the final checksum.
+  claim result == @data_before(@block_count()) - 4
 
-pub fn Layout.message_size(self) -> Int { @body_size() - @block_count() * @check_size() }
+  @message_size() - message.checksum_size
+}
+
+pub fn Layout.message_size(self) -> Int {
+  claim result == @data_before(@block_count())
+  claim 0 < result < @side * @side
+
+  proof blocks_add_up(self, @block_count())
+  @body_size() - @block_count() * @check_size()
+}
+
+// How many of the message's bytes are in the blocks before this one.
+pub spec fn Layout.data_before(self, number: Int) -> Int {
+  if number <= 0 {
+    0
+  } else {
+    @data_before(number - 1) + @block_size(number - 1) - @check_size()
+  }
+}
+
+// The blocks share the patches outside the headers, and the first few have one extra.
+pub spec fn Layout.block_size(self, number: Int) -> Int {
+  patches = @side * @side - 16
+  patches / @block_count() + Int(number < patches % @block_count())
+}
 
 // How many patches aren't in a header.
 fn Layout.body_size(self) -> Size { @side * @side - 4 * header_side * header_side }
 
-pub fn Layout.block_count(self) -> Size { @body_size().ceil_div(reed_solomon.max_block_size) }
+pub fn Layout.block_count(self) -> Size {
+  // There are as few blocks as there can be.
+  claim 255 * (result - 1) < @side * @side - 16 <= 255 * result
+  claim 1 <= result <= 255
+
+  @body_size().ceil_div(reed_solomon.max_block_size)
+}
 
 // How many check bytes each block has.
 pub fn Layout.check_size(self) -> Size { 2 * @patch_allowance() }
 
 // How many patches can be spoiled, anywhere and in any way, even if they're all in one block.
 pub fn Layout.patch_allowance(self) -> Size {
+  // Each block has the protection that was asked for, and the first wouldn't with one patch less.
+  claim every number in 0..@block_count() {
+    100 * result >= @block_size(number) * @protection.percent
+  }
+
+  claim 100 * (result - 1) < @block_size(0) * @protection.percent
+
   longest_block = @body_size().ceil_div(@block_count())
+  prove longest_block == @block_size(0)
   (longest_block * Int(@protection.percent)).ceil_div(100)
 }
 
