@@ -147,10 +147,21 @@ fn Layout.largest_square(self, is_at_bottom: Bool, is_at_right: Bool, limit: Siz
 pub fn Layout.block(self, number: Size) -> List<Size> {
   require number < @block_count()
 
+  claim result.size == @block_size(number)
+  claim every i in 0..result.size { result[i] == @place(number, i) }
+  claim every at in result { at < @side * @side }
+
+  proof block_fits(self, number)
   deal = Deal(self)
   var places = List<Size>()
   places.reserve(reed_solomon.max_block_size)
-  for round in 0..=deal.full_rounds {
+  for round in 0..deal.full_rounds + 1 {
+    invariant places.size == min(round, @block_size(number))
+    invariant every i in 0..places.size {
+      places[i] == @place(number, i) and places[i] < @side * @side
+    }
+
+    proof is_dealt(self, number, round)
     index = deal.index_for(number, round)
     if index < @body_size() { places.push(@place_of(index)) }
   }
@@ -158,12 +169,39 @@ pub fn Layout.block(self, number: Size) -> List<Size> {
   places
 }
 
+// The patch that holds byte i of a block. No two bytes share one, and none is in a header.
+pub spec fn Layout.place(self, number: Int, i: Int) -> Int {
+  opaque
+
+  claim 0 <= result < @side * @side
+  claim if @has_byte(number, i) {
+    not @is_in_header(result) and @byte_at(result) == (number, i)
+  }
+
+  if not @has_byte(number, i) { return 0 }
+  proof block_fits(self, number)
+  proof is_dealt(self, number, i)
+  @place_of(Deal(self).index_for(number, u32(i)))
+}
+
+pub spec fn Layout.has_byte(self, number: Int, i: Int) -> Bool {
+  0 <= number < @block_count() and 0 <= i < @block_size(number)
+}
+
+pub spec fn Layout.is_in_header(self, at: Int) -> Bool {
+  (row, column) = (at / @side, at % @side)
+  (row < 2 or row >= @side - 2) and (column < 2 or column >= @side - 2)
+}
+
 // The patches outside the headers are dealt out like cards, so that a scrape is shared among the
 // blocks. Each full round starts at a scrambled block, or else some straight scratch would keep
 // hitting the same one.
-data Deal { block_count: u32, full_rounds: u32 } where block_count > 0
+data Deal { block_count: u32, full_rounds: u32 } where 0 < block_count <= 255
 
 fn Deal.new(layout: Layout) -> Deal {
+  claim result.block_count == layout.block_count()
+  claim result.full_rounds == layout.body_size() / layout.block_count()
+
   block_count = u32(layout.block_count())
   Deal { block_count, full_rounds: u32(layout.body_size()) / block_count }
 }
@@ -173,16 +211,31 @@ fn Deal.first_block(self, round: u32) -> u32 {
 }
 
 fn Deal.block_of(self, index: Size) -> Size {
+  require index < max_side * max_side
+
   (@first_block(u32(index) / @block_count) + u32(index)) % @block_count
 }
 
 fn Deal.index_for(self, block: Size, round: u32) -> Size {
+  require block < @block_count
+
+  claim 0 <= result - round * @block_count < @block_count
+  claim if round >= @full_rounds { result == round * @block_count + block }
+  claim (@first_block(round) + result) % @block_count == block
+
   turn = block - @first_block(round)
+  proof divides(round, block, @block_count)
+  proof divides(round + 1, block, @block_count)
   Int(round) * @block_count + if turn < 0 { turn + @block_count } else { turn }
 }
 
 // Returns how many patches outside the headers come before this one.
 fn Layout.body_index(self, row: Size, column: Size) -> Size {
+  require row < @side, column < @side
+  require not (is_near_edge(row, @side) and is_near_edge(column, @side))
+
+  claim result < @side * @side
+
   header_rows_above = min(row, header_side) + max(row - (@side - header_side), 0)
   headers_passed = 2 * header_rows_above + Int(is_near_edge(row, @side))
   row * @side + column - headers_passed * header_side
@@ -190,6 +243,12 @@ fn Layout.body_index(self, row: Size, column: Size) -> Size {
 
 // Undoes `body_index`, and returns the patch's number across the whole label.
 fn Layout.place_of(self, index: Size) -> Size {
+  require index < @body_size()
+
+  claim result < @side * @side
+    and not @is_in_header(result)
+    and @body_index(result / @side, result % @side) == index
+
   short_row = @side - 2 * header_side
   top_size = header_side * short_row
   bottom_start = @body_size() - top_size
@@ -201,6 +260,9 @@ fn Layout.place_of(self, index: Size) -> Size {
     2 * (header_side + (index - bottom_start) / short_row) + 1
   }
 
+  proof finds_row(index + headers_passed * header_side, @side)
+  proof finds_row(index, short_row)
+  proof finds_row(max(index - bottom_start, 0), short_row)
   index + headers_passed * header_side
 }
 
