@@ -5,6 +5,8 @@ import ./reed_solomon
 
 part proofs/layout
 
+must not panic
+
 // Below this there's no room beside the headers, and above it the side wouldn't fit in their byte.
 pub const min_side = 6
 pub const max_side = 255
@@ -113,33 +115,73 @@ pub fn Layout.most_unknown(self) -> Size { @side * @side - @message_size() }
 
 // The side of the largest square of patches that can be missing from any one corner.
 pub fn Layout.corner_allowance(self) -> Size {
+  // No block loses more than it can spare.
+  claim every corner in 0..4 { @can_lose(corner, result) }
+
   var allowance: Size = @side
   for corner in 0..4 {
-    allowance = @largest_square(corner >= 2, corner % 2 == 1, allowance)
+    invariant allowance <= @side
+    invariant every done in 0..corner { @can_lose(done, allowance) }
+
+    spec before = allowance
+    allowance = @largest_square(corner, allowance)
+    prove every done in 0..corner { @can_lose(done, allowance) } by {
+      can_lose_less(self, done, allowance, before)
+    }
   }
 
   allowance
 }
 
+pub spec fn Layout.can_lose(self, corner: Int, size: Int) -> Bool {
+  every number in 0..@block_count() {
+    range_list(0, @block_size(number)).count(i => @is_in_corner(@place(number, i), corner, size))
+      <= @patch_allowance()
+  }
+}
+
+// Whether a patch is in the square of this size at a corner. Those are numbered in reading order.
+pub spec fn Layout.is_in_corner(self, at: Int, corner: Int, size: Int) -> Bool {
+  (row, column) = (at / @side, at % @side)
+  (if corner < 2 { row < size } else { row >= @side - size })
+    and if corner % 2 == 1 { column >= @side - size } else { column < size }
+}
+
 // Grows a square from one corner, up to `limit`. It has to stop short of the first patch that some
 // block can't spare.
-fn Layout.largest_square(self, is_at_bottom: Bool, is_at_right: Bool, limit: Size) -> Size {
+fn Layout.largest_square(self, corner: Size, limit: Size) -> Size {
+  require limit <= @side
+
+  claim result <= limit and @can_lose(corner, result)
+
+  (is_at_bottom, is_at_right) = (corner >= 2, corner % 2 == 1)
   deal = Deal(self)
   spare = @patch_allowance()
   var losses = List.filled(deal.block_count, 0)
+  proof tear_starts(self, corner, losses)
   for size in header_side..limit {
-    for step in 0..=2 * size {
+    invariant @counts_tear(losses, corner, size, 0), losses.all(loss => loss <= spare)
+
+    proof tear_is_spared(self, losses, corner, size)
+    for step in 0..2 * size + 1 {
+      invariant @counts_tear(losses, corner, size, step), losses.all(loss => loss <= spare)
+
       (down, across) = (min(step, size), min(2 * size - step, size))
       row = if is_at_bottom { @side - 1 - down } else { down }
       column = if is_at_right { @side - 1 - across } else { across }
+      proof tear_grows(self, losses, corner, size, step, row, column)
       if is_near_edge(row, @side) and is_near_edge(column, @side) { continue }
 
       edit loss = losses[deal.block_of(@body_index(row, column))]
       loss += 1
       if loss > spare { return size }
     }
+
+    proof tear_widens(self, losses, corner, size)
   }
 
+  proof tear_is_spared(self, losses, corner, max(limit, header_side))
+  proof can_lose_less(self, corner, limit, max(limit, header_side))
   limit
 }
 

@@ -65,3 +65,169 @@ pub spec fn Layout.byte_at(self, at: Int) -> (Int, Int) {
   index = @body_index(at / @side, at % @side)
   (Deal(self).block_of(index), index / @block_count())
 }
+
+// Whether `largest_square` has passed this patch, when it gets to this size and step.
+spec fn Layout.is_torn(self, at: Int, corner: Int, size: Int, step: Int) -> Bool {
+  down = if corner >= 2 { @side - 1 - at / @side } else { at / @side }
+  across = if corner % 2 == 1 { @side - 1 - at % @side } else { at % @side }
+  max(down, across) < size or (max(down, across) == size and down + size - across < step)
+}
+
+// How many of a block's first n patches it has passed.
+spec fn Layout.torn_count(self, number: Int, n: Int, corner: Int, size: Int, step: Int) -> Int {
+  decreases n
+
+  if n <= 0 { return 0 }
+  @torn_count(number, n - 1, corner, size, step)
+    + Int(@is_torn(@place(number, n - 1), corner, size, step))
+}
+
+spec fn Layout.counts_tear(self, losses: [Int], corner: Int, size: Int, step: Int) -> Bool {
+  opaque
+  losses.size == @block_count() and every number in 0..losses.size {
+    @torn_count(number, @block_size(number), corner, size, step) <= losses[number]
+  }
+}
+
+proof fn counts_whole_squares(layout: Layout, number: Int, n: Int, corner: Int, size: Int) {
+  require 0 <= number < layout.block_count(), 0 <= n <= layout.block_size(number), size >= 0
+  decreases n
+
+  spec torn = layout.torn_count(number, n, corner, size, 0)
+  claim if size == header_side { torn == 0 }
+  claim torn == layout.torn_count(number, n, corner, size - 1, 2 * size - 1)
+  claim torn
+    == range_list(0, n).count(i => layout.is_in_corner(layout.place(number, i), corner, size))
+
+  if n > 0 {
+    counts_whole_squares(layout, number, n - 1, corner, size)
+    at = layout.place(number, n - 1)
+    finds_row(at, layout.side)
+    prove layout.is_torn(at, corner, size, 0) == layout.is_torn(at, corner, size - 1, 2 * size - 1)
+    prove layout.is_torn(at, corner, size, 0) == layout.is_in_corner(at, corner, size)
+  }
+}
+
+proof fn tear_starts(layout: Layout, corner: Int, losses: [Int]) {
+  require losses.size == layout.block_count(), every loss in losses { loss == 0 }
+  claim layout.counts_tear(losses, corner, header_side, 0)
+
+  prove every number in 0..losses.size {
+    layout.torn_count(number, layout.block_size(number), corner, header_side, 0) == 0
+  } by {
+    counts_whole_squares(layout, number, layout.block_size(number), corner, header_side)
+  }
+}
+
+proof fn tear_widens(layout: Layout, losses: [Int], corner: Int, size: Int) {
+  require size >= 0, layout.counts_tear(losses, corner, size, 2 * size + 1)
+  claim layout.counts_tear(losses, corner, size + 1, 0)
+
+  unfold layout.counts_tear(losses, corner, size, 2 * size + 1)
+  prove every number in 0..losses.size {
+    layout.torn_count(number, layout.block_size(number), corner, size + 1, 0) <= losses[number]
+  } by {
+    counts_whole_squares(layout, number, layout.block_size(number), corner, size + 1)
+  }
+}
+
+proof fn tear_is_spared(layout: Layout, losses: [Int], corner: Int, size: Int) {
+  require size >= 0, layout.counts_tear(losses, corner, size, 0)
+  require every loss in losses { loss <= layout.patch_allowance() }
+  claim layout.can_lose(corner, size)
+
+  unfold layout.counts_tear(losses, corner, size, 0)
+  prove every number in 0..losses.size {
+    range_list(0, layout.block_size(number))
+        .count(i => layout.is_in_corner(layout.place(number, i), corner, size))
+      <= losses[number]
+  } by {
+    counts_whole_squares(layout, number, layout.block_size(number), corner, size)
+  }
+}
+
+proof fn can_lose_less(layout: Layout, corner: Int, less: Int, size: Int) {
+  require less <= size, layout.can_lose(corner, size)
+  claim layout.can_lose(corner, less)
+
+  prove every number in 0..layout.block_count() {
+    bytes = range_list(0, layout.block_size(number))
+    bytes.count(i => layout.is_in_corner(layout.place(number, i), corner, less))
+      <= bytes.count(i => layout.is_in_corner(layout.place(number, i), corner, size))
+  }
+}
+
+spec fn Layout.is_next_torn(
+  self,
+  row: Int,
+  column: Int,
+  corner: Int,
+  size: Int,
+  step: Int,
+) -> Bool {
+  (down, across) = (min(step, size), min(2 * size - step, size))
+  0 <= step <= 2 * size
+    and size < @side
+    and row == (if corner >= 2 { @side - 1 - down } else { down })
+    and column == (if corner % 2 == 1 { @side - 1 - across } else { across })
+}
+
+proof fn one_more_is_torn(
+  layout: Layout,
+  number: Int,
+  n: Int,
+  corner: Int,
+  size: Int,
+  step: Int,
+  row: Int,
+  column: Int,
+) {
+  require 0 <= number < layout.block_count(), 0 <= n <= layout.block_size(number)
+  require layout.is_next_torn(row, column, corner, size, step)
+  decreases n
+
+  spec byte = layout.byte_at(row * layout.side + column)
+  claim layout.torn_count(number, n, corner, size, step + 1)
+    <= layout.torn_count(number, n, corner, size, step) + Int(byte.0 == number and 0 <= byte.1 < n)
+
+  if n > 0 {
+    one_more_is_torn(layout, number, n - 1, corner, size, step, row, column)
+    at = layout.place(number, n - 1)
+    finds_row(at, layout.side)
+    if layout.is_torn(at, corner, size, step + 1) and not layout.is_torn(at, corner, size, step) {
+      prove at / layout.side == row and at % layout.side == column
+      prove at == row * layout.side + column
+    }
+  }
+}
+
+proof fn tear_grows(
+  layout: Layout,
+  losses: [Int],
+  corner: Int,
+  size: Int,
+  step: Int,
+  row: Int,
+  column: Int,
+) {
+  require layout.counts_tear(losses, corner, size, step), losses.size == layout.block_count()
+  require layout.is_next_torn(row, column, corner, size, step)
+  claim if is_near_edge(row, layout.side) and is_near_edge(column, layout.side) {
+    layout.counts_tear(losses, corner, size, step + 1)
+  } else {
+    hit = Deal(layout).block_of(layout.body_index(row, column))
+    layout.counts_tear(losses.with_item_at(hit, losses[hit] + 1), corner, size, step + 1)
+  }
+
+  unfold layout.counts_tear(losses, corner, size, step)
+  at = row * layout.side + column
+  divides(row, column, layout.side)
+  finds_row(at, layout.side)
+  unfold layout.byte_at(at)
+  prove every number in 0..losses.size {
+    layout.torn_count(number, layout.block_size(number), corner, size, step + 1)
+      <= losses[number] + Int(layout.byte_at(at).0 == number)
+  } by {
+    one_more_is_torn(layout, number, layout.block_size(number), corner, size, step, row, column)
+  }
+}
