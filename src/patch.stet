@@ -3,6 +3,8 @@
 // it's the middle dot alone. Thus every patch has both dark and light dots, and can be read by
 // comparing them with each other, whatever has happened to the rest of the label.
 
+must not panic
+
 pub const side = 3
 pub const dot_count = side * side
 
@@ -41,6 +43,41 @@ pub fn is_dark(pattern: Pattern, dot: Size) -> Bool {
 
 // Returns the pattern after this many quarter turns clockwise.
 pub fn turned(pattern: Pattern, turns: Size = 1) -> Pattern { turned_patterns[turns % 4][pattern] }
+
+// A quarter turn takes the left column, from the bottom up, to the top row, and so on.
+claim every pattern: Pattern {
+  every dot in 0..9 {
+    is_dark(turned(pattern, 1), dot) == is_dark(pattern, 3 * (2 - dot % 3) + dot / 3)
+  }
+}
+
+pub proof fn turns_add_up(pattern: Pattern, first: Size, second: Size) {
+  claim turned(pattern, 0) == pattern
+  claim turned(turned(pattern, first), second) == turned(pattern, (first + second) % 4)
+
+  turns_once_more(pattern, 0)
+  between = turned(pattern, first)
+  prove every n in 0..4 { turned(between, n) == turned(pattern, (first + n) % 4) } by {
+    turns_once_more(between, (n + 3) % 4)
+    turns_once_more(pattern, (first + n + 3) % 4)
+  }
+
+  prove turned(between, second) == turned(between, second % 4)
+}
+
+proof fn turns_once_more(pattern: Pattern, turns: Size) {
+  require turns < 4
+  claim turned(pattern, 0) == pattern
+  claim turned(turned(pattern, turns), 1) == turned(pattern, turns + 1)
+
+  prove is_table_in_order(pattern)
+}
+
+fn is_table_in_order(pattern: Pattern) -> Bool {
+  every turns in 0..4 {
+    turned(turned(pattern, turns), 1) == turned(pattern, turns + 1)
+  }
+}
 
 const turned_patterns = turn_table()
 

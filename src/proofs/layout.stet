@@ -37,7 +37,7 @@ pub proof fn divides(row: Int, column: Int, width: Int) {
 }
 
 // Which patches are in the first two rows of a square, and the last two.
-proof fn finds_row(at: Int, side: Int) {
+pub proof fn finds_row(at: Int, side: Int) {
   require 0 <= at, 0 < side
 
   spec row = at / side
