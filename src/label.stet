@@ -1,10 +1,12 @@
 // Turns text into a grid of patches, and a grid that may be damaged or turned back into text.
 import ./grid { Grid }
 import ./header { Guess }
-import ./layout { Layout, Side }
+import ./layout { Layout, Side, block_fits }
 import ./message { LabelText }
 import ./patch { Pattern }
 import ./reed_solomon
+
+part proofs/label
 
 pub data Reading {
   text: LabelText,
@@ -18,21 +20,58 @@ pub fn Reading.spoiled_patches(self) -> Int { @wrong_patches + @unknown_patches 
 pub fn encode(text: LabelText, layout: Layout) -> Grid {
   require text.size <= layout.capacity()
 
+  claim result.side == layout.side
+  claim is_print(result, text, layout)
+  claim every n in 0..header.patch_count { header.is_whole(result, layout, n) }
+
+  proof block_fits(layout, 0)
   bytes = message.pack(text, layout.message_size())
   encoder = reed_solomon.Encoder(layout.check_size())
   var label = grid.of(layout.side, (_, _) => patch.unknown), start: Size = 0
   header.stamp(edit label, layout)
   for number in 0..layout.block_count() {
+    invariant label.side == layout.side, start == layout.data_before(number), start <= bytes.size
+    invariant every n in 0..header.patch_count { header.is_whole(label, layout, n) }
+    invariant has_blocks(label, layout, number),
+      printed_message(label, layout, number) == bytes[..start]
+
+    proof block_fits(layout, number)
+    proof data_grows(layout, number + 1, layout.block_count())
     places = layout.block(number)
     end = start + places.size - layout.check_size()
-    for i, byte in encoder.encode(bytes[start..end]) {
-      label.patches[places[i]] = patch.of_byte(byte ^ mask(places[i]))
-    }
-
+    spec before = label
+    block = encoder.encode(bytes[start..end])
+    print_block(edit label, block, places)
+    proof adds_block(label, before, layout, number, block, places)
+    prove bytes[..end] == bytes[..start] + block[..block.size - layout.check_size()]
     start = end
   }
 
   label
+}
+
+fn print_block(edit label: Grid, block: [u8], places: [Size]) {
+  require block.size == places.size
+  proved require every at in places { at < label.patches.size }
+  proved require every i in 0..places.size {
+    every k in 0..i { places[k] != places[i] }
+  }
+
+  claim label.side == old label.side
+  claim is_printed_over(label, old label, block, places)
+
+  for i, byte in block {
+    invariant label.side == old label.side
+    invariant is_printed_over(label, old label, block[..i], places[..i])
+
+    label.patches[places[i]] = patch_for(byte, places[i])
+  }
+}
+
+// Whether each block of the grid is whole, and together they hold this text's message.
+pub spec fn is_print(label: Grid, text: Str, layout: Layout) -> Bool {
+  has_blocks(label, layout, layout.block_count())
+    and message.is_packing(printed_message(label, layout, layout.block_count()), text)
 }
 
 // Tries each guess in turn, since only the final checksum can say which is right.
@@ -69,10 +108,7 @@ fn repaired_message(upright: Grid, layout: Layout) -> List<u8>? {
 pub fn repaired_block(patterns: [Pattern], places: [Size], layout: Layout) -> List<u8>? {
   require patterns.size == places.size
 
-  received = List.filled_by(places.size, i => {
-    patch.to_byte(patterns[i]).map(byte => byte ^ mask(places[i]))
-  })
-
+  received = List.filled_by(places.size, i => byte_for(patterns[i], places[i]))
   reed_solomon.repair(received, layout.check_size())
 }
 
@@ -91,6 +127,16 @@ fn count_damage(upright: Grid, text: LabelText, layout: Layout) -> Reading {
   reading
 }
 
+fn patch_for(byte: u8, at: Size) -> Pattern {
+  claim byte_for(result, at) == byte
+
+  patch.of_byte(byte ^ mask(at))
+}
+
+fn byte_for(pattern: Pattern, at: Size) -> u8? {
+  patch.to_byte(pattern).map(byte => byte ^ mask(at))
+}
+
 // Each byte is mixed with one that depends on its place, so that repeated letters and padding don't
 // print as stripes.
-fn mask(at: Size) -> u8 { layout.scramble(u32(at)) }
+fn mask(at: Size) -> u8 { layout.scramble(u32.wrap(at)) }

@@ -198,3 +198,10 @@ proof fn one_way_gets_all(side: Side, way: Int, other: Int, corners: [Pattern]) 
     distinct_entry(headers, side, way, other)
   }
 }
+
+pub proof fn is_in_header(chosen: Layout, n: Int) {
+  require 0 <= n < patch_count
+  claim chosen.is_in_header(place(n, chosen.side))
+
+  layout.divides(line_in_label(n / 4, chosen.side), line_in_label(n % 4, chosen.side), chosen.side)
+}
