@@ -74,31 +74,95 @@ pub spec fn is_print(label: Grid, text: Str, layout: Layout) -> Bool {
     and message.is_packing(printed_message(label, layout, layout.block_count()), text)
 }
 
+// Whether the text is in this grid. In some turn and layout, each of the grid's blocks differs by
+// no more than its allowance from one whose data is part of a message with this text and its
+// checksum.
+pub spec fn bears(seen: Grid, text: Str) -> Bool {
+  opaque
+  any guess: Guess {
+    any bytes: List<u8> {
+      guess.layout.side == seen.side
+        and is_near(seen.turned(guess.turns), guess.layout, guess.layout.block_count(), bytes)
+        and message.vouches_for(bytes, text)
+    }
+  }
+}
+
+// Whether these bytes are the data of `count` blocks that are within reach of the grid's.
+spec fn is_near(upright: Grid, layout: Layout, count: Int, bytes: [u8]) -> Bool {
+  decreases count
+
+  if count <= 0 { return bytes.size == 0 }
+  start = layout.data_before(count - 1)
+  0 <= start <= bytes.size
+    and is_near(upright, layout, count - 1, bytes[..start])
+    and is_near_block(
+      received_block(upright, layout, count - 1),
+      layout.check_size(),
+      bytes[start..],
+    )
+}
+
+spec fn is_near_block(received: [u8?], check_size: Int, data: [u8]) -> Bool {
+  any block: List<u8> {
+    block.size == received.size
+      and data.size + check_size == block.size
+      and data.is_prefix_of(block)
+      and reed_solomon.damage(block, received) <= check_size
+  }
+}
+
 // Tries each guess in turn, since only the final checksum can say which is right.
 pub fn decode(seen: Grid, guesses: [Guess]) -> Reading? {
   require guesses.all(guess => guess.layout.side == seen.side)
 
-  // The text has passed its checksum.
-  claim if result is some(sure) {
-    any message.unpack(_) returned some(text) { text == sure.text }
-  }
+  claim if result is some(sure) { bears(seen, sure.text) }
 
   for guess in guesses {
-    upright = seen.turned(guess.turns)
-    bytes = repaired_message(upright, guess.layout) else continue
-    text = message.unpack(bytes) else continue
-    return count_damage(upright, text, guess.layout)
+    if read_upright(seen.turned(guess.turns), guess.layout) is some(reading) { return reading }
   }
 
   none
 }
 
+fn read_upright(upright: Grid, layout: Layout) -> Reading? {
+  require upright.side == layout.side
+
+  claim if result is some(sure) {
+    any bytes: List<u8> {
+      is_near(upright, layout, layout.block_count(), bytes)
+        and message.vouches_for(bytes, sure.text)
+    }
+  }
+
+  bytes = try repaired_message(upright, layout)
+  count_damage(upright, try message.unpack(bytes), layout)
+}
+
 fn repaired_message(upright: Grid, layout: Layout) -> List<u8>? {
+  require upright.side == layout.side
+
+  claim if result is some(found) {
+    found.size == layout.message_size() and is_near(upright, layout, layout.block_count(), found)
+  }
+
   var bytes = List<u8>()
   for number in 0..layout.block_count() {
+    invariant bytes.size == layout.data_before(number), is_near(upright, layout, number, bytes)
+
+    proof block_fits(layout, number)
     places = layout.block(number)
-    block = try repaired_block(places.map(at => upright.patches[at]), places, layout)
+    patterns = places.map(at => upright.patches[at])
+    proof receives_block(upright, layout, number, patterns, places)
+    block = try repaired_block(patterns, places, layout)
+    spec before = bytes
     bytes.extend(block[..block.size - layout.check_size()])
+    prove bytes[..before.size] == before
+    prove is_near_block(
+      received_block(upright, layout, number),
+      layout.check_size(),
+      bytes[before.size..],
+    )
   }
 
   bytes
@@ -107,8 +171,15 @@ fn repaired_message(upright: Grid, layout: Layout) -> List<u8>? {
 // Returns a block's bytes, from its patches, which are upright, and their places in the label.
 pub fn repaired_block(patterns: [Pattern], places: [Size], layout: Layout) -> List<u8>? {
   require patterns.size == places.size
+  require layout.check_size() <= places.size <= reed_solomon.max_block_size
+
+  spec arrived = bytes_for(patterns, places)
+  claim if result is some(block) {
+    block.size == places.size and reed_solomon.damage(block, arrived) <= layout.check_size()
+  }
 
   received = List.filled_by(places.size, i => byte_for(patterns[i], places[i]))
+  prove received == arrived
   reed_solomon.repair(received, layout.check_size())
 }
 

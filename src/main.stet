@@ -85,10 +85,14 @@ fn describe(chosen: Layout, text_size: Size) -> Text {
 }
 
 fn read_label(file: cli.FileOrDash) -> u8 {
-  // Nothing is shown but a text that has passed its checksum.
+  // Nothing is shown but a text that was seen in this picture, with its checksum.
   claim before io.write_stdout(shown) {
-    any message.unpack(_) returned some(text) { shown == "{text}\n".bytes }
+    any search(_) returned some(sure) {
+      shown == "{sure.text}\n".bytes and scan.was_seen(sure.text)
+    }
   }
+
+  claim before search(path) { path == file.path() }
 
   claim never uses Stdout except [io.write_stdout]
 
@@ -112,9 +116,7 @@ fn read_label(file: cli.FileOrDash) -> u8 {
 
 // A file of the usual kind is read in place, a few rows at a time. Anything else is read whole.
 fn search(path: Path?) -> Reading? {
-  claim if succeeds and result is some(sure) {
-    any message.unpack(_) returned some(text) { text == sure.text }
-  }
+  claim if succeeds and result is some(sure) { scan.was_seen(sure.text) }
 
   opened = if path is some(named) { open_if_regular(named) } else { io.open_stdin() }
   bytes = match take opened {

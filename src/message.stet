@@ -41,7 +41,7 @@ pub fn unpack(message: [u8]) -> LabelText? {
   prove every text: LabelText {
     if is_packing(message, text) { bytes == text.bytes }
   } by {
-    has_no_zero(text)
+    has_no_control_byte(text)
   }
 
   if message.be32(padded.size) != crc.crc32(0, bytes) { return none }
@@ -60,11 +60,11 @@ pub spec fn is_packing(message: [u8], text: Str) -> Bool {
   vouches_for(message, text) and every at in text.size..message.size - 4 { message[at] == 0 }
 }
 
-// A zero is a control code, so the padding can't be mistaken for text.
-proof fn has_no_zero(text: LabelText) {
-  claim every at in 0..text.size { text[at] != 0 } by {
+// So a terminal gets no escape, and the padding can't be mistaken for text.
+pub proof fn has_no_control_byte(text: LabelText) {
+  claim every at in 0..text.size { text[at] == '\n' or (text[at] >= 32 and text[at] != 127) } by {
     utf8_chars_cut(text, at)
-    prove utf8_chars(text.bytes[at..])[0] == 0
-    prove utf8_chars(text).has(0)
+    prove utf8_chars(text.bytes[at..])[0] == text[at]
+    prove utf8_chars(text).has(text[at])
   }
 }

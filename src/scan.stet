@@ -6,7 +6,6 @@ import ./frame { Frame, Span }
 import ./header
 import ./label { Reading }
 import ./layout { Side, max_side, min_side }
-import ./message
 import ./patch
 import ./photo { Photo }
 import ./ruler { samples_per_dot }
@@ -22,11 +21,16 @@ const size_steps: List<Side> = [18, 40, max_side]
 // How many outlines are tried before all the rest are tried at once.
 const likely_outlines = 5
 
+// Whether a grid that was sampled from the photo bears this text, with its checksum.
+pub spec fn was_seen(text: Str) -> Bool {
+  any Candidate.grid returned some(seen) { label.bears(seen, text) }
+}
+
 pub fn find_label<P: Photo>(image: P) -> Reading? {
-  // The text has passed its checksum. The claims below pass this up from `label.decode`.
-  claim if succeeds and result is some(sure) {
-    any message.unpack(_) returned some(text) { text == sure.text }
-  }
+  // The claims below pass this up from `label.decode`.
+  claim if succeeds and result is some(sure) { was_seen(sure.text) }
+
+  claim before Candidate.grid<P>(_, sampled, _) { identical(sampled, image) }
 
   // A picture that's cropped to the label's edges is read without the frame, which may be gone.
   whole_picture = Outline {
@@ -78,9 +82,7 @@ fn attempts(outline_count: Size) -> List<Attempt> {
 
 // Returns the reading of the first candidate that has one, and the index of its outline.
 fn first_reading<P: Photo>(image: P, take candidates: List<Candidate>) -> (Reading, Size)? {
-  claim if succeeds and result is some((sure, _)) {
-    any message.unpack(_) returned some(text) { text == sure.text }
-  }
+  claim if succeeds and result is some((sure, _)) { was_seen(sure.text) }
 
   thin_out(edit candidates, image)
   for candidate in candidates {
@@ -93,9 +95,7 @@ fn first_reading<P: Photo>(image: P, take candidates: List<Candidate>) -> (Readi
 // A frame that's a little off can still be read, but shows damage that isn't there. So this returns
 // the first reading with the least damage, among `best` and those of its size in other outlines.
 fn improved<P: Photo>(image: P, take best: Reading, outlines: [Outline]) -> Reading {
-  claim if succeeds {
-    result == old best or any message.unpack(_) returned some(text) { text == result.text }
-  }
+  claim if succeeds { result == old best or was_seen(result.text) }
 
   if best.spoiled_patches() == 0 { return best }
 
@@ -122,9 +122,7 @@ fn thin_out<P: Photo>(edit candidates: List<Candidate>, image: P) {
 
 // It may return none in place of a reading with `to_beat` or more spoiled patches.
 fn read_label<P: Photo>(image: P, candidate: Candidate, to_beat: Size?) -> Reading? {
-  claim if succeeds and result is some(sure) {
-    any message.unpack(_) returned some(text) { text == sure.text }
-  }
+  claim if succeeds and result is some(sure) { was_seen(sure.text) }
 
   var limit: Size = 0
   for guess in candidate.guesses { limit = max(limit, guess.layout.most_unknown() + 1) }

@@ -140,3 +140,34 @@ proof fn adds_block(
   prove printed_block(label, layout, number) == block
   prove has_block(label, layout, number)
 }
+
+spec fn bytes_for(patterns: [Pattern], places: [Size]) -> [u8?] {
+  opaque
+
+  require patterns.size == places.size
+  claim result.size == places.size
+  claim every i in 0..places.size { result[i] == byte_for(patterns[i], places[i]) }
+
+  range_list(0, places.size)
+    .map(i => if 0 <= i < places.size { byte_for(patterns[i], places[i]) } else { none })
+}
+
+proof fn receives_block(
+  upright: Grid,
+  layout: Layout,
+  number: Int,
+  patterns: [Pattern],
+  places: [Size],
+) {
+  require upright.side == layout.side,
+    lists_block(places, layout, number),
+    patterns.size == places.size
+  require every i in 0..places.size { patterns[i] == upright.patches[layout.place(number, i)] }
+  claim bytes_for(patterns, places) == received_block(upright, layout, number)
+
+  prove every i in 0..places.size {
+    byte_for(patterns[i], places[i]) == byte_at(upright, layout.place(number, i))
+  } by {
+    unfold byte_at(upright, layout.place(number, i))
+  }
+}
