@@ -6,7 +6,7 @@ import ./message { LabelText }
 import ./patch { Pattern }
 import ./reed_solomon
 
-part proofs/label
+part promises, proofs/label, proofs/allowance
 
 pub data Reading {
   text: LabelText,
@@ -79,12 +79,15 @@ pub spec fn is_print(label: Grid, text: Str, layout: Layout) -> Bool {
 // checksum.
 pub spec fn bears(seen: Grid, text: Str) -> Bool {
   opaque
-  any guess: Guess {
-    any bytes: List<u8> {
-      guess.layout.side == seen.side
-        and is_near(seen.turned(guess.turns), guess.layout, guess.layout.block_count(), bytes)
-        and message.vouches_for(bytes, text)
-    }
+  any guess: Guess { bears_as(seen, guess, text) }
+}
+
+spec fn bears_as(seen: Grid, guess: Guess, text: Str) -> Bool {
+  opaque
+  any bytes: List<u8> {
+    guess.layout.side == seen.side
+      and is_near(seen.turned(guess.turns), guess.layout, guess.layout.block_count(), bytes)
+      and message.vouches_for(bytes, text)
   }
 }
 
@@ -118,11 +121,47 @@ pub fn decode(seen: Grid, guesses: [Guess]) -> Reading? {
 
   claim if result is some(sure) { bears(seen, sure.text) }
 
-  for guess in guesses {
-    if read_upright(seen.turned(guess.turns), guess.layout) is some(reading) { return reading }
+  // A right guess gives the right text, unless a wrong one before it passes the checksum.
+  claim every text: LabelText {
+    every i in 0..guesses.size {
+      if is_right(guesses[i], seen, text) {
+        result is some(sure)
+          and (sure.text == text or any k in 0..i {
+            not is_right(guesses[k], seen, text) and bears_as(seen, guesses[k], sure.text)
+          })
+      }
+    }
+  }
+
+  for done, guess in guesses {
+    invariant every text: LabelText {
+      every i in 0..done { not is_right(guesses[i], seen, text) }
+    }
+
+    if read_as(seen, guess) is some(reading) { return reading }
   }
 
   none
+}
+
+// Whether the grid, taken this way, is a print of the text whose damage is within the allowance.
+spec fn is_right(guess: Guess, seen: Grid, text: Str) -> Bool {
+  opaque
+  any printed: Grid {
+    is_print(printed, text, guess.layout)
+      and is_within_allowance(seen.turned(guess.turns), printed, guess.layout)
+  }
+}
+
+fn read_as(seen: Grid, guess: Guess) -> Reading? {
+  require guess.layout.side == seen.side
+
+  claim if result is some(sure) { bears_as(seen, guess, sure.text) }
+  claim every text: LabelText {
+    if is_right(guess, seen, text) { result?.text == text }
+  }
+
+  read_upright(seen.turned(guess.turns), guess.layout)
 }
 
 fn read_upright(upright: Grid, layout: Layout) -> Reading? {
@@ -132,6 +171,14 @@ fn read_upright(upright: Grid, layout: Layout) -> Reading? {
     any bytes: List<u8> {
       is_near(upright, layout, layout.block_count(), bytes)
         and message.vouches_for(bytes, sure.text)
+    }
+  }
+
+  claim every printed: Grid {
+    every text: LabelText {
+      if is_print(printed, text, layout) and is_within_allowance(upright, printed, layout) {
+        result?.text == text
+      }
     }
   }
 
@@ -146,15 +193,35 @@ fn repaired_message(upright: Grid, layout: Layout) -> List<u8>? {
     found.size == layout.message_size() and is_near(upright, layout, layout.block_count(), found)
   }
 
+  claim every printed: Grid {
+    if is_worn_copy(upright, printed, layout) {
+      result is some(found) and found == printed_message(printed, layout, layout.block_count())
+    }
+  }
+
   var bytes = List<u8>()
   for number in 0..layout.block_count() {
     invariant bytes.size == layout.data_before(number), is_near(upright, layout, number, bytes)
+    invariant every printed: Grid {
+      if is_worn_copy(upright, printed, layout) {
+        bytes == printed_message(printed, layout, number)
+      }
+    }
 
     proof block_fits(layout, number)
     places = layout.block(number)
     patterns = places.map(at => upright.patches[at])
     proof receives_block(upright, layout, number, patterns, places)
-    block = try repaired_block(patterns, places, layout)
+    repaired = repaired_block(patterns, places, layout)
+    prove every printed: Grid {
+      if is_worn_copy(upright, printed, layout) {
+        repaired is some(found) and found == printed_block(printed, layout, number)
+      }
+    } by {
+      block_is_in_reach(upright, printed, layout, number)
+    }
+
+    block = try repaired
     spec before = bytes
     bytes.extend(block[..block.size - layout.check_size()])
     prove bytes[..before.size] == before
@@ -178,16 +245,24 @@ pub fn repaired_block(patterns: [Pattern], places: [Size], layout: Layout) -> Li
     block.size == places.size and reed_solomon.damage(block, arrived) <= layout.check_size()
   }
 
+  claim every sent: List<u8> {
+    if is_in_reach(sent, arrived, layout.check_size()) { result == sent }
+  }
+
   received = List.filled_by(places.size, i => byte_for(patterns[i], places[i]))
   prove received == arrived
   reed_solomon.repair(received, layout.check_size())
 }
 
 fn count_damage(upright: Grid, text: LabelText, layout: Layout) -> Reading {
+  require upright.side == layout.side, text.size <= layout.capacity()
+
   claim result.text == text
 
   var reading = Reading { text, side: layout.side, wrong_patches: 0, unknown_patches: 0 }
   for at, printed in encode(text, layout).patches {
+    invariant reading.wrong_patches + reading.unknown_patches <= at
+
     if patch.to_byte(upright.patches[at]) is none {
       reading.unknown_patches += 1
     } else if upright.patches[at] != printed {
