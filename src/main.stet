@@ -36,6 +36,14 @@ const exit_bad_input: u8 = 2
 const exit_lost_output: u8 = 3
 
 fn print_label(lines: [Text], options: PrintOptions) -> u8 {
+  // The label that's drawn is the smallest for these lines, and it's the one that's described.
+  claim before label.encode(text, chosen) {
+    text == lines.join("\n") and layout.smallest(text.size, options.protection) == chosen
+  }
+
+  claim before drawing.write(drawn, _, _) { label.encode returned drawn }
+  claim before describe(chosen, _) { label.encode(layout: chosen) called }
+
   text = LabelText.of(lines.join("\n"))
     else return io.report(exit_bad_input, "dotlabel: the text has a control code, or isn't UTF-8")
 
