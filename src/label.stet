@@ -87,7 +87,7 @@ spec fn bears_as(seen: Grid, guess: Guess, text: Str) -> Bool {
   any bytes: List<u8> {
     guess.layout.side == seen.side
       and is_near(seen.turned(guess.turns), guess.layout, guess.layout.block_count(), bytes)
-      and message.vouches_for(bytes, text)
+      and message.is_packing(bytes, text)
   }
 }
 
@@ -169,8 +169,7 @@ fn read_upright(upright: Grid, layout: Layout) -> Reading? {
 
   claim if result is some(sure) {
     any bytes: List<u8> {
-      is_near(upright, layout, layout.block_count(), bytes)
-        and message.vouches_for(bytes, sure.text)
+      is_near(upright, layout, layout.block_count(), bytes) and message.is_packing(bytes, sure.text)
     }
   }
 

@@ -90,3 +90,26 @@ test "a repair that goes wrong is caught by the checksum" {
   expect repaired_message(label, chosen) is not none
   expect read_grid(label) is none
 }
+
+test "a label's check bytes can't pass for a weaker label's padding" {
+  (strong, weak) =
+    (Layout { side: 16, protection: :extreme }, Layout { side: 16, protection: :low })
+  honest = encode("WH-1", strong)
+
+  // A block is also one with fewer check bytes. So a forger need only change a letter, the weaker
+  // label's checksum, half of its check bytes and three corners.
+  places = weak.block(0)
+  var bytes = repaired_message(honest, weak) else panic("it's undamaged")
+  bytes[3] = '2'
+  bytes.truncate(bytes.size - message.checksum_size)
+  bytes.extend(message.pack("WH-2", 8)[4..])
+  block = reed_solomon.Encoder(weak.check_size()).encode(bytes)
+  kept = places.size - weak.patch_allowance()
+  var forged = copy honest
+  print_block(edit forged, block[..kept], places[..kept])
+  expect places.count(at => forged.patches[at] != honest.patches[at]) <= strong.patch_allowance()
+
+  header.stamp(edit forged, weak)
+  for at in [0, 1, 16, 17] { forged.patches[at] = honest.patches[at] }
+  expect read_grid(forged)?.text == "WH-1"
+}

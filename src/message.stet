@@ -18,7 +18,6 @@ pub fn pack(text: LabelText, size: Size) -> List<u8> {
   require text.size + checksum_size <= size
 
   claim result.size == size
-  claim vouches_for(result, text)
   claim is_packing(result, text)
 
   var message = copy text.bytes
@@ -28,9 +27,8 @@ pub fn pack(text: LabelText, size: Size) -> List<u8> {
 }
 
 pub fn unpack(message: [u8]) -> LabelText? {
-  claim if result is some(text) { vouches_for(message, text) }
-
-  // It accepts whatever `pack` made.
+  // It accepts whatever `pack` made, and nothing else.
+  claim if result is some(text) { is_packing(message, text) }
   claim every text: LabelText {
     if is_packing(message, text) { result == text }
   }
@@ -44,12 +42,13 @@ pub fn unpack(message: [u8]) -> LabelText? {
     has_no_control_byte(text)
   }
 
+  if padded[bytes.size..].any(byte => byte != 0) { return none }
   if message.be32(padded.size) != crc.crc32(0, bytes) { return none }
   LabelText.of(try bytes.utf8())
 }
 
 // Whether the message begins with this text and ends with its checksum.
-pub spec fn vouches_for(message: [u8], text: Str) -> Bool {
+spec fn vouches_for(message: [u8], text: Str) -> Bool {
   message.size >= text.size + 4
     and message[..text.size] == text.bytes
     and message.be32(message.size - 4) == crc.crc32(0, text)

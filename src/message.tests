@@ -5,8 +5,8 @@ test "unpacking undoes packing" (text: LabelText, spare: u8) {
   expect unpack(pack(text, text.size + checksum_size + spare)) == text
 }
 
-test "a changed bit in the text or the checksum is refused" {
-  message = pack("WH-1042\nanode rod 2026", 26)
+test "a changed bit in the text, the padding or the checksum is refused" {
+  message = pack("WH-1042\nanode rod 2026", each(26, 30))
   for at in 0..message.size {
     for bit in 0..8 {
       var changed = copy message
