@@ -1,7 +1,12 @@
 # Notes
 
 ## Open questions about the spec
-- **What is "the stated allowance"?** The spec gives no number. Each label states its own when it's
+- **Does "always repaired" cover forgery?** Someone who works out the patches can make one picture
+  that's within the allowances of two labels, with different protections and texts. The last test in
+  src/label.tests has one. No reader could keep rule 2 for both, and this one goes by the headers'
+  majority. Wear would have to forge a header and match a CRC-32 by chance. Ruling it out takes a new
+  format.
+ allowance"?** The spec gives no number. Each label states its own when it's
   printed, as a count of patches and as the size of a corner. A label that has lost all four corners
   is outside it.
 - **How far is a "straightened" image prepared?** It's taken to be square to the picture's edges,
@@ -20,6 +25,7 @@
 - A label that's been printed stays readable, so the format never changes.
 - A serial number is one line, and isn't blank. A detail may be empty, or have several lines.
 - Tabs, marks that change the direction of text, and bytes that aren't UTF-8 count as control codes.
+- A message whose padding isn't all zeros is refused, even if its checksum matches.
 - A label has 6 to 255 patches on a side, since the header holds that number in a byte.
 - A dot is 1 to 64 pixels wide, which keeps the largest picture under 2.5 GB.
 - `print` replaces its output file whole, and states the allowance on standard error.

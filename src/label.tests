@@ -113,3 +113,19 @@ test "a label's check bytes can't pass for a weaker label's padding" {
   for at in [0, 1, 16, 17] { forged.patches[at] = honest.patches[at] }
   expect read_grid(forged)?.text == "WH-1"
 }
+
+// This is the exception in `allowance_is_repaired`. No reader could give both labels their text.
+test "a forged grid can be within the allowances of two labels, and the headers then decide" {
+  (strong, weak) = (Layout { side: 8, protection: :extreme }, Layout { side: 8, protection: :high })
+  (first, second) = (encode("6818", strong), encode("68180#sep.IKlA", weak))
+  differing = strong.block(0).filter(at => first.patches[at] != second.patches[at])
+  expect differing.size <= strong.patch_allowance() + weak.patch_allowance()
+
+  var forged = copy first
+  for at in differing[..strong.patch_allowance()] { forged.patches[at] = second.patches[at] }
+  expect read_grid(forged)?.text == "6818"
+
+  header.stamp(edit forged, weak)
+  for at in [0, 1, 8, 9] { forged.patches[at] = first.patches[at] }
+  expect read_grid(forged)?.text == "68180#sep.IKlA"
+}
