@@ -1,6 +1,8 @@
 // The average gray of each column and each row of a picture, which arrives a few rows at a time.
 import ./picture { Extent }
 
+must not panic
+
 // Rows are added up quickest if they arrive in multiples of this.
 pub const group_rows = 16
 
@@ -10,9 +12,10 @@ const half_block = block_width / 2
 
 // The sum of 256 pixels fits in 16 bits.
 const max_recent_groups = 256 / group_rows
+const max_group_sum = 255 * group_rows
 
 pub type Totals {
-  width: Extent,
+  pub readonly width: Extent,
   columns: List<F64>,  // They're whole numbers below 2^39, so they're exact.
   row_grays: List<F64>,
 
@@ -20,6 +23,8 @@ pub type Totals {
   recent: List<u16>,
   recent_groups: Size = 0,
 } where columns.size == width and recent.size == width - width % block_width
+  claim @recent_groups <= max_recent_groups
+  claim every sum in @recent { sum <= @recent_groups * max_group_sum }
 
 pub fn Totals.new(width: Extent) -> Totals {
   recent = List.filled(width - width % block_width, u16(0))
@@ -36,10 +41,10 @@ pub fn Totals.add(edit self, rows: [u8]) {
       continue
     }
 
+    if @recent_groups == max_recent_groups { @settle() }
     add_blocks(group, @width, edit @recent)
     add_columns(group, @recent.size, edit @columns)
     @recent_groups += 1
-    if @recent_groups == max_recent_groups { @settle() }
   }
 }
 
@@ -61,6 +66,8 @@ pub fn Totals.averages(take self) -> (List<F64>, List<F64>) {
 }
 
 simd fn Totals.settle(edit self) {
+  claim @recent_groups == 0
+
   for block in 0..@recent.size / block_width {
     sums = @recent.chunk(block, block_width)
     edit columns = @columns.chunk(block, block_width)
@@ -85,11 +92,20 @@ simd fn add_row_grays(rows: [u8], width: Extent, edit row_grays: List<F64>) {
 // Adds up the whole blocks of a whole group.
 simd fn add_blocks(group: [u8], width: Extent, edit recent: [u16]) {
   require group.size == group_rows * width, recent.size <= width
+  proved require every sum in recent { sum + max_group_sum <= u16.max_value() }
+
+  claim every x in 0..recent.size { recent[x] <= (old recent)[x] + max_group_sum }
 
   for block in 0..recent.size / block_width {
+    invariant every x in 0..recent.size {
+      recent[x] <= (old recent)[x] + if x < block * block_width { max_group_sum } else { 0 }
+    }
+
     at = block * block_width
     var evens = [u16(0); half_block], odds = [u16(0); half_block]
     for y in 0..group_rows {
+      invariant every k in 0..half_block { evens[k] <= 255 * y and odds[k] <= 255 * y }
+
       pixels = group[y * width + at..y * width + at + block_width]
       for k in 0..half_block {
         word = pixels.load_le16(2 * k)
@@ -108,7 +124,8 @@ simd fn add_blocks(group: [u8], width: Extent, edit recent: [u16]) {
 simd fn add_columns(rows: [u8], first: Size, edit columns: [F64]) {
   require first <= columns.size, columns.size > 0
 
-  for row in rows.chunks(columns.size) {
+  for y in 0..rows.size / columns.size {
+    row = rows.chunk(y, columns.size)
     edit sums = columns[first..]
     for x, gray in row[first..columns.size] { sums[x] += F64(gray) }
   }

@@ -5,6 +5,8 @@
 // off. But scratches, shadows and rows of dots make valleys too, so this only proposes frames to
 // try.
 
+must not panic
+
 // Two positions along one axis of a picture. Pixel n covers the positions from n to n + 1.
 pub data Span { start: F64, end: F64 }
 
@@ -16,11 +18,14 @@ data Line { position: F64, depth: F64 }
 
 // The lines that may be sides of the frame.
 pub type Lines { vertical: List<Line>, horizontal: List<Line> }
+  where vertical.size <= max_lines and horizontal.size <= max_lines
 
 // How many lines are tried on each axis. The frame is usually among the deepest, unless there are
 // dark scratches, and among the outermost, unless the background is cluttered.
 const deepest_lines = 4
 const outermost_lines = 2
+const max_lines = deepest_lines + 2 * outermost_lines
+const max_pairs = max_lines * max_lines
 
 // A dip that's less than this share of the whole range of grays is taken for noise.
 const min_depth_share = 1.0 / 16.0
@@ -38,10 +43,16 @@ pub fn find_lines(column_grays: [F64], row_grays: [F64]) -> Lines {
 
 // Returns the squares that four of the lines make, with the darkest first.
 pub fn Lines.whole_frames(self) -> List<Frame> {
+  claim result.size <= max_pairs * max_pairs
+
   vertical_pairs = pairs(@vertical)
   var frames = List<(Frame, F64)>()
-  for (down, down_depth) in pairs(@horizontal) {
-    for (across, across_depth) in vertical_pairs {
+  for row, (down, down_depth) in pairs(@horizontal) {
+    invariant frames.size <= row * max_pairs
+
+    for column, (across, across_depth) in vertical_pairs {
+      invariant frames.size <= row * max_pairs + column
+
       if 1.0 / max_stretch <= across.length() / down.length() <= max_stretch {
         frames.push((Frame { across, down }, across_depth + down_depth))
       }
@@ -54,12 +65,18 @@ pub fn Lines.whole_frames(self) -> List<Frame> {
 
 // Returns the squares that three of the lines imply, for a frame whose fourth side has worn away.
 pub fn Lines.open_frames(self) -> List<Frame> {
+  claim result.size <= 2 * pairs_to_complete * 2 * max_lines
+
   var frames = List<Frame>()
-  for (across, _) in pairs(@vertical).first_items(pairs_to_complete) {
+  for done, (across, _) in pairs(@vertical).first_items(pairs_to_complete) {
+    invariant frames.size <= done * 2 * max_lines
+
     for down in spans_from(@horizontal, across.length()) { frames.push(Frame { across, down }) }
   }
 
-  for (down, _) in pairs(@horizontal).first_items(pairs_to_complete) {
+  for done, (down, _) in pairs(@horizontal).first_items(pairs_to_complete) {
+    invariant frames.size <= (pairs_to_complete + done) * 2 * max_lines
+
     for across in spans_from(@vertical, down.length()) { frames.push(Frame { across, down }) }
   }
 
@@ -70,6 +87,8 @@ pub fn Span.length(self) -> F64 { @end - @start }
 
 // Returns each span of this length that starts or ends at one of the lines.
 fn spans_from(lines: [Line], length: F64) -> List<Span> {
+  claim result.size == 2 * lines.size
+
   lines.flat_map(line => [
     Span { start: line.position, end: line.position + length },
     Span { start: line.position - length, end: line.position },
@@ -78,8 +97,14 @@ fn spans_from(lines: [Line], length: F64) -> List<Span> {
 
 // Returns each pair of the lines and its total depth, with the deepest first.
 fn pairs(lines: [Line]) -> List<(Span, F64)> {
+  require lines.size <= max_lines
+
+  claim result.size <= max_pairs
+
   var found = List<(Span, F64)>()
-  for first in lines {
+  for done, first in lines {
+    invariant found.size <= done * max_lines
+
     for second in lines.filter(line => line.position > first.position) {
       found.push((Span { start: first.position, end: second.position }, first.depth + second.depth))
     }
@@ -90,6 +115,8 @@ fn pairs(lines: [Line]) -> List<(Span, F64)> {
 }
 
 fn likely_lines(grays: [F64]) -> List<Line> {
+  claim result.size <= max_lines
+
   lines = dark_lines(grays)
   var likely = lines.sorted_by(line => -line.depth)
   likely.truncate(deepest_lines)
@@ -112,7 +139,8 @@ fn dark_lines(grays: [F64]) -> List<Line> {
     bottom = turns[i]
     depth = min(padded[turns[i - 1]], padded[turns[i + 1]]) - padded[bottom]
     level = padded[bottom] + depth / 2.0
-    (start, end) = (crossing(padded, bottom, -1, level), crossing(padded, bottom, 1, level))
+    (start, end) =
+      (crossing(padded, bottom, turns[i - 1], level), crossing(padded, bottom, turns[i + 1], level))
 
     // A valley that runs off the picture is more often a dark background than the frame. Its far
     // wall is only the added paper, so it gets no credit for its depth.
@@ -131,9 +159,16 @@ fn dark_lines(grays: [F64]) -> List<Line> {
 // Returns the indexes of the peaks and the valleys in turn, and ignores any rise or fall that's no
 // more than `noise`. The first gray has to be a peak.
 fn turning_points(grays: [F64], noise: F64) -> List<Size> {
-  var turns: List<Size> = [0], extreme: Size = 0, direction = -1.0
-  for i, gray in grays {
-    progress = (gray - grays[extreme]) * direction
+  require grays.size >= 2
+
+  claim every k in 1..result.size { result[k - 1] < result[k] < grays.size }
+
+  var turns: List<Size> = [0], extreme: Size = 1, direction = -1.0
+  for i in 2..grays.size {
+    invariant turns.size > 0, turns[turns.size - 1] < extreme < i
+    invariant every k in 1..turns.size { turns[k - 1] < turns[k] < grays.size }
+
+    progress = (grays[i] - grays[extreme]) * direction
     if progress > 0.0 {
       extreme = i
     } else if progress < -noise {
@@ -147,10 +182,18 @@ fn turning_points(grays: [F64], noise: F64) -> List<Size> {
   turns
 }
 
-// Walks up a valley's wall from its bottom, and returns the fractional index where it passes
-// `level`.
-fn crossing(grays: [F64], bottom: Size, step: Int, level: F64) -> F64 {
+// Walks up a valley's wall from its bottom toward a peak, and returns the fractional index where it
+// passes `level`.
+fn crossing(grays: [F64], bottom: Size, peak: Size, level: F64) -> F64 {
+  require bottom < grays.size, peak < grays.size, peak != bottom
+
+  step = (peak - bottom).sign()
   var at: Int = bottom
-  while grays[at + step] < level { at += step }
+  while at + step != peak and grays[at + step] < level {
+    invariant bottom <= at < peak or peak < at <= bottom
+
+    at += step
+  }
+
   F64(at) + F64(step) * (level - grays[at]) / (grays[at + step] - grays[at])
 }
