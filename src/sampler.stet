@@ -18,7 +18,8 @@ inline fn Strip.columns(self, pair: u8) -> Samples {
   @across.samples(u8(min(Int(@first_column) + Int(pair) * @step, @last_column)))
 }
 
-// The strips of a batch have the same number of pairs, and lie within these columns of pixels.
+// The strips of a batch have the same number of pairs, and lie within these columns of a photo of
+// this height.
 //
 // Where many strips overlap, the window has to be as tall as the tallest, and fresh memory is slow.
 // With `splits_tall_strips`, a tall one is read as three jobs, one for each row of dots.
@@ -26,7 +27,14 @@ pub data Batch {
   strip_count: Size,
   pairs_per_strip: u8,
   columns: Range,
+  height: Extent,
   splits_tall_strips: Bool = false,
+}
+
+// A batch can have a great many strips, so each is worked out when it's needed.
+pub trait Strips {
+  batch(self) -> Batch
+  strip(self, number: Size) -> Strip
 }
 
 const min_tall_dot_pixels = 12.0
@@ -55,23 +63,17 @@ pub fn Batch.strip_size(self) -> Size { 2 * Int(@pairs_per_strip) }
 
 // Returns each strip's patches in turn. It may give up, and return none, once it has found
 // `unknown_limit` patches that aren't any byte.
-pub fn read_patches<P: Photo>(
+pub fn read_patches<P: Photo, S: Strips>(
   image: P,
-  batch: Batch,
+  strips: S,
   unknown_limit: Size?,
-  strip_at: fn(Size) -> Strip,
 ) -> List<Pattern>? {
-  Pass(image, batch, unknown_limit, strip_at).finish(image, strip_at)
+  Pass(image, strips, unknown_limit).finish(image, strips)
 }
 
 // Like `read_patches`, and also adds up every pixel in these rows. No strip may start above them.
-pub fn survey<P: Photo>(
-  image: P,
-  rows: Range,
-  batch: Batch,
-  strip_at: fn(Size) -> Strip,
-) -> (List<Pattern>, Totals) {
-  var pass = Pass(image, batch, none, strip_at), totals = Totals(image.width())
+pub fn survey<P: Photo, S: Strips>(image: P, rows: Range, strips: S) -> (List<Pattern>, Totals) {
+  var pass = Pass(image, strips, none), totals = Totals(image.width())
   band_rows = max(window.band_bytes / image.width() / averages.group_rows, 1) * averages.group_rows
   for top in rows.start..rows.end by band_rows {
     band = Range { start: top, end: min(top + band_rows, rows.end) }
@@ -82,54 +84,45 @@ pub fn survey<P: Photo>(
     read_band(
       edit pass.view,
       band,
-      pass.pixels[batch.columns.start..size],
+      pass.pixels[strips.batch().columns.start..size],
       edit pass.found,
-      strip_at,
+      strips,
     )
   }
 
-  (pass.finish(image, strip_at) else panic("there was no limit"), totals)
+  (pass.finish(image, strips) else panic("there was no limit"), totals)
 }
 
 // One pass down a photo. `pixels` has the band that was fetched last.
-type Pass { view: Window, found: Found, unknown_limit: Size?, pixels: List<u8> }
+type Pass { view: Window, found: Found, pixels: List<u8> }
 
-fn Pass.new<P: Photo>(
-  image: P,
-  batch: Batch,
-  unknown_limit: Size?,
-  strip_at: fn(Size) -> Strip,
-) -> Pass {
-  view = plan(image.width(), image.height(), batch, strip_at)
+fn Pass.new<P: Photo, S: Strips>(image: P, strips: S, unknown_limit: Size?) -> Pass {
+  view = plan(image.width(), strips)
   var pixels = List<u8>()
   pixels.reserve(window.band_bytes)
-  Pass {
-    view,
-    found: Found(batch, counts_unknown: unknown_limit is not none),
-    unknown_limit,
-    pixels,
-  }
+  Pass { view, found: Found(strips.batch(), unknown_limit), pixels }
 }
 
 // Fetches the rows that are still wanted, and no others unless they're close to those.
-fn Pass.finish<P: Photo>(take self, image: P, strip_at: fn(Size) -> Strip) -> List<Pattern>? {
+fn Pass.finish<P: Photo, S: Strips>(take self, image: P, strips: S) -> List<Pattern>? {
   columns = @view.columns
   while @view.next_band() is some(band) {
-    if @unknown_limit is some(limit) and @found.unknown_count >= limit { return none }
+    if @found.unknown_to_spare == 0 { return none }
     size = (band.size() - 1) * image.width() + columns.size()
     @pixels.grow_to(size, 0)
     image.fetch(band.start * image.width() + columns.start, edit @pixels[..size])
-    read_band(edit @view, band, @pixels[..size], edit @found, strip_at)
+    read_band(edit @view, band, @pixels[..size], edit @found, strips)
   }
 
   @found.flush()
   take @found.patterns
 }
 
-simd fn plan(width: Extent, height: Extent, batch: Batch, strip_at: fn(Size) -> Strip) -> Window {
-  Window(width, height, batch.columns, batch.job_count(), job => {
+simd fn plan<S: Strips>(width: Extent, strips: S) -> Window {
+  batch = strips.batch()
+  Window(width, batch.height, batch.columns, batch.job_count(), job => {
     (number, dot_row) = batch.task_of(job)
-    strip = strip_at(number)
+    strip = strips.strip(number)
     if not batch.splits(strip) {
       return if dot_row == last_dot_row { strip.rows() } else { none }
     }
@@ -140,16 +133,16 @@ simd fn plan(width: Extent, height: Extent, batch: Batch, strip_at: fn(Size) -> 
   })
 }
 
-simd fn read_band(
+simd fn read_band<S: Strips>(
   edit view: Window,
   band: Range,
   pixels: [u8],
   edit found: Found,
-  strip_at: fn(Size) -> Strip,
+  strips: S,
 ) {
   view.slide(band, pixels, (job, rows) => {
     (number, dot_row) = found.batch.task_of(job)
-    strip = strip_at(number)
+    strip = strips.strip(number)
     if found.batch.splits(strip) {
       return read_dot_row(rows, strip, number, dot_row, edit found)
     }
@@ -282,8 +275,7 @@ type Found {
   batch: Batch,
   patterns: List<Pattern>,
   upper_totals: List<[[u16; dot_lanes]; last_dot_row]>,  // These are for the pairs of split strips.
-  counts_unknown: Bool,
-  unknown_count: Size = 0,
+  unknown_to_spare: Size?,
 
   // The waiting pairs' totals, side by side for each row of dots, and where each pair belongs.
   totals: [[u16; 64]; patch.side] = [[0; 64]; patch.side],
@@ -291,11 +283,11 @@ type Found {
   waiting: Size = 0,
 }
 
-fn Found.new(batch: Batch, counts_unknown: Bool) -> Found {
+fn Found.new(batch: Batch, unknown_to_spare: Size?) -> Found {
   patterns = List.filled(batch.strip_count * batch.strip_size(), patch.unknown)
   split_pairs = if batch.splits_tall_strips { patterns.size / 2 } else { 0 }
   upper_totals = List.filled(split_pairs, [[u16(0); dot_lanes]; last_dot_row])
-  Found { batch, patterns, upper_totals, counts_unknown }
+  Found { batch, patterns, upper_totals, unknown_to_spare }
 }
 
 inline fn Found.add(edit self, number: Size, totals: DotTotals) {
@@ -336,8 +328,8 @@ simd fn Found.flush(edit self) {
     @patterns[2 * @numbers[i] + 1] = patterns[2 * i + 1]
   }
 
-  if @counts_unknown {
-    @unknown_count += patterns.count(pattern => patch.to_byte(pattern) is none)
+  if @unknown_to_spare is some(spare) {
+    @unknown_to_spare = max(spare - patterns.count(pattern => patch.to_byte(pattern) is none), 0)
   }
 
   @waiting = 0

@@ -14,6 +14,13 @@ fn plain_samples(axis: Ruler, line: Size) -> plain_scan.Samples {
   plain_scan.Ruler { first_dot, dot_pixels, extent }.samples(line)
 }
 
+data Listed { batch: Batch, strips: [Strip] }
+
+Listed is Strips {
+  fn batch(self) -> Batch { @batch }
+  fn strip(self, number: Size) -> Strip { @strips[number] }
+}
+
 test "each patch is the plain version's, at any scale and even off the edge" (seed: u32) {
   var rng = random.new(seed)
   (width, height, grain) = (1 + rng.below(200), 1 + rng.below(1 << rng.below(8)), 1 + rng.below(20))
@@ -35,6 +42,7 @@ test "each patch is the plain version's, at any scale and even off the edge" (se
     strip_count: strips.size,
     pairs_per_strip: u8(1 + rng.below(4)),
     columns,
+    height,
     splits_tall_strips: rng.chance(0.5),
   }
 
@@ -44,21 +52,21 @@ test "each patch is the plain version's, at any scale and even off the edge" (se
     plain_scan.read_patch(image, rows, plain_samples(strip.across, column))
   }))
 
-  (surveyed, totals) =
-    survey(image, Range { start: 0, end: height }, batch, number => strips[number])
+  listed = Listed { batch, strips }
+  (surveyed, totals) = survey(image, Range { start: 0, end: height }, listed)
   expect surveyed == expected
   expect totals.averages() == plain_scan.average_grays(image)
-  expect read_patches(image, batch, none, number => strips[number]) == expected
+  expect read_patches(image, listed, none) == expected
 
   // It's the same if several cores share the work, even with fewer rows than cores.
   shared_image = SharedPicture { image, cores: 1 + rng.below(4) }
-  (in_zones, zone_totals) = zones.survey(shared_image, batch, number => strips[number])
+  (in_zones, zone_totals) = zones.survey(shared_image, listed)
   expect in_zones == expected and zone_totals.averages() == plain_scan.average_grays(image)
-  expect zones.read_patches(shared_image, batch, none, number => strips[number]) == expected
+  expect zones.read_patches(shared_image, listed, none) == expected
 
   // It only gives up if there are that many unknown patches.
   limit = rng.below(expected.size + 1)
-  patterns = read_patches(image, batch, limit, number => strips[number])
+  patterns = read_patches(image, listed, limit)
   unknown_count = expected.count(pattern => patch.to_byte(pattern) is none)
   expect patterns == expected or (patterns is none and unknown_count >= limit)
 }

@@ -10,7 +10,7 @@ import ./patch { Pattern }
 import ./photo { Photo }
 import ./picture { Extent }
 import ./ruler { Ruler }
-import ./sampler { Batch, Strip }
+import ./sampler { Batch, Strip, Strips }
 import ./window { Range }
 import ./zones
 
@@ -27,7 +27,13 @@ pub data Candidate { outline: Size, side: Side, across: Ruler, down: Ruler, gues
 data Trial { outline: u16, side: u8 }
 
 // Every size in a range, over each of some outlines.
-type Trials { outlines: [Outline], width: Extent, height: Extent, trials: List<Trial> }
+type Trials {
+  outlines: [Outline],
+  width: Extent,
+  height: Extent,
+  columns: Range,
+  trials: List<Trial>,
+}
 
 // A batch of more trials than this is shared among the cores by size, and not by rows. Then nothing
 // has to be sorted out first, and only the core with the largest dots needs a tall window.
@@ -49,7 +55,7 @@ pub fn candidates<P: Photo>(
 ) -> List<Candidate> {
   if outlines.size * (largest - smallest + 1) <= max_zoned_trials {
     all = Trials(image, outlines, smallest, largest)
-    corners = zones.read_patches(image, all.batch(), none, number => all.corner_strip(number))
+    corners = zones.read_patches(image, all, none)
     return all.vote(corners else panic("there was no limit"))
   }
 
@@ -76,7 +82,7 @@ fn candidates_on_one_core<P: Photo>(
   largest: Side,
 ) -> List<Candidate> {
   all = Trials(image, outlines, smallest, largest)
-  corners = sampler.read_patches(image, all.batch(), none, number => all.corner_strip(number))
+  corners = sampler.read_patches(image, all, none)
   all.vote(corners else panic("there was no limit"))
 }
 
@@ -84,12 +90,13 @@ fn candidates_on_one_core<P: Photo>(
 pub fn survey<P: Photo>(image: P, outline: Outline) -> (List<Candidate>, Totals) {
   outlines = [outline]
   all = Trials(image, outlines, min_side, max_side)
-  (corners, totals) = zones.survey(image, all.batch(), number => all.corner_strip(number))
+  (corners, totals) = zones.survey(image, all)
   (all.vote(corners), totals)
 }
 
 fn Trials.new<P: Photo>(image: P, outlines: [Outline], smallest: Side, largest: Side) -> Trials {
-  var all = Trials { outlines, width: image.width(), height: image.height(), trials: [] }
+  columns = columns_under(outlines.map(outline => outline.across), image.width())
+  var all = Trials { outlines, width: image.width(), height: image.height(), columns, trials: [] }
   all.trials.reserve(outlines.size * (largest - smallest + 1))
   for outline in 0..outlines.size {
     for side in smallest..=largest {
@@ -108,23 +115,25 @@ inline fn Trials.rulers(self, trial: Trial) -> (Ruler, Ruler) {
   (Ruler(across, inset, trial.side, @width), Ruler(down, inset, trial.side, @height))
 }
 
-fn Trials.batch(self) -> Batch {
-  columns = columns_under(@outlines.map(outline => outline.across), @width)
-  strip_count = @trials.size * header.corners_side
-  Batch {
-    strip_count,
-    pairs_per_strip: 2,
-    columns,
-    splits_tall_strips: @trials.size <= max_split_trials,
+// Each trial has a strip for each row of its corners.
+Trials is Strips {
+  fn batch(self) -> Batch {
+    Batch {
+      strip_count: @trials.size * header.corners_side,
+      pairs_per_strip: 2,
+      columns: @columns,
+      height: @height,
+      splits_tall_strips: @trials.size <= max_split_trials,
+    }
   }
-}
 
-inline fn Trials.corner_strip(self, number: Size) -> Strip {
-  trial = @trials[number / header.corners_side]
-  (across, down) = @rulers(trial)
-  row = u8(header.line_in_label(number % header.corners_side, trial.side))
-  last_column = trial.side - header_side
-  Strip { across, down, row, first_column: 0, step: last_column, last_column }
+  inline fn strip(self, number: Size) -> Strip {
+    trial = @trials[number / header.corners_side]
+    (across, down) = @rulers(trial)
+    row = u8(header.line_in_label(number % header.corners_side, trial.side))
+    last_column = trial.side - header_side
+    Strip { across, down, row, first_column: 0, step: last_column, last_column }
+  }
 }
 
 fn Trials.vote(self, corners: [Pattern]) -> List<Candidate> {
@@ -156,11 +165,27 @@ pub fn Candidate.grid<P: Photo>(self, image: P, unknown_limit: Size) -> Grid? {
   pairs = @side.ceil_div(2)
   limit = unknown_limit + @side % 2 * @side
   columns = columns_under([@across.span(@side)], image.width())
-  batch = Batch { strip_count: @side, pairs_per_strip: u8(pairs), columns }
-  patterns = try zones.read_patches(image, batch, limit, row => @strip(row, 0))
+  patterns = try zones.read_patches(image, Rows { candidate: self, columns }, limit)
   grid.of(@side, (row, column) => {
     patterns[2 * pairs * row + if column == @side - 1 { 2 * pairs - 1 } else { column }]
   })
+}
+
+// All of a candidate's rows.
+type Rows { candidate: read Candidate, columns: Range }
+
+Rows is Strips {
+  fn batch(self) -> Batch {
+    side = @candidate.side
+    Batch {
+      strip_count: side,
+      pairs_per_strip: u8(side.ceil_div(2)),
+      columns: @columns,
+      height: @candidate.down.extent,
+    }
+  }
+
+  inline fn strip(self, number: Size) -> Strip { @candidate.strip(number, 0) }
 }
 
 inline fn Candidate.strip(self, row: Size, first_column: Size) -> Strip {
@@ -177,41 +202,63 @@ inline fn Candidate.strip(self, row: Size, first_column: Size) -> Strip {
 // A patch of some candidate, as it's seen in the photo.
 data Probe { candidate: u32, row: u8, column: u8 }
 
+type Probes { candidates: [Candidate], probes: [Probe], columns: Range, height: Extent }
+
+Probes is Strips {
+  fn batch(self) -> Batch {
+    Batch { strip_count: @probes.size, pairs_per_strip: 1, columns: @columns, height: @height }
+  }
+
+  inline fn strip(self, number: Size) -> Strip {
+    probe = @probes[number]
+    @candidates[probe.candidate].strip(probe.row, probe.column)
+  }
+}
+
+// One guess of some candidate. The probes for its first block begin at `start`.
+data FirstBlock { candidate: Size, guess: Guess, start: Size }
+
 // Drops each guess whose first block can't be repaired, and any candidate that's left with none.
 // That takes one pass for all of them, where reading their grids would take one each.
 pub fn screen<P: Photo>(edit candidates: List<Candidate>, image: P) {
-  var probes = List<Probe>()
-  for i, candidate in candidates {
-    for guess in candidate.guesses {
-      for at in guess.layout.block(0) {
-        side = candidate.side
-        (row, column) = grid.before_turning(at / side, at % side, side, guess.turns)
-        probes.push(Probe { candidate: u32(i), row: u8(row), column: u8(column) })
-      }
+  (blocks, probes) = first_blocks(candidates)
+  columns = columns_under(candidates.map(each => each.across.span(each.side)), image.width())
+  strips = Probes { candidates, probes, columns, height: image.height() }
+  pairs = zones.read_patches(image, strips, none) else panic("there was no limit")
+  for block in blocks {
+    if not block.can_be_repaired(probes, pairs) {
+      candidates[block.candidate].guesses.retain(guess => guess != block.guess)
     }
   }
 
-  columns = columns_under(candidates.map(each => each.across.span(each.side)), image.width())
-  batch = Batch { strip_count: probes.size, pairs_per_strip: 1, columns }
-  pairs = zones.read_patches(image, batch, none, number => {
-    probe = probes[number]
-    candidates[probe.candidate].strip(probe.row, probe.column)
-  }) else panic("there was no limit")
+  candidates.retain(candidate => not candidate.guesses.is_empty())
+}
 
-  var next: Size = 0
-  for edit candidate in candidates {
+fn first_blocks(candidates: [Candidate]) -> (List<FirstBlock>, List<Probe>) {
+  var blocks = List<FirstBlock>(), probes = List<Probe>()
+  for i, candidate in candidates {
     side = candidate.side
-    candidate.guesses.retain(guess => {
-      places = guess.layout.block(0)
-      upright = List.filled_by(places.size, i => {
-        is_second = probes[next + i].column == side - 1
-        patch.turned(pairs[2 * (next + i) + Int(is_second)], guess.turns)
-      })
+    for guess in candidate.guesses {
+      start = probes.size
+      for at in guess.layout.block(0) {
+        (row, column) = grid.before_turning(at / side, at % side, side, guess.turns)
+        probes.push(Probe { candidate: u32(i), row: u8(row), column: u8(column) })
+      }
 
-      next += places.size
-      label.repaired_block(upright, places, guess.layout) is not none
-    })
+      blocks.push(FirstBlock { candidate: i, guess, start })
+    }
   }
 
-  candidates.retain(candidate => not candidate.guesses.is_empty())
+  (blocks, probes)
+}
+
+fn FirstBlock.can_be_repaired(self, probes: [Probe], pairs: [Pattern]) -> Bool {
+  Guess { turns, layout, .. } = @guess
+  places = layout.block(0)
+  upright = List.filled_by(places.size, i => {
+    is_second = probes[@start + i].column == layout.side - 1
+    patch.turned(pairs[2 * (@start + i) + Int(is_second)], turns)
+  })
+
+  label.repaired_block(upright, places, layout) is not none
 }
