@@ -3,6 +3,12 @@ import ./frame { Span }
 import ./layout { Side }
 import ./patch
 import ./picture { Extent }
+import ./window { Range }
+
+part proofs/ruler
+
+// Dots can't be told apart at less than a pixel each. This leaves room for an error of measurement.
+pub const min_dot_pixels = 0.9
 
 // A dot's gray is the average of 3 by 3 samples.
 pub const samples_per_dot = 3
@@ -30,6 +36,9 @@ pub type Samples = [[u32; dot_lanes]; samples_per_dot]
 // The samples keep to the middle half of each dot, away from its blurred edges. In a dot of two
 // pixels or less, they're all the same pixel.
 pub inline fn Ruler.samples(self, line: u8) -> Samples {
+  claim @are_samples(result, line)
+  claim never panics
+
   last = u32(@extent - 1)
   if last > vector_limit { return @samples_in_huge_picture(line) }
   @samples_by(line, position => min(u32(position.to_int_clamped(0, vector_limit)), last))
@@ -40,6 +49,8 @@ pub inline fn Ruler.samples(self, line: u8) -> Samples {
 const vector_limit = 1 << 30
 
 simd fn Ruler.samples_in_huge_picture(self, line: u8) -> Samples {
+  claim @are_samples(result, line)
+
   @samples_by(line, position => u32(position.to_int_clamped(0, @extent - 1)))
 }
 
@@ -59,6 +70,9 @@ inline fn Ruler.samples_by(self, line: u8, pixel_at: fn(F64) -> u32) -> Samples 
 
 // The pixels to look at for one patch, in order.
 pub inline fn Ruler.patch_samples(self, line: u8) -> [u32; patch.side * samples_per_dot] {
+  claim every pixel in result { pixel < @extent }
+  claim never panics
+
   pixels = @samples(line)
   var in_order = [u32(0); patch.side * samples_per_dot]
   for i in 0..in_order.size {

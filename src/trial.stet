@@ -9,13 +9,10 @@ import ./layout { Side, header_side, max_side, min_side }
 import ./patch { Pattern }
 import ./photo { Photo }
 import ./picture { Extent }
-import ./ruler { Ruler }
+import ./ruler { Ruler, min_dot_pixels }
 import ./sampler { Batch, Strip, Strips }
 import ./window { Range }
 import ./zones
-
-// Dots can't be told apart at less than a pixel each. This leaves room for an error of measurement.
-const min_dot_pixels = 0.9
 
 // Where a label may be. Its patches begin `inset` dots inside each end of the two spans.
 pub data Outline { across: Span, down: Span, inset: F64 }
