@@ -29,6 +29,7 @@ pub trait Photo {
 
   // Fills `pixels`, starting at pixel number `at`. They're numbered row by row.
   fetch(self, at: Size, edit pixels: [u8]) fails io.Error
+    proved require at + pixels.size <= @width() * @height()
 }
 
 pub Picture is Photo {

@@ -19,15 +19,17 @@ test "each job runs once, and sees its own rows" (seed: u32) {
     })
 
     var runs = List.filled(jobs.size, 0)
-    var window = Window(width, height, columns, jobs.size, job => jobs[job])
+    var plan = Plan(height, jobs.size)
+    for job, needed in jobs { plan.add(job, needed) }
+    var window = Window(plan, width, columns)
     while window.next_band() is some(band) {
-      window.slide(band, image.pixels[band.start * width + left..], (job, view) => {
+      while window.slide(band, image.pixels[band.start * width + left..]) is some(job) {
         runs[job] += 1
         for y in jobs[job] {
           row = image.pixels.chunk(y, width)[columns.start..columns.end]
-          expect view.pixels[view.row_start(y)..].starts_with(row)
+          expect window.pixels[window.row_start(y)..].starts_with(row)
         }
-      })
+      }
     }
 
     expect runs.all(count => count == 1)
