@@ -86,6 +86,7 @@ pub simd fn guesses(side: Side, corners: [Pattern]) -> List<Guess> {
   }
 
   claim every i in 0..result.size { result[i].votes <= result[0].votes }
+  claim result.size <= way_count
 
   var votes = [u16(0); way_count]
   for at in 0..patch_count {
@@ -156,7 +157,7 @@ pub spec fn is_supported(guess: Guess, side: Side, corners: [Pattern]) -> Bool {
 }
 
 // A label of a known side can be in any of four turns, with any of four protections.
-const way_count = 16
+pub const way_count = 16
 
 fn way_to_read(side: Side, way: Size) -> (Size, Layout) {
   require way < way_count

@@ -8,14 +8,16 @@ import ./reed_solomon
 
 part promises, proofs/label, proofs/allowance
 
+pub type PatchCount = Int where 0 <= it <= layout.max_side * layout.max_side
+
 pub data Reading {
   text: LabelText,
   side: Side,
-  wrong_patches: Size,    // These looked like a byte, but not the one that was printed.
-  unknown_patches: Size,  // These were smudged, or didn't look like any byte.
+  wrong_patches: PatchCount,    // These looked like a byte, but not the one that was printed.
+  unknown_patches: PatchCount,  // These were smudged, or didn't look like any byte.
 }
 
-pub fn Reading.spoiled_patches(self) -> Int { @wrong_patches + @unknown_patches }
+pub fn Reading.spoiled_patches(self) -> Size { @wrong_patches + @unknown_patches }
 
 pub fn encode(text: LabelText, layout: Layout) -> Grid {
   require text.size <= layout.capacity()

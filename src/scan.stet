@@ -9,7 +9,7 @@ import ./layout { Side, max_side, min_side }
 import ./patch
 import ./photo { Photo }
 import ./ruler { samples_per_dot }
-import ./trial { Candidate, Outline }
+import ./trial { Candidate, Outline, are_candidates }
 
 // Some of the outlines, from `first` up to `end`, with a range of sizes.
 data Attempt { first: Size, end: Size, smallest: Side = min_side, largest: Side = max_side }
@@ -69,6 +69,8 @@ fn outline_of(found: Frame) -> Outline {
 
 // Divides up the trials, in order.
 fn attempts(outline_count: Size) -> List<Attempt> {
+  claim every attempt in result { attempt.first < attempt.end <= outline_count }
+
   var all = List<Attempt>(), smallest: Int = min_side
   for largest in size_steps {
     all.push(Attempt { first: 0, end: min(outline_count, 1), smallest, largest })
@@ -82,6 +84,16 @@ fn attempts(outline_count: Size) -> List<Attempt> {
 
 // Returns the reading of the first candidate that has one, and the index of its outline.
 fn first_reading<P: Photo>(image: P, take candidates: List<Candidate>) -> (Reading, Size)? {
+  proved require are_candidates(candidates, image.width(), image.height(), trial.max_outlines)
+
+  claim every count: Size {
+    if succeeds
+        and result is some((_, index))
+        and are_candidates(candidates, image.width(), image.height(), count) {
+      index < count
+    }
+  }
+
   claim if succeeds and result is some((sure, _)) { was_seen(sure.text) }
 
   thin_out(edit candidates, image)
@@ -95,13 +107,17 @@ fn first_reading<P: Photo>(image: P, take candidates: List<Candidate>) -> (Readi
 // A frame that's a little off can still be read, but shows damage that isn't there. So this returns
 // the first reading with the least damage, among `best` and those of its size in other outlines.
 fn improved<P: Photo>(image: P, take best: Reading, outlines: [Outline]) -> Reading {
+  require outlines.size <= trial.max_outlines
+
   claim if succeeds { result == old best or was_seen(result.text) }
 
   if best.spoiled_patches() == 0 { return best }
 
   var candidates = trial.candidates(image, outlines, best.side, best.side)
   candidates.retain(candidate => spoiled_headers(candidate) < best.spoiled_patches())
+  prove are_candidates(candidates, image.width(), image.height(), outlines.size)
   thin_out(edit candidates, image)
+  prove are_candidates(candidates, image.width(), image.height(), outlines.size)
   for candidate in candidates {
     if spoiled_headers(candidate) >= best.spoiled_patches() { continue }
     reading = read_label(image, candidate, best.spoiled_patches()) else continue
@@ -112,16 +128,31 @@ fn improved<P: Photo>(image: P, take best: Reading, outlines: [Outline]) -> Read
 }
 
 // Any reading of the candidate has at least this many spoiled patches.
-fn spoiled_headers(candidate: Candidate) -> Int { header.patch_count - candidate.guesses[0].votes }
+fn spoiled_headers(candidate: Candidate) -> Int {
+  require candidate.guesses.size > 0
+
+  header.patch_count - candidate.guesses[0].votes
+}
 
 // Screening fetches about the whole photo, so it only pays if the grids would fetch more.
 fn thin_out<P: Photo>(edit candidates: List<Candidate>, image: P) {
+  proved require every each in candidates { each.suits(image.width(), image.height()) }
+
+  claim every count: Size {
+    if succeeds and are_candidates(old candidates, image.width(), image.height(), count) {
+      are_candidates(candidates, image.width(), image.height(), count)
+    }
+  }
+
+  if not (1 < candidates.size <= trial.max_screened) { return }
   grid_rows = candidates.sum(candidate => candidate.side * patch.side * samples_per_dot)
-  if candidates.size > 1 and grid_rows > image.height() { trial.screen(edit candidates, image) }
+  if grid_rows > image.height() { trial.screen(edit candidates, image) }
 }
 
 // It may return none in place of a reading with `to_beat` or more spoiled patches.
 fn read_label<P: Photo>(image: P, candidate: Candidate, to_beat: Size?) -> Reading? {
+  proved require candidate.suits(image.width(), image.height())
+
   claim if succeeds and result is some(sure) { was_seen(sure.text) }
 
   var limit: Size = 0

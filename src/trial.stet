@@ -5,7 +5,7 @@ import ./frame { Span }
 import ./grid { Grid }
 import ./header { Guess }
 import ./label
-import ./layout { Side, header_side, max_side, min_side }
+import ./layout { Side, block_fits, header_side, max_side, min_side }
 import ./patch { Pattern }
 import ./photo { Photo }
 import ./picture { Extent }
@@ -17,8 +17,32 @@ import ./zones
 // Where a label may be. Its patches begin `inset` dots inside each end of the two spans.
 pub data Outline { across: Span, down: Span, inset: F64 }
 
+// No label is this far outside any picture, and the rulers' proofs rely on that.
+fn Outline.is_plausible(self) -> Bool {
+  @across.start.abs() <= 1e10 and @across.end.abs() <= 1e10 and 1.0 <= @inset <= 4.0
+}
+
 // A trial whose corners look like headers. `outline` is an index in the list that was tried.
 pub data Candidate { outline: Size, side: Side, across: Ruler, down: Ruler, guesses: List<Guess> }
+
+pub spec fn Candidate.suits(self, width: Int, height: Int) -> Bool {
+  @across.is_precise()
+    and @across.extent == width
+    and @down.extent == height
+    and @guesses.size <= header.way_count
+    and every guess in @guesses { guess.layout.side == @side }
+}
+
+pub spec fn are_candidates(
+  found: [Candidate],
+  width: Int,
+  height: Int,
+  outline_count: Int,
+) -> Bool {
+  every each in found {
+    each.suits(width, height) and each.guesses.size > 0 and each.outline < outline_count
+  }
+}
 
 // A hard picture takes tens of thousands of these, so they're kept small.
 data Trial { outline: u16, side: u8 }
@@ -30,6 +54,17 @@ type Trials {
   height: Extent,
   columns: Range,
   trials: List<Trial>,
+}
+  claim @trials.size <= max_outlines * max_side and @columns.end <= @width
+  claim every trial in @trials { trial.is_within(@outlines, @width, @columns) }
+
+// A trial numbers its outline with a u16.
+pub const max_outlines = 1 << 16
+
+spec fn Trial.is_within(self, outlines: [Outline], width: Extent, columns: Range) -> Bool {
+  if @outline >= outlines.size or @side < min_side { return false }
+  across = Ruler(outlines[@outline].across, outlines[@outline].inset, @side, width)
+  across.is_precise() and across.keeps_to(columns, @side - 2)
 }
 
 // A batch of more trials than this is shared among the cores by size, and not by rows. Then nothing
@@ -50,26 +85,45 @@ pub fn candidates<P: Photo>(
   smallest: Side,
   largest: Side,
 ) -> List<Candidate> {
+  require outlines.size <= max_outlines
+
+  claim if succeeds {
+    are_candidates(result, image.width(), image.height(), outlines.size)
+  }
+
   if outlines.size * (largest - smallest + 1) <= max_zoned_trials {
     all = Trials(image, outlines, smallest, largest)
     corners = zones.read_patches(image, all, none)
-    return all.vote(corners else panic("there was no limit"))
+    return all.vote(corners else never)
   }
 
   shares = size_shares
-    .map(((first, last)) => (max(first, smallest), min(last, largest)))
+    .map(((first, last)) => (Side(max(first, smallest)), Side(min(last, largest))))
     .filter(((first, last)) => first <= last)
 
-  var found = if image.core_count() == 1 {
-    shares.flat_map(((first, last)) => candidates_on_one_core(image, outlines, first, last))
-  } else {
-    cores
-      .map(shares, ((first, last)) => candidates_on_one_core(image, outlines, first, last))
-      .flatten()
-  }
-
+  var found = candidates_by_share(image, outlines, shares).flatten()
   found.sort_by(candidate => candidate.outline)
   found
+}
+
+fn candidates_by_share<P: Photo>(
+  image: P,
+  outlines: [Outline],
+  shares: [(Side, Side)],
+) -> List<List<Candidate>> {
+  require outlines.size <= max_outlines
+
+  claim if succeeds {
+    every i in 0..result.size {
+      are_candidates(result[i], image.width(), image.height(), outlines.size)
+    }
+  }
+
+  if image.core_count() == 1 {
+    shares.map(((first, last)) => candidates_on_one_core(image, outlines, first, last))
+  } else {
+    cores.map(shares, ((first, last)) => candidates_on_one_core(image, outlines, first, last))
+  }
 }
 
 fn candidates_on_one_core<P: Photo>(
@@ -78,13 +132,21 @@ fn candidates_on_one_core<P: Photo>(
   smallest: Side,
   largest: Side,
 ) -> List<Candidate> {
+  require outlines.size <= max_outlines
+
+  claim if succeeds {
+    are_candidates(result, image.width(), image.height(), outlines.size)
+  }
+
   all = Trials(image, outlines, smallest, largest)
   corners = sampler.read_patches(image, all, none)
-  all.vote(corners else panic("there was no limit"))
+  all.vote(corners else never)
 }
 
 // Like `candidates` for one outline and every size, and adds up the whole photo in the same pass.
 pub fn survey<P: Photo>(image: P, outline: Outline) -> (List<Candidate>, Totals) {
+  claim if succeeds { are_candidates(result.0, image.width(), image.height(), 1) }
+
   outlines = [outline]
   all = Trials(image, outlines, min_side, max_side)
   (corners, totals) = zones.survey(image, all)
@@ -92,19 +154,36 @@ pub fn survey<P: Photo>(image: P, outline: Outline) -> (List<Candidate>, Totals)
 }
 
 fn Trials.new<P: Photo>(image: P, outlines: [Outline], smallest: Side, largest: Side) -> Trials {
-  columns = columns_under(outlines.map(outline => outline.across), image.width())
-  var all = Trials { outlines, width: image.width(), height: image.height(), columns, trials: [] }
-  all.trials.reserve(outlines.size * (largest - smallest + 1))
-  for outline in 0..outlines.size {
-    for side in smallest..=largest {
-      trial = Trial { outline: u16(outline), side: u8(side) }
-      (across, down) = all.rulers(trial)
-      if min(across.dot_pixels, down.dot_pixels) < min_dot_pixels { break }
-      all.trials.push(trial)
+  require outlines.size <= max_outlines
+
+  claim result.width == image.width() and result.height == image.height()
+  claim result.outlines.size == outlines.size
+
+  (width, height) = (image.width(), image.height())
+  spans = outlines.map(outline => outline.across)
+  columns = columns_under(spans, width)
+  var trials = List<Trial>()
+  trials.reserve(outlines.size * max(largest - smallest + 1, 0))
+  for number, outline in outlines {
+    invariant trials.size <= number * max_side
+    invariant every trial in trials { trial.is_within(outlines, width, columns) }
+
+    if not outline.is_plausible() { continue }
+    prove ruler.are_under(columns, spans[number], width)
+    for side in smallest..largest + 1 {
+      invariant trials.size <= number * max_side + side - smallest
+      invariant every trial in trials { trial.is_within(outlines, width, columns) }
+
+      across = Ruler(outline.across, outline.inset, side, width)
+      down = Ruler(outline.down, outline.inset, side, height)
+      if not (across.dot_pixels >= min_dot_pixels and down.dot_pixels >= min_dot_pixels) { break }
+      proof ruler.patches_are_inside(outline.across, outline.inset, side, width, columns)
+      proof ruler.samples_are_inside(across, side, columns)
+      trials.push(Trial { outline: u16(number), side: u8(side) })
     }
   }
 
-  all
+  Trials { outlines, width, height, columns, trials }
 }
 
 inline fn Trials.rulers(self, trial: Trial) -> (Ruler, Ruler) {
@@ -134,8 +213,14 @@ Trials is Strips {
 }
 
 fn Trials.vote(self, corners: [Pattern]) -> List<Candidate> {
+  require corners.size == @trials.size * header.patch_count
+
+  claim are_candidates(result, @width, @height, @outlines.size)
+
   var found = List<Candidate>()
   for i, trial in @trials {
+    invariant are_candidates(found, @width, @height, @outlines.size)
+
     guesses = header.guesses(trial.side, corners.chunk(i, header.patch_count))
     if guesses.is_empty() { continue }
     (across, down) = @rulers(trial)
@@ -147,8 +232,15 @@ fn Trials.vote(self, corners: [Pattern]) -> List<Candidate> {
 
 // Returns the columns of pixels that any of the spans touches.
 fn columns_under(spans: [Span], width: Extent) -> Range {
+  claim result.end <= width and every span in spans { ruler.are_under(result, span, width) }
+
   var start = width - 1, last = 0
-  for span in spans {
+  for done, span in spans {
+    invariant every i in 0..done {
+      start <= spans[i].start.to_int_clamped(0, width - 1)
+        and spans[i].end.to_int_clamped(0, width - 1) <= last
+    }
+
     start = min(start, span.start.to_int_clamped(0, width - 1))
     last = max(last, span.end.to_int_clamped(0, width - 1))
   }
@@ -158,10 +250,16 @@ fn columns_under(spans: [Span], width: Extent) -> Range {
 
 // Returns the grid, unless it finds `unknown_limit` unknown patches first.
 pub fn Candidate.grid<P: Photo>(self, image: P, unknown_limit: Size) -> Grid? {
+  require unknown_limit <= max_side * max_side + 1
+  proved require @suits(image.width(), image.height())
+
+  claim if succeeds and result is some(seen) { seen.side == @side }
+
   // If the side is odd, the last two pairs of each row share a patch, which is counted twice.
   pairs = @side.ceil_div(2)
   limit = unknown_limit + @side % 2 * @side
   columns = columns_under([@across.span(@side)], image.width())
+  proof ruler.samples_are_inside(@across, @side, columns)
   patterns = try zones.read_patches(image, Rows { candidate: self, columns }, limit)
   grid.of(@side, (row, column) => {
     patterns[2 * pairs * row + if column == @side - 1 { 2 * pairs - 1 } else { column }]
@@ -170,6 +268,7 @@ pub fn Candidate.grid<P: Photo>(self, image: P, unknown_limit: Size) -> Grid? {
 
 // All of a candidate's rows.
 type Rows { candidate: read Candidate, columns: Range }
+  claim @candidate.keeps_to(@columns)
 
 Rows is Strips {
   fn batch(self) -> Batch {
@@ -183,6 +282,10 @@ Rows is Strips {
   }
 
   inline fn strip(self, number: Size) -> Strip { @candidate.strip(number, 0) }
+}
+
+spec fn Candidate.keeps_to(self, columns: Range) -> Bool {
+  @across.keeps_to(columns, u8(@side - 2))
 }
 
 inline fn Candidate.strip(self, row: Size, first_column: Size) -> Strip {
@@ -200,6 +303,8 @@ inline fn Candidate.strip(self, row: Size, first_column: Size) -> Strip {
 data Probe { candidate: u32, row: u8, column: u8 }
 
 type Probes { candidates: [Candidate], probes: [Probe], columns: Range, height: Extent }
+  claim @probes.size <= 1 << 30 and every probe in @probes { probe.candidate < @candidates.size }
+  claim every each in @candidates { each.keeps_to(@columns) and each.down.extent == @height }
 
 Probes is Strips {
   fn batch(self) -> Batch {
@@ -215,14 +320,38 @@ Probes is Strips {
 // One guess of some candidate. The probes for its first block begin at `start`.
 data FirstBlock { candidate: Size, guess: Guess, start: Size }
 
+// The probes of any more candidates might not fit in a batch.
+pub const max_screened = 1 << 18
+
 // Drops each guess whose first block can't be repaired, and any candidate that's left with none.
 // That takes one pass for all of them, where reading their grids would take one each.
 pub fn screen<P: Photo>(edit candidates: List<Candidate>, image: P) {
+  require candidates.size <= max_screened
+  proved require every each in candidates { each.suits(image.width(), image.height()) }
+
+  claim every count: Size {
+    if succeeds and are_candidates(old candidates, image.width(), image.height(), count) {
+      are_candidates(candidates, image.width(), image.height(), count)
+    }
+  }
+
   (blocks, probes) = first_blocks(candidates)
-  columns = columns_under(candidates.map(each => each.across.span(each.side)), image.width())
+  spans = candidates.map(each => each.across.span(each.side))
+  columns = columns_under(spans, image.width())
+  prove every i in 0..candidates.size { candidates[i].keeps_to(columns) } by {
+    prove ruler.are_under(columns, spans[i], image.width())
+    ruler.samples_are_inside(candidates[i].across, candidates[i].side, columns)
+  }
+
   strips = Probes { candidates, probes, columns, height: image.height() }
-  pairs = zones.read_patches(image, strips, none) else panic("there was no limit")
+  pairs = zones.read_patches(image, strips, none) else never
   for block in blocks {
+    invariant candidates.size == old candidates.size
+    invariant every i in 0..candidates.size {
+      candidates[i].suits(image.width(), image.height())
+        and candidates[i].outline == (old candidates)[i].outline
+    }
+
     if not block.can_be_repaired(probes, pairs) {
       candidates[block.candidate].guesses.retain(guess => guess != block.guess)
     }
@@ -232,24 +361,57 @@ pub fn screen<P: Photo>(edit candidates: List<Candidate>, image: P) {
 }
 
 fn first_blocks(candidates: [Candidate]) -> (List<FirstBlock>, List<Probe>) {
+  require candidates.size <= max_screened
+  proved require every each in candidates { each.guesses.size <= header.way_count }
+
+  claim are_probed(result.0, result.1, candidates.size) and result.1.size <= 1 << 30
+
   var blocks = List<FirstBlock>(), probes = List<Probe>()
   for i, candidate in candidates {
-    side = candidate.side
-    for guess in candidate.guesses {
-      start = probes.size
-      for at in guess.layout.block(0) {
-        (row, column) = grid.before_turning(at / side, at % side, side, guess.turns)
-        probes.push(Probe { candidate: u32(i), row: u8(row), column: u8(column) })
-      }
+    invariant are_probed(blocks, probes, candidates.size), probes.size <= 255 * header.way_count * i
 
-      blocks.push(FirstBlock { candidate: i, guess, start })
+    for k, guess in candidate.guesses {
+      invariant are_probed(blocks, probes, candidates.size),
+        probes.size <= 255 * (header.way_count * i + k)
+
+      block = FirstBlock { candidate: i, guess, start: probes.size }
+      block.add_probes(edit probes)
+      blocks.push(block)
     }
   }
 
   (blocks, probes)
 }
 
+spec fn are_probed(blocks: [FirstBlock], probes: [Probe], candidate_count: Int) -> Bool {
+  (every probe in probes { probe.candidate < candidate_count }) and every block in blocks {
+    block.candidate < candidate_count and block.end() <= probes.size
+  }
+}
+
+spec fn FirstBlock.end(self) -> Int { @start + @guess.layout.block_size(0) }
+
+fn FirstBlock.add_probes(self, edit probes: List<Probe>) {
+  require @candidate < max_screened, @start == probes.size
+
+  claim probes.size == @end() and @start <= probes.size <= @start + 255
+  claim every probe in probes { probe.candidate == @candidate or (old probes).has(probe) }
+
+  proof block_fits(@guess.layout, 0)
+  side = @guess.layout.side
+  for done, at in @guess.layout.block(0) {
+    invariant probes.size == @start + done
+    invariant every probe in probes { probe.candidate == @candidate or (old probes).has(probe) }
+
+    (row, column) = grid.before_turning(at / side, at % side, side, @guess.turns)
+    probes.push(Probe { candidate: u32(@candidate), row: u8(row), column: u8(column) })
+  }
+}
+
 fn FirstBlock.can_be_repaired(self, probes: [Probe], pairs: [Pattern]) -> Bool {
+  proved require @end() <= probes.size, pairs.size == 2 * probes.size
+
+  proof block_fits(@guess.layout, 0)
   Guess { turns, layout, .. } = @guess
   places = layout.block(0)
   upright = List.filled_by(places.size, i => {
