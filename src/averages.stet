@@ -1,8 +1,6 @@
 // The average gray of each column and each row of a picture, which arrives a few rows at a time.
 import ./picture { Extent }
 
-must not panic
-
 // Rows are added up quickest if they arrive in multiples of this.
 pub const group_rows = 16
 

@@ -2,8 +2,6 @@
 // Adding and subtracting are both `^`.
 part proofs/field
 
-must not panic
-
 // How many bytes aren't zero. Each of them is a power of 2.
 pub const order = 255
 

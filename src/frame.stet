@@ -5,8 +5,6 @@
 // off. But scratches, shadows and rows of dots make valleys too, so this only proposes frames to
 // try.
 
-must not panic
-
 // Two positions along one axis of a picture. Pixel n covers the positions from n to n + 1.
 pub data Span { start: F64, end: F64 }
 

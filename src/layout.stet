@@ -5,8 +5,6 @@ import ./reed_solomon
 
 part proofs/layout
 
-must not panic
-
 // Below this there's no room beside the headers, and above it the side wouldn't fit in their byte.
 pub const min_side = 6
 pub const max_side = 255

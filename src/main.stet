@@ -12,6 +12,9 @@ import ./photo { Photo }
 import ./picture { Extent, Zoom }
 import ./scan
 
+// This covers the whole program, and all that it calls.
+must not panic
+
 // Prints dot labels for equipment, and reads them back despite damage.
 type Command =
   | print(serial: Serial, details: List<Text>, PrintOptions)  // make a label, as a PGM picture
@@ -149,6 +152,8 @@ fn open_if_regular(path: Path) -> io.File? {
 
 // Returns none unless the file's first bytes have a whole header, and all of its pixels follow raw.
 fn raw_header(file: io.File) -> picture.Header? {
+  claim if succeeds and result is some(found) { fits_in_a_file(found) }
+
   var first_bytes = [u8(0); 512]
   size = file.read_at(0, edit first_bytes)
   header = picture.parse_header(first_bytes[..size]) catch _ { return none }
@@ -160,6 +165,12 @@ fn raw_header(file: io.File) -> picture.Header? {
 }
 
 type PhotoFile { file: io.File, header: picture.Header }
+  claim fits_in_a_file(@header)
+
+// Whether the pixels end where a file could.
+spec fn fits_in_a_file(header: picture.Header) -> Bool {
+  header.start + header.width * header.height <= 1 << 56
+}
 
 PhotoFile is Photo {
   fn width(self) -> Extent { @header.width }

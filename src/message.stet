@@ -2,8 +2,6 @@
 // and then the text's CRC-32, with its highest byte first.
 import crc
 
-must not panic
-
 pub const checksum_size = 4
 
 // A serial number, and then each service detail on a line of its own. Anyone can stick a label on a

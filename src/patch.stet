@@ -3,8 +3,6 @@
 // it's the middle dot alone. Thus every patch has both dark and light dots, and can be read by
 // comparing them with each other, whatever has happened to the rest of the label.
 
-must not panic
-
 pub const side = 3
 pub const dot_count = side * side
 

@@ -22,7 +22,9 @@ pub fn cores_for(width: Extent, height: Extent) -> CoreCount {
 
 pub trait Photo {
   width(self) -> Extent
+
   height(self) -> Extent
+    claim @width() * result <= 1 << 56
 
   // How many cores are worth sharing its work among.
   core_count(self) -> CoreCount

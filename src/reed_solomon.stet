@@ -7,8 +7,6 @@ import ./polynomial { is_sum }
 
 part proofs/encoder, proofs/locator, proofs/repair
 
-must not panic
-
 pub const max_block_size = field.order
 
 // Whether these bytes are a block with this many check bytes.

@@ -118,6 +118,8 @@ simd fn divide<P: Photo, S: Strips>(image: P, strips: S, is_survey: Bool) -> Lis
 
 // Returns the numbers of the strips whose top row is one of these.
 fn numbers_in(rows: Range, tops: [u32]) -> List<u32> {
+  require tops.size <= 1 << 32
+
   claim result.size <= tops.size and every number in result { number < tops.size }
 
   var numbers = List<u32>()
@@ -157,6 +159,9 @@ fn even_ranges(costs: [u8], count: CoreCount) -> List<Range> {
 
 // Puts the zone's patches among those of the whole batch.
 fn Zone.place(self, part: [Pattern], batch: Batch, edit patterns: [Pattern]) {
+  proved require batch == @all.batch()
+  proved require part.size == @batch().patch_count(), patterns.size == batch.patch_count()
+
   for i, number in @numbers {
     patterns.chunk(number, batch.strip_size()).copy_from(part.chunk(i, batch.strip_size()))
   }
