@@ -1,5 +1,6 @@
 // These tests run the real main on a simulated machine.
 import server/scenarios { CommandResult, read_file_bytes, run_command, write_file }
+import ./basement
 
 fn with_tool(scene: fn()) { scenarios.run(main, autostart: false, scene) }
 
@@ -117,4 +118,14 @@ test "a file that's cut short while it's read is an error, and not a picture"
   image = PhotoFile { file: take file, header }
   io.open_to_write("label.pgm").resize(14)
   expect scan.find_label(image) fails io.Error { reason: :busy, .. }
+}
+
+test "a printed file reads the same in all four rotations" with scenarios {
+  with_tool(() => {
+    upright = picture.parse(printed_file()) catch e { panic("it printed a bad file: {e.message}") }
+    for turns in 0..4 {
+      write_file("turned.pgm", concat(["P5 35 35 255\n", basement.rotated(upright, turns).pixels]))
+      expect run_command("read turned.pgm") == CommandResult { stdout: printed_lines }
+    }
+  })
 }

@@ -5,6 +5,7 @@ import ./grid { Grid }
 import ./header { Guess }
 import ./layout { Layout, Protection }
 import ./message { LabelText }
+import ./patch
 import ./photo { CoreCount, Photo }
 import ./picture { Extent, Picture }
 
@@ -24,6 +25,28 @@ pub fn is_in_corner(at: Size, side: Size, corner: Size, size: Size) -> Bool {
   row = if corner < 2 { at / side } else { side - 1 - at / side }
   column = if corner % 2 == 0 { at % side } else { side - 1 - at % side }
   row < size and column < size
+}
+
+// Spends each block's whole allowance, on this many wrong patches and the rest unknown, and blanks
+// 12 header patches. The damage is as near the top as it can be, or else anywhere.
+pub fn worn_out(take label: Grid, layout: Layout, wrong: Size, edit rng: random.Rng) -> Grid {
+  is_at_top = rng.chance(0.5)
+  count = 2 * layout.patch_allowance() - wrong
+  for places in blocks_of(layout) {
+    spoiled = if is_at_top { copy places[..count] } else { rng.sample(places, count) }
+    for i, at in spoiled {
+      byte = patch.to_byte(label.patches[at]) else panic("the patch was already spoiled")
+      label.patches[at] = if i < wrong {
+        patch.of_byte(byte ^ u8(1 + rng.below(255)))
+      } else {
+        patch.unknown
+      }
+    }
+  }
+
+  headers = List.filled_by(header.patch_count, n => header.place(n, layout.side))
+  for at in rng.sample(headers, 12) { label.patches[at] = patch.unknown }
+  label
 }
 
 pub fn blocks_of(layout: Layout) -> List<List<Size>> {

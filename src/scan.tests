@@ -4,7 +4,7 @@ import ./layout { Layout }
 import ./message { LabelText }
 import ./picture { Picture }
 import ./plain_scan
-import ./samples { SharedPicture, drawn, heater, is_in_corner, random_label }
+import ./samples { SharedPicture, drawn, heater, is_in_corner, random_label, worn_out }
 
 const heater_layout = Layout { side: 11, protection: :medium }
 
@@ -61,6 +61,16 @@ test "the allowance is repaired, even with the border and 12 header patches gone
   }
 
   expect found_in(rotated(image, rng.below(4)))?.text == text
+}
+
+// The search gives up early on a grid with too many unknown patches, and this is the most it may
+// have.
+test "every block can lose its whole allowance at once, along with 12 header patches" (seed: u32) {
+  var rng = random.new(seed)
+  (text, chosen) = random_label(edit rng)
+  image = drawn(worn_out(label.encode(text, chosen), chosen, 0, edit rng).turned(rng.below(4)))
+  unknown_patches = 12 + chosen.block_count() * 2 * chosen.patch_allowance()
+  expect found_in(image) == Reading { text, side: chosen.side, wrong_patches: 0, unknown_patches }
 }
 
 test "a rust spot marks the patches under it as unknown, and costs no others" {

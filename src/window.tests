@@ -35,3 +35,13 @@ test "each job runs once, and sees its own rows" (seed: u32) {
     expect runs.all(count => count == 1)
   }
 }
+
+test "a row above the band is left for later" {
+  var plan = Plan(3, 1)
+  plan.add(0, [u32(0), 2])
+  var window = Window(plan, 1, Range { start: 0, end: 1 })
+  expect window.slide(Range { start: 1, end: 3 }, [11, 12]) is none
+  expect window.next_band() == Range { start: 0, end: 3 }
+  expect window.slide(Range { start: 0, end: 3 }, [10, 11, 12]) == 0
+  expect window.pixels[window.row_start(0)] == 10 and window.pixels[window.row_start(2)] == 12
+}
