@@ -109,7 +109,11 @@ pub fn Layout.patch_allowance(self) -> Size {
 }
 
 // A label with more unknown patches than this can't be read, wherever they are.
-pub fn Layout.most_unknown(self) -> Size { @side * @side - @message_size() }
+pub fn Layout.most_unknown(self) -> Size {
+  claim result == 16 + @block_count() * 2 * @patch_allowance()
+
+  @side * @side - @message_size()
+}
 
 // The side of the largest square of patches that can be missing from any one corner.
 pub fn Layout.corner_allowance(self) -> Size {

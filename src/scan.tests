@@ -68,7 +68,10 @@ test "the allowance is repaired, even with the border and 12 header patches gone
 test "every block can lose its whole allowance at once, along with 12 header patches" (seed: u32) {
   var rng = random.new(seed)
   (text, chosen) = random_label(edit rng)
-  image = drawn(worn_out(label.encode(text, chosen), chosen, 0, edit rng).turned(rng.below(4)))
+  small = drawn(worn_out(label.encode(text, chosen), chosen, 0, edit rng).turned(rng.below(4)))
+
+  // It only gives up between two fetches, so the picture has to be too large for one.
+  image = resized(small, 600, 600)
   unknown_patches = 12 + chosen.block_count() * 2 * chosen.patch_allowance()
   expect found_in(image) == Reading { text, side: chosen.side, wrong_patches: 0, unknown_patches }
 }
