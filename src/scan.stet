@@ -155,7 +155,18 @@ fn read_label<P: Photo>(image: P, candidate: Candidate, to_beat: Size?) -> Readi
 
   claim if succeeds and result is some(sure) { was_seen(sure.text) }
 
+  // It doesn't give up on a grid that one of the guesses could repair, unless that can't win.
+  claim before Candidate.grid(_, _, most) {
+    most == to_beat or every guess in candidate.guesses { most > guess.layout.most_unknown() }
+  }
+
   var limit: Size = 0
-  for guess in candidate.guesses { limit = max(limit, guess.layout.most_unknown() + 1) }
+  for done, guess in candidate.guesses {
+    invariant limit <= max_side * max_side + 1
+    invariant every i in 0..done { limit > candidate.guesses[i].layout.most_unknown() }
+
+    limit = max(limit, guess.layout.most_unknown() + 1)
+  }
+
   label.decode(try candidate.grid(image, min(limit, to_beat else limit)), candidate.guesses)
 }

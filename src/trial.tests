@@ -1,4 +1,5 @@
 import random
+import ./basement
 import ./drawing
 import ./picture { Picture }
 import ./samples { SharedPicture, drawn, random_label, worn_out }
@@ -32,6 +33,18 @@ test "screening keeps the right guess at the very end of the allowance, in any t
     screen(edit found, image)
     expect found.count(each => each.guesses.has(Guess { turns, layout: chosen, votes: 4 })) == 2
   }
+}
+
+test "a grid isn't given up on until it has the limit of unknown patches" {
+  // An odd side has a patch in each row that's sampled twice.
+  side = each(8, 9)
+  printed = grid.of(side, (row, _) => if row < side - 2 { patch.unknown } else { patch.of_byte(1) })
+  image = basement.resized(drawn(printed), 600, 600)
+  outline = outline_around(image)
+  axis = Ruler(outline.across, outline.inset, side, image.width)
+  candidate = Candidate { outline: 0, side, across: axis, down: axis, guesses: [] }
+  expect candidate.grid(image, (side - 2) * side + 1) == printed
+  expect candidate.grid(image, side) is none
 }
 
 test "a frame that hangs off the widest picture is still tried" {
