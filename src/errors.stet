@@ -38,7 +38,6 @@ proof fn scaling_adds(error: u8, a: u8, factor: u8, b: u8) {
   distributes(error, a, times(factor, b))
   associates(error, factor, b)
   associates(factor, error, b)
-  commutes(error, factor)
 }
 
 pub proof fn totals_add(errors: [u8], sum: [u8], p: [u8], factor: u8, q: [u8], shift: Int, k: Int) {
@@ -65,7 +64,6 @@ pub proof fn total_of_one(bytes: [u8], at: Int, n: Int) {
 
   if n > 0 {
     total_of_one(bytes, at, n - 1)
-    horner_step(bytes, n, 1)
     times_one(value(bytes, n - 1, 1))
   }
 }
@@ -96,19 +94,12 @@ proof fn twist_moves_on(bytes: [u8], k: Int, n: Int) {
   spec left = bytes.size - k
   claim value(twisted(bytes), k, two_to(n)) == times(value(bytes, k, two_to(n + 1)), two_to(left))
 
-  if k == 0 {
-    times_zero(two_to(left))
-  } else {
+  if k > 0 {
     twist_moves_on(bytes, k - 1, n)
-    horner_step(twisted(bytes), k, two_to(n))
-    horner_step(bytes, k, two_to(n + 1))
     so_far = value(bytes, k - 1, two_to(n + 1))
     distributes(two_to(left), times(so_far, two_to(n + 1)), term(bytes, k - 1))
-    associates(so_far, two_to(n + 1), two_to(left))
     associates(so_far, two_to(left + 1), two_to(n))
     exponents_add(n + 1, left)
-    exponents_add(left + 1, n)
-    prove term(twisted(bytes), k - 1) == times(term(bytes, k - 1), two_to(left))
   }
 }
 
@@ -125,11 +116,8 @@ pub proof fn totals_are_syndromes(errors: [u8], p: [u8], k: Int, n: Int) {
   decreases n
   claim total(scaled(errors, p, k + n)) == value(scaled(errors, p, k), errors.size, two_to(n))
 
-  if n == 0 {
-    times_one(0)
-  } else {
+  if n > 0 {
     totals_are_syndromes(errors, p, k + 1, n - 1)
-    prove term(p, k) == 0
     prove every i in 0..errors.size {
       scaled(errors, p, k + 1)[i] == twisted(scaled(errors, p, k))[i]
     } by {
@@ -138,7 +126,6 @@ pub proof fn totals_are_syndromes(errors: [u8], p: [u8], k: Int, n: Int) {
       associates(errors[i], value(p, k, x), x)
     }
 
-    prove scaled(errors, p, k + 1) == twisted(scaled(errors, p, k))
     next_syndrome(scaled(errors, p, k), n - 1)
   }
 }
@@ -177,7 +164,6 @@ pub proof fn few_errors_show(errors: [u8], count: Int, at: Int) {
     prove every i in 0..size { others[i] == 0 } by { few_errors_show(others, count - 1, i) }
     total_of_one(errors, at, size)
     times_one(0)
-    prove value(errors, size, two_to(0)) == 0
   }
 }
 
@@ -202,7 +188,6 @@ proof fn syndrome_without(errors: [u8], at: Int, n: Int) {
     without(errors, at)[i] == twisted(errors)[i] ^ times(x, errors[i])
   } by {
     distributes(errors[i], locator(errors, i), x)
-    commutes(errors[i], x)
   }
 
   values_add(without(errors, at), twisted(errors), x, errors, 0, errors.size, two_to(n))
@@ -236,7 +221,6 @@ proof fn shares_add_up(product: [u8], errors: [u8], p: [u8], degree: Int, k: Int
   claim value(product, k, x) == total(now)
 
   if k == 0 {
-    prove every i in 0..errors.size { now[i] == 0 } by { times_zero(errors[i]) }
     total_of_one(now, -1, errors.size)
   } else {
     shares_add_up(product, errors, p, degree, k - 1, x)
@@ -245,14 +229,10 @@ proof fn shares_add_up(product: [u8], errors: [u8], p: [u8], degree: Int, k: Int
       left = quotient(p, degree, locator(errors, i))
       horner_step(left, k, x)
       commutes(x, value(left, k - 1, x))
-      prove value(left, k, x) == value(p, k, locator(errors, i)) ^ times(x, value(left, k - 1, x))
       scaling_adds(errors[i], value(p, k, locator(errors, i)), x, value(left, k - 1, x))
     }
 
     values_add(now, scaled(errors, p, k), x, was, 0, errors.size, 1)
-    horner_step(product, k, x)
-    commutes(x, total(was))
-    prove term(product, k - 1) == total(scaled(errors, p, k))
   }
 }
 

@@ -92,10 +92,6 @@ pub simd fn add_multiple(edit sums: [u8], terms: [u8], factor: u8) {
 
   Multiplier { low, high } = multipliers[factor]
   for i, term in terms {
-    invariant every k in 0..sums.size {
-      sums[k] == if k < i { (old sums)[k] ^ times(factor, terms[k]) } else { (old sums)[k] }
-    }
-
     proof halves_add_up(factor, term)
     sums[i] ^= low[term & 15] ^ high[term >> 4]
   }
@@ -113,7 +109,6 @@ pub simd fn evaluate(coefficients: [u8], count: Size) -> List<u8> {
   var values = List<u8>()
   for first in 0..count by lanes {
     invariant values.size == first
-    invariant every n in 0..first { values[n] == first_terms(coefficients, coefficients.size, n) }
 
     var sums = [u8(0); lanes]
     for i, coefficient in coefficients {
@@ -123,7 +118,6 @@ pub simd fn evaluate(coefficients: [u8], count: Size) -> List<u8> {
       terms = power_rows[coefficients.size - 1 - i][first..first + lanes]
       for k in 0..lanes {
         invariant every j in 0..k { sums[j] == first_terms(coefficients, i + 1, first + j) }
-        invariant every j in k..lanes { sums[j] == first_terms(coefficients, i, first + j) }
 
         proof halves_add_up(coefficient, terms[k])
         proof one_more_term(coefficients, i, first + k)

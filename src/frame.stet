@@ -48,9 +48,7 @@ pub fn Lines.whole_frames(self) -> List<Frame> {
   for row, (down, down_depth) in pairs(@horizontal) {
     invariant frames.size <= row * max_pairs
 
-    for column, (across, across_depth) in vertical_pairs {
-      invariant frames.size <= row * max_pairs + column
-
+    for (across, across_depth) in vertical_pairs {
       if 1.0 / max_stretch <= across.length() / down.length() <= max_stretch {
         frames.push((Frame { across, down }, across_depth + down_depth))
       }
@@ -164,7 +162,6 @@ fn turning_points(grays: [F64], noise: F64) -> List<Size> {
   var turns: List<Size> = [0], extreme: Size = 1, direction = -1.0
   for i in 2..grays.size {
     invariant turns.size > 0, turns[turns.size - 1] < extreme < i
-    invariant every k in 1..turns.size { turns[k - 1] < turns[k] < grays.size }
 
     progress = (grays[i] - grays[extreme]) * direction
     if progress > 0.0 {
@@ -187,11 +184,7 @@ fn crossing(grays: [F64], bottom: Size, peak: Size, level: F64) -> F64 {
 
   step = (peak - bottom).sign()
   var at: Int = bottom
-  while at + step != peak and grays[at + step] < level {
-    invariant bottom <= at < peak or peak < at <= bottom
-
-    at += step
-  }
+  while at + step != peak and grays[at + step] < level { at += step }
 
   F64(at) + F64(step) * (level - grays[at]) / (grays[at + step] - grays[at])
 }

@@ -54,7 +54,6 @@ pub proof fn turns_add_up(grid: Grid, first: Size, second: Size) {
   prove every at in 0..grid.patches.size {
     twice.patches[at] == once.patches[at] and grid.turned(0).patches[at] == grid.patches[at]
   } by {
-    layout.finds_row(at, grid.side)
     patch_turns_add_up(grid, first, second, at / grid.side, at % grid.side)
   }
 }
@@ -67,11 +66,8 @@ proof fn patch_turns_add_up(grid: Grid, first: Size, second: Size, row: Size, co
 
   between = before_turning(row, column, grid.side, second)
   from = before_turning(between.0, between.1, grid.side, first)
-  prove from == before_turning(row, column, grid.side, (first + second) % 4) by {
-    cases first % 4, second % 4
-  }
+  prove from == before_turning(row, column, grid.side, (first + second) % 4)
 
-  prove grid.turned(first).at(between.0, between.1) == patch.turned(grid.at(from.0, from.1), first)
   patch.turns_add_up(grid.at(from.0, from.1), first, second)
   patch.turns_add_up(grid.at(row, column), 0, 0)
 }

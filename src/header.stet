@@ -28,14 +28,10 @@ pub fn stamp(edit label: Grid, layout: Layout) {
   claim every n in 0..patch_count { is_whole(label, layout, n) }
 
   for n in 0..patch_count {
-    invariant label.side == layout.side
     invariant every done in 0..n {
       n == patch_count or place(done, layout.side) < place(n, layout.side)
     }
 
-    invariant every done in 0..n { is_whole(label, layout, done) }
-
-    proof places_rise(n, layout.side)
     label.patches[place(n, layout.side)] = printed_patch(layout, n)
   }
 }
@@ -90,12 +86,10 @@ pub simd fn guesses(side: Side, corners: [Pattern]) -> List<Guess> {
 
   var votes = [u16(0); way_count]
   for at in 0..patch_count {
-    invariant every way in 0..way_count { votes[way] <= at }
     invariant every way in 0..way_count { votes[way] == tally(side, way, corners, at) }
 
     expected = headers.looks[side][at / corners_side % header_side][at % header_side]
     for way in 0..way_count {
-      invariant every k in 0..way_count { votes[k] <= at + Int(k < way) }
       invariant every k in 0..way_count { votes[k] == tally(side, k, corners, at + Int(k < way)) }
 
       votes[way] += u16(Int(expected[way] == corners[at]))
@@ -113,9 +107,7 @@ pub simd fn guesses(side: Side, corners: [Pattern]) -> List<Guess> {
 
   for way, count in votes {
     invariant every guess in found { is_supported(guess, side, corners) }
-    invariant every k in 0..way { votes[k] < 4 or found.has(guess_for(side, k, corners)) }
 
-    proof ways_differ(side, way)
     if count >= min_votes {
       (turns, layout) = way_to_read(side, way)
       found.push(Guess { turns, layout, votes: count })
@@ -137,11 +129,7 @@ pub proof fn finds_orientation(seen: Grid, corners: [Pattern], turns: Size, layo
 
   votes_are_whole_patches(seen, corners, turns, layout)
   way = way_of(turns, layout)
-  prove way_to_read(layout.side, way) == (turns, layout) by { cases layout.protection }
-  prove guess_for(layout.side, way, corners) == Guess { turns, layout, votes }
   if votes == 16 {
-    prove found.has(Guess { turns, layout, votes })
-    prove is_supported(found[0], layout.side, corners) and found[0].votes == 16
     other = way_of(found[0].turns, found[0].layout)
     if other != way {
       one_way_gets_all(layout.side, max(way, other), min(way, other), corners)

@@ -62,12 +62,7 @@ fn print_block(edit label: Grid, block: [u8], places: [Size]) {
   claim label.side == old label.side
   claim is_printed_over(label, old label, block, places)
 
-  for i, byte in block {
-    invariant label.side == old label.side
-    invariant is_printed_over(label, old label, block[..i], places[..i])
-
-    label.patches[places[i]] = patch_for(byte, places[i])
-  }
+  for i, byte in block { label.patches[places[i]] = patch_for(byte, places[i]) }
 }
 
 // Whether each block of the grid is whole, and together they hold this text's message.
@@ -135,11 +130,7 @@ pub fn decode(seen: Grid, guesses: [Guess]) -> Reading? {
     }
   }
 
-  for done, guess in guesses {
-    invariant every text: LabelText {
-      every i in 0..done { not is_right(guesses[i], seen, text) }
-    }
-
+  for guess in guesses {
     if read_as(seen, guess) is some(reading) { return reading }
   }
 
@@ -209,7 +200,6 @@ fn repaired_message(upright: Grid, layout: Layout) -> List<u8>? {
       }
     }
 
-    proof block_fits(layout, number)
     places = layout.block(number)
     patterns = places.map(at => upright.patches[at])
     proof receives_block(upright, layout, number, patterns, places)
@@ -223,14 +213,7 @@ fn repaired_message(upright: Grid, layout: Layout) -> List<u8>? {
     }
 
     block = try repaired
-    spec before = bytes
     bytes.extend(block[..block.size - layout.check_size()])
-    prove bytes[..before.size] == before
-    prove is_near_block(
-      received_block(upright, layout, number),
-      layout.check_size(),
-      bytes[before.size..],
-    )
   }
 
   bytes
@@ -251,7 +234,6 @@ pub fn repaired_block(patterns: [Pattern], places: [Size], layout: Layout) -> Li
   }
 
   received = List.filled_by(places.size, i => byte_for(patterns[i], places[i]))
-  prove received == arrived
   reed_solomon.repair(received, layout.check_size())
 }
 
@@ -262,8 +244,6 @@ fn count_damage(upright: Grid, text: LabelText, layout: Layout) -> Reading {
 
   var reading = Reading { text, side: layout.side, wrong_patches: 0, unknown_patches: 0 }
   for at, printed in encode(text, layout).patches {
-    invariant reading.wrong_patches + reading.unknown_patches <= at
-
     if patch.to_byte(upright.patches[at]) is none {
       reading.unknown_patches += 1
     } else if upright.patches[at] != printed {

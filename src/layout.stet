@@ -104,7 +104,6 @@ pub fn Layout.patch_allowance(self) -> Size {
   claim 100 * (result - 1) < @block_size(0) * @protection.percent
 
   longest_block = @body_size().ceil_div(@block_count())
-  prove longest_block == @block_size(0)
   (longest_block * Int(@protection.percent)).ceil_div(100)
 }
 
@@ -122,9 +121,6 @@ pub fn Layout.corner_allowance(self) -> Size {
 
   var allowance: Size = @side
   for corner in 0..4 {
-    invariant allowance <= @side
-    invariant every done in 0..corner { @can_lose(done, allowance) }
-
     spec before = allowance
     allowance = @largest_square(corner, allowance)
     prove every done in 0..corner { @can_lose(done, allowance) } by {
@@ -162,12 +158,11 @@ fn Layout.largest_square(self, corner: Size, limit: Size) -> Size {
   var losses = List.filled(deal.block_count, 0)
   proof tear_starts(self, corner, losses)
   for size in header_side..limit {
+    // `losses` has counted the whole square so far, and each block can spare its share.
     invariant @counts_tear(losses, corner, size, 0), losses.all(loss => loss <= spare)
 
     proof tear_is_spared(self, losses, corner, size)
     for step in 0..2 * size + 1 {
-      invariant @counts_tear(losses, corner, size, step), losses.all(loss => loss <= spare)
-
       (down, across) = (min(step, size), min(2 * size - step, size))
       row = if is_at_bottom { @side - 1 - down } else { down }
       column = if is_at_right { @side - 1 - across } else { across }
@@ -182,7 +177,6 @@ fn Layout.largest_square(self, corner: Size, limit: Size) -> Size {
     proof tear_widens(self, losses, corner, size)
   }
 
-  proof tear_is_spared(self, losses, corner, max(limit, header_side))
   proof can_lose_less(self, corner, limit, max(limit, header_side))
   limit
 }
@@ -195,17 +189,12 @@ pub fn Layout.block(self, number: Size) -> List<Size> {
   claim every i in 0..result.size { result[i] == @place(number, i) }
   claim every at in result { at < @side * @side }
 
-  proof block_fits(self, number)
   deal = Deal(self)
   var places = List<Size>()
   places.reserve(reed_solomon.max_block_size)
   for round in 0..deal.full_rounds + 1 {
     invariant places.size == min(round, @block_size(number))
-    invariant every i in 0..places.size {
-      places[i] == @place(number, i) and places[i] < @side * @side
-    }
 
-    proof is_dealt(self, number, round)
     index = deal.index_for(number, round)
     if index < @body_size() { places.push(@place_of(index)) }
   }
@@ -268,8 +257,6 @@ fn Deal.index_for(self, block: Size, round: u32) -> Size {
   claim (@first_block(round) + result) % @block_count == block
 
   turn = block - @first_block(round)
-  proof divides(round, block, @block_count)
-  proof divides(round + 1, block, @block_count)
   Int(round) * @block_count + if turn < 0 { turn + @block_count } else { turn }
 }
 
@@ -304,9 +291,6 @@ fn Layout.place_of(self, index: Size) -> Size {
     2 * (header_side + (index - bottom_start) / short_row) + 1
   }
 
-  proof finds_row(index + headers_passed * header_side, @side)
-  proof finds_row(index, short_row)
-  proof finds_row(max(index - bottom_start, 0), short_row)
   index + headers_passed * header_side
 }
 

@@ -59,8 +59,6 @@ pub proof fn turns_add_up(pattern: Pattern, first: Size, second: Size) {
     turns_once_more(between, (n + 3) % 4)
     turns_once_more(pattern, (first + n + 3) % 4)
   }
-
-  prove turned(between, second) == turned(between, second % 4)
 }
 
 proof fn turns_once_more(pattern: Pattern, turns: Size) {

@@ -38,13 +38,9 @@ pub proof fn values_add(sum: [u8], p: [u8], factor: u8, q: [u8], shift: Int, n: 
   decreases n
   claim value(sum, n, x) == value(p, n, x) ^ times(factor, value(q, n - shift, x))
 
-  if n <= 0 {
-    times_zero(factor)
-  } else {
+  if n > 0 {
     values_add(sum, p, factor, q, shift, n - 1, x)
     horner_step(sum, n, x)
-    horner_step(p, n, x)
-    horner_step(q, n - shift, x)
     steps_add(
       value(p, n - 1, x),
       term(p, n - 1),
@@ -53,7 +49,6 @@ pub proof fn values_add(sum: [u8], p: [u8], factor: u8, q: [u8], shift: Int, n: 
       term(q, n - 1 - shift),
       x,
     )
-    prove term(sum, n - 1) == term(p, n - 1) ^ times(factor, term(q, n - 1 - shift))
   }
 }
 
@@ -73,7 +68,6 @@ pub proof fn root_stays(p: [u8], m: Int, n: Int, x: u8) {
 
   if m < n {
     root_stays(p, m, n - 1, x)
-    horner_step(p, n, x)
     times_zero(x)
   }
 }
@@ -110,7 +104,6 @@ proof fn division_step(at_x: u8, at_root: u8, left: u8, next: u8, root: u8, x: u
   distributes(x, at_root, times(left, x ^ root))
   associates(left, x, x ^ root)
   associates(left, x ^ root, x)
-  commutes(x, x ^ root)
   cancel(times(at_root, x), times(times(left, x ^ root), x), next, times(at_root, root))
 }
 
@@ -124,15 +117,12 @@ proof fn divides(p: [u8], degree: Int, k: Int, root: u8, x: u8) {
   claim value(p, k + 1, x) == value(p, k + 1, root) ^ times(value(left, k, x), x ^ root)
 
   horner_step(p, k + 1, x)
-  horner_step(p, k + 1, root)
   if k == 0 {
     times_zero(x)
     times_zero(root)
     times_zero(x ^ root)
   } else {
     divides(p, degree, k - 1, root, x)
-    horner_step(left, k, x)
-    prove term(left, k - 1) == value(p, k, root)
     division_step(value(p, k, x), value(p, k, root), value(left, k - 1, x), term(p, k), root, x)
   }
 }
@@ -178,11 +168,7 @@ proof fn quotient_keeps_roots(p: [u8], degree: Int, exponent: Int, end: Int) {
   }
 }
 
-pub proof fn constant(p: [u8], x: u8) {
-  claim value(p, 1, x) == term(p, 0)
-
-  times_zero(x)
-}
+pub proof fn constant(p: [u8], x: u8) { claim value(p, 1, x) == term(p, 0) }
 
 pub proof fn few_roots(p: [u8], degree: Int, end: Int) {
   require degree >= 0, 0 <= end <= field.order, term(p, 0) == 1
@@ -234,16 +220,13 @@ pub proof fn derivative_is_quotient(derivative: [u8], p: [u8], degree: Int, k: I
       value(derivative, k, x) ^ value(p, k + 1, x)
     }
 
-  if k == 0 {
-    times_zero(x)
-  } else {
+  if k > 0 {
     derivative_is_quotient(derivative, p, degree, k - 1, x)
     horner_step(left, k, x)
     horner_step(derivative, k, x)
     prove term(left, k - 1) == value(p, k, x)
     if k % 2 == 0 {
       prove value(left, k, x) == value(derivative, k - 1, x)
-      prove term(derivative, k - 1) == 0
     } else {
       horner_step(p, k + 1, x)
       prove term(derivative, k - 1) == term(p, k)

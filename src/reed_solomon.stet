@@ -58,19 +58,11 @@ pub fn Encoder.new(check_size: Size) -> Encoder {
 
     root = field.power(done)
     spec before = product
-    for i in reverse 0..done + 1 {
-      invariant every k in 0..product.size {
-        product[k]
-          == if i < k <= done + 1 { before[k] ^ times(root, before[k - 1]) } else { before[k] }
-      }
-
-      product[i + 1] ^= field.multiply(root, product[i])
-    }
+    for i in reverse 0..done + 1 { product[i + 1] ^= field.multiply(root, product[i]) }
 
     proof generator_grows(before, product, done)
   }
 
-  prove [u8(1)] + product[1..] == product
   Encoder { check_size, divisor: product[1..] }
 }
 
@@ -86,8 +78,8 @@ pub fn Encoder.encode(self, data: [u8]) -> List<u8> {
   block.grow_by(@divisor.size, 0)
   spec dividend = block
   spec size = data.size + @check_size
-  proof division_starts(dividend, size, @check_size)
   for i in 0..data.size {
+    // What's left has the dividend's value at each of the generator's roots.
     invariant is_remainder(block, i, dividend, size, @check_size)
 
     spec before = block
@@ -127,20 +119,12 @@ pub fn repair(received: [u8?], check_size: Size) -> List<u8>? {
   last = received.size - 1
   var block = List.filled(received.size, u8(0)), unknown = List<u8>()
   for i, byte in received {
-    invariant unknown.size == unknown_count(received, i)
-    invariant every k in 0..block.size {
-      block[k] == if k < i { received[k] else 0 } else { 0 }
-    }
-
-    invariant every k in 0..i { received[k] is not none or unknown.has(two_to(last - k)) }
-
     if byte is some(known) { block[i] = known } else { unknown.push(field.power(last - i)) }
   }
 
   if unknown.size > check_size { return none }
   syndromes = field.evaluate(block, check_size)
   spec arrived = block
-  prove describes(received, arrived, unknown, syndromes)
   if syndromes.all(syndrome => syndrome == 0) {
     proof is_undamaged(received, arrived, unknown, syndromes)
     return block
@@ -221,8 +205,6 @@ fn find_locator(syndromes: [u8], unknown: [u8]) -> (Locator, Size)? {
   current.product[..syndromes.size].copy_from(syndromes)
   proof search_starts(current, syndromes, unknown)
   for done, locator in unknown {
-    invariant current.fits(done, syndromes, unknown[..done])
-
     spec before = current
     current.add(copy current, locator, 1, syndromes.size)
     proof takes_in_unknown(current, before, done, syndromes, unknown)
@@ -235,8 +217,13 @@ fn find_locator(syndromes: [u8], unknown: [u8]) -> (Locator, Size)? {
     spec earlier_step = step - shift - 1
 
     invariant unknown.size <= degree, degree + shift <= step, earlier_discrepancy != 0
-    invariant current.fits(degree, syndromes, unknown), current.predicts(degree, step)
-    invariant is_needed(degree, syndromes, unknown)
+
+    // The polynomial predicts the syndromes so far, and no less damage could explain them.
+    invariant current.fits(degree, syndromes, unknown),
+      current.predicts(degree, step),
+      is_needed(degree, syndromes, unknown)
+
+    // The earlier one first went wrong by its discrepancy, so a multiple of it cancels the next.
     invariant earlier.fits(earlier_degree, syndromes, unknown)
     invariant if degree > unknown.size {
       earlier.predicts(earlier_degree, earlier_step)
@@ -264,7 +251,6 @@ fn find_locator(syndromes: [u8], unknown: [u8]) -> (Locator, Size)? {
     }
   }
 
-  proof fewer_are_needed(degree, (syndromes.size + unknown.size) / 2 + 1, syndromes, unknown)
   wrong = degree - unknown.size
   if unknown.size + 2 * wrong > syndromes.size { return none }
   (current, degree)

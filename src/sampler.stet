@@ -130,9 +130,6 @@ pub fn survey<P: Photo, S: Strips>(image: P, rows: Range, strips: S) -> (List<Pa
   var pass = Pass(image, strips, none), totals = Totals(image.width())
   band_rows = max(window.band_bytes / image.width() / averages.group_rows, 1) * averages.group_rows
   for top in rows.start..rows.end by band_rows {
-    invariant pass.is_for(strips.batch(), image.width()), pass.found.unknown_to_spare is none
-    invariant totals.width == image.width()
-
     band = Range { start: top, end: min(top + band_rows, rows.end) }
     size = band.size() * image.width()
     pass.pixels.grow_to(size, 0)
@@ -194,8 +191,6 @@ simd fn plan<S: Strips>(width: Extent, strips: S) -> Window {
   batch = strips.batch()
   var jobs = Plan(batch.height, batch.job_count())
   for job in 0..batch.job_count() {
-    invariant jobs.height == batch.height, jobs.job_count() == batch.job_count()
-
     (number, dot_row) = batch.task_of(job)
     if batch.rows_of(strips.strip(number), dot_row) is some(needed) { jobs.add(job, needed) }
   }
@@ -235,8 +230,6 @@ simd fn read_band<S: Strips>(
   claim view.has_plan_of(old view) and found.continues(old found)
 
   while view.slide(band, pixels) is some(job) {
-    invariant view.has_plan_of(old view), found.continues(old found)
-
     (number, dot_row) = found.batch.task_of(job)
     strip = strips.strip(number)
     if found.batch.splits(strip) {
@@ -254,17 +247,10 @@ inline fn read_strip(rows: Window, strip: Strip, number: Size, edit found: Found
   claim never panics
 
   var starts: RowStarts = [0; patch.side * samples_per_dot]
-  for i, y in strip.rows() {
-    invariant every k in 0..i { rows.has_row_at(starts[k]) }
-
-    starts[i] = rows.row_start(y)
-  }
+  for i, y in strip.rows() { starts[i] = rows.row_start(y) }
 
   for pair in 0..found.batch.pairs_per_strip {
-    invariant found.continues(old found)
-
     columns = strip.columns(pair)
-    prove are_in(columns, rows.columns)
     found.add(number * found.batch.pairs_per_strip + pair, dot_totals(rows, starts, columns))
   }
 }
@@ -280,8 +266,6 @@ simd fn read_dot_row(rows: Window, strip: Strip, number: Size, dot_row: Size, ed
   (a, b, c) = (ys[3 * dot_row], ys[3 * dot_row + 1], ys[3 * dot_row + 2])
   starts = [rows.row_start(a), rows.row_start(b), rows.row_start(c)]
   for pair in 0..found.batch.pairs_per_strip {
-    invariant found.continues(old found)
-
     at = number * found.batch.pairs_per_strip + pair
     totals = scattered_totals(rows, starts, strip.columns(pair))
     if dot_row < last_dot_row {
@@ -363,8 +347,6 @@ inline fn shuffled_totals(
   from_left = rows.pixels[left - rows.columns.start..]
   var totals: DotTotals = [[0; dot_lanes]; patch.side]
   for dot_row in 0..patch.side {
-    invariant every k in 0..patch.side { are_sums(totals[k]) }
-
     var sums = [u16(0); 32]
     for sample in 0..samples_per_dot {
       invariant every k in 0..32 { sums[k] <= 255 * sample }
@@ -415,8 +397,6 @@ fn scattered_totals(rows: Window, starts: [Size], columns: Samples) -> [u16; dot
     invariant every k in 0..dot_lanes { totals[k] <= 3 * 255 * sample }
 
     for dot, column in sample_columns[..pair_dots] {
-      invariant every k in 0..dot_lanes { totals[k] <= 3 * 255 * (sample + Int(k < dot)) }
-
       x = column - rows.columns.start
       totals[dot] += u16(upper[x]) + u16(middle[x]) + u16(lower[x])
     }

@@ -169,9 +169,7 @@ fn Trials.new<P: Photo>(image: P, outlines: [Outline], smallest: Side, largest: 
     invariant every trial in trials { trial.is_within(outlines, width, columns) }
 
     if not outline.is_plausible() { continue }
-    prove ruler.are_under(columns, spans[number], width)
     for side in smallest..largest + 1 {
-      invariant trials.size <= number * max_side + side - smallest
       invariant every trial in trials { trial.is_within(outlines, width, columns) }
 
       across = Ruler(outline.across, outline.inset, side, width)
@@ -219,8 +217,6 @@ fn Trials.vote(self, corners: [Pattern]) -> List<Candidate> {
 
   var found = List<Candidate>()
   for i, trial in @trials {
-    invariant are_candidates(found, @width, @height, @outlines.size)
-
     guesses = header.guesses(trial.side, corners.chunk(i, header.patch_count))
     if guesses.is_empty() { continue }
     (across, down) = @rulers(trial)
@@ -339,14 +335,12 @@ pub fn screen<P: Photo>(edit candidates: List<Candidate>, image: P) {
   spans = candidates.map(each => each.across.span(each.side))
   columns = columns_under(spans, image.width())
   prove every i in 0..candidates.size { candidates[i].keeps_to(columns) } by {
-    prove ruler.are_under(columns, spans[i], image.width())
     ruler.samples_are_inside(candidates[i].across, candidates[i].side, columns)
   }
 
   strips = Probes { candidates, probes, columns, height: image.height() }
   pairs = zones.read_patches(image, strips, none) else never
   for block in blocks {
-    invariant candidates.size == old candidates.size
     invariant every i in 0..candidates.size {
       candidates[i].suits(image.width(), image.height())
         and candidates[i].outline == (old candidates)[i].outline
@@ -368,8 +362,6 @@ fn first_blocks(candidates: [Candidate]) -> (List<FirstBlock>, List<Probe>) {
 
   var blocks = List<FirstBlock>(), probes = List<Probe>()
   for i, candidate in candidates {
-    invariant are_probed(blocks, probes, candidates.size), probes.size <= 255 * header.way_count * i
-
     for k, guess in candidate.guesses {
       invariant are_probed(blocks, probes, candidates.size),
         probes.size <= 255 * (header.way_count * i + k)
@@ -397,12 +389,8 @@ fn FirstBlock.add_probes(self, edit probes: List<Probe>) {
   claim probes.size == @end() and @start <= probes.size <= @start + 255
   claim every probe in probes { probe.candidate == @candidate or (old probes).has(probe) }
 
-  proof block_fits(@guess.layout, 0)
   side = @guess.layout.side
-  for done, at in @guess.layout.block(0) {
-    invariant probes.size == @start + done
-    invariant every probe in probes { probe.candidate == @candidate or (old probes).has(probe) }
-
+  for at in @guess.layout.block(0) {
     (row, column) = grid.before_turning(at / side, at % side, side, @guess.turns)
     probes.push(Probe { candidate: u32(@candidate), row: u8(row), column: u8(column) })
   }
@@ -411,7 +399,6 @@ fn FirstBlock.add_probes(self, edit probes: List<Probe>) {
 fn FirstBlock.can_be_repaired(self, probes: [Probe], pairs: [Pattern]) -> Bool {
   proved require @end() <= probes.size, pairs.size == 2 * probes.size
 
-  proof block_fits(@guess.layout, 0)
   Guess { turns, layout, .. } = @guess
   places = layout.block(0)
   upright = List.filled_by(places.size, i => {

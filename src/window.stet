@@ -144,9 +144,6 @@ fn list_marked_rows(marks: [u8], edit rows: [Row]) -> (List<u32>, Extent) {
   var wanted = List<u32>(), most: Extent = 1, y = marks.find_or_end(1)
   while y < marks.size {
     invariant wanted.size <= y <= marks.size, are_rows(wanted, y)
-    invariant every at in 0..rows.size {
-      rows[at] == Row { ..(old rows)[at], place: rows[at].place }
-    }
 
     invariant every at in 0..rows.size {
       rows[at].place == 0 or wanted.get(rows[at].place) == u32(at)
@@ -159,7 +156,6 @@ fn list_marked_rows(marks: [u8], edit rows: [Row]) -> (List<u32>, Extent) {
   }
 
   for i, marked in wanted {
-    invariant every at in 0..rows.size { rows[at].first_job == (old rows)[at].first_job }
     invariant every at in 0..rows.size {
       rows[at].place < most or (rows[at].place >= i and wanted.get(rows[at].place) == u32(at))
     }
@@ -178,8 +174,6 @@ pub fn Window.next_band(self) -> Range? {
   top = Int(try @wanted.get(@arrived))
   var end = top + 1
   for y in @wanted[@arrived + 1..] {
-    invariant top < end <= @rows.size
-
     gap = (y + 1 - end) * @picture_width - @columns.size()
     if gap > max_gap_bytes or (y + 1 - top) * @picture_width > band_bytes { break }
     end = y + 1

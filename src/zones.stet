@@ -101,8 +101,6 @@ simd fn divide<P: Photo, S: Strips>(image: P, strips: S, is_survey: Bool) -> Lis
   // Adding up a row costs about as much as sampling it.
   var costs = List.filled(image.height(), u8(Int(is_survey))), tops = List<u32>()
   for number in 0..strips.batch().strip_count {
-    invariant tops.size == number
-
     rows = strips.strip(number).rows()
     for y in rows { costs[y] = 1 + u8(Int(is_survey)) }
     tops.push(rows[0])

@@ -25,7 +25,6 @@ proof fn cost_is_damage(worn: Grid, printed: Grid, layout: Layout, number: Int, 
     cost_is_damage(worn, printed, layout, number, n - 1)
     at = layout.place(number, n - 1)
     prove received_block(printed, layout, number)[n - 1] is not none
-    unfold cost(worn, printed, at)
     unfold byte_at(worn, at)
     unfold byte_at(printed, at)
   }
@@ -39,9 +38,6 @@ proof fn block_is_in_reach(worn: Grid, printed: Grid, layout: Layout, number: In
     layout.check_size(),
   )
 
-  prove has_block(printed, layout, number)
-
-  unfold has_block(printed, layout, number)
   cost_is_damage(worn, printed, layout, number, layout.block_size(number))
 }
 
@@ -90,12 +86,7 @@ proof fn patch_counts_once(
         0
       }
 
-  if n > 0 {
-    patch_counts_once(worn, printed, layout, number, n - 1, at)
-    prove if layout.place(number, n - 1) == at {
-      not layout.is_in_header(at) and layout.byte_at(at).1 == n - 1
-    }
-  }
+  if n > 0 { patch_counts_once(worn, printed, layout, number, n - 1, at) }
 }
 
 proof fn block_costs_less(worn: Grid, printed: Grid, layout: Layout, number: Int, end: Size) {

@@ -20,8 +20,6 @@ proof fn generator_grows(before: [u8], after: [u8], degree: Int) {
 
   claim is_generator(after, degree + 1)
 
-  field.times_zero(two_to(degree))
-  prove is_sum(after, before, two_to(degree), before, 1, degree + 2)
   prove every n in 0..degree + 1 { value(after, degree + 2, two_to(n)) == 0 } by {
     polynomial.gains_root(after, before, two_to(degree), degree + 1, two_to(n))
   }
@@ -44,12 +42,6 @@ spec fn is_remainder(block: [u8], done: Int, dividend: [u8], size: Int, check_si
   every n in 0..check_size {
     value(without_quotient(block, done), size, two_to(n)) == value(dividend, size, two_to(n))
   }
-}
-
-proof fn division_starts(dividend: [u8], size: Int, check_size: Int) {
-  claim is_remainder(dividend, 0, dividend, size, check_size)
-
-  prove without_quotient(dividend, 0) == dividend
 }
 
 proof fn division_goes_on(
@@ -101,9 +93,6 @@ proof fn division_ends(remainder: [u8], dividend: [u8], block: [u8], check_size:
   claim is_block(block, check_size)
 
   left = without_quotient(remainder, data_size)
-  prove every i in 0..block.size { block[i] == dividend[i] ^ times(1, left[i]) } by {
-    field.times_one(left[i])
-  }
 
   prove every n in 0..check_size { value(block, block.size, two_to(n)) == 0 } by {
     polynomial.values_add(block, dividend, 1, left, 0, block.size, two_to(n))

@@ -26,10 +26,7 @@ proof fn has_logarithm(a: u8) {
   claim if a != 0 { logarithms[a] < order and two_to(logarithms[a]) == a }
 }
 
-pub proof fn times_zero(a: u8) {
-  claim times(a, 0) == 0, times(0, a) == 0
-  prove logarithms[0] == log_of_zero
-}
+pub proof fn times_zero(a: u8) { claim times(a, 0) == 0, times(0, a) == 0 }
 
 pub proof fn powers_differ(m: Int, n: Int) {
   claim two_to(m) != 0
@@ -45,21 +42,11 @@ pub proof fn exponents_add(m: Int, n: Int) {
   power_entry(m.floor_mod(order))
   power_entry(n.floor_mod(order))
   power_entry((m + n).floor_mod(order))
-  sum = m.floor_mod(order) + n.floor_mod(order)
-  prove sum == (m + n).floor_mod(order) or sum == (m + n).floor_mod(order) + order
 }
 
 pub proof fn commutes(a: u8, b: u8) { claim times(a, b) == times(b, a) }
 
-pub proof fn times_one(a: u8) {
-  claim two_to(0) == 1, times(a, 1) == a, times(1, a) == a
-  prove two_to(0) == 1
-
-  has_logarithm(a)
-  times_zero(1)
-  exponents_add(logarithms[a], 0)
-  commutes(a, 1)
-}
+pub proof fn times_one(a: u8) { claim two_to(0) == 1, times(a, 1) == a, times(1, a) == a }
 
 pub proof fn zero_product(a: u8, b: u8) {
   claim (times(a, b) == 0) == (a == 0 or b == 0)
@@ -77,13 +64,8 @@ pub proof fn associates(a: u8, b: u8, c: u8) {
 
   if a == 0 or b == 0 or c == 0 {
     zero_product(a, b)
-    zero_product(b, c)
-    zero_product(times(a, b), c)
-    zero_product(a, times(b, c))
   } else {
     has_logarithm(a)
-    has_logarithm(b)
-    has_logarithm(c)
     (i, j, k) = (Int(logarithms[a]), Int(logarithms[b]), Int(logarithms[c]))
     exponents_add(i, j)
     exponents_add(j, k)
@@ -92,14 +74,7 @@ pub proof fn associates(a: u8, b: u8, c: u8) {
   }
 }
 
-proof fn twice(a: u8) {
-  claim times(two_to(1), a) == doubled(a)
-
-  has_logarithm(a)
-  times_zero(two_to(1))
-  prove logarithms[two_to(1)] == 1
-  if a != 0 { power_entry(logarithms[a]) }
-}
+proof fn twice(a: u8) { claim times(two_to(1), a) == doubled(a) }
 
 // Doubling distributes, bit by bit, and so doubling n times does.
 proof fn power_distributes(n: Int, a: u8, b: u8) {
@@ -126,14 +101,7 @@ pub proof fn distributes(factor: u8, a: u8, b: u8) {
   claim times(factor, a ^ b) == times(factor, a) ^ times(factor, b)
   claim times(a ^ b, factor) == times(a, factor) ^ times(b, factor)
 
-  commutes(factor, a)
-  commutes(factor, b)
-  commutes(factor, a ^ b)
-  if factor == 0 {
-    times_zero(a)
-    times_zero(b)
-    times_zero(a ^ b)
-  } else {
+  if factor > 0 {
     has_logarithm(factor)
     power_distributes(logarithms[factor], a, b)
   }
@@ -180,11 +148,6 @@ fn has_nth_powers(n: u8) -> Bool {
 
 proof fn power_row_is_right(n: u8) { claim has_nth_powers(n) }
 
-proof fn power_row_entry(n: u8, exponent: Int) {
-  require has_nth_powers(n), 0 <= exponent < 256
-  claim power_rows[n][exponent] == two_to(n * exponent)
-}
-
 // What the first `count` terms of the whole polynomial add up to, at 2^n.
 spec fn first_terms(coefficients: [u8], count: Int, n: Int) -> u8 {
   opaque
@@ -204,11 +167,8 @@ proof fn one_more_term(coefficients: [u8], i: Int, n: Int) {
   claim first_terms(coefficients, i + 1, n)
     == first_terms(coefficients, i, n) ^ times(coefficients[i], power_rows[left][n])
   power_row_is_right(u8(left))
-  power_row_entry(u8(left), n)
   so_far = value(coefficients, i, two_to(n))
   distributes(two_to(left * n), times(so_far, two_to(n)), coefficients[i])
   associates(so_far, two_to(n), two_to(left * n))
   exponents_add(n, left * n)
-  unfold first_terms(coefficients, i, n)
-  unfold first_terms(coefficients, i + 1, n)
 }

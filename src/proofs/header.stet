@@ -3,13 +3,6 @@ part of header
 
 pub spec fn way_of(turns: Int, layout: Layout) -> Int { 4 * turns + Int(layout.protection) }
 
-proof fn ways_differ(side: Side, way: Int) {
-  require 0 <= way < way_count
-
-  spec read = way_to_read(side, way)
-  claim read.0 < 4, read.1.side == side, way_of(read.0, read.1) == way by { cases way }
-}
-
 spec fn agrees(side: Side, way: Int, corners: [Pattern], n: Int) -> Bool {
   opaque
   0 <= n < corners.size
@@ -36,11 +29,6 @@ pub spec fn guess_for(side: Side, way: Int, corners: [Pattern]) -> Guess {
   Guess { turns, layout, votes: tally(side, way, corners, patch_count) }
 }
 
-proof fn places_rise(n: Int, side: Side) {
-  require 0 <= n < patch_count
-  claim n + 1 == patch_count or place(n, side) < place(n + 1, side) by { cases n }
-}
-
 // Which patch of the corners becomes the nth, after this many turns.
 spec fn source(n: Int, turns: Size) -> Int {
   require 0 <= n < patch_count
@@ -59,14 +47,7 @@ proof fn corners_turn_too(seen: Grid, turns: Size, n: Int) {
   (row, column) = (line_in_label(n / 4, seen.side), line_in_label(n % 4, seen.side))
   from = source(n, turns)
   prove grid.before_turning(row, column, seen.side, turns)
-      == (line_in_label(from / 4, seen.side), line_in_label(from % 4, seen.side)) by {
-    cases turns
-  }
-
-  prove seen.turned(turns).at(row, column) == patch.turned(
-    seen.at(line_in_label(from / 4, seen.side), line_in_label(from % 4, seen.side)),
-    turns,
-  )
+    == (line_in_label(from / 4, seen.side), line_in_label(from % 4, seen.side))
 }
 
 proof fn entry_turns_upright(layout: Layout, turns: Size, n: Int) {
@@ -79,9 +60,7 @@ proof fn entry_turns_upright(layout: Layout, turns: Size, n: Int) {
   ) == printed_patch(layout, n)
 
   at = n / 4 % 2 * 2 + n % 2
-  prove grid.before_turning(at / 2, at % 2, header_side, turns) == (from / 4 % 2, from % 2) by {
-    cases turns, n
-  }
+  prove grid.before_turning(at / 2, at % 2, header_side, turns) == (from / 4 % 2, from % 2)
 
   turned_entry(headers, layout.side, way_of(turns, layout), at)
 }
@@ -119,7 +98,6 @@ proof fn vote_is_whole_patch(seen: Grid, corners: [Pattern], turns: Size, layout
     turns,
     4 - turns,
   )
-  unfold agrees(layout.side, way_of(turns, layout), corners, from)
 }
 
 proof fn tally_is_count(side: Side, way: Int, corners: [Pattern], n: Int) {
@@ -148,7 +126,6 @@ proof fn tally_ignores_order(side: Side, way: Int, corners: [Pattern], turns: Si
   votes = range_list(0, 16).map(n => Int(agrees(side, way, corners, n)))
   tally_is_count(side, way, corners, 16)
   sum_ignores_turns(votes, turns)
-  prove tally(side, way, corners, 16) == range_list(0, 16).sum(n => votes[n])
   prove range_list(0, 16).sum(n => votes[source(n, turns)])
     == range_list(0, 16).count(n => agrees(side, way, corners, source(n, turns)))
 }
@@ -169,14 +146,6 @@ pub proof fn votes_are_whole_patches(seen: Grid, corners: [Pattern], turns: Size
   tally_ignores_order(layout.side, way_of(turns, layout), corners, turns)
 }
 
-proof fn all_agree(side: Side, way: Int, corners: [Pattern], n: Int) {
-  require tally(side, way, corners, n) == n
-  decreases n
-  claim every k in 0..n { agrees(side, way, corners, k) }
-
-  if n > 0 { all_agree(side, way, corners, n - 1) }
-}
-
 proof fn one_way_gets_all(side: Side, way: Int, other: Int, corners: [Pattern]) {
   require 0 <= other < way < way_count
   claim tally(side, way, corners, patch_count) + tally(side, other, corners, patch_count)
@@ -184,17 +153,6 @@ proof fn one_way_gets_all(side: Side, way: Int, other: Int, corners: [Pattern]) 
 
   if tally(side, way, corners, patch_count) == patch_count
       and tally(side, other, corners, patch_count) == patch_count {
-    all_agree(side, way, corners, patch_count)
-    all_agree(side, other, corners, patch_count)
-    prove every at in 0..4 {
-      headers.looks[side][at / 2][at % 2][way] == headers.looks[side][at / 2][at % 2][other]
-    } by {
-      n = at / 2 * 4 + at % 2
-      prove agrees(side, way, corners, n) and agrees(side, other, corners, n)
-      unfold agrees(side, way, corners, n)
-      unfold agrees(side, other, corners, n)
-    }
-
     distinct_entry(headers, side, way, other)
   }
 }
@@ -202,6 +160,4 @@ proof fn one_way_gets_all(side: Side, way: Int, other: Int, corners: [Pattern]) 
 pub proof fn is_in_header(chosen: Layout, n: Int) {
   require 0 <= n < patch_count
   claim chosen.is_in_header(place(n, chosen.side))
-
-  layout.divides(line_in_label(n / 4, chosen.side), line_in_label(n % 4, chosen.side), chosen.side)
 }

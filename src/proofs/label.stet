@@ -54,10 +54,7 @@ proof fn data_grows(layout: Layout, from: Int, to: Int) {
   decreases to - from
   claim layout.data_before(from) <= layout.data_before(to)
 
-  if from < to {
-    data_grows(layout, from, to - 1)
-    block_fits(layout, to - 1)
-  }
+  if from < to { data_grows(layout, from, to - 1) }
 }
 
 spec fn is_printed_over(label: Grid, before: Grid, block: [u8], places: [Size]) -> Bool {
@@ -100,13 +97,10 @@ proof fn keeps_blocks(
     } by {
       prove every k in 0..places.size { layout.place(number, k) != layout.place(last, i) }
       unfold byte_at(label, layout.place(last, i))
-      unfold byte_at(before, layout.place(last, i))
     }
 
     prove printed_block(label, layout, last) == printed_block(before, layout, last)
     prove received_block(label, layout, last) == received_block(before, layout, last)
-    prove has_block(before, layout, last)
-    prove has_block(label, layout, last)
   }
 }
 
@@ -134,7 +128,6 @@ proof fn adds_block(
   keeps_blocks(label, before, layout, number, block, places, number)
   prove every i in 0..block.size { byte_at(label, layout.place(number, i)) == block[i] } by {
     prove places[i] == layout.place(number, i)
-    unfold byte_at(label, layout.place(number, i))
   }
 
   prove printed_block(label, layout, number) == block
@@ -164,10 +157,4 @@ proof fn receives_block(
     patterns.size == places.size
   require every i in 0..places.size { patterns[i] == upright.patches[layout.place(number, i)] }
   claim bytes_for(patterns, places) == received_block(upright, layout, number)
-
-  prove every i in 0..places.size {
-    byte_for(patterns[i], places[i]) == byte_at(upright, layout.place(number, i))
-  } by {
-    unfold byte_at(upright, layout.place(number, i))
-  }
 }

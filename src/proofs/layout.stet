@@ -5,15 +5,6 @@ part of layout
 pub proof fn block_fits(layout: Layout, number: Int) {
   require number >= 0
   claim layout.check_size() < layout.block_size(number) <= reed_solomon.max_block_size
-
-  prove 20 <= layout.block_size(layout.block_count()) and layout.block_size(0) <= 255 by {
-    cases layout.side
-  }
-
-  prove layout.block_size(0) - 1 <= layout.block_size(number) <= layout.block_size(0)
-  prove 100 * (layout.patch_allowance() - 1) < layout.block_size(0) * 40 by {
-    cases layout.protection
-  }
 }
 
 proof fn blocks_add_up(layout: Layout, count: Int) {
@@ -25,10 +16,7 @@ proof fn blocks_add_up(layout: Layout, count: Int) {
   claim layout.data_before(count) + count * layout.check_size()
     == count * (patches / layout.block_count()) + min(count, patches % layout.block_count())
 
-  if count > 0 {
-    blocks_add_up(layout, count - 1)
-    block_fits(layout, count - 1)
-  }
+  if count > 0 { blocks_add_up(layout, count - 1) }
 }
 
 pub proof fn divides(row: Int, column: Int, width: Int) {
@@ -54,8 +42,6 @@ proof fn is_dealt(layout: Layout, number: Int, round: Int) {
   spec index = Deal(layout).index_for(number, u32(round))
   claim (index < layout.body_size()) == (round < layout.block_size(number))
   claim index / layout.block_count() == round
-
-  divides(round, index - round * layout.block_count(), layout.block_count())
 }
 
 // Which block a patch is in, and which of its bytes it holds. This undoes `place`.
@@ -99,13 +85,7 @@ proof fn counts_whole_squares(layout: Layout, number: Int, n: Int, corner: Int, 
   claim torn
     == range_list(0, n).count(i => layout.is_in_corner(layout.place(number, i), corner, size))
 
-  if n > 0 {
-    counts_whole_squares(layout, number, n - 1, corner, size)
-    at = layout.place(number, n - 1)
-    finds_row(at, layout.side)
-    prove layout.is_torn(at, corner, size, 0) == layout.is_torn(at, corner, size - 1, 2 * size - 1)
-    prove layout.is_torn(at, corner, size, 0) == layout.is_in_corner(at, corner, size)
-  }
+  if n > 0 { counts_whole_squares(layout, number, n - 1, corner, size) }
 }
 
 proof fn tear_starts(layout: Layout, corner: Int, losses: [Int]) {
@@ -124,11 +104,6 @@ proof fn tear_widens(layout: Layout, losses: [Int], corner: Int, size: Int) {
   claim layout.counts_tear(losses, corner, size + 1, 0)
 
   unfold layout.counts_tear(losses, corner, size, 2 * size + 1)
-  prove every number in 0..losses.size {
-    layout.torn_count(number, layout.block_size(number), corner, size + 1, 0) <= losses[number]
-  } by {
-    counts_whole_squares(layout, number, layout.block_size(number), corner, size + 1)
-  }
 }
 
 proof fn tear_is_spared(layout: Layout, losses: [Int], corner: Int, size: Int) {
@@ -136,7 +111,6 @@ proof fn tear_is_spared(layout: Layout, losses: [Int], corner: Int, size: Int) {
   require every loss in losses { loss <= layout.patch_allowance() }
   claim layout.can_lose(corner, size)
 
-  unfold layout.counts_tear(losses, corner, size, 0)
   prove every number in 0..losses.size {
     range_list(0, layout.block_size(number))
         .count(i => layout.is_in_corner(layout.place(number, i), corner, size))
@@ -192,12 +166,6 @@ proof fn one_more_is_torn(
 
   if n > 0 {
     one_more_is_torn(layout, number, n - 1, corner, size, step, row, column)
-    at = layout.place(number, n - 1)
-    finds_row(at, layout.side)
-    if layout.is_torn(at, corner, size, step + 1) and not layout.is_torn(at, corner, size, step) {
-      prove at / layout.side == row and at % layout.side == column
-      prove at == row * layout.side + column
-    }
   }
 }
 
@@ -219,11 +187,7 @@ proof fn tear_grows(
     layout.counts_tear(losses.with_item_at(hit, losses[hit] + 1), corner, size, step + 1)
   }
 
-  unfold layout.counts_tear(losses, corner, size, step)
   at = row * layout.side + column
-  divides(row, column, layout.side)
-  finds_row(at, layout.side)
-  unfold layout.byte_at(at)
   prove every number in 0..losses.size {
     layout.torn_count(number, layout.block_size(number), corner, size, step + 1)
       <= losses[number] + Int(layout.byte_at(at).0 == number)

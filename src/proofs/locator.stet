@@ -81,15 +81,12 @@ proof fn search_starts(one: Locator, syndromes: [u8], unknown: [u8]) {
       field.times_one(added[i])
     }
 
-    prove scaled(added, one.polynomial, 1) == added
     prove every k in 0..syndromes.size {
       total(scaled(added, one.polynomial, k + 1)) == syndromes[k]
     } by {
       errors.totals_are_syndromes(added, one.polynomial, 1, k)
     }
   }
-
-  prove one.has_product(syndromes)
 }
 
 proof fn sum_has_product(
@@ -109,8 +106,6 @@ proof fn sum_has_product(
       is_product(sum.product, added, sum.polynomial, syndromes.size)
     }
   } by {
-    prove is_product(first.product, added, first.polynomial, syndromes.size)
-    prove is_product(second.product, added, second.polynomial, syndromes.size)
     prove every k in 0..syndromes.size {
       term(sum.product, k) == total(scaled(added, sum.polynomial, k + 1))
     } by {
@@ -126,9 +121,6 @@ proof fn sum_has_product(
       if k < shift {
         errors.total_of_nothing(added, second.polynomial, k + 1 - shift)
       }
-
-      prove term(second.product, k - shift)
-        == total(scaled(added, second.polynomial, k + 1 - shift))
     }
   }
 }
@@ -144,7 +136,6 @@ proof fn takes_in_unknown(
   require now.is_sum(before, unknown[done], before, 1, syndromes.size)
   claim now.fits(done + 1, syndromes, unknown[..done + 1])
 
-  unfold before.fits(done, syndromes, unknown[..done])
   sum_has_product(now, before, unknown[done], before, 1, syndromes)
   field.times_zero(unknown[done])
   prove every i in 0..done + 1 { value(now.polynomial, done + 2, unknown[i]) == 0 } by {
@@ -170,8 +161,6 @@ proof fn correction_fits(
   require before.fits(degree, syndromes, unknown), earlier.fits(grown - shift, syndromes, unknown)
   claim now.fits(max(degree, grown), syndromes, unknown)
 
-  unfold before.fits(degree, syndromes, unknown)
-  unfold earlier.fits(grown - shift, syndromes, unknown)
   sum_has_product(now, before, factor, earlier, shift, syndromes)
   field.times_zero(factor)
   count = max(degree, grown) + 1
@@ -226,16 +215,13 @@ proof fn finds_every_error(
   spec missed = scaled(added, found.polynomial, degree + 1)
   claim every i in 0..added.size { missed[i] == 0 }
 
-  unfold found.fits(degree, syndromes, unknown)
   prove is_product(found.product, added, found.polynomial, syndromes.size)
   prove every i in 0..added.size { unmarked(added, unknown)[i] != 0 or missed[i] == 0 } by {
     field.zero_product(added[i], value(found.polynomial, degree + 1, errors.locator(added, i)))
   }
 
-  errors.is_lighter(missed, unmarked(added, unknown), 0, added.size)
   prove every n in 0..end - degree { value(missed, added.size, two_to(n)) == 0 } by {
     errors.totals_are_syndromes(added, found.polynomial, degree + 1, n)
-    prove term(found.product, degree + n) == 0
   }
 
   prove every i in 0..added.size { missed[i] == 0 } by {
@@ -251,14 +237,12 @@ proof fn growth_is_needed(found: Locator, degree: Int, step: Int, syndromes: [u8
   spec grown = step + 1 + unknown.size - degree
   claim is_needed(grown, syndromes, unknown)
 
-  unfold found.fits(degree, syndromes, unknown)
   prove every added: List<u8> {
     if explains(added, syndromes) {
       grown <= unknown.size + weight(unmarked(added, unknown), added.size)
     }
   } by {
     finds_every_error(found, degree, step, added, syndromes, unknown)
-    prove is_product(found.product, added, found.polynomial, syndromes.size)
     errors.totals_are_syndromes(added, found.polynomial, degree + 1, step - degree)
     polynomial.root_stays(
       scaled(added, found.polynomial, degree + 1),
@@ -267,9 +251,4 @@ proof fn growth_is_needed(found: Locator, degree: Int, step: Int, syndromes: [u8
       two_to(step - degree),
     )
   }
-}
-
-proof fn fewer_are_needed(count: Int, fewer: Int, syndromes: [u8], unknown: [u8]) {
-  require is_needed(count, syndromes, unknown)
-  claim if fewer <= count { is_needed(fewer, syndromes, unknown) }
 }

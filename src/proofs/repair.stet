@@ -43,7 +43,6 @@ proof fn errors_are_few(
   if n > 0 {
     errors_are_few(sent, received, arrived, unknown, syndromes, n - 1)
     prove if received[n - 1] == term(sent, n - 1) { added[n - 1] == 0 }
-    prove if received[n - 1] is none { unmarked(added, unknown)[n - 1] == 0 }
   }
 }
 
@@ -57,18 +56,9 @@ proof fn difference_explains(sent: [u8], arrived: [u8], syndromes: [u8]) {
     field.times_one(sent[i])
   }
 
-  field.times_zero(1)
   prove every n in 0..syndromes.size { syndromes[n] == value(added, added.size, two_to(n)) } by {
     polynomial.values_add(added, arrived, 1, sent, 0, added.size, two_to(n))
   }
-}
-
-proof fn nothing_is_wrong(arrived: [u8], received: [u8?], n: Int) {
-  require 0 <= n <= received.size, every i in 0..n { term(arrived, i) == (received[i] else 0) }
-  decreases n
-  claim wrong_count(arrived, received, n) == 0
-
-  if n > 0 { nothing_is_wrong(arrived, received, n - 1) }
 }
 
 proof fn is_undamaged(received: [u8?], arrived: [u8], unknown: [u8], syndromes: [u8]) {
@@ -84,8 +74,6 @@ proof fn is_undamaged(received: [u8?], arrived: [u8], unknown: [u8], syndromes: 
       errors.few_errors_show(difference(arrived, sent), syndromes.size, i)
     }
   }
-
-  nothing_is_wrong(arrived, received, received.size)
 }
 
 proof fn locator_is_found(received: [u8?], arrived: [u8], unknown: [u8], syndromes: [u8]) {
@@ -106,10 +94,7 @@ proof fn counts_roots(values: [u8], p: [u8], degree: Int, end: Int) {
   decreases end
   claim values[..end].count(each => each == 0) == polynomial.root_count(p, degree, end)
 
-  if end > 0 {
-    counts_roots(values, p, degree, end - 1)
-    polynomial.prefix_value(p, degree + 1, degree + 1, two_to(end - 1))
-  }
+  if end > 0 { counts_roots(values, p, degree, end - 1) }
 }
 
 // Whether there's a root at each position where the received byte isn't the block's.
@@ -126,11 +111,7 @@ proof fn damage_takes_roots(p: [u8], degree: Int, block: [u8], received: [u8?], 
     <= polynomial.root_count(p, degree, received.size)
       - polynomial.root_count(p, degree, received.size - n)
 
-  if n > 0 {
-    damage_takes_roots(p, degree, block, received, n - 1)
-    prove received[n - 1] == term(block, n - 1)
-      or value(p, degree + 1, two_to(received.size - n)) == 0
-  }
+  if n > 0 { damage_takes_roots(p, degree, block, received, n - 1) }
 }
 
 proof fn has_all_its_roots(
@@ -150,7 +131,6 @@ proof fn has_all_its_roots(
         and polynomial.root_count(found.polynomial, degree, received.size) == degree
     }
   } by {
-    unfold found.fits(degree, syndromes, unknown)
     added = difference(arrived, sent)
     difference_explains(sent, arrived, syndromes)
     errors_are_few(sent, received, arrived, unknown, syndromes, received.size)
@@ -200,14 +180,11 @@ proof fn forney(found: Locator, degree: Int, derivative: [u8], exponent: Int, si
   polynomial.root_is_simple(found.polynomial, degree, exponent, size)
   polynomial.derivative_is_quotient(derivative, found.polynomial, degree, degree, x)
   polynomial.prefix_value(found.product, degree, degree, x)
-  field.powers_differ(exponent, 0)
   field.zero_product(left, x)
   prove denominator == times(left, x)
   prove every fraction: u8 {
     times(times(x, fraction), left) == times(fraction, denominator)
   } by {
-    field.commutes(x, fraction)
-    field.commutes(x, left)
     field.associates(fraction, x, left)
   }
 }
@@ -267,9 +244,7 @@ proof fn is_repaired(
       block == sent
     }
   } by {
-    unfold found.fits(degree, syndromes, unknown)
     difference_explains(sent, arrived, syndromes)
-    prove is_product(found.product, difference(arrived, sent), found.polynomial, syndromes.size)
     prove every i in 0..size { block[i] == sent[i] } by {
       byte_is_repaired(block[i], i, found, degree, sent, arrived)
     }

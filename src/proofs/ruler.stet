@@ -55,8 +55,6 @@ pub proof fn patches_are_inside(span: Span, inset: F64, side: Side, width: Exten
   claim axis.is_precise(), are_under(columns, axis.span(side), width)
 
   inset_is_inside(span.start, span.end, inset, F64(side * patch.side))
-  pixels_keep_order(span.start, axis.span(side).start, width)
-  pixels_keep_order(axis.span(side).end, span.end, width)
 }
 
 proof fn dot_is_inside(first_dot: F64, dot_pixels: F64, dot: F64, dots: F64) {
