@@ -43,29 +43,44 @@ that's cropped to the label's printed edges needs no frame. In any other, the la
 search for its frame, which a cluttered background can defeat. If so, crop the picture.
 
 ## How sure is it?
+The proofs about a label start from its *grid*, which is its patches as patterns of dots. Getting from
+a grid to pixels and back is mostly tested. src/promises.stet has the claims from end to end.
+
 Proved:
-- `read` shows nothing but text whose CRC-32 matches the one recovered with it. This is checked on
-  every read, and it's proved that nothing gets around the check. Damage far beyond the allowance
-  could still match by chance, about once in four billion tries.
-- The size that's chosen is the smallest whose capacity is enough at the protection asked for, and a
-  text is too long only if no size will do. Working out a size's capacity is only tested.
-- Every byte has a patch of its own. From the grays of its nine dots alone, a patch is read exactly if
-  light and dark are clearly apart, and is unknown if they're all within 15 levels. Finding the dots
-  in the picture, and averaging their pixels, is only tested.
-- No file can make the PGM parser panic. Fetching the pixels of a file that's read in place is only
-  tested.
+- **Repair.** If a printed grid's damage is within the allowance, and 4 header patches are whole, it
+  gives its text back, in any rotation. The count and the corner that are worked out for `print` are
+  each within the allowance. There's one exception: if 4 or more header patches also show another turn
+  or protection, and the grid passes its checksum when it's read that way, that text may be shown. A
+  forger can arrange this (see NOTES.md).
+- **Rotation.** An undamaged grid gives its text in all four rotations, with no exception.
+- **The checksum.** `read` shows only a text whose message ends with its CRC-32, and which is in a grid
+  that the search sampled from its picture: no block was changed by more than its allowance. The CRC-32
+  is checked on every read, and it's proved that nothing gets around the check. Damage far beyond the
+  allowance could still match by chance, about once in four billion tries.
+- **Size.** `print` chooses the smallest label whose blocks hold the text and its checksum, and a text
+  is too long only if no size will do. Each block has the protection asked for, and the longest has no
+  more check bytes than that takes.
+- **Patches.** Every byte has a patch of its own. From the grays of its nine dots alone, a patch is read
+  exactly if light and dark are clearly apart, and is unknown if they're all within 15 levels.
+- **No crash.** No picture, file or argument can make any part of the program panic. That doesn't cover
+  running out of memory, which a picture of a billion rows or columns could cause, or taking too long.
+- **No control codes.** Text is checked for them whenever it's printed or read. Text that passes has no
+  ASCII control byte but the line feed. The other characters that count are from Stet's own list.
+
+The proofs rely on the headers' table being consistent, which the build checks.
 
 Only tested:
-- Damage within the allowance is repaired: wrong and unknown patches, forged headers and torn corners.
-- An undamaged label reads the same in all four rotations.
-- Labels are found despite fading, uneven light, blur, noise, scratches and a lost side of the frame.
+- A grid is drawn as the format says, and sampling a picture at the right place gives that grid back,
+  whether its pixels are in memory or are fetched from the file.
+- The search gets to the right place and size, and its shortcuts don't drop a grid that could be read.
+  Labels are found despite fading, uneven light, blur, noise, scratches and a lost side of the frame.
   The pictures are simulated, not real photographs.
 - The search, on one core or several, finds the same text and the same damage as a plain version in
   the tests. The repair, the layout and the drawing match plain versions too.
-- Pictures match a separate version of the format, in test/full_size.py, up to the largest label.
-- The rest of the reader doesn't panic. Its indexes and sums are checked as it runs.
-
-Text with control codes is refused, both when it's printed and when it's read.
+- The counts of repaired patches, the wording of the stated allowance, and that the stated corner is
+  the largest that's safe.
+- The format hasn't changed. Pictures match a separate version of it, in test/full_size.py, up to the
+  largest label.
 
 ## The format
 Each module in src/ begins with its part of the format, or of the search. From the text to the picture, they are:
@@ -83,3 +98,4 @@ Each module in src/ begins with its part of the format, or of the search. From t
 | scan, trial | the order in which outlines and sizes are tried, and what rules one out |
 | ruler, sampler | which pixels stand for each dot, and reading patches in batches |
 | photo, window, zones | fetching just the rows that a batch needs, on several cores |
+| promises, polynomial, errors, proofs/ | the claims from end to end, and the lemmas behind them. None of it runs |
