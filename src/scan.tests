@@ -162,6 +162,46 @@ test "a label is found with one side of its frame scraped off or rusted over" (s
 
 test "a dark background isn't taken for the frame's other sides" { check_lost_frame_side(239) }
 
+// Paints a border of this many pixels, just inside the picture's edges.
+fn soil_edges(edit image: Picture, pixels: Int, gray: u8) {
+  size = image.width
+  for at in [0, size - pixels] {
+    paint(edit image, Area { x: at, y: 0, width: pixels, height: size }, (_, _) => gray)
+    paint(edit image, Area { x: 0, y: at, width: size, height: pixels }, (_, _) => gray)
+  }
+}
+
+// Paints over the left border, as far as the patches.
+fn lose_left_side(edit image: Picture, dot_pixels: Int, gray: u8) {
+  area = Area { x: 0, y: 0, width: drawing.border * dot_pixels, height: image.height }
+  paint(edit image, area, (_, _) => gray)
+}
+
+// Adds this many pixels of tank on every side, or crops the picture if that's negative.
+fn surrounded(image: Picture, pixels: Int, tank: Int) -> Picture {
+  size = image.width + 2 * pixels
+  mounted(image, Area { x: pixels, y: pixels, width: size, height: size }, tank)
+}
+
+test "a label is found with rust all over its margin" {
+  var image = printed(heater, heater_layout, 4)
+  soil_edges(edit image, 2 * 4, each(u8(30), u8(110)))
+  expect found_in(surrounded(image, 20, each(30, 255))) == undamaged(heater, heater_layout)
+}
+
+test "a label that has lost a side is found if it's cropped to its frame" {
+  var image = printed(heater, heater_layout, 4)
+  lose_left_side(edit image, 4, 255)
+  expect found_in(surrounded(image, -2 * 4, 0)) == undamaged(heater, heater_layout)
+}
+
+test "a label that has lost a side is found with a line of dirt around its edge" {
+  var image = printed(heater, heater_layout, 4)
+  lose_left_side(edit image, 4, 255)
+  soil_edges(edit image, 4, 0)
+  expect found_in(surrounded(image, 20, 255)) == undamaged(heater, heater_layout)
+}
+
 // Returns a label with rust, scratches or noise on it, which may be far more than it can bear.
 fn battered(chosen: Layout, dot_pixels: Int, edit rng: random.Rng) -> Picture {
   var image = printed("WH-{rng.below(10)}", chosen, dot_pixels)
