@@ -202,6 +202,25 @@ test "a label that has lost a side is found with a line of dirt around its edge"
   expect found_in(surrounded(image, 20, 255)) == undamaged(heater, heater_layout)
 }
 
+test "the whole allowance is repaired with three sides, whatever is outside the frame" (seed: u32) {
+  var rng = random.new(seed)
+  (text, chosen) = random_label(edit rng)
+  wrong = rng.below(chosen.patch_allowance() + 1)
+  small = drawn(worn_out(label.encode(text, chosen), chosen, wrong, edit rng))
+  var image = resized(small, 3 * small.width, 3 * small.width)
+  if rng.chance(0.5) { lose_left_side(edit image, 3, u8(rng.below(256))) }
+  for dots in [2, 1] {
+    if rng.chance(0.5) { soil_edges(edit image, 3 * dots, u8(rng.below(256))) }
+  }
+
+  // Each side of the picture is anywhere from the frame outward.
+  [left, top, right, bottom] =
+    List.filled_by(4, _ => rng.below(1 << rng.below(7)) - 2 * 3) else never
+  (width, height) = (left + image.width + right, top + image.height + bottom)
+  image = mounted(image, Area { x: left, y: top, width, height }, rng.below(256))
+  expect found_in(rotated(image, rng.below(4)))?.text == text
+}
+
 // Returns a label with rust, scratches or noise on it, which may be far more than it can bear.
 fn battered(chosen: Layout, dot_pixels: Int, edit rng: random.Rng) -> Picture {
   var image = printed("WH-{rng.below(10)}", chosen, dot_pixels)
