@@ -22,7 +22,7 @@ The exit code is 1 if no label could be read, 2 for a bad argument or file, and 
 
 ## Speed
 On four cores, a worn label in a 12-megapixel picture takes about 4 ms and 5 MB. The largest label
-takes 10 ms, and giving up on one that can't be read takes up to about 20 ms and 7 MB. Printing takes
+takes 10 ms, and giving up on one that can't be read takes up to about 40 ms and 11 MB. Printing takes
 2 ms, or 30 ms for the largest label, and most of that is the disk's.
 
 A binary PGM file with 255 levels is read in place, a few rows at a time. A pipe, or any other kind of

@@ -4,10 +4,11 @@ import ./grid { Grid, GridSide }
 import ./patch
 import ./picture { Zoom }
 
-pub const margin = 2
+const margin = 2
+pub const gap = 1
 
 // How many dots there are between the label's edge and its patches.
-pub const border = margin + 2
+pub const border = margin + 1 + gap
 
 const ink: u8 = 0
 const paper: u8 = 255

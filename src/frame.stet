@@ -4,15 +4,33 @@
 // average gray of the picture's columns or rows. It still does when much of it has been scraped
 // off. But scratches, shadows and rows of dots make valleys too, so this only proposes frames to
 // try.
+//
+// Dirt on the margin widens a valley and moves its middle, and cropping takes away its outer wall.
+// So each frame is also measured by its inner edges, which don't depend on what's outside it.
 
 // Two positions along one axis of a picture. Pixel n covers the positions from n to n + 1.
 pub data Span { start: F64, end: F64 }
 
-// The spans are between the middles of the frame's lines.
-pub data Frame { across: Span, down: Span }
+// Which part of its lines a frame is measured between. The middles are the more exact.
+pub type Gauge = middles | inner_edges
 
-// A dark line right across the picture. Its depth is how much darker it is than both its sides.
-data Line { position: F64, depth: F64 }
+pub data Frame { across: Span, down: Span, gauge: Gauge }
+
+// A place on a line. Its depth is how much darker the line is than what's beside it there.
+data Mark { position: F64, depth: F64 }
+
+// A dark line right across the picture. Its middle is only as deep as its shallower edge.
+data Line { first_edge: Mark, middle: Mark, last_edge: Mark }
+
+// Where a span starts if this is the frame's left or top side.
+fn Line.start(self, gauge: Gauge) -> Mark {
+  if gauge is :middles { @middle } else { @last_edge }
+}
+
+// Where a span ends if this is the frame's right or bottom side.
+fn Line.end(self, gauge: Gauge) -> Mark {
+  if gauge is :middles { @middle } else { @first_edge }
+}
 
 // The lines that may be sides of the frame.
 pub type Lines { vertical: List<Line>, horizontal: List<Line> }
@@ -31,26 +49,40 @@ const min_depth_share = 1.0 / 16.0
 // How many times as long one side of a frame may be as the other.
 const max_stretch = 1.25
 
-// How many pairs of lines on each axis are tried as part of a frame that has lost a side.
-const pairs_to_complete = 3
+// How many pairs of lines on each axis are tried as part of a frame that has lost a side. It's as
+// many as the deepest lines make, since a dirty edge or a scratch may be deeper than the frame.
+const pairs_to_complete = deepest_lines * (deepest_lines - 1) / 2
+
+const max_whole_frames = max_pairs * max_pairs
+const max_open_frames = 2 * pairs_to_complete * 2 * max_lines
 
 // Takes the average gray of each of the picture's columns, and of each row.
 pub fn find_lines(column_grays: [F64], row_grays: [F64]) -> Lines {
   Lines { vertical: likely_lines(column_grays), horizontal: likely_lines(row_grays) }
 }
 
-// Returns the squares that four of the lines make, with the darkest first.
-pub fn Lines.whole_frames(self) -> List<Frame> {
-  claim result.size <= max_pairs * max_pairs
+// Returns the frames to try, with the likeliest first.
+pub fn Lines.frames(self) -> List<Frame> {
+  claim result.size <= 2 * (max_whole_frames + max_open_frames)
 
-  vertical_pairs = pairs(@vertical)
+  @whole_frames(:middles)
+    + @open_frames(:middles)
+    + @whole_frames(:inner_edges)
+    + @open_frames(:inner_edges)
+}
+
+// Returns the squares that four of the lines make, with the darkest first.
+pub fn Lines.whole_frames(self, gauge: Gauge) -> List<Frame> {
+  claim result.size <= max_whole_frames
+
+  vertical_pairs = pairs(@vertical, gauge)
   var frames = List<(Frame, F64)>()
-  for row, (down, down_depth) in pairs(@horizontal) {
+  for row, (down, down_depth) in pairs(@horizontal, gauge) {
     invariant frames.size <= row * max_pairs
 
     for (across, across_depth) in vertical_pairs {
       if 1.0 / max_stretch <= across.length() / down.length() <= max_stretch {
-        frames.push((Frame { across, down }, across_depth + down_depth))
+        frames.push((Frame { across, down, gauge }, across_depth + down_depth))
       }
     }
   }
@@ -60,20 +92,24 @@ pub fn Lines.whole_frames(self) -> List<Frame> {
 }
 
 // Returns the squares that three of the lines imply, for a frame whose fourth side has worn away.
-pub fn Lines.open_frames(self) -> List<Frame> {
-  claim result.size <= 2 * pairs_to_complete * 2 * max_lines
+fn Lines.open_frames(self, gauge: Gauge) -> List<Frame> {
+  claim result.size <= max_open_frames
 
   var frames = List<Frame>()
-  for done, (across, _) in pairs(@vertical).first_items(pairs_to_complete) {
+  for done, (across, _) in pairs(@vertical, gauge).first_items(pairs_to_complete) {
     invariant frames.size <= done * 2 * max_lines
 
-    for down in spans_from(@horizontal, across.length()) { frames.push(Frame { across, down }) }
+    for down in spans_from(@horizontal, across.length(), gauge) {
+      frames.push(Frame { across, down, gauge })
+    }
   }
 
-  for done, (down, _) in pairs(@horizontal).first_items(pairs_to_complete) {
+  for done, (down, _) in pairs(@horizontal, gauge).first_items(pairs_to_complete) {
     invariant frames.size <= (pairs_to_complete + done) * 2 * max_lines
 
-    for across in spans_from(@vertical, down.length()) { frames.push(Frame { across, down }) }
+    for across in spans_from(@vertical, down.length(), gauge) {
+      frames.push(Frame { across, down, gauge })
+    }
   }
 
   frames
@@ -82,17 +118,17 @@ pub fn Lines.open_frames(self) -> List<Frame> {
 pub fn Span.length(self) -> F64 { @end - @start }
 
 // Returns each span of this length that starts or ends at one of the lines.
-fn spans_from(lines: [Line], length: F64) -> List<Span> {
+fn spans_from(lines: [Line], length: F64, gauge: Gauge) -> List<Span> {
   claim result.size == 2 * lines.size
 
   lines.flat_map(line => [
-    Span { start: line.position, end: line.position + length },
-    Span { start: line.position - length, end: line.position },
+    Span { start: line.start(gauge).position, end: line.start(gauge).position + length },
+    Span { start: line.end(gauge).position - length, end: line.end(gauge).position },
   ])
 }
 
 // Returns each pair of the lines and its total depth, with the deepest first.
-fn pairs(lines: [Line]) -> List<(Span, F64)> {
+fn pairs(lines: [Line], gauge: Gauge) -> List<(Span, F64)> {
   require lines.size <= max_lines
 
   claim result.size <= max_pairs
@@ -101,8 +137,9 @@ fn pairs(lines: [Line]) -> List<(Span, F64)> {
   for done, first in lines {
     invariant found.size <= done * max_lines
 
-    for second in lines.filter(line => line.position > first.position) {
-      found.push((Span { start: first.position, end: second.position }, first.depth + second.depth))
+    for second in lines.filter(line => line.middle.position > first.middle.position) {
+      (start, end) = (first.start(gauge), second.end(gauge))
+      found.push((Span { start: start.position, end: end.position }, start.depth + end.depth))
     }
   }
 
@@ -114,15 +151,15 @@ fn likely_lines(grays: [F64]) -> List<Line> {
   claim result.size <= max_lines
 
   lines = dark_lines(grays)
-  var likely = lines.sorted_by(line => -line.depth)
+  var likely = lines.sorted_by(line => -line.middle.depth)
   likely.truncate(deepest_lines)
   for line in lines.first_items(outermost_lines) { likely.push_unique(line) }
   for line in lines.last_items(outermost_lines) { likely.push_unique(line) }
   likely
 }
 
-// Returns the valleys, in order. Each is placed halfway between its walls, at half its depth, which
-// blur and spreading ink don't move.
+// Returns the valleys, in order. Each one's middle is halfway between its walls, at half its depth,
+// which blur and spreading ink don't move.
 fn dark_lines(grays: [F64]) -> List<Line> {
   // Paper is added at both ends, for a picture that's cropped right up to the frame.
   lightest = grays.max_by(gray => gray) else return []
@@ -142,15 +179,26 @@ fn dark_lines(grays: [F64]) -> List<Line> {
     // wall is only the added paper, so it gets no credit for its depth.
     runs_off = start < 1.0 or end > F64(grays.size)
 
-    // Index 1 of `padded` is the first pixel, whose middle is at 0.5.
     lines.push(Line {
-      position: (start + end) / 2.0 - 0.5,
-      depth: if runs_off { 0.0 } else { depth },
+      first_edge: edge(padded, bottom, turns[i - 1]),
+      middle: mark_at((start + end) / 2.0, if runs_off { 0.0 } else { depth }),
+      last_edge: edge(padded, bottom, turns[i + 1]),
     })
   }
 
   lines
 }
+
+// An edge is halfway up one wall of a valley, however high the other is.
+fn edge(padded: [F64], bottom: Size, peak: Size) -> Mark {
+  require bottom < padded.size, peak < padded.size, peak != bottom
+
+  depth = padded[peak] - padded[bottom]
+  mark_at(crossing(padded, bottom, peak, padded[bottom] + depth / 2.0), depth)
+}
+
+// Index 1 of the padded grays is the first pixel, whose middle is at 0.5.
+fn mark_at(index: F64, depth: F64) -> Mark { Mark { position: index - 0.5, depth } }
 
 // Returns the indexes of the peaks and the valleys in turn, and ignores any rise or fall that's no
 // more than `noise`. The first gray has to be a peak.

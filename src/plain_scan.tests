@@ -33,16 +33,16 @@ pub fn find_label(image: Picture) -> Reading? {
   if best?.spoiled_patches() == 0 { return best }
 
   lines = find_lines(image)
-  try_frames(edit best, image, lines.whole_frames())
-  if best is none { try_frames(edit best, image, lines.open_frames()) }
+  try_frames(edit best, image, lines.whole_frames(:middles))
+  if best is none { try_frames(edit best, image, lines.frames()) }
   best
 }
 
 // A frame that's a little off can still be read, but shows damage that isn't there. So this only
 // stops early for a perfect label.
 fn try_frames(edit best: Reading?, image: Picture, frames: [Frame]) {
-  inset = F64(drawing.border - drawing.margin) - 0.5
   for found in frames {
+    inset = if found.gauge is :middles { 1.5 } else { 1.0 }
     improve(edit best, image, Outline { across: found.across, down: found.down, inset })
     if best?.spoiled_patches() == 0 { break }
   }

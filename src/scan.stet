@@ -45,11 +45,11 @@ pub fn find_label<P: Photo>(image: P) -> Reading? {
 
   (column_grays, row_grays) = totals.averages()
   lines = frame.find_lines(column_grays, row_grays)
-  whole_frames = lines.whole_frames().map(outline_of)
+  whole_frames = lines.whole_frames(:middles).map(outline_of)
   if unframed is some(reading) { return improved(image, reading, whole_frames) }
 
-  // A frame that has lost a side only counts if no whole frame can be read.
-  outlines = whole_frames + lines.open_frames().map(outline_of)
+  // The other frames only count if no whole frame can be read by its middles.
+  outlines = lines.frames().map(outline_of)
   for attempt in attempts(outlines.size) {
     tried = outlines[attempt.first..attempt.end]
     candidates = trial.candidates(image, tried, attempt.smallest, attempt.largest)
@@ -63,7 +63,11 @@ pub fn find_label<P: Photo>(image: P) -> Reading? {
 }
 
 fn outline_of(found: Frame) -> Outline {
-  inset = F64(drawing.border - drawing.margin) - 0.5
+  inset = match found.gauge {
+    :middles => F64(drawing.gap) + 0.5
+    :inner_edges => F64(drawing.gap)
+  }
+
   Outline { across: found.across, down: found.down, inset }
 }
 
