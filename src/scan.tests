@@ -221,6 +221,12 @@ test "the whole allowance is repaired with three sides, whatever is outside the 
   expect found_in(rotated(image, rng.below(4)))?.text == text
 }
 
+test "rust over one side of the frame isn't reported as damage to the patches" {
+  var image = printed(heater, heater_layout, 4)
+  paint(edit image, Area { x: 4, y: 0, width: 2 * 4, height: image.height }, (_, _) => 0)
+  expect found_in(surrounded(image, 20, 255)) == undamaged(heater, heater_layout)
+}
+
 // Returns a label with rust, scratches or noise on it, which may be far more than it can bear.
 fn battered(chosen: Layout, dot_pixels: Int, edit rng: random.Rng) -> Picture {
   var image = printed("WH-{rng.below(10)}", chosen, dot_pixels)
