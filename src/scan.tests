@@ -227,6 +227,36 @@ test "rust over one side of the frame isn't reported as damage to the patches" {
   expect found_in(surrounded(image, 20, 255)) == undamaged(heater, heater_layout)
 }
 
+test "a scrape is never said to have spoiled more patches than it touches" (seed: u32) {
+  var rng = random.new(seed)
+  (text, chosen) = random_label(edit rng)
+  var image = printed(text, chosen, 3)
+  dots = drawing.width_in_dots(chosen.side)
+
+  // Half of them run the label's whole length, and most are near its edge, where the frame is.
+  (x, width) =
+    (rng.below(if rng.chance(0.8) { drawing.border } else { dots - 4 }), 1 + rng.below(4))
+  y = if rng.chance(0.5) { 0 } else { rng.below(dots) }
+  gray = u8(rng.below(256))
+  area = Area { x: 3 * x, y: 3 * y, width: 3 * width, height: 3 * (dots - y) }
+  paint(edit image, area, (_, _) => gray)
+
+  touched = patches_under(x, x + width, chosen.side) * patches_under(y, dots, chosen.side)
+  if found_in(on_tank(rotated(image, rng.below(4)), edit rng)) is some(reading) {
+    expect reading.text == text
+    expect reading.spoiled_patches() <= touched
+  } else {
+    expect touched > chosen.patch_allowance()
+  }
+}
+
+// How many of a label's columns, or rows, of patches have a dot in this range.
+fn patches_under(start: Int, end: Int, side: Int) -> Int {
+  List
+    .filled_by(side, line => drawing.border + 3 * line)
+    .count(first_dot => first_dot < end and start < first_dot + 3)
+}
+
 // Returns a label with rust, scratches or noise on it, which may be far more than it can bear.
 fn battered(chosen: Layout, dot_pixels: Int, edit rng: random.Rng) -> Picture {
   var image = printed("WH-{rng.below(10)}", chosen, dot_pixels)
