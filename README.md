@@ -21,7 +21,7 @@ to a dot. It says on standard error if it had to repair anything.
 The exit code is 1 if no label could be read, 2 for a bad argument or file, and 3 for lost output.
 
 ## Speed
-On four cores, a worn label in a 12-megapixel picture takes about 4 ms and 5 MB. The largest label
+On four cores, a worn label in a 12-megapixel picture takes about 5 ms and 5 MB. The largest label
 takes 10 ms, and giving up on one that can't be read takes up to about 40 ms and 11 MB. Printing takes
 2 ms, or 30 ms for the largest label, and most of that is the disk's.
 

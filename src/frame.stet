@@ -72,7 +72,7 @@ pub fn Lines.frames(self) -> List<Frame> {
 }
 
 // Returns the squares that four of the lines make, with the darkest first.
-pub fn Lines.whole_frames(self, gauge: Gauge) -> List<Frame> {
+fn Lines.whole_frames(self, gauge: Gauge) -> List<Frame> {
   claim result.size <= max_whole_frames
 
   vertical_pairs = pairs(@vertical, gauge)

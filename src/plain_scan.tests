@@ -28,38 +28,46 @@ pub fn find_label(image: Picture) -> Reading? {
     inset: F64(drawing.border),
   }
 
-  var best: Reading? = none
-  improve(edit best, image, whole_picture)
-  if best?.spoiled_patches() == 0 { return best }
+  outlines = [whole_picture] + find_lines(image).frames().map(found => Outline {
+    across: found.across,
+    down: found.down,
+    inset: if found.gauge is :middles { 1.5 } else { 1.0 },
+  })
 
-  lines = find_lines(image)
-  try_frames(edit best, image, lines.whole_frames(:middles))
-  if best is none { try_frames(edit best, image, lines.frames()) }
-  best
+  for i, outline in outlines {
+    for side in layout.min_side..=layout.max_side {
+      reading = read_label(image, outline, side) else continue
+      return improved(image, reading, outline, outlines[i + 1..])
+    }
+  }
+
+  none
 }
 
 // A frame that's a little off can still be read, but shows damage that isn't there. So this only
 // stops early for a perfect label.
-fn try_frames(edit best: Reading?, image: Picture, frames: [Frame]) {
-  for found in frames {
-    inset = if found.gauge is :middles { 1.5 } else { 1.0 }
-    improve(edit best, image, Outline { across: found.across, down: found.down, inset })
-    if best?.spoiled_patches() == 0 { break }
+fn improved(image: Picture, take best: Reading, used: Outline, others: [Outline]) -> Reading {
+  for outline in others {
+    if best.spoiled_patches() == 0 { break }
+    if is_like(image, outline, used, best.side) { continue }
+    reading = read_label(image, outline, best.side) else continue
+    if reading.spoiled_patches() < best.spoiled_patches() { best = reading }
   }
+
+  best
 }
 
-// Replaces `best` if the outline gives a reading with less damage.
-fn improve(edit best: Reading?, image: Picture, outline: Outline) {
-  if best is some(known) {
-    reading = read_label(image, outline, known.side) else return
-    if reading.spoiled_patches() < known.spoiled_patches() { best = reading }
-    return
-  }
-
-  for side in layout.min_side..=layout.max_side {
-    best = read_label(image, outline, side)
-    if best is not none { return }
-  }
+// Whether each edge of the patches is within 0.12 of a dot of where `used` has it.
+fn is_like(image: Picture, outline: Outline, used: Outline, side: Side) -> Bool {
+  axes = [(outline.across, used.across, image.width), (outline.down, used.down, image.height)]
+  axes.all(((span, used_span, extent)) => {
+    (ours, theirs) =
+      (Ruler(span, outline.inset, side, extent), Ruler(used_span, used.inset, side, extent))
+    [-0.5, F64(side * patch.side) - 0.5].all(dot => {
+      shift = ours.first_dot - theirs.first_dot + dot * (ours.dot_pixels - theirs.dot_pixels)
+      shift.abs() <= 0.12 * theirs.dot_pixels
+    })
+  })
 }
 
 fn read_label(image: Picture, outline: Outline, side: Side) -> Reading? {

@@ -44,19 +44,15 @@ pub fn find_label<P: Photo>(image: P) -> Reading? {
   if unframed?.spoiled_patches() == 0 { return unframed }
 
   (column_grays, row_grays) = totals.averages()
-  lines = frame.find_lines(column_grays, row_grays)
-  whole_frames = lines.whole_frames(:middles).map(outline_of)
-  if unframed is some(reading) { return improved(image, reading, whole_frames) }
+  outlines = frame.find_lines(column_grays, row_grays).frames().map(outline_of)
+  if unframed is some(reading) { return improved(image, reading, whole_picture, outlines) }
 
-  // The other frames only count if no whole frame can be read by its middles.
-  outlines = lines.frames().map(outline_of)
   for attempt in attempts(outlines.size) {
     tried = outlines[attempt.first..attempt.end]
     candidates = trial.candidates(image, tried, attempt.smallest, attempt.largest)
     (reading, index) = first_reading(image, candidates) else continue
     winner = attempt.first + index
-    end = if winner < whole_frames.size { whole_frames.size } else { outlines.size }
-    return improved(image, reading, outlines[winner + 1..end])
+    return improved(image, reading, outlines[winner], outlines[winner + 1..])
   }
 
   none
@@ -110,13 +106,15 @@ fn first_reading<P: Photo>(image: P, take candidates: List<Candidate>) -> (Readi
 
 // A frame that's a little off can still be read, but shows damage that isn't there. So this returns
 // the first reading with the least damage, among `best` and those of its size in other outlines.
-fn improved<P: Photo>(image: P, take best: Reading, outlines: [Outline]) -> Reading {
-  require outlines.size <= trial.max_outlines
+// `best` was read in `used`, and there's nothing to gain from an outline that's all but the same.
+fn improved<P: Photo>(image: P, take best: Reading, used: Outline, others: [Outline]) -> Reading {
+  require others.size <= trial.max_outlines
 
   claim if succeeds { result == old best or was_seen(result.text) }
 
   if best.spoiled_patches() == 0 { return best }
 
+  outlines = others.filter(outline => not outline.is_like(used, best.side))
   var candidates = trial.candidates(image, outlines, best.side, best.side)
   candidates.retain(candidate => spoiled_headers(candidate) < best.spoiled_patches())
   prove are_candidates(candidates, image.width(), image.height(), outlines.size)

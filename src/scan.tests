@@ -242,12 +242,9 @@ test "a scrape is never said to have spoiled more patches than it touches" (seed
   paint(edit image, area, (_, _) => gray)
 
   touched = patches_under(x, x + width, chosen.side) * patches_under(y, dots, chosen.side)
-  if found_in(on_tank(rotated(image, rng.below(4)), edit rng)) is some(reading) {
-    expect reading.text == text
-    expect reading.spoiled_patches() <= touched
-  } else {
-    expect touched > chosen.patch_allowance()
-  }
+  reading = found_in(on_tank(rotated(image, rng.below(4)), edit rng))
+  expect reading?.text == text or (reading is none and touched > chosen.patch_allowance())
+  expect (reading?.spoiled_patches() else 0) <= touched
 }
 
 // How many of a label's columns, or rows, of patches have a dot in this range.

@@ -22,6 +22,26 @@ fn Outline.is_plausible(self) -> Bool {
   @across.start.abs() <= 1e10 and @across.end.abs() <= 1e10 and 1.0 <= @inset <= 4.0
 }
 
+// How far apart like outlines may put a dot. Its samples are a quarter of a dot from its edges, and
+// this is under half of that.
+const max_like_dots = 0.12
+
+// Whether they put each dot of a label of this size in nearly the same place.
+pub fn Outline.is_like(self, other: Outline, side: Side) -> Bool {
+  dots = F64(side * patch.side)
+  [(@across, other.across), (@down, other.down)].all(((span, other_span)) => {
+    (ours, theirs) = (patches_in(span, @inset, dots), patches_in(other_span, other.inset, dots))
+    room = max_like_dots * theirs.length() / dots
+    (ours.start - theirs.start).abs() <= room and (ours.end - theirs.end).abs() <= room
+  })
+}
+
+// The part of a span that's patches, if those have this many dots.
+fn patches_in(span: Span, inset: F64, dots: F64) -> Span {
+  border = inset * span.length() / (dots + 2.0 * inset)
+  Span { start: span.start + border, end: span.end - border }
+}
+
 // A trial whose corners look like headers. `outline` is an index in the list that was tried.
 pub data Candidate { outline: Size, side: Side, across: Ruler, down: Ruler, guesses: List<Guess> }
 
