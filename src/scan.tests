@@ -256,7 +256,8 @@ fn patches_under(start: Int, end: Int, side: Int) -> Int {
 
 // Returns a label with rust, scratches or noise on it, which may be far more than it can bear.
 fn battered(chosen: Layout, dot_pixels: Int, edit rng: random.Rng) -> Picture {
-  var image = printed("WH-{rng.below(10)}", chosen, dot_pixels)
+  serial = "WH-{rng.below(10)}"
+  var image = printed(serial.last_bytes(chosen.capacity()), chosen, dot_pixels)
   size = image.width
   for _ in 0..rng.below(5) {
     (width, height) = (1 + rng.below(size >> rng.below(5)), 1 + rng.below(size >> rng.below(3)))
@@ -268,12 +269,18 @@ fn battered(chosen: Layout, dot_pixels: Int, edit rng: random.Rng) -> Picture {
   rotated(image, rng.below(4))
 }
 
-test "any damage gives the plain version's answer, down to the counts" (seed: u32) {
+fn check_any_damage(seed: u32) {
   var rng = random.new(seed)
   chosen = Layout { side: 7 + rng.below(30), protection: layout.Protection.all[rng.below(4)] }
   image = battered(chosen, 1 + rng.below(2), edit rng)
   _ = found_in(if rng.chance(0.8) { on_tank(image, edit rng) } else { image })
 }
+
+test "any damage gives the plain version's answer, down to the counts" (seed: u32) {
+  check_any_damage(seed)
+}
+
+test "so does damage to a label that holds just one byte" { check_any_damage(21) }
 
 test "of two labels, it shows the one that the plain version does" (seed: u32) {
   var rng = random.new(seed)
