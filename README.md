@@ -32,7 +32,8 @@ such a round.
 
 ## The allowance
 Each byte is a *patch* of 3 by 3 dots. The protection is the share of them that can be spoiled in any
-way: 10, 20, 30 or 40 percent. A patch that's visibly smudged is marked *unknown*, and counts half.
+way: 10, 20, 30 or 40 percent. A patch that's smudged to an even gray is marked *unknown*, and counts
+half. Grainy rust can pass for dots, so some of the patches under it count in full.
 
 A label of more than 16 by 16 patches has several interleaved blocks, and that share holds for each.
 Its stated count is for the worst case, with all the damage in one block, so it usually survives much
@@ -40,7 +41,8 @@ more. The largest label holds 51,745 bytes at `low`, and 12,985 at `extreme`.
 
 Damage to the corner headers isn't counted, so long as any 4 of their 16 patches are left. A picture
 that's cropped to the label's printed edges needs no frame. In any other, the label is found by a
-search for its frame, which a cluttered background can defeat. If so, crop the picture.
+search for its frame. That needs three sides, or all four if the picture is stretched, and a cluttered
+background can defeat it. If so, crop the picture.
 
 ## How sure is it?
 The proofs about a label start from its *grid*, which is its patches as patterns of dots. Getting from
@@ -49,9 +51,9 @@ a grid to pixels and back is mostly tested. src/promises.stet has the claims fro
 Proved:
 - **Repair.** If a printed grid's damage is within the allowance, and 4 header patches are whole, it
   gives its text back, in any rotation. The count and the corner that are worked out for `print` are
-  each within the allowance. There's one exception: if 4 or more header patches also show another turn
-  or protection, and the grid passes its checksum when it's read that way, that text may be shown. A
-  forger can arrange this (see NOTES.md).
+  each within the allowance. There's one exception: if the grid also passes its checksum when it's
+  read with another turn or protection, that text may be shown. A forger can arrange this (see
+  NOTES.md).
 - **Rotation.** An undamaged grid gives its text in all four rotations, with no exception.
 - **The checksum.** `read` shows only a text whose message ends with its CRC-32, and which is in a grid
   that the search sampled from its picture: no block was changed by more than its allowance. The CRC-32
@@ -73,10 +75,11 @@ Only tested:
 - A grid is drawn as the format says, and sampling a picture at the right place gives that grid back,
   whether its pixels are in memory or are fetched from the file.
 - The search gets to the right place and size, and its shortcuts don't drop a grid that could be read.
-  Labels are found despite fading, uneven light, blur, noise, scratches and a lost side of the frame.
-  The pictures are simulated, not real photographs.
+  Labels are found despite fading, uneven light, blur, noise, scratches, a dirty or cropped margin and
+  a lost side of the frame. The pictures are simulated, not real photographs.
 - The search, on one core or several, finds the same text and the same damage as a plain version in
   the tests. The repair, the layout and the drawing match plain versions too.
+- A scrape isn't said to have spoiled more patches than it touches.
 - The counts of repaired patches, the wording of the stated allowance, and that the stated corner is
   the largest that's safe.
 - The format hasn't changed. Pictures match a separate version of it, in test/full_size.py, up to the
