@@ -110,6 +110,20 @@ test "a file that can't be read in place gives the same answers" with scenarios 
   })
 }
 
+test "a comment directly after the white level is read in a text PGM, and refused in a binary one"
+    with scenarios {
+  with_tool(() => {
+    dots = copy printed_file().last_items(35 * 35)
+    levels = dots.map(gray => "{Int(gray) / 51}").join(" ")
+    write_file("text.pgm", "P2\n35 35\n5#from the van\n{levels}\n")
+    expect run_command("read text.pgm") == CommandResult { stdout: printed_lines }
+
+    write_file("binary.pgm", concat(["P5\n35 35\n255#from the van\n", dots]))
+    expect run_command("read binary.pgm")
+      == refusal(2, "binary.pgm: its width, height or white level is missing or out of range")
+  })
+}
+
 test "a file that's cut short while it's read is an error, and not a picture"
     with Fs, Disk, FileInfo, FileControl = system.FakeDisk.new() {
   io.save("label.pgm", "P5 2 2 255\nabcd")
