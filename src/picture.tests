@@ -1,3 +1,5 @@
+import random
+
 fn written(picture: Picture, zoom: Zoom) -> List<u8> {
   var file = List<u8>()
   write(
@@ -43,6 +45,17 @@ test "every kind of PGM is scaled to 255 levels" {
   expect parsed(concat(["P5 3 1 15\n", [0, 5, 15]])) == expected
   expect parsed(concat(["P5 3 1 65535\n", [0, 0, 0x55, 0x55, 0xff, 0xff]])) == expected
   expect parsed(concat(["P5 3 1 255\n", [0, 85, 255], "P5 and a second picture"])) == expected
+}
+
+test "any whitespace and comments can follow any number of a text PGM" (seed: u32) {
+  var rng = random.new(seed), file = "P2"
+  fillers = [" ", "\t", "\r\n", "#\n", "#7 # 8\r", "#from the van\n"]
+  for number in [3, 1, 15, 0, 5, 15] {
+    for _ in 0..1 + rng.below(3) { file.add(fillers[rng.below(fillers.size)]) }
+    file.add("{number}")
+  }
+
+  expect parsed(file + each("", "\n", "#")) == Picture { width: 3, height: 1, pixels: [0, 85, 255] }
 }
 
 test "a bad file is refused, with the reason" {
