@@ -45,4 +45,6 @@
 - A dot is 1 to 64 pixels wide, which keeps the largest picture under 2.5 GB.
 - `print` replaces its output file whole, and states the allowance on standard error.
 - `read` takes binary and text PGM of up to 16 bits, and only the first picture in a file.
+- A comment may directly follow the white level in a text PGM. In a binary one it's refused, since it
+  would be unclear where the pixels begin.
 - If a picture's file is cut short while `read` is at work, that's a bad file, with exit code 2.

@@ -70,7 +70,8 @@ fn widen(row: [u8], zoom: Zoom, edit wide_row: [u8]) {
   }
 }
 
-// The pixels begin at `start`, which is just after the whitespace that ends the header.
+// The pixels begin at `start`, which is just after the byte that ends the white level. In a text
+// file, that byte may begin a comment.
 pub data Header { is_binary: Bool, width: Extent, height: Extent, white: WhiteLevel, start: Size }
 
 // Whether this is the usual kind of file, whose bytes are the pixels already.
@@ -87,7 +88,10 @@ pub fn parse_header(file: [u8]) -> Header fails Invalid {
   width = Extent.of(next_number(file, edit at) else fail :bad_header) else fail :bad_header
   height = Extent.of(next_number(file, edit at) else fail :bad_header) else fail :bad_header
   white = WhiteLevel.of(next_number(file, edit at) else fail :bad_header) else fail :bad_header
-  if not whitespace.has(file.get(at) else fail :cut_short) { fail :bad_header }
+
+  // After a comment here, it would be unclear where binary pixels begin.
+  next = file.get(at) else fail :cut_short
+  if not (whitespace.has(next) or (next == '#' and not is_binary)) { fail :bad_header }
   Header { is_binary, width, height, white, start: at + 1 }
 }
 
