@@ -13,10 +13,11 @@ and a missing corner. Build it with `stet build -o tmp/dotlabel`.
 
 `print` takes a serial number and any number of service details. `--protection` is `low`, `medium`
 (the default), `high` or `extreme`, and `--dot-size` is a dot's width in pixels (8 by default).
-Pictures are gray PGM files, and `-` is standard input or output.
+Pictures are gray PGM files, both ways, and `-` is standard input or output.
 
 `read` takes a straightened picture, in any quarter turn, with any margin and at two pixels or more
-to a dot. It says on standard error if it had to repair anything.
+to a dot. Straightened means square to the picture's edges, not mirrored, dark on light, and mostly
+label. Any tilt that's left isn't corrected. It says on standard error if it had to repair anything.
 
 The exit code is 1 if no label could be read, 2 for a bad argument or file, and 3 for lost output.
 
@@ -31,18 +32,29 @@ memory, but the reads of a day's round then take nearly twice as long. bench/rou
 such a round.
 
 ## The allowance
-Each byte is a *patch* of 3 by 3 dots. The protection is the share of them that can be spoiled in any
-way: 10, 20, 30 or 40 percent. A patch that's smudged to an even gray is marked *unknown*, and counts
-half. Grainy rust can pass for dots, so some of the patches under it count in full.
+A label's allowance is what it states when it's printed. Each byte is a *patch* of 3 by 3 dots. The
+protection is the share of them that can be spoiled in any way: 10, 20, 30 or 40 percent. A patch
+that's smudged to an even gray is marked *unknown*, and counts half. Grainy rust can pass for dots, so
+the patches under it may count in full.
 
 A label of more than 16 by 16 patches has several interleaved blocks, and that share holds for each.
 Its stated count is for the worst case, with all the damage in one block, so it usually survives much
 more. The largest label holds 51,745 bytes at `low`, and 12,985 at `extreme`.
 
-Damage to the corner headers isn't counted, so long as any 4 of their 16 patches are left. A picture
-that's cropped to the label's printed edges needs no frame. In any other, the label is found by a
-search for its frame. That needs three sides, or all four if the picture is stretched, and a cluttered
-background can defeat it. If so, crop the picture.
+Damage to the corner headers isn't counted, so long as any 4 of their 16 patches are left. Losing all
+four corners is outside the allowance.
+
+So is forgery. Someone who works out the patches can make one picture that's within the allowances of
+two labels, with different protections and texts, and `read` then goes by the headers' majority. Wear
+would have to match a CRC-32 by chance.
+
+A picture that's cropped to the label's printed edges needs no frame. In any other, the label is found
+by a search for its frame, which needs three sides. In these cases it can miss a label that's within
+its allowance, so the message for an unread picture suggests cropping:
+- A side of the frame is lost, and the picture is stretched. 3% is too much for 9 by 9 patches, and
+  0.5% for 58 by 58. So, at times, is scaling a large label to two pixels a dot without smoothing.
+- Several dark lines, such as pipes, run right across the background.
+- The blank gap inside the frame is dark all along one side, and another side is dirty or lost.
 
 ## How sure is it?
 The proofs about a label start from its *grid*, which is its patches as patterns of dots. Getting from
@@ -52,8 +64,7 @@ Proved:
 - **Repair.** If a printed grid's damage is within the allowance, and 4 header patches are whole, it
   gives its text back, in any rotation. The count and the corner that are worked out for `print` are
   each within the allowance. There's one exception: if the grid also passes its checksum when it's
-  read with another turn or protection, that text may be shown. A forger can arrange this (see
-  NOTES.md).
+  read with another turn or protection, that text may be shown. A forger can arrange this.
 - **Rotation.** An undamaged grid gives its text in all four rotations, with no exception.
 - **The checksum.** `read` shows only a text whose message ends with its CRC-32, and which is in a grid
   that the search sampled from its picture: no block was changed by more than its allowance. The CRC-32

@@ -114,8 +114,10 @@ fn read_label(file: cli.FileOrDash) -> u8 {
     }
   }
 
-  reading = found
-    else return io.report(exit_unreadable, "dotlabel: no label found, or it's too damaged to read")
+  reading = found else return io.report(
+    exit_unreadable,
+    "dotlabel: no label found, or it's too damaged to read; try cropping the picture to the label's printed edges",
+  )
 
   io.write_stdout("{reading.text}\n") catch e {
     return io.report(exit_lost_output, "dotlabel: {e}")

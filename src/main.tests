@@ -76,8 +76,10 @@ test "read says what it repaired, and shows nothing if it can't" with scenarios 
       == CommandResult { stdout: printed_lines, stderr: "repaired patches: 18 unknown, 0 wrong\n" }
 
     scrape_rows(edit file, 16, 3)
-    expect run_command("read -", input: file)
-      == refusal(1, "no label found, or it's too damaged to read")
+    expect run_command("read -", input: file) == refusal(
+      1,
+      "no label found, or it's too damaged to read; try cropping the picture to the label's printed edges",
+    )
   })
 }
 

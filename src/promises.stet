@@ -3,7 +3,7 @@ part of label
 
 // If the damage is within the allowance, and four of the header patches are whole, the text comes
 // back, whichever way up the label is. The one exception is that the corners also vote for another
-// turn or protection, and the grid passes its checksum when it's read that way. See NOTES.md.
+// turn or protection, and the grid passes its checksum when it's read that way. See README.md.
 pub proof fn allowance_is_repaired(
   text: LabelText,
   layout: Layout,
