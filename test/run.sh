@@ -44,6 +44,13 @@ head -c 5000 label.pgm > short.pgm
 expect_exit 2 "$PROGRAM" read short.pgm
 expect_text err 'fewer pixels'
 
+# This pipe never ends, since the script keeps it open.
+exec 3<> pipe
+printf 'GIF89a' >&3
+expect_exit 2 timeout 10 "$PROGRAM" read pipe
+expect_text err "isn't a gray picture"
+exec 3>&-
+
 expect_exit 2 "$PROGRAM" print "$(printf 'WH-\377')" --out bad.pgm
 expect_text err "isn't UTF-8"
 
