@@ -10,23 +10,47 @@ import subprocess
 import sys
 import tempfile
 
-PIXELS = 12_000_000
+PIXELS = 24_000_000
+
+# These are on each side of the sizes at which the reader changes its methods.
+BREADTHS = [1, 2, 6, 7, 8, 16, 24, 64, 255, 256, 4000]
 
 
 def pgm(width, height, pixels, white=255):
     return b"P5\n%d %d\n%d\n" % (width, height, white) + pixels
 
 
+def patterns(width, height):
+    """Yields a picture with no lines, one with as many as it can have, and two in between."""
+    rng = random.Random(1)
+    yield "white", b"\xff" * (width * height)
+    yield "noise", rng.randbytes(width * height)
+    rows = (b"\xff\x7f" * width)[:width] + (b"\x7f\x00" * width)[:width]
+    yield "stripes", (rows * (height // 2 + 1))[: width * height]
+
+    # Lines that are far apart make large frames, whose patches span many rows.
+    ruled = bytearray(b"\xff" * (width * height))
+    for scale in range(8):
+        x, y = (rng.randrange(max(extent >> scale, 1)) for extent in (width, height))
+        ruled[x::width] = bytes(height)
+        ruled[y * width : (y + 1) * width] = bytes(width)
+    yield "lines", bytes(ruled)
+
+
 def cases():
     """Yields each file's name, its bytes, the exit code, and the size that its memory may go by."""
-    noise = random.Random(1).randbytes(PIXELS)
-    for name, file in [
-        ("a white column", pgm(1, PIXELS, b"\xff" * PIXELS)),
-        ("a column of noise", pgm(1, PIXELS, noise)),
-        ("a row of noise", pgm(PIXELS, 1, noise)),
-    ]:
-        yield name, file, 1, len(file)
-    yield "500 MB of zeros", bytes(500_000_000), 2, 0
+    for breadth in BREADTHS:
+        for width, height in [(breadth, PIXELS // breadth), (PIXELS // breadth, breadth)]:
+            for pattern, pixels in patterns(width, height):
+                file = pgm(width, height, pixels)
+                yield f"{width} by {height}, {pattern}", file, 1, len(file)
+
+            # This kind has to be converted, and is still only a byte a pixel.
+            file = pgm(width, height, pixels.replace(b"\xff", b"\x01"), white=1)
+            yield f"{width} by {height}, two levels", file, 1, len(file)
+
+    for start in [b"", b"P5", b"P2 1 1 0 "]:
+        yield f"{start} and 500 MB of zeros", start + bytes(500_000_000), 2, 0
 
 
 def check(program, name, file, exit_code, size):

@@ -1,5 +1,5 @@
 // These tests run the real main on a simulated machine.
-import server/scenarios { CommandResult, read_file_bytes, run_command, write_file }
+import server/scenarios { CommandResult, read_file_bytes, run_command, start_command, write_file }
 import ./basement
 
 fn with_tool(scene: fn()) { scenarios.run(main, autostart: false, scene) }
@@ -89,6 +89,36 @@ test "read refuses what isn't a picture" with scenarios {
     expect run_command("read notes.txt")
       == refusal(2, "notes.txt: it isn't a gray picture in PGM format")
     expect run_command("read x") == refusal(2, "\"x\": no such file or folder")
+  })
+}
+
+// It has a number that's only in range once it has all arrived.
+const slow_header = "P5 # van\n035 35\n255\n"
+
+test "input that goes wrong anywhere in its header is refused without waiting for more"
+    with scenarios {
+  good = slow_header[..each(0..slow_header.size)]
+  start = good + if good.contains("#") and not good.contains("\n") { "\n?" } else { "?" }
+  with_tool(() => {
+    reader = start_command("read -")
+    reader.type_text(start)
+    expect reader.wait_for_exit(1s) == 2
+    expect reader.stderr() == run_command("read -", input: start + " and the rest").stderr
+  })
+}
+
+test "a header that arrives a byte at a time is waited for" with scenarios {
+  with_tool(() => {
+    dots = copy printed_file().last_items(35 * 35)
+    reader = start_command("read -")
+    for byte in slow_header.bytes {
+      reader.type_bytes([byte])
+      expect reader.wait_for_exit(1s) is none
+    }
+
+    reader.type_bytes(dots)
+    reader.close_input()
+    expect reader.wait_for_exit(1s) == 0 and reader.stdout() == printed_lines
   })
 }
 
