@@ -3,8 +3,6 @@
 ## Open questions about the spec
 - **What if a picture has two labels?** `read` shows one of them, and doesn't mention the other. Of two
   that are the same size, it prefers the less damaged. The alternative is to refuse, or to show both.
-- **Should a picture's size be limited?** It isn't. One that's a single row or column takes about 32
-  bytes of memory for each pixel, and a pipe or a file that isn't PGM is read whole before it's refused.
 
 ## Rules that must always hold
 1. I'm never shown text that fails its final checksum.
@@ -15,6 +13,7 @@
 4. I get the smallest label that holds my text at the protection that I asked for.
 5. A scrape costs only the patches that it touches, and a smudged patch is unknown, not guessed.
 6. No picture crashes the reader, or makes it send control codes to my terminal.
+7. No file's shape makes the reader need far more memory than the file's size.
 
 ## Other rules
 - A label that's been printed stays readable, so the format never changes.
@@ -27,4 +26,5 @@
 - `read` takes binary and text PGM of up to 16 bits, and only the first picture in a file.
 - A comment may directly follow the white level in a text PGM. In a binary one it's refused, since it
   would be unclear where the pixels begin.
+- A picture that's under 7 pixels wide or high has no label, and isn't searched.
 - If a picture's file is cut short while `read` is at work, that's a bad file, with exit code 2.

@@ -31,6 +31,10 @@ PGM, is read into memory first. `STET_CORES=1` keeps it to one core, which takes
 memory, but the reads of a day's round then take nearly twice as long. bench/round.py makes and times
 such a round.
 
+A picture's size isn't limited, and whatever its shape, it needs no more memory than five times its
+file's size plus 50 MB. bench/memory.py measures that. Input is refused as soon as its first 4 KB show
+that it isn't a PGM, even if it never ends.
+
 ## The allowance
 A label's allowance is what it states when it's printed. Each byte is a *patch* of 3 by 3 dots. The
 protection is the share of them that can be spoiled in any way: 10, 20, 30 or 40 percent. A patch
@@ -76,7 +80,7 @@ Proved:
 - **Patches.** Every byte has a patch of its own. From the grays of its nine dots alone, a patch is read
   exactly if light and dark are clearly apart, and is unknown if they're all within 15 levels.
 - **No crash.** No picture, file or argument can make any part of the program panic. That doesn't cover
-  running out of memory, which a picture of a billion rows or columns could cause, or taking too long.
+  running out of memory, or taking too long.
 - **No control codes.** Text is checked for them whenever it's printed or read. Text that passes has no
   ASCII control byte but the line feed. The other characters that count are from Stet's own list.
 

@@ -147,46 +147,51 @@ fn pairs(lines: [Line], gauge: Gauge) -> List<(Span, F64)> {
   found
 }
 
+// A long picture can have millions of lines, so no others are kept.
 fn likely_lines(grays: [F64]) -> List<Line> {
   claim result.size <= max_lines
 
-  lines = dark_lines(grays)
-  var likely = lines.sorted_by(line => -line.middle.depth)
-  likely.truncate(deepest_lines)
-  for line in lines.first_items(outermost_lines) { likely.push_unique(line) }
-  for line in lines.last_items(outermost_lines) { likely.push_unique(line) }
+  var likely = List<Line>(), outermost = List<Line>()
+  each_dark_line(grays, line => {
+    place = likely.count(kept => kept.middle.depth >= line.middle.depth)
+    likely.insert(place, line)
+    likely.truncate(deepest_lines)
+    if outermost.size == 2 * outermost_lines { _ = outermost.remove(outermost_lines) }
+    outermost.push(line)
+  })
+
+  for line in outermost { likely.push_unique(line) }
   likely
 }
 
-// Returns the valleys, in order. Each one's middle is halfway between its walls, at half its depth,
+// Visits the valleys, in order. Each one's middle is halfway between its walls, at half its depth,
 // which blur and spreading ink don't move.
-fn dark_lines(grays: [F64]) -> List<Line> {
+inline fn each_dark_line(grays: [F64], visit: fn(Line)) {
   // Paper is added at both ends, for a picture that's cropped right up to the frame.
-  lightest = grays.max_by(gray => gray) else return []
-  darkest = grays.min_by(gray => gray) else return []
-  padded: List<F64> = [lightest] + grays + [lightest]
+  lightest = grays.max_by(gray => gray) else return
+  darkest = grays.min_by(gray => gray) else return
+  var padded = List.filled(grays.size + 2, lightest)
+  padded[1..grays.size + 1].copy_from(grays)
 
-  turns = turning_points(padded, (lightest - darkest) * min_depth_share)
-  var lines = List<Line>()
-  for i in 1..turns.size - 1 by 2 {
-    bottom = turns[i]
-    depth = min(padded[turns[i - 1]], padded[turns[i + 1]]) - padded[bottom]
+  var peak: Size = 0
+  while valley_after(padded, peak, (lightest - darkest) * min_depth_share) is some(valley) {
+    Valley { before, bottom, after } = valley
+    depth = min(padded[before], padded[after]) - padded[bottom]
     level = padded[bottom] + depth / 2.0
-    (start, end) =
-      (crossing(padded, bottom, turns[i - 1], level), crossing(padded, bottom, turns[i + 1], level))
+    (start, end) = (crossing(padded, bottom, before, level), crossing(padded, bottom, after, level))
 
     // A valley that runs off the picture is more often a dark background than the frame. Its far
     // wall is only the added paper, so it gets no credit for its depth.
     runs_off = start < 1.0 or end > F64(grays.size)
 
-    lines.push(Line {
-      first_edge: edge(padded, bottom, turns[i - 1]),
+    visit(Line {
+      first_edge: edge(padded, bottom, before),
       middle: mark_at((start + end) / 2.0, if runs_off { 0.0 } else { depth }),
-      last_edge: edge(padded, bottom, turns[i + 1]),
+      last_edge: edge(padded, bottom, after),
     })
-  }
 
-  lines
+    peak = after
+  }
 }
 
 // An edge is halfway up one wall of a valley, however high the other is.
@@ -200,29 +205,31 @@ fn edge(padded: [F64], bottom: Size, peak: Size) -> Mark {
 // Index 1 of the padded grays is the first pixel, whose middle is at 0.5.
 fn mark_at(index: F64, depth: F64) -> Mark { Mark { position: index - 0.5, depth } }
 
-// Returns the indexes of the peaks and the valleys in turn, and ignores any rise or fall that's no
-// more than `noise`. The first gray has to be a peak.
-fn turning_points(grays: [F64], noise: F64) -> List<Size> {
-  require grays.size >= 2
+// The indexes of a valley's bottom, and of the peaks on each side of it.
+data Valley { before: Size, bottom: Size, after: Size }
 
-  claim every k in 1..result.size { result[k - 1] < result[k] < grays.size }
+// Returns the valley that follows a peak, and ignores any rise or fall that's no more than `noise`.
+fn valley_after(grays: [F64], peak: Size, noise: F64) -> Valley? {
+  require peak < grays.size
 
-  var turns: List<Size> = [0], extreme: Size = 1, direction = -1.0
-  for i in 2..grays.size {
-    invariant turns.size > 0, turns[turns.size - 1] < extreme < i
-
-    progress = (grays[i] - grays[extreme]) * direction
-    if progress > 0.0 {
-      extreme = i
-    } else if progress < -noise {
-      turns.push(extreme)
-      extreme = i
-      direction = -direction
-    }
+  claim if result is some(found) {
+    peak == found.before < found.bottom < found.after < grays.size
   }
 
-  turns.push(extreme)
-  turns
+  var bottom = peak + 1, at = peak + 2
+  while at < grays.size and grays[at] - grays[bottom] <= noise {
+    if grays[at] < grays[bottom] { bottom = at }
+    at += 1
+  }
+
+  if at >= grays.size { return none }
+  var after = at
+  while at < grays.size and grays[after] - grays[at] <= noise {
+    if grays[at] > grays[after] { after = at }
+    at += 1
+  }
+
+  Valley { before: peak, bottom, after }
 }
 
 // Walks up a valley's wall from its bottom toward a peak, and returns the fractional index where it

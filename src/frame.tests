@@ -1,6 +1,20 @@
 import ./basement { painted }
 import ./plain_scan
 
+fn dark_lines(grays: [F64]) -> List<Line> {
+  var lines = List<Line>()
+  each_dark_line(grays, line => lines.push(line))
+  lines
+}
+
+test "the lines that are kept are the deepest, and then the outermost" (levels: List<u8>) {
+  grays = levels.map(level => F64(level / 32))
+  lines = dark_lines(grays)
+  var expected = copy lines.sorted_by(line => -line.middle.depth).first_items(4)
+  for line in lines.first_items(2) + lines.last_items(2) { expected.push_unique(line) }
+  expect likely_lines(grays) == expected
+}
+
 test "a line is placed at its middle, even at an edge or between two pixels" {
   expect dark_lines([0.0, 200.0, 200.0, 40.0, 40.0, 200.0, 195.0, 200.0]).map(line => line.middle)
     == [Mark { position: 0.5, depth: 0.0 }, Mark { position: 4.0, depth: 160.0 }]

@@ -138,12 +138,26 @@ fn search(path: Path?) -> Reading? {
         return scan.find_label(PhotoFile { file: take file, header })
       }
 
-      file.into_reader().read_all()
+      read_whole(file.into_reader())
     }
-    none => io.reader_or_stdin(path).read_all()
+    none => read_whole(io.reader_or_stdin(path))
   }
 
   scan.find_label(picture.parse(bytes))
+}
+
+// A header is much shorter than this, unless it has long comments.
+const watched_bytes = 4096
+
+// Stops as soon as the first bytes rule out a picture, since such input may never end.
+fn read_whole(take input: io.Reader) -> List<u8> {
+  var seen: Size = 0
+  while seen < watched_bytes and input.fill(seen + 1) > seen {
+    if picture.is_bad_start(input.buffered()) { return copy input.buffered() }
+    seen = input.buffered().size
+  }
+
+  input.read_all()
 }
 
 fn open_if_regular(path: Path) -> io.File? {

@@ -158,7 +158,7 @@ test "a comment directly after the white level is read in a text PGM, and refuse
 
 test "a file that's cut short while it's read is an error, and not a picture"
     with Fs, Disk, FileInfo, FileControl = system.FakeDisk.new() {
-  io.save("label.pgm", "P5 2 2 255\nabcd")
+  io.save("label.pgm", "P5 20 20 255\n{"abcd".repeat(100)}")
   file = io.open("label.pgm")
   header = raw_header(file) else panic("the file is whole")
   image = PhotoFile { file: take file, header }

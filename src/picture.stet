@@ -81,10 +81,26 @@ pub fn Header.is_raw(self) -> Bool { @is_binary and @white == 255 }
 pub fn parse_header(file: [u8]) -> Header fails Invalid {
   claim if succeeds { 1 <= result.start <= file.size }
 
+  var at: Size = 0
+  read_header(file, edit at)
+}
+
+// Whether a file that begins with these bytes is refused, whatever follows them.
+pub fn is_bad_start(first_bytes: [u8]) -> Bool {
+  var at: Size = 0
+  _ = read_header(first_bytes, edit at) catch _ { return at < first_bytes.size }
+  false
+}
+
+// If this fails, `at` is only at the end of the file if more bytes might have helped.
+fn read_header(file: [u8], edit at: Size) -> Header fails Invalid {
+  claim if succeeds { 1 <= result.start <= file.size }
+
+  at = Int(file.starts_with("P"))
   is_binary = file.starts_with("P5")
   if not is_binary and not file.starts_with("P2") { fail :not_pgm }
 
-  var at: Size = 2
+  at = 2
   width = Extent.of(next_number(file, edit at) else fail :bad_header) else fail :bad_header
   height = Extent.of(next_number(file, edit at) else fail :bad_header) else fail :bad_header
   white = WhiteLevel.of(next_number(file, edit at) else fail :bad_header) else fail :bad_header

@@ -21,6 +21,10 @@ const size_steps: List<Side> = [18, 40, max_side]
 // How many outlines are tried before all the rest are tried at once.
 const likely_outlines = 5
 
+// The least of a label that can be read is a side of its frame, the gap and two rows of patches.
+// The search keeps a few numbers for every row and column, which would outweigh a thinner picture.
+const min_extent = 7
+
 // Whether a grid that was sampled from the photo bears this text, with its checksum.
 pub spec fn was_seen(text: Str) -> Bool {
   any Candidate.grid returned some(seen) { label.bears(seen, text) }
@@ -31,6 +35,8 @@ pub fn find_label<P: Photo>(image: P) -> Reading? {
   claim if succeeds and result is some(sure) { was_seen(sure.text) }
 
   claim before Candidate.grid<P>(_, sampled, _) { identical(sampled, image) }
+
+  if min(image.width(), image.height()) < min_extent { return none }
 
   // A picture that's cropped to the label's edges is read without the frame, which may be gone.
   whole_picture = Outline {

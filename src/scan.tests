@@ -90,6 +90,14 @@ test "a picture of anything else has no label" (seed: u32, width: u8, height: u8
   expect found_in(painted(1 + Int(width), 1 + Int(height), (_, _) => 255 * rng.below(2))) is none
 }
 
+test "a sliver of a label is only passed over if the plain version can't read it either" {
+  image = printed("7", Layout { side: 7, protection: :extreme }, 1)
+  rows = each(1..=12)
+  sliver = mounted(image, Area { x: 0, y: -2, width: image.width, height: rows }, 0)
+  reading = found_in(rotated(sliver, each(0..4)))
+  expect rows < 12 or reading?.text == "7"
+}
+
 // Puts the label on a tank of any gray, with up to a third of its width around it on each side.
 fn on_tank(image: Picture, edit rng: random.Rng) -> Picture {
   most = image.width / 3
