@@ -63,3 +63,9 @@ pub fn mounted(image: Picture, on: Area, background: Int) -> Picture {
     if is_inside { gray(image, x - on.x, y - on.y) } else { background }
   })
 }
+
+// Sticks a label on the picture, with its top left corner at x and y.
+pub fn stick(edit image: Picture, label: Picture, x: Int, y: Int) {
+  area = Area { x, y, width: label.width, height: label.height }
+  paint(edit image, area, (at_x, at_y) => u8(gray(label, at_x - x, at_y - y)))
+}

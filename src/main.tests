@@ -1,12 +1,17 @@
 // These tests run the real main on a simulated machine.
 import server/scenarios { CommandResult, read_file_bytes, run_command, start_command, write_file }
 import ./basement
+import ./patch
+import ./picture { Picture }
+import ./samples
 
 fn with_tool(scene: fn()) { scenarios.run(main, autostart: false, scene) }
 
 fn refusal(exit_code: Int, reason: Str) -> CommandResult {
   CommandResult { exit_code, stderr: "dotlabel: {reason}\n" }
 }
+
+const unread = "no label found, or it's too damaged to read; try cropping the picture to the label's printed edges"
 
 test "print writes a picture and states the allowance" with scenarios {
   with_tool(() => {
@@ -76,10 +81,7 @@ test "read says what it repaired, and shows nothing if it can't" with scenarios 
       == CommandResult { stdout: printed_lines, stderr: "repaired patches: 18 unknown, 0 wrong\n" }
 
     scrape_rows(edit file, 16, 3)
-    expect run_command("read -", input: file) == refusal(
-      1,
-      "no label found, or it's too damaged to read; try cropping the picture to the label's printed edges",
-    )
+    expect run_command("read -", input: file) == refusal(1, unread)
   })
 }
 
@@ -173,5 +175,61 @@ test "a printed file reads the same in all four rotations" with scenarios {
       write_file("turned.pgm", concat(["P5 35 35 255\n", basement.rotated(upright, turns).pixels]))
       expect run_command("read turned.pgm") == CommandResult { stdout: printed_lines }
     }
+  })
+}
+
+// A label at two pixels to a dot, with this many of its patches wrong.
+fn sticker(serial: LabelText, protection: Protection, wrong: Size = 0) -> Picture {
+  chosen = layout.smallest(serial.size, protection) else panic("it's short")
+  var patches = label.encode(serial, chosen)
+  for at in chosen.block(0).first_items(wrong) {
+    patches.patches[at] = patch.of_byte(~(patch.to_byte(patches.patches[at]) else never))
+  }
+
+  small = samples.drawn(patches)
+  basement.resized(small, 2 * small.width, 2 * small.width)
+}
+
+fn read_tank(width: Int, height: Int, gray: Int, labels: [(Picture, Int, Int)]) -> CommandResult {
+  var image = basement.painted(width, height, (_, _) => gray)
+  for (each_label, x, y) in labels { basement.stick(edit image, each_label, x, y) }
+  levels = image.pixels.map(pixel => "{Int(pixel) / 51}").join(" ")
+  write_file("a.pgm", "P2\n{width} {height}\n5\n{levels}\n")
+  run_command("read a.pgm")
+}
+
+test "of two labels that differ, neither is shown" with scenarios {
+  with_tool(() => {
+    refused = refusal(1, "more than one label found; crop the picture to one")
+    (ours, theirs) = (sticker("WH-204817", :medium), sticker("WH-377120", :medium))
+    expect read_tank(130, 66, 204, [(ours, 4, 4), (theirs, 68, 4)]) == refused
+
+    worn = basement.rotated(sticker("WH-377120", :extreme, wrong: 26), 1)
+    expect read_tank(90, 140, 153, [(ours, 3, 3), (worn, 16, 66)]) == refused
+  })
+}
+
+test "two labels with the same text count as one" with scenarios {
+  with_tool(() => {
+    again = basement.rotated(sticker("WH-204817", :high), 2)
+    expect read_tank(130, 70, 204, [(sticker("WH-204817", :medium), 4, 4), (again, 68, 9)])
+      == CommandResult { stdout: "WH-204817\n" }
+  })
+}
+
+test "a label that's past repair goes unnoticed" with scenarios {
+  with_tool(() => {
+    ruined = sticker("WH-204817", :medium, wrong: 20)
+    expect read_tank(130, 66, 204, [(ruined, 4, 4), (sticker("WH-377120", :medium), 68, 4)])
+      == CommandResult { stdout: "WH-377120\n" }
+  })
+}
+
+test "a blank picture has no label, and nor does one column" with scenarios {
+  with_tool(() => {
+    write_file("blank.pgm", "P2\n40 40\n5\n{"5 ".repeat(40 * 40)}")
+    write_file("column.pgm", "P2\n1 60\n5\n{"0\n5\n".repeat(30)}")
+    expect run_command("read blank.pgm") == refusal(1, unread)
+    expect run_command("read column.pgm") == refusal(1, unread)
   })
 }
