@@ -1,0 +1,99 @@
+import random
+import ./basement { Area, paint, painted, resized, rotated, stick }
+import ./drawing
+import ./label
+import ./layout { Layout, Protection }
+import ./message { LabelText }
+import ./picture { Picture }
+import ./plain_scan
+import ./samples { drawn, worn_out }
+import ./scan
+
+// A label, and where it's stuck on a tank.
+data Stuck { image: Picture, x: Int, y: Int }
+
+fn Stuck.overlaps(self, other: Stuck) -> Bool {
+  -@image.width < @x - other.x < other.image.width
+    and -@image.width < @y - other.y < other.image.width
+}
+
+// Returns a label of any size, protection and turn. Its wear may be more than it can bear.
+fn any_label(text: LabelText, edit rng: random.Rng) -> Picture {
+  chosen = Layout { side: 8 + rng.below(6), protection: Protection.all[rng.below(4)] }
+  var patches = label.encode(text, chosen)
+  is_worn_out = rng.chance(0.3)
+  if is_worn_out {
+    patches = worn_out(patches, chosen, rng.below(chosen.patch_allowance() + 1), edit rng)
+  }
+
+  var image = drawn(patches)
+  (dots, torn) = (image.width, drawing.border + 3 * chosen.corner_allowance())
+  scrapes = [
+    Area { x: 0, y: 0, width: drawing.border, height: dots },
+    Area { x: 0, y: rng.below(dots - 1), width: dots, height: 1 + rng.below(2) },
+    Area { x: dots - torn, y: 0, width: torn, height: torn },
+  ]
+
+  for scrape in scrapes.first_items(if is_worn_out { 1 } else { scrapes.size }) {
+    gray = u8(if rng.chance(0.5) { 255 } else { rng.below(256) })
+    if rng.chance(0.3) { paint(edit image, scrape, (_, _) => gray) }
+  }
+
+  width = dots * (2 + rng.below(2))
+  resized(rotated(image, rng.below(4)), width, width)
+}
+
+// Puts the label beside one of the others, and often right against it.
+fn beside(others: [Stuck], image: Picture, edit rng: random.Rng) -> Stuck {
+  if others.is_empty() { return Stuck { image, x: 0, y: 0 } }
+  loop {
+    other = others[rng.below(others.size)]
+    gap = rng.below(1 << rng.below(6))
+    away = if rng.chance(0.5) { other.image.width + gap } else { -image.width - gap }
+    along = rng.below(1 << rng.below(7)) * (2 * rng.below(2) - 1)
+    (x, y) = if rng.chance(0.5) { (away, along) } else { (along, away) }
+    placed = Stuck { image, x: other.x + x, y: other.y + y }
+    if not others.any(each => each.overlaps(placed)) { return placed }
+  }
+}
+
+// Returns a picture of some labels on a plain tank, and the texts of those that would be read if
+// the others weren't there.
+fn tank_with(texts: [LabelText], edit rng: random.Rng) -> (Picture, List<LabelText>) {
+  var labels = List<Stuck>()
+  for text in texts {
+    labels.push(beside(labels, any_label(text, edit rng), edit rng))
+  }
+
+  left = (labels.map(each => each.x).min() else never) - rng.below(12)
+  top = (labels.map(each => each.y).min() else never) - rng.below(12)
+  right = (labels.map(each => each.x + each.image.width).max() else never) + rng.below(12)
+  bottom = (labels.map(each => each.y + each.image.width).max() else never) + rng.below(12)
+
+  gray = if rng.chance(0.3) { 255 } else { rng.below(256) }
+  bare = painted(right - left, bottom - top, (_, _) => gray)
+  var together = copy bare, readable = List<LabelText>()
+  for each in labels {
+    var alone = copy bare
+    stick(edit alone, each.image, each.x - left, each.y - top)
+    stick(edit together, each.image, each.x - left, each.y - top)
+    if scan.find_label(alone) is some(reading) { readable.push_unique(reading.text) }
+  }
+
+  (together, readable)
+}
+
+test "a picture has each label that would be read if the others weren't there" (seed: u32) {
+  var rng = random.new(seed)
+
+  // Only one of them differs, so none can be overlooked.
+  var texts: List<LabelText> = List.filled(2 + rng.below(3), "WH-1")
+  texts[rng.below(texts.size)] = "WH-2"
+  (image, readable) = tank_with(texts, edit rng)
+  shown = scan.find_label(image)?.text
+  match readable {
+    [] => {}
+    [text] => expect shown == text or shown is none
+    else => expect shown is none
+  }
+}
