@@ -5,7 +5,6 @@ import ./label
 import ./layout { Layout, Protection }
 import ./message { LabelText }
 import ./picture { Picture }
-import ./plain_scan
 import ./samples { drawn, worn_out }
 import ./scan
 
@@ -77,7 +76,9 @@ fn tank_with(texts: [LabelText], edit rng: random.Rng) -> (Picture, List<LabelTe
     var alone = copy bare
     stick(edit alone, each.image, each.x - left, each.y - top)
     stick(edit together, each.image, each.x - left, each.y - top)
-    if scan.find_label(alone) is some(reading) { readable.push_unique(reading.text) }
+    if scan.find_label(alone).sighting?.reading is some(reading) {
+      readable.push_unique(reading.text)
+    }
   }
 
   (together, readable)
@@ -90,7 +91,7 @@ test "a picture has each label that would be read if the others weren't there" (
   var texts: List<LabelText> = List.filled(2 + rng.below(3), "WH-1")
   texts[rng.below(texts.size)] = "WH-2"
   (image, readable) = tank_with(texts, edit rng)
-  shown = scan.find_label(image)?.text
+  shown = scan.find_label(image).sighting?.reading.text
   match readable {
     [] => {}
     [text] => expect shown == text or shown is none

@@ -135,7 +135,7 @@ fn search(path: Path?) -> Reading? {
   bytes = match take opened {
     some(file) => {
       if raw_header(file) is some(header) {
-        return scan.find_label(PhotoFile { file: take file, header })
+        return scan.find_label(PhotoFile { file: take file, header }).sighting?.reading
       }
 
       read_whole(file.into_reader())
@@ -143,7 +143,7 @@ fn search(path: Path?) -> Reading? {
     none => read_whole(io.reader_or_stdin(path))
   }
 
-  scan.find_label(picture.parse(bytes))
+  scan.find_label(picture.parse(bytes)).sighting?.reading
 }
 
 // A header is much shorter than this, unless it has long comments.

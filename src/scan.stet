@@ -12,7 +12,7 @@ import ./ruler { samples_per_dot }
 import ./trial { Candidate, Outline, are_candidates }
 
 // Some of the outlines, from `first` up to `end`, with a range of sizes.
-data Attempt { first: Size, end: Size, smallest: Side = min_side, largest: Side = max_side }
+pub data Attempt { first: Size, end: Size, smallest: Side = min_side, largest: Side = max_side }
 
 // The first outline is nearly always right, so it's tried in steps, up to each of these
 // sizes. The larger sizes go together, because their corners share most of their rows.
@@ -30,15 +30,42 @@ pub spec fn was_seen(text: Str) -> Bool {
   any Candidate.grid returned some(seen) { label.bears(seen, text) }
 }
 
-pub fn find_label<P: Photo>(image: P) -> Reading? {
+// A label that was read, and where the outer edges of its frame are, or would be.
+pub data Sighting { reading: Reading, across: Span, down: Span }
+
+// What a pass over the whole photo shows: the average gray of each column and row, the outlines
+// that those suggest, and a label if one has been read.
+pub data Survey {
+  column_grays: List<F64>,
+  row_grays: List<F64>,
+  outlines: List<Outline>,
+  sighting: Sighting?,
+} where outlines.size <= trial.max_outlines
+
+// Stops at the first label that it can read.
+pub fn find_label<P: Photo>(image: P) -> Survey {
   // The claims below pass this up from `label.decode`.
-  claim if succeeds and result is some(sure) { was_seen(sure.text) }
+  claim if succeeds and result.sighting is some(sure) { was_seen(sure.reading.text) }
 
   claim before Candidate.grid<P>(_, sampled, _) { identical(sampled, image) }
 
-  if min(image.width(), image.height()) < min_extent { return none }
+  if min(image.width(), image.height()) < min_extent {
+    return Survey { column_grays: [], row_grays: [], outlines: [], sighting: none }
+  }
 
-  // A picture that's cropped to the label's edges is read without the frame, which may be gone.
+  var found = survey(image)
+  for attempt in attempts(found.outlines.size) {
+    if found.sighting is not none { break }
+    found.sighting = make_attempt(image, found.outlines, attempt)
+  }
+
+  found
+}
+
+// This only reads a label that the photo is cropped to. That needs no frame, which may be gone.
+pub fn survey<P: Photo>(image: P) -> Survey {
+  claim if succeeds and result.sighting is some(sure) { was_seen(sure.reading.text) }
+
   whole_picture = Outline {
     across: Span { start: 0.0, end: F64(image.width()) },
     down: Span { start: 0.0, end: F64(image.height()) },
@@ -46,22 +73,31 @@ pub fn find_label<P: Photo>(image: P) -> Reading? {
   }
 
   (cropped, totals) = trial.survey(image, whole_picture)
-  unframed = first_reading(image, cropped).map(((reading, _)) => reading)
-  if unframed?.spoiled_patches() == 0 { return unframed }
-
   (column_grays, row_grays) = totals.averages()
   outlines = frame.find_lines(column_grays, row_grays).frames().map(outline_of)
-  if unframed is some(reading) { return improved(image, reading, whole_picture, outlines) }
-
-  for attempt in attempts(outlines.size) {
-    tried = outlines[attempt.first..attempt.end]
-    candidates = trial.candidates(image, tried, attempt.smallest, attempt.largest)
-    (reading, index) = first_reading(image, candidates) else continue
-    winner = attempt.first + index
-    return improved(image, reading, outlines[winner], outlines[winner + 1..])
+  sighting = match first_reading(image, cropped) {
+    some((reading, _)) => sighted(improved(image, reading, whole_picture, outlines), whole_picture)
+    none => none
   }
 
-  none
+  Survey { column_grays, row_grays, outlines, sighting }
+}
+
+pub fn make_attempt<P: Photo>(image: P, outlines: [Outline], attempt: Attempt) -> Sighting? {
+  require attempt.first <= attempt.end <= outlines.size <= trial.max_outlines
+
+  claim if succeeds and result is some(sure) { was_seen(sure.reading.text) }
+
+  tried = outlines[attempt.first..attempt.end]
+  candidates = trial.candidates(image, tried, attempt.smallest, attempt.largest)
+  (reading, index) = try first_reading(image, candidates)
+  winner = attempt.first + index
+  sighted(improved(image, reading, outlines[winner], outlines[winner + 1..]), outlines[winner])
+}
+
+fn sighted(take reading: Reading, used: Outline) -> Sighting {
+  (across, down) = used.frame_edges(reading.side)
+  Sighting { reading, across, down }
 }
 
 fn outline_of(found: Frame) -> Outline {

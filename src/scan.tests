@@ -16,9 +16,10 @@ fn printed(text: LabelText, chosen: Layout, dot_pixels: Int) -> Picture {
 // Every picture in these tests is also read by the plain version, and on several cores, and all
 // three have to agree.
 fn found_in(image: Picture) -> Reading? {
-  reading = find_label(image)
+  reading = find_label(image).sighting?.reading
   expect reading == plain_scan.find_label(image)
-  expect reading == find_label(SharedPicture { image, cores: 2 + image.width % 3 })
+  expect reading
+    == find_label(SharedPicture { image, cores: 2 + image.width % 3 }).sighting?.reading
   reading
 }
 
@@ -113,6 +114,17 @@ test "a label is found on any background, at any scale and in any rotation" (see
   width = 3 * small.width + rng.below(small.width)
   image = photographed(on_tank(resized(small, width, width + rng.below(9)), edit rng), edit rng)
   expect found_in(rotated(image, rng.below(4))) == undamaged(text, chosen)
+}
+
+test "a sighting says where the frame is, whichever way the label was found" {
+  var image = printed(heater, heater_layout, 4)
+  if each(false, true) { soil_edges(edit image, 2 * 4, 30) }
+  tank = each(0, 20)
+  seen = find_label(surrounded(image, tank, 30)).sighting else panic("it's readable")
+  for span in [seen.across, seen.down] {
+    expect (span.start - F64(tank + 2 * 4)).abs() < 0.5
+    expect (span.end - F64(tank + image.width - 2 * 4)).abs() < 0.5
+  }
 }
 
 test "a label is found at only two to three pixels to a dot" (seed: u32) {

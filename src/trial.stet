@@ -1,6 +1,7 @@
 // A trial lays a label of one size over one outline in a photo. This reads what it would hold.
 import cores
 import ./averages { Totals }
+import ./drawing
 import ./frame { Span }
 import ./grid { Grid }
 import ./header { Guess }
@@ -30,14 +31,22 @@ const max_like_dots = 0.12
 pub fn Outline.is_like(self, other: Outline, side: Side) -> Bool {
   dots = F64(side * patch.side)
   [(@across, other.across), (@down, other.down)].all(((span, other_span)) => {
-    (ours, theirs) = (patches_in(span, @inset, dots), patches_in(other_span, other.inset, dots))
+    (ours, theirs) = (middle_of(span, @inset, dots), middle_of(other_span, other.inset, dots))
     room = max_like_dots * theirs.length() / dots
     (ours.start - theirs.start).abs() <= room and (ours.end - theirs.end).abs() <= room
   })
 }
 
-// The part of a span that's patches, if those have this many dots.
-fn patches_in(span: Span, inset: F64, dots: F64) -> Span {
+// Where the outer edges of the frame are, across and down, for a label of this size.
+pub fn Outline.frame_edges(self, side: Side) -> (Span, Span) {
+  dots = F64(side * patch.side)
+  outside = F64(drawing.gap + 1)
+  (framed, margin) = (dots + 2.0 * outside, @inset - outside)
+  (middle_of(@across, margin, framed), middle_of(@down, margin, framed))
+}
+
+// The part of a span that's `inset` dots inside each end, if that part has this many dots.
+fn middle_of(span: Span, inset: F64, dots: F64) -> Span {
   border = inset * span.length() / (dots + 2.0 * inset)
   Span { start: span.start + border, end: span.end - border }
 }

@@ -1,6 +1,5 @@
 import random
 import ./basement
-import ./drawing
 import ./picture { Picture }
 import ./samples { SharedPicture, drawn, random_label, worn_out }
 
