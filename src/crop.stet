@@ -1,0 +1,76 @@
+// A rectangle of a photo, which can be searched as if the photo had been cropped to it.
+import ./photo { CoreCount, Photo }
+import ./picture { Extent }
+import ./window { Range }
+
+pub data Region { columns: Range, rows: Range }
+
+pub fn Region.of_all<P: Photo>(image: P) -> Region {
+  Region {
+    columns: Range { start: 0, end: image.width() },
+    rows: Range { start: 0, end: image.height() },
+  }
+}
+
+pub fn Region.contains(self, other: Region) -> Bool {
+  [(@columns, other.columns), (@rows, other.rows)].all(
+    ((ours, theirs)) => ours.start <= theirs.start and theirs.end <= ours.end
+  )
+}
+
+pub fn Region.overlaps(self, other: Region) -> Bool {
+  [(@columns, other.columns), (@rows, other.rows)].all(
+    ((ours, theirs)) => max(ours.start, theirs.start) < min(ours.end, theirs.end)
+  )
+}
+
+// Returns its parts that are left of the hole, right of it, above it and below it. They overlap at
+// the corners, so any rectangle in it that misses the hole is whole in one of them.
+pub fn Region.around(self, hole: Region) -> List<Region> {
+  if not @overlaps(hole) { return [self] }
+  outside(@columns, hole.columns).map(columns => Region { columns, rows: @rows })
+    + outside(@rows, hole.rows).map(rows => Region { columns: @columns, rows })
+}
+
+fn outside(range: Range, hole: Range) -> List<Range> {
+  var parts = List<Range>()
+  if range.start < hole.start { parts.push(Range { start: range.start, end: hole.start }) }
+  if hole.end < range.end { parts.push(Range { start: hole.end, end: range.end }) }
+  parts
+}
+
+pub type Crop<P: Photo> { image: read P, region: Region }
+  claim @region.fits(@image)
+
+pub spec fn Region.fits<P: Photo>(self, image: P) -> Bool {
+  @columns.start < @columns.end <= image.width() and @rows.start < @rows.end <= image.height()
+}
+
+pub fn of<P: Photo>(image: P, region: Region) -> Crop<P> {
+  proved require region.fits(image)
+
+  Crop { image, region }
+}
+
+pub Crop<P: Photo> is Photo {
+  fn width(self) -> Extent { @region.columns.size() }
+  fn height(self) -> Extent { @region.rows.size() }
+
+  // If the photo has started other cores, they may as well help with any part of it.
+  fn core_count(self) -> CoreCount { @image.core_count() }
+
+  fn fetch(self, at: Size, edit pixels: [u8]) {
+    Region { columns, rows } = @region
+    if columns.size() == @image.width() {
+      return @image.fetch(rows.start * @image.width() + at, edit pixels)
+    }
+
+    var done: Size = 0
+    while done < pixels.size {
+      (y, x) = ((at + done) / columns.size(), (at + done) % columns.size())
+      end = min(done + columns.size() - x, pixels.size)
+      @image.fetch((rows.start + y) * @image.width() + columns.start + x, edit pixels[done..end])
+      done = end
+    }
+  }
+}
