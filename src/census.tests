@@ -1,12 +1,10 @@
 import random
 import ./basement { Area, paint, painted, resized, rotated, stick }
 import ./drawing
-import ./label
 import ./layout { Layout, Protection }
 import ./message { LabelText }
 import ./picture { Picture }
 import ./samples { drawn, worn_out }
-import ./scan
 
 // A label, and where it's stuck on a tank.
 data Stuck { image: Picture, x: Int, y: Int }
@@ -91,10 +89,5 @@ test "a picture has each label that would be read if the others weren't there" (
   var texts: List<LabelText> = List.filled(2 + rng.below(3), "WH-1")
   texts[rng.below(texts.size)] = "WH-2"
   (image, readable) = tank_with(texts, edit rng)
-  shown = scan.find_label(image).sighting?.reading.text
-  match readable {
-    [] => {}
-    [text] => expect shown == text or shown is none
-    else => expect shown is none
-  }
+  if count_labels(image) is :one(shown) { expect readable.all(text => text == shown.text) }
 }

@@ -12,6 +12,10 @@ pub fn Region.of_all<P: Photo>(image: P) -> Region {
   }
 }
 
+pub fn Region.pixel_count(self) -> Int { @columns.size() * @rows.size() }
+
+pub fn Region.shorter_side(self) -> Int { min(@columns.size(), @rows.size()) }
+
 pub fn Region.contains(self, other: Region) -> Bool {
   [(@columns, other.columns), (@rows, other.rows)].all(
     ((ours, theirs)) => ours.start <= theirs.start and theirs.end <= ours.end

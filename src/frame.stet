@@ -176,9 +176,7 @@ inline fn each_dark_line(grays: [F64], visit: fn(Line)) {
   var peak: Size = 0
   while valley_after(padded, peak, (lightest - darkest) * min_depth_share) is some(valley) {
     Valley { before, bottom, after } = valley
-    depth = min(padded[before], padded[after]) - padded[bottom]
-    level = padded[bottom] + depth / 2.0
-    (start, end) = (crossing(padded, bottom, before, level), crossing(padded, bottom, after, level))
+    Span { start, end } = valley.span(padded)
 
     // A valley that runs off the picture is more often a dark background than the frame. Its far
     // wall is only the added paper, so it gets no credit for its depth.
@@ -186,7 +184,7 @@ inline fn each_dark_line(grays: [F64], visit: fn(Line)) {
 
     visit(Line {
       first_edge: edge(padded, bottom, before),
-      middle: mark_at((start + end) / 2.0, if runs_off { 0.0 } else { depth }),
+      middle: mark_at((start + end) / 2.0, if runs_off { 0.0 } else { valley.depth(padded) }),
       last_edge: edge(padded, bottom, after),
     })
 
@@ -206,15 +204,29 @@ fn edge(padded: [F64], bottom: Size, peak: Size) -> Mark {
 fn mark_at(index: F64, depth: F64) -> Mark { Mark { position: index - 0.5, depth } }
 
 // The indexes of a valley's bottom, and of the peaks on each side of it.
-data Valley { before: Size, bottom: Size, after: Size }
+pub data Valley { before: Size, bottom: Size, after: Size } where before < bottom < after
+
+// It's only as deep as its lower wall.
+pub fn Valley.depth(self, grays: [F64]) -> F64 {
+  require @after < grays.size
+
+  min(grays[@before], grays[@after]) - grays[@bottom]
+}
+
+// The fractional indexes of its walls, at half its depth.
+pub fn Valley.span(self, grays: [F64]) -> Span {
+  require @after < grays.size
+
+  level = grays[@bottom] + @depth(grays) / 2.0
+  Span {
+    start: crossing(grays, @bottom, @before, level),
+    end: crossing(grays, @bottom, @after, level),
+  }
+}
 
 // Returns the valley that follows a peak, and ignores any rise or fall that's no more than `noise`.
-fn valley_after(grays: [F64], peak: Size, noise: F64) -> Valley? {
-  require peak < grays.size
-
-  claim if result is some(found) {
-    peak == found.before < found.bottom < found.after < grays.size
-  }
+pub fn valley_after(grays: [F64], peak: Size, noise: F64) -> Valley? {
+  claim if result is some(found) { found.before == peak and found.after < grays.size }
 
   var bottom = peak + 1, at = peak + 2
   while at < grays.size and grays[at] - grays[bottom] <= noise {

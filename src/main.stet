@@ -3,6 +3,7 @@ import cli
 import file_changes
 import io
 import system { Disk }
+import ./census
 import ./drawing
 import ./grid { Grid }
 import ./label { Reading }
@@ -98,7 +99,7 @@ fn describe(chosen: Layout, text_size: Size) -> Text {
 fn read_label(file: cli.FileOrDash) -> u8 {
   // Nothing is shown but a text that was seen in this picture, with its checksum.
   claim before io.write_stdout(shown) {
-    any search(_) returned some(sure) {
+    any search(_) returned :one(sure) {
       shown == "{sure.text}\n".bytes and scan.was_seen(sure.text)
     }
   }
@@ -114,10 +115,17 @@ fn read_label(file: cli.FileOrDash) -> u8 {
     }
   }
 
-  reading = found else return io.report(
-    exit_unreadable,
-    "dotlabel: no label found, or it's too damaged to read; try cropping the picture to the label's printed edges",
-  )
+  reading = match found {
+    :one(only) => only
+    :no_label => return io.report(
+      exit_unreadable,
+      "dotlabel: no label found, or it's too damaged to read; try cropping the picture to the label's printed edges",
+    )
+    :several => return io.report(
+      exit_unreadable,
+      "dotlabel: more than one label found; crop the picture to one",
+    )
+  }
 
   io.write_stdout("{reading.text}\n") catch e {
     return io.report(exit_lost_output, "dotlabel: {e}")
@@ -128,14 +136,14 @@ fn read_label(file: cli.FileOrDash) -> u8 {
 }
 
 // A file of the usual kind is read in place, a few rows at a time. Anything else is read whole.
-fn search(path: Path?) -> Reading? {
-  claim if succeeds and result is some(sure) { scan.was_seen(sure.text) }
+fn search(path: Path?) -> census.Count {
+  claim if succeeds and result is :one(sure) { scan.was_seen(sure.text) }
 
   opened = if path is some(named) { open_if_regular(named) } else { io.open_stdin() }
   bytes = match take opened {
     some(file) => {
       if raw_header(file) is some(header) {
-        return scan.find_label(PhotoFile { file: take file, header }).sighting?.reading
+        return census.count_labels(PhotoFile { file: take file, header })
       }
 
       read_whole(file.into_reader())
@@ -143,7 +151,7 @@ fn search(path: Path?) -> Reading? {
     none => read_whole(io.reader_or_stdin(path))
   }
 
-  scan.find_label(picture.parse(bytes)).sighting?.reading
+  census.count_labels(picture.parse(bytes))
 }
 
 // A header is much shorter than this, unless it has long comments.

@@ -19,7 +19,7 @@ pub data Attempt { first: Size, end: Size, smallest: Side = min_side, largest: S
 const size_steps: List<Side> = [18, 40, max_side]
 
 // How many outlines are tried before all the rest are tried at once.
-const likely_outlines = 5
+pub const likely_outlines = 5
 
 // The least of a label that can be read is a side of its frame, the gap and two rows of patches.
 // The search keeps a few numbers for every row and column, which would outweigh a thinner picture.

@@ -1,5 +1,6 @@
 import random
 import ./basement { Area, mounted, paint, painted, photographed, resized, rotated }
+import ./census
 import ./layout { Layout }
 import ./message { LabelText }
 import ./picture { Picture }
@@ -15,11 +16,20 @@ fn printed(text: LabelText, chosen: Layout, dot_pixels: Int) -> Picture {
 
 // Every picture in these tests is also read by the plain version, and on several cores, and all
 // three have to agree.
-fn found_in(image: Picture) -> Reading? {
+fn first_in(image: Picture) -> Reading? {
   reading = find_label(image).sighting?.reading
   expect reading == plain_scan.find_label(image)
   expect reading
     == find_label(SharedPicture { image, cores: 2 + image.width % 3 }).sighting?.reading
+  reading
+}
+
+// Nor may looking for other labels change what's found in a picture of one.
+fn found_in(image: Picture) -> Reading? {
+  reading = first_in(image)
+  count = census.count_labels(image)
+  expect count is not :several
+  if reading is some(sure) { expect count == :one(sure) }
   reading
 }
 
@@ -302,7 +312,7 @@ test "any damage gives the plain version's answer, down to the counts" (seed: u3
 
 test "so does damage to a label that holds just one byte" { check_any_damage(21) }
 
-test "of two labels, it shows the one that the plain version does" (seed: u32) {
+test "of two labels, it stops at the one that the plain version does" (seed: u32) {
   var rng = random.new(seed)
   sides = [7 + rng.below(3), 7 + rng.below(3)]
   labels = sides.map(side => battered(Layout { side, protection: :high }, 2, edit rng))
@@ -313,7 +323,7 @@ test "of two labels, it shows the one that the plain version does" (seed: u32) {
     paint(edit image, area, (at_x, at_y) => each_label.pixels[(at_y - y) * width + at_x - x])
   }
 
-  _ = found_in(image)
+  _ = first_in(image)
 }
 
 test "every outline is tried at every size once, in order" {

@@ -1,0 +1,69 @@
+// The regions of a photo that are still to be searched, and how much effort is left for them. They
+// take turns, so that a ruined label or some clutter can't use up the effort that a good one needs.
+import ./crop { Region }
+import ./layout { max_side, min_side }
+import ./patch
+import ./trial { Outline }
+
+// A region has no outlines until it has been surveyed.
+pub data Job { region: Region, untried: List<Outline>? = none }
+
+pub type Agenda {
+  photo: Region,
+  free: List<Region>,  // These are the largest rectangles that miss every label found so far.
+  jobs: Deque<Job>,
+  effort_left: Int,
+}
+
+// This is the smallest label's patches, at a pixel for each dot.
+const min_extent = min_side * patch.side
+
+// Effort is counted in trials, and one takes about as long as fetching this many pixels.
+const pixels_per_trial = 1000
+
+// How much effort may go by without finding a label. It's about 35 ms on four cores, and a photo of
+// over 12 megapixels gets more in proportion.
+const min_patience = 150_000
+const pixels_per_patience = 80
+
+pub fn Agenda.new(photo: Region) -> Agenda {
+  Agenda { photo, free: [photo], jobs: Deque(), effort_left: patience_for(photo) }
+}
+
+fn patience_for(photo: Region) -> Int {
+  max(min_patience, photo.pixel_count() / pixels_per_patience)
+}
+
+pub fn Agenda.add(edit self, take job: Job) {
+  if job.region.shorter_side() >= min_extent { @jobs.push_back(job) }
+}
+
+pub fn Agenda.next_job(edit self) -> Job? {
+  if @effort_left <= 0 { none } else { @jobs.pop_front() }
+}
+
+// Takes a label that was found out of the search, and adds the regions that this leaves around it.
+pub fn Agenda.exclude(edit self, label: Region) {
+  @effort_left = patience_for(@photo)
+  @jobs.retain(job => not job.region.overlaps(label))
+
+  var parts =
+    @free.filter(region => region.overlaps(label)).flat_map(region => region.around(label))
+  parts.sort_by(part => -part.pixel_count())
+  @free.retain(region => not region.overlaps(label))
+  for part in parts {
+    if part.shorter_side() < min_extent or @free.any(region => region.contains(part)) { continue }
+    @free.push(part)
+    @add(Job { region: part })
+  }
+}
+
+pub fn Agenda.spend_on_pass(edit self, region: Region) {
+  @effort_left -= region.pixel_count() / pixels_per_trial + 2 * region.rows.size()
+}
+
+// Each outline is tried at every size that the region has room for.
+pub fn Agenda.spend_on_outlines(edit self, region: Region, count: Size) {
+  @spend_on_pass(region)
+  @effort_left -= count * min(region.shorter_side() / patch.side, max_side)
+}
