@@ -72,7 +72,7 @@ fn place_of(sighting: Sighting, region: Region) -> Region {
 }
 
 fn lines_under(span: frame.Span, within: Range) -> Range {
-  start = span.start.round().to_int_clamped(0, within.size())
-  end = span.end.round().to_int_clamped(start, within.size())
+  start = span.start.floor().to_int_clamped(0, within.size())
+  end = span.end.ceil().to_int_clamped(start, within.size())
   Range { start: within.start + start, end: within.start + end }
 }

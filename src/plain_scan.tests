@@ -51,7 +51,9 @@ fn improved(image: Picture, take best: Reading, used: Outline, others: [Outline]
     if best.spoiled_patches() == 0 { break }
     if is_like(image, outline, used, best.side) { continue }
     reading = read_label(image, outline, best.side) else continue
-    if reading.spoiled_patches() < best.spoiled_patches() { best = reading }
+    if reading.text == best.text and reading.spoiled_patches() < best.spoiled_patches() {
+      best = reading
+    }
   }
 
   best

@@ -30,7 +30,7 @@ pub spec fn was_seen(text: Str) -> Bool {
   any Candidate.grid returned some(seen) { label.bears(seen, text) }
 }
 
-// A label that was read, and where the outer edges of its frame are, or would be.
+// A label that was read, and where its printed edges are, which may be off the photo.
 pub data Sighting { reading: Reading, across: Span, down: Span }
 
 // What a pass over the whole photo shows: the average gray of each column and row, the outlines
@@ -96,7 +96,7 @@ pub fn make_attempt<P: Photo>(image: P, outlines: [Outline], attempt: Attempt) -
 }
 
 fn sighted(take reading: Reading, used: Outline) -> Sighting {
-  (across, down) = used.frame_edges(reading.side)
+  (across, down) = used.printed_edges(reading.side)
   Sighting { reading, across, down }
 }
 
@@ -152,7 +152,7 @@ fn first_reading<P: Photo>(image: P, take candidates: List<Candidate>) -> (Readi
 fn improved<P: Photo>(image: P, take best: Reading, used: Outline, others: [Outline]) -> Reading {
   require others.size <= trial.max_outlines
 
-  claim if succeeds { result == old best or was_seen(result.text) }
+  claim if succeeds { result.text == old best.text }
 
   if best.spoiled_patches() == 0 { return best }
 
@@ -165,6 +165,9 @@ fn improved<P: Photo>(image: P, take best: Reading, used: Outline, others: [Outl
   for candidate in candidates {
     if spoiled_headers(candidate) >= best.spoiled_patches() { continue }
     reading = read_label(image, candidate, best.spoiled_patches()) else continue
+
+    // Another text is another label, which isn't where `used` says.
+    if reading.text != best.text { continue }
     if reading.spoiled_patches() < best.spoiled_patches() { best = reading }
   }
 

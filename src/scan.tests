@@ -126,14 +126,14 @@ test "a label is found on any background, at any scale and in any rotation" (see
   expect found_in(rotated(image, rng.below(4))) == undamaged(text, chosen)
 }
 
-test "a sighting says where the frame is, whichever way the label was found" {
+test "a sighting says where the label is, whichever way it was found" {
   var image = printed(heater, heater_layout, 4)
   if each(false, true) { soil_edges(edit image, 2 * 4, 30) }
   tank = each(0, 20)
   seen = find_label(surrounded(image, tank, 30)).sighting else panic("it's readable")
   for span in [seen.across, seen.down] {
-    expect (span.start - F64(tank + 2 * 4)).abs() < 0.5
-    expect (span.end - F64(tank + image.width - 2 * 4)).abs() < 0.5
+    expect (span.start - F64(tank)).abs() < 0.5
+    expect (span.end - F64(tank + image.width)).abs() < 0.5
   }
 }
 
@@ -324,6 +324,18 @@ test "of two labels, it stops at the one that the plain version does" (seed: u32
   }
 
   _ = first_in(image)
+}
+
+test "a sighting isn't of one label's place and another's text" {
+  var image = painted(170, 90, (_, _) => 200)
+  var worn = printed("WH-1", heater_layout, 2)
+  paint(edit worn, Area { x: 30, y: 30, width: 12, height: 12 }, (_, _) => 90)
+  (worn_x, whole_x) = each((2, 86), (86, 2))
+  basement.stick(edit image, worn, worn_x, 4)
+  basement.stick(edit image, printed("WH-2", heater_layout, 2), whole_x, 4)
+  seen = find_label(image).sighting else panic("both are readable")
+  expect seen.across.start.round()
+    == F64(if seen.reading.text == "WH-1" { worn_x } else { whole_x })
 }
 
 test "every outline is tried at every size once, in order" {

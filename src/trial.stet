@@ -37,12 +37,10 @@ pub fn Outline.is_like(self, other: Outline, side: Side) -> Bool {
   })
 }
 
-// Where the outer edges of the frame are, across and down, for a label of this size.
-pub fn Outline.frame_edges(self, side: Side) -> (Span, Span) {
-  dots = F64(side * patch.side)
-  outside = F64(drawing.gap + 1)
-  (framed, margin) = (dots + 2.0 * outside, @inset - outside)
-  (middle_of(@across, margin, framed), middle_of(@down, margin, framed))
+// Where the printed edges are, across and down, for a label of this size.
+pub fn Outline.printed_edges(self, side: Side) -> (Span, Span) {
+  (dots, inset) = (F64(drawing.width_in_dots(side)), @inset - F64(drawing.border))
+  (middle_of(@across, inset, dots), middle_of(@down, inset, dots))
 }
 
 // The part of a span that's `inset` dots inside each end, if that part has this many dots.
