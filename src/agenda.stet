@@ -5,47 +5,61 @@ import ./layout { max_side, min_side }
 import ./patch
 import ./trial { Outline }
 
-// A region has no outlines until it has been surveyed.
-pub data Job { region: Region, untried: List<Outline>? = none }
+// A region has no outlines until it has been surveyed. A long shot waits for all the other jobs.
+pub data Job { region: Region, untried: List<Outline>? = none, is_long_shot: Bool = false }
+  where (untried?.size else 0) <= trial.max_outlines
 
 pub type Agenda {
   photo: Region,
   free: List<Region>,  // These are the largest rectangles that miss every label found so far.
   jobs: Deque<Job>,
-  effort_left: Int,
+  long_shots: Deque<Job>,
+  effort_left: Size,
 }
 
 // This is the smallest label's patches, at a pixel for each dot.
 const min_extent = min_side * patch.side
 
-// Effort is counted in trials, and one takes about as long as fetching this many pixels.
+// Effort is counted in trials, and one takes about as long as fetching this many pixels. Each row
+// of a crop is a fetch of its own.
 const pixels_per_trial = 1000
+const trials_per_row = 2
 
-// How much effort may go by without finding a label. It's about 35 ms on four cores, and a photo of
-// over 12 megapixels gets more in proportion.
-const min_patience = 150_000
-const pixels_per_patience = 80
+// How much effort may go by without finding a label. It's about 40 ms on four cores, and a photo of
+// over 12 megapixels gets more in proportion. Long shots only get the first half.
+const min_patience = 120_000
+const pixels_per_patience = 100
 
 pub fn Agenda.new(photo: Region) -> Agenda {
-  Agenda { photo, free: [photo], jobs: Deque(), effort_left: patience_for(photo) }
+  Agenda {
+    photo,
+    free: [photo],
+    jobs: Deque(),
+    long_shots: Deque(),
+    effort_left: patience_for(photo),
+  }
 }
 
-fn patience_for(photo: Region) -> Int {
+fn patience_for(photo: Region) -> Size {
   max(min_patience, photo.pixel_count() / pixels_per_patience)
 }
 
 pub fn Agenda.add(edit self, take job: Job) {
-  if job.region.shorter_side() >= min_extent { @jobs.push_back(job) }
+  if job.region.shorter_side() < min_extent { return }
+  if job.is_long_shot { @long_shots.push_back(job) } else { @jobs.push_back(job) }
 }
 
 pub fn Agenda.next_job(edit self) -> Job? {
-  if @effort_left <= 0 { none } else { @jobs.pop_front() }
+  if @effort_left == 0 { return none }
+  if @jobs.is_empty() and @effort_left > patience_for(@photo) / 2 { return @long_shots.pop_front() }
+  @jobs.pop_front()
 }
 
 // Takes a label that was found out of the search, and adds the regions that this leaves around it.
 pub fn Agenda.exclude(edit self, label: Region) {
   @effort_left = patience_for(@photo)
   @jobs.retain(job => not job.region.overlaps(label))
+  @long_shots.retain(job => not job.region.overlaps(label))
 
   var parts =
     @free.filter(region => region.overlaps(label)).flat_map(region => region.around(label))
@@ -59,11 +73,14 @@ pub fn Agenda.exclude(edit self, label: Region) {
 }
 
 pub fn Agenda.spend_on_pass(edit self, region: Region) {
-  @effort_left -= region.pixel_count() / pixels_per_trial + 2 * region.rows.size()
+  @spend(region.pixel_count() / pixels_per_trial + trials_per_row * region.rows.size())
 }
 
-// Each outline is tried at every size that the region has room for.
-pub fn Agenda.spend_on_outlines(edit self, region: Region, count: Size) {
-  @spend_on_pass(region)
-  @effort_left -= count * min(region.shorter_side() / patch.side, max_side)
+// Each outline is tried at every size that it has room for.
+pub fn Agenda.spend_on_outlines(edit self, outlines: [Outline]) {
+  for outline in outlines {
+    @spend((outline.across.length() / F64(patch.side)).to_int_clamped(1, max_side))
+  }
 }
+
+fn Agenda.spend(edit self, effort: Size) { @effort_left = max(@effort_left - effort, 0) }

@@ -28,8 +28,15 @@ test "the search stops when its effort is spent, and goes on if a label is found
   photo = square(0, 0, 3000)
   var plan = Agenda(photo)
   plan.add(Job { region: photo })
-  plan.spend_on_outlines(photo, 1000)
+  for _ in 0..10 { plan.spend_on_pass(photo) }
   expect plan.next_job() is none
   plan.exclude(square(0, 0, 100))
   expect plan.regions().size == 2
+}
+
+test "a long shot waits for the other jobs" {
+  var plan = Agenda(square(0, 0, 300))
+  plan.add(Job { region: square(0, 0, 100), is_long_shot: true })
+  plan.add(Job { region: square(100, 0, 100) })
+  expect plan.regions() == [square(100, 0, 100), square(0, 0, 100)]
 }

@@ -2,59 +2,146 @@
 //
 // The search in scan.stet goes by a few lines in the averages of a whole photo, and stops at one
 // label. So once it has read one, it's run again on crops of all that lies around that.
+// Labels can also hide each other's lines, so a region is cut in two where they seem to meet.
 import ./agenda { Agenda, Job }
 import ./crop { Region }
-import ./frame
+import ./frame { Span }
 import ./label { Reading }
+import ./message { LabelText }
 import ./photo { Photo }
-import ./profile
+import ./profile { Pattern }
 import ./scan { Attempt, Sighting, Survey }
+import ./trial { Outline }
 import ./window { Range }
 
 // Labels that have the same text count as one.
 pub type Count = no_label | one(Reading) | several
 
-// How many of a region's outlines are tried before the next region has a turn. That's a few at
-// first, since they're nearly always right.
+// A region's first turn has a few outlines, which are nearly always right. Later ones have this
+// many.
 const later_outlines = 80
 
+// A lane is worth cutting along if it's this prominent. Rows of dots often are, but are seldom
+// clear.
+const min_prominence = 3.0
+const clear_prominence = 7.0
+
+// How many times as far one label's lines may reach one way as the other.
+const max_label_stretch = 1.4
+
 pub fn count_labels<P: Photo>(image: P) -> Count {
-  whole = scan.find_label(image)
-  first = whole.sighting else return :no_label
-  var plan = Agenda(Region.of_all(image))
-  plan.exclude(place_of(first, Region.of_all(image)))
-  while plan.next_job() is some(job) {
-    if not may_have_label(whole, job.region) { continue }
-    region = job.region
-    sighting = take_turn(image, job, edit plan) else continue
-    if sighting.reading.text != first.reading.text { return :several }
-    plan.exclude(place_of(sighting, region))
+  claim if succeeds and result is :one(sure) { scan.was_seen(sure.text) }
+
+  // No text is shown if another was found.
+  claim if succeeds and result is :one(sure) {
+    (every scan.find_label returned first {
+      (first.sighting?.reading.text else sure.text) == sure.text
+    })
+      and every take_turn returned later {
+        if later is some(seen) { seen.reading.text == sure.text }
+      }
   }
 
-  :one(first.reading)
-}
-
-// Tries some of a region's outlines, and leaves the rest for later.
-fn take_turn<P: Photo>(image: P, take job: Job, edit plan: Agenda) -> Sighting? {
-  part = crop.of(image, job.region)
-  (outlines, count) = match take job.untried {
-    some(untried) => (untried, later_outlines)
-    none => {
-      plan.spend_on_pass(job.region)
-      seen = scan.survey(part)
-      if seen.sighting is not none { return seen.sighting }
-      if not may_have_label(seen, Region.of_all(part)) { return none }
-      (seen.outlines, scan.likely_outlines)
+  // A picture is only refused as more than one if two different texts passed their checksums.
+  claim if succeeds and result is :several {
+    any a: LabelText {
+      any b: LabelText { a != b and scan.was_seen(a) and scan.was_seen(b) }
     }
   }
 
+  whole = scan.find_label(image)
+  everything = Region.of_all(image)
+  var plan = Agenda(everything), shown = whole.sighting?.reading
+  match whole.sighting {
+    some(first) => plan.exclude(place_of(first, everything))
+    none => if profile.patterns(whole.column_grays, whole.row_grays) is some(patterns) {
+      cut(Job { region: everything }, patterns, edit plan)
+    }
+  }
+
+  while plan.next_job() is some(job) {
+    invariant if shown is some(sure) { scan.was_seen(sure.text) }
+    invariant if whole.sighting is some(first) { shown == first.reading }
+    invariant every take_turn returned later {
+      if later is some(seen) { shown?.text == seen.reading.text }
+    }
+
+    if not may_have_label(whole, job.region) { continue }
+    sighting = take_turn(image, job, edit plan) else continue
+    plan.exclude(place_of(sighting, job.region))
+    match shown {
+      some(first) => if sighting.reading.text != first.text { return :several }
+      none => shown = sighting.reading
+    }
+  }
+
+  if shown is some(only) { :one(only) } else { :no_label }
+}
+
+fn take_turn<P: Photo>(image: P, job: Job, edit plan: Agenda) -> Sighting? {
+  claim if succeeds and result is some(sure) { scan.was_seen(sure.reading.text) }
+
+  part = try crop.of(image, job.region)
+  if job.untried is some(outlines) {
+    return try_outlines(part, job, outlines, later_outlines, edit plan)
+  }
+
+  plan.spend_on_pass(job.region)
+  seen = scan.survey(part)
+  if seen.sighting is not none { return seen.sighting }
+  if not may_have_label(seen, Region.of_all(part)) { return none }
+  (across, down) = try profile.patterns(seen.column_grays, seen.row_grays)
+  cut(job, (across, down), edit plan)
+
+  is_square = max(across.length, down.length) <= max_label_stretch * min(across.length, down.length)
+  rest = Job { region: job.region, is_long_shot: job.is_long_shot or not is_square }
+  try_outlines(part, rest, seen.outlines, scan.likely_outlines, edit plan)
+}
+
+// Tries the first few outlines, and leaves the rest for another turn of this job.
+fn try_outlines<P: Photo>(
+  part: P,
+  job: Job,
+  outlines: [Outline],
+  count: Size,
+  edit plan: Agenda,
+) -> Sighting? {
+  require outlines.size <= trial.max_outlines
+
+  claim if succeeds and result is some(sure) { scan.was_seen(sure.reading.text) }
+
   end = min(count, outlines.size)
-  plan.spend_on_outlines(job.region, end)
+  plan.spend_on_outlines(outlines[..end])
   if end < outlines.size {
-    plan.add(Job { region: job.region, untried: copy outlines[end..] })
+    plan.add(Job {
+      region: job.region,
+      untried: copy outlines[end..],
+      is_long_shot: job.is_long_shot,
+    })
   }
 
   scan.make_attempt(part, outlines, Attempt { first: 0, end })
+}
+
+// Adds the two sides of the region's most prominent lane. That may be a scratch through a label,
+// but once any other is found, the search goes back to all that's around that one.
+fn cut(job: Job, patterns: (Pattern, Pattern), edit plan: Agenda) {
+  (across, down) = (patterns.0.lane, patterns.1.lane)
+  is_across = (across?.prominence else 0.0) >= (down?.prominence else 0.0)
+  lane = (if is_across { across } else { down }) else return
+  if not (lane.prominence >= min_prominence) { return }
+
+  Region { columns, rows } = job.region
+  is_long_shot = job.is_long_shot or lane.prominence < clear_prominence
+  range = if is_across { columns } else { rows }
+  for span in [
+    Span { start: 0.0, end: lane.span.end },
+    Span { start: lane.span.start, end: F64(range.size()) },
+  ] {
+    side = lines_under(span, range)
+    region = if is_across { Region { columns: side, rows } } else { Region { columns, rows: side } }
+    plan.add(Job { region, is_long_shot })
+  }
 }
 
 // A label makes dark lines in the averages both ways, so most backgrounds need no search.
@@ -71,7 +158,7 @@ fn place_of(sighting: Sighting, region: Region) -> Region {
   }
 }
 
-fn lines_under(span: frame.Span, within: Range) -> Range {
+fn lines_under(span: Span, within: Range) -> Range {
   start = span.start.floor().to_int_clamped(0, within.size())
   end = span.end.ceil().to_int_clamped(start, within.size())
   Range { start: within.start + start, end: within.start + end }

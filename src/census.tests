@@ -1,6 +1,7 @@
 import random
 import ./basement { Area, paint, painted, resized, rotated, stick }
 import ./drawing
+import ./label
 import ./layout { Layout, Protection }
 import ./message { LabelText }
 import ./picture { Picture }
@@ -89,5 +90,28 @@ test "a picture has each label that would be read if the others weren't there" (
   var texts: List<LabelText> = List.filled(2 + rng.below(3), "WH-1")
   texts[rng.below(texts.size)] = "WH-2"
   (image, readable) = tank_with(texts, edit rng)
-  if count_labels(image) is :one(shown) { expect readable.all(text => text == shown.text) }
+  count = count_labels(image)
+  if count is :one(shown) { expect readable.all(text => text == shown.text) }
+  expect readable.is_empty() or count is not :no_label
+}
+
+test "labels that all have the same text count as one" (seed: u32) {
+  var rng = random.new(seed)
+  texts: List<LabelText> = List.filled(2 + rng.below(3), "WH-1")
+  (image, readable) = tank_with(texts, edit rng)
+  count = count_labels(image)
+  expect (count is :one(shown) and shown.text == "WH-1")
+    or (count is :no_label and readable.is_empty())
+}
+
+test "one odd label is noticed anywhere on a sheet of them" {
+  odd = each(0, 7, 12, 24)
+  var sheet = painted(5 * 58, 5 * 58, (_, _) => 255)
+  for at in 0..25 {
+    text: LabelText = if at == odd { "WH-2" } else { "WH-1" }
+    small = drawn(label.encode(text, Layout { side: 7, protection: :medium }))
+    stick(edit sheet, resized(small, 58, 58), at % 5 * 58, at / 5 * 58)
+  }
+
+  expect count_labels(sheet) is :several
 }

@@ -46,14 +46,13 @@ fn outside(range: Range, hole: Range) -> List<Range> {
 pub type Crop<P: Photo> { image: read P, region: Region }
   claim @region.fits(@image)
 
-pub spec fn Region.fits<P: Photo>(self, image: P) -> Bool {
+fn Region.fits<P: Photo>(self, image: P) -> Bool {
   @columns.start < @columns.end <= image.width() and @rows.start < @rows.end <= image.height()
 }
 
-pub fn of<P: Photo>(image: P, region: Region) -> Crop<P> {
-  proved require region.fits(image)
-
-  Crop { image, region }
+// Returns none if the region is empty, or isn't all in the photo.
+pub fn of<P: Photo>(image: P, region: Region) -> Crop<P>? {
+  if region.fits(image) { Crop { image, region } } else { none }
 }
 
 pub Crop<P: Photo> is Photo {
@@ -73,8 +72,14 @@ pub Crop<P: Photo> is Photo {
     while done < pixels.size {
       (y, x) = ((at + done) / columns.size(), (at + done) % columns.size())
       end = min(done + columns.size() - x, pixels.size)
-      @image.fetch((rows.start + y) * @image.width() + columns.start + x, edit pixels[done..end])
+      fetch_in_row(@image, columns.start + x, rows.start + y, edit pixels[done..end])
       done = end
     }
   }
+}
+
+fn fetch_in_row<P: Photo>(image: P, x: Size, y: Size, edit pixels: [u8]) {
+  proved require y < image.height(), x + pixels.size <= image.width()
+
+  image.fetch(y * image.width() + x, edit pixels)
 }

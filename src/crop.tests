@@ -18,7 +18,7 @@ test "any run of a crop's pixels is that of a picture that was really cropped" (
   area = Area { x: -columns.start, y: -rows.start, width: columns.size(), height: rows.size() }
   expected = mounted(image, area, 0)
 
-  cropped = of(image, region)
+  cropped = of(image, region) else panic("it fits")
   expect (cropped.width(), cropped.height()) == (expected.width, expected.height)
   run = any_range(expected.pixels.size, edit rng)
   var pixels = List.filled(run.size(), u8(0))

@@ -19,3 +19,11 @@ test "noise and uneven light aren't lines, and don't hide one" (seed: u32) {
 test "dots of one pixel aren't taken for noise" {
   expect has_any_line(List.filled_by(30, at => F64(at % 2 * 20)))
 }
+
+test "the lane is between two labels, on a light tank or a dark one" {
+  dots = List.filled_by(40, at => if at / 2 % 2 == 0 { 220.0 } else { 100.0 }) + [220.0, 220.0]
+  grays = dots + List.filled(30, each(220.0, 20.0)) + dots
+  lane = pattern_of(grays)?.lane else panic("there's a gap")
+  expect lane.span.end >= 42.0 and lane.span.start <= 72.0
+  expect lane.span.end <= 74.0 and lane.span.start >= 40.0
+}
