@@ -1,8 +1,11 @@
 # Notes
 
 ## Open questions about the spec
-- **What if a picture has two labels?** `read` shows one of them, and doesn't mention the other. Of two
-  that are the same size, it prefers the less damaged. The alternative is to refuse, or to show both.
+- **Which gives way on a crowded tank: finding every label, or the tenth of a second?** Each label
+  that's found buys more time, so many with the same text can take longer than that. But the search
+  stops after a fixed effort that finds nothing, so among ruined labels or clutter it can overlook a
+  good one, and show another. The alternative is to refuse any picture that it couldn't finish, which
+  would refuse some pictures of one label.
 
 ## Rules that must always hold
 1. I'm never shown text that fails its final checksum.
@@ -14,6 +17,9 @@
 5. A scrape costs only the patches that it touches, and a smudged patch is unknown, not guessed.
 6. No picture crashes the reader, or makes it send control codes to my terminal.
 7. No file's shape makes the reader need far more memory than the file's size.
+8. If my picture has two readable labels that say different things, I'm shown neither. README.md says
+   where the search for them stops.
+9. A picture of one label is never refused as more than one, and keeps its whole allowance.
 
 ## Other rules
 - A label that's been printed stays readable, so the format never changes.

@@ -19,7 +19,17 @@ Pictures are gray PGM files, both ways, and `-` is standard input or output.
 to a dot. Straightened means square to the picture's edges, not mirrored, dark on light, and mostly
 label. Any tilt that's left isn't corrected. It says on standard error if it had to repair anything.
 
-The exit code is 1 if no label could be read, 2 for a bad argument or file, and 3 for lost output.
+The exit code is 1 if no label could be read or there's more than one, 2 for a bad argument or file, and
+3 for lost output.
+
+## More than one label
+If a picture has labels with different texts, `read` shows none of them, and asks you to crop it to
+one. They may differ in size, protection, turn and wear, and may touch. Labels that all have the same
+text count as one, and the repair report is for one of them.
+
+A label that's past repair, or that the search can't find, goes unnoticed, and another may then be
+shown. The search can miss one that overlaps another or lies on a cluttered background. It also stops
+after a fixed effort with no new label, so a worn one can be missed in a crowd or beside ruined ones.
 
 ## Speed
 On four cores, a worn label in a 12-megapixel picture takes about 5 ms and 5 MB. The largest label
@@ -74,6 +84,9 @@ Proved:
   that the search sampled from its picture: no block was changed by more than its allowance. The CRC-32
   is checked on every read, and it's proved that nothing gets around the check. Damage far beyond the
   allowance could still match by chance, about once in four billion tries.
+- **More than one.** No text is shown if the search came back with a different one from any part of the
+  picture, and a picture is only refused as more than one if two different texts passed their
+  checksums. Finding the labels is only tested.
 - **Size.** `print` chooses the smallest label whose blocks hold the text and its checksum, and a text
   is too long only if no size will do. Each block has the protection asked for, and the longest has no
   more check bytes than that takes.
@@ -94,6 +107,8 @@ Only tested:
   a lost side of the frame. The pictures are simulated, not real photographs.
 - The search, on one core or several, finds the same text and the same damage as a plain version in
   the tests. The repair, the layout and the drawing match plain versions too.
+- Of several labels on a plain tank, each is noticed if it would be read alone. A picture of one label
+  is counted as one, with the text and the damage that the first search found.
 - A scrape isn't said to have spoiled more patches than it touches.
 - The counts of repaired patches, the wording of the stated allowance, and that the stated corner is
   the largest that's safe.
@@ -113,6 +128,8 @@ Each module in src/ begins with its part of the format, or of the search. From t
 | label | all of those together |
 | drawing, picture | the frame, and PGM files |
 | averages, frame | the lines that may be the frame |
+| census, agenda | looking for other labels around one, and the effort that it's given |
+| crop, profile | a part of the picture, whether it may hold a label, and where to cut it |
 | scan, trial | the order in which outlines and sizes are tried, and what rules one out |
 | ruler, sampler | which pixels stand for each dot, and reading patches in batches |
 | photo, window, zones | fetching just the rows that a batch needs, on several cores |

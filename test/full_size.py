@@ -127,7 +127,30 @@ def check(protection, size, rng):
     assert (reading.returncode, reading.stdout) == (1, b"")
 
 
+def check_pair(first, second, zoom):
+    """Puts two labels side by side on a tank of 12 megapixels."""
+    rows = [bytearray([170]) * 4000 for _ in range(3000)]
+    for text, left, top in [(first, 10, 500), (second, 2010, 700)]:
+        side, label, _ = plain_label(text, 10)
+        for y, dots in enumerate(draw(side, label)):
+            wide = bytes(gray for gray in dots for _ in range(zoom))
+            for row in rows[top + y * zoom : top + (y + 1) * zoom]:
+                row[left : left + len(wide)] = wide
+    picture = b"P5 4000 3000 255\n" + b"".join(rows)
+    with open("pair.pgm", "wb") as file:
+        file.write(picture)
+
+    refusal = (1, b"", b"dotlabel: more than one label found; crop the picture to one\n")
+    for reading in [run(["read", "-"], picture), run(["read", "pair.pgm"])]:
+        answer = (reading.returncode, reading.stdout, reading.stderr)
+        assert answer == ((0, first + b"\n", b"") if first == second else refusal), answer
+
+
 def main():
+    check_pair(b"WH-204817", b"WH-377120", zoom=64)
+    check_pair(b"WH-204817", b"WH-204817", zoom=64)
+    check_pair(b"A" * shape(255, 10)[2], b"WH-377120", zoom=2)
+
     rng = random.Random(1)
     for protection, percent in PERCENT.items():
         for side in [7, 16, 17, 40]:
