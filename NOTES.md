@@ -2,7 +2,7 @@
 
 ## Open questions about the spec
 - **Which gives way on a crowded tank: finding every label, or the tenth of a second?** Each label
-  that's found buys more time, so many with the same text can take longer than that. But the search
+  that's found buys more time, so dozens with the same text, or a few worn ones, can take longer. But the search
   stops after a fixed effort that finds nothing, so among ruined labels or clutter it can overlook a
   good one, and show another. The alternative is to refuse any picture that it couldn't finish, which
   would refuse some pictures of one label.

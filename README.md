@@ -32,9 +32,11 @@ shown. The search can miss one that overlaps another or lies on a cluttered back
 after a fixed effort with no new label, so a worn one can be missed in a crowd or beside ruined ones.
 
 ## Speed
-On four cores, a worn label in a 12-megapixel picture takes about 5 ms and 5 MB. The largest label
-takes 10 ms, and giving up on one that can't be read takes up to about 40 ms and 11 MB. Printing takes
-2 ms, or 30 ms for the largest label, and most of that is the disk's.
+On four cores, a worn label in a 12-megapixel picture takes about 6 ms and 5 MB. The largest label
+takes 10 ms, and giving up on one that can't be read takes up to about 55 ms and 11 MB. Clutter around
+a label can add 50 ms. A few labels take about 25 ms. It can pass a tenth of a second if several of
+them are ruined or have worn frames, or if there are some 40 with the same text. Printing takes 2 ms,
+or 30 ms for the largest label, and most of that is the disk's.
 
 A binary PGM file with 255 levels is read in place, a few rows at a time. A pipe, or any other kind of
 PGM, is read into memory first. `STET_CORES=1` keeps it to one core, which takes less CPU time and

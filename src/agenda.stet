@@ -25,10 +25,10 @@ const min_extent = min_side * patch.side
 const pixels_per_trial = 1000
 const trials_per_row = 2
 
-// How much effort may go by without finding a label. It's about 40 ms on four cores, and a photo of
-// over 12 megapixels gets more in proportion. Long shots only get the first half.
-const min_patience = 120_000
-const pixels_per_patience = 100
+// How much effort may go by without finding a label. It's about 50 ms on four cores, and a photo of
+// over 12 megapixels gets more in proportion. Long shots only get the first two fifths.
+const min_patience = 140_000
+const pixels_per_patience = 86
 
 pub fn Agenda.new(photo: Region) -> Agenda {
   Agenda {
@@ -51,7 +51,10 @@ pub fn Agenda.add(edit self, take job: Job) {
 
 pub fn Agenda.next_job(edit self) -> Job? {
   if @effort_left == 0 { return none }
-  if @jobs.is_empty() and @effort_left > patience_for(@photo) / 2 { return @long_shots.pop_front() }
+  if @jobs.is_empty() and @effort_left > patience_for(@photo) * 3 / 5 {
+    return @long_shots.pop_front()
+  }
+
   @jobs.pop_front()
 }
 

@@ -21,6 +21,9 @@ pub type Count = no_label | one(Reading) | several
 // many.
 const later_outlines = 80
 
+// About how many times a search that finds nothing fetches the whole photo.
+const failed_search_passes = 3
+
 // A lane is worth cutting along if it's this prominent. Rows of dots often are, but are seldom
 // clear.
 const min_prominence = 3.0
@@ -54,8 +57,12 @@ pub fn count_labels<P: Photo>(image: P) -> Count {
   var plan = Agenda(everything), shown = whole.sighting?.reading
   match whole.sighting {
     some(first) => plan.exclude(place_of(first, everything))
-    none => if profile.patterns(whole.column_grays, whole.row_grays) is some(patterns) {
-      cut(Job { region: everything }, patterns, edit plan)
+    none => {
+      // In a large photo, this leaves no effort for long shots.
+      for _ in 0..failed_search_passes { plan.spend_on_pass(everything) }
+      if profile.patterns(whole.column_grays, whole.row_grays) is some(patterns) {
+        cut(Job { region: everything }, patterns, edit plan)
+      }
     }
   }
 

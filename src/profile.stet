@@ -9,8 +9,9 @@ const noise_samples = 500
 // thousands of lines, its deepest valleys are about this many times as large as those.
 const noise_to_step = 16.0
 
-// A valley that's deeper than this is never taken for noise.
-const max_noise = 4.0
+// In a small photo nearly every step may be a label's, and a false alarm is cheap. So a valley
+// that's deeper than this isn't taken for noise, with more leeway the more lines there are.
+fn max_noise(line_count: Size) -> F64 { max(4.0, F64(line_count) / 250.0) }
 
 fn noise_in(grays: [F64]) -> F64 {
   var steps = List<F64>()
@@ -19,7 +20,7 @@ fn noise_in(grays: [F64]) -> F64 {
   }
 
   steps.sort_by(step => step)
-  min(noise_to_step * (steps.get(steps.size / 4) else return 0.0), max_noise)
+  min(noise_to_step * (steps.get(steps.size / 4) else return 0.0), max_noise(grays.size))
 }
 
 // Returns the next valley that's more than noise. The first gray may not be a real peak.
