@@ -30,6 +30,8 @@ text count as one, and the repair report is for one of them.
 A label that's past repair, or that the search can't find, goes unnoticed, and another may then be
 shown. The search can miss one that overlaps another or lies on a cluttered background. It also stops
 after a fixed effort with no new label, so a worn one can be missed in a crowd or beside ruined ones.
+That happened in about one of 1,000 simulated pictures of 2 to 4 labels with heavy wear, and more often
+at 12 megapixels: 3 of 350, and 2 of 40 that had 5 to 12 labels.
 
 ## Speed
 On four cores, a worn label in a 12-megapixel picture takes about 6 ms and 5 MB. The largest label
@@ -83,7 +85,7 @@ Proved:
   read with another turn or protection, that text may be shown. A forger can arrange this.
 - **Rotation.** An undamaged grid gives its text in all four rotations, with no exception.
 - **The checksum.** `read` shows only a text whose message ends with its CRC-32, and which is in a grid
-  that the search sampled from its picture: no block was changed by more than its allowance. The CRC-32
+  that the search sampled: no block was changed by more than its allowance. The CRC-32
   is checked on every read, and it's proved that nothing gets around the check. Damage far beyond the
   allowance could still match by chance, about once in four billion tries.
 - **More than one.** No text is shown if the search came back with a different one from any part of the
@@ -103,7 +105,7 @@ The proofs rely on the headers' table being consistent, which the build checks.
 
 Only tested:
 - A grid is drawn as the format says, and sampling a picture at the right place gives that grid back,
-  whether its pixels are in memory or are fetched from the file.
+  whether its pixels are in memory or are fetched from the file. A crop has the picture's pixels.
 - The search gets to the right place and size, and its shortcuts don't drop a grid that could be read.
   Labels are found despite fading, uneven light, blur, noise, scratches, a dirty or cropped margin and
   a lost side of the frame. The pictures are simulated, not real photographs.
@@ -112,6 +114,7 @@ Only tested:
 - Of several labels on a plain tank, each is noticed if it would be read alone. A picture of one label
   is counted as one, with the text and the damage that the first search found.
 - A scrape isn't said to have spoiled more patches than it touches.
+- Input that isn't a PGM is refused without waiting for its end. Memory is only measured, by hand.
 - The counts of repaired patches, the wording of the stated allowance, and that the stated corner is
   the largest that's safe.
 - The format hasn't changed. Pictures match a separate version of it, in test/full_size.py, up to the

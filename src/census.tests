@@ -104,13 +104,31 @@ test "labels that all have the same text count as one" (seed: u32) {
     or (count is :no_label and readable.is_empty())
 }
 
+fn small_label(text: LabelText, dot_pixels: Int) -> Picture {
+  small = drawn(label.encode(text, Layout { side: 7, protection: :medium }))
+  resized(small, small.width * dot_pixels, small.width * dot_pixels)
+}
+
+test "labels are noticed when larger, ruined ones hide their frames" {
+  var ruined = small_label("WH-0", 4), image = painted(390, 320, (_, _) => 200)
+  paint(edit ruined, Area { x: 16, y: 30, width: 84, height: 56 }, (_, _) => 90)
+  stick(edit image, ruined, 2, 2)
+  stick(edit image, ruined, 270, 200)
+  stick(edit image, small_label("WH-1", 2), 130, 130)
+  expect scan.find_label(image).sighting is none
+  expect count_labels(image) is :one(shown) and shown.text == "WH-1"
+
+  stick(edit image, small_label("WH-2", 2), 200, 130)
+  expect scan.find_label(image).sighting is none
+  expect count_labels(image) is :several
+}
+
 test "one odd label is noticed anywhere on a sheet of them" {
   odd = each(0, 7, 12, 24)
   var sheet = painted(5 * 58, 5 * 58, (_, _) => 255)
   for at in 0..25 {
     text: LabelText = if at == odd { "WH-2" } else { "WH-1" }
-    small = drawn(label.encode(text, Layout { side: 7, protection: :medium }))
-    stick(edit sheet, resized(small, 58, 58), at % 5 * 58, at / 5 * 58)
+    stick(edit sheet, small_label(text, 2), at % 5 * 58, at / 5 * 58)
   }
 
   expect count_labels(sheet) is :several

@@ -65,6 +65,7 @@ pub fn find_label<P: Photo>(image: P) -> Survey {
 // This only reads a label that the photo is cropped to. That needs no frame, which may be gone.
 pub fn survey<P: Photo>(image: P) -> Survey {
   claim if succeeds and result.sighting is some(sure) { was_seen(sure.reading.text) }
+  claim before Candidate.grid<P>(_, sampled, _) { identical(sampled, image) }
 
   whole_picture = Outline {
     across: Span { start: 0.0, end: F64(image.width()) },
@@ -87,6 +88,7 @@ pub fn make_attempt<P: Photo>(image: P, outlines: [Outline], attempt: Attempt) -
   require attempt.first <= attempt.end <= outlines.size <= trial.max_outlines
 
   claim if succeeds and result is some(sure) { was_seen(sure.reading.text) }
+  claim before Candidate.grid<P>(_, sampled, _) { identical(sampled, image) }
 
   tried = outlines[attempt.first..attempt.end]
   candidates = trial.candidates(image, tried, attempt.smallest, attempt.largest)
