@@ -2,10 +2,10 @@
 
 ## Open questions about the spec
 - **Which gives way on a crowded tank: finding every label, or the tenth of a second?** Each label
-  that's found buys more time, so dozens with the same text, or a few worn ones, can take longer. But the search
-  stops after a fixed effort that finds nothing, so among ruined labels or clutter it can overlook a
-  good one, and show another. The alternative is to refuse any picture that it couldn't finish, which
-  would refuse some pictures of one label.
+  that's found buys more time, so dozens with the same text, or a few worn ones, can take longer. But
+  the search stops after a fixed effort that finds nothing, so among ruined labels or clutter it can
+  overlook a good one, and show another. The alternative is to refuse any picture that it couldn't
+  finish, which would refuse some pictures of one label.
 
 ## Rules that must always hold
 1. I'm never shown text that fails its final checksum.
