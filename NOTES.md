@@ -1,11 +1,9 @@
 # Notes
 
 ## Open questions about the spec
-- **Which gives way on a crowded tank: finding every label, or the tenth of a second?** Each label
-  that's found buys more time, so dozens with the same text, or a few worn ones, can take longer. But
-  the search stops after a fixed effort that finds nothing, so among ruined labels or clutter it can
-  overlook a good one, and show another. The alternative is to refuse any picture that it couldn't
-  finish, which would refuse some pictures of one label.
+- **Which gives way in a saved picture: white outside the photograph, or reading as the same text?**
+  They clash only if a label runs off the photograph, is at the end of its allowance, and white would
+  spoil a patch that was read. The text wins, and the middles of that patch's dots aren't white.
 
 ## Rules that must always hold
 1. I'm never shown text that fails its final checksum.
@@ -16,10 +14,15 @@
 4. I get the smallest label that holds my text at the protection that I asked for.
 5. A scrape costs only the patches that it touches, and a smudged patch is unknown, not guessed.
 6. No picture crashes the reader, or makes it send control codes to my terminal.
-7. No file's shape makes the reader need far more memory than the file's size.
+7. No file's shape makes the reader need far more memory than the file's size, at any angle or while
+   it saves.
 8. If my picture has two readable labels that say different things, I'm shown neither. README.md says
    where the search for them stops.
 9. A picture of one label is never refused as more than one, and keeps its whole allowance.
+10. Within README.md's limits, the camera's angle never changes my text, or makes a sound label look
+    worn.
+11. A saved picture always reads as the text that I was shown.
+12. A label that's stuck on crooked still stops me being shown its neighbor.
 
 ## Other rules
 - A label that's been printed stays readable, so the format never changes.
@@ -34,3 +37,8 @@
   would be unclear where the pixels begin.
 - A picture that's under 7 pixels wide or high has no label, and isn't searched.
 - If a picture's file is cut short while `read` is at work, that's a bad file, with exit code 2.
+- The search may stop after a fixed effort, and that's never a reason to refuse a label that it read.
+- In a 12-megapixel file, one readable label on a plain tank takes under a tenth of a second at any
+  angle, and a straight one at most 10 ms more than the straight search alone. Anything else may take
+  half a second.
+- A label counts as exactly straight if its corners are within a tenth of a dot of that.
