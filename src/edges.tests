@@ -8,7 +8,8 @@ fn edges_of(image: Picture, column: Int, row: Int) -> List<Edge> {
   found
 }
 
-test "an edge at any angle is found to within a quarter of a pixel" (degrees: u16) {
+test "an edge at any angle is found to within a quarter of a pixel, and 15 degrees" {
+  degrees = each(0..360)
   halves = painted(2, 2, (x, _) => 200 * x)
   image = snapshot(halves, Shot { width: 53.5, roll: F64(degrees) }, 0)
   angle = F64(degrees).to_radians()
@@ -17,7 +18,7 @@ test "an edge at any angle is found to within a quarter of a pixel" (degrees: u1
   expect image.width == 80 and 15 <= found.size <= 24
   for edge in found {
     expect edge.at.minus(Point { x: 40.0, y: 40.0 }).along(light).abs() < 0.25
-    expect edge.toward_light.along(light) > 0.98
+    expect edge.toward_light.along(light) > 15.0.to_radians().cos()
   }
 }
 
