@@ -1,0 +1,118 @@
+// The edges of a label's dots lie on two sets of evenly spaced lines, like those of graph paper.
+// This finds both sets in a small piece of a picture, where they're as good as parallel.
+import math { tau }
+import ./edges { Edge }
+import ./projection { Point, Projection }
+
+// The lines have to be this many pixels apart. It's more than a factor of two, so that some halving
+// of a picture suits any label, even at a slant.
+pub const min_pitch = 2.4
+const max_pitch = 7.6
+
+// How many spacings are tried in that range.
+const pitch_count = 32
+
+// The cosine of 25 degrees. An edge that faces further than that from a line isn't on it.
+pub const min_alignment = 0.906
+
+// The edges' own directions are only a guide, so the lines are also tried at these slopes to that.
+const trial_slopes: List<F64> = [0.0, -0.03, 0.03, -0.06, 0.06, -0.09, 0.09]
+
+// These are the least shares of the edges that have to be at right angles, and then in step.
+const min_squareness = 0.2
+const min_coherence = 0.5
+
+const min_edge_weight = 8.0
+
+// The lines are where `point.along(direction) + offset` is a whole number.
+data Ruling { direction: Point, offset: F64 }
+
+// Returns a projection that takes the lines to whole numbers, and isn't a mirror image.
+pub fn find(found: [Edge], center: Point) -> Projection? {
+  axis = try main_axis(found)
+  first = try ruling_near(found, center, axis)
+  second = try ruling_near(found, center, axis.turned())
+  rows = [first.row(), second.row(), [0.0, 0.0, 1.0]]
+  projection.shift(center.times(-1.0)).then(Projection { rows })
+}
+
+fn Ruling.row(self) -> [F64; 3] { [@direction.x, @direction.y, @offset] }
+
+// Directions that are at right angles agree once their angles are doubled twice.
+fn main_axis(found: [Edge]) -> Point? {
+  var total = Point { x: 0.0, y: 0.0 }, weight = 0.0
+  for edge in found {
+    total = total.plus(doubled(doubled(edge.toward_light)).times(edge.weight))
+    weight += edge.weight
+  }
+
+  if not (total.length() > min_squareness * weight) { return none }
+  angle = total.y.atan2(total.x) / 4.0
+  Point { x: angle.cos(), y: angle.sin() }
+}
+
+inline fn doubled(unit: Point) -> Point {
+  Point { x: unit.x * unit.x - unit.y * unit.y, y: 2.0 * unit.x * unit.y }
+}
+
+// Finds the lines that run across this axis, more or less.
+fn ruling_near(found: [Edge], center: Point, axis: Point) -> Ruling? {
+  facing = found.filter(edge => edge.toward_light.along(axis).abs() >= min_alignment)
+  var total = Point { x: 0.0, y: 0.0 }, weight = 0.0
+  for edge in facing {
+    total = total.plus(edge.toward_light.times(edge.weight.copysign(edge.toward_light.along(axis))))
+    weight += edge.weight
+  }
+
+  if not (weight >= min_edge_weight) { return none }
+  var best: Ruling? = none, best_score = 0.0
+  for slope in trial_slopes {
+    normal = total.plus(total.turned().times(slope)).unit()
+    (cosines, sines) = spectrum(facing, center, normal)
+    for k in 0..pitch_count {
+      wave = Point { x: F64(cosines[k]), y: F64(sines[k]) }
+      (coherence, frequency) = (wave.length() / weight, F64(frequency_of(k)))
+
+      // Lines that are half as far apart fit as well, so wider ones are favored.
+      score = coherence * (1.0 - frequency)
+      if coherence >= min_coherence and score > best_score {
+        best = Ruling { direction: normal.times(frequency), offset: -wave.y.atan2(wave.x) / tau }
+        best_score = score
+      }
+    }
+  }
+
+  best
+}
+
+// In lines for each pixel.
+inline fn frequency_of(k: Size) -> F32 {
+  F32(1.0 / max_pitch) + F32(k) * F32((1.0 / min_pitch - 1.0 / max_pitch) / F64(pitch_count - 1))
+}
+
+// The Fourier transform of the edges' positions along `normal`.
+simd fn spectrum(
+  facing: [Edge],
+  center: Point,
+  normal: Point,
+) -> ([F32; pitch_count], [F32; pitch_count]) {
+  var frequencies = [F32(0); pitch_count]
+  for k in 0..pitch_count { frequencies[k] = frequency_of(k) }
+
+  var cosines = [F32(0); pitch_count], sines = [F32(0); pitch_count]
+  for edge in facing {
+    (position, weight) = (F32(edge.at.minus(center).along(normal)), F32(edge.weight))
+    for k in 0..pitch_count {
+      cosines[k] += weight * rough_sine(position * frequencies[k] + 0.25)
+      sines[k] += weight * rough_sine(position * frequencies[k])
+    }
+  }
+
+  (cosines, sines)
+}
+
+// It's made of parabolas, which are near enough, and suit vectors.
+inline fn rough_sine(turns: F32) -> F32 {
+  part = turns - (turns + 0.5).floor()
+  8.0 * part * (1.0 - 2.0 * part.abs())
+}
