@@ -1,0 +1,95 @@
+// Corrects a projection from pixels to dots, so that a picture's edges fall between the dots. It's
+// a least-squares fit, to which a tile is only added if most of its edges are nearly there already.
+import ./edges { Edge, Tile }
+import ./projection { Point, Projection }
+import ./ruling { min_alignment }
+
+// An edge that's on a line between dots. If it's upright, the line is where x is `line`, and
+// otherwise y is. `rise` is its weight, and is negative if the next dot is the darker one.
+pub data Crossing { at: Point, is_upright: Bool, line: F64, rise: F64 }
+
+// How many dots an edge may be from its line.
+const tolerance = 0.25
+
+// A tile agrees if this many of its edges are on lines, and this share of their weight. By chance
+// it would be about a quarter.
+const min_crossings = 8
+const min_agreement = 0.6
+
+// Lists the edges that are on lines, and returns whether the tile agrees.
+pub fn match_edges(
+  to_dots: Projection,
+  tile: Tile,
+  found: [Edge],
+  edit crossings: List<Crossing>,
+) -> Bool {
+  crossings.clear()
+  (right, down) = to_dots.steps_at(tile.center())
+  (x_axis, y_axis) =
+    (Point { x: right.x, y: down.x }.unit(), Point { x: right.y, y: down.y }.unit())
+  var total = 0.0, agreeing = 0.0
+  for edge in found {
+    total += edge.weight
+    (along_x, along_y) = (edge.toward_light.along(x_axis), edge.toward_light.along(y_axis))
+    is_upright = along_x.abs() > along_y.abs()
+    dot = to_dots.of(edge.at)
+    (position, facing) = if is_upright { (dot.x, along_x) } else { (dot.y, along_y) }
+    line = (position + 0.5).floor()
+    if facing.abs() >= min_alignment and (position - line).abs() <= tolerance {
+      crossings.push(Crossing { at: edge.at, is_upright, line, rise: edge.weight.copysign(facing) })
+      agreeing += edge.weight
+    }
+  }
+
+  crossings.size >= min_crossings and agreeing >= min_agreement * total
+}
+
+// The correction is a matrix that's the identity plus these many small numbers, row by row.
+const unknowns = 8
+
+// How hard each of them is held at zero, for want of edges. The last two are the perspective.
+const stiffness = [16.0, 16.0, 0.1, 16.0, 16.0, 0.1, 4000.0, 4000.0]
+
+// Each of the normal equations ends with its right-hand side.
+pub type Fit { first_guess: Projection, equations: [[F64; unknowns + 1]; unknowns] }
+
+// The guess should have dot (0, 0) among the edges, since that's where it's held.
+pub fn Fit.new(first_guess: Projection) -> Fit {
+  var equations = [[0.0; unknowns + 1]; unknowns]
+  for i in 0..unknowns { equations[i][i] = stiffness[i] }
+  Fit { first_guess, equations }
+}
+
+pub fn Fit.add(edit self, crossings: [Crossing]) {
+  for crossing in crossings {
+    (dot, line) = (@first_guess.of(crossing.at), crossing.line)
+    (first, miss) = if crossing.is_upright { (0, line - dot.x) } else { (3, line - dot.y) }
+    places = [first, first + 1, first + 2, 6, 7, unknowns]
+    terms = [dot.x, dot.y, 1.0, -line * dot.x, -line * dot.y, miss]
+    for i in 0..5 {
+      weighted = crossing.rise.abs() * terms[i]
+      for j in i..6 { @equations[places[i]][places[j]] += weighted * terms[j] }
+    }
+  }
+}
+
+// The equations are symmetric, so only their upper half is kept, and they need no pivoting.
+pub fn Fit.solved(self) -> Projection {
+  var rows = @equations
+  for i in 0..unknowns {
+    for below in i + 1..unknowns {
+      factor = rows[i][below] / rows[i][i]
+      for j in below..unknowns + 1 { rows[below][j] -= factor * rows[i][j] }
+    }
+  }
+
+  var found = [0.0; unknowns]
+  for i in reverse 0..unknowns {
+    var rest = rows[i][unknowns]
+    for j in i + 1..unknowns { rest -= rows[i][j] * found[j] }
+    found[i] = rest / rows[i][i]
+  }
+
+  [a, b, c, d, e, f, g, h] = found
+  @first_guess.then(Projection { rows: [[1.0 + a, b, c], [d, 1.0 + e, f], [g, h, 1.0]] })
+}
