@@ -111,3 +111,12 @@ pub fn add_pipe(edit image: Picture, edit rng: random.Rng) {
     }
   }
 }
+
+// Where a point of a snapshot is on its label, in dots.
+pub fn Shot.dot_at(self, image: Picture, point: Point, dots: Int) -> Point {
+  ahead = @in_label([0.0, 0.0, 1.0])
+  eye = [-@distance * ahead[0], -@distance * ahead[1], -@distance * ahead[2]]
+  middle = F64(image.width) / 2.0
+  ray = @in_label([point.x - middle, point.y - middle, @width * @distance])
+  (@hit(eye, ray) else panic("the ray misses")).plus(Point { x: 0.5, y: 0.5 }).times(F64(dots))
+}

@@ -19,6 +19,11 @@ pub fn tile_in(image: Picture, column: Int, row: Int) -> Tile? {
   Tile { column: try Index.of(column), row: try Index.of(row) }
 }
 
+pub fn tile_at(image: Picture, point: Point) -> Tile? {
+  place = point.times(1.0 / F64(tile_size))
+  tile_in(image, try place.x.floor().to_int(), try place.y.floor().to_int())
+}
+
 pub fn Tile.center(self) -> Point {
   Point { x: F64(@column) + 0.5, y: F64(@row) + 0.5 }.times(F64(tile_size))
 }
