@@ -1,0 +1,103 @@
+// Searches a photo for labels at any angle or slant. From each seed in turn it finds the lines
+// between the dots, follows them as far as they go, and looks for a frame among them.
+import ./crop { Region }
+import ./glance { Glance, Seed }
+import ./photo { Photo }
+import ./placing { Find }
+import ./pose { Pose }
+import ./projection { Point }
+import ./view { View }
+import ./lattice
+
+// Effort is counted in tiles whose edges are found. The other steps take about as long as this
+// many.
+const effort_to_guess = 15.0
+const effort_to_place = 400.0
+
+// How much effort may go by without finding a label. It's about a tenth of a second, and a photo of
+// over 12 megapixels gets more in proportion.
+const min_patience = 30_000.0
+const pixels_per_patience = 400.0
+
+// A tile isn't a seed once it has been in this many lattices that had no label.
+const max_failures = 3.0
+
+// Returns the labels that the glance hasn't accounted for, and erases them from it. It stops at one
+// whose text differs from the first's. The labels at `known` have been read already.
+pub fn find_labels<P: Photo>(image: P, edit unexplained: Glance, known: [Pose]) -> List<Find> {
+  claim if succeeds {
+    every found in result { placing.was_seen(found.reading.text) }
+  }
+
+  var finds = List<Find>(), seeds = unexplained.seeds()
+  if seeds.is_empty() { return finds }
+
+  views = all_views(image)
+  patience = max(min_patience, F64(image.width()) * F64(image.height()) / pixels_per_patience)
+  var search = Search { taken: copy known, tried: Set(), failures: Map(), effort_left: patience }
+  while search.next_label(views, seeds) is some(found) {
+    invariant every each in finds { placing.was_seen(each.reading.text) }
+
+    unexplained.erase(found.pose)
+    search.taken.push(found.pose)
+    finds.push(found)
+    if finds[0].reading.text != finds[finds.size - 1].reading.text { break }
+    (seeds, search.effort_left) = (unexplained.seeds(), patience)
+  }
+
+  finds
+}
+
+// The whole photo, and then each halving of it.
+fn all_views<P: Photo>(image: P) -> List<View> {
+  var views = List<View>(), next = view.of(image, Region.of_all(image), 0)
+  while next.take() is some(last) {
+    next = last.halved()
+    views.push(last)
+  }
+
+  views
+}
+
+type Search { taken: List<Pose>, tried: Set<Seed>, failures: Map<Seed, F64>, effort_left: F64 }
+
+fn Search.next_label(edit self, views: [View], seeds: [Seed]) -> Find? {
+  claim if result is some(found) { placing.was_seen(found.reading.text) }
+
+  for seed in seeds {
+    if @effort_left <= 0.0 { break }
+    if (@failures.get(seed) else 0.0) >= max_failures or not @tried.add(seed) { continue }
+    if @try_seed(views, seed) is some(found) { return found }
+  }
+
+  none
+}
+
+fn Search.try_seed(edit self, views: [View], seed: Seed) -> Find? {
+  claim if result is some(found) { placing.was_seen(found.reading.text) }
+
+  coarse = try views.get(seed.halvings)
+  @effort_left -= effort_to_guess
+  guess = try lattice.guess_at(coarse.picture, seed.tile)
+  taken = @taken.map(place => place.corners())
+  grown = lattice.grow(coarse.picture, seed.tile, guess, tile => {
+    is_on_any(taken, tile.center().times(coarse.scale))
+  })
+
+  @effort_left -= F64(grown.tiles_seen)
+  if grown.tiles.is_empty() { return none }
+
+  // Halving blurs the dots, so they're sampled at twice the size that they were found at.
+  fine = views[max(seed.halvings - 1, 0)]
+  @effort_left -= effort_to_place
+  found = placing.read_label(coarse, fine, grown, middle => is_on_any(taken, middle))
+  if found is none {
+    for tile in grown.tiles { @failures.get_or_insert(Seed { ..seed, tile }, 0.0) += 1.0 }
+  }
+
+  found
+}
+
+fn is_on_any(labels: [[Point; 4]], point: Point) -> Bool {
+  labels.any(corners => pose.is_inside(corners, point, 0.0))
+}

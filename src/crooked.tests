@@ -1,0 +1,51 @@
+import ./basement { Area, paint, painted }
+import ./camera { Shot, shoot, snapshot }
+import ./label
+import ./layout { Layout }
+import ./message { LabelText }
+import ./picture { Picture }
+import ./samples { drawn }
+
+fn sticker(text: LabelText) -> Picture {
+  drawn(label.encode(text, Layout { side: 7, protection: :medium }))
+}
+
+fn texts_in(image: Picture, known: [Pose] = []) -> List<LabelText> {
+  var unexplained = glance.of(image)
+  for place in known { unexplained.erase(place) }
+  find_labels(image, edit unexplained, known).map(found => found.reading.text)
+}
+
+test "a label is found whatever the size of its dots, and accounts for the whole glance" {
+  shot = Shot { width: 29.0 * each(3.5, 5.0, 7.5, 11.0, 17.0, 26.0), roll: 25.0, slant: 20.0 }
+  image = snapshot(sticker("WH-1"), shot, 120)
+  var unexplained = glance.of(image)
+  [found] = find_labels(image, edit unexplained, []) else panic("there's one label")
+  expect found.reading.text == "WH-1" and unexplained.is_plain()
+  expect texts_in(image, [found.pose]).is_empty()
+}
+
+test "a small label is found beside a large one that's ruined" {
+  var ruined = sticker("WH-0"), image = painted(700, 560, (_, _) => 120)
+  paint(edit ruined, Area { x: 4, y: 10, width: 21, height: 9 }, (x, y) => u8(255 * ((x + y) % 2)))
+  shoot(edit image, ruined, Shot { width: 400.0, roll: 10.0 }, Point { x: 270.0, y: 280.0 })
+  shoot(edit image, sticker("WH-1"), Shot { width: 90.0, roll: 50.0 }, Point { x: 600.0, y: 99.0 })
+  expect texts_in(image) == ["WH-1"]
+}
+
+test "labels that share a lattice are told apart, and the search stops at one that differs" {
+  odd = each(0, 4, 8)
+  var sheet = painted(3 * 29, 3 * 29, (_, _) => 255)
+  for at in 0..9 {
+    basement.stick(
+      edit sheet,
+      sticker(if at == odd { "WH-2" } else { "WH-1" }),
+      at % 3 * 29,
+      at / 3 * 29,
+    )
+  }
+
+  texts = texts_in(snapshot(sheet, Shot { width: 87.0 * 3.2, roll: 17.0 }, 120))
+  expect texts.has("WH-1") and texts.has("WH-2")
+  expect texts[..texts.size - 1].all(text => text == texts[0])
+}

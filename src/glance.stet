@@ -1,0 +1,151 @@
+// A quick look at a quarter of a photo's rows, which says where it isn't plain. A photo that's
+// plain around the labels that have been read needs no more searching.
+import ./edges { Tile, tile_size }
+import ./photo { Photo }
+import ./picture { Extent }
+import ./pose { Pose }
+import ./projection { Point }
+import ./view { Halvings }
+
+// Each row of tiles has a band through its middle, which is averaged in boxes to quiet the noise.
+const box_halvings = 2
+const box_size = 1 << box_halvings
+const band_top = (tile_size - box_size) / 2
+
+// There's a spot where the boxes on each side of one differ by as much as the faintest dots do.
+const min_step = 16
+
+// Noise may make this many spots.
+const stray_spots = 3
+
+// A place where a band crosses an edge.
+data Spot { at: Point, gets_lighter: Bool }
+
+// Its spots are listed from the top down.
+pub type Glance { width: Extent, height: Extent, spots: List<Spot> }
+
+pub fn of<P: Photo>(image: P) -> Glance {
+  (width, height) = (image.width(), image.height())
+  var spots = List<Spot>()
+  if height < tile_size { return Glance { width, height, spots } }
+
+  var band = List.filled(width * box_size, u8(0)), boxes = List.filled(width / box_size, u8(0))
+  for top in band_top..height - box_size + 1 by tile_size {
+    image.fetch(top * width, edit band)
+    view.shrink(band, width, box_halvings, edit boxes)
+    add_spots(boxes, F64(top + box_size / 2), edit spots)
+  }
+
+  Glance { width, height, spots }
+}
+
+// A blurred edge is a run of steps the same way, and gets one spot in its middle.
+fn add_spots(boxes: [u8], y: F64, edit spots: List<Spot>) {
+  var way = 0, start: Size = 0
+  for at in 1..boxes.size {
+    step = if at + 1 < boxes.size { Int(boxes[at + 1]) - Int(boxes[at - 1]) } else { 0 }
+    next_way = Int(step >= min_step) - Int(step <= -min_step)
+    if next_way == way { continue }
+    if way != 0 {
+      spots.push(Spot {
+        at: Point { x: (F64(start) + F64(at)) * F64(box_size / 2), y },
+        gets_lighter: way > 0,
+      })
+    }
+
+    (way, start) = (next_way, at)
+  }
+}
+
+// Forgets the spots that this label accounts for.
+pub fn Glance.erase(edit self, label: Pose) {
+  (corners, leeway) = (label.corners(), label.dot_pixels() + F64(box_size))
+  @spots.retain(spot => not pose.is_inside(corners, spot.at, leeway))
+}
+
+pub fn Glance.is_plain(self) -> Bool { @spots.size <= stray_spots }
+
+// A straight label has an edge that runs down this share of it, unless it's badly torn.
+const min_upright_share = 0.6
+
+// Whether an edge runs straight down through most of the bands that aren't plain. Those of dots
+// face both ways, and cancel out.
+pub fn Glance.has_upright_edge(self) -> Bool {
+  if @is_plain() { return false }
+  var counts = List.filled(@width / box_size + 2, 0.0), bands = 0.0, last_y = -1.0
+  for spot in @spots {
+    if spot.at.y != last_y { (bands, last_y) = (bands + 1.0, spot.at.y) }
+    column = (spot.at.x / F64(box_size)).to_int_clamped(0, counts.size - 2)
+    for edit count in counts[column..column + 2] {
+      count += if spot.gets_lighter { 1.0 } else { -1.0 }
+    }
+  }
+
+  counts.any(count => count.abs() >= min_upright_share * bands)
+}
+
+// A place to look for a label's dots: a tile of the photo once it's been halved some times.
+pub data Seed { halvings: Halvings, tile: Tile }
+
+// The tiles around a seed are this many pixels across. The smallest label is a little wider, even
+// at the fewest pixels to a dot, so a picture that's narrower has no seeds.
+const window_size = 3 * tile_size
+
+// A band crosses about this many edges in that window, if the dots are of a size that suits it. Far
+// fewer are a pipe's edge, or much larger dots.
+const best_crossings = 6.0
+const min_crossings = 1.5
+
+// Seeds that overlap tell much the same, so one in four goes ahead of its neighbors.
+const neighbor_handicap = 0.5
+
+// Returns the seeds, with the likeliest first.
+pub fn Glance.seeds(self) -> List<Seed> {
+  var ranked = List<(Int, Seed)>()
+  for halvings in 0..view.max_halvings {
+    scale = 1 << halvings
+    if @is_plain() or min(@width, @height) / scale < window_size { break }
+    counts = @counts_by_tile(halvings)
+    for row in 0..counts.size - 2 {
+      (above, middle, below) = (counts[row], counts[row + 1], counts[row + 2])
+      for column in 0..middle.size - 2 {
+        around =
+          blurred(blurred_at(above, column), blurred_at(middle, column), blurred_at(below, column))
+        crossings = 3.0 * F64(around) / F64(scale)
+        if crossings < min_crossings { continue }
+        handicap = if row % 2 == 0 and column % 2 == 0 { 0.0 } else { neighbor_handicap }
+        rank = ((crossings / best_crossings).ln().abs() + handicap) * 10.0
+        ranked.push((rank.to_int_clamped(0, 100), Seed { halvings, tile: Tile { column, row } }))
+      }
+    }
+  }
+
+  // Among equals, the larger dots go first, since they have fewer seeds.
+  ranked.reverse()
+  ranked.sort_by_int(((rank, _)) => rank)
+  ranked.map(((_, seed)) => seed)
+}
+
+// The seed's own tile counts the most, since a lattice grows from there.
+inline fn blurred(before: F32, own: F32, after: F32) -> F32 { (before + own + own + after) / 4.0 }
+
+inline fn blurred_at(counts: [F32], first: Size) -> F32 {
+  require first + 2 < counts.size
+
+  blurred(counts[first], counts[first + 1], counts[first + 2])
+}
+
+// How many spots each tile has, with a border of empty ones.
+fn Glance.counts_by_tile(self, halvings: Halvings) -> List<List<F32>> {
+  size = tile_size * (1 << halvings)
+  (columns, rows) = (@width.ceil_div(size), @height.ceil_div(size))
+  var counts = List.filled(rows + 2, List.filled(columns + 2, F32(0)))
+  for spot in @spots {
+    place = spot.at.times(1.0 / F64(size))
+    counts[1 + place.y.to_int_clamped(0, rows - 1)][
+      1 + place.x.to_int_clamped(0, columns - 1)
+    ] += 1.0
+  }
+
+  counts
+}
