@@ -6,16 +6,17 @@
 import ./agenda { Agenda, Job }
 import ./crop { Region }
 import ./frame { Span }
-import ./label { Reading }
 import ./message { LabelText }
 import ./photo { Photo }
+import ./placing { Find }
+import ./pose
 import ./profile { Pattern }
 import ./scan { Attempt, Sighting, Survey }
 import ./trial { Outline }
 import ./window { Range }
 
 // Labels that have the same text count as one.
-pub type Count = no_label | one(Reading) | several
+pub type Count = no_label | one(Find) | several
 
 // A region's first turn has a few outlines, which are nearly always right. Later ones have this
 // many.
@@ -33,15 +34,15 @@ const clear_prominence = 7.0
 const max_label_stretch = 1.4
 
 pub fn count_labels<P: Photo>(image: P) -> Count {
-  claim if succeeds and result is :one(sure) { scan.was_seen(sure.text) }
+  claim if succeeds and result is :one(sure) { scan.was_seen(sure.reading.text) }
 
   // No text is shown if another was found.
   claim if succeeds and result is :one(sure) {
     (every scan.find_label returned first {
-      (first.sighting?.reading.text else sure.text) == sure.text
+      (first.sighting?.reading.text else sure.reading.text) == sure.reading.text
     })
       and every take_turn returned later {
-        if later is some(seen) { seen.reading.text == sure.text }
+        if later is some(seen) { seen.reading.text == sure.reading.text }
       }
   }
 
@@ -54,7 +55,7 @@ pub fn count_labels<P: Photo>(image: P) -> Count {
 
   whole = scan.find_label(image)
   everything = Region.of_all(image)
-  var plan = Agenda(everything), shown = whole.sighting?.reading
+  var plan = Agenda(everything), shown = whole.sighting.map(first => find_of(first, everything))
   match whole.sighting {
     some(first) => plan.exclude(place_of(first, everything))
     none => {
@@ -67,18 +68,18 @@ pub fn count_labels<P: Photo>(image: P) -> Count {
   }
 
   while plan.next_job() is some(job) {
-    invariant if shown is some(sure) { scan.was_seen(sure.text) }
-    invariant if whole.sighting is some(first) { shown == first.reading }
+    invariant if shown is some(sure) { scan.was_seen(sure.reading.text) }
+    invariant if whole.sighting is some(first) { shown?.reading == first.reading }
     invariant every take_turn returned later {
-      if later is some(seen) { shown?.text == seen.reading.text }
+      if later is some(seen) { shown?.reading.text == seen.reading.text }
     }
 
     if not may_have_label(whole, job.region) { continue }
     sighting = take_turn(image, job, edit plan) else continue
     plan.exclude(place_of(sighting, job.region))
     match shown {
-      some(first) => if sighting.reading.text != first.text { return :several }
-      none => shown = sighting.reading
+      some(first) => if sighting.reading.text != first.reading.text { return :several }
+      none => shown = find_of(sighting, job.region)
     }
   }
 
@@ -155,6 +156,16 @@ fn cut(job: Job, patterns: (Pattern, Pattern), edit plan: Agenda) {
 fn may_have_label(seen: Survey, region: Region) -> Bool {
   profile.has_line(seen.column_grays, region.columns)
     and profile.has_line(seen.row_grays, region.rows)
+}
+
+fn find_of(sighting: Sighting, region: Region) -> Find {
+  across = shifted(sighting.across, region.columns)
+  place = pose.straight(sighting.reading.side, across, shifted(sighting.down, region.rows))
+  Find { reading: sighting.reading, seen: sighting.seen, pose: place }
+}
+
+fn shifted(span: Span, within: Range) -> Span {
+  Span { start: span.start + F64(within.start), end: span.end + F64(within.start) }
 }
 
 // Where a label is in the photo, if it was seen in a crop of this region.

@@ -6,6 +6,7 @@ import ./layout { Layout, Protection }
 import ./message { LabelText }
 import ./picture { Picture }
 import ./samples { drawn, worn_out }
+import ./projection
 
 // A label, and where it's stuck on a tank.
 data Stuck { image: Picture, x: Int, y: Int }
@@ -91,7 +92,7 @@ test "a picture has each label that would be read if the others weren't there" (
   texts[rng.below(texts.size)] = "WH-2"
   (image, readable) = tank_with(texts, edit rng)
   count = count_labels(image)
-  if count is :one(shown) { expect readable.all(text => text == shown.text) }
+  if count is :one(shown) { expect readable.all(text => text == shown.reading.text) }
   expect readable.is_empty() or count is not :no_label
 }
 
@@ -100,7 +101,7 @@ test "labels that all have the same text count as one" (seed: u32) {
   texts: List<LabelText> = List.filled(2 + rng.below(3), "WH-1")
   (image, readable) = tank_with(texts, edit rng)
   count = count_labels(image)
-  expect (count is :one(shown) and shown.text == "WH-1")
+  expect (count is :one(shown) and shown.reading.text == "WH-1")
     or (count is :no_label and readable.is_empty())
 }
 
@@ -116,7 +117,7 @@ test "labels are noticed when larger, ruined ones hide their frames" {
   stick(edit image, ruined, 270, 200)
   stick(edit image, small_label("WH-1", 2), 130, 130)
   expect scan.find_label(image).sighting is none
-  expect count_labels(image) is :one(shown) and shown.text == "WH-1"
+  expect count_labels(image) is :one(shown) and shown.reading.text == "WH-1"
 
   stick(edit image, small_label("WH-2", 2), 200, 130)
   expect scan.find_label(image).sighting is none
@@ -132,4 +133,15 @@ test "one odd label is noticed anywhere on a sheet of them" {
   }
 
   expect count_labels(sheet) is :several
+}
+
+test "a label that's found in a crop is placed in the whole picture, with the patches that it showed" {
+  var ruined = small_label("WH-0", 4), image = painted(390, 320, (_, _) => 200)
+  paint(edit ruined, Area { x: 16, y: 30, width: 84, height: 56 }, (_, _) => 90)
+  stick(edit image, ruined, 2, 2)
+  stick(edit image, ruined, 270, 200)
+  stick(edit image, small_label("WH-1", 2), 130, 140)
+  :one(shown) = count_labels(image) else panic("one is readable")
+  expect shown.seen == label.encode("WH-1", Layout { side: 7, protection: :medium })
+  expect shown.pose.corners()[0].minus(projection.Point { x: 130.0, y: 140.0 }).length() < 0.5
 }

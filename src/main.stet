@@ -100,7 +100,7 @@ fn read_label(file: cli.FileOrDash) -> u8 {
   // Nothing is shown but a text that was seen in this picture, with its checksum.
   claim before io.write_stdout(shown) {
     any search(_) returned :one(sure) {
-      shown == "{sure.text}\n".bytes and scan.was_seen(sure.text)
+      shown == "{sure.reading.text}\n".bytes and scan.was_seen(sure.reading.text)
     }
   }
 
@@ -116,7 +116,7 @@ fn read_label(file: cli.FileOrDash) -> u8 {
   }
 
   reading = match found {
-    :one(only) => only
+    :one(only) => only.reading
     :no_label => return io.report(
       exit_unreadable,
       "dotlabel: no label found, or it's too damaged to read; try cropping the picture to the label's printed edges",
@@ -137,7 +137,7 @@ fn read_label(file: cli.FileOrDash) -> u8 {
 
 // A file of the usual kind is read in place, a few rows at a time. Anything else is read whole.
 fn search(path: Path?) -> census.Count {
-  claim if succeeds and result is :one(sure) { scan.was_seen(sure.text) }
+  claim if succeeds and result is :one(sure) { scan.was_seen(sure.reading.text) }
 
   opened = if path is some(named) { open_if_regular(named) } else { io.open_stdin() }
   bytes = match take opened {

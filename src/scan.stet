@@ -3,6 +3,7 @@
 // wins.
 import ./drawing
 import ./frame { Frame, Span }
+import ./grid { Grid }
 import ./header
 import ./label { Reading }
 import ./layout { Side, max_side, min_side }
@@ -30,8 +31,9 @@ pub spec fn was_seen(text: Str) -> Bool {
   any Candidate.grid returned some(seen) { label.bears(seen, text) }
 }
 
-// A label that was read, and where its printed edges are, which may be off the photo.
-pub data Sighting { reading: Reading, across: Span, down: Span }
+// A label that was read, its patches as they were seen, and where its printed edges are, which may
+// be off the photo.
+pub data Sighting { reading: Reading, seen: Grid, across: Span, down: Span }
 
 // What a pass over the whole photo shows: the average gray of each column and row, the outlines
 // that those suggest, and a label if one has been read.
@@ -77,7 +79,7 @@ pub fn survey<P: Photo>(image: P) -> Survey {
   (column_grays, row_grays) = totals.averages()
   outlines = frame.find_lines(column_grays, row_grays).frames().map(outline_of)
   sighting = match first_reading(image, cropped) {
-    some((reading, _)) => sighted(improved(image, reading, whole_picture, outlines), whole_picture)
+    some((found, _)) => improved(image, sighted(found, whole_picture), whole_picture, outlines)
     none => none
   }
 
@@ -92,14 +94,17 @@ pub fn make_attempt<P: Photo>(image: P, outlines: [Outline], attempt: Attempt) -
 
   tried = outlines[attempt.first..attempt.end]
   candidates = trial.candidates(image, tried, attempt.smallest, attempt.largest)
-  (reading, index) = try first_reading(image, candidates)
+  (found, index) = try first_reading(image, candidates)
   winner = attempt.first + index
-  sighted(improved(image, reading, outlines[winner], outlines[winner + 1..]), outlines[winner])
+  improved(image, sighted(found, outlines[winner]), outlines[winner], outlines[winner + 1..])
 }
 
-fn sighted(take reading: Reading, used: Outline) -> Sighting {
+data Decoded { reading: Reading, seen: Grid }
+
+fn sighted(take found: Decoded, used: Outline) -> Sighting {
+  Decoded { reading, seen } = take found
   (across, down) = used.printed_edges(reading.side)
-  Sighting { reading, across, down }
+  Sighting { reading, seen, across, down }
 }
 
 fn outline_of(found: Frame) -> Outline {
@@ -127,7 +132,7 @@ fn attempts(outline_count: Size) -> List<Attempt> {
 }
 
 // Returns the reading of the first candidate that has one, and the index of its outline.
-fn first_reading<P: Photo>(image: P, take candidates: List<Candidate>) -> (Reading, Size)? {
+fn first_reading<P: Photo>(image: P, take candidates: List<Candidate>) -> (Decoded, Size)? {
   proved require are_candidates(candidates, image.width(), image.height(), trial.max_outlines)
 
   claim every count: Size {
@@ -138,11 +143,11 @@ fn first_reading<P: Photo>(image: P, take candidates: List<Candidate>) -> (Readi
     }
   }
 
-  claim if succeeds and result is some((sure, _)) { was_seen(sure.text) }
+  claim if succeeds and result is some((sure, _)) { was_seen(sure.reading.text) }
 
   thin_out(edit candidates, image)
   for candidate in candidates {
-    if read_label(image, candidate, none) is some(reading) { return (reading, candidate.outline) }
+    if read_label(image, candidate, none) is some(found) { return (found, candidate.outline) }
   }
 
   none
@@ -151,26 +156,28 @@ fn first_reading<P: Photo>(image: P, take candidates: List<Candidate>) -> (Readi
 // A frame that's a little off can still be read, but shows damage that isn't there. So this returns
 // the first reading with the least damage, among `best` and those of its size in other outlines.
 // `best` was read in `used`, and there's nothing to gain from an outline that's all but the same.
-fn improved<P: Photo>(image: P, take best: Reading, used: Outline, others: [Outline]) -> Reading {
+fn improved<P: Photo>(image: P, take best: Sighting, used: Outline, others: [Outline]) -> Sighting {
   require others.size <= trial.max_outlines
 
-  claim if succeeds { result.text == old best.text }
+  claim if succeeds { result.reading.text == old best.reading.text }
 
-  if best.spoiled_patches() == 0 { return best }
+  if best.reading.spoiled_patches() == 0 { return best }
 
-  outlines = others.filter(outline => not outline.is_like(used, best.side))
-  var candidates = trial.candidates(image, outlines, best.side, best.side)
-  candidates.retain(candidate => spoiled_headers(candidate) < best.spoiled_patches())
+  outlines = others.filter(outline => not outline.is_like(used, best.reading.side))
+  var candidates = trial.candidates(image, outlines, best.reading.side, best.reading.side)
+  candidates.retain(candidate => spoiled_headers(candidate) < best.reading.spoiled_patches())
   prove are_candidates(candidates, image.width(), image.height(), outlines.size)
   thin_out(edit candidates, image)
   prove are_candidates(candidates, image.width(), image.height(), outlines.size)
   for candidate in candidates {
-    if spoiled_headers(candidate) >= best.spoiled_patches() { continue }
-    reading = read_label(image, candidate, best.spoiled_patches()) else continue
+    if spoiled_headers(candidate) >= best.reading.spoiled_patches() { continue }
+    found = read_label(image, candidate, best.reading.spoiled_patches()) else continue
 
     // Another text is another label, which isn't where `used` says.
-    if reading.text != best.text { continue }
-    if reading.spoiled_patches() < best.spoiled_patches() { best = reading }
+    if found.reading.text != best.reading.text { continue }
+    if found.reading.spoiled_patches() < best.reading.spoiled_patches() {
+      best = sighted(found, outlines[candidate.outline])
+    }
   }
 
   best
@@ -199,10 +206,10 @@ fn thin_out<P: Photo>(edit candidates: List<Candidate>, image: P) {
 }
 
 // It may return none in place of a reading with `to_beat` or more spoiled patches.
-fn read_label<P: Photo>(image: P, candidate: Candidate, to_beat: Size?) -> Reading? {
+fn read_label<P: Photo>(image: P, candidate: Candidate, to_beat: Size?) -> Decoded? {
   proved require candidate.suits(image.width(), image.height())
 
-  claim if succeeds and result is some(sure) { was_seen(sure.text) }
+  claim if succeeds and result is some(sure) { was_seen(sure.reading.text) }
 
   // It doesn't give up on a grid that one of the guesses could repair, unless that can't win.
   claim before Candidate.grid(_, _, most) {
@@ -217,5 +224,6 @@ fn read_label<P: Photo>(image: P, candidate: Candidate, to_beat: Size?) -> Readi
     limit = max(limit, guess.layout.most_unknown() + 1)
   }
 
-  label.decode(try candidate.grid(image, min(limit, to_beat else limit)), candidate.guesses)
+  seen = try candidate.grid(image, min(limit, to_beat else limit))
+  Decoded { reading: try label.decode(seen, candidate.guesses), seen }
 }

@@ -29,7 +29,7 @@ fn found_in(image: Picture) -> Reading? {
   reading = first_in(image)
   count = census.count_labels(image)
   expect count is not :several
-  if reading is some(sure) { expect count == :one(sure) }
+  if reading is some(sure) { expect count is :one(shown) and shown.reading == sure }
   reading
 }
 
