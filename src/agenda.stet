@@ -15,6 +15,10 @@ pub type Agenda {
   jobs: Deque<Job>,
   long_shots: Deque<Job>,
   effort_left: Size,
+
+  // A crooked label's bounds may take in part of a straight one, so it's only excluded once the
+  // rest of the search is over. Then it no longer hides the lines of those around it.
+  crooked_labels: List<Region>,
 }
 
 // This is the smallest label's patches, at a pixel for each dot.
@@ -30,13 +34,14 @@ const trials_per_row = 2
 const min_patience = 140_000
 const pixels_per_patience = 86
 
-pub fn Agenda.new(photo: Region) -> Agenda {
+pub fn Agenda.new(photo: Region, crooked_labels: [Region] = []) -> Agenda {
   Agenda {
     photo,
     free: [photo],
     jobs: Deque(),
     long_shots: Deque(),
     effort_left: patience_for(photo),
+    crooked_labels,
   }
 }
 
@@ -50,6 +55,12 @@ pub fn Agenda.add(edit self, take job: Job) {
 }
 
 pub fn Agenda.next_job(edit self) -> Job? {
+  if @next_waiting() is some(job) { return job }
+  for label in replace(edit @crooked_labels, []) { @exclude(label) }
+  @next_waiting()
+}
+
+fn Agenda.next_waiting(edit self) -> Job? {
   if @effort_left == 0 { return none }
   if @jobs.is_empty() and @effort_left > patience_for(@photo) * 3 / 5 {
     return @long_shots.pop_front()

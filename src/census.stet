@@ -3,16 +3,22 @@
 // The search in scan.stet goes by a few lines in the averages of a whole photo, and stops at one
 // label. So once it has read one, it's run again on crops of all that lies around that.
 // Labels can also hide each other's lines, so a region is cut in two where they seem to meet.
+//
+// That only finds labels that are straight, or very nearly. The search in crooked.stet finds the
+// rest, and the two have to agree.
 import ./agenda { Agenda, Job }
+import ./crooked
 import ./crop { Region }
 import ./frame { Span }
+import ./glance
 import ./message { LabelText }
 import ./photo { Photo }
 import ./placing { Find }
-import ./pose
+import ./pose { Pose }
 import ./profile { Pattern }
 import ./scan { Attempt, Sighting, Survey }
 import ./trial { Outline }
+import ./view
 import ./window { Range }
 
 // Labels that have the same text count as one.
@@ -33,29 +39,93 @@ const clear_prominence = 7.0
 // How many times as far one label's lines may reach one way as the other.
 const max_label_stretch = 1.4
 
-pub fn count_labels<P: Photo>(image: P) -> Count {
-  claim if succeeds and result is :one(sure) { scan.was_seen(sure.reading.text) }
+// Whether either search sampled a grid that bears this text, with its checksum.
+pub spec fn was_seen(text: Str) -> Bool { scan.was_seen(text) or placing.was_seen(text) }
 
-  // No text is shown if another was found.
+pub fn count_labels<P: Photo>(image: P) -> Count {
+  claim if succeeds and result is :one(sure) { was_seen(sure.reading.text) }
+
+  // No text is shown if another was found, straight or crooked.
   claim if succeeds and result is :one(sure) {
     (every scan.find_label returned first {
       (first.sighting?.reading.text else sure.reading.text) == sure.reading.text
     })
-      and every take_turn returned later {
-        if later is some(seen) { seen.reading.text == sure.reading.text }
+      and (every crooked.find_labels returned finds {
+        every found in finds { found.reading.text == sure.reading.text }
+      })
+      and every count_straight returned counted {
+        counted is not :several
+          and if counted is :one(found) { found.reading.text == sure.reading.text }
       }
   }
 
   // A picture is only refused as more than one if two different texts passed their checksums.
   claim if succeeds and result is :several {
     any a: LabelText {
-      any b: LabelText { a != b and scan.was_seen(a) and scan.was_seen(b) }
+      any b: LabelText { a != b and was_seen(a) and was_seen(b) }
     }
   }
 
-  whole = scan.find_label(image)
+  // Each search is slowest on the other's labels, so the likelier one goes first.
+  var unexplained = glance.of(image), known = List<Pose>()
+  whole = if unexplained.has_upright_edge() { some(scan.find_label(image)) } else { none }
+  if whole?.sighting is some(first) {
+    place = find_of(first, Region.of_all(image)).pose
+    unexplained.erase(place)
+    known.push(place)
+  }
+
+  finds = crooked.find_labels(image, edit unexplained, known)
+  if finds.any(found => found.reading.text != finds[0].reading.text) { return :several }
+
+  // A straight label's repair report always comes from the straight search.
+  askew = finds.filter(found => not found.pose.is_straight())
+  if whole?.sighting is none and 0 < askew.size == finds.size and unexplained.is_plain() {
+    return :one(finds[0])
+  }
+
+  places = askew.map(found => view.region_of(image, found.pose, 0.0))
+  straight = count_straight(image, whole else scan.find_label(image), places)
+  other = finds.first() else return straight
+  match take straight {
+    :no_label => :one(other)
+    :one(shown) => if shown.reading.text == other.reading.text { :one(shown) } else { :several }
+    :several => :several
+  }
+}
+
+// Carries on from a search of the whole photo. The crooked labels that have been read are at
+// `others`.
+fn count_straight<P: Photo>(image: P, whole: Survey, others: [Region]) -> Count {
+  claim if succeeds and result is :one(sure) {
+    scan.was_seen(sure.reading.text) or whole.sighting?.reading.text == sure.reading.text
+  }
+
+  // No text is shown if another was found.
+  claim if succeeds and result is :no_label { whole.sighting is none }
+  claim if succeeds and result is not :several {
+    every take_turn returned later {
+      if later is some(seen) {
+        result is :one(sure) and seen.reading.text == sure.reading.text
+      }
+    }
+  }
+
+  claim if succeeds and result is :one(sure) and whole.sighting is some(first) {
+    sure.reading == first.reading
+  }
+
+  claim if succeeds and result is :several {
+    any a: LabelText {
+      any b: LabelText {
+        a != b and (scan.was_seen(a) or whole.sighting?.reading.text == a) and scan.was_seen(b)
+      }
+    }
+  }
+
   everything = Region.of_all(image)
-  var plan = Agenda(everything), shown = whole.sighting.map(first => find_of(first, everything))
+  var plan = Agenda(everything, others)
+  var shown = whole.sighting.map(first => find_of(first, everything))
   match whole.sighting {
     some(first) => plan.exclude(place_of(first, everything))
     none => {
@@ -68,7 +138,10 @@ pub fn count_labels<P: Photo>(image: P) -> Count {
   }
 
   while plan.next_job() is some(job) {
-    invariant if shown is some(sure) { scan.was_seen(sure.reading.text) }
+    invariant if shown is some(sure) {
+      scan.was_seen(sure.reading.text) or whole.sighting?.reading.text == sure.reading.text
+    }
+
     invariant if whole.sighting is some(first) { shown?.reading == first.reading }
     invariant every take_turn returned later {
       if later is some(seen) { shown?.reading.text == seen.reading.text }

@@ -11,7 +11,6 @@ import ./layout { Layout, Protection }
 import ./message { LabelText }
 import ./photo { Photo }
 import ./picture { Extent, Zoom }
-import ./scan
 
 // This covers the whole program, and all that it calls.
 must not panic
@@ -100,7 +99,7 @@ fn read_label(file: cli.FileOrDash) -> u8 {
   // Nothing is shown but a text that was seen in this picture, with its checksum.
   claim before io.write_stdout(shown) {
     any search(_) returned :one(sure) {
-      shown == "{sure.reading.text}\n".bytes and scan.was_seen(sure.reading.text)
+      shown == "{sure.reading.text}\n".bytes and census.was_seen(sure.reading.text)
     }
   }
 
@@ -137,7 +136,7 @@ fn read_label(file: cli.FileOrDash) -> u8 {
 
 // A file of the usual kind is read in place, a few rows at a time. Anything else is read whole.
 fn search(path: Path?) -> census.Count {
-  claim if succeeds and result is :one(sure) { scan.was_seen(sure.reading.text) }
+  claim if succeeds and result is :one(sure) { census.was_seen(sure.reading.text) }
 
   opened = if path is some(named) { open_if_regular(named) } else { io.open_stdin() }
   bytes = match take opened {

@@ -1,9 +1,12 @@
 // These tests run the real main on a simulated machine.
 import server/scenarios { CommandResult, read_file_bytes, run_command, start_command, write_file }
 import ./basement
+import ./camera { Shot }
 import ./patch
 import ./picture { Picture }
+import ./projection { Point }
 import ./samples
+import ./scan
 
 fn with_tool(scene: fn()) { scenarios.run(main, autostart: false, scene) }
 
@@ -231,5 +234,57 @@ test "a blank picture has no label, and nor does one column" with scenarios {
     write_file("column.pgm", "P2\n1 60\n5\n{"0\n5\n".repeat(30)}")
     expect run_command("read blank.pgm") == refusal(1, unread)
     expect run_command("read column.pgm") == refusal(1, unread)
+  })
+}
+
+// Writes a text PGM of ten levels, with each label's middle at its x and y.
+fn write_snapshot(name: Str, width: Int, height: Int, labels: [(Picture, Shot, F64, F64)]) {
+  var image = basement.painted(width, height, (_, _) => 170)
+  for (each_label, shot, x, y) in labels {
+    camera.shoot(edit image, each_label, shot, Point { x, y })
+  }
+
+  levels = image.pixels.map(pixel => "{(Int(pixel) * 9 + 127) / 255}").join(" ")
+  write_file(name, "P2\n{width} {height}\n9\n{levels}\n")
+}
+
+test "a label that's a few degrees off is read, with no repair report" with scenarios {
+  with_tool(() => {
+    shot = Shot { width: 93.0, roll: 4.0 }
+    write_snapshot("a.pgm", 110, 110, [(sticker("WH-204817", :medium), shot, 55.0, 55.0)])
+    expect run_command("read a.pgm") == CommandResult { stdout: "WH-204817\n" }
+  })
+}
+
+test "a worn label is read at a slant, and the report counts its wear alone" with scenarios {
+  with_tool(() => {
+    shot = Shot { width: 104.0, roll: 130.0, slant: 25.0, slant_toward: 80.0 }
+    write_snapshot("a.pgm", 142, 142, [(sticker("WH-204817", :medium, wrong: 7), shot, 71.0, 68.0)])
+    expect run_command("read -", input: read_file_bytes("a.pgm") else never)
+      == CommandResult { stdout: "WH-204817\n", stderr: "repaired patches: 0 unknown, 7 wrong\n" }
+  })
+}
+
+fn write_straight_and_crooked() {
+  write_snapshot("a.pgm", 213, 118, [
+    (sticker("WH-204817", :medium), Shot { width: 87.0 }, 49.5, 49.5),
+    (sticker("WH-377120", :medium), Shot { width: 90.0, roll: -12.0 }, 153.0, 59.0),
+  ])
+}
+
+test "a crooked label stops its straight neighbor from being shown" with scenarios {
+  with_tool(() => {
+    write_straight_and_crooked()
+    expect run_command("read a.pgm")
+      == refusal(1, "more than one label found; crop the picture to one")
+  })
+}
+
+test "a crooked mirror image isn't read" with scenarios {
+  with_tool(() => {
+    upright = sticker("WH-204817", :medium)
+    mirrored = basement.painted(58, 58, (x, y) => upright.pixels[y * 58 + 57 - x])
+    write_snapshot("a.pgm", 118, 118, [(mirrored, Shot { width: 93.0, roll: 10.0 }, 59.0, 59.0)])
+    expect run_command("read a.pgm") == refusal(1, unread)
   })
 }

@@ -71,7 +71,9 @@ fn squares_between(across: Rises, down: Rises) -> List<Square> {
     for right in rights {
       width = right.at - left.at
       side = side_within(width) else continue
-      for top in bottoms.map(bottom => Line { ..bottom, at: bottom.at - width }) + tops {
+      var ends = bottoms.map(bottom => Line { ..bottom, at: bottom.at - width })
+      ends.extend(tops)
+      for top in ends {
         corner = Point { x: left.at - F64(inset), y: top.at - F64(inset) }
         found.push(Square { corner, side, strength: left.strength + right.strength + top.strength })
       }

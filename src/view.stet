@@ -41,14 +41,17 @@ pub fn of<P: Photo>(image: P, region: Region, halvings: Halvings) -> View? {
 // Returns a view of a label and a patch's width around it, which is halved as far as it can be
 // while each dot keeps this many pixels.
 pub fn around<P: Photo>(image: P, place: Pose, dot_pixels: F64) -> View? {
+  region = region_of(image, place, 3.0 * place.dot_pixels())
+  of(image, region, (place.dot_pixels() / dot_pixels).log2().to_int_clamped(0, max_halvings))
+}
+
+// The part of the photo that has a label, and this many pixels around it.
+pub fn region_of<P: Photo>(image: P, place: Pose, margin: F64) -> Region {
   (across, down) = place.bounds()
-  margin = 3.0 * place.dot_pixels()
-  region = Region {
+  Region {
     columns: lines_near(across, margin, image.width()),
     rows: lines_near(down, margin, image.height()),
   }
-
-  of(image, region, (place.dot_pixels() / dot_pixels).log2().to_int_clamped(0, max_halvings))
 }
 
 fn lines_near(span: Span, margin: F64, extent: Extent) -> Range {
