@@ -11,11 +11,13 @@ import ./crooked
 import ./crop { Region }
 import ./frame { Span }
 import ./glance
+import ./lattice
 import ./message { LabelText }
 import ./photo { Photo }
 import ./placing { Find }
 import ./pose { Pose }
 import ./profile { Pattern }
+import ./ruling
 import ./scan { Attempt, Sighting, Survey }
 import ./trial { Outline }
 import ./view
@@ -70,9 +72,11 @@ pub fn count_labels<P: Photo>(image: P) -> Count {
   var unexplained = glance.of(image), known = List<Pose>()
   whole = if unexplained.has_upright_edge() { some(scan.find_label(image)) } else { none }
   if whole?.sighting is some(first) {
-    place = find_of(first, Region.of_all(image)).pose
-    unexplained.erase(place)
-    known.push(place)
+    found = find_of(first, Region.of_all(image))
+    if is_settled(image, found) {
+      unexplained.erase(found.pose)
+      known.push(found.pose)
+    }
   }
 
   finds = crooked.find_labels(image, edit unexplained, known)
@@ -89,9 +93,34 @@ pub fn count_labels<P: Photo>(image: P) -> Count {
   other = finds.first() else return straight
   match take straight {
     :no_label => :one(other)
-    :one(shown) => if shown.reading.text == other.reading.text { :one(shown) } else { :several }
+    :one(shown) => if shown.reading.text == other.reading.text {
+      :one(truest(shown, askew))
+    } else {
+      :several
+    }
     :several => :several
   }
+}
+
+// A label that's a little off straight can still be read as straight, but then shows wear that
+// isn't there. This returns false if that may have happened, so that the crooked search reads it
+// too.
+fn is_settled<P: Photo>(image: P, found: Find) -> Bool {
+  if found.reading.spoiled_patches() == 0 or found.pose.dot_pixels() < ruling.min_pitch {
+    return true
+  }
+
+  lattice.refit_in(image, found.pose) is some(refitted) and refitted.is_straight()
+}
+
+// Returns the crooked search's reading of the same label, if it has one that shows no more wear.
+fn truest(shown: Find, askew: [Find]) -> Find {
+  claim result == shown or askew.has(result)
+
+  askew.first_where(found => {
+    shown.pose.covers(found.pose.center())
+      and found.reading.spoiled_patches() <= shown.reading.spoiled_patches()
+  }) else shown
 }
 
 // Carries on from a search of the whole photo. The crooked labels that have been read are at

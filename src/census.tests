@@ -1,5 +1,6 @@
 import random
-import ./basement { Area, paint, painted, resized, rotated, stick }
+import ./basement { Area, paint, painted, photographed, resized, rotated, stick }
+import ./camera { Shot }
 import ./drawing
 import ./label
 import ./layout { Layout, Protection }
@@ -7,6 +8,7 @@ import ./message { LabelText }
 import ./picture { Picture }
 import ./samples { drawn, worn_out }
 import ./projection
+import ./patch
 
 // A label, and where it's stuck on a tank.
 data Stuck { image: Picture, x: Int, y: Int }
@@ -144,4 +146,20 @@ test "a label that's found in a crop is placed in the whole picture, with the pa
   :one(shown) = count_labels(image) else panic("one is readable")
   expect shown.seen == label.encode("WH-1", Layout { side: 7, protection: :medium })
   expect shown.pose.corners()[0].minus(projection.Point { x: 130.0, y: 140.0 }).length() < 0.5
+}
+
+test "a label that's slightly off straight shows its own wear, and no more" {
+  roll = each(0.0, 0.1, -0.3, 0.7, -1.0, 1.5, 2.0, -3.0, 89.0)
+  (side, wrong) = each((9, 0), (9, 5), (20, 0))
+  chosen = Layout { side, protection: :extreme }
+  var patches = label.encode("WH-1", chosen), rng = random.new(1)
+  for at in chosen.block(0).first_items(wrong) {
+    patches.patches[at] = patch.of_byte(~(patch.to_byte(patches.patches[at]) else never))
+  }
+
+  shot = Shot { width: 3.3 * F64(drawing.width_in_dots(side)), roll }
+  image = photographed(camera.snapshot(drawn(patches), shot, 150), edit rng)
+  expect count_labels(image) is :one(shown)
+    and shown.reading
+      == label.Reading { text: "WH-1", side, wrong_patches: wrong, unknown_patches: 0 }
 }

@@ -2,6 +2,7 @@
 // goes. Every edge on the label helps, so this needs no corner, and goes around tears and rust.
 import ./edges { Edge, Tile }
 import ./fit { Crossing, Fit }
+import ./photo { Photo }
 import ./picture { Picture }
 import ./pose { Pose }
 import ./projection { Point, Projection }
@@ -117,6 +118,7 @@ fn Frontier.next_ring(edit self) -> (Size, List<Tile>)? {
 const refit_lines = 20
 const refit_rounds = 3
 const min_refit_tiles = 4
+const refit_dot_pixels = 3.0
 
 // Corrects a pose that's nearly right, by the edges on that label alone. Returns none if too few of
 // them agree.
@@ -142,6 +144,13 @@ pub fn refit(seen: View, place: Pose) -> Pose? {
   }
 
   Pose { side: place.side, to_photo: to_dots.then(from_middle).inverse().then(seen.to_photo()) }
+}
+
+// Like `refit`, and fetches just what that needs.
+pub fn refit_in<P: Photo>(image: P, place: Pose) -> Pose? {
+  claim if succeeds and result is some(better) { better.side == place.side }
+
+  refit(try view.around(image, place, refit_dot_pixels), place)
 }
 
 // Returns some tiles that are spread evenly from the label's frame inward, and their edges on it.
