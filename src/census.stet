@@ -110,7 +110,7 @@ fn is_settled<P: Photo>(image: P, found: Find) -> Bool {
     return true
   }
 
-  lattice.refit_in(image, found.pose) is some(refitted) and refitted.is_straight()
+  lattice.refit_straight(image, found.pose) is some(refitted) and refitted.is_straight()
 }
 
 // Returns the crooked search's reading of the same label, if it has one that shows no more wear.

@@ -9,10 +9,9 @@ import ./projection { Point }
 import ./view { View }
 import ./lattice
 
-// Effort is counted in tiles whose edges are found. The other steps take about as long as this
+// Effort is counted in tiles whose edges are found. A first guess takes about as long as this
 // many.
 const effort_to_guess = 15.0
-const effort_to_place = 400.0
 
 // How much effort may go by without finding a label. It's about a tenth of a second, and a photo of
 // over 12 megapixels gets more in proportion.
@@ -84,13 +83,13 @@ fn Search.try_seed(edit self, views: [View], seed: Seed) -> Find? {
     is_on_any(taken, tile.center().times(coarse.scale))
   })
 
-  @effort_left -= F64(grown.tiles_seen)
+  @effort_left -= grown.tiles_seen
   if grown.tiles.is_empty() { return none }
 
   // Halving blurs the dots, so they're sampled at twice the size that they were found at.
   fine = views[max(seed.halvings - 1, 0)]
-  @effort_left -= effort_to_place
-  found = placing.read_label(coarse, fine, grown, middle => is_on_any(taken, middle))
+  found =
+    placing.read_label(coarse, fine, grown, middle => is_on_any(taken, middle), edit @effort_left)
   if found is none {
     for tile in grown.tiles { @failures.get_or_insert(Seed { ..seed, tile }, 0.0) += 1.0 }
   }

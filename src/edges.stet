@@ -82,32 +82,41 @@ pub simd fn find(image: Picture, tile: Tile, edit found: List<Edge>) {
 
   least = max(min_slope, min_slope_share * steepest)
   for y in 1..tile_size + 1 {
-    for x in 1..tile_size + 1 {
-      (dx, dy, here) = (across[y][x], down[y][x], steepness[y][x])
-      if here < least { continue }
+    // Nothing here branches, so that a row is done in vectors.
+    var peak_bits = u32(0), offsets = [F32(0); tile_size]
+    for k in 0..tile_size {
+      (dx, dy, here) = (across[y][k + 1], down[y][k + 1], steepness[y][k + 1])
       is_along_row = dx.abs() >= dy.abs()
-      (before, after, beside) = if is_along_row {
-        (
-          across[y][x - 1] / dx,
-          across[y][x + 1] / dx,
-          max(steepness[y - 1][x], steepness[y + 1][x]),
-        )
-      } else {
-        (down[y - 1][x] / dy, down[y + 1][x] / dy, max(steepness[y][x - 1], steepness[y][x + 1]))
-      }
+      share = 1.0 / choose(is_along_row, dx, dy)
+      before = share * choose(is_along_row, across[y][k], down[y - 1][k + 1])
+      after = share * choose(is_along_row, across[y][k + 2], down[y + 1][k + 1])
+      one_side = choose(is_along_row, steepness[y - 1][k + 1], steepness[y][k])
+      other_side = choose(is_along_row, steepness[y + 1][k + 1], steepness[y][k + 2])
+      beside = min_share_of_neighbor * choose(one_side > other_side, one_side, other_side)
+      is_peak = (here >= least) & (here >= beside) & (before < 1.0) & (after <= 1.0)
+      peak_bits |= if is_peak { u32(1) << k } else { 0 }
+      offsets[k] = peak_between(before, after)
+    }
 
-      if not (before < 1.0 and after <= 1.0) or here < min_share_of_neighbor * beside { continue }
-      offset = F64(peak_between(before, after))
-      middle = Point { x: F64(left + x) - 0.5, y: F64(top + y) - 0.5 }
+    while peak_bits != 0 {
+      k = peak_bits.trailing_zeros() % tile_size
+      peak_bits &= peak_bits - 1
+      (dx, dy, here) = (across[y][k + 1], down[y][k + 1], steepness[y][k + 1])
+      shift_across = offsets[k] * F32(Int(dx.abs() >= dy.abs()))
       found.push(Edge {
-        at: middle.plus(
-          if is_along_row { Point { x: offset, y: 0.0 } } else { Point { x: 0.0, y: offset } }
-        ),
-        toward_light: Point { x: F64(dx / here), y: F64(dy / here) },
+        at: Point {
+          x: F64(left + k) + F64(0.5 + shift_across),
+          y: F64(top + y - 1) + F64(0.5 + offsets[k] - shift_across),
+        },
+        toward_light: Point { x: F64(dx), y: F64(dy) }.times(F64(1.0 / here)),
         weight: F64(here / steepest),
       })
     }
   }
+}
+
+inline fn choose(is_first: Bool, first: F32, second: F32) -> F32 {
+  if is_first { first } else { second }
 }
 
 // The top of the parabola through a slope of 1 and those on each side, in pixels from the middle

@@ -1,6 +1,6 @@
 // Corrects a projection from pixels to dots, so that a picture's edges fall between the dots. It's
 // a least-squares fit, to which a tile is only added if most of its edges are nearly there already.
-import ./edges { Edge, Tile }
+import ./edges { Edge }
 import ./projection { Point, Projection }
 import ./ruling { min_alignment }
 
@@ -16,15 +16,16 @@ const tolerance = 0.25
 const min_crossings = 8
 const min_agreement = 0.6
 
-// Lists the edges that are on lines, and returns whether the tile agrees.
-pub fn match_edges(
+// Takes a tile's middle and its edges. Lists those that are on lines, and returns whether it
+// agrees.
+pub simd fn match_edges(
   to_dots: Projection,
-  tile: Tile,
+  center: Point,
   found: [Edge],
   edit crossings: List<Crossing>,
 ) -> Bool {
   crossings.clear()
-  (right, down) = to_dots.steps_at(tile.center())
+  (right, down) = to_dots.steps_at(center)
   (x_axis, y_axis) =
     (Point { x: right.x, y: down.x }.unit(), Point { x: right.y, y: down.y }.unit())
   var total = 0.0, agreeing = 0.0
@@ -50,42 +51,59 @@ const unknowns = 8
 // How hard each of them is held at zero, for want of edges. The last two are the perspective.
 const stiffness = [16.0, 16.0, 0.1, 16.0, 16.0, 0.1, 4000.0, 4000.0]
 
-// Each of the normal equations ends with its right-hand side.
-pub type Fit { first_guess: Projection, equations: [[F64; unknowns + 1]; unknowns] }
+// It keeps the normal equations, and their right-hand sides.
+pub type Fit {
+  first_guess: Projection,
+  equations: [[F64; unknowns]; unknowns],
+  misses: [F64; unknowns],
+}
 
 // The guess should have dot (0, 0) among the edges, since that's where it's held.
 pub fn Fit.new(first_guess: Projection) -> Fit {
-  var equations = [[0.0; unknowns + 1]; unknowns]
+  var equations = [[0.0; unknowns]; unknowns]
   for i in 0..unknowns { equations[i][i] = stiffness[i] }
-  Fit { first_guess, equations }
+  Fit { first_guess, equations, misses: [0.0; unknowns] }
 }
 
-pub fn Fit.add(edit self, crossings: [Crossing]) {
+pub simd fn Fit.add(edit self, crossings: [Crossing]) {
   for crossing in crossings {
-    (dot, line) = (@first_guess.of(crossing.at), crossing.line)
-    (first, miss) = if crossing.is_upright { (0, line - dot.x) } else { (3, line - dot.y) }
-    places = [first, first + 1, first + 2, 6, 7, unknowns]
-    terms = [dot.x, dot.y, 1.0, -line * dot.x, -line * dot.y, miss]
-    for i in 0..5 {
-      weighted = crossing.rise.abs() * terms[i]
-      for j in i..6 { @equations[places[i]][places[j]] += weighted * terms[j] }
+    (dot, line, weight) = (@first_guess.of(crossing.at), crossing.line, crossing.rise.abs())
+    upright = F64(Int(crossing.is_upright))
+    level = 1.0 - upright
+    miss = line - upright * dot.x - level * dot.y
+    terms = [
+      upright * dot.x,
+      upright * dot.y,
+      upright,
+      level * dot.x,
+      level * dot.y,
+      level,
+      -line * dot.x,
+      -line * dot.y,
+    ]
+
+    for i in 0..unknowns {
+      for j in 0..unknowns { @equations[i][j] += weight * terms[i] * terms[j] }
     }
+
+    for i in 0..unknowns { @misses[i] += weight * miss * terms[i] }
   }
 }
 
-// The equations are symmetric, so only their upper half is kept, and they need no pivoting.
+// The equations are symmetric and positive, so they need no pivoting.
 pub fn Fit.solved(self) -> Projection {
-  var rows = @equations
+  var rows = @equations, misses = @misses
   for i in 0..unknowns {
     for below in i + 1..unknowns {
       factor = rows[i][below] / rows[i][i]
-      for j in below..unknowns + 1 { rows[below][j] -= factor * rows[i][j] }
+      for j in below..unknowns { rows[below][j] -= factor * rows[i][j] }
+      misses[below] -= factor * misses[i]
     }
   }
 
   var found = [0.0; unknowns]
   for i in reverse 0..unknowns {
-    var rest = rows[i][unknowns]
+    var rest = misses[i]
     for j in i + 1..unknowns { rest -= rows[i][j] * found[j] }
     found[i] = rest / rows[i][i]
   }

@@ -38,6 +38,6 @@ test "a tile agrees if its edges are on the lines, and face across them" {
   toward_light = Point { x: -facing.to_radians().cos(), y: facing.to_radians().sin() }
   found = List.filled_by(16, y => Edge { at: Point { x, y: F64(y) }, toward_light, weight: 1.0 })
   var crossings = List<Crossing>()
-  expect match_edges(graph_paper, Tile { column: 0, row: 0 }, found, edit crossings) == agrees
+  expect match_edges(graph_paper, Point { x: 8.0, y: 8.0 }, found, edit crossings) == agrees
   expect crossings.all(one => one.is_upright and one.line == 2.0 and one.rise == -1.0)
 }

@@ -1,7 +1,10 @@
 // Follows the lines between a label's dots outward from one tile, correcting the projection as it
 // goes. Every edge on the label helps, so this needs no corner, and goes around tears and rust.
+import ./crop { Region }
 import ./edges { Edge, Tile }
 import ./fit { Crossing, Fit }
+import ./frame { Span }
+import ./layout
 import ./photo { Photo }
 import ./picture { Picture }
 import ./pose { Pose }
@@ -18,13 +21,23 @@ pub type Rises = [F64; 2 * max_reach + 1]
 pub data Lattice {
   to_dots: Projection,  // from the view's pixels
   tiles: List<Tile>,    // These agree with it.
-  tiles_seen: Size,
+  tiles_seen: F64,      // how many times edges were found
   upright_rises: Rises,
   level_rises: Rises,
 }
 
 // How many tiles in a row may disagree, or be blank, before that way is given up.
 const max_gap = 3
+
+// Once this many tiles agree, fewer and fewer of the rest are looked at, down to this share. Those
+// are scattered, so that no side of the frame can run between them.
+const plenty_of_tiles = 400.0
+const min_sampled_share = 0.125
+
+fn is_sampled(tile: Tile, agreeing: Size) -> Bool {
+  lot = F64(layout.scramble(u32.wrap(tile.row * 65_599 + tile.column))) / 256.0
+  lot < min_sampled_share or lot * F64(agreeing) < plenty_of_tiles
+}
 
 // Returns a first guess from the tile and those around it, with dot (0, 0) in the tile.
 pub fn guess_at(image: Picture, seed: Tile) -> Projection? {
@@ -38,7 +51,7 @@ pub fn grow(image: Picture, seed: Tile, guess: Projection, is_taken: fn(Tile) ->
   var grown = Lattice {
     to_dots: guess,
     tiles: [],
-    tiles_seen: 0,
+    tiles_seen: 0.0,
     upright_rises: [0.0; 2 * max_reach + 1],
     level_rises: [0.0; 2 * max_reach + 1],
   }
@@ -49,9 +62,15 @@ pub fn grow(image: Picture, seed: Tile, guess: Projection, is_taken: fn(Tile) ->
     for tile in ring {
       dot = grown.to_dots.of(tile.center())
       if not (max(dot.x.abs(), dot.y.abs()) <= F64(max_reach)) { continue }
+      if not is_sampled(tile, grown.tiles.size) {
+        frontier.add_around(image, tile, gap + 1)
+        continue
+      }
+
       found.clear()
       edges.find(image, tile, edit found)
-      agrees = fit.match_edges(grown.to_dots, tile, found, edit crossings)
+      grown.tiles_seen += 1.0
+      agrees = fit.match_edges(grown.to_dots, tile.center(), found, edit crossings)
       if agrees {
         fitted.add(crossings)
         grown.tiles.push(tile)
@@ -68,7 +87,6 @@ pub fn grow(image: Picture, seed: Tile, guess: Projection, is_taken: fn(Tile) ->
     grown.to_dots = fitted.solved()
   }
 
-  grown.tiles_seen = frontier.gaps.size
   grown
 }
 
@@ -114,10 +132,10 @@ fn Frontier.next_ring(edit self) -> (Size, List<Tile>)? {
   none
 }
 
-// A refit looks at about this many tiles across and down, and has this many rounds.
-const refit_lines = 20
+// A refit looks at up to this many tiles across and down, and has this many rounds.
+const refit_lines = 13
 const refit_rounds = 3
-const min_refit_tiles = 4
+const min_refit_tiles = 4.0
 const refit_dot_pixels = 3.0
 
 // Corrects a pose that's nearly right, by the edges on that label alone. Returns none if too few of
@@ -125,56 +143,79 @@ const refit_dot_pixels = 3.0
 pub fn refit(seen: View, place: Pose) -> Pose? {
   claim if result is some(better) { better.side == place.side }
 
+  refit_to(pieces_in(seen, place), place)
+}
+
+// Like `refit` for a straight pose. To save time, it only fetches a few strips across the label.
+pub fn refit_straight<P: Photo>(image: P, place: Pose) -> Pose? {
+  claim if succeeds and result is some(better) { better.side == place.side }
+
+  halvings = view.halvings_for(place, refit_dot_pixels)
+  reach = F64(edges.tile_size * (1 << halvings)) / 2.0
+  columns = view.region_of(image, place, place.dot_pixels()).columns
+  var pieces = List<Piece>()
+  for line in 0..refit_lines by 2 {
+    y = place.to_photo.of(Point { x: 0.0, y: refit_line(place, line) }).y
+    rows = view.lines_near(Span { start: y, end: y }, reach, image.height())
+    strip = view.of(image, Region { columns, rows }, halvings) else continue
+    pieces.append(pieces_in(strip, place))
+  }
+
+  refit_to(pieces, place)
+}
+
+// A tile's middle and its edges, in the photo's pixels.
+data Piece { center: Point, edges: List<Edge> }
+
+fn refit_to(pieces: [Piece], place: Pose) -> Pose? {
+  claim if result is some(better) { better.side == place.side }
+
   middle = (place.width() / 2.0).floor()
   from_middle = projection.shift(Point { x: middle, y: middle })
-  var to_dots = seen.to_photo().then(from_middle.then(place.to_photo).inverse())
-  tiles = edges_on(seen, place)
-  var crossings = List<Crossing>()
+  var to_dots = from_middle.then(place.to_photo).inverse(), crossings = List<Crossing>()
   for _ in 0..refit_rounds {
     var fitted = Fit(to_dots), agreeing = 0.0
-    for (tile, found) in tiles {
-      if fit.match_edges(to_dots, tile, found, edit crossings) {
+    for piece in pieces {
+      if fit.match_edges(to_dots, piece.center, piece.edges, edit crossings) {
         fitted.add(crossings)
         agreeing += 1.0
       }
     }
 
-    if agreeing < F64(min_refit_tiles) { return none }
+    if agreeing < min_refit_tiles { return none }
     to_dots = fitted.solved()
   }
 
-  Pose { side: place.side, to_photo: to_dots.then(from_middle).inverse().then(seen.to_photo()) }
+  Pose { side: place.side, to_photo: to_dots.then(from_middle).inverse() }
 }
 
-// Like `refit`, and fetches just what that needs.
-pub fn refit_in<P: Photo>(image: P, place: Pose) -> Pose? {
-  claim if succeeds and result is some(better) { better.side == place.side }
-
-  refit(try view.around(image, place, refit_dot_pixels), place)
+// They're spread evenly from the middle of one side of the frame to the other.
+fn refit_line(place: Pose, line: Size) -> F64 {
+  2.5 + F64(line) * (place.width() - 5.0) / F64(refit_lines - 1)
 }
 
-// Returns some tiles that are spread evenly from the label's frame inward, and their edges on it.
-fn edges_on(seen: View, place: Pose) -> List<(Tile, List<Edge>)> {
-  to_view = place.to_photo.then(seen.to_photo().inverse())
-  to_dots = to_view.inverse()
-  (first, last) = (1.5, place.width() - 1.5)
+// Returns the view's tiles where those lines meet, with the edges that aren't outside the frame.
+fn pieces_in(seen: View, place: Pose) -> List<Piece> {
+  to_photo = seen.to_photo()
+  (to_view, to_dots) = (place.to_photo.then(to_photo.inverse()), place.to_photo.inverse())
   var tiles = Set<Tile>()
   for row in 0..refit_lines {
     for column in 0..refit_lines {
-      step = (last - first - 2.0) / F64(refit_lines - 1)
-      dot = Point { x: first + 1.0 + F64(column) * step, y: first + 1.0 + F64(row) * step }
+      dot = Point { x: refit_line(place, column), y: refit_line(place, row) }
       if edges.tile_at(seen.picture, to_view.of(dot)) is some(tile) { tiles.add(tile) }
     }
   }
 
+  last = place.width() - 1.5
   tiles.keys().map(tile => {
     var found = List<Edge>()
     edges.find(seen.picture, tile, edit found)
+    for edit edge in found { edge.at = to_photo.of(edge.at) }
     found.retain(edge => {
       dot = to_dots.of(edge.at)
-      first <= dot.x <= last and first <= dot.y <= last
+      1.5 <= dot.x <= last and 1.5 <= dot.y <= last
     })
 
-    (tile, found)
+    Piece { center: to_photo.of(tile.center()), edges: found }
   })
 }

@@ -39,7 +39,8 @@ test "a refit finds the tilt in a label that was taken for straight" {
   image = snapshot(heater_label(), shot, 150)
   seen = view.of(image, Region.of_all(image), 0) else never
   span = Span { start: 41.5, end: 204.5 }
-  place = refit(seen, pose.straight(11, span, span)) else panic("its edges are clear")
+  rough = pose.straight(11, span, span)
+  place = each(refit(seen, rough), refit_straight(image, rough)) else panic("its edges are clear")
   expect place.is_straight() == (shot.roll == 0.0)
   expect shot.dot_at(image, place.corners()[2], 41).minus(Point { x: 41.0, y: 41.0 }).length()
     < 0.05

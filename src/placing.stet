@@ -1,5 +1,6 @@
 // Finds where a label is on a lattice of dots, and reads it. The inner edge of each side of the
 // frame is a line whose edges all face one way. Any three such lines make a square to try.
+import parallel
 import ./drawing
 import ./grid { Grid }
 import ./header { Guess }
@@ -25,22 +26,36 @@ const lines_per_side = 8
 // How many squares whose corners look like headers are read in full.
 const max_reads = 8
 
+// Each step takes about as long as following a lattice over this many tiles.
+const effort_per_square = 0.8
+const effort_per_read = 300.0
+const effort_per_patch = 0.25
+
 // The frame's inner edge is this many dots inside the printed edge.
 const inset = drawing.border - drawing.gap
 
 // The lattice was grown in `coarse`, and the dots are sampled in `fine`. A label isn't read if
 // `is_taken` says that its middle is another's.
-pub fn read_label(coarse: View, fine: View, grown: Lattice, is_taken: fn(Point) -> Bool) -> Find? {
+pub fn read_label(
+  coarse: View,
+  fine: View,
+  grown: Lattice,
+  is_taken: fn(Point) -> Bool,
+  edit effort_left: F64,
+) -> Find? {
   claim if result is some(found) { was_seen(found.reading.text) }
 
   to_photo = grown.to_dots.inverse().then(coarse.to_photo())
   var reads: Size = 0
   for square in squares(grown) {
     rough = Pose { side: square.side, to_photo: projection.shift(square.corner).then(to_photo) }
-    if is_taken(rough.center()) or guesses_at(fine, rough).is_empty() { continue }
+    if is_taken(rough.center()) { continue }
+    effort_left -= effort_per_square
+    if guesses_at(fine, rough).is_empty() { continue }
+    effort_left -= effort_per_read + effort_per_patch * F64(square.side * square.side)
     if read_at(fine, lattice.refit(coarse, rough) else rough) is some(found) { return found }
     reads += 1
-    if reads >= max_reads { break }
+    if reads >= max_reads or effort_left <= 0.0 { break }
   }
 
   none
@@ -105,10 +120,9 @@ fn strongest(rises: Rises, sign: F64) -> List<Line> {
 fn guesses_at(fine: View, place: Pose) -> List<Guess> {
   claim every guess in result { guess.layout.side == place.side }
 
-  spread = spread_in(fine, place)
   corners = grid.of(header.corners_side, (row, column) => {
     (y, x) = (header.line_in_label(row, place.side), header.line_in_label(column, place.side))
-    patch.from_grays(grays_of(fine, place, spread, y, x))
+    patch.from_grays(grays_of(fine, place, none, y, x))
   })
 
   header.guesses(place.side, corners.patches)
@@ -170,31 +184,42 @@ fn all_grays(fine: View, place: Pose) -> List<Grays> {
   claim result.size == place.side * place.side
 
   spread = spread_in(fine, place)
-  List.filled_by(
+  parallel.filled_by(
     place.side * place.side,
     at => grays_of(fine, place, spread, at / place.side, at % place.side),
   )
 }
 
 // How far a dot's samples are from its middle, in dots. Each blends four pixels, and they keep to
-// the middle half of the dot, away from its blurred edges.
-fn spread_in(fine: View, place: Pose) -> F64 {
-  max(0.25 - 0.75 * fine.scale / place.dot_pixels(), 0.0)
+// the middle half of the dot, away from its blurred edges. A small dot only has room for one.
+fn spread_in(fine: View, place: Pose) -> F64? {
+  dot_pixels = place.dot_pixels() / fine.scale
+  if dot_pixels >= 4.0 { 0.25 - 0.75 / dot_pixels } else { none }
 }
 
-// A dot's gray is the average of 2 by 2 samples.
-fn grays_of(fine: View, place: Pose, spread: F64, row: Size, column: Size) -> Grays {
-  first = Point { x: F64(column), y: F64(row) }.times(F64(patch.side))
-    .plus(Point { x: F64(drawing.border) + 0.5, y: F64(drawing.border) + 0.5 })
+// With a spread, a dot's gray is the average of 2 by 2 samples.
+simd fn grays_of(fine: View, place: Pose, spread: F64?, row: Size, column: Size) -> Grays {
+  to_middle = F64(drawing.border) + F64(patch.side) / 2.0
+  middle = Point { x: F64(column), y: F64(row) }.times(F64(patch.side))
+    .plus(Point { x: to_middle, y: to_middle })
+  (origin, (right, down)) = (place.to_photo.of(middle), place.to_photo.steps_at(middle))
   var grays = [u8(0); patch.dot_count]
   for dot in 0..patch.dot_count {
-    (x, y) = (first.x + F64(dot % patch.side), first.y + F64(dot / patch.side))
-    var total = 0.0
-    for (dx, dy) in [(-spread, -spread), (spread, -spread), (-spread, spread), (spread, spread)] {
-      total += fine.gray_at(place.to_photo.of(Point { x: x + dx, y: y + dy }))
+    center = origin
+      .plus(right.times(F64(dot % patch.side - 1)))
+      .plus(down.times(F64(dot / patch.side - 1)))
+    gray = match spread {
+      some(reach) => {
+        (one, other) = (right.plus(down).times(reach), right.minus(down).times(reach))
+        (
+          fine.gray_at(center.plus(one)) + fine.gray_at(center.minus(one))
+            + fine.gray_at(center.plus(other)) + fine.gray_at(center.minus(other))
+        ) / 4.0
+      }
+      none => fine.gray_at(center)
     }
 
-    grays[dot] = u8((total / 4.0 + 0.5).to_int_clamped(0, 255))
+    grays[dot] = u8((gray + 0.5).to_int_clamped(0, 255))
   }
 
   grays

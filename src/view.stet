@@ -38,11 +38,16 @@ pub fn of<P: Photo>(image: P, region: Region, halvings: Halvings) -> View? {
   View { picture: Picture { width, height, pixels }, region, scale: F64(scale) }
 }
 
-// Returns a view of a label and a patch's width around it, which is halved as far as it can be
-// while each dot keeps this many pixels.
+// Returns a view of a label and a patch's width around it, with at least this many pixels to a dot
+// if the photo has them.
 pub fn around<P: Photo>(image: P, place: Pose, dot_pixels: F64) -> View? {
   region = region_of(image, place, 3.0 * place.dot_pixels())
-  of(image, region, (place.dot_pixels() / dot_pixels).log2().to_int_clamped(0, max_halvings))
+  of(image, region, halvings_for(place, dot_pixels))
+}
+
+// How many times a label can be halved while each dot keeps this many pixels.
+pub fn halvings_for(place: Pose, dot_pixels: F64) -> Halvings {
+  (place.dot_pixels() / dot_pixels).log2().to_int_clamped(0, max_halvings)
 }
 
 // The part of the photo that has a label, and this many pixels around it.
@@ -54,7 +59,8 @@ pub fn region_of<P: Photo>(image: P, place: Pose, margin: F64) -> Region {
   }
 }
 
-fn lines_near(span: Span, margin: F64, extent: Extent) -> Range {
+// The columns or rows of a photo that are under a span, or within this many pixels of it.
+pub fn lines_near(span: Span, margin: F64, extent: Extent) -> Range {
   start = (span.start - margin).to_int_clamped(0, extent)
   Range { start, end: (span.end + margin).ceil().to_int_clamped(start, extent) }
 }
