@@ -13,6 +13,7 @@ pub data Shot {
   slant: F64 = 0.0,
   slant_toward: F64 = 0.0,
   distance: F64 = 3.0,
+  is_jagged: Bool = false,   // All of a pixel's rays then go through its middle.
   tank_radius: F64? = none,  // The label is flat without one.
 }
 
@@ -69,7 +70,12 @@ pub fn shoot(edit image: Picture, label: Picture, shot: Shot, center: Point) {
     if max(x.abs(), y.abs()) > 0.8 * shot.width { continue }
     var total = 0
     for (dx, dy) in [(0.375, 0.125), (0.875, 0.375), (0.625, 0.875), (0.125, 0.625)] {
-      (a, b) = ((x + dx) / focus, (y + dy) / focus)
+      (a, b) = if shot.is_jagged {
+        ((x + 0.5) / focus, (y + 0.5) / focus)
+      } else {
+        ((x + dx) / focus, (y + dy) / focus)
+      }
+
       ray = [
         ahead[0] + a * right[0] + b * down[0],
         ahead[1] + a * right[1] + b * down[1],

@@ -1,6 +1,7 @@
 // Searches a photo for labels at any angle or slant. From each seed in turn it finds the lines
 // between the dots, follows them as far as they go, and looks for a frame among them.
 import ./crop { Region }
+import ./fit
 import ./glance { Glance, Seed }
 import ./photo { Photo }
 import ./placing { Find }
@@ -11,14 +12,15 @@ import ./lattice
 
 // Effort is counted in tiles whose edges are found. A first guess takes about as long as this
 // many.
-const effort_to_guess = 15.0
+const effort_to_guess = 20.0
 
 // How much effort may go by without finding a label. It's about a tenth of a second, and a photo of
 // over 12 megapixels gets more in proportion.
 const min_patience = 30_000.0
 const pixels_per_patience = 400.0
 
-// A tile isn't a seed once it has been in this many lattices that had no label.
+// A tile isn't a seed once it has been in this many lattices that had no label. The second of
+// them has the wide tolerance.
 const max_failures = 3.0
 
 // Returns the labels that the glance hasn't accounted for, and erases them from it. It stops at one
@@ -79,7 +81,8 @@ fn Search.try_seed(edit self, views: [View], seed: Seed) -> Find? {
   @effort_left -= effort_to_guess
   guess = try lattice.guess_at(coarse.picture, seed.tile)
   taken = @taken.map(place => place.corners())
-  grown = lattice.grow(coarse.picture, seed.tile, guess, tile => {
+  tolerance = if @failures.get(seed) == 1.0 { fit.wide_tolerance } else { fit.usual_tolerance }
+  grown = lattice.grow(coarse.picture, seed.tile, guess, tolerance, tile => {
     is_on_any(taken, tile.center().times(coarse.scale))
   })
 

@@ -8,11 +8,13 @@ import ./ruling { min_alignment }
 // otherwise y is. `rise` is its weight, and is negative if the next dot is the darker one.
 pub data Crossing { at: Point, is_upright: Bool, line: F64, rise: F64 }
 
-// How many dots an edge may be from its line.
-const tolerance = 0.25
+// How many dots an edge may be from its line. The wide tolerance takes in a pixel of the smallest
+// dots.
+pub const usual_tolerance = 0.25
+pub const wide_tolerance = 0.36
 
 // A tile agrees if this many of its edges are on lines, and this share of their weight. By chance
-// it would be about a quarter.
+// it would be about a third.
 const min_crossings = 8
 const min_agreement = 0.6
 
@@ -23,6 +25,7 @@ pub simd fn match_edges(
   center: Point,
   found: [Edge],
   edit crossings: List<Crossing>,
+  tolerance: F64 = usual_tolerance,
 ) -> Bool {
   crossings.clear()
   (right, down) = to_dots.steps_at(center)

@@ -47,7 +47,13 @@ pub fn guess_at(image: Picture, seed: Tile) -> Projection? {
 }
 
 // The edges of a tile don't count toward the rises if `is_taken` says that it's another label's.
-pub fn grow(image: Picture, seed: Tile, guess: Projection, is_taken: fn(Tile) -> Bool) -> Lattice {
+pub fn grow(
+  image: Picture,
+  seed: Tile,
+  guess: Projection,
+  tolerance: F64,
+  is_taken: fn(Tile) -> Bool,
+) -> Lattice {
   var grown = Lattice {
     to_dots: guess,
     tiles: [],
@@ -70,7 +76,7 @@ pub fn grow(image: Picture, seed: Tile, guess: Projection, is_taken: fn(Tile) ->
       found.clear()
       edges.find(image, tile, edit found)
       grown.tiles_seen += 1.0
-      agrees = fit.match_edges(grown.to_dots, tile.center(), found, edit crossings)
+      agrees = fit.match_edges(grown.to_dots, tile.center(), found, edit crossings, tolerance)
       if agrees {
         fitted.add(crossings)
         grown.tiles.push(tile)
@@ -132,11 +138,19 @@ fn Frontier.next_ring(edit self) -> (Size, List<Tile>)? {
   none
 }
 
-// A refit looks at up to this many tiles across and down, and has this many rounds.
+// A refit looks at up to this many tiles across and down.
 const refit_lines = 13
-const refit_rounds = 3
 const min_refit_tiles = 4.0
 const refit_dot_pixels = 3.0
+
+// It has a round at each of these. A slight tilt can leave the middle of a jagged picture exactly
+// straight, and only show farther out, as a step of a whole pixel.
+const refit_tolerances: List<F64> = [
+  0.45,
+  fit.wide_tolerance,
+  fit.usual_tolerance,
+  fit.usual_tolerance,
+]
 
 // Corrects a pose that's nearly right, by the edges on that label alone. Returns none if too few of
 // them agree.
@@ -173,10 +187,10 @@ fn refit_to(pieces: [Piece], place: Pose) -> Pose? {
   middle = (place.width() / 2.0).floor()
   from_middle = projection.shift(Point { x: middle, y: middle })
   var to_dots = from_middle.then(place.to_photo).inverse(), crossings = List<Crossing>()
-  for _ in 0..refit_rounds {
+  for tolerance in refit_tolerances {
     var fitted = Fit(to_dots), agreeing = 0.0
     for piece in pieces {
-      if fit.match_edges(to_dots, piece.center, piece.edges, edit crossings) {
+      if fit.match_edges(to_dots, piece.center, piece.edges, edit crossings, tolerance) {
         fitted.add(crossings)
         agreeing += 1.0
       }

@@ -18,7 +18,13 @@ test "a lattice reaches the frame all around a slanted label, past a rusty band"
   shot = Shot { ..camera.any_shot(41, edit rng), width: 41.0 * 4.5 }
   image = photographed(snapshot(rusty, shot, 150), edit rng)
   start = edges.tile_at(image, Point { x: 138.0, y: 138.0 }) else never
-  grown = grow(image, start, guess_at(image, start) else panic("it has no ruling"), _ => false)
+  grown = grow(
+    image,
+    start,
+    guess_at(image, start) else panic("it has no ruling"),
+    fit.usual_tolerance,
+    _ => false,
+  )
 
   // The lattice's own dots are numbered from elsewhere, and may be a quarter turn away.
   var on_label = 0

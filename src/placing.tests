@@ -3,6 +3,7 @@ import ./basement { Area, paint, painted, photographed }
 import ./camera { Shot, snapshot }
 import ./crop { Region }
 import ./edges
+import ./fit
 import ./layout { Layout }
 import ./picture { Picture }
 import ./samples { drawn, heater }
@@ -23,7 +24,7 @@ fn read_from_middle(sticker: Picture, roll: F64) -> Find? {
   read_label(
     seen,
     seen,
-    lattice.grow(image, start, guess, _ => false),
+    lattice.grow(image, start, guess, fit.usual_tolerance, _ => false),
     _ => false,
     edit effort_left,
   )

@@ -12,11 +12,14 @@ const max_pitch = 7.6
 // How many spacings are tried in that range.
 const pitch_count = 32
 
-// The cosine of 25 degrees. An edge that faces further than that from a line isn't on it.
-pub const min_alignment = 0.906
+// The cosine of 30 degrees. An edge that faces further than that from a line isn't on it.
+pub const min_alignment = 0.866
 
-// The edges' own directions are only a guide, so the lines are also tried at these slopes to that.
-const trial_slopes: List<F64> = [0.0, -0.03, 0.03, -0.06, 0.06, -0.09, 0.09]
+// Jagged edges lean toward the rows and columns of pixels, so the lines are also tried at these
+// slopes to the edges' own direction.
+const trial_slopes: List<F64> = [
+  0.0, -0.03, 0.03, -0.06, 0.06, -0.09, 0.09, -0.12, 0.12, -0.15, 0.15, -0.18, 0.18,
+]
 
 // These are the least shares of the edges that have to be at right angles, and then in step.
 const min_squareness = 0.2
