@@ -89,12 +89,16 @@ pub fn shoot(edit image: Picture, label: Picture, shot: Shot, center: Point) {
   }
 }
 
+// Wherever a label has this gray, what's behind it shows.
+pub const tear: u8 = 1
+
 fn gray_on(label: Picture, hit: Point?) -> u8? {
   Point { x, y } = try hit
   if not (x.abs() < 0.5 and y.abs() < 0.5) { return none }
   column = ((x + 0.5) * F64(label.width)).to_int_clamped(0, label.width - 1)
   row = ((y + 0.5) * F64(label.height)).to_int_clamped(0, label.height - 1)
-  label.pixels[row * label.width + column]
+  gray = label.pixels[row * label.width + column]
+  if gray == tear { none } else { gray }
 }
 
 // Returns a square picture, with the label in the middle of a plain tank.

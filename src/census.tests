@@ -1,3 +1,4 @@
+import math
 import random
 import ./basement { Area, paint, painted, photographed, resized, rotated, stick }
 import ./camera { Shot }
@@ -6,8 +7,8 @@ import ./label
 import ./layout { Layout, Protection }
 import ./message { LabelText }
 import ./picture { Picture }
-import ./samples { drawn, worn_out }
-import ./projection
+import ./samples { drawn, random_label, worn_out }
+import ./projection { Point }
 import ./patch
 
 // A label, and where it's stuck on a tank.
@@ -145,7 +146,7 @@ test "a label that's found in a crop is placed in the whole picture, with the pa
   stick(edit image, small_label("WH-1", 2), 130, 140)
   :one(shown) = count_labels(image) else panic("one is readable")
   expect shown.seen == label.encode("WH-1", Layout { side: 7, protection: :medium })
-  expect shown.pose.corners()[0].minus(projection.Point { x: 130.0, y: 140.0 }).length() < 0.5
+  expect shown.pose.corners()[0].minus(Point { x: 130.0, y: 140.0 }).length() < 0.5
 }
 
 test "a label that's slightly off straight shows its own wear, and no more" {
@@ -171,4 +172,136 @@ test "a jagged picture is read at the angles where its edges mislead most" {
   shot = Shot { width: 3.0 * F64(sticker.width), roll, is_jagged: true }
   expect count_labels(camera.snapshot(sticker, shot, 150)) is :one(shown)
     and shown.reading.spoiled_patches() == 0
+}
+
+// Returns a noisy, unevenly lit picture of the label, with up to two pipes behind it.
+fn in_basement(sticker: Picture, shot: Shot, edit rng: random.Rng) -> Picture {
+  size = (1.5 * shot.width).to_int_clamped(1, 10_000) + rng.below(40)
+  gray = rng.below(256)
+  var image = painted(size, size, (_, _) => gray)
+  for _ in 0..rng.below(3) { camera.add_pipe(edit image, edit rng) }
+  camera.shoot(edit image, sticker, shot, Point { x: F64(size) / 2.0, y: F64(size) / 2.0 })
+  photographed(image, edit rng)
+}
+
+fn reading_in(image: Picture) -> label.Reading? {
+  if count_labels(image) is :one(shown) { shown.reading } else { none }
+}
+
+fn check_undamaged(text: LabelText, chosen: Layout, edit rng: random.Rng) {
+  sticker = drawn(label.encode(text, chosen))
+  expect reading_in(in_basement(sticker, camera.any_shot(sticker.width, edit rng), edit rng))
+    == label.Reading { text, side: chosen.side, wrong_patches: 0, unknown_patches: 0 }
+}
+
+test "an undamaged label is read from any angle, and shows no wear" (seed: u32) {
+  var rng = random.new(seed)
+  (text, chosen) = random_label(edit rng)
+  check_undamaged(text, chosen, edit rng)
+}
+
+test "so is one of 40 by 40 patches" {
+  var rng = random.new(each(0..3))
+  check_undamaged("WH-1", Layout { side: 40, protection: :low }, edit rng)
+}
+
+test "the whole allowance is repaired from any angle, and the report counts just that" (seed: u32) {
+  var rng = random.new(seed)
+  (text, chosen) = random_label(edit rng)
+  wrong = rng.below(chosen.patch_allowance() + 1)
+  sticker = drawn(worn_out(label.encode(text, chosen), chosen, wrong, edit rng))
+  expect reading_in(in_basement(sticker, camera.any_shot(sticker.width, edit rng), edit rng))
+    == label.Reading {
+      text,
+      side: chosen.side,
+      wrong_patches: chosen.block_count() * wrong,
+      unknown_patches: 12 + chosen.block_count() * 2 * (chosen.patch_allowance() - wrong),
+    }
+}
+
+test "a label is read from any angle with its stated corner torn off" (seed: u32) {
+  var rng = random.new(seed)
+  (text, chosen) = random_label(edit rng)
+  var sticker = drawn(label.encode(text, chosen))
+  torn = drawing.border + 3 * chosen.corner_allowance()
+  paint(edit sticker, Area { x: 0, y: 0, width: torn, height: torn }, (_, _) => camera.tear)
+  shot = camera.any_shot(sticker.width, edit rng)
+  expect reading_in(in_basement(rotated(sticker, rng.below(4)), shot, edit rng))?.text == text
+}
+
+test "seen square on at any angle, three sides keep the whole allowance" (seed: u32) {
+  var rng = random.new(seed)
+  (text, chosen) = random_label(edit rng)
+  wrong = rng.below(chosen.patch_allowance() + 1)
+  worn = worn_out(label.encode(text, chosen), chosen, wrong, edit rng)
+  var sticker = drawn(worn.turned(rng.below(4)))
+  gray = [camera.tear, 255, u8(rng.below(256))][rng.below(3)]
+  paint(
+    edit sticker,
+    Area { x: 0, y: 0, width: drawing.border, height: sticker.width },
+    (_, _) => gray,
+  )
+  shot = Shot { ..camera.any_shot(sticker.width, edit rng), slant: 0.0 }
+  expect reading_in(in_basement(sticker, shot, edit rng))?.text == text
+}
+
+// Returns a picture of two labels that don't overlap. The second is at any angle.
+fn pair_of(
+  first: LabelText,
+  second: LabelText,
+  is_first_straight: Bool,
+  edit rng: random.Rng,
+) -> Picture {
+  stickers = [first, second].map(text => {
+    drawn(label.encode(text, Layout { side: 8 + rng.below(4), protection: :medium }))
+  })
+
+  var shots = stickers.map(sticker => camera.any_shot(sticker.width, edit rng))
+  if is_first_straight {
+    shots[0] = Shot { width: F64(stickers[0].width * (2 + rng.below(3))) }
+  }
+
+  (apart, angle) = (0.72 * (shots[0].width + shots[1].width), math.tau * rng.float())
+  offset = Point { x: (apart * angle.cos()).round(), y: (apart * angle.sin()).round() }
+  border = (0.8 * max(shots[0].width, shots[1].width)).round()
+  center = Point { x: border + max(-offset.x, 0.0), y: border + max(-offset.y, 0.0) }
+  gray = rng.below(256)
+  var image = painted(
+    (offset.x.abs() + 2.0 * border).to_int_clamped(1, 10_000),
+    (offset.y.abs() + 2.0 * border).to_int_clamped(1, 10_000),
+    (_, _) => gray,
+  )
+
+  half_pixel = shots[0].width / 2.0 - (shots[0].width / 2.0).floor()
+  camera.shoot(edit image, stickers[0], shots[0], center.plus(Point {
+    x: half_pixel,
+    y: half_pixel,
+  }))
+
+  camera.shoot(edit image, stickers[1], shots[1], center.plus(offset))
+  image
+}
+
+test "a crooked label stops its neighbor being shown, straight or crooked" (seed: u32) {
+  var rng = random.new(seed)
+  expect count_labels(pair_of("WH-1", "WH-2", rng.chance(0.5), edit rng)) is :several
+}
+
+test "a crooked label and a neighbor with the same text count as one" (seed: u32) {
+  var rng = random.new(seed)
+  expect reading_in(pair_of("WH-1", "WH-1", rng.chance(0.5), edit rng))?.text == "WH-1"
+}
+
+test "a straight label that's too small for the crooked search is noticed beside a crooked one" {
+  // The first is tucked into a corner of the crooked label's bounds.
+  (x, y) = each((4, 4), (330, 120))
+  var image = painted(400, 320, (_, _) => 200)
+  camera.shoot(
+    edit image,
+    small_label("WH-1", 1),
+    Shot { width: 210.0, roll: 45.0 },
+    Point { x: 160.0, y: 160.0 },
+  )
+  stick(edit image, small_label("WH-2", 2), x, y)
+  expect count_labels(image) is :several
 }
