@@ -56,7 +56,9 @@ pub fn Agenda.add(edit self, take job: Job) {
 
 pub fn Agenda.next_job(edit self) -> Job? {
   if @next_waiting() is some(job) { return job }
+  if @crooked_labels.is_empty() { return none }
   for label in replace(edit @crooked_labels, []) { @exclude(label) }
+  @effort_left /= 2  // Most of the photo has been searched twice by now.
   @next_waiting()
 }
 

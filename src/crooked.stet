@@ -4,7 +4,7 @@ import ./crop { Region }
 import ./fit
 import ./glance { Glance, Seed }
 import ./photo { Photo }
-import ./placing { Find }
+import ./placing { Find, Progress }
 import ./pose { Pose }
 import ./projection { Point }
 import ./view { View }
@@ -35,15 +35,16 @@ pub fn find_labels<P: Photo>(image: P, edit unexplained: Glance, known: [Pose]) 
 
   views = all_views(image)
   patience = max(min_patience, F64(image.width()) * F64(image.height()) / pixels_per_patience)
-  var search = Search { taken: copy known, tried: Set(), failures: Map(), effort_left: patience }
+  progress = Progress { labels: copy known, effort_left: patience }
+  var search = Search { progress, tried: Set(), failures: Map() }
   while search.next_label(views, seeds) is some(found) {
     invariant every each in finds { placing.was_seen(each.reading.text) }
 
     unexplained.erase(found.pose)
-    search.taken.push(found.pose)
+    search.progress.labels.push(found.pose)
     finds.push(found)
     if finds[0].reading.text != finds[finds.size - 1].reading.text { break }
-    (seeds, search.effort_left) = (unexplained.seeds(), patience)
+    (seeds, search.progress.effort_left) = (unexplained.seeds(), patience)
   }
 
   finds
@@ -60,15 +61,22 @@ fn all_views<P: Photo>(image: P) -> List<View> {
   views
 }
 
-type Search { taken: List<Pose>, tried: Set<Seed>, failures: Map<Seed, F64>, effort_left: F64 }
+type Search { progress: Progress, tried: Set<Seed>, failures: Map<Seed, F64> }
 
 fn Search.next_label(edit self, views: [View], seeds: [Seed]) -> Find? {
   claim if result is some(found) { placing.was_seen(found.reading.text) }
 
-  for seed in seeds {
-    if @effort_left <= 0.0 { break }
-    if (@failures.get(seed) else 0.0) >= max_failures or not @tried.add(seed) { continue }
-    if @try_seed(views, seed) is some(found) { return found }
+  // A ruined label has a great many seeds, so they wait. Another label may be stuck on top of it.
+  for tries_ruined in [false, true] {
+    for seed in seeds {
+      if @progress.effort_left <= 0.0 { return none }
+      if not tries_ruined and @progress.ruined.any(place => place.covers(seed.center())) {
+        continue
+      }
+
+      if (@failures.get(seed) else 0.0) >= max_failures or not @tried.add(seed) { continue }
+      if @try_seed(views, seed) is some(found) { return found }
+    }
   }
 
   none
@@ -78,28 +86,22 @@ fn Search.try_seed(edit self, views: [View], seed: Seed) -> Find? {
   claim if result is some(found) { placing.was_seen(found.reading.text) }
 
   coarse = try views.get(seed.halvings)
-  @effort_left -= effort_to_guess
+  @progress.effort_left -= effort_to_guess
   guess = try lattice.guess_at(coarse.picture, seed.tile)
-  taken = @taken.map(place => place.corners())
+  taken = @progress.labels.map(place => place.corners())
   tolerance = if @failures.get(seed) == 1.0 { fit.wide_tolerance } else { fit.usual_tolerance }
   grown = lattice.grow(coarse.picture, seed.tile, guess, tolerance, tile => {
-    is_on_any(taken, tile.center().times(coarse.scale))
+    taken.any(corners => pose.is_inside(corners, Seed { ..seed, tile }.center(), 0.0))
   })
 
-  @effort_left -= grown.tiles_seen
+  @progress.effort_left -= grown.tiles_seen
   if grown.tiles.is_empty() { return none }
 
   // Halving blurs the dots, so they're sampled at twice the size that they were found at.
-  fine = views[max(seed.halvings - 1, 0)]
-  found =
-    placing.read_label(coarse, fine, grown, middle => is_on_any(taken, middle), edit @effort_left)
+  found = placing.read_label(coarse, views[max(seed.halvings - 1, 0)], grown, edit @progress)
   if found is none {
     for tile in grown.tiles { @failures.get_or_insert(Seed { ..seed, tile }, 0.0) += 1.0 }
   }
 
   found
-}
-
-fn is_on_any(labels: [[Point; 4]], point: Point) -> Bool {
-  labels.any(corners => pose.is_inside(corners, point, 0.0))
 }

@@ -1,3 +1,4 @@
+import random
 import ./basement { Area, paint, painted }
 import ./camera { Shot, shoot, snapshot }
 import ./label
@@ -48,4 +49,26 @@ test "labels that share a lattice are told apart, and the search stops at one th
   texts = texts_in(snapshot(sheet, Shot { width: 87.0 * 3.2, roll: 17.0 }, 120))
   expect texts.has("WH-1") and texts.has("WH-2")
   expect texts[..texts.size - 1].all(text => text == texts[0])
+}
+
+// Its headers and its frame are whole.
+fn large_ruin(edit rng: random.Rng) -> Picture {
+  var ruined = drawn(label.encode("WH-0", Layout { side: 30, protection: :medium }))
+  paint(edit ruined, Area { x: 4, y: 10, width: 90, height: 78 }, (_, _) => u8(255 * rng.below(2)))
+  ruined
+}
+
+test "ruined labels don't use up the effort that a good one needs" {
+  var rng = random.new(1), image = painted(1500, 1100, (_, _) => 120)
+  for (x, y) in [(280.0, 280.0), (780.0, 280.0), (280.0, 800.0), (780.0, 800.0)] {
+    shoot(edit image, large_ruin(edit rng), Shot { width: 420.0, roll: x / 70.0 }, Point { x, y })
+  }
+
+  shoot(
+    edit image,
+    sticker("WH-1"),
+    Shot { width: 200.0, roll: 50.0 },
+    Point { x: 1300.0, y: 500.0 },
+  )
+  expect texts_in(image) == ["WH-1"]
 }

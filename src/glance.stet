@@ -87,6 +87,9 @@ pub fn Glance.has_upright_edge(self) -> Bool {
 // A place to look for a label's dots: a tile of the photo once it's been halved some times.
 pub data Seed { halvings: Halvings, tile: Tile }
 
+// In the photo's pixels.
+pub fn Seed.center(self) -> Point { @tile.center().times(F64(1 << @halvings)) }
+
 // The tiles around a seed are this many pixels across. The smallest label is a little wider, even
 // at the fewest pixels to a dot, so a picture that's narrower has no seeds.
 const window_size = 3 * tile_size

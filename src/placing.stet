@@ -31,29 +31,31 @@ const effort_per_square = 0.8
 const effort_per_read = 300.0
 const effort_per_patch = 0.25
 
-// The lattice was grown in `coarse`, and the dots are sampled in `fine`. A label isn't read if
-// `is_taken` says that its middle is another's.
-pub fn read_label(
-  coarse: View,
-  fine: View,
-  grown: Lattice,
-  is_taken: fn(Point) -> Bool,
-  edit effort_left: F64,
-) -> Find? {
+// What a search has come across so far, and how much more it may do.
+pub data Progress { labels: List<Pose>, ruined: List<Pose> = [], effort_left: F64 }
+
+// This many header patches are two corners' worth, which only a label in that very place would
+// have.
+const sure_votes = 8
+
+// Returns a label that the search doesn't have yet. The lattice was grown in `coarse`, and the dots
+// are sampled in `fine`.
+pub fn read_label(coarse: View, fine: View, grown: Lattice, edit progress: Progress) -> Find? {
   claim if result is some(found) { was_seen(found.reading.text) }
 
   to_photo = grown.to_dots.inverse().then(coarse.to_photo())
   var reads: Size = 0
   for square in squares(grown) {
     rough = Pose { side: square.side, to_photo: projection.shift(square.corner).then(to_photo) }
-    if is_taken(rough.center()) { continue }
-    effort_left -= effort_per_square
+    if progress.labels.any(known => known.covers(rough.center())) { continue }
+    progress.effort_left -= effort_per_square
     guesses = guesses_for(rough.side, (row, column) => dots.peek(fine, rough, u8(row), u8(column)))
     if guesses.is_empty() { continue }
-    effort_left -= effort_per_read + effort_per_patch * F64(square.side * square.side)
+    progress.effort_left -= effort_per_read + effort_per_patch * F64(square.side * square.side)
     if read_at(fine, lattice.refit(coarse, rough) else rough) is some(found) { return found }
+    if guesses[0].votes >= sure_votes { progress.ruined.push(rough) }
     reads += 1
-    if reads >= max_reads or effort_left <= 0.0 { break }
+    if reads >= max_reads or progress.effort_left <= 0.0 { break }
   }
 
   none

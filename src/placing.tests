@@ -20,14 +20,9 @@ fn read_from_middle(sticker: Picture, roll: F64) -> Find? {
   seen = view.of(image, Region.of_all(image), 0) else never
   start = edges.tile_at(image, Point { x: 138.0, y: 138.0 }) else never
   guess = lattice.guess_at(image, start) else panic("it has no ruling")
-  var effort_left = 10_000.0
-  read_label(
-    seen,
-    seen,
-    lattice.grow(image, start, guess, fit.usual_tolerance, _ => false),
-    _ => false,
-    edit effort_left,
-  )
+  var progress = Progress { labels: [], effort_left: 10_000.0 }
+  grown = lattice.grow(image, start, guess, fit.usual_tolerance, _ => false)
+  read_label(seen, seen, grown, edit progress)
 }
 
 test "a label is placed on its lattice by any three sides of its frame" {
