@@ -5,7 +5,7 @@ import ./layout { Side }
 import ./patch { Pattern }
 import ./pose { Pose }
 import ./projection { Point }
-import ./view { View }
+import ./view { View, rounded }
 
 // The gray of each dot inside the frame, row by row.
 pub type Dots { pub readonly side: Side, grays: List<u8> }
@@ -53,8 +53,6 @@ simd fn sample_row(fine: View, place: Pose, y: Size, edit row: [u8]) {
 inline fn middle_of(place: Pose, x: Size, y: Size) -> Point {
   place.to_photo.of(Point { x: F64(x) + F64(inset) + 0.5, y: F64(y) + F64(inset) + 0.5 })
 }
-
-inline fn rounded(gray: F64) -> u8 { u8((gray + 0.5).to_int_clamped(0, 255)) }
 
 // A quick look at one patch, with one sample for each dot.
 pub simd fn peek(fine: View, place: Pose, row: u8, column: u8) -> Pattern {

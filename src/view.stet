@@ -146,3 +146,5 @@ inline fn neighbors(position: F64, extent: Extent) -> (Size, Size, F64) {
 }
 
 inline fn blend(from: F64, to: F64, share: F64) -> F64 { from + (to - from) * share }
+
+pub inline fn rounded(gray: F64) -> u8 { u8((gray + 0.5).to_int_clamped(0, 255)) }
