@@ -16,7 +16,7 @@ const middle_dot: Pattern = 0b000_010_000
 
 // If a patch's dots differ by less than this, out of 255, the difference is taken for dirt or
 // noise.
-const min_contrast = 16
+pub const min_contrast = 16
 
 pub fn of_byte(byte: u8) -> Pattern {
   claim to_byte(result) == byte

@@ -117,6 +117,13 @@ fn strongest(rises: Rises, sign: F64) -> List<Line> {
   lines
 }
 
+// The ways to read a grid that its corners support.
+pub fn guesses_in(seen: Grid) -> List<Guess> {
+  claim every guess in result { guess.layout.side == seen.side }
+
+  guesses_for(Side.of(seen.side) else return [], (row, column) => seen.at(row, column))
+}
+
 inline fn guesses_for(side: Side, patch_at: fn(Size, Size) -> Pattern) -> List<Guess> {
   claim every guess in result { guess.layout.side == side }
 
@@ -142,8 +149,7 @@ fn read_at(fine: View, place: Pose) -> Find? {
 
     seen = sampled.at_least(share)
     if best?.seen == seen { continue }
-    reading = label.decode(seen, guesses_for(place.side, (row, column) => seen.at(row, column)))
-      else continue
+    reading = label.decode(seen, guesses_in(seen)) else continue
     if best is some(first) and first.reading.spoiled_patches() <= reading.spoiled_patches() {
       continue
     }

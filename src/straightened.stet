@@ -2,17 +2,32 @@
 // largest has 38 million pixels, so they're worked out from the photo each time that they're
 // needed.
 import ./drawing
+import ./frame { Span }
 import ./layout { Side }
+import ./patch { Pattern }
 import ./photo { CoreCount, Photo }
 import ./picture { Extent }
 import ./pose { Pose }
 import ./projection { Point, Projection }
+import ./ruler { Ruler, samples_per_dot }
 import ./view { View }
 
 // This is also what `print` uses by default.
 pub const dot_size = 8
 
-pub type Straightened { pub readonly side: Side, source: View, to_photo: Projection }
+pub type Grays = [u8; patch.dot_count]
+
+// `touches` is empty, or says for each patch what gray the middle of each dot is to have instead.
+pub type Straightened {
+  pub readonly side: Side,
+  source: View,
+  to_photo: Projection,
+  touches: List<Grays?> = [],
+}
+
+// A dot's middle is these of its pixels, across and down. The reader's samples are all in it.
+const middle_start = 2
+const middle_end = 6
 
 // Takes the pose of an upright label. Returns none if the label is nowhere in the photo.
 pub fn of<P: Photo>(image: P, upright: Pose) -> Straightened? {
@@ -35,12 +50,61 @@ inline fn Straightened.gray_at(self, x: Size, y: Size) -> u8 {
   view.rounded(@source.gray_at(@place_of(x, y)))
 }
 
+inline fn Straightened.touch_at(self, x: Size, y: Size) -> u8? {
+  if @touches.is_empty() { return none }
+  if not (middle_start <= x % dot_size < middle_end and middle_start <= y % dot_size < middle_end) {
+    return none
+  }
+
+  (across, down) = (x / dot_size - drawing.border, y / dot_size - drawing.border)
+  if not (0 <= across < @side * patch.side and 0 <= down < @side * patch.side) { return none }
+  grays = try try @touches.get(down / patch.side * @side + across / patch.side)
+  grays[down % patch.side * patch.side + across % patch.side]
+}
+
+pub fn Straightened.touch_up(edit self, take touches: List<Grays?>) {
+  @touches = if touches.all(touch => touch is none) { [] } else { touches }
+}
+
+// The grays that the reader would find for a patch's dots, before any touching up.
+pub simd fn Straightened.grays_of(self, row: u8, column: u8) -> Grays {
+  span = Span { start: 0.0, end: F64(@width()) }
+  axis = Ruler(span, F64(drawing.border), @side, @width())
+  (xs, ys) = (axis.patch_samples(column), axis.patch_samples(row))
+  var grays = [u8(0); patch.dot_count]
+  for dot in 0..patch.dot_count {
+    var total = 0
+    for y in ys.chunk(dot / patch.side, samples_per_dot) {
+      for x in xs.chunk(dot % patch.side, samples_per_dot) { total += @gray_at(x, y) }
+    }
+
+    grays[dot] = u8(total / (samples_per_dot * samples_per_dot))
+  }
+
+  grays
+}
+
+// Returns a bit for each of a patch's dots whose middle isn't all in the photo.
+pub fn Straightened.dots_outside(self, row: u8, column: u8) -> Pattern {
+  var outside: Pattern = 0
+  for dot in 0..patch.dot_count {
+    left = (drawing.border + Int(column) * patch.side + dot % patch.side) * dot_size
+    top = (drawing.border + Int(row) * patch.side + dot / patch.side) * dot_size
+    ends = [middle_start, middle_end - 1]
+    if ends.any(x => ends.any(y => not @source.has(@place_of(left + x, top + y)))) {
+      outside |= u16(1) << dot
+    }
+  }
+
+  outside
+}
+
 // Fills `pixels`, starting at pixel number `at`.
 simd fn Straightened.draw(self, at: Size, edit pixels: [u8]) {
   width = @width()
   var x = at % width, y = at / width
   for edit pixel in pixels {
-    pixel = @gray_at(x, y)
+    pixel = @touch_at(x, y) else @gray_at(x, y)
     (x, y) = if x + 1 < width { (x + 1, y) } else { (0, y + 1) }
   }
 }

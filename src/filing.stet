@@ -1,0 +1,112 @@
+// Makes the picture of a label that's saved, and sees to it that it reads as the same text.
+//
+// Straightening samples the photo afresh, so a doubtful patch may come out worse than it was read,
+// and a label at the end of its allowance can't spare one. Any such patch is touched up.
+import parallel
+import ./census
+import ./label
+import ./lattice
+import ./message { LabelText }
+import ./patch { Pattern }
+import ./photo { Photo }
+import ./placing { Find }
+import ./pose { Pose }
+import ./ruling
+import ./scan
+import ./straightened { Grays, Straightened }
+import ./view { white }
+
+// Returns none in place of a picture that wouldn't be read as this label's text.
+pub fn picture_of<P: Photo>(image: P, found: Find) -> Straightened? {
+  claim if succeeds and result is some(made) {
+    any text_in(checked) returned text { identical(checked, made) and text == found.reading.text }
+  }
+
+  guess = try placing.guesses_in(found.seen)
+    .first_where(guess => label.decode(found.seen, [guess])?.text == found.reading.text)
+  if found.reading.text.size > guess.layout.capacity() { return none }
+  (seen, printed) = (found.seen.turned(guess.turns), label.encode(found.reading.text, guess.layout))
+  var made = try straightened.of(image, exact_pose(image, found.pose).turned(guess.turns))
+  if made.side != seen.side { return none }
+
+  touches = parallel.filled_by(seen.patches.size, at => {
+    touch_for(made, at, seen.patches[at], printed.patches[at])
+  })
+
+  // What lay outside the photo stays white, unless the text depends on it.
+  for keeps_white in [true, false] {
+    made.touch_up(touches.map(touch => if keeps_white and touch?.darkens_outside == true {
+      none
+    } else {
+      touch?.grays
+    }))
+
+    if text_in(made) == found.reading.text { return made }
+  }
+
+  none
+}
+
+// The straight search can read a label that's a little off, which would show in the picture.
+fn exact_pose<P: Photo>(image: P, place: Pose) -> Pose {
+  if not place.is_straight() or place.dot_pixels() < ruling.min_pitch { return place }
+  refitted = lattice.refit_straight(image, place) else return place
+  if refitted.is_like(place) { place } else { refitted }
+}
+
+data Touch { grays: Grays, darkens_outside: Bool }
+
+// Returns none if the patch is no worse in the picture than it was seen to be.
+fn touch_for(made: Straightened, at: Size, seen: Pattern, printed: Pattern) -> Touch? {
+  require at < made.side * made.side
+
+  (row, column) = (u8(at / made.side), u8(at % made.side))
+  grays = made.grays_of(row, column)
+  if harm_of(patch.from_grays(grays), printed) <= harm_of(seen, printed) { return none }
+
+  outside = made.dots_outside(row, column)
+  (darkest, lightest) =
+    (grays.min() else never, if outside == 0 { grays.max() else never } else { white })
+  if seen == printed {
+    return Touch {
+      grays: showing(printed, darkest, lightest),
+      darkens_outside: (printed & outside) != 0,
+    }
+  }
+
+  even = if outside == 0 { u8(grays.sum(gray => Int(gray)) / patch.dot_count) } else { white }
+  Touch { grays: [even; patch.dot_count], darkens_outside: false }
+}
+
+// How much of the allowance a patch uses up.
+fn harm_of(pattern: Pattern, printed: Pattern) -> Size {
+  if pattern == printed { 0 } else if patch.to_byte(pattern) is none { 1 } else { 2 }
+}
+
+// Draws a pattern in these two grays, or a little farther apart if that's needed to read it.
+fn showing(pattern: Pattern, darkest: u8, lightest: u8) -> Grays {
+  claim if patch.to_byte(pattern) is not none { patch.from_grays(result) == pattern }
+
+  light = max(lightest, patch.min_contrast)
+  dark = min(darkest, light - patch.min_contrast)
+  var grays = [light; patch.dot_count]
+  for dot in 0..patch.dot_count {
+    if patch.is_dark(pattern, dot) { grays[dot] = dark }
+  }
+
+  grays
+}
+
+// The crooked search may hold a whole picture in memory, which mustn't be more than this many
+// pixels.
+const max_searched_pixels = 16_000_000
+
+// Reads the picture as `read` would. A larger one only gets the first step of that, which is where
+// a picture that's cropped to its label is read.
+fn text_in(made: Straightened) -> LabelText? {
+  if made.width() * made.height() > max_searched_pixels {
+    return scan.survey(made).sighting?.reading.text
+  }
+
+  if census.count_labels(made) is :one(found) { found.reading.text } else { none }
+}
