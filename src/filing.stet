@@ -16,11 +16,14 @@ import ./scan
 import ./straightened { Grays, Straightened }
 import ./view { white }
 
+// Whether this very picture has been read, and gave this text.
+pub spec fn reads_as(made: Straightened, text: Str) -> Bool {
+  any text_in(checked) returned some(read_back) { identical(checked, made) and read_back == text }
+}
+
 // Returns none in place of a picture that wouldn't be read as this label's text.
 pub fn picture_of<P: Photo>(image: P, found: Find) -> Straightened? {
-  claim if succeeds and result is some(made) {
-    any text_in(checked) returned text { identical(checked, made) and text == found.reading.text }
-  }
+  claim if succeeds and result is some(made) { reads_as(made, found.reading.text) }
 
   guess = try placing.guesses_in(found.seen)
     .first_where(guess => label.decode(found.seen, [guess])?.text == found.reading.text)

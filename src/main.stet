@@ -5,12 +5,14 @@ import io
 import system { Disk }
 import ./census
 import ./drawing
+import ./filing
 import ./grid { Grid }
 import ./label { Reading }
 import ./layout { Layout, Protection }
 import ./message { LabelText }
 import ./photo { Photo }
 import ./picture { Extent, Zoom }
+import ./straightened { Straightened }
 
 // This covers the whole program, and all that it calls.
 must not panic
@@ -18,12 +20,16 @@ must not panic
 // Prints dot labels for equipment, and reads them back despite damage.
 type Command =
   | print(serial: Serial, details: List<Text>, PrintOptions)  // make a label, as a PGM picture
-  | read(picture: cli.FileOrDash)  // show the text of the label in a PGM picture
+  | read(picture: cli.FileOrDash, ReadOptions)  // show the text of the label in a PGM picture
 
 data PrintOptions {
   out: cli.FileOrDash,               // where to write the picture
   protection: Protection = :medium,  // repair 10, 20, 30 or 40 percent
   dot_size: Zoom = 8,                // the width of a dot
+}
+
+data ReadOptions {
+  save: cli.File?,  // also write the label to FILE, straightened
 }
 
 type Serial = Text where not it.is_blank() and not it.has('\n'), "has to be one line, and not blank"
@@ -33,6 +39,8 @@ Command is cli.Cli
 PrintOptions is cli.Cli {
   out as "-o --out FILE", protection as "-p --protection", dot_size as "--dot-size PIXELS"
 }
+
+ReadOptions is cli.Cli { save as "--save FILE" }
 
 const exit_unreadable: u8 = 1
 const exit_bad_input: u8 = 2
@@ -95,26 +103,42 @@ fn describe(chosen: Layout, text_size: Size) -> Text {
     """
 }
 
-fn read_label(file: cli.FileOrDash) -> u8 {
+fn read_label(file: cli.FileOrDash, options: ReadOptions) -> u8 {
   // Nothing is shown but a text that was seen in this picture, with its checksum.
   claim before io.write_stdout(shown) {
-    any search(_) returned :one(sure) {
-      shown == "{sure.reading.text}\n".bytes and census.was_seen(sure.reading.text)
+    any search(_, _) returned outcome {
+      outcome.count is :one(sure)
+        and shown == "{sure.reading.text}\n".bytes
+        and census.was_seen(sure.reading.text)
     }
   }
 
-  claim before search(path) { path == file.path() }
+  claim before search(path, _) { path == file.path() }
 
   claim never uses Stdout except [io.write_stdout]
 
-  found = search(file.path()) catch e {
+  // Nothing is saved unless a text has been shown, and then only a picture that was read back as
+  // it.
+  claim before save(made, _) {
+    any io.write_stdout(shown) returned _ {
+      any search(_, _) returned outcome {
+        outcome.count is :one(sure)
+          and shown == "{sure.reading.text}\n".bytes
+          and filing.reads_as(made, sure.reading.text)
+      }
+    }
+  }
+
+  claim never uses files except [files.read, save]
+
+  outcome = search(file.path(), options.save is not none) catch e {
     return match e {
       io.Error(reason) => io.report(exit_bad_input, "dotlabel: {reason}")
       picture.Invalid(problem) => io.report(exit_bad_input, "dotlabel: {file}: {problem.message}")
     }
   }
 
-  reading = match found {
+  reading = match outcome.count {
     :one(only) => only.reading
     :no_label => return io.report(
       exit_unreadable,
@@ -131,18 +155,49 @@ fn read_label(file: cli.FileOrDash) -> u8 {
   }
 
   report_damage(reading)
+  target = options.save else return 0
+  made = outcome.straightened else return io.report(
+    exit_lost_output,
+    "dotlabel: {target}: not saved, since the straightened label wouldn't read as the same text",
+  )
+
+  save(made, target.path()) catch e { return io.report(exit_lost_output, "dotlabel: {e}") }
   0
 }
 
+fn save(made: Straightened, path: Path) { io.save_with(path, add => made.write(add)) }
+
+data Outcome { count: census.Count, straightened: Straightened? }
+
+spec fn Outcome.is_sound(self) -> Bool {
+  if @count is :one(sure) {
+    census.was_seen(sure.reading.text)
+      and if @straightened is some(made) { filing.reads_as(made, sure.reading.text) }
+  }
+}
+
+fn examine<P: Photo>(image: P, straightens: Bool) -> Outcome {
+  claim if succeeds { result.is_sound() }
+
+  count = census.count_labels(image)
+  straightened = if straightens and count is :one(found) {
+    filing.picture_of(image, found)
+  } else {
+    none
+  }
+
+  Outcome { count, straightened }
+}
+
 // A file of the usual kind is read in place, a few rows at a time. Anything else is read whole.
-fn search(path: Path?) -> census.Count {
-  claim if succeeds and result is :one(sure) { census.was_seen(sure.reading.text) }
+fn search(path: Path?, straightens: Bool) -> Outcome {
+  claim if succeeds { result.is_sound() }
 
   opened = if path is some(named) { open_if_regular(named) } else { io.open_stdin() }
   bytes = match take opened {
     some(file) => {
       if raw_header(file) is some(header) {
-        return census.count_labels(PhotoFile { file: take file, header })
+        return examine(PhotoFile { file: take file, header }, straightens)
       }
 
       read_whole(file.into_reader())
@@ -150,7 +205,7 @@ fn search(path: Path?) -> census.Count {
     none => read_whole(io.reader_or_stdin(path))
   }
 
-  census.count_labels(picture.parse(bytes))
+  examine(picture.parse(bytes), straightens)
 }
 
 // A header is much shorter than this, unless it has long comments.
@@ -223,6 +278,6 @@ fn main() -> u8 {
   command = cli.read<Command>("dotlabel") catch e { return cli.report(e) }
   match command {
     :print(serial, details, options) => print_label([serial] + details, options)
-    :read(file) => read_label(file)
+    :read(file, options) => read_label(file, options)
   }
 }

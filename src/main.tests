@@ -288,3 +288,83 @@ test "a crooked mirror image isn't read" with scenarios {
     expect run_command("read a.pgm") == refusal(1, unread)
   })
 }
+
+test "a torn, crooked label is saved at the size that print writes, and reads the same"
+    with scenarios {
+  with_tool(() => {
+    var torn = sticker("WH-204817", :medium)
+    basement.paint(
+      edit torn,
+      basement.Area { x: 32, y: 0, width: 26, height: 26 },
+      (_, _) => camera.tear,
+    )
+    shot = Shot { width: 112.0, roll: 193.0, slant: 20.0, slant_toward: 40.0 }
+    write_snapshot("a.pgm", 149, 152, [(torn, shot, 74.0, 76.0)])
+    write_file("flat.pgm", "an older picture, which is replaced")
+    plain = run_command("read a.pgm")
+    expect plain.stdout == "WH-204817\n" and plain.stderr.starts_with("repaired")
+    expect run_command("read a.pgm --save flat.pgm") == plain
+
+    file = read_file_bytes("flat.pgm") else never
+    expect file.starts_with("P5\n232 232\n255\n") and file.size == 15 + 232 * 232
+    expect file[15 + 40 * 232 + 200] == 170  // The tank shows at the top right, where it was torn.
+    expect run_command("read flat.pgm") == plain
+  })
+}
+
+test "a printed label is saved just as it was printed" with scenarios {
+  with_tool(() => {
+    _ = run_command("print WH-204817 'Anode 2028' -o label.pgm")
+    expect run_command("read - --save flat.pgm", input: read_file_bytes("label.pgm") else never)
+      == CommandResult { stdout: "WH-204817\nAnode 2028\n" }
+    expect read_file_bytes("flat.pgm") == read_file_bytes("label.pgm")
+  })
+}
+
+test "of two labels with the same text, the one that's reported is saved" with scenarios {
+  with_tool(() => {
+    (first, second) = each((0.0, 30.0), (30.0, 0.0), (30.0, 60.0))
+    write_snapshot("a.pgm", 270, 140, [
+      (sticker("WH-204817", :medium, wrong: 2), Shot { width: 87.0, roll: first }, 69.5, 69.5),
+      (sticker("WH-204817", :medium, wrong: 5), Shot { width: 87.0, roll: second }, 199.5, 69.5),
+    ])
+
+    answer = run_command("read a.pgm --save flat.pgm")
+    expect answer.exit_code == 0 and run_command("read flat.pgm") == answer
+  })
+}
+
+test "nothing is saved unless a text is shown" with scenarios {
+  with_tool(() => {
+    write_straight_and_crooked()
+    write_file("blank.pgm", "P2\n40 40\n5\n{"5 ".repeat(40 * 40)}")
+    write_file("kept.pgm", "as it was")
+    for (name, exit_code) in [("a.pgm", 1), ("blank.pgm", 1), ("kept.pgm", 2), ("missing.pgm", 2)] {
+      for target in ["kept.pgm", "new.pgm"] {
+        answer = run_command("read {name} --save {target}")
+        expect answer.exit_code == exit_code and answer == run_command("read {name}")
+      }
+    }
+
+    expect read_file_bytes("kept.pgm") == concat(["as it was"])
+      and read_file_bytes("new.pgm") is none
+  })
+}
+
+test "if the picture can't be saved, the text is still shown" with scenarios {
+  with_tool(() => {
+    _ = run_command("print WH-550031 -o kept.pgm")
+    expect run_command("read kept.pgm --save no/such/flat.pgm") == CommandResult {
+      ..refusal(3, "\"no/such/flat.pgm\": no such file or folder"),
+      stdout: "WH-550031\n",
+    }
+  })
+}
+
+test "the picture can't be saved to standard output" with scenarios {
+  with_tool(() => {
+    _ = printed_file()
+    answer = run_command("read label.pgm --save -")
+    expect answer.exit_code == 2 and answer.stdout == "" and read_file_bytes("./-") is none
+  })
+}
