@@ -115,7 +115,7 @@ fn is_settled<P: Photo>(image: P, found: Find) -> Bool {
 
 // Returns the crooked search's reading of the same label, if it has one that shows no more wear.
 fn truest(shown: Find, askew: [Find]) -> Find {
-  claim result == shown or askew.has(result)
+  claim result.reading == shown.reading or any found in askew { result.reading == found.reading }
 
   askew.first_where(found => {
     shown.pose.covers(found.pose.center())

@@ -32,8 +32,15 @@ pub fn picture_of<P: Photo>(image: P, found: Find) -> Straightened? {
   var made = try straightened.of(image, exact_pose(image, found.pose).turned(guess.turns))
   if made.side != seen.side { return none }
 
-  touches = parallel.filled_by(seen.patches.size, at => {
-    touch_for(made, at, seen.patches[at], printed.patches[at])
+  grays = parallel.filled_by(made.side, row => made.grays_in_row(u8(row)))
+  touches = List.filled_by(seen.patches.size, at => {
+    (row, column) = (at / made.side, at % made.side)
+    touch_for(
+      grays[row][column],
+      seen.patches[at],
+      printed.patches[at],
+      () => made.dots_outside(u8(row), u8(column)),
+    )
   })
 
   // What lay outside the photo stays white, unless the text depends on it.
@@ -60,14 +67,15 @@ fn exact_pose<P: Photo>(image: P, place: Pose) -> Pose {
 data Touch { grays: Grays, darkens_outside: Bool }
 
 // Returns none if the patch is no worse in the picture than it was seen to be.
-fn touch_for(made: Straightened, at: Size, seen: Pattern, printed: Pattern) -> Touch? {
-  require at < made.side * made.side
-
-  (row, column) = (u8(at / made.side), u8(at % made.side))
-  grays = made.grays_of(row, column)
+inline fn touch_for(
+  grays: Grays,
+  seen: Pattern,
+  printed: Pattern,
+  dots_outside: fn() -> Pattern,
+) -> Touch? {
   if harm_of(patch.from_grays(grays), printed) <= harm_of(seen, printed) { return none }
 
-  outside = made.dots_outside(row, column)
+  outside = dots_outside()
   (darkest, lightest) =
     (grays.min() else never, if outside == 0 { grays.max() else never } else { white })
   if seen == printed {

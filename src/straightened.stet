@@ -29,6 +29,8 @@ pub type Straightened {
 const middle_start = 2
 const middle_end = 6
 
+inline fn is_in_middle(line: Size) -> Bool { middle_start <= line % dot_size < middle_end }
+
 // Takes the pose of an upright label. Returns none if the label is nowhere in the photo.
 pub fn of<P: Photo>(image: P, upright: Pose) -> Straightened? {
   claim if succeeds and result is some(made) { made.side == upright.side }
@@ -46,16 +48,8 @@ inline fn Straightened.place_of(self, x: Size, y: Size) -> Point {
   @to_photo.of(Point { x: F64(x), y: F64(y) })
 }
 
-inline fn Straightened.gray_at(self, x: Size, y: Size) -> u8 {
-  view.rounded(@source.gray_at(@place_of(x, y)))
-}
-
 inline fn Straightened.touch_at(self, x: Size, y: Size) -> u8? {
-  if @touches.is_empty() { return none }
-  if not (middle_start <= x % dot_size < middle_end and middle_start <= y % dot_size < middle_end) {
-    return none
-  }
-
+  if not (is_in_middle(x) and is_in_middle(y)) { return none }
   (across, down) = (x / dot_size - drawing.border, y / dot_size - drawing.border)
   if not (0 <= across < @side * patch.side and 0 <= down < @side * patch.side) { return none }
   grays = try try @touches.get(down / patch.side * @side + across / patch.side)
@@ -66,22 +60,35 @@ pub fn Straightened.touch_up(edit self, take touches: List<Grays?>) {
   @touches = if touches.all(touch => touch is none) { [] } else { touches }
 }
 
-// The grays that the reader would find for a patch's dots, before any touching up.
-pub simd fn Straightened.grays_of(self, row: u8, column: u8) -> Grays {
+// The grays that the reader would find for the dots of each patch in a row, before any touching up.
+pub simd fn Straightened.grays_in_row(self, row: u8) -> List<Grays> {
+  claim result.size == @side
+
   span = Span { start: 0.0, end: F64(@width()) }
   axis = Ruler(span, F64(drawing.border), @side, @width())
-  (xs, ys) = (axis.patch_samples(column), axis.patch_samples(row))
-  var grays = [u8(0); patch.dot_count]
-  for dot in 0..patch.dot_count {
-    var total = 0
-    for y in ys.chunk(dot / patch.side, samples_per_dot) {
-      for x in xs.chunk(dot % patch.side, samples_per_dot) { total += @gray_at(x, y) }
-    }
-
-    grays[dot] = u8(total / (samples_per_dot * samples_per_dot))
+  lines = axis.patch_samples(row)
+  var pixels = List.filled(lines.size * @width(), u8(0))
+  for i, y in lines {
+    @source.draw_row(@to_photo, 0, u16(y), edit pixels.chunk(i, @width()))
   }
 
-  grays
+  List.filled_by(@side, column => {
+    columns = axis.patch_samples(u8(column))
+    var grays = [u8(0); patch.dot_count]
+    for dot in 0..patch.dot_count {
+      var total = 0
+      for i in 0..samples_per_dot {
+        line = pixels.chunk(dot / patch.side * samples_per_dot + i, @width())
+        for k in 0..samples_per_dot {
+          total += line[columns[dot % patch.side * samples_per_dot + k]]
+        }
+      }
+
+      grays[dot] = u8(total / (samples_per_dot * samples_per_dot))
+    }
+
+    grays
+  })
 }
 
 // Returns a bit for each of a patch's dots whose middle isn't all in the photo.
@@ -100,12 +107,20 @@ pub fn Straightened.dots_outside(self, row: u8, column: u8) -> Pattern {
 }
 
 // Fills `pixels`, starting at pixel number `at`.
-simd fn Straightened.draw(self, at: Size, edit pixels: [u8]) {
-  width = @width()
-  var x = at % width, y = at / width
-  for edit pixel in pixels {
-    pixel = @touch_at(x, y) else @gray_at(x, y)
-    (x, y) = if x + 1 < width { (x + 1, y) } else { (0, y + 1) }
+fn Straightened.draw(self, at: Size, edit pixels: [u8]) {
+  proved require at + pixels.size <= @width() * @width()
+
+  var done: Size = 0
+  while done < pixels.size {
+    (y, first) = ((at + done) / @width(), (at + done) % @width())
+    end = min(done + @width() - first, pixels.size)
+    edit row = pixels[done..end]
+    @source.draw_row(@to_photo, u16(first), u16(y), edit row)
+    if not @touches.is_empty() and is_in_middle(y) {
+      for i, edit pixel in row { pixel = @touch_at(first + i, y) else pixel }
+    }
+
+    done = end
   }
 }
 

@@ -148,3 +148,75 @@ inline fn neighbors(position: F64, extent: Extent) -> (Size, Size, F64) {
 inline fn blend(from: F64, to: F64, share: F64) -> F64 { from + (to - from) * share }
 
 pub inline fn rounded(gray: F64) -> u8 { u8((gray + 0.5).to_int_clamped(0, 255)) }
+
+// How many pixels are placed and blended at once.
+const lanes = 16
+
+// Fills part of a row of another picture, from column `first` on. It's like `gray_at` for each
+// pixel but several times as fast. The projection takes a pixel's column and row to the photo.
+pub simd fn View.draw_row(self, to_photo: Projection, first: u16, y: u16, edit pixels: [u8]) {
+  // Here a pixel's middle is at a whole number.
+  rows =
+    to_photo.then(@to_photo().inverse()).then(projection.shift(Point { x: -0.5, y: -0.5 })).rows
+  steps = [F32(rows[0][0]), F32(rows[1][0]), F32(rows[2][0])]
+  starts = [
+    F32(rows[0][1] * F64(y) + rows[0][2]),
+    F32(rows[1][1] * F64(y) + rows[1][2]),
+    F32(rows[2][1] * F64(y) + rows[2][2]),
+  ]
+
+  right_end = F32(F64(@region.columns.size()) / @scale - 0.5)
+  bottom_end = F32(F64(@region.rows.size()) / @scale - 0.5)
+  for done in 0..pixels.size by lanes {
+    var lefts = [u32(0); lanes], tops = [u32(0); lanes]
+    var across = [F32(0); lanes], down = [F32(0); lanes], outside = [F32(0); lanes]
+    column = F32(first) + F32(done)
+    for k in 0..lanes {
+      x = column + F32(k)
+      shrinkage = 1.0 / (starts[2] + steps[2] * x)
+      (at_x, at_y) =
+        ((starts[0] + steps[0] * x) * shrinkage, (starts[1] + steps[1] * x) * shrinkage)
+      (lefts[k], across[k]) = whole_and_part(at_x)
+      (tops[k], down[k]) = whole_and_part(at_y)
+      is_inside = (at_x >= -0.5) & (at_x <= right_end) & (at_y >= -0.5) & (at_y <= bottom_end)
+      outside[k] = if is_inside { 0.0 } else { F32(white) }
+    }
+
+    var corners = [u32(0); lanes]
+    for k in 0..lanes { corners[k] = four_pixels(@picture, lefts[k], tops[k]) }
+
+    var grays = [u8(0); lanes]
+    for k in 0..lanes {
+      (a, b) = (F32(corners[k] & 255), F32((corners[k] >> 8) & 255))
+      (c, d) = (F32((corners[k] >> 16) & 255), F32(corners[k] >> 24))
+      (upper, lower) = (a + (b - a) * across[k], c + (d - c) * across[k])
+      grays[k] = u8((upper + (lower - upper) * down[k] + outside[k] + 0.5).to_int_clamped(0, 255))
+    }
+
+    count = min(lanes, pixels.size - done)
+    pixels[done..done + count].copy_from(grays[..count])
+  }
+}
+
+// A position that's before the first pixel's middle is all that pixel.
+inline fn whole_and_part(position: F32) -> (u32, F32) {
+  whole = u32(position.to_int_clamped(0, 1 << 30))
+  (whole, if position > 0.0 { position - F32(whole) } else { 0.0 })
+}
+
+// Returns a pixel, the one to its right and the two below those, from the lowest byte up. Past the
+// picture's edge, each is the nearest pixel.
+inline fn four_pixels(image: Picture, left: u32, top: u32) -> u32 {
+  if Int(left) + 1 < image.width and Int(top) + 1 < image.height {
+    at = Int(top) * image.width + left
+    return u32(image.pixels.load_le16(at)) | (u32(image.pixels.load_le16(at + image.width)) << 16)
+  }
+
+  var packed = u32(0)
+  for i in 0..4 {
+    (x, y) = (min(Int(left) + i % 2, image.width - 1), min(Int(top) + i / 2, image.height - 1))
+    packed |= u32(image.pixels[y * image.width + x]) << (8 * i)
+  }
+
+  packed
+}

@@ -43,3 +43,26 @@ test "a view around a label keeps enough pixels for each dot" {
   expect near.scale == 4.0
   expect near.to_photo().of(Point { x: 1.0, y: 0.0 }) == Point { x: 15.0, y: 11.0 }
 }
+
+test "a row that's drawn at once is what each of its points would give" (seed: u32) {
+  var rng = random.new(seed)
+  image = painted(41, 37, (_, _) => rng.below(256))
+  region = Region { columns: Range { start: 2, end: 41 }, rows: Range { start: 1, end: 36 } }
+  part = of(image, region, rng.below(3)) else panic("the region is in the picture")
+  to_photo = Projection {
+    rows: [[0.713, -0.3, 0.137], [rng.float(), 0.9, -9.31], [0.001, 0.002, 1.0]],
+  }
+
+  (first, y) = (u16(rng.below(20)), u16(rng.below(40)))
+  var row = List.filled(rng.below(70), u8(0))
+  part.draw_row(to_photo, first, y, edit row)
+  for i, gray in row {
+    point = to_photo.of(Point { x: F64(first) + F64(i), y: F64(y) })
+
+    // Right at the view's edge, rounding could put it on either side.
+    is_near = [-0.001, 0.001].any(
+      nudge => (part.gray_at(point.plus(Point { x: nudge, y: nudge })) - F64(gray)).abs() <= 1.0
+    )
+    expect is_near or (part.gray_at(point) - F64(gray)).abs() <= 1.0
+  }
+}
