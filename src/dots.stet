@@ -1,4 +1,5 @@
 // Samples the dots of a label in any pose, and makes patches of them.
+import arrays
 import ./drawing
 import ./grid { Grid }
 import ./layout { Side }
@@ -109,30 +110,33 @@ inline fn range_of(grays: Grays) -> (F32, F32) {
 // How much to sharpen a label, and the contrast of a patch that's sound.
 data Focus { sharpening: F32, contrast: F32 }
 
-const sharpenings: List<F32> = [0.0, 0.04, 0.08, 0.13, 0.19, 0.26]
+const sharpenings: [F32; 6] = [0.0, 0.04, 0.08, 0.13, 0.19, 0.26]
 
 // The focus is judged from up to this many rows of patches, and as many columns.
 const judged_lines = 20
 
 // Returns the focus that makes the sound patches clearest. A sharp picture isn't sharpened at all.
 fn Dots.focus(self) -> Focus {
-  var judged = List<(u8, u8, F32)>()
+  var judged = List<(F32, [F32; 6])>()
   step = @side.ceil_div(judged_lines)
   for row in 0..@side by step {
     for column in 0..@side by step {
-      judged.push((u8(row), u8(column), range_of(@sharpened(row, column, 0.0)).1))
+      hazes = arrays.map(sharpenings, share => haze_of(@sharpened(row, column, share)))
+      judged.push((range_of(@sharpened(row, column, 0.0)).1, hazes))
     }
   }
 
   // Even at the end of its allowance, a label has more than a tenth of its patches left.
-  judged.sort_by(((_, _, contrast)) => -contrast)
-  contrast = judged[judged.size / 10].2
-  judged.retain(((_, _, own)) => own >= contrast / 2.0)
-  sharpening = sharpenings.min_by(share => {
-    judged.sum(((row, column, _)) => haze_of(@sharpened(row, column, share)))
-  })
+  judged.sort_by(((contrast, _)) => -contrast)
+  contrast = judged[judged.size / 10].0
+  judged.retain(((own, _)) => own >= contrast / 2.0)
+  var best: Size = 0, least_haze = F32.infinity()
+  for i in 0..sharpenings.size {
+    haze = judged.sum(((_, hazes)) => hazes[i])
+    if haze < least_haze { (best, least_haze) = (i, haze) }
+  }
 
-  Focus { sharpening: sharpening else never, contrast }
+  Focus { sharpening: sharpenings[best], contrast }
 }
 
 // How far its dots are from being either the darkest or the lightest.

@@ -102,9 +102,14 @@ fn showing(pattern: Pattern, darkest: u8, lightest: u8) -> Grays {
   dark = min(darkest, light - patch.min_contrast)
   var grays = [light; patch.dot_count]
   for dot in 0..patch.dot_count {
+    invariant every k in 0..patch.dot_count {
+      grays[k] == if k < dot and patch.is_dark(pattern, k) { dark } else { light }
+    }
+
     if patch.is_dark(pattern, dot) { grays[dot] = dark }
   }
 
+  prove if patch.to_byte(pattern) is some(byte) { patch.of_byte(byte) == pattern }
   grays
 }
 

@@ -70,8 +70,10 @@ pub fn shrink(band: [u8], width: Size, halvings: Halvings, edit row: [u8]) {
   require halvings > 0, band.size == width * (1 << halvings), row.size == width / (1 << halvings)
 
   var rows = halved(band, width, 1 << halvings), row_size = width / 2
-  for left in reverse 1..halvings {
-    rows = halved(rows, row_size, 1 << left)
+  for done in 1..halvings {
+    invariant row_size == width >> done, rows.size == row_size * (1 << (halvings - done))
+
+    rows = halved(rows, row_size, 1 << (halvings - done))
     row_size /= 2
   }
 
