@@ -305,3 +305,24 @@ test "a straight label that's too small for the crooked search is noticed beside
   stick(edit image, small_label("WH-2", 2), x, y)
   expect count_labels(image) is :several
 }
+
+test "a small label shows no wear at a steep slant, whatever the size of its dots" {
+  sticker = drawn(label.encode("WH-1", Layout { side: 7, protection: :extreme }))
+  shot = Shot {
+    width: F64(5 * each(30..=40)),
+    roll: each(85.0, 345.0),
+    slant: 30.0,
+    slant_toward: each(0.0, 50.0, 130.0),
+  }
+
+  expect reading_in(camera.snapshot(sticker, shot, 150))?.spoiled_patches() == 0
+}
+
+test "a pipe that's in line with one of the frame's three sides doesn't hide it" {
+  // Seen square on, the pipe can be drawn as part of the sticker. Its edge faces the other way.
+  var sticker = painted(111, 111, (_, y) => if 44 <= y < 54 { 20 } else { camera.tear })
+  stick(edit sticker, small_label("WH-1", 1), 41, 41)
+  paint(edit sticker, Area { x: 41, y: 41, width: 4, height: 29 }, (_, _) => 255)
+  expect reading_in(camera.snapshot(sticker, Shot { width: 111.0 * 3.5, roll: 25.0 }, 220))?.text
+    == "WH-1"
+}

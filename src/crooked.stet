@@ -1,12 +1,13 @@
 // Searches a photo for labels at any angle or slant. From each seed in turn it finds the lines
 // between the dots, follows them as far as they go, and looks for a frame among them.
 import ./crop { Region }
+import ./edges
 import ./fit
 import ./glance { Glance, Seed }
 import ./photo { Photo }
 import ./placing { Find, Progress }
 import ./pose { Pose }
-import ./projection { Point }
+import ./projection { Point, Projection }
 import ./view { View }
 import ./lattice
 
@@ -22,6 +23,9 @@ const pixels_per_patience = 400.0
 // A tile isn't a seed once it has been in this many lattices that had no label. The second of
 // them has the wide tolerance.
 const max_failures = 3.0
+
+// In pixels to a dot.
+const min_followed_pitch = 3.3
 
 // Returns the labels that the glance hasn't accounted for, and erases them from it. It stops at one
 // whose text differs from the first's. The labels at `known` have been read already.
@@ -88,8 +92,29 @@ fn Search.try_seed(edit self, views: [View], seed: Seed) -> Find? {
   coarse = try views.get(seed.halvings)
   @progress.effort_left -= effort_to_guess
   guess = try lattice.guess_at(coarse.picture, seed.tile)
+
+  // The far side of a slanted label could have dots that are too small to follow at this size.
+  (right, down) = guess.inverse().steps_at(Point { x: 0.0, y: 0.0 })
+  if seed.halvings > 0 and min(right.length(), down.length()) < min_followed_pitch {
+    fine = views[seed.halvings - 1]
+    tile = try edges.tile_at(fine.picture, seed.tile.center().times(2.0))
+    doubled = projection.stretch(0.5, 0.5, Point { x: 0.0, y: 0.0 }).then(guess)
+    return @follow(views, Seed { halvings: seed.halvings - 1, tile }, doubled)
+  }
+
+  @follow(views, seed, guess)
+}
+
+fn Search.follow(edit self, views: [View], seed: Seed, guess: Projection) -> Find? {
+  require seed.halvings < views.size
+
+  claim if result is some(found) { placing.was_seen(found.reading.text) }
+
+  failures = @failures.get(seed) else 0.0
+  if failures >= max_failures { return none }
+  coarse = views[seed.halvings]
   taken = @progress.labels.map(place => place.corners())
-  tolerance = if @failures.get(seed) == 1.0 { fit.wide_tolerance } else { fit.usual_tolerance }
+  tolerance = if failures == 1.0 { fit.wide_tolerance } else { fit.usual_tolerance }
   grown = lattice.grow(coarse.picture, seed.tile, guess, tolerance, tile => {
     taken.any(corners => pose.is_inside(corners, Seed { ..seed, tile }.center(), 0.0))
   })

@@ -15,8 +15,12 @@ import ./ruling
 // No part of a label is more than this many dots from any other, across or down.
 pub const max_reach = 3 * 255 + 8
 
-// For each line from `-max_reach` on, the total of its edges' rises.
-pub type Rises = [F64; 2 * max_reach + 1]
+// The weight of a line's edges that have the lighter dot after them, and of those that have the
+// darker.
+pub data Totals { lighter: F64 = 0.0, darker: F64 = 0.0 }
+
+// These are for each line from `-max_reach` on.
+pub type Rises = [Totals; 2 * max_reach + 1]
 
 pub data Lattice {
   to_dots: Projection,  // from the view's pixels
@@ -58,8 +62,8 @@ pub fn grow(
     to_dots: guess,
     tiles: [],
     tiles_seen: 0.0,
-    upright_rises: [0.0; 2 * max_reach + 1],
-    level_rises: [0.0; 2 * max_reach + 1],
+    upright_rises: [Totals {}; 2 * max_reach + 1],
+    level_rises: [Totals {}; 2 * max_reach + 1],
   }
 
   var fitted = Fit(guess), frontier = Frontier(), found = List<Edge>(), crossings = List<Crossing>()
@@ -99,10 +103,11 @@ pub fn grow(
 fn Lattice.add_rises(edit self, crossings: [Crossing]) {
   for crossing in crossings {
     at = (crossing.line + F64(max_reach)).to_int(0, 2 * max_reach) else continue
-    if crossing.is_upright {
-      @upright_rises[at] += crossing.rise
+    edit totals = if crossing.is_upright { @upright_rises[at] } else { @level_rises[at] }
+    if crossing.rise > 0.0 {
+      totals.lighter += crossing.rise
     } else {
-      @level_rises[at] += crossing.rise
+      totals.darker -= crossing.rise
     }
   }
 }

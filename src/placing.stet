@@ -80,9 +80,13 @@ fn squares(grown: Lattice) -> List<Square> {
 
 // Returns the squares that have a left side, a right side, and either a top or a bottom.
 fn squares_between(across: Rises, down: Rises) -> List<Square> {
-  (rights, tops, bottoms) = (strongest(across, -1.0), strongest(down, 1.0), strongest(down, -1.0))
+  (rights, tops, bottoms) = (
+    strongest(across, gets_lighter: false),
+    strongest(down, gets_lighter: true),
+    strongest(down, gets_lighter: false),
+  )
   var found = List<Square>()
-  for left in strongest(across, 1.0) {
+  for left in strongest(across, gets_lighter: true) {
     for right in rights {
       width = right.at - left.at
       side = side_within(width) else continue
@@ -104,11 +108,24 @@ fn side_within(dots: F64) -> Side? {
   if patches == patches.floor() { Side.of(try patches.to_int()) } else { none }
 }
 
-fn strongest(rises: Rises, sign: F64) -> List<Line> {
+// A row of dots has as many edges one way as the other, so those cancel out. But a pipe may be in
+// line with a side of the frame, so this share of a line's own edges always counts.
+const uncanceled_share = 1.0 / 3.0
+
+fn strongest(rises: Rises, gets_lighter: Bool) -> List<Line> {
   var lines = List<Line>()
-  for i, rise in rises {
-    if sign * rise > 0.0 {
-      lines.push(Line { at: F64(i - max_reach), strength: sign * rise })
+  for i, totals in rises {
+    (own, other) = if gets_lighter {
+      (totals.lighter, totals.darker)
+    } else {
+      (totals.darker, totals.lighter)
+    }
+
+    if own > 0.0 {
+      lines.push(Line {
+        at: F64(i - max_reach),
+        strength: max(own - other, uncanceled_share * own),
+      })
     }
   }
 
