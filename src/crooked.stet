@@ -79,11 +79,38 @@ fn Search.next_label(edit self, views: [View], seeds: [Seed]) -> Find? {
       }
 
       if (@failures.get(seed) else 0.0) >= max_failures or not @tried.add(seed) { continue }
-      if @try_seed(views, seed) is some(found) { return found }
+      if @try_seed(views, seed) is some(found) { return @checked(views, found) }
     }
   }
 
   none
+}
+
+// Where on a label a second lattice may start, as shares of its width.
+const second_starts: List<(F64, F64)> = [(0.5, 0.5), (0.3, 0.3), (0.7, 0.7), (0.3, 0.7), (0.7, 0.3)]
+
+// A larger label takes long to follow, and can't be read at all from a lattice that has slipped.
+const max_checked_side = 48
+
+// A lattice that starts at a slanted label's edge can slip by a dot, and the label then looks worn.
+// So a worn one is read again from near its middle, and this returns whichever shows less wear.
+fn Search.checked(edit self, views: [View], take first: Find) -> Find {
+  claim result.reading.text == old first.reading.text
+
+  if first.reading.spoiled_patches() == 0 or first.pose.side > max_checked_side { return first }
+  halvings = view.halvings_for(first.pose, min_followed_pitch)
+  coarse = views.get(halvings) else return first
+  for (x, y) in second_starts {
+    start = first.pose.to_photo.of(Point { x, y }.times(first.pose.width()))
+    tile = edges.tile_at(coarse.picture, start.times(1.0 / coarse.scale)) else continue
+    second = @try_seed(views, Seed { halvings, tile }) else continue
+    is_better = second.reading.text == first.reading.text
+      and first.pose.covers(second.pose.center())
+      and second.reading.spoiled_patches() < first.reading.spoiled_patches()
+    return if is_better { second } else { first }
+  }
+
+  first
 }
 
 fn Search.try_seed(edit self, views: [View], seed: Seed) -> Find? {
