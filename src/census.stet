@@ -83,11 +83,10 @@ pub fn count_labels<P: Photo>(image: P) -> Count {
   if finds.any(found => found.reading.text != finds[0].reading.text) { return :several }
 
   // A straight label's repair report always comes from the straight search.
-  askew = finds.filter(found => not found.pose.is_straight())
-  if whole?.sighting is none and 0 < askew.size == finds.size and unexplained.is_plain() {
-    return :one(finds[0])
-  }
+  are_crooked = not finds.is_empty() and finds.all(found => found.pose.is_clearly_crooked())
+  if whole?.sighting is none and are_crooked and unexplained.is_plain() { return :one(finds[0]) }
 
+  askew = finds.filter(found => not found.pose.is_straight())
   places = askew.map(found => view.region_of(image, found.pose, 0.0))
   straight = count_straight(image, whole else scan.find_label(image), places)
   other = finds.first() else return straight
@@ -113,14 +112,19 @@ fn is_settled<P: Photo>(image: P, found: Find) -> Bool {
   lattice.refit_straight(image, found.pose) is some(refitted) and refitted.is_straight()
 }
 
-// Returns the crooked search's reading of the same label, if it has one that shows no more wear.
+// Returns the crooked search's reading of the same label, if it shows no more wear. Where the tilt
+// is in doubt, so that the label may be exactly straight, it has to show less.
 fn truest(shown: Find, askew: [Find]) -> Find {
   claim result.reading == shown.reading or any found in askew { result.reading == found.reading }
 
-  askew.first_where(found => {
+  wear = shown.reading.spoiled_patches()
+  truer = askew.first_where(found => {
+    own = found.reading.spoiled_patches()
     shown.pose.covers(found.pose.center())
-      and found.reading.spoiled_patches() <= shown.reading.spoiled_patches()
-  }) else shown
+      and if found.pose.is_clearly_crooked() { own <= wear } else { own < wear }
+  })
+
+  truer else shown
 }
 
 // Carries on from a search of the whole photo. The crooked labels that have been read are at

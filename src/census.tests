@@ -326,3 +326,19 @@ test "a pipe that's in line with one of the frame's three sides doesn't hide it"
   expect reading_in(camera.snapshot(sticker, Shot { width: 111.0 * 3.5, roll: 25.0 }, 220))?.text
     == "WH-1"
 }
+
+test "an exactly straight label keeps the straight search's report, whatever shows through a tear" (
+  seed: u32,
+) {
+  var rng = random.new(seed)
+  chosen = Layout { side: 9, protection: :high }
+  var image = resized(drawn(label.encode("WH-1", chosen)), 140, 140)
+  (torn, pipe) = (4 * (drawing.border + 3 * chosen.corner_allowance()), rng.below(50))
+  paint(
+    edit image,
+    Area { x: 0, y: 0, width: torn, height: torn },
+    (x, _) => if 0 <= x - pipe < 13 { 60 } else { 170 },
+  )
+  image = photographed(rotated(image, rng.below(4)), edit rng)
+  expect reading_in(image) is some(reading) and reading == scan.find_label(image).sighting?.reading
+}

@@ -74,7 +74,13 @@ test "ruined labels don't use up the effort that a good one needs" {
 }
 
 test "a lattice that slips doesn't make a sound label look worn, wherever it starts" {
-  shot = Shot { width: 180.0, roll: each(0.0, 91.0), slant: 30.0, slant_toward: each(20.0, 110.0) }
+  shot = Shot {
+    width: 180.0,
+    roll: each(0.0, 21.0, 91.0),
+    slant: 30.0,
+    slant_toward: each(20.0, 110.0),
+  }
+
   image = snapshot(drawn(label.encode("7", Layout { side: 7, protection: :extreme })), shot, 60)
   views = all_views(image)
   for seed in glance.of(image).seeds() {

@@ -180,7 +180,29 @@ pub fn refit_straight<P: Photo>(image: P, place: Pose) -> Pose? {
     pieces.append(pieces_in(strip, place))
   }
 
-  refit_to(pieces, place)
+  // Rust, or a pipe that shows through a tear, can pull a fit away from a pose that was right.
+  refitted = try refit_to(pieces, place)
+  if support_for(place, pieces) >= min_support_share * support_for(refitted, pieces) {
+    place
+  } else {
+    refitted
+  }
+}
+
+// A straight pose stands if it has this share of a refit's edges within this many dots of their
+// lines.
+const min_support_share = 0.97
+const close_tolerance = 0.08
+
+fn support_for(place: Pose, pieces: [Piece]) -> F64 {
+  to_dots = place.to_photo.inverse()
+  var total = 0.0, crossings = List<Crossing>()
+  for piece in pieces {
+    _ = fit.match_edges(to_dots, piece.center, piece.edges, edit crossings, close_tolerance)
+    total += crossings.sum(crossing => crossing.rise.abs())
+  }
+
+  total
 }
 
 // A tile's middle and its edges, in the photo's pixels.

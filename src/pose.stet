@@ -66,14 +66,23 @@ pub inline fn is_inside(corners: [Point; 4], point: Point, leeway: F64) -> Bool 
 pub fn Pose.covers(self, point: Point) -> Bool { is_inside(@corners(), point, 0.0) }
 
 // Whether each of its sides is square to the photo.
-pub fn Pose.is_straight(self) -> Bool {
+pub fn Pose.is_straight(self) -> Bool { @tilt() <= max_corner_error }
+
+// Rust or a tear can make a straight label seem a little tilted, but seldom by this many dots.
+const clear_tilt = 0.4
+
+pub fn Pose.is_clearly_crooked(self) -> Bool { @tilt() > clear_tilt }
+
+// How many dots its worst side is from being square to the photo.
+fn Pose.tilt(self) -> F64 {
   corners = @corners()
+  var most = 0.0
   for i in 0..4 {
     side = corners[(i + 1) % 4].minus(corners[i])
-    if not (min(side.x.abs(), side.y.abs()) <= max_corner_error * @dot_pixels()) { return false }
+    most = max(most, min(side.x.abs(), side.y.abs()))
   }
 
-  true
+  most / @dot_pixels()
 }
 
 pub fn Pose.is_like(self, other: Pose) -> Bool {

@@ -19,6 +19,8 @@ test "a label is straight in any quarter turn, but not at a quarter of a degree 
   degrees = each(0.0, 90.0, 180.0, 270.0)
   expect tilted(degrees).is_straight() and tilted(degrees).is_like(tilted(degrees + 0.01))
   expect not tilted(degrees + 0.25).is_straight()
+  expect not tilted(degrees + 0.25).is_clearly_crooked()
+    and tilted(degrees + 1.0).is_clearly_crooked()
   expect not tilted(degrees).is_like(tilted(degrees + 0.25))
 }
 
