@@ -3,8 +3,10 @@
 
     bench/memory.py PROGRAM
 
-It needs GNU time, and takes a minute or two. Each file is read by its name, and then from a pipe.
+It needs GNU time, and takes a minute or two. Each file is read by its name, and then from a pipe,
+and any label in it is saved.
 """
+import math
 import random
 import subprocess
 import sys
@@ -13,7 +15,7 @@ import tempfile
 PIXELS = 24_000_000
 
 # These are on each side of the sizes at which the reader changes its methods.
-BREADTHS = [1, 2, 6, 7, 8, 16, 24, 64, 255, 256, 4000]
+BREADTHS = [1, 2, 6, 7, 8, 16, 24, 47, 48, 64, 255, 256, 4000]
 
 
 def pgm(width, height, pixels, white=255):
@@ -37,8 +39,29 @@ def patterns(width, height):
     yield "lines", bytes(ruled)
 
 
-def cases():
+def labels(program):
+    """Yields pictures whose saved label is far larger than they are, and crooked ones of each shape."""
+    command = [program, "print", "--dot-size", "1", "-p", "low", "-o", "-"]
+    for size in [51_745, 21_000]:
+        yield f"{size} bytes at a pixel to a dot", subprocess.run([*command, "W" * size], capture_output=True).stdout
+
+    dots = subprocess.run([*command, "WH-204817-ANODE-28"], capture_output=True).stdout[-29 * 29 :]
+    sin, cos = math.sin(0.5) / 3, math.cos(0.5) / 3
+    for width, height in [(130, PIXELS // 130), (PIXELS // 130, 130), (6000, 4000)]:
+        pixels = bytearray(b"\xaa" * (width * height))
+        for y in range(130):
+            for x in range(130):
+                u, v = 14.5 + (x - 65) * cos + (y - 65) * sin, 14.5 + (y - 65) * cos - (x - 65) * sin
+                if 0 <= u < 29 and 0 <= v < 29:
+                    pixels[y * width + x] = dots[int(v) * 29 + int(u)]
+        yield f"{width} by {height}, a crooked label", pgm(width, height, bytes(pixels))
+
+
+def cases(program):
     """Yields each file's name, its bytes, the exit code, and the size that its memory may go by."""
+    for name, file in labels(program):
+        yield name, file, 0, len(file)
+
     for breadth in BREADTHS:
         for width, height in [(breadth, PIXELS // breadth), (PIXELS // breadth, breadth)]:
             for pattern, pixels in patterns(width, height):
@@ -54,11 +77,12 @@ def cases():
 
 
 def check(program, name, file, exit_code, size):
-    with tempfile.NamedTemporaryFile() as saved:
+    with tempfile.NamedTemporaryFile() as saved, tempfile.TemporaryDirectory() as folder:
         saved.write(file)
         saved.flush()
+        command = ["time", "-f", "%M", program, "read", "--save", f"{folder}/flat.pgm"]
         runs = [
-            subprocess.run(["time", "-f", "%M", program, "read", path], input=piped, capture_output=True)
+            subprocess.run([*command, path], input=piped, capture_output=True)
             for path, piped in [(saved.name, b""), ("-", file)]
         ]
 
@@ -69,4 +93,4 @@ def check(program, name, file, exit_code, size):
     return is_ok
 
 
-sys.exit(not all([check(sys.argv[1], *case) for case in cases()]))
+sys.exit(not all([check(sys.argv[1], *case) for case in cases(sys.argv[1])]))

@@ -342,3 +342,17 @@ test "an exactly straight label keeps the straight search's report, whatever sho
   image = photographed(rotated(image, rng.below(4)), edit rng)
   expect reading_in(image) is some(reading) and reading == scan.find_label(image).sighting?.reading
 }
+
+test "a label of 9 by 9 patches shows no wear on the round tanks that README.md gives" (seed: u32) {
+  var rng = random.new(seed)
+  sticker = drawn(label.encode("WH-1", Layout { side: 9, protection: :medium }))
+  (slant, diameter) = [(0.0, 3.0), (15.0, 6.0), (30.0, 12.0)][rng.below(3)]
+  shot = Shot {
+    ..camera.any_shot(35, edit rng),
+    width: 35.0 * 5.5,
+    slant,
+    tank_radius: diameter / 2.0,
+  }
+
+  expect reading_in(camera.snapshot(sticker, shot, 150))?.spoiled_patches() == 0
+}

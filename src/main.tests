@@ -368,3 +368,11 @@ test "the picture can't be saved to standard output" with scenarios {
     expect answer.exit_code == 2 and answer.stdout == "" and read_file_bytes("./-") is none
   })
 }
+
+test "a saved picture is replaced whole, whatever goes wrong" with scenarios {
+  with_tool(() => {
+    _ = run_command("print WH-1 --dot-size 1 -o label.pgm")
+    write_file("flat.pgm", "an older picture")
+    scenarios.check_all_or_nothing("read label.pgm --save flat.pgm")
+  })
+}

@@ -3,6 +3,7 @@
 
 Labels stay on heaters for years, so a change to the format has to fail here.
 """
+import math
 import os
 import random
 import subprocess
@@ -146,7 +147,51 @@ def check_pair(first, second, zoom):
         assert answer == ((0, first + b"\n", b"") if first == second else refusal), answer
 
 
+def turned_on_tank(dots, zoom, degrees, left, top):
+    """Returns a picture of 12 megapixels, in which the label is turned about its top left corner."""
+    rows = [bytearray([170]) * 4000 for _ in range(3000)]
+    sin, cos = (f(math.radians(degrees)) / zoom for f in (math.sin, math.cos))
+    size, reach = len(dots), math.ceil(1.42 * len(dots) * zoom)
+    for y, row in enumerate(rows[top : top + reach]):
+        for x in range(-min(left, reach), min(4000 - left, reach)):
+            u, v = x * cos + y * sin, y * cos - x * sin
+            if 0 <= u < size and 0 <= v < size:
+                row[left + x] = dots[int(v)][int(u)]
+    return b"P5 4000 3000 255\n" + b"".join(rows)
+
+
+def check_crooked(side, zoom, degrees):
+    """Reads and saves a turned label, in which every block has all the wrong bytes that it can bear."""
+    count, allowance, capacity = shape(side, 20)
+    text = b"W" * capacity
+    _, label, blocks = plain_label(text, 20)
+    for places in blocks:
+        for place in places[:allowance]:
+            label[place] ^= 0x5A
+    dots = draw(side, label)
+    with open("crooked.pgm", "wb") as file:
+        file.write(turned_on_tank(dots, zoom, degrees, 1000, 50))
+
+    answer = (0, text + b"\n", b"repaired patches: 0 unknown, %d wrong\n" % (allowance * count))
+    for arguments in [["crooked.pgm", "--save", "flat.pgm"], ["flat.pgm"]]:
+        reading = run(["read", *arguments])
+        assert (reading.returncode, reading.stdout, reading.stderr) == answer, reading.stderr
+
+    # The middle of each dot is as it was on the label.
+    with open("flat.pgm", "rb") as file:
+        saved = file.read()
+    width = 8 * len(dots)
+    header = b"P5\n%d %d\n255\n" % (width, width)
+    assert saved.startswith(header) and len(saved) == len(header) + width * width
+    for y, row in enumerate(dots):
+        start = len(header) + (8 * y + 4) * width
+        assert [gray > 127 for gray in saved[start + 4 : start + width : 8]] == [gray > 127 for gray in row]
+
+
 def main():
+    check_crooked(40, zoom=3, degrees=37)
+    check_crooked(255, zoom=3, degrees=7)
+
     check_pair(b"WH-204817", b"WH-377120", zoom=64)
     check_pair(b"WH-204817", b"WH-204817", zoom=64)
     check_pair(b"A" * shape(255, 10)[2], b"WH-377120", zoom=2)

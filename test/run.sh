@@ -40,6 +40,16 @@ cat label.pgm > pipe &
 "$PROGRAM" read pipe | diff expected -
 "$PROGRAM" print WH-204817 'Installed 2024-03-18' -p extreme -o - | "$PROGRAM" read - | diff expected -
 
+# A saved picture replaces the file that a link leads to, and isn't made if the text is lost.
+expect_exit 0 "$PROGRAM" print WH-1 --out link.pgm
+expect_exit 0 "$PROGRAM" read label.pgm --save link.pgm
+test -L link.pgm
+cmp target.pgm label.pgm
+expect_exit 3 sh -c '"$PROGRAM" read label.pgm --save lost.pgm > /dev/full'
+test ! -e lost.pgm
+expect_exit 3 "$PROGRAM" read label.pgm --save /dev/stdout
+diff expected out
+
 head -c 5000 label.pgm > short.pgm
 expect_exit 2 "$PROGRAM" read short.pgm
 expect_text err 'fewer pixels'
