@@ -65,10 +65,11 @@ pub fn Glance.erase(edit self, label: Pose) {
 
 pub fn Glance.is_plain(self) -> Bool { @spots.size <= stray_spots }
 
-// A straight label has an edge that runs down this share of it, unless it's badly torn.
-const min_upright_share = 0.6
+// A straight label has an edge that runs down this share of it, even with a corner and a side torn
+// off.
+const min_upright_share = 0.3
 
-// Whether an edge runs straight down through most of the bands that aren't plain. Those of dots
+// Whether an edge runs straight down through many of the bands that aren't plain. Those of dots
 // face both ways, and cancel out.
 pub fn Glance.has_upright_edge(self) -> Bool {
   if @is_plain() { return false }

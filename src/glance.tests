@@ -50,3 +50,16 @@ test "a picture that's too thin for a label has no seeds" {
   (width, height) = each((1, 300), (300, 1), (47, 300), (300, 47))
   expect of(painted(width, height, (x, y) => (x / 8 + y / 8) % 2 * 255)).seeds().is_empty()
 }
+
+test "a straight label has an upright edge even if it has lost a side, and a corner of the side across from it" {
+  chosen = Layout { side: 20, protection: :extreme }
+  var sticker = drawn(label.encode(heater, chosen))
+  torn = 4 + 3 * chosen.corner_allowance()
+  basement.paint(
+    edit sticker,
+    basement.Area { x: 0, y: 0, width: torn, height: torn },
+    (_, _) => 255,
+  )
+  basement.paint(edit sticker, basement.Area { x: 64, y: 0, width: 4, height: 68 }, (_, _) => 255)
+  expect of(snapshot(sticker, Shot { width: 68.0 * 10.0 }, 255)).has_upright_edge()
+}
