@@ -41,4 +41,8 @@
 - In a 12-megapixel file, one readable label on a plain tank takes under a tenth of a second at any
   angle, and a straight one at most 10 ms more than the straight search alone. Anything else may take
   half a second.
-- A label counts as exactly straight if its corners are within a tenth of a dot of that.
+- A label counts as exactly straight if each side is within a tenth of a dot of that. Up to 0.4 of a dot,
+  the straight search's repair report stands unless the crooked search finds less damage.
+- On a crooked label, a patch that's much fainter than the rest counts as smudged, unless it reads right.
+- If a straightened picture wouldn't read as the same text, it isn't saved, and the exit code is 3.
+- `--save` follows a link, and may name the picture that's being read.

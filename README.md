@@ -15,39 +15,85 @@ and a missing corner. Build it with `stet build -o tmp/dotlabel`.
 (the default), `high` or `extreme`, and `--dot-size` is a dot's width in pixels (8 by default).
 Pictures are gray PGM files, both ways, and `-` is standard input or output.
 
-`read` takes a straightened picture, in any quarter turn, with any margin and at two pixels or more
-to a dot. Straightened means square to the picture's edges, not mirrored, dark on light, and mostly
-label. Any tilt that's left isn't corrected. It says on standard error if it had to repair anything.
+`read` takes a photograph as it was taken, dark on light and not mirrored. It says on standard error if
+it had to repair anything, and `--save FILE` also writes the label to FILE, straightened.
 
 The exit code is 1 if no label could be read or there's more than one, 2 for a bad argument or file, and
 3 for lost output.
 
+## Holding the camera
+A flat label is read when it's turned by any angle, and seen from up to 30 degrees off square, from three
+label widths away or more. That's for a label of up to 40 by 40 patches, with three pixels or more to a
+dot everywhere, whose width is at least an eighth of the picture's shorter side. The tank may have a pipe
+or two, the light may be uneven, and the picture a little noisy. Larger and smaller labels are usually
+read too. A label that's exactly straight only needs two pixels to a dot.
+
+The label keeps its whole allowance, and the repair report counts its wear alone. Seen square on, it
+needs three sides of its frame. At a slant it may need some of all four. In simulated photographs
+within these limits, 4 of 6,600 still went unread, and 2 had too much wear reported. All six had just
+three pixels to a dot, and five were at the very end of their allowance.
+
+A label on a round tank is read as if it were flat. This is the narrowest tank, in label widths across,
+on which a new label still got no repair report:
+
+| Patches | Square on | 15 degrees off | 30 degrees off |
+|-|-|-|-|
+| 9 by 9 | 3 | 6 | 12 |
+| 14 by 14 | 4 | 8 | 20 |
+| 20 by 20 | 6 | 20 | 30 |
+| 40 by 40 | 12 | over 30 | over 30 |
+
+So a label of 9 by 9 that's 5 cm wide can be seen from 30 degrees on a tank of 60 cm. On a tank that's
+half as wide as the table says, a new label is nearly always still read, but the curve is reported as
+wear, and uses up some of the allowance.
+
+## Saving a label
+    $ tmp/dotlabel read photo.pgm --save WH-204817.pgm
+
+This answers as usual, and writes the label upright, square and cropped to its printed edges, as a
+binary PGM with 8 pixels to a dot. Its grays are the photograph's, and whatever lay outside that is
+white. Of several labels with the same text, it's the one that the repair report is for.
+
+Reading the file gives the same text. To that end, if straightening would make a patch read worse than
+it did in the photograph, the middles of its dots are evened out, in that patch's own grays.
+
+The file is replaced whole, and only once the text has been shown. If it can't be written, the exit code
+is 3. It can't be `-`, a pipe or a terminal.
+
 ## More than one label
 If a picture has labels with different texts, `read` shows none of them, and asks you to crop it to
-one. They may differ in size, protection, turn and wear, and may touch. Labels that all have the same
+one. They may differ in size, protection, angle and wear, and may touch. Labels that all have the same
 text count as one, and the repair report is for one of them.
 
 A label that's past repair, or that the search can't find, goes unnoticed, and another may then be
 shown. The search can miss one that overlaps another or lies on a cluttered background. It also stops
 after a fixed effort with no new label, so a worn one can be missed in a crowd or beside ruined ones.
-That happened in about one of 1,000 simulated pictures of 2 to 4 labels with heavy wear, and more often
-at 12 megapixels: 3 of 350, and 2 of 40 that had 5 to 12 labels.
+Stopping is never a reason to refuse a label. In simulated pictures of 2 to 8 labels, straight and
+crooked, a label was overlooked in 10 of 2,400, and in none of 200 at 12 megapixels. Each of those ten
+had a straight label at the end of its allowance, with under three pixels to a dot.
 
 ## Speed
-On four cores, a worn label in a 12-megapixel picture takes about 6 ms and 5 MB. The largest label
-takes 10 ms, and giving up on one that can't be read takes up to about 55 ms and 11 MB. Clutter around
-a label can add 50 ms. A few labels take about 25 ms. It can pass a tenth of a second if several of
-them are ruined or have worn frames, or if there are some 40 with the same text. Printing takes 2 ms,
-or 30 ms for the largest label, and most of that is the disk's.
+These times are for a 12-megapixel picture, on four cores.
 
-A binary PGM file with 255 levels is read in place, a few rows at a time. A pipe, or any other kind of
-PGM, is read into memory first. `STET_CORES=1` keeps it to one core, which takes less CPU time and
-memory, but the reads of a day's round then take nearly twice as long. bench/round.py makes and times
-such a round.
+| The picture | It takes about |
+|-|-|
+| a straight label on a plain tank | 6 to 15 ms, or up to 45 ms if its frame has lost a side |
+| a crooked label on a plain tank | 20 ms, or up to 65 ms if it's nearly straight |
+| the largest label, crooked | 60 to 100 ms |
+| pipes, clutter, a few labels, or one that can't be read | up to 270 ms |
+
+Saving adds about 25 ms for a label of 40 by 40 patches, and 250 ms for the largest. A crowded picture
+of under 4 megapixels uses one core, and can take half a second. Printing takes 2 ms, or 30 ms for the
+largest label, and most of that is the disk's.
+
+A binary PGM file with 255 levels is read in place, a few rows at a time, if it only has a straight
+label on a plain tank. Any other picture, or one from a pipe, is read into memory. `STET_CORES=1`
+keeps it to one core, which takes less CPU time and memory, but the reads of a day's round then take
+nearly twice as long. bench/round.py makes and times such a round.
 
 A picture's size isn't limited, and whatever its shape, it needs no more memory than five times its
-file's size plus 50 MB. bench/memory.py measures that. Input is refused as soon as its first 4 KB show
-that it isn't a PGM, even if it never ends.
+file's size plus 50 MB, at any angle and while it saves. bench/memory.py measures that. Input is refused
+as soon as its first 4 KB show that it isn't a PGM, even if it never ends.
 
 ## The allowance
 A label's allowance is what it states when it's printed. Each byte is a *patch* of 3 by 3 dots. The
@@ -68,7 +114,8 @@ would have to match a CRC-32 by chance.
 
 A picture that's cropped to the label's printed edges needs no frame. In any other, the label is found
 by a search for its frame, which needs three sides. In these cases it can miss a label that's within
-its allowance, so the message for an unread picture suggests cropping:
+its allowance, above all at under three pixels to a dot, so the message for an unread picture suggests
+cropping:
 - A side of the frame is lost, and the picture is stretched. 3% is too much for 9 by 9 patches, and
   0.5% for 58 by 58. So, at times, is scaling a large label to two pixels a dot without smoothing.
 - Several dark lines, such as pipes, run right across the background.
@@ -88,9 +135,13 @@ Proved:
   that the search sampled: no block was changed by more than its allowance. The CRC-32
   is checked on every read, and it's proved that nothing gets around the check. Damage far beyond the
   allowance could still match by chance, about once in four billion tries.
-- **More than one.** No text is shown if the search came back with a different one from any part of the
-  picture, and a picture is only refused as more than one if two different texts passed their
+- **More than one.** No text is shown if the straight search or the crooked one came back with a
+  different one, and a picture is only refused as more than one if two different texts passed their
   checksums. Finding the labels is only tested.
+- **Saving.** `read` changes no file until it has shown a text. The picture is read back before every
+  save, and it's proved that none is saved unless that gave the same text. That this check passes, and
+  that the file has the pixels that were checked, is only tested. A label of over 164 by 164 patches is
+  only read back as a cropped picture, with no search for others.
 - **Size.** `print` chooses the smallest label whose blocks hold the text and its checksum, and a text
   is too long only if no size will do. Each block has the protection asked for, and the longest has no
   more check bytes than that takes.
@@ -109,7 +160,11 @@ Only tested:
 - The search gets to the right place and size, and its shortcuts don't drop a grid that could be read.
   Labels are found despite fading, uneven light, blur, noise, scratches, a dirty or cropped margin and
   a lost side of the frame. The pictures are simulated, not real photographs.
-- The search, on one core or several, finds the same text and the same damage as a plain version in
+- Everything under "Holding the camera", with a simulated camera. The tests have just the first row of
+  the table for round tanks, and the rest was measured once. An exactly straight label keeps the straight
+  search's repair report, though 11 of 4,900 that were faint, noisy or badly worn got a smaller one.
+- A saved label is upright, cropped and in the photograph's grays, and its file is replaced whole.
+- The straight search, on one core or several, finds the same text and the same damage as a plain version in
   the tests. The repair, the layout and the drawing match plain versions too.
 - Of several labels on a plain tank, each is noticed if it would be read alone. A picture of one label
   is counted as one, with the text and the damage that the first search found.
@@ -138,4 +193,9 @@ Each module in src/ begins with its part of the format, or of the search. From t
 | scan, trial | the order in which outlines and sizes are tried, and what rules one out |
 | ruler, sampler | which pixels stand for each dot, and reading patches in batches |
 | photo, window, zones | fetching just the rows that a batch needs, on several cores |
+| glance, crooked | where a photo isn't plain, and the search there for labels at any angle |
+| view, edges, ruling | a photo in memory at several sizes, its edges, and the lines between dots |
+| projection, pose, fit, lattice | following those lines across a label, to see how it's slanted |
+| placing, dots | finding the frame among the lines, and sampling the dots |
+| straightened, filing | the picture that's saved, and the check that it reads back |
 | promises, polynomial, errors, proofs/ | the claims from end to end, and the lemmas behind them. None of it runs |
