@@ -1,5 +1,4 @@
 // Samples the dots of a label in any pose, and makes patches of them.
-import arrays
 import ./drawing
 import ./grid { Grid }
 import ./layout { Side }
@@ -121,7 +120,8 @@ fn Dots.focus(self) -> Focus {
   step = @side.ceil_div(judged_lines)
   for row in 0..@side by step {
     for column in 0..@side by step {
-      hazes = arrays.map(sharpenings, share => haze_of(@sharpened(row, column, share)))
+      var hazes = [F32(0); 6]
+      for i, share in sharpenings { hazes[i] = haze_of(@sharpened(row, column, share)) }
       judged.push((range_of(@sharpened(row, column, 0.0)).1, hazes))
     }
   }
