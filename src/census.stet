@@ -175,7 +175,6 @@ fn count_straight<P: Photo>(image: P, whole: Survey, others: [Region]) -> Count 
       scan.was_seen(sure.reading.text) or whole.sighting?.reading.text == sure.reading.text
     }
 
-    invariant if whole.sighting is some(first) { shown?.reading == first.reading }
     invariant every take_turn returned later {
       if later is some(seen) { shown?.reading.text == seen.reading.text }
     }

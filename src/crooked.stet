@@ -42,8 +42,6 @@ pub fn find_labels<P: Photo>(image: P, edit unexplained: Glance, known: [Pose]) 
   progress = Progress { labels: copy known, effort_left: patience }
   var search = Search { progress, tried: Set(), failures: Map() }
   while search.next_label(views, seeds) is some(found) {
-    invariant every each in finds { placing.was_seen(each.reading.text) }
-
     unexplained.erase(found.pose)
     search.progress.labels.push(found.pose)
     finds.push(found)

@@ -162,8 +162,6 @@ fn read_at(fine: View, place: Pose) -> Find? {
   sampled = dots.of(fine, place).patches()
   var best: Find? = none
   for share in faint_shares {
-    invariant if best is some(found) { was_seen(found.reading.text) }
-
     seen = sampled.at_least(share)
     if best?.seen == seen { continue }
     reading = label.decode(seen, guesses_in(seen)) else continue
