@@ -44,8 +44,8 @@ on which a new label still got no repair report:
 | 40 by 40 | 12 | over 30 | over 30 |
 
 So a label of 9 by 9 that's 5 cm wide can be seen from 30 degrees on a tank of 60 cm. On a tank that's
-half as wide as the table says, a new label is nearly always still read, but the curve is reported as
-wear, and uses up some of the allowance.
+half as wide as the table says, a new label of up to 20 by 20 is still read, but the curve is reported
+as wear, and uses up some of the allowance.
 
 ## Saving a label
     $ tmp/dotlabel read photo.pgm --save WH-204817.pgm
@@ -162,7 +162,7 @@ Only tested:
   a lost side of the frame. The pictures are simulated, not real photographs.
 - Everything under "Holding the camera", with a simulated camera. The tests have just the first row of
   the table for round tanks, and the rest was measured once. An exactly straight label keeps the straight
-  search's repair report, though 11 of 4,900 that were faint, noisy or badly worn got a smaller one.
+  search's repair report, though in a trial of some 4,000, 11 badly worn ones got a smaller one.
 - A saved label is upright, cropped and in the photograph's grays, and its file is replaced whole.
 - The straight search, on one core or several, finds the same text and the same damage as a plain version in
   the tests. The repair, the layout and the drawing match plain versions too.

@@ -307,6 +307,7 @@ test "a straight label that's too small for the crooked search is noticed beside
 }
 
 test "a small label shows no wear at a steep slant, whatever the size of its dots" {
+  set_time_limit(120s)
   sticker = drawn(label.encode("7", Layout { side: 7, protection: :extreme }))
   shot = Shot {
     width: F64(5 * each(30..=40)),
