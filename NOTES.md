@@ -1,9 +1,9 @@
 # Notes
 
 ## Open questions about the spec
-- **Which gives way in a saved picture: white outside the photograph, or reading as the same text?**
-  They clash only if a label runs off the photograph, is at the end of its allowance, and white would
-  spoil a patch that was read. The text wins, and the middles of that patch's dots aren't white.
+- **How should a note with control codes in it be shown?** The ticket asks for every note, and rule 6
+  forbids control codes. So the note is shown, with `�` in place of each. That includes a tab, and an
+  accented letter that isn't in UTF-8. A saved picture keeps the note's own bytes, so nothing is lost.
 
 ## Rules that must always hold
 1. I'm never shown text that fails its final checksum.
@@ -23,6 +23,11 @@
     worn.
 11. A saved picture always reads as the text that I was shown.
 12. A label that's stuck on crooked still stops me being shown its neighbor.
+13. I get every note that my photograph has, in order, and the same ones from the picture that I saved
+    with them.
+14. A note never changes which text is read, or its repair report.
+
+The rare misses that README.md gives for crooked labels are accepted as limits of these rules.
 
 ## Other rules
 - A label that's been printed stays readable, so the format never changes.
@@ -46,3 +51,7 @@
 - On a crooked label, a patch that's much fainter than the rest counts as smudged, unless it reads right.
 - If a straightened picture wouldn't read as the same text, it isn't saved, and the exit code is 3.
 - `--save` follows a link, and may name the picture that's being read.
+- Only spaces are left off a note's ends. A tab there is a control code, like any other.
+- Notes have no limit on their size or number, and rules 6 and 7 hold for them too.
+- The notes come after the text and the repair report, and before the save. If they can't be written,
+  the exit code is 3 and nothing is saved.
