@@ -31,7 +31,8 @@ read too. A label that's exactly straight only needs two pixels to a dot.
 The label keeps its whole allowance, and the repair report counts its wear alone. Seen square on, it
 needs three sides of its frame. At a slant it may need some of all four. In simulated photographs
 within these limits, 4 of 6,600 still went unread, and 2 had too much wear reported. All six had just
-three pixels to a dot, and five were at the very end of their allowance.
+three pixels to a dot, and five were at the very end of their allowance. Such rare misses are accepted as
+limits.
 
 A label on a round tank is read as if it were flat. This is the narrowest tank, in label widths across,
 on which a new label still got no repair report:
@@ -55,7 +56,9 @@ binary PGM with 8 pixels to a dot. Its grays are the photograph's, and whatever 
 white. Of several labels with the same text, it's the one that the repair report is for.
 
 Reading the file gives the same text. To that end, if straightening would make a patch read worse than
-it did in the photograph, the middles of its dots are evened out, in that patch's own grays.
+it did in the photograph, the middles of its dots are evened out, in that patch's own grays. Reading
+as the same text also comes before white outside the photograph: if a label runs off the edge, and white
+there would spoil the text, the middles of those few dots aren't white.
 
 The file is replaced whole, and only once the text has been shown. If it can't be written, the exit code
 is 3. It can't be `-`, a pipe or a terminal.
@@ -70,7 +73,8 @@ shown. The search can miss one that overlaps another or lies on a cluttered back
 after a fixed effort with no new label, so a worn one can be missed in a crowd or beside ruined ones.
 Stopping is never a reason to refuse a label. In simulated pictures of 2 to 8 labels, straight and
 crooked, a label was overlooked in 10 of 2,400, and in none of 200 at 12 megapixels. Each of those ten
-had a straight label at the end of its allowance, with under three pixels to a dot.
+had a straight label at the end of its allowance, with under three pixels to a dot. That too is accepted
+as a limit.
 
 ## Speed
 These times are for a 12-megapixel picture, on four cores.
