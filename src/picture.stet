@@ -22,7 +22,7 @@ pub type WhiteLevel = Int where 1 <= it <= 65_535
 
 const whitespace = ascii_set(" \t\r\n\u{b}\u{c}")
 const digits = ascii_set("0123456789")
-const line_end = ascii_set("\r\n")
+pub const line_end = ascii_set("\r\n")
 
 // A piece of this size is written without another copy, and fills whole pages of the file.
 const piece_size = 64 * 1024
