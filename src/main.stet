@@ -10,6 +10,7 @@ import ./grid { Grid }
 import ./label { Reading }
 import ./layout { Layout, Protection }
 import ./message { LabelText }
+import ./note { Notes }
 import ./photo { Photo }
 import ./picture { Extent, Zoom }
 import ./straightened { Straightened }
@@ -30,6 +31,7 @@ data PrintOptions {
 
 data ReadOptions {
   save: cli.File?,  // also write the label to FILE, straightened
+  notes: Bool,      // also show the comments in the picture's header
 }
 
 type Serial = Text where not it.is_blank() and not it.has('\n'), "has to be one line, and not blank"
@@ -104,14 +106,17 @@ fn describe(chosen: Layout, text_size: Size) -> Text {
 }
 
 fn read_label(file: cli.FileOrDash, options: ReadOptions) -> u8 {
-  // Nothing is shown but a text that was seen in this picture, with its checksum.
+  // Nothing is shown but a text that was seen in this picture, with its checksum, and its notes.
   claim before io.write_stdout(shown) {
     any search(_, _) returned outcome {
       outcome.count is :one(sure)
-        and shown == "{sure.reading.text}\n".bytes
         and census.was_seen(sure.reading.text)
+        and (shown == "{sure.reading.text}\n".bytes or is_piece_of(outcome.notes, shown))
     }
   }
+
+  // Notes are only shown if they were asked for, and once the text has been.
+  claim before Notes.next_piece(_, _) { options.notes and io.write_stdout returned _ }
 
   claim before search(path, _) { path == file.path() }
 
@@ -131,7 +136,7 @@ fn read_label(file: cli.FileOrDash, options: ReadOptions) -> u8 {
 
   claim never uses files except [files.read, save]
 
-  outcome = search(file.path(), options.save is not none) catch e {
+  outcome = search(file.path(), options) catch e {
     return match e {
       io.Error(reason) => io.report(exit_bad_input, "dotlabel: {reason}")
       picture.Invalid(problem) => io.report(exit_bad_input, "dotlabel: {file}: {problem.message}")
@@ -155,6 +160,10 @@ fn read_label(file: cli.FileOrDash, options: ReadOptions) -> u8 {
   }
 
   report_damage(reading)
+  if options.notes {
+    show_notes(outcome.notes) catch e { return io.report(exit_lost_output, "dotlabel: {e}") }
+  }
+
   target = options.save else return 0
   made = outcome.straightened else return io.report(
     exit_lost_output,
@@ -165,9 +174,18 @@ fn read_label(file: cli.FileOrDash, options: ReadOptions) -> u8 {
   0
 }
 
+fn show_notes(notes: Notes) {
+  var at: Size = 0
+  while notes.next_piece(edit at) is some(piece) { io.write_stdout(piece) }
+}
+
+spec fn is_piece_of(notes: Notes, shown: [u8]) -> Bool {
+  last Notes.next_piece(source, _) returned some(piece) and source == notes and shown == piece.bytes
+}
+
 fn save(made: Straightened, path: Path) { io.save_with(path, add => made.write(add)) }
 
-data Outcome { count: census.Count, straightened: Straightened? }
+data Outcome { count: census.Count, straightened: Straightened?, notes: Notes }
 
 spec fn Outcome.is_sound(self) -> Bool {
   if @count is :one(sure) {
@@ -176,7 +194,7 @@ spec fn Outcome.is_sound(self) -> Bool {
   }
 }
 
-fn examine<P: Photo>(image: P, straightens: Bool) -> Outcome {
+fn examine<P: Photo>(image: P, straightens: Bool, take notes: Notes) -> Outcome {
   claim if succeeds { result.is_sound() }
 
   count = census.count_labels(image)
@@ -186,18 +204,20 @@ fn examine<P: Photo>(image: P, straightens: Bool) -> Outcome {
     none
   }
 
-  Outcome { count, straightened }
+  Outcome { count, straightened, notes }
 }
 
 // A file of the usual kind is read in place, a few rows at a time. Anything else is read whole.
-fn search(path: Path?, straightens: Bool) -> Outcome {
+fn search(path: Path?, options: ReadOptions) -> Outcome {
   claim if succeeds { result.is_sound() }
 
+  straightens = options.save is not none
   opened = if path is some(named) { open_if_regular(named) } else { io.open_stdin() }
   bytes = match take opened {
     some(file) => {
       if raw_header(file) is some(header) {
-        return examine(PhotoFile { file: take file, header }, straightens)
+        notes = if options.notes { notes_in_place(file, header) } else { Notes() }
+        return examine(PhotoFile { file: take file, header }, straightens, notes)
       }
 
       read_whole(file.into_reader())
@@ -205,7 +225,13 @@ fn search(path: Path?, straightens: Bool) -> Outcome {
     none => read_whole(io.reader_or_stdin(path))
   }
 
-  examine(picture.parse(bytes), straightens)
+  notes = if options.notes { note.all_in(bytes) } else { Notes() }
+  examine(picture.parse(bytes), straightens, notes)
+}
+
+fn notes_in_place(file: io.File, header: picture.Header) -> Notes {
+  // This only comes up short if another program has cut the file.
+  note.all_in(file.read_exact(0, header.start) else fail file.error(:busy))
 }
 
 // A header is much shorter than this, unless it has long comments.

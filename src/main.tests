@@ -376,3 +376,100 @@ test "a saved picture is replaced whole, whatever goes wrong" with scenarios {
     scenarios.check_all_or_nothing("read label.pgm --save flat.pgm")
   })
 }
+
+const camera_comments = "# Taken 2027-01-05 09:14\n# 12 Elm Street, basement\n"
+const camera_notes = "note: Taken 2027-01-05 09:14\nnote: 12 Elm Street, basement\n"
+
+// Puts these comments after the first line of a PGM file.
+fn with_comments(file: [u8], comments: [u8]) -> List<u8> {
+  concat([file[..3], comments, file[3..]])
+}
+
+test "notes follow the text, from any kind of PGM and any source, but only if they're asked for"
+    with scenarios {
+  with_tool(() => {
+    dots = copy printed_file().last_items(35 * 35)
+    files = [
+      concat(["P5\n35 35 255\n", dots]),
+      concat(["P5\n35 35 65535\n", dots.flat_map(gray => [gray, gray])]),
+      concat(["P2\n35 35 1\n", dots.map(gray => "{Int(gray) / 255}").join(" ")]),
+    ]
+
+    for bare in files {
+      file = with_comments(bare, camera_comments)
+      write_file("a.pgm", file)
+      noted = CommandResult { stdout: printed_lines + camera_notes }
+      expect run_command("read a.pgm --notes") == noted
+      expect run_command("read --notes -", input: file) == noted
+      expect run_command("read a.pgm") == CommandResult { stdout: printed_lines }
+      expect run_command("read --notes -", input: bare) == CommandResult { stdout: printed_lines }
+    }
+  })
+}
+
+test "notes can be anywhere before the white level, and may repeat" with scenarios {
+  with_tool(() => {
+    _ = run_command("print WH-377120 'Installed 2024-03-18' --dot-size 1 -o label.pgm")
+    dots = copy (read_file_bytes("label.pgm") else never).last_items(35 * 35)
+    file = concat([
+      "P2#first\r\n#\r\n#    \r\n35 #   Flat #4,  rue Sévigné   \r35\n## checked\n## checked\n",
+      "1# not a note\n# nor this\n",
+      dots.map(gray => "{Int(gray) / 255}").join(" "),
+    ])
+
+    expect run_command("read --notes -", input: file) == CommandResult {
+      stdout: """
+        WH-377120
+        Installed 2024-03-18
+        note: first
+        note: Flat #4,  rue Sévigné
+        note: # checked
+        note: # checked
+
+        """,
+    }
+  })
+}
+
+test "notes aren't shown unless a text is" with scenarios {
+  with_tool(() => {
+    var ruined = printed_file()
+    scrape_rows(edit ruined, 10, 9)
+    write_file("d.pgm", with_comments(ruined, camera_comments))
+    expect run_command("read d.pgm --notes") == refusal(1, unread)
+
+    write_straight_and_crooked()
+    write_file("two.pgm", with_comments(read_file_bytes("a.pgm") else never, camera_comments))
+    write_file("short.pgm", "P5\n{camera_comments}35 35 255\n")
+    write_file("headless.pgm", "P5\n{camera_comments}35")
+    for (name, exit_code) in [("two.pgm", 1), ("short.pgm", 2), ("headless.pgm", 2)] {
+      answer = run_command("read {name} --notes")
+      expect answer.exit_code == exit_code and answer == run_command("read {name}")
+    }
+  })
+}
+
+test "a note of any length leaves the text and the repair report alone" with scenarios {
+  with_tool(() => {
+    var worn = printed_file()
+    scrape_rows(edit worn, 10, 6)
+    stderr = "repaired patches: 18 unknown, 0 wrong\n"
+
+    // The header ends on each side of what's read in place, and of what's watched as it arrives.
+    for size in [1, 496, 497, 498, 499, 500, 4080, 4081, 4082, 4100, 70_000] {
+      long = "7".repeat(size)
+      write_file("a.pgm", with_comments(worn, "#{long}\n"))
+      expect run_command("read a.pgm") == CommandResult { stdout: printed_lines, stderr }
+      expect run_command("read a.pgm --notes")
+        == CommandResult { stdout: "{printed_lines}note: {long}\n", stderr }
+    }
+  })
+}
+
+test "a note can't send control codes to the terminal" with scenarios {
+  with_tool(() => {
+    file = with_comments(printed_file(), concat(["#\u{1b}[1AWH-1\u{7}\n#a\tb", [0x9b], "2J\n"]))
+    expect run_command("read - --notes", input: file)
+      == CommandResult { stdout: "{printed_lines}note: �[1AWH-1�\nnote: a�b�2J\n" }
+  })
+}

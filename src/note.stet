@@ -5,7 +5,9 @@ must not panic
 
 // `comments` has a line such as "# Taken today" for each note, with the note's bytes as they came.
 // A header can have millions of tiny notes, which would take far more memory as separate values.
-pub type Notes { pub readonly comments: List<u8> = [] }
+pub type Notes { pub readonly comments: List<u8> }
+
+pub fn Notes.new() -> Notes { Notes { comments: [] } }
 
 // Takes a PGM file, or enough of its start to hold the header.
 pub fn all_in(file: [u8]) -> Notes fails picture.Invalid {
@@ -24,4 +26,28 @@ pub fn all_in(file: [u8]) -> Notes fails picture.Invalid {
   }
 
   Notes { comments }
+}
+
+// A piece ends once it has this many bytes, since the notes can be as large as the file.
+const piece_size = 64 * 1024
+
+const replacement: Char = '\u{fffd}'
+
+// Each note is shown as a line such as "note: Taken today". This returns the next piece of those
+// lines, or none at their end, and `at` starts at 0. Anyone can write a comment, so each control
+// code, and each byte that isn't UTF-8, is replaced.
+pub fn Notes.next_piece(self, edit at: Size) -> Text? {
+  var piece = ""
+  while at < @comments.size and piece.size < piece_size {
+    (c, size) = @comments.decode_char(at) else (replacement, 1)
+    if at == 0 or @comments[at - 1] == '\n' {
+      piece.add("note:")  // This stands for the comment's "#".
+    } else {
+      piece.push_char(if c != '\n' and c.is_unsafe_to_print() { replacement } else { c })
+    }
+
+    at += size
+  }
+
+  if piece.is_empty() { none } else { piece }
 }

@@ -1,3 +1,4 @@
+import printf
 import random
 
 fn found_in(file: [u8]) -> Text { all_in(file).comments.utf8_lossy() }
@@ -63,4 +64,41 @@ fn noted_header(seed: u32) -> (List<u8>, List<List<u8>>) {
 test "every note that's put in a header is found, in order" (seed: u32) {
   (file, notes) = noted_header(seed)
   expect all_in(file).comments == notes.flat_map(note => concat(["# ", note, "\n"]))
+}
+
+fn shown_for(file: [u8]) -> Text {
+  notes = all_in(file)
+  var shown = "", at: Size = 0
+  while notes.next_piece(edit at) is some(piece) { shown.add(piece) }
+  shown
+}
+
+fn header_with(note: [u8]) -> List<u8> { concat(["P5#", note, "\n1 1 255\n"]) }
+
+test "a control code in a note is replaced, and the rest of the note is kept" {
+  code =
+    each("\u{1b}", "\u{0}", "\u{7f}", "\t", "\u{b}", "\u{85}", "\u{9b}", "\u{2028}", "\u{202e}")
+  expect shown_for(header_with("{code}Zoë{code}[2J 😀{code}")) == "note: �Zoë�[2J 😀�\n"
+}
+
+test "so is a byte that isn't UTF-8, which can't swallow the end of its line" {
+  expect shown_for(header_with(concat(["S", [0xe9], "vign", [0xe9], "\n#", [0x9b, 0xf0, 0x9f]])))
+    == "note: S�vign�\nnote: ���\n"
+}
+
+test "each note is shown on a line of its own, and is only changed if it's unsafe" (seed: u32) {
+  (file, notes) = noted_header(seed)
+  lines = shown_for(file).split('\n').map(line => "{line}")
+  expect lines.size == notes.size + 1 and lines.last() == ""
+  for i, note in notes {
+    expect lines[i].starts_with("note: ") and not lines[i].chars.any(c => c.is_unsafe_to_print())
+    if note.utf8() is some(text) {
+      expect lines[i] == "note: {printf.replace_control_chars(text)}"
+    }
+  }
+}
+
+test "nothing is lost where one piece ends and the next begins" {
+  long = "x".repeat(piece_size - each(0..12)) + "😀é"
+  expect shown_for(header_with("{long}\n#a\n#{long}")) == "note: {long}\nnote: a\nnote: {long}\n"
 }
