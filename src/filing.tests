@@ -2,6 +2,7 @@ import random
 import ./basement { Area, mounted, painted, photographed, resized, rotated }
 import ./camera { Shot, snapshot }
 import ./layout { Layout }
+import ./note { Notes }
 import ./picture { Picture }
 import ./samples { drawn, heater, worn_out }
 import ./grid
@@ -15,7 +16,7 @@ fn saved_from(image: Picture) -> Picture {
   found = found_in(image) else panic("the label is readable")
   made = picture_of(image, found) else panic("no picture was made")
   var file = List<u8>()
-  made.write(bytes => file.extend(bytes))
+  made.write(Notes(), bytes => file.extend(bytes))
   saved = picture.parse(file) catch e { panic("it wrote a bad file: {e.message}") }
   again = found_in(saved)?.reading else panic("the saved picture isn't read")
   expect again.text == found.reading.text

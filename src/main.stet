@@ -124,12 +124,13 @@ fn read_label(file: cli.FileOrDash, options: ReadOptions) -> u8 {
 
   // Nothing is saved unless a text has been shown, and then only a picture that was read back as
   // it.
-  claim before save(made, _) {
+  claim before save(made, notes, _) {
     any io.write_stdout(shown) returned _ {
       any search(_, _) returned outcome {
         outcome.count is :one(sure)
           and shown == "{sure.reading.text}\n".bytes
           and filing.reads_as(made, sure.reading.text)
+          and notes == outcome.notes
       }
     }
   }
@@ -170,7 +171,10 @@ fn read_label(file: cli.FileOrDash, options: ReadOptions) -> u8 {
     "dotlabel: {target}: not saved, since the straightened label wouldn't read as the same text",
   )
 
-  save(made, target.path()) catch e { return io.report(exit_lost_output, "dotlabel: {e}") }
+  save(made, outcome.notes, target.path()) catch e {
+    return io.report(exit_lost_output, "dotlabel: {e}")
+  }
+
   0
 }
 
@@ -183,7 +187,9 @@ spec fn is_piece_of(notes: Notes, shown: [u8]) -> Bool {
   last Notes.next_piece(source, _) returned some(piece) and source == notes and shown == piece.bytes
 }
 
-fn save(made: Straightened, path: Path) { io.save_with(path, add => made.write(add)) }
+fn save(made: Straightened, notes: Notes, path: Path) {
+  io.save_with(path, add => made.write(notes, add))
+}
 
 data Outcome { count: census.Count, straightened: Straightened?, notes: Notes }
 

@@ -473,3 +473,42 @@ test "a note can't send control codes to the terminal" with scenarios {
       == CommandResult { stdout: "{printed_lines}note: �[1AWH-1�\nnote: a�b�2J\n" }
   })
 }
+
+test "a saved picture has the notes only if they're asked for, and the same pixels either way"
+    with scenarios {
+  with_tool(() => {
+    shot = Shot { width: 90.0, roll: 12.0 }
+    write_snapshot("c.pgm", 112, 112, [(sticker("WH-550031", :medium, wrong: 2), shot, 56.0, 56.0)])
+    write_file("c.pgm", with_comments(read_file_bytes("c.pgm") else never, camera_comments))
+    plain = CommandResult {
+      stdout: "WH-550031\n",
+      stderr: "repaired patches: 0 unknown, 2 wrong\n",
+    }
+
+    noted = CommandResult { ..plain, stdout: plain.stdout + camera_notes }
+    expect run_command("read c.pgm --notes --save filed.pgm") == noted
+    expect run_command("read filed.pgm --notes") == noted
+    expect run_command("read c.pgm --save bare.pgm") == plain
+    expect run_command("read bare.pgm --notes") == plain
+
+    bare = read_file_bytes("bare.pgm") else never
+    expect bare.starts_with("P5\n232 232\n255\n")
+    expect read_file_bytes("filed.pgm") == with_comments(bare, camera_comments)
+  })
+}
+
+test "a picture that's saved over itself keeps its notes' own bytes, time after time"
+    with scenarios {
+  with_tool(() => {
+    _ = run_command("print WH-1 -o label.pgm")
+    bare = read_file_bytes("label.pgm") else never
+    long = "x".repeat(each(1, 5000))
+    write_file("a.pgm", with_comments(bare, concat(["##1 1 255\r#\t", [0xe9], " \n#\n#{long}\n"])))
+    for _ in 0..2 {
+      expect run_command("read a.pgm --notes --save a.pgm")
+        == CommandResult { stdout: "WH-1\nnote: #1 1 255\nnote: ��\nnote: {long}\n" }
+      expect read_file_bytes("a.pgm")
+        == with_comments(bare, concat(["# #1 1 255\n# \t", [0xe9], "\n# {long}\n"]))
+    }
+  })
+}

@@ -102,3 +102,14 @@ test "nothing is lost where one piece ends and the next begins" {
   long = "x".repeat(piece_size - each(0..12)) + "😀é"
   expect shown_for(header_with("{long}\n#a\n#{long}")) == "note: {long}\nnote: a\nnote: {long}\n"
 }
+
+test "a header that's written with notes gives the same notes back, and the same picture" (
+  seed: u32,
+) {
+  notes = all_in(noted_header(seed).0)
+  var file = List<u8>()
+  picture.write_raw_header(3, 1, notes.comments, bytes => file.extend(bytes))
+  file.extend("#a\n")
+  expect all_in(file) == notes
+  expect picture.parse(file) == picture.Picture { width: 3, height: 1, pixels: ['#', 'a', '\n'] }
+}

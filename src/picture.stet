@@ -27,8 +27,13 @@ pub const line_end = ascii_set("\r\n")
 // A piece of this size is written without another copy, and fills whole pages of the file.
 const piece_size = 64 * 1024
 
-// The start of a binary PGM file that has a byte for each pixel.
-pub fn raw_header(width: Size, height: Size) -> Text { "P5\n{width} {height}\n255\n" }
+// Passes on the start of a binary PGM file that has a byte for each pixel. `comments` is whole
+// lines.
+pub fn write_raw_header<E>(width: Size, height: Size, comments: [u8], add: fn([u8]) fails E) {
+  add("P5\n")
+  add(comments)
+  add("{width} {height}\n255\n")
+}
 
 // Passes a binary PGM file to `add`, in pieces. `draw_row` fills in each row of pixels in turn.
 pub fn write<E>(
@@ -41,7 +46,7 @@ pub fn write<E>(
   var row = List.filled(width, u8(0)), wide_row = List.filled(width * zoom + 7, u8(0))
   var piece = List<u8>()
   piece.reserve(piece_size)
-  piece.extend(raw_header(width * zoom, height * zoom))
+  write_raw_header(width * zoom, height * zoom, "", bytes => piece.extend(bytes))
   for y in 0..height {
     draw_row(y, edit row[..])
     widen(row, zoom, edit wide_row)

@@ -4,6 +4,7 @@
 import ./drawing
 import ./frame { Span }
 import ./layout { Side }
+import ./note { Notes }
 import ./patch { Pattern }
 import ./photo { CoreCount, Photo }
 import ./picture { Extent }
@@ -135,9 +136,9 @@ pub Straightened is Photo {
 const band_rows = 128
 
 // Passes its PGM file to `add`, in pieces.
-pub fn Straightened.write<E>(self, add: fn([u8]) fails E) {
+pub fn Straightened.write<E>(self, notes: Notes, add: fn([u8]) fails E) {
   width = @width()
-  add(picture.raw_header(width, width))
+  picture.write_raw_header(width, width, notes.comments, add)
   var band = List.filled(band_rows * width, u8(0))
   for top in 0..width by band_rows {
     band.truncate((width - top) * width)

@@ -15,7 +15,7 @@ fn saved_from(image: Picture, start: Int, end: Int, turns: Size = 0) -> Picture 
   span = Span { start: F64(start), end: F64(end) }
   made = of(image, pose.straight(11, span, span).turned(turns)) else panic("it's in the picture")
   var file = List<u8>()
-  made.write(bytes => file.extend(bytes))
+  made.write(Notes(), bytes => file.extend(bytes))
   expect file.starts_with("P5\n328 328\n255\n") and file.size == 15 + 328 * 328
   saved = picture.parse(file) catch e { panic("it wrote a bad file: {e.message}") }
 
