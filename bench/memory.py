@@ -4,7 +4,7 @@
     bench/memory.py PROGRAM
 
 It needs GNU time, and takes a minute or two. Each file is read by its name, and then from a pipe,
-and any label in it is saved.
+and any label in it is saved, with its notes.
 """
 import math
 import random
@@ -40,12 +40,18 @@ def patterns(width, height):
 
 
 def labels(program):
-    """Yields pictures whose saved label is far larger than they are, and crooked ones of each shape."""
+    """Yields pictures whose saved label or notes are larger than they are, and crooked ones of each shape."""
     command = [program, "print", "--dot-size", "1", "-p", "low", "-o", "-"]
     for size in [51_745, 21_000]:
         yield f"{size} bytes at a pixel to a dot", subprocess.run([*command, "W" * size], capture_output=True).stdout
 
     dots = subprocess.run([*command, "WH-204817-ANODE-28"], capture_output=True).stdout[-29 * 29 :]
+    for name, comments in [
+        ("tiny notes", b"#\x1b\n" * 40_000_000),
+        ("one long note", b"#" + b"\xff" * 120_000_000 + b"\n"),
+    ]:
+        yield name, b"P5\n" + comments + pgm(29, 29, dots)[3:]
+
     sin, cos = math.sin(0.5) / 3, math.cos(0.5) / 3
     for width, height in [(130, PIXELS // 130), (PIXELS // 130, 130), (6000, 4000)]:
         pixels = bytearray(b"\xaa" * (width * height))
@@ -80,7 +86,7 @@ def check(program, name, file, exit_code, size):
     with tempfile.NamedTemporaryFile() as saved, tempfile.TemporaryDirectory() as folder:
         saved.write(file)
         saved.flush()
-        command = ["time", "-f", "%M", program, "read", "--save", f"{folder}/flat.pgm"]
+        command = ["time", "-f", "%M", program, "read", "--notes", "--save", f"{folder}/flat.pgm"]
         runs = [
             subprocess.run([*command, path], input=piped, capture_output=True)
             for path, piped in [(saved.name, b""), ("-", file)]

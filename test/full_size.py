@@ -188,7 +188,19 @@ def check_crooked(side, zoom, degrees):
         assert [gray > 127 for gray in saved[start + 4 : start + width : 8]] == [gray > 127 for gray in row]
 
 
+def check_notes(notes, lines):
+    """Reads and saves a label whose header is far larger than its pixels."""
+    side, label, _ = plain_label(b"WH-204817", 20)
+    picture = b"P5#" + b"\r#".join(notes) + pgm(draw(side, label))[2:]
+    answer = (0, b"WH-204817\n" + lines.encode(), b"")
+    for reading in [run(["read", "-", "--notes", "--save", "noted.pgm"], picture), run(["read", "noted.pgm", "--notes"])]:
+        assert (reading.returncode, reading.stdout, reading.stderr) == answer, reading.stderr
+
+
 def main():
+    check_notes([b"%d" % i for i in range(1_000_000)], "".join(f"note: {i}\n" for i in range(1_000_000)))
+    check_notes([b"\xc3\xa9\x1b\xff" * 3_000_000], "note: " + "\xe9\ufffd\ufffd" * 3_000_000 + "\n")
+
     check_crooked(40, zoom=3, degrees=37)
     check_crooked(255, zoom=3, degrees=7)
 

@@ -50,6 +50,18 @@ test ! -e lost.pgm
 expect_exit 3 "$PROGRAM" read label.pgm --save /dev/stdout
 diff expected out
 
+# Notes are read from standard input that's a file, too.
+{ printf 'P5\n# Taken today\n'; tail -c +4 label.pgm; } > noted.pgm
+expect_exit 0 "$PROGRAM" read - --notes < noted.pgm
+{ cat expected; echo 'note: Taken today'; } | diff - out
+
+# These notes are more than a pipe holds, so most are lost, and then nothing is saved.
+{ echo P5; yes '# Taken today' | head -n 200000; tail -c +4 label.pgm; } > noted.pgm
+{ "$PROGRAM" read noted.pgm --notes --save lost.pgm 2> err || echo $? > code; } | head -n 2 > out
+diff expected out
+echo 3 | diff - code
+test ! -e lost.pgm
+
 head -c 5000 label.pgm > short.pgm
 expect_exit 2 "$PROGRAM" read short.pgm
 expect_text err 'fewer pixels'
