@@ -115,6 +115,9 @@ fn read_label(file: cli.FileOrDash, options: ReadOptions) -> u8 {
     }
   }
 
+  // Whatever the picture holds, the terminal gets no control code.
+  claim before io.write_stdout(shown) { note.is_safe(shown) }
+
   // Notes are only shown if they were asked for, and once the text has been.
   claim before Notes.next_piece(_, _) { options.notes and io.write_stdout returned _ }
 
@@ -156,6 +159,7 @@ fn read_label(file: cli.FileOrDash, options: ReadOptions) -> u8 {
     )
   }
 
+  proof message.has_no_control_byte(reading.text)
   io.write_stdout("{reading.text}\n") catch e {
     return io.report(exit_lost_output, "dotlabel: {e}")
   }
@@ -201,7 +205,7 @@ spec fn Outcome.is_sound(self) -> Bool {
 }
 
 fn examine<P: Photo>(image: P, straightens: Bool, take notes: Notes) -> Outcome {
-  claim if succeeds { result.is_sound() }
+  claim if succeeds { result.is_sound() and result.notes == notes }
 
   count = census.count_labels(image)
   straightened = if straightens and count is :one(found) {
@@ -216,6 +220,7 @@ fn examine<P: Photo>(image: P, straightens: Bool, take notes: Notes) -> Outcome 
 // A file of the usual kind is read in place, a few rows at a time. Anything else is read whole.
 fn search(path: Path?, options: ReadOptions) -> Outcome {
   claim if succeeds { result.is_sound() }
+  claim if succeeds and not options.notes { result.notes.comments.is_empty() }
 
   straightens = options.save is not none
   opened = if path is some(named) { open_if_regular(named) } else { io.open_stdin() }
