@@ -16,7 +16,8 @@ and a missing corner. Build it with `stet build -o tmp/dotlabel`.
 Pictures are gray PGM files, both ways, and `-` is standard input or output.
 
 `read` takes a photograph as it was taken, dark on light and not mirrored. It says on standard error if
-it had to repair anything, and `--save FILE` also writes the label to FILE, straightened.
+it had to repair anything, and `--save FILE` also writes the label to FILE, straightened. `--notes`
+also shows the notes that the camera wrote in the picture.
 
 The exit code is 1 if no label could be read or there's more than one, 2 for a bad argument or file, and
 3 for lost output.
@@ -63,6 +64,22 @@ there would spoil the text, the middles of those few dots aren't white.
 The file is replaced whole, and only once the text has been shown. If it can't be written, the exit code
 is 3. It can't be `-`, a pipe or a terminal.
 
+## A photograph's notes
+    $ tmp/dotlabel read photo.pgm --notes
+    WH-204817
+    note: Taken 2027-01-05 09:14
+    note: 12 Elm Street, basement
+
+A note is a comment that comes before the picture's white level, from its `#` to the next line feed or
+carriage return. That `#` and the spaces at either end are left off, and a note that's then empty is
+skipped. Notes follow the text in the file's order, and are only shown if a text is.
+
+They're read as UTF-8. A control code, such as a tab or an escape, is shown as `�`, and so is a byte that
+isn't UTF-8. Notes have no checksum, and anyone who has the file can change them.
+
+With `--save` too, the saved picture has the notes in its own header, with their bytes as they came, and
+its pixels are the same. Without `--notes`, it has no comments, even if it replaces the photograph.
+
 ## More than one label
 If a picture has labels with different texts, `read` shows none of them, and asks you to crop it to
 one. They may differ in size, protection, angle and wear, and may touch. Labels that all have the same
@@ -91,9 +108,9 @@ of under 4 megapixels uses one core, and can take half a second. Printing takes 
 largest label, and most of that is the disk's.
 
 A binary PGM file with 255 levels is read in place, a few rows at a time, if it only has a straight
-label on a plain tank. Any other picture, or one from a pipe, is read into memory. `STET_CORES=1`
-keeps it to one core, which takes less CPU time and memory, but the reads of a day's round then take
-nearly twice as long. bench/round.py makes and times such a round.
+label on a plain tank, and its header is within 512 bytes. Any other picture, or one from a pipe, is
+read into memory. `STET_CORES=1` keeps it to one core, which takes less CPU time and memory, but the
+reads of a day's round then take nearly twice as long. bench/round.py makes and times such a round.
 
 A picture's size isn't limited, and whatever its shape, it needs no more memory than five times its
 file's size plus 50 MB, at any angle and while it saves. bench/memory.py measures that. Input is refused
@@ -135,8 +152,8 @@ Proved:
   each within the allowance. There's one exception: if the grid also passes its checksum when it's
   read with another turn or protection, that text may be shown. A forger can arrange this.
 - **Rotation.** An undamaged grid gives its text in all four rotations, with no exception.
-- **The checksum.** `read` shows only a text whose message ends with its CRC-32, and which is in a grid
-  that the search sampled: no block was changed by more than its allowance. The CRC-32
+- **The checksum.** Apart from notes, `read` shows only a text whose message ends with its CRC-32, and
+  which is in a grid that the search sampled: no block was changed by more than its allowance. The CRC-32
   is checked on every read, and it's proved that nothing gets around the check. Damage far beyond the
   allowance could still match by chance, about once in four billion tries.
 - **More than one.** No text is shown if the straight search or the crooked one came back with a
@@ -146,6 +163,9 @@ Proved:
   save, and it's proved that none is saved unless that gave the same text. That this check passes, and
   that the file has the pixels that were checked, is only tested. A label of over 164 by 164 patches is
   only read back as a cropped picture, with no search for others.
+- **Notes.** None is shown or saved without `--notes`, or before the text has been shown. They're held
+  as whole comment lines, so no part of one can pass for a saved picture's size or pixels. Finding them,
+  and writing those lines out, is only tested.
 - **Size.** `print` chooses the smallest label whose blocks hold the text and its checksum, and a text
   is too long only if no size will do. Each block has the protection asked for, and the longest has no
   more check bytes than that takes.
@@ -155,6 +175,7 @@ Proved:
   running out of memory, or taking too long.
 - **No control codes.** Text is checked for them whenever it's printed or read. Text that passes has no
   ASCII control byte but the line feed. The other characters that count are from Stet's own list.
+  Nor does anything that `read` writes to standard output have such a byte, notes included.
 
 The proofs rely on the headers' table being consistent, which the build checks.
 
@@ -168,6 +189,8 @@ Only tested:
   the table for round tanks, and the rest was measured once. An exactly straight label keeps the straight
   search's repair report, though in a trial of some 4,000, 11 badly worn ones got a smaller one.
 - A saved label is upright, cropped and in the photograph's grays, and its file is replaced whole.
+- Every note is shown, in order, and a saved picture gives the same ones. A note doesn't change the text
+  or the repair report. Its control codes beyond ASCII, such as direction marks, are replaced too.
 - The straight search, on one core or several, finds the same text and the same damage as a plain version in
   the tests. The repair, the layout and the drawing match plain versions too.
 - Of several labels on a plain tank, each is noticed if it would be read alone. A picture of one label
@@ -191,6 +214,7 @@ Each module in src/ begins with its part of the format, or of the search. From t
 | header | the four corner headers, and the orientation |
 | label | all of those together |
 | drawing, picture | the frame, and PGM files |
+| note | the comments in a picture's header, and how they're shown |
 | averages, frame | the lines that may be the frame |
 | census, agenda | looking for other labels around one, and the effort that it's given |
 | crop, profile | a part of the picture, whether it may hold a label, and where to cut it |
