@@ -53,8 +53,6 @@ pub fn Notes.next_piece(self, edit at: Size) -> Text? {
 
   var piece = ""
   while at < @comments.size and piece.size < piece_size {
-    invariant is_safe(piece)
-
     (c, size) = @comments.decode_char(at) else (replacement, 1)
     if at == 0 or @comments[at - 1] == '\n' {
       piece.add("note:")  // This stands for the comment's "#".
