@@ -138,6 +138,7 @@ fn read_label(file: cli.FileOrDash, options: ReadOptions) -> u8 {
     }
   }
 
+  claim before save(_, notes, _) { options.notes or notes.comments.is_empty() }
   claim never uses files except [files.read, save]
 
   outcome = search(file.path(), options) catch e {
