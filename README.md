@@ -143,8 +143,9 @@ cropping:
 - The blank gap inside the frame is dark all along one side, and another side is dirty or lost.
 
 ## How sure is it?
-The proofs about a label start from its *grid*, which is its patches as patterns of dots. Getting from
-a grid to pixels and back is mostly tested. src/promises.stet has the claims from end to end.
+The proofs about a label start from its *grid*, which is its patches as patterns of dots. Drawing a grid,
+and finding it again in a picture, are only tested. So it isn't proved that any given picture is read,
+or that every label in it is noticed. src/promises.stet has the claims from a text to its grid and back.
 
 Proved:
 - **Repair.** If a printed grid's damage is within the allowance, and 4 header patches are whole, it
@@ -152,30 +153,32 @@ Proved:
   each within the allowance. There's one exception: if the grid also passes its checksum when it's
   read with another turn or protection, that text may be shown. A forger can arrange this.
 - **Rotation.** An undamaged grid gives its text in all four rotations, with no exception.
-- **The checksum.** Apart from notes, `read` shows only a text whose message ends with its CRC-32, and
-  which is in a grid that the search sampled: no block was changed by more than its allowance. The CRC-32
-  is checked on every read, and it's proved that nothing gets around the check. Damage far beyond the
-  allowance could still match by chance, about once in four billion tries.
-- **More than one.** No text is shown if the straight search or the crooked one came back with a
-  different one, and a picture is only refused as more than one if two different texts passed their
-  checksums. Finding the labels is only tested.
-- **Saving.** `read` changes no file until it has shown a text. The picture is read back before every
-  save, and it's proved that none is saved unless that gave the same text. That this check passes, and
-  that the file has the pixels that were checked, is only tested. A label of over 164 by 164 patches is
-  only read back as a cropped picture, with no search for others.
+- **The checksum.** Apart from notes, `read` shows only a text that came from a grid that its search
+  found, matches its CRC-32, and needed no more repair than the allowance. The CRC-32 is checked on every
+  read, and it's proved that nothing gets around the check. Damage far beyond the allowance could still
+  match by chance, about once in four billion tries.
+- **More than one.** If the searches for straight and crooked labels come back with different texts, the
+  picture counts as more than one label. It never does unless two different texts passed their checksums.
+  That `read` then refuses just those pictures is only tested.
+- **Saving.** `read` changes no file until it has shown a text. The straightened picture is read back
+  before every save, and it's proved that none is saved unless that gave the same text. It's only tested
+  that this check passes, and that reading the saved file agrees with it. For a label of over 164 by 164
+  patches, the check doesn't look for a second label.
 - **Notes.** None is shown or saved without `--notes`, or before the text has been shown. They're held
-  as whole comment lines, so no part of one can pass for a saved picture's size or pixels. Finding them,
-  and writing those lines out, is only tested.
+  as whole comment lines, so that none can pass for a saved picture's size or pixels. Finding them, and
+  writing those lines out, is only tested.
 - **Size.** `print` chooses the smallest label whose blocks hold the text and its checksum, and a text
   is too long only if no size will do. Each block has the protection asked for, and the longest has no
   more check bytes than that takes.
-- **Patches.** Every byte has a patch of its own. From the grays of its nine dots alone, a patch is read
-  exactly if light and dark are clearly apart, and is unknown if they're all within 15 levels.
+- **Patches.** Every byte has a patch of its own. Given the grays of its nine dots, a patch is read
+  exactly if light and dark are clearly apart, and is unknown if they're all within 15 levels. On a
+  crooked label, those grays may first be sharpened against their neighbors, and a faint patch may be
+  taken for a smudge. Those two steps are only tested.
 - **No crash.** No picture, file or argument can make any part of the program panic. That doesn't cover
   running out of memory, or taking too long.
-- **No control codes.** Text is checked for them whenever it's printed or read. Text that passes has no
-  ASCII control byte but the line feed. The other characters that count are from Stet's own list.
-  Nor does anything that `read` writes to standard output have such a byte, notes included.
+- **No control codes.** Neither a label's text nor a note puts an ASCII control byte on standard output,
+  apart from the line feed. A label's text is also checked for other control codes, from Stet's own
+  list, whenever it's printed or read.
 
 The proofs rely on the headers' table being consistent, which the build checks.
 
@@ -193,8 +196,9 @@ Only tested:
   or the repair report. Its control codes beyond ASCII, such as direction marks, are replaced too.
 - The straight search, on one core or several, finds the same text and the same damage as a plain version in
   the tests. The repair, the layout and the drawing match plain versions too.
-- Of several labels on a plain tank, each is noticed if it would be read alone. A picture of one label
-  is counted as one, with the text and the damage that the first search found.
+- Of several labels on a plain tank, each is noticed if it would be read alone. This is known to fail for
+  a faded straight label beside a crooked one (see REVIEWS.md).
+- A picture of one label is counted as one, with the text and the damage that the first search found.
 - A scrape isn't said to have spoiled more patches than it touches.
 - Input that isn't a PGM is refused without waiting for its end. Memory is only measured, by hand.
 - The counts of repaired patches, the wording of the stated allowance, and that the stated corner is
