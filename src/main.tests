@@ -48,6 +48,21 @@ test "print refuses what no label can hold, and writes nothing" with scenarios {
   })
 }
 
+test "a detail that begins with -o isn't taken for a second --out" with scenarios {
+  with_tool(() => {
+    detail = "'-old anode replaced'"
+    for arguments in ["{detail} --out b.pgm", "--out b.pgm {detail}"] {
+      answer = run_command("print WH-204817 {arguments}")
+      expect answer.exit_code == 2 and answer.stdout == ""
+      expect run_command("read b.pgm") == refusal(2, "\"b.pgm\": no such file or folder")
+      expect read_file_bytes("ld anode replaced") is none
+    }
+
+    expect run_command("print WH-204817 --out b.pgm -- {detail}").exit_code == 0
+    expect run_command("read b.pgm") == CommandResult { stdout: "WH-204817\n-old anode replaced\n" }
+  })
+}
+
 test "print says so if the picture can't be saved" with scenarios {
   with_tool(() => {
     expect run_command("print WH-1 -o nowhere/label.pgm")
