@@ -26,6 +26,7 @@
 13. I get every note that my photograph has, in order, and the same ones from the picture that I saved
     with them.
 14. A note never changes which text is read, or its repair report.
+15. No option that I give silently replaces another.
 
 The rare misses that README.md gives for crooked labels are accepted as limits of these rules.
 
@@ -36,6 +37,7 @@ The rare misses that README.md gives for crooked labels are accepted as limits o
 - A message whose padding isn't all zeros is refused, even if its checksum matches.
 - A label has 6 to 255 patches on a side, since the header holds that number in a byte.
 - A dot is 1 to 64 pixels wide, which keeps the largest picture under 2.5 GB.
+- An option can't be given twice even with the same value, and nor can `--notes`.
 - `print` replaces its output file whole, and states the allowance on standard error.
 - `read` takes binary and text PGM of up to 16 bits, and only the first picture in a file.
 - A comment may directly follow the white level in a text PGM. In a binary one it's refused, since it

@@ -13,7 +13,9 @@ and a missing corner. Build it with `stet build -o tmp/dotlabel`.
 
 `print` takes a serial number and any number of service details. `--protection` is `low`, `medium`
 (the default), `high` or `extreme`, and `--dot-size` is a dot's width in pixels (8 by default).
-Pictures are gray PGM files, both ways, and `-` is standard input or output.
+A detail that begins with a dash goes after `--`, as in `print WH-1 -o a.pgm -- '-old anode replaced'`.
+Pictures are gray PGM files, both ways, and `-` is standard input or output. In both commands, an option
+that's given twice is a bad argument.
 
 `read` takes a photograph as it was taken, dark on light and not mirrored. It says on standard error if
 it had to repair anything, and `--save FILE` also writes the label to FILE, straightened. `--notes`

@@ -312,8 +312,21 @@ fn report_damage(reading: Reading) {
   )
 }
 
+fn read_command() -> Command {
+  command = cli.read<Command>("dotlabel", reject_repeats: true)
+
+  // That only rejects an option that has a value.
+  words = Env.args()
+  options = words.first_items(words.find_where(word => word == "--") else words.size)
+  if options.count(word => word == "--notes") > 1 {
+    fail cli.invalid("dotlabel", "--notes was given twice")
+  }
+
+  command
+}
+
 fn main() -> u8 {
-  command = cli.read<Command>("dotlabel") catch e { return cli.report(e) }
+  command = read_command() catch e { return cli.report(e) }
   match command {
     :print(serial, details, options) => print_label([serial] + details, options)
     :read(file, options) => read_label(file, options)

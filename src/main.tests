@@ -63,6 +63,29 @@ test "a detail that begins with -o isn't taken for a second --out" with scenario
   })
 }
 
+test "an option that's given twice is named, and nothing is written" with scenarios {
+  (command, name, spellings) = each(
+    ("print WH-1", "--out", ["-o a.pgm", "-ob.pgm", "--out a.pgm", "--out=b.pgm"]),
+    ("print WH-1 -o a.pgm", "--protection", ["-p low", "--protection high"]),
+    ("print WH-1 -o a.pgm", "--dot-size", ["--dot-size 2", "--dot-size=3"]),
+    ("read label.pgm", "--save", ["--save a.pgm", "--save=b.pgm"]),
+    ("read label.pgm --save a.pgm", "--notes", ["--notes"]),
+  )
+
+  with_tool(() => {
+    _ = printed_file()
+    for first in spellings {
+      for second in spellings {
+        answer = run_command("{command} {first} {second}")
+        expect answer.exit_code == 2 and answer.stdout == ""
+        expect answer.stderr.contains("{name} was given twice")
+      }
+    }
+
+    expect read_file_bytes("a.pgm") is none and read_file_bytes("b.pgm") is none
+  })
+}
+
 test "print says so if the picture can't be saved" with scenarios {
   with_tool(() => {
     expect run_command("print WH-1 -o nowhere/label.pgm")
