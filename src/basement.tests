@@ -69,3 +69,19 @@ pub fn stick(edit image: Picture, label: Picture, x: Int, y: Int) {
   area = Area { x, y, width: label.width, height: label.height }
   paint(edit image, area, (at_x, at_y) => u8(gray(label, at_x - x, at_y - y)))
 }
+
+// Takes a label with a pixel for each dot, and gives it ten. Its ink spreads by this many of those
+// at each edge, or wears thin if that's negative.
+pub fn inked(label: Picture, tenths: Int) -> Picture {
+  reach = tenths.abs()
+  painted(10 * label.width, 10 * label.height, (x, y) => {
+    (left, right) = ((x - reach) / 10, (x + reach) / 10)
+    (top, bottom) = ((y - reach) / 10, (y + reach) / 10)
+    total = gray(label, left, top)
+      + gray(label, right, top)
+      + gray(label, left, bottom)
+      + gray(label, right, bottom)
+    is_paper = if tenths > 0 { total == 4 * 255 } else { total > 0 }
+    if is_paper { 255 } else { 0 }
+  })
+}

@@ -318,6 +318,25 @@ test "a crooked label stops its straight neighbor from being shown" with scenari
   })
 }
 
+fn badly_inked(serial: LabelText, tenths: Int) -> Picture {
+  chosen = layout.smallest(serial.size, :medium) else panic("it's short")
+  basement.inked(samples.drawn(label.encode(serial, chosen)), tenths)
+}
+
+test "a turned label whose ink is thin or wide is read, and stops its neighbor being shown"
+    with scenarios {
+  with_tool(() => {
+    (worn, shot) = (badly_inked("WH-377120", each(-2, 2)), Shot { width: 145.0, roll: 15.0 })
+    write_snapshot("a.pgm", 200, 200, [(worn, shot, 100.0, 100.0)])
+    expect run_command("read a.pgm") == CommandResult { stdout: "WH-377120\n" }
+
+    neighbor = (sticker("WH-204817", :medium), Shot { width: 87.0 }, 52.5, 93.5)
+    write_snapshot("a.pgm", 300, 200, [neighbor, (worn, shot, 195.0, 97.0)])
+    expect run_command("read a.pgm")
+      == refusal(1, "more than one label found; crop the picture to one")
+  })
+}
+
 test "a crooked mirror image isn't read" with scenarios {
   with_tool(() => {
     upright = sticker("WH-204817", :medium)
