@@ -18,11 +18,11 @@ pub data Shot {
 }
 
 // Returns a shot within README.md's limits, for a label of this many dots. It's often at the limit.
-pub fn any_shot(dots: Int, edit rng: random.Rng) -> Shot {
+pub fn any_shot(dots: Int, edit rng: random.Rng, min_dot_pixels: F64 = 3.0) -> Shot {
   slant = if rng.chance(0.5) { 30.0 } else { 30.0 * rng.float() }
   distance = if rng.chance(0.5) { 3.0 } else { 3.0 + 10.0 * rng.float() }
   farthest = 1.0 + 0.71 * slant.to_radians().sin() / distance
-  dot_pixels = if rng.chance(0.5) { 3.0 } else { 3.0 + 3.0 * rng.float() }
+  dot_pixels = min_dot_pixels * if rng.chance(0.5) { 1.0 } else { 1.0 + rng.float() }
   Shot {
     width: F64(dots) * dot_pixels * farthest * farthest / slant.to_radians().cos(),
     roll: 360.0 * rng.float(),

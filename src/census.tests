@@ -205,6 +205,19 @@ test "so is one of 40 by 40 patches" {
   check_undamaged("WH-1", Layout { side: 40, protection: :low }, edit rng)
 }
 
+test "ink that's off by up to a fifth of a dot shows no wear from any angle" (seed: u32) {
+  var rng = random.new(seed)
+  chosen = Layout { side: 8 + rng.below(6), protection: Protection.all[rng.below(4)] }
+  printed = drawn(label.encode("WH-1", chosen))
+  sticker = basement.inked(printed, [-2, -2, -1, 1, 2, 2][rng.below(6)])
+  var shot = camera.any_shot(printed.width, edit rng, min_dot_pixels: 5.0)
+
+  // A label that's nearly straight is first read by the straight search.
+  if rng.chance(0.3) { (shot.slant, shot.roll) = (0.0, 6.0 * rng.float() - 3.0) }
+  expect reading_in(in_basement(sticker, shot, edit rng))
+    == label.Reading { text: "WH-1", side: chosen.side, wrong_patches: 0, unknown_patches: 0 }
+}
+
 test "the whole allowance is repaired from any angle, and the report counts just that" (seed: u32) {
   var rng = random.new(seed)
   (text, chosen) = random_label(edit rng)
