@@ -20,7 +20,7 @@
    where the search for them stops.
 9. A picture of one label is never refused as more than one, and keeps its whole allowance.
 10. Within README.md's limits, the camera's angle never changes my text, or makes a sound label look
-    worn.
+    worn. That includes one whose ink is up to a fifth of a dot thin or wide.
 11. A saved picture always reads as the text that I was shown.
 12. A label that's stuck on crooked still stops me being shown its neighbor.
 13. I get every note that my photograph has, in order, and the same ones from the picture that I saved

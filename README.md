@@ -31,6 +31,10 @@ dot everywhere, whose width is at least an eighth of the picture's shorter side.
 or two, the light may be uneven, and the picture a little noisy. Larger and smaller labels are usually
 read too. A label that's exactly straight only needs two pixels to a dot.
 
+The ink may have worn thin, or spread, by up to a fifth of a dot at each edge. With five pixels or more
+to a dot, that's read at any angle and isn't reported as wear. It was reported in 2 of 3,000 simulated
+labels that were within a degree of straight, both unsmoothed and at exactly five pixels to a dot.
+
 The label keeps its whole allowance, and the repair report counts its wear alone. Seen square on, it
 needs three sides of its frame. At a slant it may need some of all four. In simulated photographs
 within these limits, 4 of 6,600 still went unread, and 2 had too much wear reported. All six had just

@@ -101,6 +101,10 @@ pub fn count_labels<P: Photo>(image: P) -> Count {
   }
 }
 
+// In dots. Ink that's any farther off comes so near the straight search's samples that they show a
+// tilt which is too slight to measure.
+const max_settled_spread = 0.15
+
 // A label that's a little off straight can still be read as straight, but then shows wear that
 // isn't there. This returns false if that may have happened, so that the crooked search reads it
 // too.
@@ -109,7 +113,9 @@ fn is_settled<P: Photo>(image: P, found: Find) -> Bool {
     return true
   }
 
-  lattice.refit_straight(image, found.pose) is some(refitted) and refitted.is_straight()
+  lattice.refit_straight(image, found.pose) is some(refitted)
+    and refitted.pose.is_straight()
+    and refitted.ink_spread.abs() <= max_settled_spread
 }
 
 // Returns the crooked search's reading of the same label, if it shows no more wear. Where the tilt

@@ -166,7 +166,7 @@ test "a label that's slightly off straight shows its own wear, and no more" {
 }
 
 test "a jagged picture is read at the angles where its edges mislead most" {
-  roll = each(-0.4, 0.6, 20.0, 21.0, 69.0, 70.0)
+  roll = each(-0.4, 0.6, 20.0, 21.0, 21.5, 22.3, 69.0, 70.0)
   side = each(7, 30)
   sticker = drawn(label.encode("WH-1", Layout { side, protection: :high }))
   shot = Shot { width: 3.0 * F64(sticker.width), roll, is_jagged: true }

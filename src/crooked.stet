@@ -7,7 +7,8 @@ import ./glance { Glance, Seed }
 import ./photo { Photo }
 import ./placing { Find, Progress }
 import ./pose { Pose }
-import ./projection { Point, Projection }
+import ./projection { Point }
+import ./ruling { Mesh }
 import ./view { View }
 import ./lattice
 
@@ -119,18 +120,19 @@ fn Search.try_seed(edit self, views: [View], seed: Seed) -> Find? {
   guess = try lattice.guess_at(coarse.picture, seed.tile)
 
   // The far side of a slanted label could have dots that are too small to follow at this size.
-  (right, down) = guess.inverse().steps_at(Point { x: 0.0, y: 0.0 })
+  (right, down) = guess.to_dots.inverse().steps_at(Point { x: 0.0, y: 0.0 })
   if seed.halvings > 0 and min(right.length(), down.length()) < min_followed_pitch {
     fine = views[seed.halvings - 1]
     tile = try edges.tile_at(fine.picture, seed.tile.center().times(2.0))
-    doubled = projection.stretch(0.5, 0.5, Point { x: 0.0, y: 0.0 }).then(guess)
-    return @follow(views, Seed { halvings: seed.halvings - 1, tile }, doubled)
+    doubled = projection.stretch(0.5, 0.5, Point { x: 0.0, y: 0.0 }).then(guess.to_dots)
+    finer = Seed { halvings: seed.halvings - 1, tile }
+    return @follow(views, finer, Mesh { ..guess, to_dots: doubled })
   }
 
   @follow(views, seed, guess)
 }
 
-fn Search.follow(edit self, views: [View], seed: Seed, guess: Projection) -> Find? {
+fn Search.follow(edit self, views: [View], seed: Seed, guess: Mesh) -> Find? {
   require seed.halvings < views.size
 
   claim if result is some(found) { placing.was_seen(found.reading.text) }

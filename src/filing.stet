@@ -60,7 +60,7 @@ pub fn picture_of<P: Photo>(image: P, found: Find) -> Straightened? {
 // The straight search can read a label that's a little off, which would show in the picture.
 fn exact_pose<P: Photo>(image: P, place: Pose) -> Pose {
   if not place.is_straight() or place.dot_pixels() < ruling.min_pitch { return place }
-  refitted = lattice.refit_straight(image, place) else return place
+  refitted = lattice.refit_straight(image, place)?.pose else return place
   if refitted.is_like(place) { place } else { refitted }
 }
 

@@ -2,7 +2,7 @@
 // a least-squares fit, to which a tile is only added if most of its edges are nearly there already.
 import ./edges { Edge }
 import ./projection { Point, Projection }
-import ./ruling { min_alignment }
+import ./ruling { Mesh, min_alignment }
 
 // An edge that's on a line between dots. If it's upright, the line is where x is `line`, and
 // otherwise y is. `rise` is its weight, and is negative if the next dot is the darker one.
@@ -21,13 +21,14 @@ const min_agreement = 0.6
 // Takes a tile's middle and its edges. Lists those that are on lines, and returns whether it
 // agrees.
 pub simd fn match_edges(
-  to_dots: Projection,
+  mesh: Mesh,
   center: Point,
   found: [Edge],
   edit crossings: List<Crossing>,
   tolerance: F64 = usual_tolerance,
 ) -> Bool {
   crossings.clear()
+  Mesh { to_dots, ink_spread } = mesh
   (right, down) = to_dots.steps_at(center)
   (x_axis, y_axis) =
     (Point { x: right.x, y: down.x }.unit(), Point { x: right.y, y: down.y }.unit())
@@ -37,7 +38,8 @@ pub simd fn match_edges(
     (along_x, along_y) = (edge.toward_light.along(x_axis), edge.toward_light.along(y_axis))
     is_upright = along_x.abs() > along_y.abs()
     dot = to_dots.of(edge.at)
-    (position, facing) = if is_upright { (dot.x, along_x) } else { (dot.y, along_y) }
+    (seen_at, facing) = if is_upright { (dot.x, along_x) } else { (dot.y, along_y) }
+    position = seen_at - ink_spread * 1.0.copysign(facing)
     line = (position + 0.5).floor()
     if facing.abs() >= min_alignment and (position - line).abs() <= tolerance {
       crossings.push(Crossing { at: edge.at, is_upright, line, rise: edge.weight.copysign(facing) })
@@ -48,21 +50,18 @@ pub simd fn match_edges(
   crossings.size >= min_crossings and agreeing >= min_agreement * total
 }
 
-// The correction is a matrix that's the identity plus these many small numbers, row by row.
-const unknowns = 8
+// The correction is a matrix that's the identity plus eight small numbers, row by row, and then a
+// change in the ink's spread.
+const unknowns = 9
 
-// How hard each of them is held at zero, for want of edges. The last two are the perspective.
-const stiffness = [16.0, 16.0, 0.1, 16.0, 16.0, 0.1, 4000.0, 4000.0]
+// How hard each of them is held at zero, for want of edges. The largest two are the perspective.
+const stiffness = [16.0, 16.0, 0.1, 16.0, 16.0, 0.1, 4000.0, 4000.0, 4.0]
 
 // It keeps the normal equations, and their right-hand sides.
-pub type Fit {
-  first_guess: Projection,
-  equations: [[F64; unknowns]; unknowns],
-  misses: [F64; unknowns],
-}
+pub type Fit { first_guess: Mesh, equations: [[F64; unknowns]; unknowns], misses: [F64; unknowns] }
 
 // The guess should have dot (0, 0) among the edges, since that's where it's held.
-pub fn Fit.new(first_guess: Projection) -> Fit {
+pub fn Fit.new(first_guess: Mesh) -> Fit {
   var equations = [[0.0; unknowns]; unknowns]
   for i in 0..unknowns { equations[i][i] = stiffness[i] }
   Fit { first_guess, equations, misses: [0.0; unknowns] }
@@ -70,7 +69,9 @@ pub fn Fit.new(first_guess: Projection) -> Fit {
 
 pub simd fn Fit.add(edit self, crossings: [Crossing]) {
   for crossing in crossings {
-    (dot, line, weight) = (@first_guess.of(crossing.at), crossing.line, crossing.rise.abs())
+    (dot, weight) = (@first_guess.to_dots.of(crossing.at), crossing.rise.abs())
+    toward_light = 1.0.copysign(crossing.rise)
+    line = crossing.line + toward_light * @first_guess.ink_spread
     upright = F64(Int(crossing.is_upright))
     level = 1.0 - upright
     miss = line - upright * dot.x - level * dot.y
@@ -83,6 +84,7 @@ pub simd fn Fit.add(edit self, crossings: [Crossing]) {
       level,
       -line * dot.x,
       -line * dot.y,
+      -toward_light,
     ]
 
     for i in 0..unknowns {
@@ -94,7 +96,7 @@ pub simd fn Fit.add(edit self, crossings: [Crossing]) {
 }
 
 // The equations are symmetric and positive, so they need no pivoting.
-pub fn Fit.solved(self) -> Projection {
+pub fn Fit.solved(self) -> Mesh {
   var rows = @equations, misses = @misses
   for i in 0..unknowns {
     for below in i + 1..unknowns {
@@ -111,6 +113,10 @@ pub fn Fit.solved(self) -> Projection {
     found[i] = rest / rows[i][i]
   }
 
-  [a, b, c, d, e, f, g, h] = found
-  @first_guess.then(Projection { rows: [[1.0 + a, b, c], [d, 1.0 + e, f], [g, h, 1.0]] })
+  [a, b, c, d, e, f, g, h, wider] = found
+  correction = Projection { rows: [[1.0 + a, b, c], [d, 1.0 + e, f], [g, h, 1.0]] }
+  Mesh {
+    to_dots: @first_guess.to_dots.then(correction),
+    ink_spread: @first_guess.ink_spread + wider,
+  }
 }

@@ -1,34 +1,37 @@
 import random
 
-const graph_paper = Projection { rows: [[0.25, 0.0, 0.0], [0.0, 0.25, 0.0], [0.0, 0.0, 1.0]] }
+const graph_paper = Mesh { to_dots: projection.stretch(0.25, 0.25, Point { x: 0.0, y: 0.0 }) }
 
-test "exact edges give back the projection that made them" (seed: u32) {
+test "exact edges give back the projection and the ink that made them" (seed: u32) {
   var rng = random.new(seed)
   (g, h) = (0.001 * (rng.float() - 0.5), 0.001 * (rng.float() - 0.5))
   truth = Projection { rows: [[0.26, 0.01, 0.2], [-0.01, 0.24, -0.1], [g, h, 1.0]] }
+  ink_spread = 0.4 * rng.float() - 0.2
   var fit = Fit(graph_paper)
   for line in -20..=20 {
     for other in -20..=20 {
       (a, b) = (F64(line), F64(other) + 0.5)
+      rise = if other % 2 == 0 { 1.0 } else { -1.0 }
       fit.add([
         Crossing {
-          at: truth.inverse().of(Point { x: a, y: b }),
+          at: truth.inverse().of(Point { x: a + rise * ink_spread, y: b }),
           is_upright: true,
           line: a,
-          rise: 1.0,
+          rise,
         },
         Crossing {
-          at: truth.inverse().of(Point { x: b, y: a }),
+          at: truth.inverse().of(Point { x: b, y: a - rise * ink_spread }),
           is_upright: false,
           line: a,
-          rise: -1.0,
+          rise: -rise,
         },
       ])
     }
   }
 
   corner = Point { x: 80.0, y: -80.0 }
-  expect fit.solved().of(corner).minus(truth.of(corner)).length() < 0.001
+  expect fit.solved().to_dots.of(corner).minus(truth.of(corner)).length() < 0.001
+  expect (fit.solved().ink_spread - ink_spread).abs() < 0.001
 }
 
 test "with no edges, the guess stands" { expect Fit(graph_paper).solved() == graph_paper }

@@ -8,9 +8,9 @@ import ./layout
 import ./photo { Photo }
 import ./picture { Picture }
 import ./pose { Pose }
-import ./projection { Point, Projection }
+import ./projection { Point }
 import ./view { View }
-import ./ruling
+import ./ruling { Mesh }
 
 // No part of a label is more than this many dots from any other, across or down.
 pub const max_reach = 3 * 255 + 8
@@ -23,9 +23,9 @@ pub data Totals { lighter: F64 = 0.0, darker: F64 = 0.0 }
 pub type Rises = [Totals; 2 * max_reach + 1]
 
 pub data Lattice {
-  to_dots: Projection,  // from the view's pixels
-  tiles: List<Tile>,    // These agree with it.
-  tiles_seen: F64,      // how many times edges were found
+  mesh: Mesh,         // in the view's pixels
+  tiles: List<Tile>,  // These agree with it.
+  tiles_seen: F64,    // how many times edges were found
   upright_rises: Rises,
   level_rises: Rises,
 }
@@ -44,7 +44,7 @@ fn is_sampled(tile: Tile, agreeing: Size) -> Bool {
 }
 
 // Returns a first guess from the tile and those around it, with dot (0, 0) in the tile.
-pub fn guess_at(image: Picture, seed: Tile) -> Projection? {
+pub fn guess_at(image: Picture, seed: Tile) -> Mesh? {
   var found = List<Edge>()
   seed.each_nearby(image, tile => edges.find(image, tile, edit found))
   ruling.find(found, seed.center())
@@ -54,12 +54,12 @@ pub fn guess_at(image: Picture, seed: Tile) -> Projection? {
 pub fn grow(
   image: Picture,
   seed: Tile,
-  guess: Projection,
+  guess: Mesh,
   tolerance: F64,
   is_taken: fn(Tile) -> Bool,
 ) -> Lattice {
   var grown = Lattice {
-    to_dots: guess,
+    mesh: guess,
     tiles: [],
     tiles_seen: 0.0,
     upright_rises: [Totals {}; 2 * max_reach + 1],
@@ -70,7 +70,7 @@ pub fn grow(
   frontier.add_around(image, seed, 0)
   while frontier.next_ring() is some((gap, ring)) {
     for tile in ring {
-      dot = grown.to_dots.of(tile.center())
+      dot = grown.mesh.to_dots.of(tile.center())
       if not (max(dot.x.abs(), dot.y.abs()) <= F64(max_reach)) { continue }
       if not is_sampled(tile, grown.tiles.size) {
         frontier.add_around(image, tile, gap + 1)
@@ -80,7 +80,7 @@ pub fn grow(
       found.clear()
       edges.find(image, tile, edit found)
       grown.tiles_seen += 1.0
-      agrees = fit.match_edges(grown.to_dots, tile.center(), found, edit crossings, tolerance)
+      agrees = fit.match_edges(grown.mesh, tile.center(), found, edit crossings, tolerance)
       if agrees {
         fitted.add(crossings)
         grown.tiles.push(tile)
@@ -94,7 +94,7 @@ pub fn grow(
       }
     }
 
-    grown.to_dots = fitted.solved()
+    grown.mesh = fitted.solved()
   }
 
   grown
@@ -157,17 +157,19 @@ const refit_tolerances: List<F64> = [
   fit.usual_tolerance,
 ]
 
+pub data Refit { pose: Pose, ink_spread: F64 }
+
 // Corrects a pose that's nearly right, by the edges on that label alone. Returns none if too few of
 // them agree.
-pub fn refit(seen: View, place: Pose) -> Pose? {
-  claim if result is some(better) { better.side == place.side }
+pub fn refit(seen: View, place: Pose, ink_spread: F64 = 0.0) -> Refit? {
+  claim if result is some(better) { better.pose.side == place.side }
 
-  refit_to(pieces_in(seen, place), place)
+  refit_to(pieces_in(seen, place), place, ink_spread)
 }
 
 // Like `refit` for a straight pose. To save time, it only fetches a few strips across the label.
-pub fn refit_straight<P: Photo>(image: P, place: Pose) -> Pose? {
-  claim if succeeds and result is some(better) { better.side == place.side }
+pub fn refit_straight<P: Photo>(image: P, place: Pose) -> Refit? {
+  claim if succeeds and result is some(better) { better.pose.side == place.side }
 
   halvings = view.halvings_for(place, refit_dot_pixels)
   reach = F64(edges.tile_size * (1 << halvings)) / 2.0
@@ -181,9 +183,10 @@ pub fn refit_straight<P: Photo>(image: P, place: Pose) -> Pose? {
   }
 
   // Rust, or a pipe that shows through a tear, can pull a fit away from a pose that was right.
-  refitted = try refit_to(pieces, place)
-  if support_for(place, pieces) >= min_support_share * support_for(refitted, pieces) {
-    place
+  refitted = try refit_to(pieces, place, 0.0)
+  unmoved = Refit { ..refitted, pose: place }
+  if support_for(unmoved, pieces) >= min_support_share * support_for(refitted, pieces) {
+    unmoved
   } else {
     refitted
   }
@@ -194,11 +197,11 @@ pub fn refit_straight<P: Photo>(image: P, place: Pose) -> Pose? {
 const min_support_share = 0.97
 const close_tolerance = 0.08
 
-fn support_for(place: Pose, pieces: [Piece]) -> F64 {
-  to_dots = place.to_photo.inverse()
+fn support_for(place: Refit, pieces: [Piece]) -> F64 {
+  mesh = Mesh { to_dots: place.pose.to_photo.inverse(), ink_spread: place.ink_spread }
   var total = 0.0, crossings = List<Crossing>()
   for piece in pieces {
-    _ = fit.match_edges(to_dots, piece.center, piece.edges, edit crossings, close_tolerance)
+    _ = fit.match_edges(mesh, piece.center, piece.edges, edit crossings, close_tolerance)
     total += crossings.sum(crossing => crossing.rise.abs())
   }
 
@@ -208,26 +211,28 @@ fn support_for(place: Pose, pieces: [Piece]) -> F64 {
 // A tile's middle and its edges, in the photo's pixels.
 data Piece { center: Point, edges: List<Edge> }
 
-fn refit_to(pieces: [Piece], place: Pose) -> Pose? {
-  claim if result is some(better) { better.side == place.side }
+fn refit_to(pieces: [Piece], place: Pose, ink_spread: F64) -> Refit? {
+  claim if result is some(better) { better.pose.side == place.side }
 
   middle = (place.width() / 2.0).floor()
   from_middle = projection.shift(Point { x: middle, y: middle })
-  var to_dots = from_middle.then(place.to_photo).inverse(), crossings = List<Crossing>()
+  var mesh = Mesh { to_dots: from_middle.then(place.to_photo).inverse(), ink_spread }
+  var crossings = List<Crossing>()
   for tolerance in refit_tolerances {
-    var fitted = Fit(to_dots), agreeing = 0.0
+    var fitted = Fit(mesh), agreeing = 0.0
     for piece in pieces {
-      if fit.match_edges(to_dots, piece.center, piece.edges, edit crossings, tolerance) {
+      if fit.match_edges(mesh, piece.center, piece.edges, edit crossings, tolerance) {
         fitted.add(crossings)
         agreeing += 1.0
       }
     }
 
     if agreeing < min_refit_tiles { return none }
-    to_dots = fitted.solved()
+    mesh = fitted.solved()
   }
 
-  Pose { side: place.side, to_photo: to_dots.then(from_middle).inverse() }
+  to_photo = mesh.to_dots.then(from_middle).inverse()
+  Refit { pose: Pose { side: place.side, to_photo }, ink_spread: mesh.ink_spread }
 }
 
 // They're spread evenly from the middle of one side of the frame to the other.

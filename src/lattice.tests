@@ -30,7 +30,7 @@ test "a lattice reaches the frame all around a slanted label, past a rusty band"
   var on_label = 0
   for x in -45..=45 {
     for y in -45..=45 {
-      dot = shot.dot_at(image, grown.to_dots.inverse().of(Point { x: F64(x), y: F64(y) }), 41)
+      dot = shot.dot_at(image, grown.mesh.to_dots.inverse().of(Point { x: F64(x), y: F64(y) }), 41)
       if not (1.5 < dot.x < 39.5 and 1.5 < dot.y < 39.5) { continue }
       expect dot.minus(Point { x: dot.x.round(), y: dot.y.round() }).length() < 0.15
       on_label += 1
@@ -46,7 +46,8 @@ test "a refit finds the tilt in a label that was taken for straight" {
   seen = view.of(image, Region.of_all(image), 0) else never
   span = Span { start: 41.5, end: 204.5 }
   rough = pose.straight(11, span, span)
-  place = each(refit(seen, rough), refit_straight(image, rough)) else panic("its edges are clear")
+  place =
+    each(refit(seen, rough), refit_straight(image, rough))?.pose else panic("its edges are clear")
   expect place.is_straight() == (shot.roll == 0.0)
   expect shot.dot_at(image, place.corners()[2], 41).minus(Point { x: 41.0, y: 41.0 }).length()
     < 0.05

@@ -43,7 +43,7 @@ const sure_votes = 8
 pub fn read_label(coarse: View, fine: View, grown: Lattice, edit progress: Progress) -> Find? {
   claim if result is some(found) { was_seen(found.reading.text) }
 
-  to_photo = grown.to_dots.inverse().then(coarse.to_photo())
+  to_photo = grown.mesh.to_dots.inverse().then(coarse.to_photo())
   var reads: Size = 0
   for square in squares(grown) {
     rough = Pose { side: square.side, to_photo: projection.shift(square.corner).then(to_photo) }
@@ -52,7 +52,8 @@ pub fn read_label(coarse: View, fine: View, grown: Lattice, edit progress: Progr
     guesses = guesses_for(rough.side, (row, column) => dots.peek(fine, rough, u8(row), u8(column)))
     if guesses.is_empty() { continue }
     progress.effort_left -= effort_per_read + effort_per_patch * F64(square.side * square.side)
-    if read_at(fine, lattice.refit(coarse, rough) else rough) is some(found) { return found }
+    place = lattice.refit(coarse, rough, grown.mesh.ink_spread)?.pose else rough
+    if read_at(fine, place) is some(found) { return found }
     if guesses[0].votes >= sure_votes { progress.ruined.push(rough) }
     reads += 1
     if reads >= max_reads or progress.effort_left <= 0.0 { break }

@@ -25,21 +25,43 @@ const trial_slopes: List<F64> = [
 const min_squareness = 0.2
 const min_coherence = 0.5
 
+// Edges are more often in step by chance if each kind is taken by itself, so that counts for less.
+const separate_share = 0.7
+
 const min_edge_weight = 8.0
 
-// The lines are where `point.along(direction) + offset` is a whole number.
-data Ruling { direction: Point, offset: F64 }
+// Where a label's edges are. The projection takes the lines to whole numbers, and each edge is
+// `ink_spread` dots to the light side of its line. That's negative for ink that has worn thin.
+pub data Mesh { to_dots: Projection, ink_spread: F64 = 0.0 }
 
-// Returns a projection that takes the lines to whole numbers, and isn't a mirror image.
-pub fn find(found: [Edge], center: Point) -> Projection? {
+// One set of lines, across which `point.along(direction)` goes up by one. Uneven ink moves the
+// edges that get lighter that way against those that get darker, so each kind has a wave of its
+// own.
+data Ruling { direction: Point, lighter: Point, darker: Point }
+
+// The mesh isn't a mirror image.
+pub fn find(found: [Edge], center: Point) -> Mesh? {
   axis = try main_axis(found)
   first = try ruling_near(found, center, axis)
   second = try ruling_near(found, center, axis.turned())
-  rows = [first.row(), second.row(), [0.0, 0.0, 1.0]]
-  projection.shift(center.times(-1.0)).then(Projection { rows })
+
+  // Spreads that are half a dot apart look the same here, and this gives the smaller.
+  lead = first.lead().plus(second.lead())
+  ink_spread = lead.y.atan2(lead.x) / (2.0 * tau)
+  rows = [first.row(ink_spread), second.row(ink_spread), [0.0, 0.0, 1.0]]
+  Mesh { to_dots: projection.shift(center.times(-1.0)).then(Projection { rows }), ink_spread }
 }
 
-fn Ruling.row(self) -> [F64; 3] { [@direction.x, @direction.y, @offset] }
+// Its angle is how far the one wave is ahead of the other.
+fn Ruling.lead(self) -> Point {
+  Point { x: @lighter.along(@darker), y: @lighter.along(@darker.turned()) }
+}
+
+fn Ruling.row(self, ink_spread: F64) -> [F64; 3] {
+  (sin, cos) = ((tau * ink_spread).sin(), (tau * ink_spread).cos())
+  wave = @lighter.plus(@darker).times(cos).plus(@darker.minus(@lighter).turned().times(sin))
+  [@direction.x, @direction.y, -wave.y.atan2(wave.x) / tau]
+}
 
 // Directions that are at right angles agree once their angles are doubled twice.
 fn main_axis(found: [Edge]) -> Point? {
@@ -68,18 +90,23 @@ fn ruling_near(found: [Edge], center: Point, axis: Point) -> Ruling? {
   }
 
   if not (weight >= min_edge_weight) { return none }
+  lightening = facing.filter(edge => edge.toward_light.along(axis) > 0.0)
+  darkening = facing.filter(edge => edge.toward_light.along(axis) < 0.0)
   var best: Ruling? = none, best_score = 0.0
   for slope in trial_slopes {
     normal = total.plus(total.turned().times(slope)).unit()
-    (cosines, sines) = spectrum(facing, center, normal)
+    (rises, falls) = (spectrum(lightening, center, normal), spectrum(darkening, center, normal))
     for k in 0..pitch_count {
-      wave = Point { x: F64(cosines[k]), y: F64(sines[k]) }
-      (coherence, frequency) = (wave.length() / weight, F64(frequency_of(k)))
+      lighter = Point { x: F64(rises.0[k]), y: F64(rises.1[k]) }
+      darker = Point { x: F64(falls.0[k]), y: F64(falls.1[k]) }
+      apart = separate_share * (lighter.length() + darker.length())
+      coherence = max(lighter.plus(darker).length(), apart) / weight
+      frequency = F64(frequency_of(k))
 
       // Lines that are half as far apart fit as well, so wider ones are favored.
       score = coherence * (1.0 - frequency)
       if coherence >= min_coherence and score > best_score {
-        best = Ruling { direction: normal.times(frequency), offset: -wave.y.atan2(wave.x) / tau }
+        best = Ruling { direction: normal.times(frequency), lighter, darker }
         best_score = score
       }
     }
