@@ -85,3 +85,20 @@ pub fn inked(label: Picture, tenths: Int) -> Picture {
     if is_paper { 255 } else { 0 }
   })
 }
+
+// A rating plate, with a pixel for each stroke's width. Its letters are three bars of a figure 8.
+pub fn rating_plate(width: Int, height: Int, edit rng: random.Rng) -> Picture {
+  bars = [(0, 0, 1, 5), (1, 0, 1, 5), (2, 0, 1, 5), (0, 0, 3, 1), (0, 2, 3, 1), (0, 4, 3, 1)]
+  var plate = painted(width, height, (_, _) => 230)
+  (across, down) = (4 + rng.below(2), 7 + rng.below(4))
+  for top in 2..height - 7 by down {
+    for left in 2..width - 5 by across {
+      if rng.chance(0.15) { continue }
+      for (x, y, wide, tall) in rng.sample(bars, 3) {
+        paint(edit plate, Area { x: left + x, y: top + y, width: wide, height: tall }, (_, _) => 20)
+      }
+    }
+  }
+
+  plate
+}

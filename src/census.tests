@@ -370,3 +370,38 @@ test "a label of 9 by 9 patches shows no wear on the round tanks that README.md 
 
   expect reading_in(camera.snapshot(sticker, shot, 150))?.spoiled_patches() == 0
 }
+
+// Returns a tank with a rating plate down its middle, and a new label clear of it on one side or
+// both. Each is at any angle, or else straight, with as few as two pixels to a dot.
+fn beside_plate(texts: [LabelText], edit rng: random.Rng) -> Picture {
+  gray = 60 + rng.below(160)
+  var image = painted(1500, 700, (_, _) => gray)
+  stroke = 3 + rng.below(4)
+  print = basement.rating_plate(720 / stroke, 660 / stroke, edit rng)
+  stick(edit image, resized(print, 700 + rng.below(20), 660), 390, 20)
+  first_side = rng.below(2)
+  for i, text in texts {
+    sticker = drawn(label.encode(text, Layout { side: 10 + rng.below(4), protection: :medium }))
+    var shot = Shot { width: F64(sticker.width * (2 + rng.below(3))) }
+    if rng.chance(0.5) {
+      shot = camera.any_shot(sticker.width, edit rng)
+      shot.width = min(shot.width, 220.0)
+    }
+
+    away = 385.0 + 0.8 * shot.width
+    x = if (first_side + i) % 2 == 0 { 750.0 - away } else { 750.0 + away }
+    corner = Point { x: (x - shot.width / 2.0).round(), y: F64(70 + rng.below(330)) }
+    camera.shoot(edit image, sticker, shot, corner.plus(Point { x: 0.5, y: 0.5 }.times(shot.width)))
+  }
+
+  image
+}
+
+test "a label that's clear of a rating plate is read, and counted, as if that weren't there" {
+  set_time_limit(120s)
+  var rng = random.new(each(0..12))
+  expect reading_in(beside_plate(["WH-1"], edit rng)) is some(reading)
+    and reading.text == "WH-1"
+    and reading.spoiled_patches() == 0
+  expect count_labels(beside_plate(["WH-1", "WH-2"], edit rng)) is :several
+}
