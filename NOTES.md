@@ -27,8 +27,10 @@
     with them.
 14. A note never changes which text is read, or its repair report.
 15. No option that I give silently replaces another.
+16. Within README.md's limits, a label that's clear of a rating plate is read, and counted, as if the
+    plate weren't there.
 
-The rare misses that README.md gives for crooked labels are accepted as limits of these rules.
+The rare misses that README.md gives are accepted as limits of these rules.
 
 ## Other rules
 - A label that's been printed stays readable, so the format never changes.
@@ -50,6 +52,8 @@ The rare misses that README.md gives for crooked labels are accepted as limits o
   half a second.
 - A label counts as exactly straight if each side is within a tenth of a dot of that. Up to 0.4 of a dot,
   the straight search's repair report stands unless the crooked search finds less damage.
+- A worn, straight label with clutter elsewhere in the picture is read again from a crop, and the report
+  with less damage stands.
 - On a crooked label, a patch that's much fainter than the rest counts as smudged, unless it reads right.
 - If a straightened picture wouldn't read as the same text, it isn't saved, and the exit code is 3.
 - `--save` follows a link, and may name the picture that's being read.

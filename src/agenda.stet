@@ -45,6 +45,14 @@ pub fn Agenda.new(photo: Region, crooked_labels: [Region] = []) -> Agenda {
   }
 }
 
+// An agenda of just these regions, which gets a third of the usual effort.
+pub fn Agenda.brief(photo: Region, regions: [Region]) -> Agenda {
+  var plan = Agenda(photo)
+  plan.effort_left /= 3
+  for region in regions { plan.add(Job { region }) }
+  plan
+}
+
 fn patience_for(photo: Region) -> Size {
   max(min_patience, photo.pixel_count() / pixels_per_patience)
 }

@@ -5,17 +5,19 @@
 // Labels can also hide each other's lines, so a region is cut in two where they seem to meet.
 //
 // That only finds labels that are straight, or very nearly. The search in crooked.stet finds the
-// rest, and the two have to agree.
+// rest, and the two have to agree. Last, the straight search has a close look at each island that's
+// still unexplained, where nothing else in the photo can hide a label's lines.
 import ./agenda { Agenda, Job }
 import ./crooked
 import ./crop { Region }
+import ./edges
 import ./frame { Span }
-import ./glance
+import ./glance { Glance }
 import ./lattice
 import ./message { LabelText }
 import ./photo { Photo }
 import ./placing { Find }
-import ./pose { Pose }
+import ./pose
 import ./profile { Pattern }
 import ./ruling
 import ./scan { Attempt, Sighting, Survey }
@@ -45,6 +47,29 @@ const max_label_stretch = 1.4
 pub spec fn was_seen(text: Str) -> Bool { scan.was_seen(text) or placing.was_seen(text) }
 
 pub fn count_labels<P: Photo>(image: P) -> Count {
+  var unexplained = glance.of(image)
+  var count = count_at_large(image, edit unexplained)
+  while count is not :several and look_closely(image, unexplained) is some(found) {
+    unexplained.erase(found.pose)
+    count.add(found)
+  }
+
+  if count is :one(shown) and not unexplained.is_plain() {
+    :one(uncluttered(image, shown))
+  } else {
+    count
+  }
+}
+
+fn Count.add(edit self, found: Find) {
+  match self {
+    :no_label => self = :one(found)
+    :one(shown) => if shown.reading.text != found.reading.text { self = :several }
+    :several => {}
+  }
+}
+
+fn count_at_large<P: Photo>(image: P, edit unexplained: Glance) -> Count {
   claim if succeeds and result is :one(sure) { was_seen(sure.reading.text) }
 
   // No text is shown if another was found, straight or crooked.
@@ -69,17 +94,13 @@ pub fn count_labels<P: Photo>(image: P) -> Count {
   }
 
   // Each search is slowest on the other's labels, so the likelier one goes first.
-  var unexplained = glance.of(image), known = List<Pose>()
   whole = if unexplained.has_upright_edge() { some(scan.find_label(image)) } else { none }
   if whole?.sighting is some(first) {
     found = find_of(first, Region.of_all(image))
-    if is_settled(image, found) {
-      unexplained.erase(found.pose)
-      known.push(found.pose)
-    }
+    if is_settled(image, found) { unexplained.erase(found.pose) }
   }
 
-  finds = crooked.find_labels(image, edit unexplained, known)
+  finds = crooked.find_labels(image, edit unexplained)
   if finds.any(found => found.reading.text != finds[0].reading.text) { return :several }
 
   // A straight label's repair report always comes from the straight search.
@@ -88,7 +109,7 @@ pub fn count_labels<P: Photo>(image: P) -> Count {
 
   askew = finds.filter(found => not found.pose.is_straight())
   places = askew.map(found => view.region_of(image, found.pose, 0.0))
-  straight = count_straight(image, whole else scan.find_label(image), places)
+  straight = count_straight(image, whole else scan.find_label(image), places, edit unexplained)
   other = finds.first() else return straight
   match take straight {
     :no_label => :one(other)
@@ -135,7 +156,12 @@ fn truest(shown: Find, askew: [Find]) -> Find {
 
 // Carries on from a search of the whole photo. The crooked labels that have been read are at
 // `others`.
-fn count_straight<P: Photo>(image: P, whole: Survey, others: [Region]) -> Count {
+fn count_straight<P: Photo>(
+  image: P,
+  whole: Survey,
+  others: [Region],
+  edit unexplained: Glance,
+) -> Count {
   claim if succeeds and result is :one(sure) {
     scan.was_seen(sure.reading.text) or whole.sighting?.reading.text == sure.reading.text
   }
@@ -165,6 +191,7 @@ fn count_straight<P: Photo>(image: P, whole: Survey, others: [Region]) -> Count 
   everything = Region.of_all(image)
   var plan = Agenda(everything, others)
   var shown = whole.sighting.map(first => find_of(first, everything))
+  if shown is some(first) { unexplained.erase(first.pose) }
   match whole.sighting {
     some(first) => plan.exclude(place_of(first, everything))
     none => {
@@ -188,6 +215,7 @@ fn count_straight<P: Photo>(image: P, whole: Survey, others: [Region]) -> Count 
     if not may_have_label(whole, job.region) { continue }
     sighting = take_turn(image, job, edit plan) else continue
     plan.exclude(place_of(sighting, job.region))
+    unexplained.erase(find_of(sighting, job.region).pose)
     match shown {
       some(first) => if sighting.reading.text != first.reading.text { return :several }
       none => shown = find_of(sighting, job.region)
@@ -215,6 +243,56 @@ fn take_turn<P: Photo>(image: P, job: Job, edit plan: Agenda) -> Sighting? {
   is_square = max(across.length, down.length) <= max_label_stretch * min(across.length, down.length)
   rest = Job { region: job.region, is_long_shot: job.is_long_shot or not is_square }
   try_outlines(part, rest, seen.outlines, scan.likely_outlines, edit plan)
+}
+
+// Returns a straight label that hasn't been read yet, on one of the islands.
+fn look_closely<P: Photo>(image: P, unexplained: Glance) -> Find? {
+  regions = unexplained.islands().map(island => with_margin(image, island))
+  var plan = Agenda.brief(Region.of_all(image), regions)
+  while plan.next_job() is some(job) {
+    part = crop.of(image, job.region) else continue
+    sighting = match job.untried {
+      some(outlines) => try_outlines(part, job, outlines, later_outlines, edit plan)
+      none => {
+        plan.spend_on_pass(job.region)
+        try_outlines(part, job, scan.survey(part).outlines, scan.likely_outlines, edit plan)
+      }
+    }
+
+    found = find_of(sighting else continue, job.region)
+    if not unexplained.labels.any(known => known.is_near(found.pose)) { return found }
+  }
+
+  none
+}
+
+// An island's spots stop short of its top and bottom, and needn't take in a label's blank margin.
+fn with_margin<P: Photo>(image: P, island: Region) -> Region {
+  margin = F64(edges.tile_size) + F64(island.shorter_side()) / 12.0
+  Region { columns, rows } = island
+  Region {
+    columns: view.lines_near(
+      Span { start: F64(columns.start), end: F64(columns.end) },
+      margin,
+      image.width(),
+    ),
+    rows: view.lines_near(
+      Span { start: F64(rows.start), end: F64(rows.end) },
+      margin,
+      image.height(),
+    ),
+  }
+}
+
+// Clutter in line with a straight label moves the lines that it's read by, and it then shows wear
+// that isn't there. So a worn one is read again by itself, and this returns whichever shows less.
+fn uncluttered<P: Photo>(image: P, shown: Find) -> Find {
+  if shown.reading.spoiled_patches() == 0 or not shown.pose.is_straight() { return shown }
+  region = view.region_of(image, shown.pose, 3.0 * shown.pose.dot_pixels())
+  again = scan.find_label(crop.of(image, region) else return shown).sighting else return shown
+  is_better = again.reading.text == shown.reading.text
+    and again.reading.spoiled_patches() < shown.reading.spoiled_patches()
+  if is_better { find_of(again, region) } else { shown }
 }
 
 // Tries the first few outlines, and leaves the rest for another turn of this job.

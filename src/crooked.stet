@@ -6,7 +6,7 @@ import ./fit
 import ./glance { Glance, Seed }
 import ./photo { Photo }
 import ./placing { Find, Progress }
-import ./pose { Pose }
+import ./pose
 import ./projection { Point }
 import ./ruling { Mesh }
 import ./view { View }
@@ -29,8 +29,8 @@ const max_failures = 3.0
 const min_followed_pitch = 3.3
 
 // Returns the labels that the glance hasn't accounted for, and erases them from it. It stops at one
-// whose text differs from the first's. The labels at `known` have been read already.
-pub fn find_labels<P: Photo>(image: P, edit unexplained: Glance, known: [Pose]) -> List<Find> {
+// whose text differs from the first's.
+pub fn find_labels<P: Photo>(image: P, edit unexplained: Glance) -> List<Find> {
   claim if succeeds {
     every found in result { placing.was_seen(found.reading.text) }
   }
@@ -40,9 +40,9 @@ pub fn find_labels<P: Photo>(image: P, edit unexplained: Glance, known: [Pose]) 
 
   views = all_views(image)
   patience = max(min_patience, F64(image.width()) * F64(image.height()) / pixels_per_patience)
-  progress = Progress { labels: copy known, effort_left: patience }
-  var search = Search { progress, tried: Set(), failures: Map() }
-  while search.next_label(views, seeds) is some(found) {
+  progress = Progress { labels: copy unexplained.labels, effort_left: patience }
+  var search = Search { progress, tried: Set(), failures: Map(), waste: Map() }
+  while search.next_label(views, unexplained.leaders(seeds) + seeds) is some(found) {
     unexplained.erase(found.pose)
     search.progress.labels.push(found.pose)
     finds.push(found)
@@ -64,19 +64,43 @@ fn all_views<P: Photo>(image: P) -> List<View> {
   views
 }
 
-type Search { progress: Progress, tried: Set<Seed>, failures: Map<Seed, F64> }
+type Search {
+  progress: Progress,
+  tried: Set<Seed>,
+  failures: Map<Seed, F64>,
+  waste: Map<Cell, F64>,  // the effort of all the lattices that reached there, and had no label
+}
+
+// A square of the photo. The shorter side has this many, so the smallest label has several.
+type Cell = (Int, Int)
+
+const cells_per_side = 24
+
+fn cell_of(views: [View], seed: Seed) -> Cell {
+  require views.size > 0
+
+  size = F64(min(views[0].picture.width, views[0].picture.height)) / F64(cells_per_side)
+  place = seed.center().times(1.0 / size)
+  (place.x.to_int_clamped(0, 1 << 40), place.y.to_int_clamped(0, 1 << 40))
+}
+
+// A place is put off once this much effort has been wasted there.
+const max_waste = 3000.0
+
+// A ruined label has a great many seeds, and so has small print, whose letters can make a lattice.
+// They wait for the rest, but still get their turn, since a label may be stuck on top.
+fn Search.is_put_off(self, views: [View], seed: Seed) -> Bool {
+  @progress.ruined.any(place => place.covers(seed.center()))
+    or (@waste.get(cell_of(views, seed)) else 0.0) >= max_waste
+}
 
 fn Search.next_label(edit self, views: [View], seeds: [Seed]) -> Find? {
   claim if result is some(found) { placing.was_seen(found.reading.text) }
 
-  // A ruined label has a great many seeds, so they wait. Another label may be stuck on top of it.
-  for tries_ruined in [false, true] {
+  for tries_all in [false, true] {
     for seed in seeds {
       if @progress.effort_left <= 0.0 { return none }
-      if not tries_ruined and @progress.ruined.any(place => place.covers(seed.center())) {
-        continue
-      }
-
+      if not tries_all and @is_put_off(views, seed) { continue }
       if (@failures.get(seed) else 0.0) >= max_failures or not @tried.add(seed) { continue }
       if @try_seed(views, seed) is some(found) { return @checked(views, found) }
     }
@@ -146,6 +170,7 @@ fn Search.follow(edit self, views: [View], seed: Seed, guess: Mesh) -> Find? {
     taken.any(corners => pose.is_inside(corners, Seed { ..seed, tile }.center(), 0.0))
   })
 
+  effort_before = @progress.effort_left
   @progress.effort_left -= grown.tiles_seen
   if grown.tiles.is_empty() { return none }
 
@@ -153,6 +178,9 @@ fn Search.follow(edit self, views: [View], seed: Seed, guess: Mesh) -> Find? {
   found = placing.read_label(coarse, views[max(seed.halvings - 1, 0)], grown, edit @progress)
   if found is none {
     for tile in grown.tiles { @failures.get_or_insert(Seed { ..seed, tile }, 0.0) += 1.0 }
+    for cell in Set.of(grown.tiles.map(tile => cell_of(views, Seed { ..seed, tile }))) {
+      @waste.get_or_insert(cell, 0.0) += effort_before - @progress.effort_left
+    }
   }
 
   found

@@ -5,6 +5,7 @@ import ./label
 import ./layout { Layout }
 import ./message { LabelText }
 import ./picture { Picture }
+import ./pose { Pose }
 import ./samples { drawn }
 
 fn sticker(text: LabelText) -> Picture {
@@ -14,14 +15,14 @@ fn sticker(text: LabelText) -> Picture {
 fn texts_in(image: Picture, known: [Pose] = []) -> List<LabelText> {
   var unexplained = glance.of(image)
   for place in known { unexplained.erase(place) }
-  find_labels(image, edit unexplained, known).map(found => found.reading.text)
+  find_labels(image, edit unexplained).map(found => found.reading.text)
 }
 
 test "a label is found whatever the size of its dots, and accounts for the whole glance" {
   shot = Shot { width: 29.0 * each(3.5, 5.0, 7.5, 11.0, 17.0, 26.0), roll: 25.0, slant: 20.0 }
   image = snapshot(sticker("WH-1"), shot, 120)
   var unexplained = glance.of(image)
-  [found] = find_labels(image, edit unexplained, []) else panic("there's one label")
+  [found] = find_labels(image, edit unexplained) else panic("there's one label")
   expect found.reading.text == "WH-1" and unexplained.is_plain()
   expect texts_in(image, [found.pose]).is_empty()
 }
@@ -85,7 +86,7 @@ test "a lattice that slips doesn't make a sound label look worn, wherever it sta
   views = all_views(image)
   for seed in glance.of(image).seeds() {
     progress = Progress { labels: [], effort_left: min_patience }
-    var search = Search { progress, tried: Set(), failures: Map() }
+    var search = Search { progress, tried: Set(), failures: Map(), waste: Map() }
     expect (search.next_label(views, [seed])?.reading.spoiled_patches() else 0) == 0
   }
 }

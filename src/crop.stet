@@ -28,6 +28,15 @@ pub fn Region.overlaps(self, other: Region) -> Bool {
   )
 }
 
+// The least region that has both.
+pub fn Region.joined(self, other: Region) -> Region {
+  Region { columns: spanning(@columns, other.columns), rows: spanning(@rows, other.rows) }
+}
+
+fn spanning(one: Range, other: Range) -> Range {
+  Range { start: min(one.start, other.start), end: max(one.end, other.end) }
+}
+
 // Returns its parts that are left of the hole, right of it, above it and below it. They overlap at
 // the corners, so any rectangle in it that misses the hole is whole in one of them.
 pub fn Region.around(self, hole: Region) -> List<Region> {

@@ -1,11 +1,15 @@
 // A quick look at a quarter of a photo's rows, which says where it isn't plain. A photo that's
 // plain around the labels that have been read needs no more searching.
+import ./crop { Region }
+import ./islands
 import ./edges { Tile, tile_size }
 import ./photo { Photo }
 import ./picture { Extent }
 import ./pose { Pose }
 import ./projection { Point }
 import ./view { Halvings }
+import ./window { Range }
+import ./frame { Span }
 
 // Each row of tiles has a band through its middle, which is averaged in boxes to quiet the noise.
 const box_halvings = 2
@@ -21,8 +25,12 @@ const stray_spots = 3
 // A place where a band crosses an edge.
 data Spot { at: Point, gets_lighter: Bool }
 
-// Its spots are listed from the top down.
-pub type Glance { width: Extent, height: Extent, spots: List<Spot> }
+pub type Glance {
+  width: Extent,
+  height: Extent,
+  spots: List<Spot>,                     // from the top down
+  pub readonly labels: List<Pose> = [],  // These have been read, and erased.
+}
 
 pub fn of<P: Photo>(image: P) -> Glance {
   (width, height) = (image.width(), image.height())
@@ -61,6 +69,12 @@ fn add_spots(boxes: [u8], y: F64, edit spots: List<Spot>) {
 pub fn Glance.erase(edit self, label: Pose) {
   (corners, leeway) = (label.corners(), label.dot_pixels() + F64(box_size))
   @spots.retain(spot => not pose.is_inside(corners, spot.at, leeway))
+  @labels.push(label)
+}
+
+// The bounds of each group of spots that has plain tank around it, with the largest first.
+pub fn Glance.islands(self) -> List<Region> {
+  islands.among(@spots.map(spot => spot.at), @width, @height)
 }
 
 pub fn Glance.is_plain(self) -> Bool { @spots.size <= stray_spots }
@@ -128,6 +142,40 @@ pub fn Glance.seeds(self) -> List<Seed> {
   ranked.reverse()
   ranked.sort_by_int(((rank, _)) => rank)
   ranked.map(((_, seed)) => seed)
+}
+
+// How many islands have a head start, and how many seeds each has for that at each halving.
+const leading_islands = 24
+const leading_seeds = 3
+
+// Returns the likeliest few seeds in the middle of each island. Small print has a great many seeds,
+// and they can all look likelier than a label's.
+pub fn Glance.leaders(self, seeds: [Seed]) -> List<Seed> {
+  middles = @islands()
+    .first_items(leading_islands)
+    .map(island => (middle_of(island.columns), middle_of(island.rows)))
+  var taken = List.filled(middles.size, [u8(0); view.max_halvings + 1]), leaders = List<Seed>()
+  for seed in seeds {
+    center = seed.center()
+    for i, (across, down) in middles {
+      if not (across.start <= center.x <= across.end and down.start <= center.y <= down.end) {
+        continue
+      }
+
+      edit count = taken[i][seed.halvings]
+      if count < leading_seeds {
+        count += 1
+        leaders.push(seed)
+      }
+    }
+  }
+
+  leaders
+}
+
+fn middle_of(range: Range) -> Span {
+  quarter = F64(range.size()) / 4.0
+  Span { start: F64(range.start) + quarter, end: F64(range.end) - quarter }
 }
 
 // The seed's own tile counts the most, since a lattice grows from there.

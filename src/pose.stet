@@ -94,6 +94,16 @@ pub fn Pose.is_like(self, other: Pose) -> Bool {
   true
 }
 
+// Two labels whose corners are within this share of their width cover too much of each other for
+// both to be read.
+const near_share = 1.0 / 6.0
+
+// Whether they can only be one label, whichever corners their dots are counted from.
+pub fn Pose.is_near(self, other: Pose) -> Bool {
+  (theirs, reach) = (other.corners(), near_share * @width() * @dot_pixels())
+  @corners().all(corner => theirs.any(their => their.minus(corner).length() <= reach))
+}
+
 // The same label, with its dots counted as they are after this many quarter turns clockwise.
 pub fn Pose.turned(self, turns: Size) -> Pose {
   turn_back = Projection { rows: [[0.0, 1.0, 0.0], [-1.0, 0.0, @width()], [0.0, 0.0, 1.0]] }
