@@ -50,6 +50,11 @@ pub fn photographed(image: Picture, edit rng: random.Rng) -> Picture {
   })
 }
 
+// Gives its black and its white these grays.
+pub fn faded(image: Picture, ink: Int, paper: Int) -> Picture {
+  painted(image.width, image.height, (x, y) => ink + (paper - ink) * gray(image, x, y) / 255)
+}
+
 pub fn paint(edit image: Picture, area: Area, gray_at: fn(Int, Int) -> u8) {
   for y in area.y..area.y + area.height {
     for x in area.x..area.x + area.width { image.pixels[y * image.width + x] = gray_at(x, y) }

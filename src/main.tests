@@ -318,6 +318,21 @@ test "a crooked label stops its straight neighbor from being shown" with scenari
   })
 }
 
+test "a faded straight label stops a crooked neighbor being shown" with scenarios {
+  with_tool(() => {
+    var image = basement.painted(260, 180, (_, _) => 200)
+    basement.stick(edit image, basement.faded(sticker("WH-377120", :medium), 170, 200), 191, 81)
+    write_file("alone.pgm", concat(["P5 260 180 255\n", image.pixels]))
+    expect run_command("read alone.pgm") == CommandResult { stdout: "WH-377120\n" }
+
+    dark = basement.faded(sticker("WH-204817", :medium), 10, 200)
+    camera.shoot(edit image, dark, Shot { width: 87.0, roll: 20.0 }, Point { x: 66.0, y: 66.0 })
+    write_file("a.pgm", concat(["P5 260 180 255\n", image.pixels]))
+    expect run_command("read a.pgm")
+      == refusal(1, "more than one label found; crop the picture to one")
+  })
+}
+
 fn badly_inked(serial: LabelText, tenths: Int) -> Picture {
   chosen = layout.smallest(serial.size, :medium) else panic("it's short")
   basement.inked(samples.drawn(label.encode(serial, chosen)), tenths)
