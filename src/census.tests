@@ -405,3 +405,36 @@ test "a label that's clear of a rating plate is read, and counted, as if that we
     and reading.spoiled_patches() == 0
   expect count_labels(beside_plate(["WH-1", "WH-2"], edit rng)) is :several
 }
+
+// Each pixel is the average of those within this many of it in its row, and then in its column.
+fn softened(image: Picture, reach: Int) -> Picture {
+  var soft = image
+  for _ in 0..2 {
+    sharp = rotated(soft, 1)
+    soft = painted(sharp.width, sharp.height, (x, y) => {
+      near = sharp.pixels.chunk(y, sharp.width)[max(x - reach, 0)..min(x + reach + 1, sharp.width)]
+      near.sum(gray => Int(gray)) / near.size
+    })
+  }
+
+  rotated(soft, 2)
+}
+
+test "a label that's read alone is counted beside a crooked one, however faint it is" (seed: u32) {
+  var rng = random.new(seed)
+  dot_pixels = [2, 2, 3, 5, 12][rng.below(5)]
+  (ink, size) = (165 + rng.below(18), 29 * dot_pixels)
+  faint = basement.faded(small_label("WH-2", dot_pixels), ink, 200)
+  var image = painted(size + 200, size + 200, (_, _) => 200)
+
+  // It's often tucked into a corner of the crooked label's bounds.
+  gap = rng.below(1 << rng.below(7))
+  basement.stick(edit image, faint, 130 + gap, 130 + rng.below(gap + 1))
+  image = softened(image, dot_pixels / 4)
+  expect reading_in(image)?.text == "WH-2"
+
+  shot = Shot { width: 120.0, roll: 90.0 * F64(rng.below(4)) + 20.0 + 50.0 * rng.float() }
+  dark = basement.faded(small_label("WH-1", 1), 10, 200)
+  camera.shoot(edit image, dark, shot, Point { x: 85.0, y: 85.0 })
+  expect count_labels(rotated(image, rng.below(4))) is :several
+}
