@@ -202,8 +202,8 @@ Only tested:
   or the repair report. Its control codes beyond ASCII, such as direction marks, are replaced too.
 - The straight search, on one core or several, finds the same text and the same damage as a plain version in
   the tests. The repair, the layout and the drawing match plain versions too.
-- Of several labels on a plain tank, each is noticed if it would be read alone. This is known to fail for
-  a faded straight label beside a crooked one (see REVIEWS.md).
+- Of several labels on a plain tank, each is noticed if it would be read alone. That includes a faded
+  straight one beside a crooked one.
 - A picture of one label is counted as one, with the text and the damage that the first search found.
 - A scrape isn't said to have spoiled more patches than it touches.
 - Input that isn't a PGM is refused without waiting for its end. Memory is only measured, by hand.

@@ -103,13 +103,16 @@ fn count_at_large<P: Photo>(image: P, edit unexplained: Glance) -> Count {
   finds = crooked.find_labels(image, edit unexplained)
   if finds.any(found => found.reading.text != finds[0].reading.text) { return :several }
 
-  // A straight label's repair report always comes from the straight search.
+  // A straight label's repair report always comes from the straight search. If there's no sign of
+  // one, that only looks around the crooked labels, for one that's too faint for the glance.
   are_crooked = not finds.is_empty() and finds.all(found => found.pose.is_clearly_crooked())
-  if whole?.sighting is none and are_crooked and unexplained.is_plain() { return :one(finds[0]) }
+  is_all_crooked = whole?.sighting is none and are_crooked and unexplained.is_plain()
 
   askew = finds.filter(found => not found.pose.is_straight())
   places = askew.map(found => view.region_of(image, found.pose, 0.0))
-  straight = count_straight(image, whole else scan.find_label(image), places, edit unexplained)
+  survey = whole else if is_all_crooked { scan.survey(image) } else { scan.find_label(image) }
+  plan = first_plan(image, survey, places, is_all_crooked)
+  straight = count_straight(image, survey, plan, edit unexplained)
   other = finds.first() else return straight
   match take straight {
     :no_label => :one(other)
@@ -154,12 +157,29 @@ fn truest(shown: Find, askew: [Find]) -> Find {
   truer else shown
 }
 
-// Carries on from a search of the whole photo. The crooked labels that have been read are at
+// Where to look after a search of the whole photo. The crooked labels that have been read are at
 // `others`.
+fn first_plan<P: Photo>(image: P, whole: Survey, others: [Region], is_all_crooked: Bool) -> Agenda {
+  everything = Region.of_all(image)
+  var plan = Agenda(everything, others)
+  if whole.sighting is some(first) {
+    plan.exclude(place_of(first, everything))
+  } else if not is_all_crooked {
+    // In a large photo, this leaves no effort for long shots.
+    for _ in 0..failed_search_passes { plan.spend_on_pass(everything) }
+    if profile.patterns(whole.column_grays, whole.row_grays) is some(patterns) {
+      cut(Job { region: everything }, patterns, edit plan)
+    }
+  }
+
+  plan
+}
+
+// Carries on from a search of the whole photo.
 fn count_straight<P: Photo>(
   image: P,
   whole: Survey,
-  others: [Region],
+  take plan: Agenda,
   edit unexplained: Glance,
 ) -> Count {
   claim if succeeds and result is :one(sure) {
@@ -189,20 +209,8 @@ fn count_straight<P: Photo>(
   }
 
   everything = Region.of_all(image)
-  var plan = Agenda(everything, others)
   var shown = whole.sighting.map(first => find_of(first, everything))
   if shown is some(first) { unexplained.erase(first.pose) }
-  match whole.sighting {
-    some(first) => plan.exclude(place_of(first, everything))
-    none => {
-      // In a large photo, this leaves no effort for long shots.
-      for _ in 0..failed_search_passes { plan.spend_on_pass(everything) }
-      if profile.patterns(whole.column_grays, whole.row_grays) is some(patterns) {
-        cut(Job { region: everything }, patterns, edit plan)
-      }
-    }
-  }
-
   while plan.next_job() is some(job) {
     invariant if shown is some(sure) {
       scan.was_seen(sure.reading.text) or whole.sighting?.reading.text == sure.reading.text
@@ -268,7 +276,7 @@ fn look_closely<P: Photo>(image: P, unexplained: Glance) -> Find? {
 
 // An island's spots stop short of its top and bottom, and needn't take in a label's blank margin.
 fn with_margin<P: Photo>(image: P, island: Region) -> Region {
-  margin = F64(edges.tile_size) + F64(island.shorter_side()) / 12.0
+  margin = 1.5 * F64(edges.tile_size) + F64(island.shorter_side()) / 12.0
   Region { columns, rows } = island
   Region {
     columns: view.lines_near(

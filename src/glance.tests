@@ -16,6 +16,7 @@ test "a tank is plain despite uneven light and noise" (seed: u32) {
   var rng = random.new(seed)
   seen = of(photographed(painted(200, 150, (_, _) => 230), edit rng))
   expect seen.is_plain() and seen.seeds().is_empty() and not seen.has_upright_edge()
+  expect seen.islands().is_empty()
 }
 
 test "a photo is plain once its label is erased, and not if that's in the wrong place" {
@@ -62,4 +63,14 @@ test "a straight label has an upright edge even if it has lost a side, and a cor
   )
   basement.paint(edit sticker, basement.Area { x: 64, y: 0, width: 4, height: 68 }, (_, _) => 255)
   expect of(snapshot(sticker, Shot { width: 68.0 * 10.0 }, 255)).has_upright_edge()
+}
+
+test "a label that's too faint for spots is still an island" {
+  dot_pixels = each(2.0, 5.0, 12.0)
+  seen = of(basement.faded(heater_photo(dot_pixels, 0.0), 190, 204))
+  expect seen.is_plain()
+
+  // It has 35 dots inside its frame, and the nearest band may be a tile from each end.
+  least = 35.0 * dot_pixels - F64(2 * tile_size)
+  expect seen.islands().any(island => F64(island.shorter_side()) >= least)
 }

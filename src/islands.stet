@@ -1,5 +1,5 @@
-// Groups points into islands, which have plain tank all around them. A label that's clear of any
-// clutter is one, and can then be searched for as if it were alone.
+// Groups a glance's points into islands, which have plain tank all around them. A label that's
+// clear of any clutter is one, and can then be searched for as if it were alone.
 //
 // How wide a gap has to be depends on the size of the dots, which isn't known. So the points are
 // grouped by cells of each size in turn, and one island may be part of another.
@@ -9,79 +9,100 @@ import ./picture { Extent }
 import ./projection { Point }
 import ./window { Range }
 
-// A cell's height, in pixels.
+// A cell's height, in pixels. It's half as wide, since the points are closer together along a
+// glance's bands than between them.
 type CellSize = Int where tile_size <= it < 1 << 31
 
-// Cells are doubled for as long as this many fit down the shorter side. The last are then about as
-// wide as a dot can be.
-const min_cells = 10
-
-// Once the cells have been doubled, an island has to reach across this many. A smaller one is just
-// a few stray points, or was found before.
-const min_doubled_span = 2
+// Cells are doubled for as long as this many fit down the shorter side. The last are then at least
+// as wide as a dot can be, and bridge the gaps in a faint label.
+const min_cells = 4
 
 // Returns each island's bounds, with the largest first.
 pub fn among(points: [Point], width: Extent, height: Extent) -> List<Region> {
   if points.is_empty() { return [] }
-  var found = Set<Region>(), pieces = List<Region>()
+  var cells = Cells(tile_size, width, height), found = Set<Region>()
   for point in points {
     (x, y) = (point.x.to_int_clamped(0, width - 1), point.y.to_int_clamped(0, height - 1))
-    pieces.push(Region {
-      columns: Range { start: x, end: x + 1 },
-      rows: Range { start: y, end: y + 1 },
-    })
+    (columns, rows) = (Range { start: x, end: x + 1 }, Range { start: y, end: y + 1 })
+    cells.add(Group { bounds: Region { columns, rows }, points: 1.0 })
   }
 
-  var size: CellSize = tile_size, min_span: Size = tile_size
   loop {
-    var cells = Cells(pieces, size, width, height)
-    pieces = cells.bounds.filter_map(piece => piece)
-    found.extend(cells.drain().filter(island => island.shorter_side() >= min_span))
-    if min(width, height) / size < 2 * min_cells { break }
-    size *= 2
-    min_span = min_doubled_span * size
+    for group in cells.drain() {
+      if group.is_island(cells.size) { found.add(group.bounds) }
+    }
+
+    if min(width, height) / cells.size < 2 * min_cells { break }
+    finer = replace(edit cells, Cells(2 * cells.size, width, height))
+    for piece in finer.groups { cells.add(piece) }
   }
 
   found.keys().sorted_by(island => -island.shorter_side())
 }
 
-// The bounds of the points in each cell, row by row.
-type Cells { columns: Extent, bounds: List<Region?> }
+data Group { bounds: Region, points: F64 }
 
-// Each piece is all in one cell. The cells are half as wide as they're tall, since a glance's spots
-// are closer together along its bands than between them.
-fn Cells.new(pieces: [Region], size: CellSize, width: Extent, height: Extent) -> Cells {
-  (columns, rows) = (width.ceil_div(size / 2), height.ceil_div(size))
-  var bounds: List<Region?> = List.filled(columns * rows, none)
-  for piece in pieces {
-    column = min(piece.columns.start / (size / 2), columns - 1)
-    edit cell = bounds[min(piece.rows.start / size, rows - 1) * columns + column]
-    cell = piece.joined(cell else piece)
-  }
-
-  Cells { columns, bounds }
+fn Group.joined(self, other: Group) -> Group {
+  Group { bounds: @bounds.joined(other.bounds), points: @points + other.points }
 }
 
-// Empties the cells, and returns the bounds of each group of them that touch, even at a corner.
-fn Cells.drain(edit self) -> List<Region> {
-  var groups = List<Region>(), waiting = List<Size>()
-  for first in 0..@bounds.size {
-    var group = @bounds[first].take() else continue
-    waiting.push(first)
-    while waiting.pop() is some(at) {
-      (column, row) = (at % @columns, at / @columns)
-      for y in max(row - 1, 0)..row + 2 {
-        for x in max(column - 1, 0)..min(column + 2, @columns) {
-          near = y * @columns + x
-          if near >= @bounds.size { continue }
-          group = group.joined(@bounds[near].take() else continue)
+// A group that's smaller than a cell was found before. One with under a point for each band is
+// noise.
+fn Group.is_island(self, size: CellSize) -> Bool {
+  @bounds.shorter_side() >= size and @points >= F64(@bounds.rows.size()) / F64(tile_size)
+}
+
+// `numbers` has one for each cell, row by row. It's 0 if the cell is empty, and otherwise says
+// which of the groups, counting from 1, has its points.
+type Cells { size: CellSize, columns: Extent, numbers: List<u32>, groups: List<Group> = [] }
+
+fn Cells.new(size: CellSize, width: Extent, height: Extent) -> Cells {
+  columns = width.ceil_div(size / 2)
+  Cells { size, columns, numbers: List.filled(columns * height.ceil_div(size), u32(0)) }
+}
+
+// The column and the row of a piece that's all in one cell.
+fn Cells.place_of(self, piece: Group) -> (Size, Size) {
+  (piece.bounds.columns.start / (@size / 2), piece.bounds.rows.start / @size)
+}
+
+fn Cells.add(edit self, piece: Group) {
+  (column, row) = @place_of(piece)
+  edit number = @numbers[row * @columns + column]
+  if number == 0 {
+    @groups.push(piece)
+    number = u32(@groups.size)
+  } else {
+    @groups[number - 1] = @groups[number - 1].joined(piece)
+  }
+}
+
+// Empties a cell, and returns what it had.
+fn Cells.remove(edit self, column: Int, row: Int) -> Group? {
+  if not (0 <= column < @columns and 0 <= row < @numbers.size / @columns) { return none }
+  @groups.get(Int(replace(edit @numbers[row * @columns + column], 0)) - 1)
+}
+
+// Empties the cells, and returns a group for each lot of them that touch, even at a corner.
+fn Cells.drain(edit self) -> List<Group> {
+  var lots = List<Group>(), waiting = List<Group>()
+  for first in 0..@groups.size {
+    (first_column, first_row) = @place_of(@groups[first])
+    var lot = @remove(first_column, first_row) else continue
+    waiting.push(lot)
+    while waiting.pop() is some(piece) {
+      (column, row) = @place_of(piece)
+      for y in row - 1..row + 2 {
+        for x in column - 1..column + 2 {
+          near = @remove(x, y) else continue
+          lot = lot.joined(near)
           waiting.push(near)
         }
       }
     }
 
-    groups.push(group)
+    lots.push(lot)
   }
 
-  groups
+  lots
 }

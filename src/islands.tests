@@ -26,6 +26,6 @@ test "a group that's four of its own steps from the rest is an island, whatever 
 
 test "stray points and thin lines aren't islands" {
   line = List.filled_by(100, y => Point { x: 500.0, y: F64(16 * y) })
-  expect among(line + [Point { x: 3000.0, y: 50.0 }], 4000, 3000).is_empty()
+  expect among(line + square(2000, 50, 900, 300), 4000, 3000).is_empty()
   expect among([], 1, 1).is_empty()
 }
