@@ -333,6 +333,33 @@ test "a faded straight label stops a crooked neighbor being shown" with scenario
   })
 }
 
+// Writes a picture of a new label on an old one.
+fn write_relabeled(old_layout: Layout, new_shot: Shot) {
+  older = samples.drawn(label.encode("WH-377120", old_layout))
+  size = 3 * older.width + 20
+  middle = F64(size) / 2.0
+  write_snapshot("a.pgm", size, size, [
+    (older, Shot { width: 3.0 * F64(older.width) }, middle, middle),
+    (sticker("WH-204817", :medium), new_shot, middle - 3.5, middle + 1.5),
+  ])
+}
+
+test "a new label on an old one that can still be repaired is refused" with scenarios {
+  with_tool(() => {
+    (old_side, roll) = each((22, 0.0), (27, 6.0))
+    write_relabeled(Layout { side: old_side, protection: :extreme }, Shot { width: 87.0, roll })
+    expect run_command("read a.pgm")
+      == refusal(1, "more than one label found; crop the picture to one")
+  })
+}
+
+test "a new label on an old one that's past repair is read" with scenarios {
+  with_tool(() => {
+    write_relabeled(Layout { side: 13, protection: :medium }, Shot { width: 87.0 })
+    expect run_command("read a.pgm") == CommandResult { stdout: "WH-204817\n" }
+  })
+}
+
 fn badly_inked(serial: LabelText, tenths: Int) -> Picture {
   chosen = layout.smallest(serial.size, :medium) else panic("it's short")
   basement.inked(samples.drawn(label.encode(serial, chosen)), tenths)
