@@ -438,3 +438,54 @@ test "a label that's read alone is counted beside a crooked one, however faint i
   camera.shoot(edit image, dark, shot, Point { x: 85.0, y: 85.0 })
   expect count_labels(rotated(image, rng.below(4))) is :several
 }
+
+// It's straight half the time, and may then have just two pixels to a dot.
+fn flat_shot(sticker: Picture, edit rng: random.Rng) -> Shot {
+  if rng.chance(0.5) {
+    return Shot { width: F64(sticker.width * (2 + rng.below(3))) }
+  }
+
+  Shot { width: F64(sticker.width) * (3.0 + rng.float()), roll: 360.0 * rng.float() }
+}
+
+// Returns a picture of a new label that lies wholly or partly on an old one, which has the
+// allowance to bear that. Also returns it cropped to the new label's bounds.
+fn relabeled(old_text: LabelText, new_text: LabelText, edit rng: random.Rng) -> (Picture, Picture) {
+  newer = small_label(new_text, 1)
+  older = drawn(label.encode(old_text, Layout { side: 22 + rng.below(8), protection: :extreme }))
+  (under, over) = (flat_shot(older, edit rng), flat_shot(newer, edit rng))
+  if over.width > 0.4 * under.width { return relabeled(old_text, new_text, edit rng) }
+
+  size = 2 * (0.75 * under.width + over.width).to_int_clamped(1, 10_000)
+  (gray, middle) = (60 + rng.below(180), F64(size) / 2.0)
+  var image = painted(size, size, (_, _) => gray)
+  (reach, angle) = (0.6 * under.width * rng.float().sqrt(), math.tau * rng.float())
+  spot = Point { x: middle + reach * angle.cos(), y: middle + reach * angle.sin() }
+  for (sticker, shot, center) in [
+    (older, under, Point { x: middle, y: middle }),
+    (newer, over, spot),
+  ] {
+    half = shot.width / 2.0
+    aligned = Point { x: (center.x - half).round() + half, y: (center.y - half).round() + half }
+    camera.shoot(edit image, sticker, shot, aligned)
+  }
+
+  turn = over.roll.to_radians()
+  half = over.width * (turn.sin().abs() + turn.cos().abs()) / 2.0
+  [left, top, width] = [spot.x - half, spot.y - half, 2.0 * half].map(
+    n => n.round().to_int_clamped(0, size)
+  ) else never
+  (image, basement.mounted(image, Area { x: -left, y: -top, width, height: width }, gray))
+}
+
+test "a label that's stuck on another is refused with it, and is read in a crop" (seed: u32) {
+  var rng = random.new(seed)
+  (image, cropped) = relabeled("WH-1", "WH-2", edit rng)
+  expect count_labels(image) is :several
+  expect reading_in(cropped)?.text == "WH-2"
+}
+
+test "a label that's stuck on one with the same text counts as one with it" (seed: u32) {
+  var rng = random.new(seed)
+  expect reading_in(relabeled("WH-1", "WH-1", edit rng).0)?.text == "WH-1"
+}
