@@ -42,7 +42,7 @@ pub fn find_labels<P: Photo>(image: P, edit unexplained: Glance) -> List<Find> {
   patience = max(min_patience, F64(image.width()) * F64(image.height()) / pixels_per_patience)
   progress = Progress { labels: copy unexplained.labels, effort_left: patience }
   var search = Search { progress, tried: Set(), failures: Map(), waste: Map() }
-  while search.next_label(views, unexplained.leaders(seeds) + seeds) is some(found) {
+  while search.next_label(views, unexplained, seeds) is some(found) {
     unexplained.erase(found.pose)
     search.progress.labels.push(found.pose)
     finds.push(found)
@@ -94,16 +94,26 @@ fn Search.is_put_off(self, views: [View], seed: Seed) -> Bool {
     or (@waste.get(cell_of(views, seed)) else 0.0) >= max_waste
 }
 
-fn Search.next_label(edit self, views: [View], seeds: [Seed]) -> Find? {
+// If there's no clutter, one of this many seeds is nearly always right, so islands aren't needed.
+const quick_seeds = 100
+
+fn Search.next_label(edit self, views: [View], unexplained: Glance, seeds: [Seed]) -> Find? {
   claim if result is some(found) { placing.was_seen(found.reading.text) }
 
-  for tries_all in [false, true] {
-    for seed in seeds {
-      if @progress.effort_left <= 0.0 { return none }
-      if not tries_all and @is_put_off(views, seed) { continue }
-      if (@failures.get(seed) else 0.0) >= max_failures or not @tried.add(seed) { continue }
-      if @try_seed(views, seed) is some(found) { return @checked(views, found) }
-    }
+  if @first_among(views, seeds.first_items(quick_seeds)) is some(found) { return found }
+  if @progress.effort_left <= 0.0 { return none }
+  if @first_among(views, unexplained.leaders(seeds) + seeds) is some(found) { return found }
+  @first_among(views, seeds, puts_off: false)
+}
+
+fn Search.first_among(edit self, views: [View], seeds: [Seed], puts_off: Bool = true) -> Find? {
+  claim if result is some(found) { placing.was_seen(found.reading.text) }
+
+  for seed in seeds {
+    if @progress.effort_left <= 0.0 { return none }
+    if puts_off and @is_put_off(views, seed) { continue }
+    if (@failures.get(seed) else 0.0) >= max_failures or not @tried.add(seed) { continue }
+    if @try_seed(views, seed) is some(found) { return @checked(views, found) }
   }
 
   none

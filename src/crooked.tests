@@ -87,6 +87,6 @@ test "a lattice that slips doesn't make a sound label look worn, wherever it sta
   for seed in glance.of(image).seeds() {
     progress = Progress { labels: [], effort_left: min_patience }
     var search = Search { progress, tried: Set(), failures: Map(), waste: Map() }
-    expect (search.next_label(views, [seed])?.reading.spoiled_patches() else 0) == 0
+    expect (search.first_among(views, [seed])?.reading.spoiled_patches() else 0) == 0
   }
 }

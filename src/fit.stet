@@ -57,47 +57,43 @@ const unknowns = 9
 // How hard each of them is held at zero, for want of edges. The largest two are the perspective.
 const stiffness = [16.0, 16.0, 0.1, 16.0, 16.0, 0.1, 4000.0, 4000.0, 4.0]
 
-// It keeps the normal equations, and their right-hand sides.
-pub type Fit { first_guess: Mesh, equations: [[F64; unknowns]; unknowns], misses: [F64; unknowns] }
+// A crossing only bears on these of them: the first list if it's level, and else the second.
+const bearings: [[Unknown; 6]; 2] = [[3, 4, 5, 6, 7, 8], [0, 1, 2, 6, 7, 8]]
+
+type Unknown = Int where 0 <= it < unknowns
+
+// It keeps the normal equations for each kind of crossing. A row has those six terms and then its
+// right-hand side, and is padded to fill whole vectors.
+pub type Fit { first_guess: Mesh, sums: [[[F64; 8]; 6]; 2] = [[[0.0; 8]; 6]; 2] }
 
 // The guess should have dot (0, 0) among the edges, since that's where it's held.
-pub fn Fit.new(first_guess: Mesh) -> Fit {
-  var equations = [[0.0; unknowns]; unknowns]
-  for i in 0..unknowns { equations[i][i] = stiffness[i] }
-  Fit { first_guess, equations, misses: [0.0; unknowns] }
-}
+pub fn Fit.new(first_guess: Mesh) -> Fit { Fit { first_guess } }
 
 pub simd fn Fit.add(edit self, crossings: [Crossing]) {
   for crossing in crossings {
     (dot, weight) = (@first_guess.to_dots.of(crossing.at), crossing.rise.abs())
     toward_light = 1.0.copysign(crossing.rise)
     line = crossing.line + toward_light * @first_guess.ink_spread
-    upright = F64(Int(crossing.is_upright))
-    level = 1.0 - upright
-    miss = line - upright * dot.x - level * dot.y
-    terms = [
-      upright * dot.x,
-      upright * dot.y,
-      upright,
-      level * dot.x,
-      level * dot.y,
-      level,
-      -line * dot.x,
-      -line * dot.y,
-      -toward_light,
-    ]
-
-    for i in 0..unknowns {
-      for j in 0..unknowns { @equations[i][j] += weight * terms[i] * terms[j] }
+    miss = line - if crossing.is_upright { dot.x } else { dot.y }
+    terms = [dot.x, dot.y, 1.0, -line * dot.x, -line * dot.y, -toward_light, miss, 0.0]
+    edit sums = @sums[Int(crossing.is_upright)]
+    for i in 0..6 {
+      for j in 0..8 { sums[i][j] += weight * terms[i] * terms[j] }
     }
-
-    for i in 0..unknowns { @misses[i] += weight * miss * terms[i] }
   }
 }
 
 // The equations are symmetric and positive, so they need no pivoting.
 pub fn Fit.solved(self) -> Mesh {
-  var rows = @equations, misses = @misses
+  var rows = [[0.0; unknowns]; unknowns], misses = [0.0; unknowns]
+  for i in 0..unknowns { rows[i][i] = stiffness[i] }
+  for kind, places in bearings {
+    for i, row in places {
+      for j, column in places { rows[row][column] += @sums[kind][i][j] }
+      misses[row] += @sums[kind][i][6]
+    }
+  }
+
   for i in 0..unknowns {
     for below in i + 1..unknowns {
       factor = rows[i][below] / rows[i][i]
