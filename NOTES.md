@@ -17,7 +17,7 @@
 7. No file's shape makes the reader need far more memory than the file's size, at any angle or while
    it saves.
 8. If my picture has two readable labels that say different things, I'm shown neither, even if one is
-   faded or badly inked. README.md says where the search for them stops.
+   faded, badly inked or stuck on the other. README.md says where the search for them stops.
 9. A picture of one label is never refused as more than one, and keeps its whole allowance.
 10. Within README.md's limits, the camera's angle never changes my text, or makes a sound label look
     worn. That includes one whose ink is up to a fifth of a dot thin or wide.

@@ -232,6 +232,7 @@ Each module in src/ begins with its part of the format, or of the search. From t
 | ruler, sampler | which pixels stand for each dot, and reading patches in batches |
 | photo, window, zones | fetching just the rows that a batch needs, on several cores |
 | glance, crooked | where a photo isn't plain, and the search there for labels at any angle |
+| cover | what a label explains once it's read, and its scars, where another may be stuck on it |
 | islands | the parts of a photo that have plain tank around them, and get a search of their own |
 | view, edges, ruling | a photo in memory at several sizes, its edges, and the lines between dots |
 | projection, pose, fit, lattice | following those lines across a label, to see how it's slanted |

@@ -45,10 +45,11 @@ pub fn Agenda.new(photo: Region, crooked_labels: [Region] = []) -> Agenda {
   }
 }
 
-// An agenda of just these regions, which gets a third of the usual effort.
-pub fn Agenda.brief(photo: Region, regions: [Region]) -> Agenda {
+// An agenda of just these regions, which gets a third of the usual effort. On a plain tank it gets
+// a tenth, since they're most likely a lone label's wear.
+pub fn Agenda.brief(photo: Region, regions: [Region], is_plain: Bool) -> Agenda {
   var plan = Agenda(photo)
-  plan.effort_left /= 3
+  plan.effort_left /= if is_plain { 10 } else { 3 }
   for region in regions { plan.add(Job { region }) }
   plan
 }

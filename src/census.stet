@@ -6,14 +6,17 @@
 //
 // That only finds labels that are straight, or very nearly. The search in crooked.stet finds the
 // rest, and the two have to agree. Last, the straight search has a close look at each island that's
-// still unexplained, where nothing else in the photo can hide a label's lines.
+// still unexplained, where nothing else in the photo can hide a label's lines. A label doesn't
+// explain its own scars, so that's also where one that's stuck on another is found.
 import ./agenda { Agenda, Job }
+import ./cover
 import ./crooked
 import ./crop { Region }
 import ./edges
 import ./frame { Span }
 import ./glance { Glance }
 import ./lattice
+import ./layout
 import ./message { LabelText }
 import ./photo { Photo }
 import ./placing { Find }
@@ -31,6 +34,9 @@ pub type Count = no_label | one(Find) | several
 // A region's first turn has a few outlines, which are nearly always right. Later ones have this
 // many.
 const later_outlines = 80
+
+// A close look has less effort to share out, and takes shorter turns.
+const close_outlines = 20
 
 // About how many times a search that finds nothing fetches the whole photo.
 const failed_search_passes = 3
@@ -50,7 +56,7 @@ pub fn count_labels<P: Photo>(image: P) -> Count {
   var unexplained = glance.of(image)
   var count = count_at_large(image, edit unexplained)
   while count is not :several and look_closely(image, unexplained) is some(found) {
-    unexplained.erase(found.pose)
+    unexplained.erase(found)
     count.add(found)
   }
 
@@ -97,7 +103,7 @@ fn count_at_large<P: Photo>(image: P, edit unexplained: Glance) -> Count {
   whole = if unexplained.has_upright_edge() { some(scan.find_label(image)) } else { none }
   if whole?.sighting is some(first) {
     found = find_of(first, Region.of_all(image))
-    if is_settled(image, found) { unexplained.erase(found.pose) }
+    if is_settled(image, found) { unexplained.erase(found) }
   }
 
   finds = crooked.find_labels(image, edit unexplained)
@@ -210,7 +216,7 @@ fn count_straight<P: Photo>(
 
   everything = Region.of_all(image)
   var shown = whole.sighting.map(first => find_of(first, everything))
-  if shown is some(first) { unexplained.erase(first.pose) }
+  if shown is some(first) { unexplained.erase(first) }
   while plan.next_job() is some(job) {
     invariant if shown is some(sure) {
       scan.was_seen(sure.reading.text) or whole.sighting?.reading.text == sure.reading.text
@@ -223,7 +229,7 @@ fn count_straight<P: Photo>(
     if not may_have_label(whole, job.region) { continue }
     sighting = take_turn(image, job, edit plan) else continue
     plan.exclude(place_of(sighting, job.region))
-    unexplained.erase(find_of(sighting, job.region).pose)
+    unexplained.erase(find_of(sighting, job.region))
     match shown {
       some(first) => if sighting.reading.text != first.reading.text { return :several }
       none => shown = find_of(sighting, job.region)
@@ -256,22 +262,40 @@ fn take_turn<P: Photo>(image: P, job: Job, edit plan: Agenda) -> Sighting? {
 // Returns a straight label that hasn't been read yet, on one of the islands.
 fn look_closely<P: Photo>(image: P, unexplained: Glance) -> Find? {
   regions = unexplained.islands().map(island => with_margin(image, island))
-  var plan = Agenda.brief(Region.of_all(image), regions)
+  var plan = Agenda.brief(Region.of_all(image), regions, unexplained.is_plain())
   while plan.next_job() is some(job) {
-    part = crop.of(image, job.region) else continue
     sighting = match job.untried {
-      some(outlines) => try_outlines(part, job, outlines, later_outlines, edit plan)
+      some(outlines) => try_outlines(image, job, outlines, close_outlines, edit plan)
       none => {
         plan.spend_on_pass(job.region)
-        try_outlines(part, job, scan.survey(part).outlines, scan.likely_outlines, edit plan)
+        outlines = new_outlines(image, job.region, unexplained)
+        try_outlines(image, job, outlines, scan.likely_outlines, edit plan)
       }
     }
 
-    found = find_of(sighting else continue, job.region)
-    if not unexplained.labels.any(known => known.is_near(found.pose)) { return found }
+    found = find_of(sighting else continue, Region.of_all(image))
+    if not unexplained.knows(found.pose) { return found }
   }
 
   none
+}
+
+// Where in the photo a label may be, by the lines in this region that no known label accounts for.
+fn new_outlines<P: Photo>(image: P, region: Region, unexplained: Glance) -> List<Outline> {
+  claim if succeeds { result.size <= trial.max_outlines }
+
+  near = unexplained.labels.filter(label => view.region_of(image, label.pose, 0.0).overlaps(region))
+  (column_grays, row_grays) = cover.averages_without(near, image, region) else return []
+  scan.outlines_in(column_grays, row_grays)
+    .map(outline => Outline {
+      ..outline,
+      across: shifted(outline.across, region.columns),
+      down: shifted(outline.down, region.rows),
+    })
+    .filter(outline => {
+      place = pose.straight(layout.min_side, outline.across, outline.down)
+      not near.any(label => place.is_near(label.pose))
+    })
 }
 
 // An island's spots stop short of its top and bottom, and needn't take in a label's blank margin.

@@ -1,12 +1,12 @@
 // Searches a photo for labels at any angle or slant. From each seed in turn it finds the lines
 // between the dots, follows them as far as they go, and looks for a frame among them.
+import ./cover
 import ./crop { Region }
 import ./edges
 import ./fit
 import ./glance { Glance, Seed }
 import ./photo { Photo }
 import ./placing { Find, Progress }
-import ./pose
 import ./projection { Point }
 import ./ruling { Mesh }
 import ./view { View }
@@ -20,6 +20,12 @@ const effort_to_guess = 20.0
 // over 12 megapixels gets more in proportion.
 const min_patience = 30_000.0
 const pixels_per_patience = 400.0
+
+// If there's nothing left but scars, they're most likely a lone label's wear, and that has to be
+// read in a tenth of a second. The larger the photo, the less of that is left.
+const max_scar_patience = 8000.0
+const min_scar_patience = 1800.0
+const pixels_per_lost_patience = 1900.0
 
 // A tile isn't a seed once it has been in this many lattices that had no label. The second of
 // them has the wide tolerance.
@@ -39,18 +45,30 @@ pub fn find_labels<P: Photo>(image: P, edit unexplained: Glance) -> List<Find> {
   if seeds.is_empty() { return finds }
 
   views = all_views(image)
-  patience = max(min_patience, F64(image.width()) * F64(image.height()) / pixels_per_patience)
-  progress = Progress { labels: copy unexplained.labels, effort_left: patience }
+  progress = Progress {
+    labels: copy unexplained.labels,
+    effort_left: effort_for(image, unexplained),
+  }
+
   var search = Search { progress, tried: Set(), failures: Map(), waste: Map() }
   while search.next_label(views, unexplained, seeds) is some(found) {
-    unexplained.erase(found.pose)
-    search.progress.labels.push(found.pose)
+    unexplained.erase(found)
+    search.progress.labels = copy unexplained.labels
     finds.push(found)
     if finds[0].reading.text != finds[finds.size - 1].reading.text { break }
-    (seeds, search.progress.effort_left) = (unexplained.seeds(), patience)
+    (seeds, search.progress.effort_left) = (unexplained.seeds(), effort_for(image, unexplained))
   }
 
   finds
+}
+
+fn effort_for<P: Photo>(image: P, unexplained: Glance) -> F64 {
+  pixels = F64(image.width()) * F64(image.height())
+  if unexplained.is_plain() {
+    max(min_scar_patience, max_scar_patience - pixels / pixels_per_lost_patience)
+  } else {
+    max(min_patience, pixels / pixels_per_patience)
+  }
 }
 
 // The whole photo, and then each halving of it.
@@ -100,7 +118,9 @@ const quick_seeds = 100
 fn Search.next_label(edit self, views: [View], unexplained: Glance, seeds: [Seed]) -> Find? {
   claim if result is some(found) { placing.was_seen(found.reading.text) }
 
-  if @first_among(views, seeds.first_items(quick_seeds)) is some(found) { return found }
+  // The rim of a scar has the dots of the label that's under it, so there its middle goes first.
+  quick = seeds.first_items(if unexplained.is_plain() { 0 } else { quick_seeds })
+  if @first_among(views, quick) is some(found) { return found }
   if @progress.effort_left <= 0.0 { return none }
   if @first_among(views, unexplained.leaders(seeds) + seeds) is some(found) { return found }
   @first_among(views, seeds, puts_off: false)
@@ -174,10 +194,9 @@ fn Search.follow(edit self, views: [View], seed: Seed, guess: Mesh) -> Find? {
   failures = @failures.get(seed) else 0.0
   if failures >= max_failures { return none }
   coarse = views[seed.halvings]
-  taken = @progress.labels.map(place => place.corners())
   tolerance = if failures == 1.0 { fit.wide_tolerance } else { fit.usual_tolerance }
   grown = lattice.grow(coarse.picture, seed.tile, guess, tolerance, tile => {
-    taken.any(corners => pose.is_inside(corners, Seed { ..seed, tile }.center(), 0.0))
+    cover.explain(@progress.labels, Seed { ..seed, tile }.center())
   })
 
   effort_before = @progress.effort_left

@@ -5,16 +5,15 @@ import ./label
 import ./layout { Layout }
 import ./message { LabelText }
 import ./picture { Picture }
-import ./pose { Pose }
 import ./samples { drawn }
 
 fn sticker(text: LabelText) -> Picture {
   drawn(label.encode(text, Layout { side: 7, protection: :medium }))
 }
 
-fn texts_in(image: Picture, known: [Pose] = []) -> List<LabelText> {
+fn texts_in(image: Picture, known: [Find] = []) -> List<LabelText> {
   var unexplained = glance.of(image)
-  for place in known { unexplained.erase(place) }
+  for found in known { unexplained.erase(found) }
   find_labels(image, edit unexplained).map(found => found.reading.text)
 }
 
@@ -24,7 +23,7 @@ test "a label is found whatever the size of its dots, and accounts for the whole
   var unexplained = glance.of(image)
   [found] = find_labels(image, edit unexplained) else panic("there's one label")
   expect found.reading.text == "WH-1" and unexplained.is_plain()
-  expect texts_in(image, [found.pose]).is_empty()
+  expect texts_in(image, [found]).is_empty()
 }
 
 test "a small label is found beside a large one that's ruined" {

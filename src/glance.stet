@@ -1,10 +1,12 @@
 // A quick look at a quarter of a photo's rows, which says where it isn't plain. Only what's left
 // once the labels that have been read are erased from it needs any more searching.
+import ./cover { Cover }
 import ./crop { Region }
 import ./islands
 import ./edges { Tile, tile_size }
 import ./photo { Photo }
 import ./picture { Extent }
+import ./placing { Find }
 import ./pose { Pose }
 import ./projection { Point }
 import ./view { Halvings }
@@ -25,14 +27,14 @@ const stray_spots = 3
 data Band { y: F64, boxes: List<u8> }
 
 // A place where a band crosses an edge.
-data Spot { at: Point, gets_lighter: Bool }
+data Spot { at: Point, gets_lighter: Bool, is_in_scar: Bool = false }
 
 pub type Glance {
   width: Extent,
   height: Extent,
   spots: List<Spot> = [],  // from the top down
   dips: List<Point> = [],  // These are dots that are too faint or too blurred to make spots.
-  pub readonly labels: List<Pose> = [],  // These have been read, and erased.
+  pub readonly labels: List<Cover> = [],  // These have been read, and erased.
 }
 
 pub fn of<P: Photo>(image: P) -> Glance {
@@ -131,11 +133,30 @@ simd fn deepest_dip(boxes: [u8], reach: Reach) -> u8 {
   deepest
 }
 
-// Forgets the spots and dips that this label accounts for.
-pub fn Glance.erase(edit self, label: Pose) {
-  (corners, leeway) = (label.corners(), label.dot_pixels() + F64(box_size))
-  @spots.retain(spot => not pose.is_inside(corners, spot.at, leeway))
-  @dips.retain(dip => not pose.is_inside(corners, dip, leeway))
+// README.md has a label's width be at least this share of the photo's shorter side.
+const min_label_share = 1.0 / 8.0
+
+// Forgets the spots and dips that this label accounts for, unless it has been erased already.
+pub fn Glance.erase(edit self, found: Find) {
+  if @knows(found.pose) { return }
+  @erase_under(cover.of(found, min_label_share * F64(min(@width, @height))))
+}
+
+pub fn Glance.knows(self, place: Pose) -> Bool { @labels.any(label => place.is_near(label.pose)) }
+
+fn Glance.erase_under(edit self, take label: Cover) {
+  leeway = label.pose.dot_pixels() + F64(box_size)
+  @dips.retain(dip => not label.reaches(dip, leeway) or label.has_scar_at(dip))
+  var left = List<Spot>()
+  for spot in @spots {
+    if not label.reaches(spot.at, leeway) {
+      left.push(spot)
+    } else if label.has_scar_at(spot.at) {
+      left.push(Spot { ..spot, is_in_scar: true })
+    }
+  }
+
+  @spots = left
   @labels.push(label)
 }
 
@@ -144,8 +165,8 @@ pub fn Glance.islands(self) -> List<Region> {
   islands.among(@spots.map(spot => spot.at) + @dips, @width, @height)
 }
 
-// It may still have a faint label, which only the islands show.
-pub fn Glance.is_plain(self) -> Bool { @spots.size <= stray_spots }
+// Whether the tank is plain around the labels. There may still be a faint one, or one in a scar.
+pub fn Glance.is_plain(self) -> Bool { @spots.count(spot => not spot.is_in_scar) <= stray_spots }
 
 // A straight label has an edge that runs down this share of it, even with a corner and a side torn
 // off.
@@ -190,7 +211,7 @@ pub fn Glance.seeds(self) -> List<Seed> {
   var ranked = List<(Int, Seed)>()
   for halvings in 0..view.max_halvings {
     scale = 1 << halvings
-    if @is_plain() or min(@width, @height) / scale < window_size { break }
+    if @spots.size <= stray_spots or min(@width, @height) / scale < window_size { break }
     counts = @counts_by_tile(halvings)
     for row in 0..counts.size - 2 {
       (above, middle, below) = (counts[row], counts[row + 1], counts[row + 2])

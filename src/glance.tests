@@ -3,6 +3,7 @@ import ./basement { painted, photographed }
 import ./camera { Shot, snapshot }
 import ./frame { Span }
 import ./label
+import ./pose
 import ./layout { Layout }
 import ./picture { Picture }
 import ./samples { drawn, heater }
@@ -22,9 +23,9 @@ test "a tank is plain despite uneven light and noise" (seed: u32) {
 test "a photo is plain once its label is erased, and not if that's in the wrong place" {
   var seen = of(heater_photo(4.0, 0.0))
   (whole, shifted) = (Span { start: 41.0, end: 205.0 }, Span { start: 61.0, end: 225.0 })
-  seen.erase(pose.straight(11, shifted, whole))
+  seen.erase_under(Cover(pose.straight(11, shifted, whole)))
   expect not seen.is_plain()
-  seen.erase(pose.straight(11, whole, whole))
+  seen.erase_under(Cover(pose.straight(11, whole, whole)))
   expect seen.is_plain()
 }
 

@@ -50,7 +50,7 @@ pub fn guess_at(image: Picture, seed: Tile) -> Mesh? {
   ruling.find(found, seed.center())
 }
 
-// The edges of a tile don't count toward the rises if `is_taken` says that it's another label's.
+// A tile counts as blank if `is_taken` says that it's another label's.
 pub fn grow(
   image: Picture,
   seed: Tile,
@@ -78,8 +78,11 @@ pub fn grow(
       }
 
       found.clear()
-      edges.find(image, tile, edit found)
-      grown.tiles_seen += 1.0
+      if not is_taken(tile) {
+        edges.find(image, tile, edit found)
+        grown.tiles_seen += 1.0
+      }
+
       agrees = fit.match_edges(grown.mesh, tile.center(), found, edit crossings, tolerance)
       if agrees {
         fitted.add(crossings)
@@ -88,7 +91,7 @@ pub fn grow(
       }
 
       // A side of the frame may share its tile with a torn edge or a scratch.
-      if (agrees or gap == 0) and not is_taken(tile) { grown.add_rises(crossings) }
+      if agrees or gap == 0 { grown.add_rises(crossings) }
       if not grown.tiles.is_empty() {
         frontier.add_around(image, tile, if agrees { 0 } else { gap + 1 })
       }

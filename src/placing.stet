@@ -1,5 +1,6 @@
 // Finds where a label is on a lattice of dots, and reads it. The inner edge of each side of the
 // frame is a line whose edges all face one way. Any three such lines make a square to try.
+import ./cover { Cover }
 import ./dots { Patches, inset }
 import ./drawing
 import ./grid { Grid }
@@ -32,7 +33,7 @@ const effort_per_read = 300.0
 const effort_per_patch = 0.25
 
 // What a search has come across so far, and how much more it may do.
-pub data Progress { labels: List<Pose>, ruined: List<Pose> = [], effort_left: F64 }
+pub data Progress { labels: List<Cover>, ruined: List<Pose> = [], effort_left: F64 }
 
 // This many header patches are two corners' worth, which only a label in that very place would
 // have.
@@ -47,7 +48,7 @@ pub fn read_label(coarse: View, fine: View, grown: Lattice, edit progress: Progr
   var reads: Size = 0
   for square in squares(grown) {
     rough = Pose { side: square.side, to_photo: projection.shift(square.corner).then(to_photo) }
-    if progress.labels.any(known => known.covers(rough.center())) { continue }
+    if progress.labels.any(known => rough.is_near(known.pose)) { continue }
     progress.effort_left -= effort_per_square
     guesses = guesses_for(rough.side, (row, column) => dots.peek(fine, rough, u8(row), u8(column)))
     if guesses.is_empty() { continue }

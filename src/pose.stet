@@ -100,6 +100,7 @@ const near_share = 1.0 / 6.0
 
 // Whether they can only be one label, whichever corners their dots are counted from.
 pub fn Pose.is_near(self, other: Pose) -> Bool {
+  if not other.covers(@center()) { return false }
   (theirs, reach) = (other.corners(), near_share * @width() * @dot_pixels())
   @corners().all(corner => theirs.any(their => their.minus(corner).length() <= reach))
 }

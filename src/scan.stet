@@ -77,7 +77,7 @@ pub fn survey<P: Photo>(image: P) -> Survey {
 
   (cropped, totals) = trial.survey(image, whole_picture)
   (column_grays, row_grays) = totals.averages()
-  outlines = frame.find_lines(column_grays, row_grays).frames().map(outline_of)
+  outlines = outlines_in(column_grays, row_grays)
   sighting = match first_reading(image, cropped) {
     some((found, _)) => improved(image, sighted(found, whole_picture), whole_picture, outlines)
     none => none
@@ -105,6 +105,13 @@ fn sighted(take found: Decoded, used: Outline) -> Sighting {
   Decoded { reading, seen } = take found
   (across, down) = used.printed_edges(reading.side)
   Sighting { reading, seen, across, down }
+}
+
+// Takes the average gray of each column, and of each row. The likeliest outlines come first.
+pub fn outlines_in(column_grays: [F64], row_grays: [F64]) -> List<Outline> {
+  claim result.size <= trial.max_outlines
+
+  frame.find_lines(column_grays, row_grays).frames().map(outline_of)
 }
 
 fn outline_of(found: Frame) -> Outline {
