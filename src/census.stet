@@ -52,44 +52,47 @@ const max_label_stretch = 1.4
 // Whether either search sampled a grid that bears this text, with its checksum.
 pub spec fn was_seen(text: Str) -> Bool { scan.was_seen(text) or placing.was_seen(text) }
 
-pub fn count_labels<P: Photo>(image: P) -> Count {
-  var unexplained = glance.of(image)
-  var count = count_at_large(image, edit unexplained)
-  while count is not :several and look_closely(image, unexplained) is some(found) {
-    unexplained.erase(found)
-    count.add(found)
-  }
-
-  if count is :one(shown) and not unexplained.is_plain() {
-    :one(uncluttered(image, shown))
-  } else {
-    count
-  }
-}
-
-fn Count.add(edit self, found: Find) {
+// Whether the count is borne out. Its one text passed its checksum, or two different ones did.
+spec fn Count.is_seen(self) -> Bool {
   match self {
-    :no_label => self = :one(found)
-    :one(shown) => if shown.reading.text != found.reading.text { self = :several }
-    :several => {}
+    :no_label => true
+    :one(sure) => was_seen(sure.reading.text)
+    :several => any a: LabelText {
+      any b: LabelText { a != b and was_seen(a) and was_seen(b) }
+    }
   }
 }
 
-fn count_at_large<P: Photo>(image: P, edit unexplained: Glance) -> Count {
+// Whether the count has taken in a label with this text.
+spec fn Count.includes(self, text: LabelText) -> Bool {
+  self is :several or (self is :one(sure) and sure.reading.text == text)
+}
+
+// Whether it has taken in all that the straight and the crooked search of the whole photo found.
+spec fn Count.includes_first_finds(self) -> Bool {
+  (every scan.find_label returned first {
+    if first.sighting is some(seen) { @includes(seen.reading.text) }
+  })
+    and (every crooked.find_labels returned finds {
+      every found in finds { @includes(found.reading.text) }
+    })
+    and every count_straight returned counted {
+      match counted {
+        :no_label => true
+        :one(found) => @includes(found.reading.text)
+        :several => self is :several
+      }
+    }
+}
+
+pub fn count_labels<P: Photo>(image: P) -> Count {
   claim if succeeds and result is :one(sure) { was_seen(sure.reading.text) }
 
-  // No text is shown if another was found, straight or crooked.
-  claim if succeeds and result is :one(sure) {
-    (every scan.find_label returned first {
-      (first.sighting?.reading.text else sure.reading.text) == sure.reading.text
-    })
-      and (every crooked.find_labels returned finds {
-        every found in finds { found.reading.text == sure.reading.text }
-      })
-      and every count_straight returned counted {
-        counted is not :several
-          and if counted is :one(found) { found.reading.text == sure.reading.text }
-      }
+  // No text is shown if another was found, straight or crooked, at first or on a closer look.
+  claim if succeeds {
+    result.includes_first_finds() and every look_closely returned later {
+      if later is some(found) { result.includes(found.reading.text) }
+    }
   }
 
   // A picture is only refused as more than one if two different texts passed their checksums.
@@ -98,6 +101,37 @@ fn count_at_large<P: Photo>(image: P, edit unexplained: Glance) -> Count {
       any b: LabelText { a != b and was_seen(a) and was_seen(b) }
     }
   }
+
+  var unexplained = glance.of(image)
+  var count = count_at_large(image, edit unexplained)
+  while count is not :several {
+    invariant count.is_seen(), count.includes_first_finds()
+    invariant every look_closely returned later {
+      if later is some(found) { count.includes(found.reading.text) }
+    }
+
+    found = look_closely(image, unexplained) else break
+    unexplained.erase(found)
+    count = count.plus(found)
+  }
+
+  if count is :one(shown) and not unexplained.is_plain() {
+    uncluttered(image, shown)
+  } else {
+    count
+  }
+}
+
+fn Count.plus(take self, take found: Find) -> Count {
+  match take self {
+    :no_label => :one(found)
+    :one(shown) => if shown.reading.text == found.reading.text { :one(shown) } else { :several }
+    :several => :several
+  }
+}
+
+fn count_at_large<P: Photo>(image: P, edit unexplained: Glance) -> Count {
+  claim if succeeds { result.is_seen() and result.includes_first_finds() }
 
   // Each search is slowest on the other's labels, so the likelier one goes first.
   whole = if unexplained.has_upright_edge() { some(scan.find_label(image)) } else { none }
@@ -261,6 +295,8 @@ fn take_turn<P: Photo>(image: P, job: Job, edit plan: Agenda) -> Sighting? {
 
 // Returns a straight label that hasn't been read yet, on one of the islands.
 fn look_closely<P: Photo>(image: P, unexplained: Glance) -> Find? {
+  claim if succeeds and result is some(sure) { scan.was_seen(sure.reading.text) }
+
   regions = unexplained.islands().map(island => with_margin(image, island))
   var plan = Agenda.brief(Region.of_all(image), regions, unexplained.is_plain())
   while plan.next_job() is some(job) {
@@ -317,14 +353,25 @@ fn with_margin<P: Photo>(image: P, island: Region) -> Region {
 }
 
 // Clutter in line with a straight label moves the lines that it's read by, and it then shows wear
-// that isn't there. So a worn one is read again by itself, and this returns whichever shows less.
-fn uncluttered<P: Photo>(image: P, shown: Find) -> Find {
-  if shown.reading.spoiled_patches() == 0 or not shown.pose.is_straight() { return shown }
+// that isn't there. So a worn one is read again by itself, and whichever shows less counts.
+fn uncluttered<P: Photo>(image: P, shown: Find) -> Count {
+  claim if succeeds {
+    result.includes(shown.reading.text) and every scan.find_label returned again {
+      if again.sighting is some(seen) { result.includes(seen.reading.text) }
+    }
+  }
+
+  claim if succeeds and result is :several {
+    any other: LabelText { other != shown.reading.text and scan.was_seen(other) }
+  }
+
+  if shown.reading.spoiled_patches() == 0 or not shown.pose.is_straight() { return :one(shown) }
   region = view.region_of(image, shown.pose, 3.0 * shown.pose.dot_pixels())
-  again = scan.find_label(crop.of(image, region) else return shown).sighting else return shown
-  is_better = again.reading.text == shown.reading.text
-    and again.reading.spoiled_patches() < shown.reading.spoiled_patches()
-  if is_better { find_of(again, region) } else { shown }
+  part = crop.of(image, region) else return :one(shown)
+  again = scan.find_label(part).sighting else return :one(shown)
+  if again.reading.text != shown.reading.text { return :several }
+  is_better = again.reading.spoiled_patches() < shown.reading.spoiled_patches()
+  :one(if is_better { find_of(again, region) } else { shown })
 }
 
 // Tries the first few outlines, and leaves the rest for another turn of this job.

@@ -126,7 +126,11 @@ pub fn averages_without<P: Photo>(
   corner = Point { x: F64(region.columns.start), y: F64(region.rows.start) }
   var blanks = List<(Size, Size)>(), total = 0.0, count = 0.0
   for top in 0..height by step {
+    invariant every blank in blanks { blank.0 < width }
+
     for left in 0..width by step {
+      invariant every blank in blanks { blank.0 < width }
+
       middle = Point { x: F64(left) + F64(step) / 2.0, y: F64(top) + F64(step) / 2.0 }
       if explain(covers, corner.plus(middle)) {
         blanks.push((left, top))

@@ -6,6 +6,7 @@ import ./edges
 import ./fit
 import ./glance { Glance, Seed }
 import ./photo { Photo }
+import ./picture { Extent }
 import ./placing { Find, Progress }
 import ./projection { Point }
 import ./ruling { Mesh }
@@ -50,7 +51,7 @@ pub fn find_labels<P: Photo>(image: P, edit unexplained: Glance) -> List<Find> {
     effort_left: effort_for(image, unexplained),
   }
 
-  var search = Search { progress, tried: Set(), failures: Map(), waste: Map() }
+  var search = Search(progress, min(image.width(), image.height()))
   while search.next_label(views, unexplained, seeds) is some(found) {
     unexplained.erase(found)
     search.progress.labels = copy unexplained.labels
@@ -87,6 +88,7 @@ type Search {
   tried: Set<Seed>,
   failures: Map<Seed, F64>,
   waste: Map<Cell, F64>,  // the effort of all the lattices that reached there, and had no label
+  cell_pixels: F64,
 }
 
 // A square of the photo. The shorter side has this many, so the smallest label has several.
@@ -94,11 +96,13 @@ type Cell = (Int, Int)
 
 const cells_per_side = 24
 
-fn cell_of(views: [View], seed: Seed) -> Cell {
-  require views.size > 0
+fn Search.new(progress: Progress, shorter_side: Extent) -> Search {
+  cell_pixels = F64(shorter_side) / F64(cells_per_side)
+  Search { progress, tried: Set(), failures: Map(), waste: Map(), cell_pixels }
+}
 
-  size = F64(min(views[0].picture.width, views[0].picture.height)) / F64(cells_per_side)
-  place = seed.center().times(1.0 / size)
+fn Search.cell_of(self, seed: Seed) -> Cell {
+  place = seed.center().times(1.0 / @cell_pixels)
   (place.x.to_int_clamped(0, 1 << 40), place.y.to_int_clamped(0, 1 << 40))
 }
 
@@ -107,9 +111,9 @@ const max_waste = 3000.0
 
 // A ruined label has a great many seeds, and so has small print, whose letters can make a lattice.
 // They wait for the rest, but still get their turn, since a label may be stuck on top.
-fn Search.is_put_off(self, views: [View], seed: Seed) -> Bool {
+fn Search.is_put_off(self, seed: Seed) -> Bool {
   @progress.ruined.any(place => place.covers(seed.center()))
-    or (@waste.get(cell_of(views, seed)) else 0.0) >= max_waste
+    or (@waste.get(@cell_of(seed)) else 0.0) >= max_waste
 }
 
 // If there's no clutter, one of this many seeds is nearly always right, so islands aren't needed.
@@ -131,7 +135,7 @@ fn Search.first_among(edit self, views: [View], seeds: [Seed], puts_off: Bool = 
 
   for seed in seeds {
     if @progress.effort_left <= 0.0 { return none }
-    if puts_off and @is_put_off(views, seed) { continue }
+    if puts_off and @is_put_off(seed) { continue }
     if (@failures.get(seed) else 0.0) >= max_failures or not @tried.add(seed) { continue }
     if @try_seed(views, seed) is some(found) { return @checked(views, found) }
   }
@@ -207,7 +211,7 @@ fn Search.follow(edit self, views: [View], seed: Seed, guess: Mesh) -> Find? {
   found = placing.read_label(coarse, views[max(seed.halvings - 1, 0)], grown, edit @progress)
   if found is none {
     for tile in grown.tiles { @failures.get_or_insert(Seed { ..seed, tile }, 0.0) += 1.0 }
-    for cell in Set.of(grown.tiles.map(tile => cell_of(views, Seed { ..seed, tile }))) {
+    for cell in Set.of(grown.tiles.map(tile => @cell_of(Seed { ..seed, tile }))) {
       @waste.get_or_insert(cell, 0.0) += effort_before - @progress.effort_left
     }
   }

@@ -85,7 +85,7 @@ test "a lattice that slips doesn't make a sound label look worn, wherever it sta
   views = all_views(image)
   for seed in glance.of(image).seeds() {
     progress = Progress { labels: [], effort_left: min_patience }
-    var search = Search { progress, tried: Set(), failures: Map(), waste: Map() }
+    var search = Search(progress, image.width)
     expect (search.first_among(views, [seed])?.reading.spoiled_patches() else 0) == 0
   }
 }

@@ -54,33 +54,42 @@ fn Group.is_island(self, size: CellSize) -> Bool {
 
 // `numbers` has one for each cell, row by row. It's 0 if the cell is empty, and otherwise says
 // which of the groups, counting from 1, has its points.
-type Cells { size: CellSize, columns: Extent, numbers: List<u32>, groups: List<Group> = [] }
+type Cells {
+  size: CellSize,
+  columns: Extent,
+  rows: Extent,
+  numbers: List<Size>,
+  groups: List<Group> = [],
+} where numbers.size == columns * rows
 
 fn Cells.new(size: CellSize, width: Extent, height: Extent) -> Cells {
-  columns = width.ceil_div(size / 2)
-  Cells { size, columns, numbers: List.filled(columns * height.ceil_div(size), u32(0)) }
+  (columns, rows) = (width.ceil_div(size / 2), height.ceil_div(size))
+  Cells { size, columns, rows, numbers: List.filled(columns * rows, 0) }
 }
 
-// The column and the row of a piece that's all in one cell.
+// The column and the row of the cell that's nearest to a piece's top left corner.
 fn Cells.place_of(self, piece: Group) -> (Size, Size) {
-  (piece.bounds.columns.start / (@size / 2), piece.bounds.rows.start / @size)
+  claim result.0 < @columns and result.1 < @rows
+
+  Region { columns, rows } = piece.bounds
+  (min(columns.start / (@size / 2), @columns - 1), min(rows.start / @size, @rows - 1))
 }
 
 fn Cells.add(edit self, piece: Group) {
   (column, row) = @place_of(piece)
-  edit number = @numbers[row * @columns + column]
-  if number == 0 {
-    @groups.push(piece)
-    number = u32(@groups.size)
+  edit number = @numbers.chunk(row, @columns)[column]
+  if edit @groups.get(number - 1) is some(group) {
+    group = group.joined(piece)
   } else {
-    @groups[number - 1] = @groups[number - 1].joined(piece)
+    @groups.push(piece)
+    number = @groups.size
   }
 }
 
 // Empties a cell, and returns what it had.
 fn Cells.remove(edit self, column: Int, row: Int) -> Group? {
-  if not (0 <= column < @columns and 0 <= row < @numbers.size / @columns) { return none }
-  @groups.get(Int(replace(edit @numbers[row * @columns + column], 0)) - 1)
+  if not (0 <= column < @columns and 0 <= row < @rows) { return none }
+  @groups.get(replace(edit @numbers.chunk(row, @columns)[column], 0) - 1)
 }
 
 // Empties the cells, and returns a group for each lot of them that touch, even at a corner.
