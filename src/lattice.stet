@@ -6,7 +6,7 @@ import ./fit { Crossing, Fit }
 import ./frame { Span }
 import ./layout
 import ./photo { Photo }
-import ./picture { Picture }
+import ./picture { Extent, Picture }
 import ./pose { Pose }
 import ./projection { Point }
 import ./view { View }
@@ -66,7 +66,10 @@ pub fn grow(
     level_rises: [Totals {}; 2 * max_reach + 1],
   }
 
-  var fitted = Fit(guess), frontier = Frontier(), found = List<Edge>(), crossings = List<Crossing>()
+  var fitted = Fit(guess)
+  var frontier = Frontier(image)
+  var found = List<Edge>()
+  var crossings = List<Crossing>()
   frontier.add_around(image, seed, 0)
   while frontier.next_ring() is some((gap, ring)) {
     for tile in ring {
@@ -117,29 +120,39 @@ fn Lattice.add_rises(edit self, crossings: [Crossing]) {
 
 // The tiles that are still to be looked at, by how many lie between them and one that agrees. A
 // tile gets another look if that gap narrows, since the fit is then better there.
-type Frontier { gaps: Map<Tile, Size>, waiting: [List<Tile>; max_gap + 1] }
+type Frontier { columns: Extent, gaps: List<u8>, waiting: [List<Tile>; max_gap + 1] }
 
-fn Frontier.new() -> Frontier { Frontier { gaps: Map(), waiting: [[], [], [], []] } }
+fn Frontier.new(image: Picture) -> Frontier {
+  (columns, rows) = (image.width.ceil_div(edges.tile_size), image.height.ceil_div(edges.tile_size))
+  gaps = List.filled(columns * rows, u8(max_gap + 1))
+  Frontier { columns, gaps, waiting: [[], [], [], []] }
+}
+
+// Returns none for a tile that isn't in the picture.
+inline fn Frontier.gap_at(self, tile: Tile) -> edit u8? {
+  @gaps.get(tile.row * @columns + tile.column)
+}
 
 fn Frontier.add_around(edit self, image: Picture, center: Tile, gap: Size) {
   if gap > max_gap { return }
   center.each_nearby(image, tile => {
-    edit known = @gaps.get_or_insert(tile, max_gap + 1)
-    if gap < known {
-      known = gap
+    if edit @gap_at(tile) is some(known) and gap < known {
+      known = u8(gap)
       @waiting[gap].push(tile)
     }
   })
 }
 
-fn Frontier.settle(edit self, tile: Tile) { @gaps[tile] = 0 }
+fn Frontier.settle(edit self, tile: Tile) {
+  if edit @gap_at(tile) is some(known) { known = 0 }
+}
 
 // Returns the narrowest gap that any waiting tiles have, and those tiles.
 fn Frontier.next_ring(edit self) -> (Size, List<Tile>)? {
   claim if result is some((gap, _)) { gap <= max_gap }
 
   for gap in 0..max_gap + 1 {
-    ring = replace(edit @waiting[gap], []).filter(tile => @gaps.get(tile) == gap)
+    ring = replace(edit @waiting[gap], []).filter(tile => @gap_at(tile) == u8(gap))
     if not ring.is_empty() { return (gap, ring) }
   }
 
