@@ -7,12 +7,12 @@ test "exact edges give back the projection and the ink that made them" (seed: u3
   (g, h) = (0.001 * (rng.float() - 0.5), 0.001 * (rng.float() - 0.5))
   truth = Projection { rows: [[0.26, 0.01, 0.2], [-0.01, 0.24, -0.1], [g, h, 1.0]] }
   ink_spread = 0.4 * rng.float() - 0.2
-  var fit = Fit(graph_paper)
+  var crossings = List<Crossing>()
   for line in -20..=20 {
     for other in -20..=20 {
       (a, b) = (F64(line), F64(other) + 0.5)
       rise = if other % 2 == 0 { 1.0 } else { -1.0 }
-      fit.add([
+      crossings.extend([
         Crossing {
           at: truth.inverse().of(Point { x: a + rise * ink_spread, y: b }),
           is_upright: true,
@@ -29,9 +29,12 @@ test "exact edges give back the projection and the ink that made them" (seed: u3
     }
   }
 
+  var fit = Fit(Mesh { ..graph_paper, ink_spread }), unaware = Fit(graph_paper)
+  fit.add(crossings)
+  unaware.add(crossings)
   corner = Point { x: 80.0, y: -80.0 }
   expect fit.solved().to_dots.of(corner).minus(truth.of(corner)).length() < 0.001
-  expect (fit.solved().ink_spread - ink_spread).abs() < 0.001
+  expect (unaware.solved().ink_spread - ink_spread).abs() < 0.001
 }
 
 test "with no edges, the guess stands" { expect Fit(graph_paper).solved() == graph_paper }
