@@ -1,9 +1,10 @@
 # Notes
 
 ## Open questions about the spec
-- **How should a note with control codes in it be shown?** The ticket asks for every note, and rule 6
-  forbids control codes. So the note is shown, with `�` in place of each. That includes a tab, and an
-  accented letter that isn't in UTF-8. A saved picture keeps the note's own bytes, so nothing is lost.
+- **May the largest label take over a tenth of a second when it's crooked and badly scarred?** The ticket
+  keeps that limit, and also wants a label on top of it found. With both, 255 by 255 patches with a large
+  patch of damage take up to 150 ms. I put the search first, since it's a rule that must hold. Labels of
+  up to 100 by 100 patches kept to the limit.
 
 ## Rules that must always hold
 1. I'm never shown text that fails its final checksum.
@@ -48,8 +49,8 @@ The rare misses that README.md gives are accepted as limits of these rules.
 - If a picture's file is cut short while `read` is at work, that's a bad file, with exit code 2.
 - The search may stop after a fixed effort, and that's never a reason to refuse a label that it read.
 - In a 12-megapixel file, one readable label on a plain tank takes under a tenth of a second at any
-  angle, and a straight one at most 10 ms more than the straight search alone. Anything else may take
-  half a second.
+  angle, and a straight one that needs no repair at most 10 ms more than the straight search alone.
+  Anything else may take half a second.
 - A label counts as exactly straight if each side is within a tenth of a dot of that. Up to 0.4 of a dot,
   the straight search's repair report stands unless the crooked search finds less damage.
 - A worn, straight label with clutter elsewhere in the picture is read again from a crop, and the report
@@ -57,6 +58,7 @@ The rare misses that README.md gives are accepted as limits of these rules.
 - On a crooked label, a patch that's much fainter than the rest counts as smudged, unless it reads right.
 - If a straightened picture wouldn't read as the same text, it isn't saved, and the exit code is 3.
 - `--save` follows a link, and may name the picture that's being read.
+- Each control code in a note is shown as `�`, tabs and Latin-1 letters included.
 - Only spaces are left off a note's ends. A tab there is a control code, like any other.
 - Notes have no limit on their size or number, and rules 6 and 7 hold for them too.
 - The notes come after the text and the repair report, and before the save. If they can't be written,

@@ -87,17 +87,33 @@ With `--save` too, the saved picture has the notes in its own header, with their
 its pixels are the same. Without `--notes`, it has no comments, even if it replaces the photograph.
 
 ## More than one label
-If a picture has labels with different texts, `read` shows none of them, and asks you to crop it to
-one. They may differ in size, protection, angle and wear, and may touch. Labels that all have the same
+If a picture has labels with different texts, `read` shows none of them, and asks you to crop it to one.
+They may differ in size, protection, angle, fading and wear, and may touch. Labels that all have the same
 text count as one, and the repair report is for one of them.
 
-A label that's past repair, or that the search can't find, goes unnoticed, and another may then be
-shown. The search can miss one that overlaps another or lies on a cluttered background. It also stops
-after a fixed effort with no new label, so a worn one can be missed in a crowd or beside ruined ones.
-Stopping is never a reason to refuse a label. In simulated pictures of 2 to 8 labels, straight and
-crooked, a label was overlooked in 10 of 2,400, and in none of 200 at 12 megapixels. Each of those ten
-had a straight label at the end of its allowance, with under three pixels to a dot. That too is accepted
-as a limit.
+So a new label that's stuck on an old one, wholly or partly, is refused if the old one can still be
+repaired. Crop the picture to the new label to read it. If the old one is past repair, the new text is
+shown. The new label is looked for among the old one's spoiled patches, so it goes unnoticed if it spoils
+none. It was missed in 1 of 3,000 simulated pictures where it was at least an eighth of the shorter side,
+and a smaller one is missed more often.
+
+A label that's past repair, or that the search can't find, goes unnoticed, and another may then be shown.
+The search can miss one that lies on a cluttered background. It also stops after a fixed effort with no
+new label, so a worn one can be missed in a crowd or beside ruined ones. Stopping is never a reason to
+refuse a label. In simulated pictures of 2 to 8 labels, straight and crooked, a label was overlooked in
+10 of 2,400, and in none of 200 at 12 megapixels. Each of those ten had a straight label at the end of
+its allowance, with under three pixels to a dot. That too is accepted as a limit.
+
+A label that's clear of a rating plate is read, and counted, as if the plate weren't there, with these
+misses as the limit. They're from simulated pictures of one or two new labels, within the limits for
+holding the camera, that were answered rightly without the plate. The gap between a label and the plate
+was 1 to 20 percent of the picture's height, and under 4 percent for about half of the labels.
+
+| The pictures | How many | A lone label wasn't found | One of two was shown | False wear |
+|-|-|-|-|-|
+| 12 megapixels | 600 | 1 | 1 | 0 |
+| the same, with two pipes | 200 | 0 | 0 | 1 |
+| 0.5 to 3 megapixels | 800 | 1 | 6 | 0 |
 
 ## Speed
 These times are for a 12-megapixel picture, on four cores.
@@ -106,17 +122,18 @@ These times are for a 12-megapixel picture, on four cores.
 |-|-|
 | a straight label on a plain tank | 6 to 15 ms, or up to 45 ms if its frame has lost a side |
 | a crooked label on a plain tank | 20 ms, or up to 65 ms if it's nearly straight |
-| the largest label, crooked | 60 to 100 ms |
-| pipes, clutter, a few labels, or one that can't be read | up to 270 ms |
+| either one, if it needs repair | up to 40 ms more, to look for a label on top of it, and under 100 ms in all |
+| the largest label, crooked | 60 to 100 ms, or up to 150 ms with a large patch of damage |
+| pipes, a plate, a few labels, or one that can't be read | up to 450 ms |
 
 Saving adds about 25 ms for a label of 40 by 40 patches, and 250 ms for the largest. A crowded picture
 of under 4 megapixels uses one core, and can take half a second. Printing takes 2 ms, or 30 ms for the
 largest label, and most of that is the disk's.
 
-A binary PGM file with 255 levels is read in place, a few rows at a time, if it only has a straight
-label on a plain tank, and its header is within 512 bytes. Any other picture, or one from a pipe, is
-read into memory. `STET_CORES=1` keeps it to one core, which takes less CPU time and memory, but the
-reads of a day's round then take nearly twice as long. bench/round.py makes and times such a round.
+A binary PGM file with 255 levels is read in place, a few rows at a time, if it only has a sound,
+straight label on a plain tank, and its header is within 512 bytes. Any other picture, or one from a
+pipe, is read into memory. `STET_CORES=1` keeps it to one core, which takes less CPU time and memory, but
+the reads of a day's round then take nearly twice as long. bench/round.py makes and times such a round.
 
 A picture's size isn't limited, and whatever its shape, it needs no more memory than five times its
 file's size plus 50 MB, at any angle and while it saves. bench/memory.py measures that. Input is refused
@@ -163,9 +180,10 @@ Proved:
   found, matches its CRC-32, and needed no more repair than the allowance. The CRC-32 is checked on every
   read, and it's proved that nothing gets around the check. Damage far beyond the allowance could still
   match by chance, about once in four billion tries.
-- **More than one.** If the searches for straight and crooked labels come back with different texts, the
-  picture counts as more than one label. It never does unless two different texts passed their checksums.
-  That `read` then refuses just those pictures is only tested.
+- **More than one.** If the searches for straight and crooked labels, or the closer looks that follow
+  them, come back with different texts, the picture counts as more than one label. It never does unless
+  two different texts passed their checksums. That `read` then refuses just those pictures is only
+  tested.
 - **Saving.** `read` changes no file until it has shown a text. The straightened picture is read back
   before every save, and it's proved that none is saved unless that gave the same text. It's only tested
   that this check passes, and that reading the saved file agrees with it. For a label of over 164 by 164
@@ -203,7 +221,8 @@ Only tested:
 - The straight search, on one core or several, finds the same text and the same damage as a plain version in
   the tests. The repair, the layout and the drawing match plain versions too.
 - Of several labels on a plain tank, each is noticed if it would be read alone. That includes a faded
-  straight one beside a crooked one.
+  straight one beside a crooked one, one that's stuck on another, and one that's clear of a rating plate.
+- An option that's given twice is refused, and nothing is written.
 - A picture of one label is counted as one, with the text and the damage that the first search found.
 - A scrape isn't said to have spoiled more patches than it touches.
 - Input that isn't a PGM is refused without waiting for its end. Memory is only measured, by hand.

@@ -1,5 +1,8 @@
 # Reviews
 
+Bugs 1 and 4, the label that's stuck on another, and the rating plate have been fixed since these were
+written. README.md has the limits that are left.
+
 ## 2027-01-07, at 0b0f2d8
 I tried the built program on some 18,000 pictures from a separate simulated camera: any angle, slants,
 blur, noise, fading, shadows, pipes, tiled walls, damage at the very end of the allowance, and labels
