@@ -15,7 +15,7 @@ and a missing corner. Build it with `stet build -o tmp/dotlabel`.
 (the default), `high` or `extreme`, and `--dot-size` is a dot's width in pixels (8 by default).
 A detail that begins with a dash goes after `--`, as in `print WH-1 -o a.pgm -- '-old anode replaced'`.
 Pictures are gray PGM files, both ways, and `-` is standard input or output. In both commands, an option
-that's given twice is a bad argument.
+that's given twice is a bad argument, even with the same value.
 
 `read` takes a photograph as it was taken, dark on light and not mirrored. It says on standard error if
 it had to repair anything, and `--save FILE` also writes the label to FILE, straightened. `--notes`
@@ -123,7 +123,8 @@ These times are for a 12-megapixel picture, on four cores.
 | a straight label on a plain tank | 6 to 15 ms, or up to 45 ms if its frame has lost a side |
 | a crooked label on a plain tank | 20 ms, or up to 65 ms if it's nearly straight |
 | either one, if it needs repair | up to 40 ms more, to look for a label on top of it, and under 100 ms in all |
-| the largest label, crooked | 60 to 100 ms, or up to 150 ms with a large patch of damage |
+| the largest label, crooked | 60 to 100 ms |
+| a crooked, badly scarred label of over 100 by 100 patches | up to 150 ms |
 | pipes, a plate, a few labels, or one that can't be read | up to 450 ms |
 
 Saving adds about 25 ms for a label of 40 by 40 patches, and 250 ms for the largest. A crowded picture
