@@ -7,9 +7,10 @@ import ./label
 import ./layout { Layout, Protection }
 import ./message { LabelText }
 import ./picture { Picture }
-import ./samples { drawn, random_label, worn_out }
+import ./samples {
+  drawn, found_in, printed, random_label, small_layout, with_wrong_patches, worn_out,
+}
 import ./projection { Point }
-import ./patch
 
 // A label, and where it's stuck on a tank.
 data Stuck { image: Picture, x: Int, y: Int }
@@ -108,21 +109,16 @@ test "labels that all have the same text count as one" (seed: u32) {
     or (count is :no_label and readable.is_empty())
 }
 
-fn small_label(text: LabelText, dot_pixels: Int) -> Picture {
-  small = drawn(label.encode(text, Layout { side: 7, protection: :medium }))
-  resized(small, small.width * dot_pixels, small.width * dot_pixels)
-}
-
 test "labels are noticed when larger, ruined ones hide their frames" {
-  var ruined = small_label("WH-0", 4), image = painted(390, 320, (_, _) => 200)
+  var ruined = printed("WH-0", small_layout, 4), image = painted(390, 320, (_, _) => 200)
   paint(edit ruined, Area { x: 16, y: 30, width: 84, height: 56 }, (_, _) => 90)
   stick(edit image, ruined, 2, 2)
   stick(edit image, ruined, 270, 200)
-  stick(edit image, small_label("WH-1", 2), 130, 130)
+  stick(edit image, printed("WH-1", small_layout, 2), 130, 130)
   expect scan.find_label(image).sighting is none
   expect count_labels(image) is :one(shown) and shown.reading.text == "WH-1"
 
-  stick(edit image, small_label("WH-2", 2), 200, 130)
+  stick(edit image, printed("WH-2", small_layout, 2), 200, 130)
   expect scan.find_label(image).sighting is none
   expect count_labels(image) is :several
 }
@@ -132,20 +128,20 @@ test "one odd label is noticed anywhere on a sheet of them" {
   var sheet = painted(5 * 58, 5 * 58, (_, _) => 255)
   for at in 0..25 {
     text: LabelText = if at == odd { "WH-2" } else { "WH-1" }
-    stick(edit sheet, small_label(text, 2), at % 5 * 58, at / 5 * 58)
+    stick(edit sheet, printed(text, small_layout, 2), at % 5 * 58, at / 5 * 58)
   }
 
   expect count_labels(sheet) is :several
 }
 
 test "a label that's found in a crop is placed in the whole picture, with the patches that it showed" {
-  var ruined = small_label("WH-0", 4), image = painted(390, 320, (_, _) => 200)
+  var ruined = printed("WH-0", small_layout, 4), image = painted(390, 320, (_, _) => 200)
   paint(edit ruined, Area { x: 16, y: 30, width: 84, height: 56 }, (_, _) => 90)
   stick(edit image, ruined, 2, 2)
   stick(edit image, ruined, 270, 200)
-  stick(edit image, small_label("WH-1", 2), 130, 140)
+  stick(edit image, printed("WH-1", small_layout, 2), 130, 140)
   :one(shown) = count_labels(image) else panic("one is readable")
-  expect shown.seen == label.encode("WH-1", Layout { side: 7, protection: :medium })
+  expect shown.seen == label.encode("WH-1", small_layout)
   expect shown.pose.corners()[0].minus(Point { x: 130.0, y: 140.0 }).length() < 0.5
 }
 
@@ -153,11 +149,8 @@ test "a label that's slightly off straight shows its own wear, and no more" {
   roll = each(0.0, 0.1, -0.3, 0.7, -1.0, 1.5, 2.0, -3.0, 89.0)
   (side, wrong) = each((9, 0), (9, 5), (20, 0))
   chosen = Layout { side, protection: :extreme }
-  var patches = label.encode("WH-1", chosen), rng = random.new(1)
-  for at in chosen.block(0).first_items(wrong) {
-    patches.patches[at] = patch.of_byte(~(patch.to_byte(patches.patches[at]) else never))
-  }
-
+  patches = with_wrong_patches(label.encode("WH-1", chosen), chosen, wrong)
+  var rng = random.new(1)
   shot = Shot { width: 3.3 * F64(drawing.width_in_dots(side)), roll }
   image = photographed(camera.snapshot(drawn(patches), shot, 150), edit rng)
   expect count_labels(image) is :one(shown)
@@ -168,7 +161,7 @@ test "a label that's slightly off straight shows its own wear, and no more" {
 test "a jagged picture is read at the angles where its edges mislead most" {
   roll = each(-0.4, 0.6, 20.0, 21.0, 21.5, 22.3, 69.0, 70.0)
   side = each(7, 30)
-  sticker = drawn(label.encode("WH-1", Layout { side, protection: :high }))
+  sticker = printed("WH-1", Layout { side, protection: :high })
   shot = Shot { width: 3.0 * F64(sticker.width), roll, is_jagged: true }
   expect count_labels(camera.snapshot(sticker, shot, 150)) is :one(shown)
     and shown.reading.spoiled_patches() == 0
@@ -184,13 +177,9 @@ fn in_basement(sticker: Picture, shot: Shot, edit rng: random.Rng) -> Picture {
   photographed(image, edit rng)
 }
 
-fn reading_in(image: Picture) -> label.Reading? {
-  if count_labels(image) is :one(shown) { shown.reading } else { none }
-}
-
 fn check_undamaged(text: LabelText, chosen: Layout, edit rng: random.Rng) {
-  sticker = drawn(label.encode(text, chosen))
-  expect reading_in(in_basement(sticker, camera.any_shot(sticker.width, edit rng), edit rng))
+  sticker = printed(text, chosen)
+  expect found_in(in_basement(sticker, camera.any_shot(sticker.width, edit rng), edit rng))?.reading
     == label.Reading { text, side: chosen.side, wrong_patches: 0, unknown_patches: 0 }
 }
 
@@ -208,13 +197,13 @@ test "so is one of 40 by 40 patches" {
 test "ink that's off by up to a fifth of a dot shows no wear from any angle" (seed: u32) {
   var rng = random.new(seed)
   chosen = Layout { side: 8 + rng.below(6), protection: Protection.all[rng.below(4)] }
-  printed = drawn(label.encode("WH-1", chosen))
-  sticker = basement.inked(printed, [-2, -2, -1, 1, 2, 2][rng.below(6)])
-  var shot = camera.any_shot(printed.width, edit rng, min_dot_pixels: 5.0)
+  sound = printed("WH-1", chosen)
+  sticker = basement.inked(sound, [-2, -2, -1, 1, 2, 2][rng.below(6)])
+  var shot = camera.any_shot(sound.width, edit rng, min_dot_pixels: 5.0)
 
   // A label that's nearly straight is first read by the straight search.
   if rng.chance(0.3) { (shot.slant, shot.roll) = (0.0, 6.0 * rng.float() - 3.0) }
-  expect reading_in(in_basement(sticker, shot, edit rng))
+  expect found_in(in_basement(sticker, shot, edit rng))?.reading
     == label.Reading { text: "WH-1", side: chosen.side, wrong_patches: 0, unknown_patches: 0 }
 }
 
@@ -223,7 +212,7 @@ test "the whole allowance is repaired from any angle, and the report counts just
   (text, chosen) = random_label(edit rng)
   wrong = rng.below(chosen.patch_allowance() + 1)
   sticker = drawn(worn_out(label.encode(text, chosen), chosen, wrong, edit rng))
-  expect reading_in(in_basement(sticker, camera.any_shot(sticker.width, edit rng), edit rng))
+  expect found_in(in_basement(sticker, camera.any_shot(sticker.width, edit rng), edit rng))?.reading
     == label.Reading {
       text,
       side: chosen.side,
@@ -235,11 +224,11 @@ test "the whole allowance is repaired from any angle, and the report counts just
 test "a label is read from any angle with its stated corner torn off" (seed: u32) {
   var rng = random.new(seed)
   (text, chosen) = random_label(edit rng)
-  var sticker = drawn(label.encode(text, chosen))
+  var sticker = printed(text, chosen)
   torn = drawing.border + 3 * chosen.corner_allowance()
   paint(edit sticker, Area { x: 0, y: 0, width: torn, height: torn }, (_, _) => camera.tear)
   shot = camera.any_shot(sticker.width, edit rng)
-  expect reading_in(in_basement(rotated(sticker, rng.below(4)), shot, edit rng))?.text == text
+  expect found_in(in_basement(rotated(sticker, rng.below(4)), shot, edit rng))?.reading.text == text
 }
 
 test "seen square on at any angle, three sides keep the whole allowance" (seed: u32) {
@@ -255,7 +244,7 @@ test "seen square on at any angle, three sides keep the whole allowance" (seed: 
     (_, _) => gray,
   )
   shot = Shot { ..camera.any_shot(sticker.width, edit rng), slant: 0.0 }
-  expect reading_in(in_basement(sticker, shot, edit rng))?.text == text
+  expect found_in(in_basement(sticker, shot, edit rng))?.reading.text == text
 }
 
 // Returns a picture of two labels that don't overlap. The second is at any angle.
@@ -266,7 +255,7 @@ fn pair_of(
   edit rng: random.Rng,
 ) -> Picture {
   stickers = [first, second].map(text => {
-    drawn(label.encode(text, Layout { side: 8 + rng.below(4), protection: :medium }))
+    printed(text, Layout { side: 8 + rng.below(4), protection: :medium })
   })
 
   var shots = stickers.map(sticker => camera.any_shot(sticker.width, edit rng))
@@ -302,7 +291,7 @@ test "a crooked label stops its neighbor being shown, straight or crooked" (seed
 
 test "a crooked label and a neighbor with the same text count as one" (seed: u32) {
   var rng = random.new(seed)
-  expect reading_in(pair_of("WH-1", "WH-1", rng.chance(0.5), edit rng))?.text == "WH-1"
+  expect found_in(pair_of("WH-1", "WH-1", rng.chance(0.5), edit rng))?.reading.text == "WH-1"
 }
 
 test "a straight label that's too small for the crooked search is noticed beside a crooked one" {
@@ -311,17 +300,17 @@ test "a straight label that's too small for the crooked search is noticed beside
   var image = painted(400, 320, (_, _) => 200)
   camera.shoot(
     edit image,
-    small_label("WH-1", 1),
+    printed("WH-1", small_layout),
     Shot { width: 210.0, roll: 45.0 },
     Point { x: 160.0, y: 160.0 },
   )
-  stick(edit image, small_label("WH-2", 2), x, y)
+  stick(edit image, printed("WH-2", small_layout, 2), x, y)
   expect count_labels(image) is :several
 }
 
 test "a small label shows no wear at a steep slant, whatever the size of its dots" {
   set_time_limit(120s)
-  sticker = drawn(label.encode("7", Layout { side: 7, protection: :extreme }))
+  sticker = printed("7", Layout { side: 7, protection: :extreme })
   shot = Shot {
     width: F64(5 * each(30..=40)),
     roll: each(85.0, 345.0),
@@ -329,16 +318,17 @@ test "a small label shows no wear at a steep slant, whatever the size of its dot
     slant_toward: each(0.0, 50.0, 130.0),
   }
 
-  expect reading_in(camera.snapshot(sticker, shot, 150))?.spoiled_patches() == 0
+  expect found_in(camera.snapshot(sticker, shot, 150))?.reading.spoiled_patches() == 0
 }
 
 test "a pipe that's in line with one of the frame's three sides doesn't hide it" {
   // Seen square on, the pipe can be drawn as part of the sticker. Its edge faces the other way.
   var sticker = painted(111, 111, (_, y) => if 44 <= y < 54 { 20 } else { camera.tear })
-  stick(edit sticker, small_label("WH-1", 1), 41, 41)
+  stick(edit sticker, printed("WH-1", small_layout), 41, 41)
   paint(edit sticker, Area { x: 41, y: 41, width: 4, height: 29 }, (_, _) => 255)
-  expect reading_in(camera.snapshot(sticker, Shot { width: 111.0 * 3.5, roll: 25.0 }, 220))?.text
-    == "WH-1"
+  expect found_in(
+    camera.snapshot(sticker, Shot { width: 111.0 * 3.5, roll: 25.0 }, 220)
+  )?.reading.text == "WH-1"
 }
 
 test "an exactly straight label keeps the straight search's report, whatever shows through a tear" (
@@ -346,7 +336,7 @@ test "an exactly straight label keeps the straight search's report, whatever sho
 ) {
   var rng = random.new(seed)
   chosen = Layout { side: 9, protection: :high }
-  var image = resized(drawn(label.encode("WH-1", chosen)), 140, 140)
+  var image = printed("WH-1", chosen, 4)
   (torn, pipe) = (4 * (drawing.border + 3 * chosen.corner_allowance()), rng.below(50))
   paint(
     edit image,
@@ -354,12 +344,13 @@ test "an exactly straight label keeps the straight search's report, whatever sho
     (x, _) => if 0 <= x - pipe < 13 { 60 } else { 170 },
   )
   image = photographed(rotated(image, rng.below(4)), edit rng)
-  expect reading_in(image) is some(reading) and reading == scan.find_label(image).sighting?.reading
+  expect found_in(image)?.reading is some(reading)
+    and reading == scan.find_label(image).sighting?.reading
 }
 
 test "a label of 9 by 9 patches shows no wear on the round tanks that README.md gives" (seed: u32) {
   var rng = random.new(seed)
-  sticker = drawn(label.encode("WH-1", Layout { side: 9, protection: :medium }))
+  sticker = printed("WH-1", Layout { side: 9, protection: :medium })
   (slant, diameter) = [(0.0, 3.0), (15.0, 6.0), (30.0, 12.0)][rng.below(3)]
   shot = Shot {
     ..camera.any_shot(35, edit rng),
@@ -368,7 +359,7 @@ test "a label of 9 by 9 patches shows no wear on the round tanks that README.md 
     tank_radius: diameter / 2.0,
   }
 
-  expect reading_in(camera.snapshot(sticker, shot, 150))?.spoiled_patches() == 0
+  expect found_in(camera.snapshot(sticker, shot, 150))?.reading.spoiled_patches() == 0
 }
 
 // Returns a tank with a rating plate down its middle, and a new label clear of it on one side or
@@ -381,7 +372,7 @@ fn beside_plate(texts: [LabelText], edit rng: random.Rng) -> Picture {
   stick(edit image, resized(print, 700 + rng.below(20), 660), 390, 20)
   first_side = rng.below(2)
   for i, text in texts {
-    sticker = drawn(label.encode(text, Layout { side: 10 + rng.below(4), protection: :medium }))
+    sticker = printed(text, Layout { side: 10 + rng.below(4), protection: :medium })
     var shot = Shot { width: F64(sticker.width * (2 + rng.below(3))) }
     if rng.chance(0.5) {
       shot = camera.any_shot(sticker.width, edit rng)
@@ -400,7 +391,7 @@ fn beside_plate(texts: [LabelText], edit rng: random.Rng) -> Picture {
 test "a label that's clear of a rating plate is read, and counted, as if that weren't there" {
   set_time_limit(120s)
   var rng = random.new(each(0..12))
-  expect reading_in(beside_plate(["WH-1"], edit rng)) is some(reading)
+  expect found_in(beside_plate(["WH-1"], edit rng))?.reading is some(reading)
     and reading.text == "WH-1"
     and reading.spoiled_patches() == 0
   expect count_labels(beside_plate(["WH-1", "WH-2"], edit rng)) is :several
@@ -424,17 +415,17 @@ test "a label that's read alone is counted beside a crooked one, however faint i
   var rng = random.new(seed)
   dot_pixels = [2, 2, 3, 5, 12][rng.below(5)]
   (ink, size) = (165 + rng.below(18), 29 * dot_pixels)
-  faint = basement.faded(small_label("WH-2", dot_pixels), ink, 200)
+  faint = basement.faded(printed("WH-2", small_layout, dot_pixels), ink, 200)
   var image = painted(size + 200, size + 200, (_, _) => 200)
 
   // It's often tucked into a corner of the crooked label's bounds.
   gap = rng.below(1 << rng.below(7))
   basement.stick(edit image, faint, 130 + gap, 130 + rng.below(gap + 1))
   image = softened(image, dot_pixels / 4)
-  expect reading_in(image)?.text == "WH-2"
+  expect found_in(image)?.reading.text == "WH-2"
 
   shot = Shot { width: 120.0, roll: 90.0 * F64(rng.below(4)) + 20.0 + 50.0 * rng.float() }
-  dark = basement.faded(small_label("WH-1", 1), 10, 200)
+  dark = basement.faded(printed("WH-1", small_layout), 10, 200)
   camera.shoot(edit image, dark, shot, Point { x: 85.0, y: 85.0 })
   expect count_labels(rotated(image, rng.below(4))) is :several
 }
@@ -451,8 +442,8 @@ fn flat_shot(sticker: Picture, edit rng: random.Rng) -> Shot {
 // Returns a picture of a new label that lies wholly or partly on an old one, which has the
 // allowance to bear that. Also returns it cropped to the new label's bounds.
 fn relabeled(old_text: LabelText, new_text: LabelText, edit rng: random.Rng) -> (Picture, Picture) {
-  newer = small_label(new_text, 1)
-  older = drawn(label.encode(old_text, Layout { side: 22 + rng.below(8), protection: :extreme }))
+  newer = printed(new_text, small_layout)
+  older = printed(old_text, Layout { side: 22 + rng.below(8), protection: :extreme })
   (under, over) = (flat_shot(older, edit rng), flat_shot(newer, edit rng))
   if over.width > 0.4 * under.width { return relabeled(old_text, new_text, edit rng) }
 
@@ -482,10 +473,10 @@ test "a label that's stuck on another is refused with it, and is read in a crop"
   var rng = random.new(seed)
   (image, cropped) = relabeled("WH-1", "WH-2", edit rng)
   expect count_labels(image) is :several
-  expect reading_in(cropped)?.text == "WH-2"
+  expect found_in(cropped)?.reading.text == "WH-2"
 }
 
 test "a label that's stuck on one with the same text counts as one with it" (seed: u32) {
   var rng = random.new(seed)
-  expect reading_in(relabeled("WH-1", "WH-1", edit rng).0)?.text == "WH-1"
+  expect found_in(relabeled("WH-1", "WH-1", edit rng).0)?.reading.text == "WH-1"
 }

@@ -1,7 +1,7 @@
 import ./basement
 import ./frame { Span }
 import ./layout { Layout }
-import ./samples { drawn }
+import ./samples { printed }
 
 const chosen = Layout { side: 16, protection: :extreme }
 const span = Span { start: 0.0, end: 224.0 }
@@ -32,7 +32,7 @@ test "a label explains all but its clumps of spoiled patches and their rims, in 
 }
 
 test "what's explained makes no lines in the averages" {
-  image = basement.resized(drawn(label.encode("WH-1", chosen)), 224, 224)
+  image = printed("WH-1", chosen, 4)
   tank = basement.mounted(image, basement.Area { x: 0, y: 0, width: 280, height: 260 }, 90)
   (columns, rows) =
     averages_without([of(smudged(0, []), 52.0)], tank, Region.of_all(tank)) else never

@@ -1,15 +1,10 @@
 import random
 import ./basement { Area, paint, painted }
 import ./camera { Shot, shoot, snapshot }
-import ./label
 import ./layout { Layout }
 import ./message { LabelText }
 import ./picture { Picture }
-import ./samples { drawn }
-
-fn sticker(text: LabelText) -> Picture {
-  drawn(label.encode(text, Layout { side: 7, protection: :medium }))
-}
+import ./samples { printed, small_layout }
 
 fn texts_in(image: Picture, known: [Find] = []) -> List<LabelText> {
   var unexplained = glance.of(image)
@@ -19,7 +14,7 @@ fn texts_in(image: Picture, known: [Find] = []) -> List<LabelText> {
 
 test "a label is found whatever the size of its dots, and accounts for the whole glance" {
   shot = Shot { width: 29.0 * each(3.5, 5.0, 7.5, 11.0, 17.0, 26.0), roll: 25.0, slant: 20.0 }
-  image = snapshot(sticker("WH-1"), shot, 120)
+  image = snapshot(printed("WH-1", small_layout), shot, 120)
   var unexplained = glance.of(image)
   [found] = find_labels(image, edit unexplained) else panic("there's one label")
   expect found.reading.text == "WH-1" and unexplained.is_plain()
@@ -27,10 +22,15 @@ test "a label is found whatever the size of its dots, and accounts for the whole
 }
 
 test "a small label is found beside a large one that's ruined" {
-  var ruined = sticker("WH-0"), image = painted(700, 560, (_, _) => 120)
+  var ruined = printed("WH-0", small_layout), image = painted(700, 560, (_, _) => 120)
   paint(edit ruined, Area { x: 4, y: 10, width: 21, height: 9 }, (x, y) => u8(255 * ((x + y) % 2)))
   shoot(edit image, ruined, Shot { width: 400.0, roll: 10.0 }, Point { x: 270.0, y: 280.0 })
-  shoot(edit image, sticker("WH-1"), Shot { width: 90.0, roll: 50.0 }, Point { x: 600.0, y: 99.0 })
+  shoot(
+    edit image,
+    printed("WH-1", small_layout),
+    Shot { width: 90.0, roll: 50.0 },
+    Point { x: 600.0, y: 99.0 },
+  )
   expect texts_in(image) == ["WH-1"]
 }
 
@@ -40,7 +40,7 @@ test "labels that share a lattice are told apart, and the search stops at one th
   for at in 0..9 {
     basement.stick(
       edit sheet,
-      sticker(if at == odd { "WH-2" } else { "WH-1" }),
+      printed(if at == odd { "WH-2" } else { "WH-1" }, small_layout),
       at % 3 * 29,
       at / 3 * 29,
     )
@@ -53,7 +53,7 @@ test "labels that share a lattice are told apart, and the search stops at one th
 
 // Its headers and its frame are whole.
 fn large_ruin(edit rng: random.Rng) -> Picture {
-  var ruined = drawn(label.encode("WH-0", Layout { side: 30, protection: :medium }))
+  var ruined = printed("WH-0", Layout { side: 30, protection: :medium })
   paint(edit ruined, Area { x: 4, y: 10, width: 90, height: 78 }, (_, _) => u8(255 * rng.below(2)))
   ruined
 }
@@ -66,7 +66,7 @@ test "ruined labels don't use up the effort that a good one needs" {
 
   shoot(
     edit image,
-    sticker("WH-1"),
+    printed("WH-1", small_layout),
     Shot { width: 200.0, roll: 50.0 },
     Point { x: 1300.0, y: 500.0 },
   )
@@ -81,7 +81,7 @@ test "a lattice that slips doesn't make a sound label look worn, wherever it sta
     slant_toward: each(20.0, 110.0),
   }
 
-  image = snapshot(drawn(label.encode("7", Layout { side: 7, protection: :extreme })), shot, 60)
+  image = snapshot(printed("7", Layout { side: 7, protection: :extreme }), shot, 60)
   views = all_views(image)
   for seed in glance.of(image).seeds() {
     progress = Progress { labels: [], effort_left: min_patience }

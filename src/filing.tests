@@ -1,15 +1,11 @@
 import random
-import ./basement { Area, mounted, painted, photographed, resized, rotated }
+import ./basement { Area, mounted, painted, photographed, rotated }
 import ./camera { Shot, snapshot }
 import ./layout { Layout }
 import ./note { Notes }
 import ./picture { Picture }
-import ./samples { drawn, heater, worn_out }
+import ./samples { drawn, found_in, heater, heater_layout, printed, worn_out }
 import ./grid
-
-fn found_in(image: Picture) -> Find? {
-  if census.count_labels(image) is :one(found) { found } else { none }
-}
 
 // Saves the label in a picture, and checks that the file has the same text and no more damage.
 fn saved_from(image: Picture) -> Picture {
@@ -25,27 +21,28 @@ fn saved_from(image: Picture) -> Picture {
 }
 
 // Whether the middle of each dot is as it was printed, out to the edges of the margin.
-fn is_upright_print(saved: Picture, printed: Picture) -> Bool {
-  middles = List.filled_by(printed.pixels.size, at => {
-    Int(saved.pixels[(at / printed.width * 8 + 4) * saved.width + at % printed.width * 8 + 4])
+fn is_upright_print(saved: Picture, original: Picture) -> Bool {
+  middles = List.filled_by(original.pixels.size, at => {
+    Int(saved.pixels[(at / original.width * 8 + 4) * saved.width + at % original.width * 8 + 4])
   })
 
-  saved.width == 8 * printed.width
+  saved.width == 8 * original.width
     and saved.height == saved.width
-    and middles.map(gray => gray > 128) == printed.pixels.map(gray => gray > 128)
+    and middles.map(gray => gray > 128) == original.pixels.map(gray => gray > 128)
 }
 
 test "a label is saved upright and cropped, from any angle" (seed: u32) {
   var rng = random.new(seed)
-  printed = drawn(label.encode("WH-1", Layout { side: 7 + rng.below(4), protection: :medium }))
-  image = snapshot(printed, camera.any_shot(printed.width, edit rng), rng.below(256))
-  expect is_upright_print(saved_from(image), printed)
+  original = printed("WH-1", Layout { side: 7 + rng.below(4), protection: :medium })
+  image = snapshot(original, camera.any_shot(original.width, edit rng), rng.below(256))
+  expect is_upright_print(saved_from(image), original)
 }
 
 test "a slight tilt that cost nothing to read is still taken out" {
-  printed = drawn(label.encode(heater, Layout { side: 11, protection: :medium }))
-  saved = saved_from(snapshot(printed, Shot { width: 41.0 * 8.0, roll: each(0.0, 0.5, 90.5) }, 255))
-  exact = resized(printed, 328, 328)
+  original = printed(heater, heater_layout)
+  saved =
+    saved_from(snapshot(original, Shot { width: 41.0 * 8.0, roll: each(0.0, 0.5, 90.5) }, 255))
+  exact = printed(heater, heater_layout, 8)
 
   // Only the outermost pixels of each dot may be blurred.
   for at, gray in saved.pixels {
@@ -76,12 +73,12 @@ test "so does a straight one that's faint, and has one pixel to a dot" (seed: u3
 
 // Saves a label of 11 by 11 patches, whose last rows of dots are off the picture.
 fn cut_short(patches: grid.Grid, lost_dots: Int) -> Picture {
-  whole = resized(drawn(patches), 41 * 4, 41 * 4)
+  whole = drawn(patches, 4)
   saved_from(mounted(whole, Area { x: 0, y: 0, width: 41 * 4, height: (41 - lost_dots) * 4 }, 0))
 }
 
 test "what lay outside the photo is white, unless the text depends on it" {
-  chosen = Layout { side: 11, protection: :medium }
+  chosen = heater_layout
   var patches = label.encode(heater, chosen)
   expect cut_short(patches, 5).pixels.last_items(5 * 8 * 328).all(gray => gray == 255)
 

@@ -2,15 +2,13 @@ import random
 import ./basement { painted, photographed }
 import ./camera { Shot, snapshot }
 import ./frame { Span }
-import ./label
 import ./pose
 import ./layout { Layout }
 import ./picture { Picture }
-import ./samples { drawn, heater }
+import ./samples { heater, heater_layout, printed }
 
 fn heater_photo(dot_pixels: F64, roll: F64) -> Picture {
-  sticker = drawn(label.encode(heater, Layout { side: 11, protection: :medium }))
-  snapshot(sticker, Shot { width: 41.0 * dot_pixels, roll }, 150)
+  snapshot(printed(heater, heater_layout), Shot { width: 41.0 * dot_pixels, roll }, 150)
 }
 
 test "a tank is plain despite uneven light and noise" (seed: u32) {
@@ -55,7 +53,7 @@ test "a picture that's too thin for a label has no seeds" {
 
 test "a straight label has an upright edge even if it has lost a side, and a corner of the side across from it" {
   chosen = Layout { side: 20, protection: :extreme }
-  var sticker = drawn(label.encode(heater, chosen))
+  var sticker = printed(heater, chosen)
   torn = 4 + 3 * chosen.corner_allowance()
   basement.paint(
     edit sticker,

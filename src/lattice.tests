@@ -3,17 +3,11 @@ import ./basement { Area, paint, photographed }
 import ./camera { Shot, snapshot }
 import ./crop { Region }
 import ./frame { Span }
-import ./label
-import ./layout { Layout }
-import ./samples { drawn, heater }
-
-fn heater_label() -> Picture {
-  drawn(label.encode(heater, Layout { side: 11, protection: :medium }))
-}
+import ./samples { heater, heater_layout, printed }
 
 test "a lattice reaches the frame all around a slanted label, past a rusty band" (seed: u32) {
   var rng = random.new(seed)
-  var rusty = heater_label()
+  var rusty = printed(heater, heater_layout)
   paint(edit rusty, Area { x: 0, y: 28, width: 41, height: 8 }, (_, _) => 110)
   shot = Shot { ..camera.any_shot(41, edit rng), width: 41.0 * 4.5 }
   image = photographed(snapshot(rusty, shot, 150), edit rng)
@@ -42,7 +36,7 @@ test "a lattice reaches the frame all around a slanted label, past a rusty band"
 
 test "a refit finds the tilt in a label that was taken for straight" {
   shot = Shot { width: 41.0 * 4.0, roll: each(0.0, 0.3, -1.0) }
-  image = snapshot(heater_label(), shot, 150)
+  image = snapshot(printed(heater, heater_layout), shot, 150)
   seen = view.of(image, Region.of_all(image), 0) else never
   span = Span { start: 41.5, end: 204.5 }
   rough = pose.straight(11, span, span)

@@ -2,7 +2,6 @@
 import server/scenarios { CommandResult, read_file_bytes, run_command, start_command, write_file }
 import ./basement
 import ./camera { Shot }
-import ./patch
 import ./picture { Picture }
 import ./projection { Point }
 import ./samples
@@ -219,16 +218,15 @@ test "a printed file reads the same in all four rotations" with scenarios {
   })
 }
 
-// A label at two pixels to a dot, with this many of its patches wrong.
-fn sticker(serial: LabelText, protection: Protection, wrong: Size = 0) -> Picture {
+// The label that `print` would choose, with this many of its patches wrong.
+fn smallest_label(
+  serial: LabelText,
+  protection: Protection = :medium,
+  wrong: Size = 0,
+  dot_pixels: Zoom = 2,
+) -> Picture {
   chosen = layout.smallest(serial.size, protection) else panic("it's short")
-  var patches = label.encode(serial, chosen)
-  for at in chosen.block(0).first_items(wrong) {
-    patches.patches[at] = patch.of_byte(~(patch.to_byte(patches.patches[at]) else never))
-  }
-
-  small = samples.drawn(patches)
-  basement.resized(small, 2 * small.width, 2 * small.width)
+  samples.drawn(samples.with_wrong_patches(label.encode(serial, chosen), chosen, wrong), dot_pixels)
 }
 
 fn read_tank(width: Int, height: Int, gray: Int, labels: [(Picture, Int, Int)]) -> CommandResult {
@@ -242,26 +240,26 @@ fn read_tank(width: Int, height: Int, gray: Int, labels: [(Picture, Int, Int)]) 
 test "of two labels that differ, neither is shown" with scenarios {
   with_tool(() => {
     refused = refusal(1, "more than one label found; crop the picture to one")
-    (ours, theirs) = (sticker("WH-204817", :medium), sticker("WH-377120", :medium))
+    (ours, theirs) = (smallest_label("WH-204817"), smallest_label("WH-377120"))
     expect read_tank(130, 66, 204, [(ours, 4, 4), (theirs, 68, 4)]) == refused
 
-    worn = basement.rotated(sticker("WH-377120", :extreme, wrong: 26), 1)
+    worn = basement.rotated(smallest_label("WH-377120", :extreme, wrong: 26), 1)
     expect read_tank(90, 140, 153, [(ours, 3, 3), (worn, 16, 66)]) == refused
   })
 }
 
 test "two labels with the same text count as one" with scenarios {
   with_tool(() => {
-    again = basement.rotated(sticker("WH-204817", :high), 2)
-    expect read_tank(130, 70, 204, [(sticker("WH-204817", :medium), 4, 4), (again, 68, 9)])
+    again = basement.rotated(smallest_label("WH-204817", :high), 2)
+    expect read_tank(130, 70, 204, [(smallest_label("WH-204817"), 4, 4), (again, 68, 9)])
       == CommandResult { stdout: "WH-204817\n" }
   })
 }
 
 test "a label that's past repair goes unnoticed" with scenarios {
   with_tool(() => {
-    ruined = sticker("WH-204817", :medium, wrong: 20)
-    expect read_tank(130, 66, 204, [(ruined, 4, 4), (sticker("WH-377120", :medium), 68, 4)])
+    ruined = smallest_label("WH-204817", wrong: 20)
+    expect read_tank(130, 66, 204, [(ruined, 4, 4), (smallest_label("WH-377120"), 68, 4)])
       == CommandResult { stdout: "WH-377120\n" }
   })
 }
@@ -289,7 +287,7 @@ fn write_snapshot(name: Str, width: Int, height: Int, labels: [(Picture, Shot, F
 test "a label that's a few degrees off is read, with no repair report" with scenarios {
   with_tool(() => {
     shot = Shot { width: 93.0, roll: 4.0 }
-    write_snapshot("a.pgm", 110, 110, [(sticker("WH-204817", :medium), shot, 55.0, 55.0)])
+    write_snapshot("a.pgm", 110, 110, [(smallest_label("WH-204817"), shot, 55.0, 55.0)])
     expect run_command("read a.pgm") == CommandResult { stdout: "WH-204817\n" }
   })
 }
@@ -297,7 +295,7 @@ test "a label that's a few degrees off is read, with no repair report" with scen
 test "a worn label is read at a slant, and the report counts its wear alone" with scenarios {
   with_tool(() => {
     shot = Shot { width: 104.0, roll: 130.0, slant: 25.0, slant_toward: 80.0 }
-    write_snapshot("a.pgm", 142, 142, [(sticker("WH-204817", :medium, wrong: 7), shot, 71.0, 68.0)])
+    write_snapshot("a.pgm", 142, 142, [(smallest_label("WH-204817", wrong: 7), shot, 71.0, 68.0)])
     expect run_command("read -", input: read_file_bytes("a.pgm") else never)
       == CommandResult { stdout: "WH-204817\n", stderr: "repaired patches: 0 unknown, 7 wrong\n" }
   })
@@ -305,8 +303,8 @@ test "a worn label is read at a slant, and the report counts its wear alone" wit
 
 fn write_straight_and_crooked() {
   write_snapshot("a.pgm", 213, 118, [
-    (sticker("WH-204817", :medium), Shot { width: 87.0 }, 49.5, 49.5),
-    (sticker("WH-377120", :medium), Shot { width: 90.0, roll: -12.0 }, 153.0, 59.0),
+    (smallest_label("WH-204817"), Shot { width: 87.0 }, 49.5, 49.5),
+    (smallest_label("WH-377120"), Shot { width: 90.0, roll: -12.0 }, 153.0, 59.0),
   ])
 }
 
@@ -321,11 +319,11 @@ test "a crooked label stops its straight neighbor from being shown" with scenari
 test "a faded straight label stops a crooked neighbor being shown" with scenarios {
   with_tool(() => {
     var image = basement.painted(260, 180, (_, _) => 200)
-    basement.stick(edit image, basement.faded(sticker("WH-377120", :medium), 170, 200), 191, 81)
+    basement.stick(edit image, basement.faded(smallest_label("WH-377120"), 170, 200), 191, 81)
     write_file("alone.pgm", concat(["P5 260 180 255\n", image.pixels]))
     expect run_command("read alone.pgm") == CommandResult { stdout: "WH-377120\n" }
 
-    dark = basement.faded(sticker("WH-204817", :medium), 10, 200)
+    dark = basement.faded(smallest_label("WH-204817"), 10, 200)
     camera.shoot(edit image, dark, Shot { width: 87.0, roll: 20.0 }, Point { x: 66.0, y: 66.0 })
     write_file("a.pgm", concat(["P5 260 180 255\n", image.pixels]))
     expect run_command("read a.pgm")
@@ -335,12 +333,12 @@ test "a faded straight label stops a crooked neighbor being shown" with scenario
 
 // Writes a picture of a new label on an old one.
 fn write_relabeled(old_layout: Layout, new_shot: Shot) {
-  older = samples.drawn(label.encode("WH-377120", old_layout))
+  older = samples.printed("WH-377120", old_layout)
   size = 3 * older.width + 20
   middle = F64(size) / 2.0
   write_snapshot("a.pgm", size, size, [
     (older, Shot { width: 3.0 * F64(older.width) }, middle, middle),
-    (sticker("WH-204817", :medium), new_shot, middle - 3.5, middle + 1.5),
+    (smallest_label("WH-204817"), new_shot, middle - 3.5, middle + 1.5),
   ])
 }
 
@@ -360,19 +358,15 @@ test "a new label on an old one that's past repair is read" with scenarios {
   })
 }
 
-fn badly_inked(serial: LabelText, tenths: Int) -> Picture {
-  chosen = layout.smallest(serial.size, :medium) else panic("it's short")
-  basement.inked(samples.drawn(label.encode(serial, chosen)), tenths)
-}
-
 test "a turned label whose ink is thin or wide is read, and stops its neighbor being shown"
     with scenarios {
   with_tool(() => {
-    (worn, shot) = (badly_inked("WH-377120", each(-2, 2)), Shot { width: 145.0, roll: 15.0 })
+    worn = basement.inked(smallest_label("WH-377120", dot_pixels: 1), each(-2, 2))
+    shot = Shot { width: 145.0, roll: 15.0 }
     write_snapshot("a.pgm", 200, 200, [(worn, shot, 100.0, 100.0)])
     expect run_command("read a.pgm") == CommandResult { stdout: "WH-377120\n" }
 
-    neighbor = (sticker("WH-204817", :medium), Shot { width: 87.0 }, 52.5, 93.5)
+    neighbor = (smallest_label("WH-204817"), Shot { width: 87.0 }, 52.5, 93.5)
     write_snapshot("a.pgm", 300, 200, [neighbor, (worn, shot, 195.0, 97.0)])
     expect run_command("read a.pgm")
       == refusal(1, "more than one label found; crop the picture to one")
@@ -381,7 +375,7 @@ test "a turned label whose ink is thin or wide is read, and stops its neighbor b
 
 test "a crooked mirror image isn't read" with scenarios {
   with_tool(() => {
-    upright = sticker("WH-204817", :medium)
+    upright = smallest_label("WH-204817")
     mirrored = basement.painted(58, 58, (x, y) => upright.pixels[y * 58 + 57 - x])
     write_snapshot("a.pgm", 118, 118, [(mirrored, Shot { width: 93.0, roll: 10.0 }, 59.0, 59.0)])
     expect run_command("read a.pgm") == refusal(1, unread)
@@ -391,7 +385,7 @@ test "a crooked mirror image isn't read" with scenarios {
 test "a torn, crooked label is saved at the size that print writes, and reads the same"
     with scenarios {
   with_tool(() => {
-    var torn = sticker("WH-204817", :medium)
+    var torn = smallest_label("WH-204817")
     basement.paint(
       edit torn,
       basement.Area { x: 32, y: 0, width: 26, height: 26 },
@@ -424,8 +418,8 @@ test "of two labels with the same text, the one that's reported is saved" with s
   with_tool(() => {
     (first, second) = each((0.0, 30.0), (30.0, 0.0), (30.0, 60.0))
     write_snapshot("a.pgm", 270, 140, [
-      (sticker("WH-204817", :medium, wrong: 2), Shot { width: 87.0, roll: first }, 69.5, 69.5),
-      (sticker("WH-204817", :medium, wrong: 5), Shot { width: 87.0, roll: second }, 199.5, 69.5),
+      (smallest_label("WH-204817", wrong: 2), Shot { width: 87.0, roll: first }, 69.5, 69.5),
+      (smallest_label("WH-204817", wrong: 5), Shot { width: 87.0, roll: second }, 199.5, 69.5),
     ])
 
     answer = run_command("read a.pgm --save flat.pgm")
@@ -577,7 +571,7 @@ test "a saved picture has the notes only if they're asked for, and the same pixe
     with scenarios {
   with_tool(() => {
     shot = Shot { width: 90.0, roll: 12.0 }
-    write_snapshot("c.pgm", 112, 112, [(sticker("WH-550031", :medium, wrong: 2), shot, 56.0, 56.0)])
+    write_snapshot("c.pgm", 112, 112, [(smallest_label("WH-550031", wrong: 2), shot, 56.0, 56.0)])
     write_file("c.pgm", with_comments(read_file_bytes("c.pgm") else never, camera_comments))
     plain = CommandResult {
       stdout: "WH-550031\n",

@@ -1,17 +1,18 @@
 import printf
 import random
 
-fn found_in(file: [u8]) -> Text { all_in(file).comments.utf8_lossy() }
+fn comments_in(file: [u8]) -> Text { all_in(file).comments.utf8_lossy() }
 
 test "a note runs from its first # to the end of its line, without the spaces around it" {
-  expect found_in("P2#first\r\n#\r\n#    \r\n35 #   Flat #4,  rue Sévigné   \r35\n## a\n## a\n1\n")
-    == "# first\n# Flat #4,  rue Sévigné\n# # a\n# # a\n"
-  expect found_in("P5 1#\ta\u{b}b\u{c} \n1 255\n.") == "# \ta\u{b}b\u{c}\n"
+  expect comments_in(
+    "P2#first\r\n#\r\n#    \r\n35 #   Flat #4,  rue Sévigné   \r35\n## a\n## a\n1\n"
+  ) == "# first\n# Flat #4,  rue Sévigné\n# # a\n# # a\n"
+  expect comments_in("P5 1#\ta\u{b}b\u{c} \n1 255\n.") == "# \ta\u{b}b\u{c}\n"
 }
 
 test "nothing after the white level is a note" {
-  expect found_in(each("P2 1 1 1#no\n1", "P2 1 1 1\n#no\n1 #no\n", "P5 4 1 255\n#no\n")) == ""
-  expect found_in("P5 1 1 255\n.P5 #a second picture\n1 1 255\n.") == ""
+  expect comments_in(each("P2 1 1 1#no\n1", "P2 1 1 1\n#no\n1 #no\n", "P5 4 1 255\n#no\n")) == ""
+  expect comments_in("P5 1 1 255\n.P5 #a second picture\n1 1 255\n.") == ""
 }
 
 // These mean something to a header, to a terminal or to UTF-8.

@@ -4,13 +4,8 @@ import ./camera { Shot, snapshot }
 import ./crop { Region }
 import ./edges
 import ./fit
-import ./layout { Layout }
 import ./picture { Picture }
-import ./samples { drawn, heater }
-
-const heater_layout = Layout { side: 11, protection: :medium }
-
-fn heater_label() -> Picture { drawn(label.encode(heater, heater_layout)) }
+import ./samples { heater, heater_layout, printed }
 
 // Takes a picture of the label, and reads it on the lattice that grows from its middle.
 fn read_from_middle(sticker: Picture, roll: F64) -> Find? {
@@ -26,14 +21,14 @@ fn read_from_middle(sticker: Picture, roll: F64) -> Find? {
 }
 
 test "a label is placed on its lattice by any three sides of its frame" {
-  var sticker = heater_label()
+  var sticker = printed(heater, heater_layout)
   paint(edit sticker, Area { x: 0, y: 0, width: drawing.border, height: 41 }, (_, _) => 255)
   expect read_from_middle(sticker, each(20.0, 110.0, 200.0, 290.0))?.reading
     == Reading { text: heater, side: 11, wrong_patches: 0, unknown_patches: 0 }
 }
 
 test "a mirror image isn't read" {
-  sticker = heater_label()
+  sticker = printed(heater, heater_layout)
   mirrored = painted(41, 41, (x, y) => sticker.pixels[y * 41 + 40 - x])
   expect read_from_middle(mirrored, each(20.0, 110.0)) is none
 }
@@ -45,7 +40,7 @@ fn read_in_place(sticker: Picture) -> Reading? {
 
 test "a smudge with faint marks is unknown, and isn't guessed" {
   // It covers 3 by 11 patches, which is more than could be repaired if they were wrong.
-  var sticker = heater_label()
+  var sticker = printed(heater, heater_layout)
   area = Area { x: 4, y: 16, width: 33, height: 9 }
   paint(edit sticker, area, (x, _) => if x % 3 == 0 { 160 } else { 115 })
   expect read_in_place(sticker)
@@ -53,7 +48,7 @@ test "a smudge with faint marks is unknown, and isn't guessed" {
 }
 
 test "dots that have only faded aren't counted as spoiled" {
-  whole = heater_label()
+  whole = printed(heater, heater_layout)
   var sticker = copy whole
   paint(edit sticker, Area { x: 4, y: 28, width: 33, height: 9 }, (x, y) => {
     200 + whole.pixels[y * 41 + x] / 5

@@ -1,15 +1,20 @@
 // Labels for the tests of several modules.
 import random
+import ./census
 import ./drawing
 import ./grid { Grid }
 import ./header { Guess }
+import ./label
 import ./layout { Layout, Protection }
 import ./message { LabelText }
 import ./patch
 import ./photo { CoreCount, Photo }
-import ./picture { Extent, Picture }
+import ./picture { Extent, Picture, Zoom }
+import ./placing { Find }
 
 pub const heater: LabelText = "WH-204817\nInstalled 2024-03-18\nAnode rod due 2028"
+pub const heater_layout = Layout { side: 11, protection: :medium }
+pub const small_layout = Layout { side: 7, protection: :medium }
 
 // Returns a layout of one to three blocks, and a text that fits it and often fills it.
 pub fn random_label(edit rng: random.Rng) -> (LabelText, Layout) {
@@ -29,14 +34,14 @@ pub fn is_in_corner(at: Size, side: Size, corner: Size, size: Size) -> Bool {
 
 // Spends each block's whole allowance, on this many wrong patches and the rest unknown, and blanks
 // 12 header patches. The damage is as near the top as it can be, or else anywhere.
-pub fn worn_out(take label: Grid, layout: Layout, wrong: Size, edit rng: random.Rng) -> Grid {
+pub fn worn_out(take patches: Grid, layout: Layout, wrong: Size, edit rng: random.Rng) -> Grid {
   is_at_top = rng.chance(0.5)
   count = 2 * layout.patch_allowance() - wrong
   for places in blocks_of(layout) {
     spoiled = if is_at_top { copy places[..count] } else { rng.sample(places, count) }
     for i, at in spoiled {
-      byte = patch.to_byte(label.patches[at]) else panic("the patch was already spoiled")
-      label.patches[at] = if i < wrong {
+      byte = patch.to_byte(patches.patches[at]) else panic("the patch was already spoiled")
+      patches.patches[at] = if i < wrong {
         patch.of_byte(byte ^ u8(1 + rng.below(255)))
       } else {
         patch.unknown
@@ -45,27 +50,45 @@ pub fn worn_out(take label: Grid, layout: Layout, wrong: Size, edit rng: random.
   }
 
   headers = List.filled_by(header.patch_count, n => header.place(n, layout.side))
-  for at in rng.sample(headers, 12) { label.patches[at] = patch.unknown }
-  label
+  for at in rng.sample(headers, 12) { patches.patches[at] = patch.unknown }
+  patches
+}
+
+// Turns the first few patches of the first block into other bytes.
+pub fn with_wrong_patches(take patches: Grid, layout: Layout, count: Size) -> Grid {
+  for at in layout.block(0).first_items(count) {
+    patches.patches[at] = patch.of_byte(~(patch.to_byte(patches.patches[at]) else never))
+  }
+
+  patches
 }
 
 pub fn blocks_of(layout: Layout) -> List<List<Size>> {
   List.filled_by(layout.block_count(), number => layout.block(number))
 }
 
-// Returns a picture with one pixel for each dot.
-pub fn drawn(label: Grid) -> Picture {
+pub fn drawn(patches: Grid, dot_pixels: Zoom = 1) -> Picture {
   var file = List<u8>()
-  drawing.write(label, 1, bytes => file.extend(bytes))
+  drawing.write(patches, dot_pixels, bytes => file.extend(bytes))
   picture.parse(file) catch e { panic("it printed a bad file: {e.message}") }
 }
 
-pub fn guesses_for(label: Grid) -> List<Guess> {
+// A new label's picture.
+pub fn printed(text: LabelText, layout: Layout, dot_pixels: Zoom = 1) -> Picture {
+  drawn(label.encode(text, layout), dot_pixels)
+}
+
+pub fn guesses_for(seen: Grid) -> List<Guess> {
   corners = grid.of(header.corners_side, (row, column) => {
-    label.at(header.line_in_label(row, label.side), header.line_in_label(column, label.side))
+    seen.at(header.line_in_label(row, seen.side), header.line_in_label(column, seen.side))
   })
 
-  header.guesses(label.side, corners.patches)
+  header.guesses(seen.side, corners.patches)
+}
+
+// The label that `read` would show, if it would show one.
+pub fn found_in(image: Picture) -> Find? {
+  if census.count_labels(image) is :one(found) { found } else { none }
 }
 
 // A picture of any size whose work is shared among some cores, as a large one's is.

@@ -1,14 +1,7 @@
-import ./basement { Area, mounted, paint, resized }
+import ./basement { Area, mounted, paint }
 import ./frame { Span }
-import ./label
-import ./layout { Layout }
 import ./picture { Picture }
-import ./samples { drawn, heater }
-
-fn heater_label(dot_pixels: Int) -> Picture {
-  small = drawn(label.encode(heater, Layout { side: 11, protection: :medium }))
-  resized(small, 41 * dot_pixels, 41 * dot_pixels)
-}
+import ./samples { heater, heater_layout, printed }
 
 // The label's printed edges are at `start` and `end`, both ways.
 fn saved_from(image: Picture, start: Int, end: Int, turns: Size = 0) -> Picture {
@@ -27,18 +20,22 @@ fn saved_from(image: Picture, start: Int, end: Int, turns: Size = 0) -> Picture 
 
 test "a label that was printed at that size, or a double of it, comes back exactly" {
   (dot_pixels, turns) = (each(8, 16, 32), each(0..4))
-  image = basement.rotated(heater_label(dot_pixels), (4 - turns) % 4)
-  expect saved_from(image, 0, image.width, turns) == heater_label(8)
+  image = basement.rotated(printed(heater, heater_layout, dot_pixels), (4 - turns) % 4)
+  expect saved_from(image, 0, image.width, turns) == printed(heater, heater_layout, 8)
 }
 
 test "rust shows in its own gray" {
-  var image = heater_label(5)
+  var image = printed(heater, heater_layout, 5)
   paint(edit image, Area { x: 50, y: 100, width: 20, height: 20 }, (_, _) => 97)
   expect saved_from(image, 0, image.width).pixels[176 * 328 + 96] == 97
 }
 
 test "whatever lay outside the photograph is white" {
-  cut = mounted(heater_label(8), Area { x: -40, y: -40, width: 288, height: 288 }, 0)
+  cut = mounted(
+    printed(heater, heater_layout, 8),
+    Area { x: -40, y: -40, width: 288, height: 288 },
+    0,
+  )
   expect saved_from(cut, -40, 288)
     == mounted(cut, Area { x: 40, y: 40, width: 328, height: 328 }, 255)
 }
