@@ -14,6 +14,7 @@ fn refusal(exit_code: Int, reason: Str) -> CommandResult {
 }
 
 const unread = "no label found, or it's too damaged to read; try cropping the picture to the label's printed edges"
+const several = "more than one label found; crop the picture to one"
 
 test "print writes a picture and states the allowance" with scenarios {
   with_tool(() => {
@@ -98,6 +99,15 @@ fn printed_file() -> List<u8> {
   read_file_bytes("label.pgm") else panic("nothing was printed")
 }
 
+// The pixels of a text PGM with this white level. Each is the nearest level to its gray.
+fn levels_of(grays: [u8], white: u8) -> Text {
+  grays.map(gray => "{(Int(gray) * white + 127) / 255}").join(" ")
+}
+
+fn text_pgm(image: Picture, white: u8) -> Text {
+  "P2\n{image.width} {image.height}\n{Int(white)}\n{levels_of(image.pixels, white)}\n"
+}
+
 fn scrape_rows(edit file: [u8], first: Size, count: Size) {
   start = file.size - 35 * 35 + first * 35
   file[start..start + count * 35].fill(255)
@@ -170,7 +180,7 @@ test "a file that can't be read in place gives the same answers" with scenarios 
     files = [
       concat(["P5\n#", "long ".repeat(200), "\n35 35\n255\n", dots]),
       concat(["P5 35 35 65535\n", dots.flat_map(gray => [gray, gray])]),
-      concat(["P2 35 35 255\n", dots.map(gray => "{Int(gray)}").join(" ")]),
+      concat(["P2 35 35 255\n", levels_of(dots, 255)]),
     ]
 
     for file in files {
@@ -188,8 +198,7 @@ test "a comment directly after the white level is read in a text PGM, and refuse
     with scenarios {
   with_tool(() => {
     dots = copy printed_file().last_items(35 * 35)
-    levels = dots.map(gray => "{Int(gray) / 51}").join(" ")
-    write_file("text.pgm", "P2\n35 35\n5#from the van\n{levels}\n")
+    write_file("text.pgm", "P2\n35 35\n5#from the van\n{levels_of(dots, 5)}\n")
     expect run_command("read text.pgm") == CommandResult { stdout: printed_lines }
 
     write_file("binary.pgm", concat(["P5\n35 35\n255#from the van\n", dots]))
@@ -232,19 +241,17 @@ fn smallest_label(
 fn read_tank(width: Int, height: Int, gray: Int, labels: [(Picture, Int, Int)]) -> CommandResult {
   var image = basement.painted(width, height, (_, _) => gray)
   for (each_label, x, y) in labels { basement.stick(edit image, each_label, x, y) }
-  levels = image.pixels.map(pixel => "{Int(pixel) / 51}").join(" ")
-  write_file("a.pgm", "P2\n{width} {height}\n5\n{levels}\n")
+  write_file("a.pgm", text_pgm(image, 5))
   run_command("read a.pgm")
 }
 
 test "of two labels that differ, neither is shown" with scenarios {
   with_tool(() => {
-    refused = refusal(1, "more than one label found; crop the picture to one")
     (ours, theirs) = (smallest_label("WH-204817"), smallest_label("WH-377120"))
-    expect read_tank(130, 66, 204, [(ours, 4, 4), (theirs, 68, 4)]) == refused
+    expect read_tank(130, 66, 204, [(ours, 4, 4), (theirs, 68, 4)]) == refusal(1, several)
 
     worn = basement.rotated(smallest_label("WH-377120", :extreme, wrong: 26), 1)
-    expect read_tank(90, 140, 153, [(ours, 3, 3), (worn, 16, 66)]) == refused
+    expect read_tank(90, 140, 153, [(ours, 3, 3), (worn, 16, 66)]) == refusal(1, several)
   })
 }
 
@@ -280,8 +287,7 @@ fn write_snapshot(name: Str, width: Int, height: Int, labels: [(Picture, Shot, F
     camera.shoot(edit image, each_label, shot, Point { x, y })
   }
 
-  levels = image.pixels.map(pixel => "{(Int(pixel) * 9 + 127) / 255}").join(" ")
-  write_file(name, "P2\n{width} {height}\n9\n{levels}\n")
+  write_file(name, text_pgm(image, 9))
 }
 
 test "a label that's a few degrees off is read, with no repair report" with scenarios {
@@ -311,8 +317,7 @@ fn write_straight_and_crooked() {
 test "a crooked label stops its straight neighbor from being shown" with scenarios {
   with_tool(() => {
     write_straight_and_crooked()
-    expect run_command("read a.pgm")
-      == refusal(1, "more than one label found; crop the picture to one")
+    expect run_command("read a.pgm") == refusal(1, several)
   })
 }
 
@@ -326,8 +331,7 @@ test "a faded straight label stops a crooked neighbor being shown" with scenario
     dark = basement.faded(smallest_label("WH-204817"), 10, 200)
     camera.shoot(edit image, dark, Shot { width: 87.0, roll: 20.0 }, Point { x: 66.0, y: 66.0 })
     write_file("a.pgm", concat(["P5 260 180 255\n", image.pixels]))
-    expect run_command("read a.pgm")
-      == refusal(1, "more than one label found; crop the picture to one")
+    expect run_command("read a.pgm") == refusal(1, several)
   })
 }
 
@@ -346,8 +350,7 @@ test "a new label on an old one that can still be repaired is refused" with scen
   with_tool(() => {
     (old_side, roll) = each((22, 0.0), (27, 6.0))
     write_relabeled(Layout { side: old_side, protection: :extreme }, Shot { width: 87.0, roll })
-    expect run_command("read a.pgm")
-      == refusal(1, "more than one label found; crop the picture to one")
+    expect run_command("read a.pgm") == refusal(1, several)
   })
 }
 
@@ -368,8 +371,7 @@ test "a turned label whose ink is thin or wide is read, and stops its neighbor b
 
     neighbor = (smallest_label("WH-204817"), Shot { width: 87.0 }, 52.5, 93.5)
     write_snapshot("a.pgm", 300, 200, [neighbor, (worn, shot, 195.0, 97.0)])
-    expect run_command("read a.pgm")
-      == refusal(1, "more than one label found; crop the picture to one")
+    expect run_command("read a.pgm") == refusal(1, several)
   })
 }
 
@@ -485,7 +487,7 @@ test "notes follow the text, from any kind of PGM and any source, but only if th
     files = [
       concat(["P5\n35 35 255\n", dots]),
       concat(["P5\n35 35 65535\n", dots.flat_map(gray => [gray, gray])]),
-      concat(["P2\n35 35 1\n", dots.map(gray => "{Int(gray) / 255}").join(" ")]),
+      concat(["P2\n35 35 1\n", levels_of(dots, 1)]),
     ]
 
     for bare in files {
@@ -507,7 +509,7 @@ test "notes can be anywhere before the white level, and may repeat" with scenari
     file = concat([
       "P2#first\r\n#\r\n#    \r\n35 #   Flat #4,  rue Sévigné   \r35\n## checked\n## checked\n",
       "1# not a note\n# nor this\n",
-      dots.map(gray => "{Int(gray) / 255}").join(" "),
+      levels_of(dots, 1),
     ])
 
     expect run_command("read --notes -", input: file) == CommandResult {
