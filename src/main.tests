@@ -607,3 +607,145 @@ test "a picture that's saved over itself keeps its notes' own bytes, time after 
     }
   })
 }
+
+test "a label keeps an empty detail, an accent, and a dash that comes after --" with scenarios {
+  with_tool(() => {
+    details = "'-old anode replaced' '' 'Zoë, flat 2'"
+    answer = run_command("print -p high --dot-size 3 --out a.pgm -- WH-204817 {details}")
+    expect answer.exit_code == 0 and answer.stdout == ""
+    expect answer.stderr.contains("12 by 12 patches, holding 43 of 46 bytes")
+    expect run_command("read a.pgm")
+      == CommandResult { stdout: "WH-204817\n-old anode replaced\n\nZoë, flat 2\n" }
+  })
+}
+
+test "the details count toward the largest text, and can't have a tab" with scenarios {
+  with_tool(() => {
+    expect run_command("print WH-1 {"x".repeat(12_981)} -p extreme --out a.pgm") == refusal(
+      2,
+      "the text has 12986 bytes, and the largest label holds 12985 at this protection",
+    )
+
+    expect run_command("print WH-1 'Anode\t2028' --out a.pgm")
+      == refusal(2, "the text has a control code, or isn't UTF-8")
+    expect read_file_bytes("a.pgm") is none
+  })
+}
+
+// Makes a text PGM of a square drawing, in which # is ink, ~ is rust and a dot is paper.
+fn pgm_of_sketch(sketch: Str) -> Text {
+  rows = sketch.lines()
+  image = basement.painted(rows.size, rows.size, (x, y) => match rows[y][x] {
+    '#' => 0
+    '~' => 120
+    else => 255
+  })
+
+  text_pgm(image, 255)
+}
+
+const rusty_label = """
+  ...................................
+  ...................................
+  ..###############################..
+  ..#.............................#..
+  ..#.##..##......###...~~~##..##.#..
+  ..#..###.#....##.#....~~~.###.#.#..
+  ..#..###.###.##..###.#~~~.###.#.#..
+  ..#.......~~~.##~~~.##.#........#..
+  ..#.#....#~~~.#.~~~##....#....#.#..
+  ..#.#....#~~~###~~~.....##....#.#..
+  ..#..#.~~~#..~~~##.~~~#..~~~.#..#..
+  ..#..#.~~~.##~~~#.#~~~#.#~~~.##.#..
+  ..#....~~~#..~~~...~~~..#~~~.#..#..
+  ..#...#~~~.#.#.#~~~.#..#.#......#..
+  ..#....~~~#....#~~~#.###..#.#...#..
+  ..#.#..~~~#.##..~~~..#.#.##...#.#..
+  ..#...#..#~~~~~~.....#~~~~~~..#.#..
+  ..#.##.##.~~~~~~.#.#..~~~~~~#.#.#..
+  ..#.###..#~~~~~~....##~~~~~~..#.#..
+  ..#.#.#....##~~~~~~#.....#...##.#..
+  ..#..##...#.#~~~~~~.#..#.##...#.#..
+  ..#..##.###.#~~~~~~##.#...#.#...#..
+  ..#.###.##.#.~~~.##..#...###~~~.#..
+  ..#.#.##.#.#.~~~#......####.~~~.#..
+  ..#.#...##...~~~..####...###~~~.#..
+  ..#.##..##..##.#~~~#.#..###..##.#..
+  ..#..###.##...##~~~####.#.###.#.#..
+  ..#..###.###..##~~~######.###.#.#..
+  ..#........#.~~~###~~~#.........#..
+  ..#.#....#.#.~~~.##~~~####....#.#..
+  ..#.#....#...~~~#..~~~...#....#.#..
+  ..#.............................#..
+  ..###############################..
+  ...................................
+  ...................................
+  """
+
+test "unknown and wrong patches are repaired together, to the end of the allowance" with scenarios {
+  with_tool(() => {
+    write_file("a.pgm", pgm_of_sketch(rusty_label))
+    expect run_command("read a.pgm") == CommandResult {
+      stdout: "WH-550031\nInstalled 2024-03-18\n",
+      stderr: "repaired patches: 20 unknown, 3 wrong\n",
+    }
+  })
+}
+
+const unreadable_label = """
+  ...................................
+  ...................................
+  ..###############################..
+  ..#.............................#..
+  ..#.#....#...#.#..#.#....#....#.#..
+  ..#.#....######.##.###.#.#....#.#..
+  ..#.........#.######.#.#........#..
+  ..#.#.###.########.##..###.###..#..
+  ..#.#.###.#.####.#.##...##.###..#..
+  ..#.##..###..#.#.#.#.##..##..##.#..
+  ..#.#.####...####..##....##...#.#..
+  ..#..##.####......#.##.#.#.##.#.#..
+  ..#.#.####...#..##.##..#.##.###.#..
+  ..#...#.#...#.##.#....#.###.##..#..
+  ..#.#...##.#..#.#.###.#.#...##..#..
+  ..#.##...#.....##...####....#.#.#..
+  ..#.#..##.#####..#......##..###.#..
+  ..#.#.#####.#..##.##..#.#.##.##.#..
+  ..#.#...#.#..#...#.#######..#...#..
+  ..#.#..###..#.#.###...#.#.###...#..
+  ..#...#....#.#..#.###.#.#..####.#..
+  ..#......##.###...##.#.##.#.#.#.#..
+  ..#..#.#..#...##.#.##...###.#.#.#..
+  ..#...#....#...##.#.##.#......#.#..
+  ..#..##.#.#.#..#..#.###.##.##...#..
+  ..#.#....#....#..####.#.##....#.#..
+  ..#.#....###.#.#.##.#....#....#.#..
+  ..#.......#.#.#..###..#.#.......#..
+  ..#.#.###.#..###.###.#...#.###..#..
+  ..#.#.###..##.####..#.####.###..#..
+  ..#.##..###....##.##...#.##..##.#..
+  ..#.............................#..
+  ..###############################..
+  ...................................
+  ...................................
+  """
+
+test "a whole frame and whole headers don't make a label readable" with scenarios {
+  with_tool(() => {
+    write_file("a.pgm", pgm_of_sketch(unreadable_label))
+    expect run_command("read a.pgm") == refusal(1, unread)
+  })
+}
+
+test "a text PGM's note has its control codes replaced, and --notes can't be given twice"
+    with scenarios {
+  with_tool(() => {
+    file = text_pgm(smallest_label("WH-377120", :low, dot_pixels: 1), 255)
+    expect run_command("read - --notes", input: with_comments(file, "# \u{1b}[1ATaken\t09:14\n"))
+      == CommandResult { stdout: "WH-377120\nnote: �[1ATaken�09:14\n" }
+
+    write_file("a.pgm", file)
+    answer = run_command("read a.pgm --notes --notes")
+    expect answer.exit_code == 2 and answer.stdout == "" and answer.stderr.contains("--notes")
+  })
+}
