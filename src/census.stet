@@ -428,7 +428,7 @@ fn may_have_label(seen: Survey, region: Region) -> Bool {
 
 fn find_of(sighting: Sighting, region: Region) -> Find {
   across = shifted(sighting.across, region.columns)
-  place = pose.straight(sighting.reading.side, across, shifted(sighting.down, region.rows))
+  place = pose.straight(sighting.reading.layout.side, across, shifted(sighting.down, region.rows))
   Find { reading: sighting.reading, seen: sighting.seen, pose: place }
 }
 

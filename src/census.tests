@@ -8,7 +8,8 @@ import ./layout { Layout, Protection }
 import ./message { LabelText }
 import ./picture { Picture }
 import ./samples {
-  drawn, found_in, printed, random_label, small_layout, with_wrong_patches, worn_out,
+  Report, drawn, found_in, printed, random_label, report_of, small_layout, with_wrong_patches,
+  worn_out,
 }
 import ./projection { Point }
 
@@ -153,9 +154,8 @@ test "a label that's slightly off straight shows its own wear, and no more" {
   var rng = random.new(1)
   shot = Shot { width: 3.3 * F64(drawing.width_in_dots(side)), roll }
   image = photographed(camera.snapshot(drawn(patches), shot, 150), edit rng)
-  expect count_labels(image) is :one(shown)
-    and shown.reading
-      == label.Reading { text: "WH-1", side, wrong_patches: wrong, unknown_patches: 0 }
+  expect report_of(found_in(image)?.reading)
+    == Report { text: "WH-1", layout: chosen, wrong_patches: wrong }
 }
 
 test "a jagged picture is read at the angles where its edges mislead most" {
@@ -179,8 +179,8 @@ fn in_basement(sticker: Picture, shot: Shot, edit rng: random.Rng) -> Picture {
 
 fn check_undamaged(text: LabelText, chosen: Layout, edit rng: random.Rng) {
   sticker = printed(text, chosen)
-  expect found_in(in_basement(sticker, camera.any_shot(sticker.width, edit rng), edit rng))?.reading
-    == label.Reading { text, side: chosen.side, wrong_patches: 0, unknown_patches: 0 }
+  image = in_basement(sticker, camera.any_shot(sticker.width, edit rng), edit rng)
+  expect report_of(found_in(image)?.reading) == Report { text, layout: chosen }
 }
 
 test "an undamaged label is read from any angle, and shows no wear" (seed: u32) {
@@ -203,8 +203,8 @@ test "ink that's off by up to a fifth of a dot shows no wear from any angle" (se
 
   // A label that's nearly straight is first read by the straight search.
   if rng.chance(0.3) { (shot.slant, shot.roll) = (0.0, 6.0 * rng.float() - 3.0) }
-  expect found_in(in_basement(sticker, shot, edit rng))?.reading
-    == label.Reading { text: "WH-1", side: chosen.side, wrong_patches: 0, unknown_patches: 0 }
+  expect report_of(found_in(in_basement(sticker, shot, edit rng))?.reading)
+    == Report { text: "WH-1", layout: chosen }
 }
 
 test "the whole allowance is repaired from any angle, and the report counts just that" (seed: u32) {
@@ -212,13 +212,13 @@ test "the whole allowance is repaired from any angle, and the report counts just
   (text, chosen) = random_label(edit rng)
   wrong = rng.below(chosen.patch_allowance() + 1)
   sticker = drawn(worn_out(label.encode(text, chosen), chosen, wrong, edit rng))
-  expect found_in(in_basement(sticker, camera.any_shot(sticker.width, edit rng), edit rng))?.reading
-    == label.Reading {
-      text,
-      side: chosen.side,
-      wrong_patches: chosen.block_count() * wrong,
-      unknown_patches: 12 + chosen.block_count() * 2 * (chosen.patch_allowance() - wrong),
-    }
+  image = in_basement(sticker, camera.any_shot(sticker.width, edit rng), edit rng)
+  expect report_of(found_in(image)?.reading) == Report {
+    text,
+    layout: chosen,
+    wrong_patches: chosen.block_count() * wrong,
+    unknown_patches: 12 + chosen.block_count() * 2 * (chosen.patch_allowance() - wrong),
+  }
 }
 
 test "a label is read from any angle with its stated corner torn off" (seed: u32) {
@@ -344,8 +344,8 @@ test "an exactly straight label keeps the straight search's report, whatever sho
     (x, _) => if 0 <= x - pipe < 13 { 60 } else { 170 },
   )
   image = photographed(rotated(image, rng.below(4)), edit rng)
-  expect found_in(image)?.reading is some(reading)
-    and reading == scan.find_label(image).sighting?.reading
+  expect report_of(found_in(image)?.reading) is some(report)
+    and report == report_of(scan.find_label(image).sighting?.reading)
 }
 
 test "a label of 9 by 9 patches shows no wear on the round tanks that README.md gives" (seed: u32) {

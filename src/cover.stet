@@ -4,7 +4,6 @@ import ./averages { Totals }
 import ./crop { Region }
 import ./drawing
 import ./grid { GridSide }
-import ./label
 import ./patch
 import ./photo { Photo }
 import ./placing { Find }
@@ -38,7 +37,7 @@ const min_label_width = 52.0
 pub fn of(found: Find, likely_width: F64) -> Cover {
   made = Cover(found.pose)
   if found.reading.spoiled_patches() == 0 { return made }
-  spoiled = spoiled_patches(found)
+  spoiled = found.which_are_spoiled()
   least = clump_under(min_label_width, found.pose)
   for clump in reverse least..max(least, clump_under(likely_width, found.pose)) + 1 {
     scars = scars_among(spoiled, found.seen.side, clump)
@@ -51,20 +50,6 @@ pub fn of(found: Find, likely_width: F64) -> Cover {
 // At any angle, a label hides a square that's seven tenths of its width.
 fn clump_under(width: F64, place: Pose) -> Clump {
   (0.7 * width / (F64(patch.side) * place.dot_pixels())).to_int_clamped(1, max_clump)
-}
-
-// Which of the patches that were seen differ from what was printed.
-fn spoiled_patches(found: Find) -> List<Bool> {
-  Find { reading, seen, .. } = found
-  for guess in placing.guesses_in(seen) {
-    if reading.text.size > guess.layout.capacity() { continue }
-    printed = label.encode(reading.text, guess.layout).turned(4 - guess.turns % 4)
-    spoiled = List.filled_by(seen.patches.size, at => seen.patches[at] != printed.patches[at])
-    if spoiled.count(is_spoiled => is_spoiled) == reading.spoiled_patches() { return spoiled }
-  }
-
-  // It was read by one of those guesses. If it weren't, none of it could be vouched for.
-  List.filled(seen.patches.size, true)
 }
 
 // A scar takes in the patches next to it, since one that's partly hidden may still read right.

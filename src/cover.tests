@@ -1,7 +1,8 @@
 import ./basement
 import ./frame { Span }
+import ./label
 import ./layout { Layout }
-import ./samples { printed }
+import ./samples { guesses_for, printed }
 
 const chosen = Layout { side: 16, protection: :extreme }
 const span = Span { start: 0.0, end: 224.0 }
@@ -10,7 +11,7 @@ const span = Span { start: 0.0, end: 224.0 }
 fn smudged(turns: Size, places: [(Size, Size)]) -> Find {
   var seen = label.encode("WH-1", chosen).turned(turns)
   for (row, column) in places { seen.patches[row * 16 + column] = patch.unknown }
-  reading = label.decode(seen, placing.guesses_in(seen)) else panic("it's within its allowance")
+  reading = label.decode(seen, guesses_for(seen)) else panic("it's within its allowance")
   Find { reading, seen, pose: pose.straight(16, span, span) }
 }
 

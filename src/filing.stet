@@ -4,7 +4,6 @@
 // and a label at the end of its allowance can't spare one. Any such patch is touched up.
 import parallel
 import ./census
-import ./label
 import ./lattice
 import ./message { LabelText }
 import ./patch { Pattern }
@@ -25,11 +24,9 @@ pub spec fn reads_as(made: Straightened, text: Str) -> Bool {
 pub fn picture_of<P: Photo>(image: P, found: Find) -> Straightened? {
   claim if succeeds and result is some(made) { reads_as(made, found.reading.text) }
 
-  guess = try placing.guesses_in(found.seen)
-    .first_where(guess => label.decode(found.seen, [guess])?.text == found.reading.text)
-  if found.reading.text.size > guess.layout.capacity() { return none }
-  (seen, printed) = (found.seen.turned(guess.turns), label.encode(found.reading.text, guess.layout))
-  var made = try straightened.of(image, exact_pose(image, found.pose).turned(guess.turns))
+  turns = found.reading.turns
+  (seen, printed) = (found.seen.turned(turns), found.reading.printed())
+  var made = try straightened.of(image, exact_pose(image, found.pose).turned(turns))
   if made.side != seen.side { return none }
 
   grays = parallel.filled_by(made.side, row => made.grays_in_row(u8(row)))

@@ -1,6 +1,7 @@
 import random
 import ./basement { Area, mounted, painted, photographed, rotated }
 import ./camera { Shot, snapshot }
+import ./label
 import ./layout { Layout }
 import ./note { Notes }
 import ./picture { Picture }

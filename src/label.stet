@@ -1,7 +1,7 @@
 // Turns text into a grid of patches, and a grid that may be damaged or turned back into text.
 import ./grid { Grid }
 import ./header { Guess }
-import ./layout { Layout, Side, block_fits }
+import ./layout { Layout, block_fits }
 import ./message { LabelText }
 import ./patch { Pattern }
 import ./reed_solomon
@@ -12,12 +12,20 @@ pub type PatchCount = Int where 0 <= it <= layout.max_side * layout.max_side
 
 pub data Reading {
   text: LabelText,
-  side: Side,
+  layout: Layout,
+  turns: Size,                  // the quarter turns clockwise that made the grid upright
   wrong_patches: PatchCount,    // These looked like a byte, but not the one that was printed.
   unknown_patches: PatchCount,  // These were smudged, or didn't look like any byte.
-}
+} where text.size <= layout.capacity()
 
 pub fn Reading.spoiled_patches(self) -> Size { @wrong_patches + @unknown_patches }
+
+// The label's patches as they were printed, upright.
+pub fn Reading.printed(self) -> Grid {
+  claim result.side == @layout.side
+
+  encode(@text, @layout)
+}
 
 pub fn encode(text: LabelText, layout: Layout) -> Grid {
   require text.size <= layout.capacity()
@@ -116,7 +124,7 @@ spec fn is_near_block(received: [u8?], check_size: Int, data: [u8]) -> Bool {
 pub fn decode(seen: Grid, guesses: [Guess]) -> Reading? {
   require guesses.all(guess => guess.layout.side == seen.side)
 
-  claim if result is some(sure) { bears(seen, sure.text) }
+  claim if result is some(sure) { bears(seen, sure.text) and sure.layout.side == seen.side }
 
   // A right guess gives the right text, unless a wrong one before it passes the checksum.
   claim every text: LabelText {
@@ -150,16 +158,18 @@ fn read_as(seen: Grid, guess: Guess) -> Reading? {
   require guess.layout.side == seen.side
 
   claim if result is some(sure) { bears_as(seen, guess, sure.text) }
+  claim if result is some(sure) { sure.layout == guess.layout and sure.turns == guess.turns }
   claim every text: LabelText {
     if is_right(guess, seen, text) { result?.text == text }
   }
 
-  read_upright(seen.turned(guess.turns), guess.layout)
+  read_upright(seen.turned(guess.turns), guess.layout, guess.turns)
 }
 
-fn read_upright(upright: Grid, layout: Layout) -> Reading? {
+fn read_upright(upright: Grid, layout: Layout, turns: Size) -> Reading? {
   require upright.side == layout.side
 
+  claim if result is some(sure) { sure.layout == layout and sure.turns == turns }
   claim if result is some(sure) {
     any bytes: List<u8> {
       is_near(upright, layout, layout.block_count(), bytes) and message.is_packing(bytes, sure.text)
@@ -175,7 +185,7 @@ fn read_upright(upright: Grid, layout: Layout) -> Reading? {
   }
 
   bytes = try repaired_message(upright, layout)
-  count_damage(upright, try message.unpack(bytes), layout)
+  count_damage(upright, try message.unpack(bytes), layout, turns)
 }
 
 fn repaired_message(upright: Grid, layout: Layout) -> List<u8>? {
@@ -237,12 +247,12 @@ pub fn repaired_block(patterns: [Pattern], places: [Size], layout: Layout) -> Li
   reed_solomon.repair(received, layout.check_size())
 }
 
-fn count_damage(upright: Grid, text: LabelText, layout: Layout) -> Reading {
+fn count_damage(upright: Grid, text: LabelText, layout: Layout, turns: Size) -> Reading {
   require upright.side == layout.side, text.size <= layout.capacity()
 
-  claim result.text == text
+  claim result.text == text and result.layout == layout and result.turns == turns
 
-  var reading = Reading { text, side: layout.side, wrong_patches: 0, unknown_patches: 0 }
+  var reading = Reading { text, layout, turns, wrong_patches: 0, unknown_patches: 0 }
   for at, printed in encode(text, layout).patches {
     if patch.to_byte(upright.patches[at]) is none {
       reading.unknown_patches += 1

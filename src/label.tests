@@ -13,8 +13,13 @@ test "an undamaged label reads the same in all four rotations" (text: LabelText)
   chosen = layout.smallest(text.size, each(layout.Protection.all)) else panic("it's too long")
   label = encode(text, chosen)
   for turns in 0..4 {
-    expect read_grid(label.turned(turns))
-      == Reading { text, side: chosen.side, wrong_patches: 0, unknown_patches: 0 }
+    expect read_grid(label.turned(turns)) == Reading {
+      text,
+      layout: chosen,
+      turns: (4 - turns) % 4,
+      wrong_patches: 0,
+      unknown_patches: 0,
+    }
   }
 }
 
@@ -47,7 +52,7 @@ test "twice the allowance is repaired if the patches are unknown" (seed: u32) {
   count = 2 * chosen.patch_allowance()
   for at in rng.sample(chosen.block(0), count) { label.patches[at] = patch.unknown }
   expect read_grid(label)
-    == Reading { text, side: chosen.side, wrong_patches: 0, unknown_patches: count }
+    == Reading { text, layout: chosen, turns: 0, wrong_patches: 0, unknown_patches: count }
 }
 
 test "a corner of the stated size is repaired, whatever shows through" (seed: u32) {
@@ -61,7 +66,7 @@ test "a corner of the stated size is repaired, whatever shows through" (seed: u3
   }
 
   expect read_grid(label)
-    == Reading { text, side: chosen.side, wrong_patches: size * size, unknown_patches: 0 }
+    == Reading { text, layout: chosen, turns: 0, wrong_patches: size * size, unknown_patches: 0 }
 }
 
 test "with any amount of damage, the result is the text or nothing" (seed: u32) {

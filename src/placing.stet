@@ -14,7 +14,15 @@ import ./projection { Point }
 import ./view { View }
 
 // A label that was read, and its patches as they were seen in that pose.
-pub data Find { reading: Reading, seen: Grid, pose: Pose }
+pub data Find { reading: Reading, seen: Grid, pose: Pose } where seen.side == reading.layout.side
+
+// Says of each patch that was seen whether it differs from what was printed.
+pub fn Find.which_are_spoiled(self) -> List<Bool> {
+  claim result.size == @seen.patches.size
+
+  printed = @reading.printed().turned(4 - @reading.turns % 4)
+  List.filled_by(@seen.patches.size, at => @seen.patches[at] != printed.patches[at])
+}
 
 // Whether a grid that was sampled from a view bears this text, with its checksum.
 pub spec fn was_seen(text: Str) -> Bool {
@@ -137,7 +145,7 @@ fn strongest(rises: Rises, gets_lighter: Bool) -> List<Line> {
 }
 
 // The ways to read a grid that its corners support.
-pub fn guesses_in(seen: Grid) -> List<Guess> {
+fn guesses_in(seen: Grid) -> List<Guess> {
   claim every guess in result { guess.layout.side == seen.side }
 
   guesses_for(Side.of(seen.side) else return [], (row, column) => seen.at(row, column))

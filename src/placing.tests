@@ -5,7 +5,7 @@ import ./crop { Region }
 import ./edges
 import ./fit
 import ./picture { Picture }
-import ./samples { heater, heater_layout, printed }
+import ./samples { Report, heater, heater_layout, printed, report_of }
 
 // Takes a picture of the label, and reads it on the lattice that grows from its middle.
 fn read_from_middle(sticker: Picture, roll: F64) -> Find? {
@@ -23,8 +23,8 @@ fn read_from_middle(sticker: Picture, roll: F64) -> Find? {
 test "a label is placed on its lattice by any three sides of its frame" {
   var sticker = printed(heater, heater_layout)
   paint(edit sticker, Area { x: 0, y: 0, width: drawing.border, height: 41 }, (_, _) => 255)
-  expect read_from_middle(sticker, each(20.0, 110.0, 200.0, 290.0))?.reading
-    == Reading { text: heater, side: 11, wrong_patches: 0, unknown_patches: 0 }
+  expect report_of(read_from_middle(sticker, each(20.0, 110.0, 200.0, 290.0))?.reading)
+    == Report { text: heater, layout: heater_layout }
 }
 
 test "a mirror image isn't read" {
@@ -43,8 +43,13 @@ test "a smudge with faint marks is unknown, and isn't guessed" {
   var sticker = printed(heater, heater_layout)
   area = Area { x: 4, y: 16, width: 33, height: 9 }
   paint(edit sticker, area, (x, _) => if x % 3 == 0 { 160 } else { 115 })
-  expect read_in_place(sticker)
-    == Reading { text: heater, side: 11, wrong_patches: 0, unknown_patches: 33 }
+  expect read_in_place(sticker) == Reading {
+    text: heater,
+    layout: heater_layout,
+    turns: 0,
+    wrong_patches: 0,
+    unknown_patches: 33,
+  }
 }
 
 test "dots that have only faded aren't counted as spoiled" {

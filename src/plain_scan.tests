@@ -49,8 +49,8 @@ pub fn find_label(image: Picture) -> Reading? {
 fn improved(image: Picture, take best: Reading, used: Outline, others: [Outline]) -> Reading {
   for outline in others {
     if best.spoiled_patches() == 0 { break }
-    if is_like(image, outline, used, best.side) { continue }
-    reading = read_label(image, outline, best.side) else continue
+    if is_like(image, outline, used, best.layout.side) { continue }
+    reading = read_label(image, outline, best.layout.side) else continue
     if reading.text == best.text and reading.spoiled_patches() < best.spoiled_patches() {
       best = reading
     }

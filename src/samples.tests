@@ -4,7 +4,7 @@ import ./census
 import ./drawing
 import ./grid { Grid }
 import ./header { Guess }
-import ./label
+import ./label { Reading }
 import ./layout { Layout, Protection }
 import ./message { LabelText }
 import ./patch
@@ -89,6 +89,19 @@ pub fn guesses_for(seen: Grid) -> List<Guess> {
 // The label that `read` would show, if it would show one.
 pub fn found_in(image: Picture) -> Find? {
   if census.count_labels(image) is :one(found) { found } else { none }
+}
+
+// A reading without its turn, which depends on the corner that a search happens to count from.
+pub data Report {
+  text: LabelText,
+  layout: Layout,
+  wrong_patches: Size = 0,
+  unknown_patches: Size = 0,
+}
+
+pub fn report_of(reading: Reading?) -> Report? {
+  Reading { text, layout, wrong_patches, unknown_patches, .. } = try reading
+  Report { text, layout, wrong_patches, unknown_patches }
 }
 
 // A picture of any size whose work is shared among some cores, as a large one's is.

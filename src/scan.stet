@@ -34,6 +34,7 @@ pub spec fn was_seen(text: Str) -> Bool {
 // A label that was read, its patches as they were seen, and where its printed edges are, which may
 // be off the photo.
 pub data Sighting { reading: Reading, seen: Grid, across: Span, down: Span }
+  where seen.side == reading.layout.side
 
 // What a pass over the whole photo shows: the average gray of each column and row, the outlines
 // that those suggest, and a label if one has been read.
@@ -99,11 +100,11 @@ pub fn make_attempt<P: Photo>(image: P, outlines: [Outline], attempt: Attempt) -
   improved(image, sighted(found, outlines[winner]), outlines[winner], outlines[winner + 1..])
 }
 
-data Decoded { reading: Reading, seen: Grid }
+data Decoded { reading: Reading, seen: Grid } where seen.side == reading.layout.side
 
 fn sighted(take found: Decoded, used: Outline) -> Sighting {
   Decoded { reading, seen } = take found
-  (across, down) = used.printed_edges(reading.side)
+  (across, down) = used.printed_edges(reading.layout.side)
   Sighting { reading, seen, across, down }
 }
 
@@ -170,8 +171,9 @@ fn improved<P: Photo>(image: P, take best: Sighting, used: Outline, others: [Out
 
   if best.reading.spoiled_patches() == 0 { return best }
 
-  outlines = others.filter(outline => not outline.is_like(used, best.reading.side))
-  var candidates = trial.candidates(image, outlines, best.reading.side, best.reading.side)
+  outlines = others.filter(outline => not outline.is_like(used, best.reading.layout.side))
+  var candidates =
+    trial.candidates(image, outlines, best.reading.layout.side, best.reading.layout.side)
   candidates.retain(candidate => spoiled_headers(candidate) < best.reading.spoiled_patches())
   prove are_candidates(candidates, image.width(), image.height(), outlines.size)
   thin_out(edit candidates, image)

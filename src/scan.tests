@@ -6,12 +6,13 @@ import ./message { LabelText }
 import ./picture { Picture }
 import ./plain_scan
 import ./samples {
-  SharedPicture, drawn, heater, heater_layout, is_in_corner, printed, random_label, worn_out,
+  Report, SharedPicture, drawn, heater, heater_layout, is_in_corner, printed, random_label,
+  report_of, worn_out,
 }
 
 // Every picture in these tests is also read by the plain version, and on several cores, and all
 // three have to agree.
-fn checked_first_reading(image: Picture) -> Reading? {
+fn checked_reading(image: Picture) -> Reading? {
   reading = find_label(image).sighting?.reading
   expect reading == plain_scan.find_label(image)
   expect reading
@@ -20,17 +21,18 @@ fn checked_first_reading(image: Picture) -> Reading? {
 }
 
 // Nor may looking for other labels change what's found in a picture of one.
-fn checked_reading(image: Picture) -> Reading? {
-  reading = checked_first_reading(image)
+fn checked_report(image: Picture) -> Report? {
+  report = report_of(checked_reading(image))
   count = census.count_labels(image)
   expect count is not :several
-  if reading is some(sure) { expect count is :one(shown) and shown.reading == sure }
-  reading
+  if report is not none {
+    expect count is :one(shown) and report_of(shown.reading) == report
+  }
+
+  report
 }
 
-fn undamaged(text: LabelText, chosen: Layout) -> Reading {
-  Reading { text, side: chosen.side, wrong_patches: 0, unknown_patches: 0 }
-}
+fn undamaged(text: LabelText, chosen: Layout) -> Report { Report { text, layout: chosen } }
 
 test "an undamaged label reads the same in all four rotations, at any scale" (seed: u32) {
   var rng = random.new(seed)
@@ -38,14 +40,14 @@ test "an undamaged label reads the same in all four rotations, at any scale" (se
   small = printed(text, chosen)
   stretched = resized(small, 2 * small.width + rng.below(50), 2 * small.width + rng.below(50))
   for turns in 0..4 {
-    expect checked_reading(rotated(small, turns)) == undamaged(text, chosen)
-    expect checked_reading(rotated(stretched, turns)) == undamaged(text, chosen)
+    expect checked_report(rotated(small, turns)) == undamaged(text, chosen)
+    expect checked_report(rotated(stretched, turns)) == undamaged(text, chosen)
   }
 }
 
 test "fading, uneven light, blur and noise cost nothing" (seed: u32) {
   var rng = random.new(seed)
-  expect checked_reading(photographed(printed(heater, heater_layout, 4), edit rng))
+  expect checked_report(photographed(printed(heater, heater_layout, 4), edit rng))
     == undamaged(heater, heater_layout)
 }
 
@@ -66,7 +68,7 @@ test "the allowance is repaired, even with the border and 12 header patches gone
     })
   }
 
-  expect checked_reading(rotated(image, rng.below(4)))?.text == text
+  expect checked_report(rotated(image, rng.below(4)))?.text == text
 }
 
 // The search gives up early on a grid with too many unknown patches, and this is the most it may
@@ -79,8 +81,7 @@ test "every block can lose its whole allowance at once, along with 12 header pat
   // It only gives up between two fetches, so the picture has to be too large for one.
   image = resized(small, 600, 600)
   unknown_patches = 12 + chosen.block_count() * 2 * chosen.patch_allowance()
-  expect checked_reading(image)
-    == Reading { text, side: chosen.side, wrong_patches: 0, unknown_patches }
+  expect checked_report(image) == Report { text, layout: chosen, unknown_patches }
 }
 
 test "a rust spot marks the patches under it as unknown, and costs no others" {
@@ -88,13 +89,13 @@ test "a rust spot marks the patches under it as unknown, and costs no others" {
   var image = printed(heater, heater_layout, 2), rng = random.new(1)
   paint(edit image, Area { x: 26, y: 20, width: 30, height: 36 }, (_, _) => u8(80 + rng.below(12)))
   expect heater_layout.patch_allowance() == 21
-  expect checked_reading(image)
-    == Reading { text: heater, side: 11, wrong_patches: 0, unknown_patches: 30 }
+  expect checked_report(image)
+    == Report { text: heater, layout: heater_layout, unknown_patches: 30 }
 }
 
 test "a picture of anything else has no label" (seed: u32, width: u8, height: u8) {
   var rng = random.new(seed)
-  expect checked_reading(painted(1 + Int(width), 1 + Int(height), (_, _) => 255 * rng.below(2)))
+  expect checked_report(painted(1 + Int(width), 1 + Int(height), (_, _) => 255 * rng.below(2)))
     is none
 }
 
@@ -102,8 +103,8 @@ test "a sliver of a label is only passed over if the plain version can't read it
   image = printed("7", Layout { side: 7, protection: :extreme })
   rows = each(1..=12)
   sliver = mounted(image, Area { x: 0, y: -2, width: image.width, height: rows }, 0)
-  reading = checked_reading(rotated(sliver, each(0..4)))
-  expect rows < 12 or reading?.text == "7"
+  report = checked_report(rotated(sliver, each(0..4)))
+  expect rows < 12 or report?.text == "7"
 }
 
 // Puts the label on a tank of any gray, with up to a third of its width around it on each side.
@@ -120,7 +121,7 @@ test "a label is found on any background, at any scale and in any rotation" (see
   small = printed(text, chosen)
   width = 3 * small.width + rng.below(small.width)
   image = photographed(on_tank(resized(small, width, width + rng.below(9)), edit rng), edit rng)
-  expect checked_reading(rotated(image, rng.below(4))) == undamaged(text, chosen)
+  expect checked_report(rotated(image, rng.below(4))) == undamaged(text, chosen)
 }
 
 test "a sighting says where the label is, whichever way it was found" {
@@ -139,7 +140,7 @@ test "a label is found at only two to three pixels to a dot" (seed: u32) {
   (text, chosen) = random_label(edit rng)
   small = printed(text, chosen)
   width = 2 * small.width + rng.below(small.width)
-  expect checked_reading(on_tank(resized(small, width, width), edit rng)) == undamaged(text, chosen)
+  expect checked_report(on_tank(resized(small, width, width), edit rng)) == undamaged(text, chosen)
 }
 
 test "a label is found if its margin is cropped, as far as the frame" {
@@ -147,7 +148,7 @@ test "a label is found if its margin is cropped, as far as the frame" {
   image = printed(heater, heater_layout, dot_pixels)
   for crop in 1..=2 * dot_pixels {
     area = Area { x: -crop, y: -crop, width: image.width - 2 * crop, height: image.height - crop }
-    expect checked_reading(mounted(image, area, 0)) == undamaged(heater, heater_layout)
+    expect checked_report(mounted(image, area, 0)) == undamaged(heater, heater_layout)
   }
 }
 
@@ -159,7 +160,7 @@ test "a label is found with its stated corner torn off, frame and all" (seed: u3
   behind = u8(rng.below(256))
   (x, y) = (rng.below(2) * (image.width - torn), rng.below(2) * (image.width - torn))
   paint(edit image, Area { x, y, width: torn, height: torn }, (_, _) => behind)
-  expect checked_reading(on_tank(image, edit rng))?.text == text
+  expect checked_report(on_tank(image, edit rng))?.text == text
 }
 
 test "a label is found with straight scratches through it, light or dark" (seed: u32) {
@@ -171,7 +172,7 @@ test "a label is found with straight scratches through it, light or dark" (seed:
     paint(edit image, Area { x: at, y: 0, width: 2, height: image.height }, (_, _) => gray)
   }
 
-  expect checked_reading(on_tank(image, edit rng))?.text == heater
+  expect checked_report(on_tank(image, edit rng))?.text == heater
 }
 
 fn check_lost_frame_side(seed: u32) {
@@ -180,7 +181,7 @@ fn check_lost_frame_side(seed: u32) {
   var image = printed(text, chosen, 3)
   gray = u8(rng.below(256))
   paint(edit image, Area { x: 0, y: 0, width: 3 * 4, height: image.height }, (_, _) => gray)
-  expect checked_reading(on_tank(rotated(image, rng.below(4)), edit rng))?.text == text
+  expect checked_report(on_tank(rotated(image, rng.below(4)), edit rng))?.text == text
 }
 
 test "a label is found with one side of its frame scraped off or rusted over" (seed: u32) {
@@ -213,20 +214,20 @@ fn surrounded(image: Picture, pixels: Int, tank: Int) -> Picture {
 test "a label is found with rust all over its margin" {
   var image = printed(heater, heater_layout, 4)
   soil_edges(edit image, 2 * 4, each(u8(30), u8(110)))
-  expect checked_reading(surrounded(image, 20, each(30, 255))) == undamaged(heater, heater_layout)
+  expect checked_report(surrounded(image, 20, each(30, 255))) == undamaged(heater, heater_layout)
 }
 
 test "a label that has lost a side is found if it's cropped to its frame" {
   var image = printed(heater, heater_layout, 4)
   lose_left_side(edit image, 4, 255)
-  expect checked_reading(surrounded(image, -2 * 4, 0)) == undamaged(heater, heater_layout)
+  expect checked_report(surrounded(image, -2 * 4, 0)) == undamaged(heater, heater_layout)
 }
 
 test "a label that has lost a side is found with a line of dirt around its edge" {
   var image = printed(heater, heater_layout, 4)
   lose_left_side(edit image, 4, 255)
   soil_edges(edit image, 4, 0)
-  expect checked_reading(surrounded(image, 20, 255)) == undamaged(heater, heater_layout)
+  expect checked_report(surrounded(image, 20, 255)) == undamaged(heater, heater_layout)
 }
 
 test "the whole allowance is repaired with three sides, whatever is outside the frame" (seed: u32) {
@@ -244,13 +245,13 @@ test "the whole allowance is repaired with three sides, whatever is outside the 
     List.filled_by(4, _ => rng.below(1 << rng.below(7)) - 2 * 3) else never
   (width, height) = (left + image.width + right, top + image.height + bottom)
   image = mounted(image, Area { x: left, y: top, width, height }, rng.below(256))
-  expect checked_reading(rotated(image, rng.below(4)))?.text == text
+  expect checked_report(rotated(image, rng.below(4)))?.text == text
 }
 
 test "rust over one side of the frame isn't reported as damage to the patches" {
   var image = printed(heater, heater_layout, 4)
   paint(edit image, Area { x: 4, y: 0, width: 2 * 4, height: image.height }, (_, _) => 0)
-  expect checked_reading(surrounded(image, 20, 255)) == undamaged(heater, heater_layout)
+  expect checked_report(surrounded(image, 20, 255)) == undamaged(heater, heater_layout)
 }
 
 test "a scrape is never said to have spoiled more patches than it touches" (seed: u32) {
@@ -268,9 +269,9 @@ test "a scrape is never said to have spoiled more patches than it touches" (seed
   paint(edit image, area, (_, _) => gray)
 
   touched = patches_under(x, x + width, chosen.side) * patches_under(y, dots, chosen.side)
-  reading = checked_reading(on_tank(rotated(image, rng.below(4)), edit rng))
-  expect reading?.text == text or (reading is none and touched > chosen.patch_allowance())
-  expect (reading?.spoiled_patches() else 0) <= touched
+  report = checked_report(on_tank(rotated(image, rng.below(4)), edit rng))
+  expect report?.text == text or (report is none and touched > chosen.patch_allowance())
+  if report is some(sure) { expect sure.wrong_patches + sure.unknown_patches <= touched }
 }
 
 // How many of a label's columns, or rows, of patches have a dot in this range.
@@ -299,7 +300,7 @@ fn check_any_damage(seed: u32) {
   var rng = random.new(seed)
   chosen = Layout { side: 7 + rng.below(30), protection: layout.Protection.all[rng.below(4)] }
   image = battered(chosen, 1 + rng.below(2), edit rng)
-  _ = checked_reading(if rng.chance(0.8) { on_tank(image, edit rng) } else { image })
+  _ = checked_report(if rng.chance(0.8) { on_tank(image, edit rng) } else { image })
 }
 
 test "any damage gives the plain version's answer, down to the counts" (seed: u32) {
@@ -319,7 +320,7 @@ test "of two labels, it stops at the one that the plain version does" (seed: u32
     paint(edit image, area, (at_x, at_y) => each_label.pixels[(at_y - y) * width + at_x - x])
   }
 
-  _ = checked_first_reading(image)
+  _ = checked_reading(image)
 }
 
 test "a sighting isn't of one label's place and another's text" {
