@@ -19,14 +19,14 @@ import ./lattice
 import ./layout
 import ./message { LabelText }
 import ./photo { Photo }
-import ./placing { Find }
+import ./find { Find }
+import ./placing
 import ./pose
 import ./profile { Pattern }
 import ./ruling
-import ./scan { Attempt, Sighting, Survey }
+import ./scan { Attempt, Survey }
 import ./trial { Outline }
 import ./view
-import ./window { Range }
 
 // Labels that have the same text count as one.
 pub type Count = no_label | one(Find) | several
@@ -71,7 +71,7 @@ spec fn Count.includes(self, text: LabelText) -> Bool {
 // Whether it has taken in all that the straight and the crooked search of the whole photo found.
 spec fn Count.includes_first_finds(self) -> Bool {
   (every scan.find_label returned first {
-    if first.sighting is some(seen) { @includes(seen.reading.text) }
+    if first.found is some(seen) { @includes(seen.reading.text) }
   })
     and (every crooked.find_labels returned finds {
       every found in finds { @includes(found.reading.text) }
@@ -135,10 +135,7 @@ fn count_at_large<P: Photo>(image: P, edit unexplained: Glance) -> Count {
 
   // Each search is slowest on the other's labels, so the likelier one goes first.
   whole = if unexplained.has_upright_edge() { some(scan.find_label(image)) } else { none }
-  if whole?.sighting is some(first) {
-    found = find_of(first, Region.of_all(image))
-    if is_settled(image, found) { unexplained.erase(found) }
-  }
+  if whole?.found is some(first) and is_settled(image, first) { unexplained.erase(first) }
 
   finds = crooked.find_labels(image, edit unexplained)
   if finds.any(found => found.reading.text != finds[0].reading.text) { return :several }
@@ -146,10 +143,10 @@ fn count_at_large<P: Photo>(image: P, edit unexplained: Glance) -> Count {
   // A straight label's repair report always comes from the straight search. If there's no sign of
   // one, that only looks around the crooked labels, for one that's too faint for the glance.
   are_crooked = not finds.is_empty() and finds.all(found => found.pose.is_clearly_crooked())
-  is_all_crooked = whole?.sighting is none and are_crooked and unexplained.is_plain()
+  is_all_crooked = whole?.found is none and are_crooked and unexplained.is_plain()
 
   askew = finds.filter(found => not found.pose.is_straight())
-  places = askew.map(found => view.region_of(image, found.pose, 0.0))
+  places = askew.map(found => found.bounds)
   survey = whole else if is_all_crooked { scan.survey(image) } else { scan.find_label(image) }
   plan = first_plan(image, survey, places, is_all_crooked)
   straight = count_straight(image, survey, plan, edit unexplained)
@@ -202,8 +199,8 @@ fn truest(shown: Find, askew: [Find]) -> Find {
 fn first_plan<P: Photo>(image: P, whole: Survey, others: [Region], is_all_crooked: Bool) -> Agenda {
   everything = Region.of_all(image)
   var plan = Agenda(everything, others)
-  if whole.sighting is some(first) {
-    plan.exclude(place_of(first, everything))
+  if whole.found is some(first) {
+    plan.exclude(first.bounds)
   } else if not is_all_crooked {
     // In a large photo, this leaves no effort for long shots.
     for _ in 0..failed_search_passes { plan.spend_on_pass(everything) }
@@ -223,11 +220,11 @@ fn count_straight<P: Photo>(
   edit unexplained: Glance,
 ) -> Count {
   claim if succeeds and result is :one(sure) {
-    scan.was_seen(sure.reading.text) or whole.sighting?.reading.text == sure.reading.text
+    scan.was_seen(sure.reading.text) or whole.found?.reading.text == sure.reading.text
   }
 
   // No text is shown if another was found.
-  claim if succeeds and result is :no_label { whole.sighting is none }
+  claim if succeeds and result is :no_label { whole.found is none }
   claim if succeeds and result is not :several {
     every take_turn returned later {
       if later is some(seen) {
@@ -236,24 +233,23 @@ fn count_straight<P: Photo>(
     }
   }
 
-  claim if succeeds and result is :one(sure) and whole.sighting is some(first) {
+  claim if succeeds and result is :one(sure) and whole.found is some(first) {
     sure.reading == first.reading
   }
 
   claim if succeeds and result is :several {
     any a: LabelText {
       any b: LabelText {
-        a != b and (scan.was_seen(a) or whole.sighting?.reading.text == a) and scan.was_seen(b)
+        a != b and (scan.was_seen(a) or whole.found?.reading.text == a) and scan.was_seen(b)
       }
     }
   }
 
-  everything = Region.of_all(image)
-  var shown = whole.sighting.map(first => find_of(first, everything))
+  var shown = whole.found
   if shown is some(first) { unexplained.erase(first) }
   while plan.next_job() is some(job) {
     invariant if shown is some(sure) {
-      scan.was_seen(sure.reading.text) or whole.sighting?.reading.text == sure.reading.text
+      scan.was_seen(sure.reading.text) or whole.found?.reading.text == sure.reading.text
     }
 
     invariant every take_turn returned later {
@@ -261,19 +257,19 @@ fn count_straight<P: Photo>(
     }
 
     if not may_have_label(whole, job.region) { continue }
-    sighting = take_turn(image, job, edit plan) else continue
-    plan.exclude(place_of(sighting, job.region))
-    unexplained.erase(find_of(sighting, job.region))
+    found = take_turn(image, job, edit plan) else continue
+    plan.exclude(found.bounds)
+    unexplained.erase(found)
     match shown {
-      some(first) => if sighting.reading.text != first.reading.text { return :several }
-      none => shown = find_of(sighting, job.region)
+      some(first) => if found.reading.text != first.reading.text { return :several }
+      none => shown = found
     }
   }
 
   if shown is some(only) { :one(only) } else { :no_label }
 }
 
-fn take_turn<P: Photo>(image: P, job: Job, edit plan: Agenda) -> Sighting? {
+fn take_turn<P: Photo>(image: P, job: Job, edit plan: Agenda) -> Find? {
   claim if succeeds and result is some(sure) { scan.was_seen(sure.reading.text) }
 
   part = try crop.of(image, job.region)
@@ -283,7 +279,7 @@ fn take_turn<P: Photo>(image: P, job: Job, edit plan: Agenda) -> Sighting? {
 
   plan.spend_on_pass(job.region)
   seen = scan.survey(part)
-  if seen.sighting is not none { return seen.sighting }
+  if seen.found is not none { return seen.found }
   if not may_have_label(seen, Region.of_all(part)) { return none }
   (across, down) = try profile.patterns(seen.column_grays, seen.row_grays)
   cut(job, (across, down), edit plan)
@@ -300,7 +296,7 @@ fn look_closely<P: Photo>(image: P, unexplained: Glance) -> Find? {
   regions = unexplained.islands().map(island => with_margin(image, island))
   var plan = Agenda.brief(Region.of_all(image), regions, unexplained.is_plain())
   while plan.next_job() is some(job) {
-    sighting = match job.untried {
+    attempt = match job.untried {
       some(outlines) => try_outlines(image, job, outlines, close_outlines, edit plan)
       none => {
         plan.spend_on_pass(job.region)
@@ -309,8 +305,7 @@ fn look_closely<P: Photo>(image: P, unexplained: Glance) -> Find? {
       }
     }
 
-    found = find_of(sighting else continue, Region.of_all(image))
-    if not unexplained.knows(found.pose) { return found }
+    if attempt is some(found) and not unexplained.knows(found.pose) { return found }
   }
 
   none
@@ -325,8 +320,8 @@ fn new_outlines<P: Photo>(image: P, region: Region, unexplained: Glance) -> List
   scan.outlines_in(column_grays, row_grays)
     .map(outline => Outline {
       ..outline,
-      across: shifted(outline.across, region.columns),
-      down: shifted(outline.down, region.rows),
+      across: outline.across.shifted(F64(region.columns.start)),
+      down: outline.down.shifted(F64(region.rows.start)),
     })
     .filter(outline => {
       place = pose.straight(layout.min_side, outline.across, outline.down)
@@ -357,7 +352,7 @@ fn with_margin<P: Photo>(image: P, island: Region) -> Region {
 fn uncluttered<P: Photo>(image: P, shown: Find) -> Count {
   claim if succeeds {
     result.includes(shown.reading.text) and every scan.find_label returned again {
-      if again.sighting is some(seen) { result.includes(seen.reading.text) }
+      if again.found is some(seen) { result.includes(seen.reading.text) }
     }
   }
 
@@ -368,10 +363,10 @@ fn uncluttered<P: Photo>(image: P, shown: Find) -> Count {
   if shown.reading.spoiled_patches() == 0 or not shown.pose.is_straight() { return :one(shown) }
   region = view.region_of(image, shown.pose, 3.0 * shown.pose.dot_pixels())
   part = crop.of(image, region) else return :one(shown)
-  again = scan.find_label(part).sighting else return :one(shown)
+  again = scan.find_label(part).found else return :one(shown)
   if again.reading.text != shown.reading.text { return :several }
   is_better = again.reading.spoiled_patches() < shown.reading.spoiled_patches()
-  :one(if is_better { find_of(again, region) } else { shown })
+  :one(if is_better { again } else { shown })
 }
 
 // Tries the first few outlines, and leaves the rest for another turn of this job.
@@ -381,7 +376,7 @@ fn try_outlines<P: Photo>(
   outlines: [Outline],
   count: Size,
   edit plan: Agenda,
-) -> Sighting? {
+) -> Find? {
   require outlines.size <= trial.max_outlines
 
   claim if succeeds and result is some(sure) { scan.was_seen(sure.reading.text) }
@@ -414,7 +409,7 @@ fn cut(job: Job, patterns: (Pattern, Pattern), edit plan: Agenda) {
     Span { start: 0.0, end: lane.span.end },
     Span { start: lane.span.start, end: F64(range.size()) },
   ] {
-    side = lines_under(span, range)
+    side = crop.lines_under(span, range)
     region = if is_across { Region { columns: side, rows } } else { Region { columns, rows: side } }
     plan.add(Job { region, is_long_shot })
   }
@@ -424,28 +419,4 @@ fn cut(job: Job, patterns: (Pattern, Pattern), edit plan: Agenda) {
 fn may_have_label(seen: Survey, region: Region) -> Bool {
   profile.has_line(seen.column_grays, region.columns)
     and profile.has_line(seen.row_grays, region.rows)
-}
-
-fn find_of(sighting: Sighting, region: Region) -> Find {
-  across = shifted(sighting.across, region.columns)
-  place = pose.straight(sighting.reading.layout.side, across, shifted(sighting.down, region.rows))
-  Find { reading: sighting.reading, seen: sighting.seen, pose: place }
-}
-
-fn shifted(span: Span, within: Range) -> Span {
-  Span { start: span.start + F64(within.start), end: span.end + F64(within.start) }
-}
-
-// Where a label is in the photo, if it was seen in a crop of this region.
-fn place_of(sighting: Sighting, region: Region) -> Region {
-  Region {
-    columns: lines_under(sighting.across, region.columns),
-    rows: lines_under(sighting.down, region.rows),
-  }
-}
-
-fn lines_under(span: Span, within: Range) -> Range {
-  start = span.start.floor().to_int_clamped(0, within.size())
-  end = span.end.ceil().to_int_clamped(start, within.size())
-  Range { start: within.start + start, end: within.start + end }
 }

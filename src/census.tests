@@ -81,9 +81,7 @@ fn tank_with(texts: [LabelText], edit rng: random.Rng) -> (Picture, List<LabelTe
     var alone = copy bare
     stick(edit alone, each.image, each.x - left, each.y - top)
     stick(edit together, each.image, each.x - left, each.y - top)
-    if scan.find_label(alone).sighting?.reading is some(reading) {
-      readable.push_unique(reading.text)
-    }
+    if scan.find_label(alone).found?.reading is some(reading) { readable.push_unique(reading.text) }
   }
 
   (together, readable)
@@ -116,11 +114,11 @@ test "labels are noticed when larger, ruined ones hide their frames" {
   stick(edit image, ruined, 2, 2)
   stick(edit image, ruined, 270, 200)
   stick(edit image, printed("WH-1", small_layout, 2), 130, 130)
-  expect scan.find_label(image).sighting is none
+  expect scan.find_label(image).found is none
   expect count_labels(image) is :one(shown) and shown.reading.text == "WH-1"
 
   stick(edit image, printed("WH-2", small_layout, 2), 200, 130)
-  expect scan.find_label(image).sighting is none
+  expect scan.find_label(image).found is none
   expect count_labels(image) is :several
 }
 
@@ -345,7 +343,7 @@ test "an exactly straight label keeps the straight search's report, whatever sho
   )
   image = photographed(rotated(image, rng.below(4)), edit rng)
   expect report_of(found_in(image)?.reading) is some(report)
-    and report == report_of(scan.find_label(image).sighting?.reading)
+    and report == report_of(scan.find_label(image).found?.reading)
 }
 
 test "a label of 9 by 9 patches shows no wear on the round tanks that README.md gives" (seed: u32) {

@@ -6,7 +6,7 @@ import ./drawing
 import ./grid { GridSide }
 import ./patch
 import ./photo { Photo }
-import ./placing { Find }
+import ./find { Find }
 import ./pose { Pose }
 import ./projection { Point, Projection }
 import ./view

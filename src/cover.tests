@@ -3,16 +3,18 @@ import ./frame { Span }
 import ./label
 import ./layout { Layout }
 import ./samples { guesses_for, printed }
+import ./window { Range }
 
 const chosen = Layout { side: 16, protection: :extreme }
 const span = Span { start: 0.0, end: 224.0 }
+const lines = Range { start: 0, end: 224 }
 
 // A label at four pixels to a dot, in which these rows and columns of patches are smudged.
 fn smudged(turns: Size, places: [(Size, Size)]) -> Find {
   var seen = label.encode("WH-1", chosen).turned(turns)
   for (row, column) in places { seen.patches[row * 16 + column] = patch.unknown }
   reading = label.decode(seen, guesses_for(seen)) else panic("it's within its allowance")
-  Find { reading, seen, pose: pose.straight(16, span, span) }
+  find.straight(reading, seen, (span, span), Region { columns: lines, rows: lines })
 }
 
 fn middle_of(row: Int, column: Int) -> Point {

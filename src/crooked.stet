@@ -3,11 +3,12 @@
 import ./cover
 import ./crop { Region }
 import ./edges
+import ./find { Find }
 import ./fit
 import ./glance { Glance, Seed }
 import ./photo { Photo }
 import ./picture { Extent }
-import ./placing { Find, Progress }
+import ./placing { Progress }
 import ./projection { Point }
 import ./ruling { Mesh }
 import ./view { View }

@@ -1,4 +1,5 @@
 // A rectangle of a photo, which can be searched as if the photo had been cropped to it.
+import ./frame { Span }
 import ./photo { CoreCount, Photo }
 import ./picture { Extent }
 import ./window { Range }
@@ -37,6 +38,17 @@ fn spanning(one: Range, other: Range) -> Range {
   Range { start: min(one.start, other.start), end: max(one.end, other.end) }
 }
 
+// The part of it that's under these spans, which are measured from its own corner.
+pub fn Region.under(self, across: Span, down: Span) -> Region {
+  Region { columns: lines_under(across, @columns), rows: lines_under(down, @rows) }
+}
+
+pub fn lines_under(span: Span, within: Range) -> Range {
+  start = span.start.floor().to_int_clamped(0, within.size())
+  end = span.end.ceil().to_int_clamped(start, within.size())
+  Range { start: within.start + start, end: within.start + end }
+}
+
 // Returns its parts that are left of the hole, right of it, above it and below it. They overlap at
 // the corners, so any rectangle in it that misses the hole is whole in one of them.
 pub fn Region.around(self, hole: Region) -> List<Region> {
@@ -67,6 +79,7 @@ pub fn of<P: Photo>(image: P, region: Region) -> Crop<P>? {
 pub Crop<P: Photo> is Photo {
   fn width(self) -> Extent { @region.columns.size() }
   fn height(self) -> Extent { @region.rows.size() }
+  fn original_region(self) -> Region { @region }
 
   // If the photo has started other cores, they may as well help with any part of it.
   fn core_count(self) -> CoreCount { @image.core_count() }

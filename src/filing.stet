@@ -8,7 +8,7 @@ import ./lattice
 import ./message { LabelText }
 import ./patch { Pattern }
 import ./photo { Photo }
-import ./placing { Find }
+import ./find { Find }
 import ./pose { Pose }
 import ./ruling
 import ./scan
@@ -118,7 +118,7 @@ const max_searched_pixels = 16_000_000
 // a picture that's cropped to its label is read.
 fn text_in(made: Straightened) -> LabelText? {
   if made.width() * made.height() > max_searched_pixels {
-    return scan.survey(made).sighting?.reading.text
+    return scan.survey(made).found?.reading.text
   }
 
   if census.count_labels(made) is :one(found) { found.reading.text } else { none }

@@ -11,6 +11,10 @@
 // Two positions along one axis of a picture. Pixel n covers the positions from n to n + 1.
 pub data Span { start: F64, end: F64 }
 
+pub fn Span.shifted(self, distance: F64) -> Span {
+  Span { start: @start + distance, end: @end + distance }
+}
+
 // Which part of its lines a frame is measured between. The middles are the more exact.
 pub type Gauge = middles | inner_edges
 

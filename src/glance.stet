@@ -6,7 +6,7 @@ import ./islands
 import ./edges { Tile, tile_size }
 import ./photo { Photo }
 import ./picture { Extent }
-import ./placing { Find }
+import ./find { Find }
 import ./pose { Pose }
 import ./projection { Point }
 import ./view { Halvings }

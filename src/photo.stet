@@ -1,6 +1,7 @@
 // A picture whose pixels are fetched when they're needed, so that it doesn't have to be in memory.
 import cores
 import io
+import ./crop { Region }
 import ./picture { Extent, Picture }
 
 pub type CoreCount = Int where 1 <= it <= max_cores
@@ -25,6 +26,9 @@ pub trait Photo {
 
   height(self) -> Extent
     claim @width() * result <= 1 << 56
+
+  // Where it lies in the photo that it was cropped from, or all of it if it isn't a crop.
+  original_region(self) -> Region { Region.of_all(self) }
 
   // How many cores are worth sharing its work among.
   core_count(self) -> CoreCount

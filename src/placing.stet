@@ -3,26 +3,16 @@
 import ./cover { Cover }
 import ./dots { Patches, inset }
 import ./drawing
+import ./find { Find }
 import ./grid { Grid }
 import ./header { Guess }
-import ./label { Reading }
+import ./label
 import ./lattice { Lattice, Rises, max_reach }
 import ./layout { Side }
 import ./patch { Pattern }
 import ./pose { Pose }
 import ./projection { Point }
 import ./view { View }
-
-// A label that was read, and its patches as they were seen in that pose.
-pub data Find { reading: Reading, seen: Grid, pose: Pose } where seen.side == reading.layout.side
-
-// Says of each patch that was seen whether it differs from what was printed.
-pub fn Find.which_are_spoiled(self) -> List<Bool> {
-  claim result.size == @seen.patches.size
-
-  printed = @reading.printed().turned(4 - @reading.turns % 4)
-  List.filled_by(@seen.patches.size, at => @seen.patches[at] != printed.patches[at])
-}
 
 // Whether a grid that was sampled from a view bears this text, with its checksum.
 pub spec fn was_seen(text: Str) -> Bool {
@@ -179,7 +169,7 @@ fn read_at(fine: View, place: Pose) -> Find? {
       continue
     }
 
-    best = Find { reading, seen, pose: place }
+    best = Find { reading, seen, pose: place, bounds: fine.region_under(place) }
   }
 
   best

@@ -4,6 +4,7 @@ import ./camera { Shot, snapshot }
 import ./crop { Region }
 import ./edges
 import ./fit
+import ./label { Reading }
 import ./picture { Picture }
 import ./samples { Report, heater, heater_layout, printed, report_of }
 

@@ -10,7 +10,7 @@ import ./message { LabelText }
 import ./patch
 import ./photo { CoreCount, Photo }
 import ./picture { Extent, Picture, Zoom }
-import ./placing { Find }
+import ./find { Find }
 
 pub const heater: LabelText = "WH-204817\nInstalled 2024-03-18\nAnode rod due 2028"
 pub const heater_layout = Layout { side: 11, protection: :medium }

@@ -2,10 +2,10 @@
 // it, until one makes sense. The trials are sampled in batches, which doesn't change which one
 // wins.
 import ./drawing
+import ./find { Find }
 import ./frame { Frame, Span }
-import ./grid { Grid }
 import ./header
-import ./label { Reading }
+import ./label
 import ./layout { Side, max_side, min_side }
 import ./patch
 import ./photo { Photo }
@@ -31,43 +31,39 @@ pub spec fn was_seen(text: Str) -> Bool {
   any Candidate.grid returned some(seen) { label.bears(seen, text) }
 }
 
-// A label that was read, its patches as they were seen, and where its printed edges are, which may
-// be off the photo.
-pub data Sighting { reading: Reading, seen: Grid, across: Span, down: Span }
-  where seen.side == reading.layout.side
-
 // What a pass over the whole photo shows: the average gray of each column and row, the outlines
-// that those suggest, and a label if one has been read.
+// that those suggest, and a label if one has been read. In a crop, the outlines are measured from
+// its own corner, but the label is placed in the photo that it was cropped from.
 pub data Survey {
   column_grays: List<F64>,
   row_grays: List<F64>,
   outlines: List<Outline>,
-  sighting: Sighting?,
+  found: Find?,
 } where outlines.size <= trial.max_outlines
 
 // Stops at the first label that it can read.
 pub fn find_label<P: Photo>(image: P) -> Survey {
   // The claims below pass this up from `label.decode`.
-  claim if succeeds and result.sighting is some(sure) { was_seen(sure.reading.text) }
+  claim if succeeds and result.found is some(sure) { was_seen(sure.reading.text) }
 
   claim before Candidate.grid<P>(_, sampled, _) { identical(sampled, image) }
 
   if min(image.width(), image.height()) < min_extent {
-    return Survey { column_grays: [], row_grays: [], outlines: [], sighting: none }
+    return Survey { column_grays: [], row_grays: [], outlines: [], found: none }
   }
 
-  var found = survey(image)
-  for attempt in attempts(found.outlines.size) {
-    if found.sighting is not none { break }
-    found.sighting = make_attempt(image, found.outlines, attempt)
+  var seen = survey(image)
+  for attempt in attempts(seen.outlines.size) {
+    if seen.found is not none { break }
+    seen.found = make_attempt(image, seen.outlines, attempt)
   }
 
-  found
+  seen
 }
 
 // This only reads a label that the photo is cropped to. That needs no frame, which may be gone.
 pub fn survey<P: Photo>(image: P) -> Survey {
-  claim if succeeds and result.sighting is some(sure) { was_seen(sure.reading.text) }
+  claim if succeeds and result.found is some(sure) { was_seen(sure.reading.text) }
   claim before Candidate.grid<P>(_, sampled, _) { identical(sampled, image) }
 
   whole_picture = Outline {
@@ -79,15 +75,15 @@ pub fn survey<P: Photo>(image: P) -> Survey {
   (cropped, totals) = trial.survey(image, whole_picture)
   (column_grays, row_grays) = totals.averages()
   outlines = outlines_in(column_grays, row_grays)
-  sighting = match first_reading(image, cropped) {
-    some((found, _)) => improved(image, sighted(found, whole_picture), whole_picture, outlines)
+  found = match first_find(image, [whole_picture], cropped) {
+    some((first, _)) => improved(image, first, whole_picture, outlines)
     none => none
   }
 
-  Survey { column_grays, row_grays, outlines, sighting }
+  Survey { column_grays, row_grays, outlines, found }
 }
 
-pub fn make_attempt<P: Photo>(image: P, outlines: [Outline], attempt: Attempt) -> Sighting? {
+pub fn make_attempt<P: Photo>(image: P, outlines: [Outline], attempt: Attempt) -> Find? {
   require attempt.first <= attempt.end <= outlines.size <= trial.max_outlines
 
   claim if succeeds and result is some(sure) { was_seen(sure.reading.text) }
@@ -95,17 +91,9 @@ pub fn make_attempt<P: Photo>(image: P, outlines: [Outline], attempt: Attempt) -
 
   tried = outlines[attempt.first..attempt.end]
   candidates = trial.candidates(image, tried, attempt.smallest, attempt.largest)
-  (found, index) = try first_reading(image, candidates)
+  (found, index) = try first_find(image, tried, candidates)
   winner = attempt.first + index
-  improved(image, sighted(found, outlines[winner]), outlines[winner], outlines[winner + 1..])
-}
-
-data Decoded { reading: Reading, seen: Grid } where seen.side == reading.layout.side
-
-fn sighted(take found: Decoded, used: Outline) -> Sighting {
-  Decoded { reading, seen } = take found
-  (across, down) = used.printed_edges(reading.layout.side)
-  Sighting { reading, seen, across, down }
+  improved(image, found, outlines[winner], outlines[winner + 1..])
 }
 
 // Takes the average gray of each column, and of each row. The likeliest outlines come first.
@@ -139,23 +127,21 @@ fn attempts(outline_count: Size) -> List<Attempt> {
   all.filter(attempt => attempt.first < attempt.end)
 }
 
-// Returns the reading of the first candidate that has one, and the index of its outline.
-fn first_reading<P: Photo>(image: P, take candidates: List<Candidate>) -> (Decoded, Size)? {
-  proved require are_candidates(candidates, image.width(), image.height(), trial.max_outlines)
+// Returns the label of the first candidate that has one, and the index of its outline.
+fn first_find<P: Photo>(
+  image: P,
+  outlines: [Outline],
+  take candidates: List<Candidate>,
+) -> (Find, Size)? {
+  proved require are_candidates(candidates, image.width(), image.height(), outlines.size)
 
-  claim every count: Size {
-    if succeeds
-        and result is some((_, index))
-        and are_candidates(candidates, image.width(), image.height(), count) {
-      index < count
-    }
-  }
-
+  claim if succeeds and result is some((_, index)) { index < outlines.size }
   claim if succeeds and result is some((sure, _)) { was_seen(sure.reading.text) }
 
   thin_out(edit candidates, image)
   for candidate in candidates {
-    if read_label(image, candidate, none) is some(found) { return (found, candidate.outline) }
+    found = read_label(image, candidate, outlines[candidate.outline], none) else continue
+    return (found, candidate.outline)
   }
 
   none
@@ -164,29 +150,28 @@ fn first_reading<P: Photo>(image: P, take candidates: List<Candidate>) -> (Decod
 // A frame that's a little off can still be read, but shows damage that isn't there. So this returns
 // the first reading with the least damage, among `best` and those of its size in other outlines.
 // `best` was read in `used`, and there's nothing to gain from an outline that's all but the same.
-fn improved<P: Photo>(image: P, take best: Sighting, used: Outline, others: [Outline]) -> Sighting {
+fn improved<P: Photo>(image: P, take best: Find, used: Outline, others: [Outline]) -> Find {
   require others.size <= trial.max_outlines
 
   claim if succeeds { result.reading.text == old best.reading.text }
 
   if best.reading.spoiled_patches() == 0 { return best }
 
-  outlines = others.filter(outline => not outline.is_like(used, best.reading.layout.side))
-  var candidates =
-    trial.candidates(image, outlines, best.reading.layout.side, best.reading.layout.side)
+  side = best.reading.layout.side
+  outlines = others.filter(outline => not outline.is_like(used, side))
+  var candidates = trial.candidates(image, outlines, side, side)
   candidates.retain(candidate => spoiled_headers(candidate) < best.reading.spoiled_patches())
   prove are_candidates(candidates, image.width(), image.height(), outlines.size)
   thin_out(edit candidates, image)
   prove are_candidates(candidates, image.width(), image.height(), outlines.size)
   for candidate in candidates {
     if spoiled_headers(candidate) >= best.reading.spoiled_patches() { continue }
-    found = read_label(image, candidate, best.reading.spoiled_patches()) else continue
+    outline = outlines[candidate.outline]
+    found = read_label(image, candidate, outline, best.reading.spoiled_patches()) else continue
 
     // Another text is another label, which isn't where `used` says.
     if found.reading.text != best.reading.text { continue }
-    if found.reading.spoiled_patches() < best.reading.spoiled_patches() {
-      best = sighted(found, outlines[candidate.outline])
-    }
+    if found.reading.spoiled_patches() < best.reading.spoiled_patches() { best = found }
   }
 
   best
@@ -215,7 +200,7 @@ fn thin_out<P: Photo>(edit candidates: List<Candidate>, image: P) {
 }
 
 // It may return none in place of a reading with `to_beat` or more spoiled patches.
-fn read_label<P: Photo>(image: P, candidate: Candidate, to_beat: Size?) -> Decoded? {
+fn read_label<P: Photo>(image: P, candidate: Candidate, outline: Outline, to_beat: Size?) -> Find? {
   proved require candidate.suits(image.width(), image.height())
 
   claim if succeeds and result is some(sure) { was_seen(sure.reading.text) }
@@ -234,5 +219,6 @@ fn read_label<P: Photo>(image: P, candidate: Candidate, to_beat: Size?) -> Decod
   }
 
   seen = try candidate.grid(image, min(limit, to_beat else limit))
-  Decoded { reading: try label.decode(seen, candidate.guesses), seen }
+  reading = try label.decode(seen, candidate.guesses)
+  find.straight(reading, seen, outline.printed_edges(candidate.side), image.original_region())
 }

@@ -1,22 +1,25 @@
 import random
 import ./basement { Area, mounted, paint, painted, photographed, resized, rotated }
 import ./census
+import ./crop { Region }
+import ./label { Reading }
 import ./layout { Layout }
 import ./message { LabelText }
 import ./picture { Picture }
 import ./plain_scan
+import ./projection { Point }
 import ./samples {
   Report, SharedPicture, drawn, heater, heater_layout, is_in_corner, printed, random_label,
   report_of, worn_out,
 }
+import ./window { Range }
 
 // Every picture in these tests is also read by the plain version, and on several cores, and all
 // three have to agree.
 fn checked_reading(image: Picture) -> Reading? {
-  reading = find_label(image).sighting?.reading
+  reading = find_label(image).found?.reading
   expect reading == plain_scan.find_label(image)
-  expect reading
-    == find_label(SharedPicture { image, cores: 2 + image.width % 3 }).sighting?.reading
+  expect reading == find_label(SharedPicture { image, cores: 2 + image.width % 3 }).found?.reading
   reading
 }
 
@@ -124,15 +127,28 @@ test "a label is found on any background, at any scale and in any rotation" (see
   expect checked_report(rotated(image, rng.below(4))) == undamaged(text, chosen)
 }
 
-test "a sighting says where the label is, whichever way it was found" {
+test "a find says where the label is, whichever way it was found" {
   var image = printed(heater, heater_layout, 4)
   if each(false, true) { soil_edges(edit image, 2 * 4, 30) }
   tank = each(0, 20)
-  seen = find_label(surrounded(image, tank, 30)).sighting else panic("it's readable")
-  for span in [seen.across, seen.down] {
+  seen = find_label(surrounded(image, tank, 30)).found else panic("it's readable")
+  (across, down) = seen.pose.bounds()
+  for span in [across, down] {
     expect (span.start - F64(tank)).abs() < 0.5
     expect (span.end - F64(tank + image.width)).abs() < 0.5
   }
+}
+
+test "a label that's found in a crop is placed in the whole photo" {
+  image =
+    mounted(printed(heater, heater_layout, 2), Area { x: 60, y: 30, width: 200, height: 150 }, 200)
+  region = Region { columns: Range { start: 50, end: 140 }, rows: Range { start: 20, end: 130 } }
+  found = find_label(crop.of(image, region) else never).found else panic("it's readable")
+  expect found.pose.center().minus(Point { x: 101.0, y: 71.0 }).length() < 0.5
+
+  // The crop cuts off two pixels of the label's right margin.
+  expect found.bounds.columns == Range { start: 60, end: 140 }
+  expect found.bounds.rows == Range { start: 30, end: 112 }
 }
 
 test "a label is found at only two to three pixels to a dot" (seed: u32) {
@@ -323,15 +339,15 @@ test "of two labels, it stops at the one that the plain version does" (seed: u32
   _ = checked_reading(image)
 }
 
-test "a sighting isn't of one label's place and another's text" {
+test "a find isn't of one label's place and another's text" {
   var image = painted(170, 90, (_, _) => 200)
   var worn = printed("WH-1", heater_layout, 2)
   paint(edit worn, Area { x: 30, y: 30, width: 12, height: 12 }, (_, _) => 90)
   (worn_x, whole_x) = each((2, 86), (86, 2))
   basement.stick(edit image, worn, worn_x, 4)
   basement.stick(edit image, printed("WH-2", heater_layout, 2), whole_x, 4)
-  seen = find_label(image).sighting else panic("both are readable")
-  expect seen.across.start.round()
+  seen = find_label(image).found else panic("both are readable")
+  expect seen.pose.corners()[0].x.round()
     == F64(if seen.reading.text == "WH-1" { worn_x } else { whole_x })
 }
 

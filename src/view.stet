@@ -117,6 +117,12 @@ pub fn View.to_photo(self) -> Projection {
   projection.stretch(@scale, @scale, origin)
 }
 
+// The part of the view that a label lies on, in the photo's pixels.
+pub fn View.region_under(self, place: Pose) -> Region {
+  (across, down) = place.bounds()
+  @region.under(across.shifted(-F64(@region.columns.start)), down.shifted(-F64(@region.rows.start)))
+}
+
 // Whether this point of the photo is in the view.
 pub inline fn View.has(self, point: Point) -> Bool {
   F64(@region.columns.start) <= point.x <= F64(@region.columns.end)
