@@ -5,12 +5,13 @@ import ./crop { Region }
 import ./edges
 import ./find { Find }
 import ./fit
-import ./glance { Glance, Seed }
+import ./glance { Glance }
 import ./photo { Photo }
 import ./picture { Extent }
 import ./placing { Progress }
 import ./projection { Point }
 import ./ruling { Mesh }
+import ./seeding { Seed }
 import ./view { View }
 import ./lattice
 
@@ -43,7 +44,7 @@ pub fn find_labels<P: Photo>(image: P, edit unexplained: Glance) -> List<Find> {
     every found in result { placing.was_seen(found.reading.text) }
   }
 
-  var finds = List<Find>(), seeds = unexplained.seeds()
+  var finds = List<Find>(), seeds = seeding.all_in(unexplained)
   if seeds.is_empty() { return finds }
 
   views = all_views(image)
@@ -58,7 +59,8 @@ pub fn find_labels<P: Photo>(image: P, edit unexplained: Glance) -> List<Find> {
     search.progress.labels = copy unexplained.labels
     finds.push(found)
     if finds[0].reading.text != finds[finds.size - 1].reading.text { break }
-    (seeds, search.progress.effort_left) = (unexplained.seeds(), effort_for(image, unexplained))
+    (seeds, search.progress.effort_left) =
+      (seeding.all_in(unexplained), effort_for(image, unexplained))
   }
 
   finds
@@ -127,7 +129,10 @@ fn Search.next_label(edit self, views: [View], unexplained: Glance, seeds: [Seed
   quick = seeds.first_items(if unexplained.is_plain() { 0 } else { quick_seeds })
   if @first_among(views, quick) is some(found) { return found }
   if @progress.effort_left <= 0.0 { return none }
-  if @first_among(views, unexplained.leaders(seeds) + seeds) is some(found) { return found }
+  if @first_among(views, seeding.leaders(seeds, unexplained) + seeds) is some(found) {
+    return found
+  }
+
   @first_among(views, seeds, puts_off: false)
 }
 

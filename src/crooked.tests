@@ -83,7 +83,7 @@ test "a lattice that slips doesn't make a sound label look worn, wherever it sta
 
   image = snapshot(printed("7", Layout { side: 7, protection: :extreme }), shot, 60)
   views = all_views(image)
-  for seed in glance.of(image).seeds() {
+  for seed in seeding.all_in(glance.of(image)) {
     progress = Progress { labels: [], effort_left: min_patience }
     var search = Search(progress, image.width)
     expect (search.first_among(views, [seed])?.reading.spoiled_patches() else 0) == 0

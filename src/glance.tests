@@ -4,17 +4,12 @@ import ./camera { Shot, snapshot }
 import ./frame { Span }
 import ./pose
 import ./layout { Layout }
-import ./picture { Picture }
-import ./samples { heater, heater_layout, printed }
-
-fn heater_photo(dot_pixels: F64, roll: F64) -> Picture {
-  snapshot(printed(heater, heater_layout), Shot { width: 41.0 * dot_pixels, roll }, 150)
-}
+import ./samples { heater, heater_photo, printed }
 
 test "a tank is plain despite uneven light and noise" (seed: u32) {
   var rng = random.new(seed)
   seen = of(photographed(painted(200, 150, (_, _) => 230), edit rng))
-  expect seen.is_plain() and seen.seeds().is_empty() and not seen.has_upright_edge()
+  expect seen.is_plain() and not seen.has_edges() and not seen.has_upright_edge()
   expect seen.islands().is_empty()
 }
 
@@ -30,25 +25,6 @@ test "a photo is plain once its label is erased, and not if that's in the wrong 
 test "only a straight label has an upright edge" {
   roll = each(0.0, 90.0, 10.0, 45.0)
   expect of(heater_photo(10.0, roll)).has_upright_edge() == (roll == 0.0 or roll == 90.0)
-}
-
-test "the first seeds are within a tile of the label, and some are at a size that suits its dots" {
-  dot_pixels = each(3.0, 7.0, 16.0)
-  image = heater_photo(dot_pixels, 30.0)
-  first = copy of(image).seeds().first_items(8)
-  middle = Point { x: F64(image.width) / 2.0, y: F64(image.width) / 2.0 }
-  for seed in first {
-    scale = F64(1 << seed.halvings)
-    expect seed.tile.center().times(scale).minus(middle).length()
-      < 29.0 * dot_pixels + F64(tile_size) * scale
-  }
-
-  expect first.any(seed => 2.4 < dot_pixels / F64(1 << seed.halvings) < 7.6)
-}
-
-test "a picture that's too thin for a label has no seeds" {
-  (width, height) = each((1, 300), (300, 1), (47, 300), (300, 47))
-  expect of(painted(width, height, (x, y) => (x / 8 + y / 8) % 2 * 255)).seeds().is_empty()
 }
 
 test "a straight label has an upright edge even if it has lost a side, and a corner of the side across from it" {

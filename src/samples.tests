@@ -1,5 +1,6 @@
 // Labels for the tests of several modules.
 import random
+import ./camera { Shot, snapshot }
 import ./census
 import ./drawing
 import ./grid { Grid }
@@ -76,6 +77,11 @@ pub fn drawn(patches: Grid, dot_pixels: Zoom = 1) -> Picture {
 // A new label's picture.
 pub fn printed(text: LabelText, layout: Layout, dot_pixels: Zoom = 1) -> Picture {
   drawn(label.encode(text, layout), dot_pixels)
+}
+
+// The heater's label on a plain tank, seen square on.
+pub fn heater_photo(dot_pixels: F64, roll: F64) -> Picture {
+  snapshot(printed(heater, heater_layout), Shot { width: 41.0 * dot_pixels, roll }, 150)
 }
 
 pub fn guesses_for(seen: Grid) -> List<Guess> {
