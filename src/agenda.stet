@@ -2,6 +2,7 @@
 // take turns, so that a ruined label or some clutter can't use up the effort that a good one needs.
 import ./crop { Region }
 import ./layout { max_side, min_side }
+import ./ledger { Budget }
 import ./patch
 import ./trial { Outline }
 
@@ -45,11 +46,14 @@ pub fn Agenda.new(photo: Region, crooked_labels: [Region] = []) -> Agenda {
   }
 }
 
-// An agenda of just these regions, which gets a third of the usual effort. On a plain tank it gets
-// a tenth, since they're most likely a lone label's wear.
-pub fn Agenda.brief(photo: Region, regions: [Region], is_plain: Bool) -> Agenda {
+// An agenda of just these regions, which gets a small share of the usual effort.
+pub fn Agenda.brief(photo: Region, regions: [Region], budget: Budget) -> Agenda {
   var plan = Agenda(photo)
-  plan.effort_left /= if is_plain { 10 } else { 3 }
+  plan.effort_left /= match budget {
+    :full => 3
+    :reduced => 10
+  }
+
   for region in regions { plan.add(Job { region }) }
   plan
 }

@@ -14,9 +14,9 @@ import ./crooked
 import ./crop { Region }
 import ./edges
 import ./frame { Span }
-import ./glance { Glance }
 import ./lattice
 import ./layout
+import ./ledger { Ledger }
 import ./message { LabelText }
 import ./photo { Photo }
 import ./find { Find }
@@ -102,20 +102,20 @@ pub fn count_labels<P: Photo>(image: P) -> Count {
     }
   }
 
-  var unexplained = glance.of(image)
-  var count = count_at_large(image, edit unexplained)
+  var known = Ledger(image)
+  var count = count_at_large(image, edit known)
   while count is not :several {
     invariant count.is_seen(), count.includes_first_finds()
     invariant every look_closely returned later {
       if later is some(found) { count.includes(found.reading.text) }
     }
 
-    found = look_closely(image, unexplained) else break
-    unexplained.erase(found)
+    found = look_closely(image, known) else break
+    known.add(found)
     count = count.plus(found)
   }
 
-  if count is :one(shown) and not unexplained.is_plain() {
+  if count is :one(shown) and known.unexplained.has_edges_outside_scars() {
     uncluttered(image, shown)
   } else {
     count
@@ -130,26 +130,27 @@ fn Count.plus(take self, take found: Find) -> Count {
   }
 }
 
-fn count_at_large<P: Photo>(image: P, edit unexplained: Glance) -> Count {
+fn count_at_large<P: Photo>(image: P, edit known: Ledger) -> Count {
   claim if succeeds { result.is_seen() and result.includes_first_finds() }
 
   // Each search is slowest on the other's labels, so the likelier one goes first.
-  whole = if unexplained.has_upright_edge() { some(scan.find_label(image)) } else { none }
-  if whole?.found is some(first) and is_settled(image, first) { unexplained.erase(first) }
+  whole = if known.unexplained.has_upright_edge() { some(scan.find_label(image)) } else { none }
+  if whole?.found is some(first) and is_settled(image, first) { known.add(first) }
 
-  finds = crooked.find_labels(image, edit unexplained)
+  finds = crooked.find_labels(image, edit known)
   if finds.any(found => found.reading.text != finds[0].reading.text) { return :several }
 
   // A straight label's repair report always comes from the straight search. If there's no sign of
   // one, that only looks around the crooked labels, for one that's too faint for the glance.
   are_crooked = not finds.is_empty() and finds.all(found => found.pose.is_clearly_crooked())
-  is_all_crooked = whole?.found is none and are_crooked and unexplained.is_plain()
+  is_all_crooked =
+    whole?.found is none and are_crooked and not known.unexplained.has_edges_outside_scars()
 
   askew = finds.filter(found => not found.pose.is_straight())
   places = askew.map(found => found.bounds)
   survey = whole else if is_all_crooked { scan.survey(image) } else { scan.find_label(image) }
   plan = first_plan(image, survey, places, is_all_crooked)
-  straight = count_straight(image, survey, plan, edit unexplained)
+  straight = count_straight(image, survey, plan, edit known)
   other = finds.first() else return straight
   match take straight {
     :no_label => :one(other)
@@ -217,7 +218,7 @@ fn count_straight<P: Photo>(
   image: P,
   whole: Survey,
   take plan: Agenda,
-  edit unexplained: Glance,
+  edit known: Ledger,
 ) -> Count {
   claim if succeeds and result is :one(sure) {
     scan.was_seen(sure.reading.text) or whole.found?.reading.text == sure.reading.text
@@ -246,7 +247,7 @@ fn count_straight<P: Photo>(
   }
 
   var shown = whole.found
-  if shown is some(first) { unexplained.erase(first) }
+  if shown is some(first) { known.add(first) }
   while plan.next_job() is some(job) {
     invariant if shown is some(sure) {
       scan.was_seen(sure.reading.text) or whole.found?.reading.text == sure.reading.text
@@ -259,7 +260,7 @@ fn count_straight<P: Photo>(
     if not may_have_label(whole, job.region) { continue }
     found = take_turn(image, job, edit plan) else continue
     plan.exclude(found.bounds)
-    unexplained.erase(found)
+    known.add(found)
     match shown {
       some(first) => if found.reading.text != first.reading.text { return :several }
       none => shown = found
@@ -290,32 +291,32 @@ fn take_turn<P: Photo>(image: P, job: Job, edit plan: Agenda) -> Find? {
 }
 
 // Returns a straight label that hasn't been read yet, on one of the islands.
-fn look_closely<P: Photo>(image: P, unexplained: Glance) -> Find? {
+fn look_closely<P: Photo>(image: P, known: Ledger) -> Find? {
   claim if succeeds and result is some(sure) { scan.was_seen(sure.reading.text) }
 
-  regions = unexplained.islands().map(island => with_margin(image, island))
-  var plan = Agenda.brief(Region.of_all(image), regions, unexplained.is_plain())
+  regions = known.unexplained.islands().map(island => with_margin(image, island))
+  var plan = Agenda.brief(Region.of_all(image), regions, known.budget())
   while plan.next_job() is some(job) {
     attempt = match job.untried {
       some(outlines) => try_outlines(image, job, outlines, close_outlines, edit plan)
       none => {
         plan.spend_on_pass(job.region)
-        outlines = new_outlines(image, job.region, unexplained)
+        outlines = new_outlines(image, job.region, known)
         try_outlines(image, job, outlines, scan.likely_outlines, edit plan)
       }
     }
 
-    if attempt is some(found) and not unexplained.knows(found.pose) { return found }
+    if attempt is some(found) and not known.has_label_at(found.pose) { return found }
   }
 
   none
 }
 
 // Where in the photo a label may be, by the lines in this region that no known label accounts for.
-fn new_outlines<P: Photo>(image: P, region: Region, unexplained: Glance) -> List<Outline> {
+fn new_outlines<P: Photo>(image: P, region: Region, known: Ledger) -> List<Outline> {
   claim if succeeds { result.size <= trial.max_outlines }
 
-  near = unexplained.labels.filter(label => view.region_of(image, label.pose, 0.0).overlaps(region))
+  near = known.labels.filter(label => view.region_of(image, label.pose, 0.0).overlaps(region))
   (column_grays, row_grays) = cover.averages_without(near, image, region) else return []
   scan.outlines_in(column_grays, row_grays)
     .map(outline => Outline {

@@ -5,7 +5,7 @@ import ./crop { Region }
 import ./edges
 import ./find { Find }
 import ./fit
-import ./glance { Glance }
+import ./ledger { Budget, Ledger }
 import ./photo { Photo }
 import ./picture { Extent }
 import ./placing { Progress }
@@ -24,10 +24,10 @@ const effort_to_guess = 20.0
 const min_patience = 30_000.0
 const pixels_per_patience = 400.0
 
-// If there's nothing left but scars, they're most likely a lone label's wear, and that has to be
-// read in a tenth of a second. The larger the photo, the less of that is left.
-const max_scar_patience = 8000.0
-const min_scar_patience = 1800.0
+// On a reduced budget, the whole read has a tenth of a second. The larger the photo, the less of
+// that is left.
+const max_reduced_patience = 8000.0
+const min_reduced_patience = 1800.0
 const pixels_per_lost_patience = 1900.0
 
 // A tile isn't a seed once it has been in this many lattices that had no label. The second of
@@ -37,41 +37,34 @@ const max_failures = 3.0
 // In pixels to a dot.
 const min_followed_pitch = 3.3
 
-// Returns the labels that the glance hasn't accounted for, and erases them from it. It stops at one
-// whose text differs from the first's.
-pub fn find_labels<P: Photo>(image: P, edit unexplained: Glance) -> List<Find> {
+// Returns the labels that aren't known yet, and adds them to the ledger. It stops at one whose text
+// differs from the first's.
+pub fn find_labels<P: Photo>(image: P, edit known: Ledger) -> List<Find> {
   claim if succeeds {
     every found in result { placing.was_seen(found.reading.text) }
   }
 
-  var finds = List<Find>(), seeds = seeding.all_in(unexplained)
+  var finds = List<Find>(), seeds = seeding.all_in(known.unexplained)
   if seeds.is_empty() { return finds }
 
   views = all_views(image)
-  progress = Progress {
-    labels: copy unexplained.labels,
-    effort_left: effort_for(image, unexplained),
-  }
-
-  var search = Search(progress, min(image.width(), image.height()))
-  while search.next_label(views, unexplained, seeds) is some(found) {
-    unexplained.erase(found)
-    search.progress.labels = copy unexplained.labels
+  var search = Search(effort_for(image, known.budget()), min(image.width(), image.height()))
+  while search.next_label(views, known, seeds) is some(found) {
+    known.add(found)
     finds.push(found)
     if finds[0].reading.text != finds[finds.size - 1].reading.text { break }
-    (seeds, search.progress.effort_left) =
-      (seeding.all_in(unexplained), effort_for(image, unexplained))
+    seeds = seeding.all_in(known.unexplained)
+    search.progress.effort_left = effort_for(image, known.budget())
   }
 
   finds
 }
 
-fn effort_for<P: Photo>(image: P, unexplained: Glance) -> F64 {
+fn effort_for<P: Photo>(image: P, budget: Budget) -> F64 {
   pixels = F64(image.width()) * F64(image.height())
-  if unexplained.is_plain() {
-    max(min_scar_patience, max_scar_patience - pixels / pixels_per_lost_patience)
-  } else {
-    max(min_patience, pixels / pixels_per_patience)
+  match budget {
+    :full => max(min_patience, pixels / pixels_per_patience)
+    :reduced => max(min_reduced_patience, max_reduced_patience - pixels / pixels_per_lost_patience)
   }
 }
 
@@ -99,8 +92,9 @@ type Cell = (Int, Int)
 
 const cells_per_side = 24
 
-fn Search.new(progress: Progress, shorter_side: Extent) -> Search {
+fn Search.new(effort: F64, shorter_side: Extent) -> Search {
   cell_pixels = F64(shorter_side) / F64(cells_per_side)
+  progress = Progress { effort_left: effort }
   Search { progress, tried: Set(), failures: Map(), waste: Map(), cell_pixels }
 }
 
@@ -122,28 +116,35 @@ fn Search.is_put_off(self, seed: Seed) -> Bool {
 // If there's no clutter, one of this many seeds is nearly always right, so islands aren't needed.
 const quick_seeds = 100
 
-fn Search.next_label(edit self, views: [View], unexplained: Glance, seeds: [Seed]) -> Find? {
+fn Search.next_label(edit self, views: [View], known: Ledger, seeds: [Seed]) -> Find? {
   claim if result is some(found) { placing.was_seen(found.reading.text) }
 
   // The rim of a scar has the dots of the label that's under it, so there its middle goes first.
-  quick = seeds.first_items(if unexplained.is_plain() { 0 } else { quick_seeds })
-  if @first_among(views, quick) is some(found) { return found }
+  quick =
+    seeds.first_items(if known.unexplained.has_edges_outside_scars() { quick_seeds } else { 0 })
+  if @first_among(views, known, quick) is some(found) { return found }
   if @progress.effort_left <= 0.0 { return none }
-  if @first_among(views, seeding.leaders(seeds, unexplained) + seeds) is some(found) {
+  if @first_among(views, known, seeding.leaders(seeds, known.unexplained) + seeds) is some(found) {
     return found
   }
 
-  @first_among(views, seeds, puts_off: false)
+  @first_among(views, known, seeds, puts_off: false)
 }
 
-fn Search.first_among(edit self, views: [View], seeds: [Seed], puts_off: Bool = true) -> Find? {
+fn Search.first_among(
+  edit self,
+  views: [View],
+  known: Ledger,
+  seeds: [Seed],
+  puts_off: Bool = true,
+) -> Find? {
   claim if result is some(found) { placing.was_seen(found.reading.text) }
 
   for seed in seeds {
     if @progress.effort_left <= 0.0 { return none }
     if puts_off and @is_put_off(seed) { continue }
     if (@failures.get(seed) else 0.0) >= max_failures or not @tried.add(seed) { continue }
-    if @try_seed(views, seed) is some(found) { return @checked(views, found) }
+    if @try_seed(views, known, seed) is some(found) { return @checked(views, known, found) }
   }
 
   none
@@ -157,7 +158,7 @@ const max_checked_side = 48
 
 // A lattice that starts at a slanted label's edge can slip by a dot, and the label then looks worn.
 // So a worn one is read again from near its middle, and this returns whichever shows less wear.
-fn Search.checked(edit self, views: [View], take first: Find) -> Find {
+fn Search.checked(edit self, views: [View], known: Ledger, take first: Find) -> Find {
   claim result.reading.text == old first.reading.text
 
   if first.reading.spoiled_patches() == 0 or first.pose.side > max_checked_side { return first }
@@ -166,7 +167,7 @@ fn Search.checked(edit self, views: [View], take first: Find) -> Find {
   for (x, y) in second_starts {
     start = first.pose.to_photo.of(Point { x, y }.times(first.pose.width()))
     tile = edges.tile_at(coarse.picture, start.times(1.0 / coarse.scale)) else continue
-    second = @try_seed(views, Seed { halvings, tile }) else continue
+    second = @try_seed(views, known, Seed { halvings, tile }) else continue
     is_better = second.reading.text == first.reading.text
       and first.pose.covers(second.pose.center())
       and second.reading.spoiled_patches() < first.reading.spoiled_patches()
@@ -176,7 +177,7 @@ fn Search.checked(edit self, views: [View], take first: Find) -> Find {
   first
 }
 
-fn Search.try_seed(edit self, views: [View], seed: Seed) -> Find? {
+fn Search.try_seed(edit self, views: [View], known: Ledger, seed: Seed) -> Find? {
   claim if result is some(found) { placing.was_seen(found.reading.text) }
 
   coarse = try views.get(seed.halvings)
@@ -190,13 +191,13 @@ fn Search.try_seed(edit self, views: [View], seed: Seed) -> Find? {
     tile = try edges.tile_at(fine.picture, seed.tile.center().times(2.0))
     doubled = projection.stretch(0.5, 0.5, Point { x: 0.0, y: 0.0 }).then(guess.to_dots)
     finer = Seed { halvings: seed.halvings - 1, tile }
-    return @follow(views, finer, Mesh { ..guess, to_dots: doubled })
+    return @follow(views, known, finer, Mesh { ..guess, to_dots: doubled })
   }
 
-  @follow(views, seed, guess)
+  @follow(views, known, seed, guess)
 }
 
-fn Search.follow(edit self, views: [View], seed: Seed, guess: Mesh) -> Find? {
+fn Search.follow(edit self, views: [View], known: Ledger, seed: Seed, guess: Mesh) -> Find? {
   require seed.halvings < views.size
 
   claim if result is some(found) { placing.was_seen(found.reading.text) }
@@ -206,7 +207,7 @@ fn Search.follow(edit self, views: [View], seed: Seed, guess: Mesh) -> Find? {
   coarse = views[seed.halvings]
   tolerance = if failures == 1.0 { fit.wide_tolerance } else { fit.usual_tolerance }
   grown = lattice.grow(coarse.picture, seed.tile, guess, tolerance, tile => {
-    cover.explain(@progress.labels, Seed { ..seed, tile }.center())
+    cover.explain(known.labels, Seed { ..seed, tile }.center())
   })
 
   effort_before = @progress.effort_left
@@ -214,7 +215,7 @@ fn Search.follow(edit self, views: [View], seed: Seed, guess: Mesh) -> Find? {
   if grown.tiles.is_empty() { return none }
 
   // Halving blurs the dots, so they're sampled at twice the size that they were found at.
-  found = placing.read_label(coarse, views[max(seed.halvings - 1, 0)], grown, edit @progress)
+  found = placing.read_label(coarse, views[max(seed.halvings - 1, 0)], grown, known, edit @progress)
   if found is none {
     for tile in grown.tiles { @failures.get_or_insert(Seed { ..seed, tile }, 0.0) += 1.0 }
     for cell in Set.of(grown.tiles.map(tile => @cell_of(Seed { ..seed, tile }))) {

@@ -6,18 +6,18 @@ import ./message { LabelText }
 import ./picture { Picture }
 import ./samples { printed, small_layout }
 
-fn texts_in(image: Picture, known: [Find] = []) -> List<LabelText> {
-  var unexplained = glance.of(image)
-  for found in known { unexplained.erase(found) }
-  find_labels(image, edit unexplained).map(found => found.reading.text)
+fn texts_in(image: Picture, earlier: [Find] = []) -> List<LabelText> {
+  var known = Ledger(image)
+  for found in earlier { known.add(found) }
+  find_labels(image, edit known).map(found => found.reading.text)
 }
 
 test "a label is found whatever the size of its dots, and accounts for the whole glance" {
   shot = Shot { width: 29.0 * each(3.5, 5.0, 7.5, 11.0, 17.0, 26.0), roll: 25.0, slant: 20.0 }
   image = snapshot(printed("WH-1", small_layout), shot, 120)
-  var unexplained = glance.of(image)
-  [found] = find_labels(image, edit unexplained) else panic("there's one label")
-  expect found.reading.text == "WH-1" and unexplained.is_plain()
+  var known = Ledger(image)
+  [found] = find_labels(image, edit known) else panic("there's one label")
+  expect found.reading.text == "WH-1" and not known.unexplained.has_edges_outside_scars()
   expect texts_in(image, [found]).is_empty()
 }
 
@@ -82,10 +82,9 @@ test "a lattice that slips doesn't make a sound label look worn, wherever it sta
   }
 
   image = snapshot(printed("7", Layout { side: 7, protection: :extreme }), shot, 60)
-  views = all_views(image)
-  for seed in seeding.all_in(glance.of(image)) {
-    progress = Progress { labels: [], effort_left: min_patience }
-    var search = Search(progress, image.width)
-    expect (search.first_among(views, [seed])?.reading.spoiled_patches() else 0) == 0
+  (views, known) = (all_views(image), Ledger(image))
+  for seed in seeding.all_in(known.unexplained) {
+    var search = Search(min_patience, image.width)
+    expect (search.first_among(views, known, [seed])?.reading.spoiled_patches() else 0) == 0
   }
 }

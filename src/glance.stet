@@ -6,8 +6,6 @@ import ./islands
 import ./edges { tile_size }
 import ./photo { Photo }
 import ./picture { Extent }
-import ./find { Find }
-import ./pose { Pose }
 import ./projection { Point }
 import ./view
 
@@ -32,7 +30,6 @@ pub type Glance {
   pub readonly height: Extent,
   pub readonly spots: List<Spot> = [],  // from the top down
   dips: List<Point> = [],  // These are dots that are too faint or too blurred to make spots.
-  pub readonly labels: List<Cover> = [],  // These have been read, and erased.
 }
 
 pub fn of<P: Photo>(image: P) -> Glance {
@@ -131,18 +128,8 @@ simd fn deepest_dip(boxes: [u8], reach: Reach) -> u8 {
   deepest
 }
 
-// README.md has a label's width be at least this share of the photo's shorter side.
-const min_label_share = 1.0 / 8.0
-
-// Forgets the spots and dips that this label accounts for, unless it has been erased already.
-pub fn Glance.erase(edit self, found: Find) {
-  if @knows(found.pose) { return }
-  @erase_under(cover.of(found, min_label_share * F64(min(@width, @height))))
-}
-
-pub fn Glance.knows(self, place: Pose) -> Bool { @labels.any(label => place.is_near(label.pose)) }
-
-fn Glance.erase_under(edit self, take label: Cover) {
+// Forgets the spots and dips that this label accounts for.
+pub fn Glance.erase(edit self, label: Cover) {
   leeway = label.pose.dot_pixels() + F64(box_size)
   @dips.retain(dip => not label.reaches(dip, leeway) or label.has_scar_at(dip))
   var left = List<Spot>()
@@ -155,7 +142,6 @@ fn Glance.erase_under(edit self, take label: Cover) {
   }
 
   @spots = left
-  @labels.push(label)
 }
 
 // The bounds of each group of spots and dips that has plain tank around it, with the largest first.
@@ -166,8 +152,11 @@ pub fn Glance.islands(self) -> List<Region> {
 // Whether it has more spots than noise makes.
 pub fn Glance.has_edges(self) -> Bool { @spots.size > stray_spots }
 
-// Whether the tank is plain around the labels. There may still be a faint one, or one in a scar.
-pub fn Glance.is_plain(self) -> Bool { @spots.count(spot => not spot.is_in_scar) <= stray_spots }
+// Whether it has that many outside the scars of the labels that were erased. A photo that doesn't
+// may still hold a label that's too faint for spots, or one that's in a scar.
+pub fn Glance.has_edges_outside_scars(self) -> Bool {
+  @spots.count(spot => not spot.is_in_scar) > stray_spots
+}
 
 // A straight label has an edge that runs down this share of it, even with a corner and a side torn
 // off.
@@ -176,7 +165,7 @@ const min_upright_share = 0.3
 // Whether an edge runs straight down through many of the bands that aren't plain. Those of dots
 // face both ways, and cancel out.
 pub fn Glance.has_upright_edge(self) -> Bool {
-  if @is_plain() { return false }
+  if not @has_edges_outside_scars() { return false }
   var counts = List.filled(@width / box_size + 2, 0.0), bands = 0.0, last_y = -1.0
   for spot in @spots {
     if spot.at.y != last_y { (bands, last_y) = (bands + 1.0, spot.at.y) }

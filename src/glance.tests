@@ -9,17 +9,17 @@ import ./samples { heater, heater_photo, printed }
 test "a tank is plain despite uneven light and noise" (seed: u32) {
   var rng = random.new(seed)
   seen = of(photographed(painted(200, 150, (_, _) => 230), edit rng))
-  expect seen.is_plain() and not seen.has_edges() and not seen.has_upright_edge()
+  expect not seen.has_edges() and not seen.has_edges_outside_scars() and not seen.has_upright_edge()
   expect seen.islands().is_empty()
 }
 
 test "a photo is plain once its label is erased, and not if that's in the wrong place" {
   var seen = of(heater_photo(4.0, 0.0))
   (whole, shifted) = (Span { start: 41.0, end: 205.0 }, Span { start: 61.0, end: 225.0 })
-  seen.erase_under(Cover(pose.straight(11, shifted, whole)))
-  expect not seen.is_plain()
-  seen.erase_under(Cover(pose.straight(11, whole, whole)))
-  expect seen.is_plain()
+  seen.erase(Cover(pose.straight(11, shifted, whole)))
+  expect seen.has_edges_outside_scars()
+  seen.erase(Cover(pose.straight(11, whole, whole)))
+  expect not seen.has_edges_outside_scars()
 }
 
 test "only a straight label has an upright edge" {
@@ -43,7 +43,7 @@ test "a straight label has an upright edge even if it has lost a side, and a cor
 test "a label that's too faint for spots is still an island" {
   dot_pixels = each(2.0, 5.0, 12.0)
   seen = of(basement.faded(heater_photo(dot_pixels, 0.0), 190, 204))
-  expect seen.is_plain()
+  expect not seen.has_edges_outside_scars()
 
   // It has 35 dots inside its frame, and the nearest band may be a tile from each end.
   least = 35.0 * dot_pixels - F64(2 * tile_size)

@@ -1,6 +1,5 @@
 // Finds where a label is on a lattice of dots, and reads it. The inner edge of each side of the
 // frame is a line whose edges all face one way. Any three such lines make a square to try.
-import ./cover { Cover }
 import ./dots { Patches, inset }
 import ./drawing
 import ./find { Find }
@@ -9,6 +8,7 @@ import ./header { Guess }
 import ./label
 import ./lattice { Lattice, Rises, max_reach }
 import ./layout { Side }
+import ./ledger { Ledger }
 import ./patch { Pattern }
 import ./pose { Pose }
 import ./projection { Point }
@@ -30,23 +30,29 @@ const effort_per_square = 0.8
 const effort_per_read = 300.0
 const effort_per_patch = 0.25
 
-// What a search has come across so far, and how much more it may do.
-pub data Progress { labels: List<Cover>, ruined: List<Pose> = [], effort_left: F64 }
+// The ruined labels that a search has come across so far, and how much more it may do.
+pub data Progress { ruined: List<Pose> = [], effort_left: F64 }
 
 // This many header patches are two corners' worth, which only a label in that very place would
 // have.
 const sure_votes = 8
 
-// Returns a label that the search doesn't have yet. The lattice was grown in `coarse`, and the dots
+// Returns a label that isn't known yet. The lattice was grown in `coarse`, and the dots
 // are sampled in `fine`.
-pub fn read_label(coarse: View, fine: View, grown: Lattice, edit progress: Progress) -> Find? {
+pub fn read_label(
+  coarse: View,
+  fine: View,
+  grown: Lattice,
+  known: Ledger,
+  edit progress: Progress,
+) -> Find? {
   claim if result is some(found) { was_seen(found.reading.text) }
 
   to_photo = grown.mesh.to_dots.inverse().then(coarse.to_photo())
   var reads: Size = 0
   for square in squares(grown) {
     rough = Pose { side: square.side, to_photo: projection.shift(square.corner).then(to_photo) }
-    if progress.labels.any(known => rough.is_near(known.pose)) { continue }
+    if known.has_label_at(rough) { continue }
     progress.effort_left -= effort_per_square
     guesses = guesses_for(rough.side, (row, column) => dots.peek(fine, rough, u8(row), u8(column)))
     if guesses.is_empty() { continue }

@@ -16,9 +16,9 @@ fn read_from_middle(sticker: Picture, roll: F64) -> Find? {
   seen = view.of(image, Region.of_all(image), 0) else never
   start = edges.tile_at(image, Point { x: 138.0, y: 138.0 }) else never
   guess = lattice.guess_at(image, start) else panic("it has no ruling")
-  var progress = Progress { labels: [], effort_left: 10_000.0 }
+  var progress = Progress { effort_left: 10_000.0 }
   grown = lattice.grow(image, start, guess, fit.usual_tolerance, _ => false)
-  read_label(seen, seen, grown, edit progress)
+  read_label(seen, seen, grown, Ledger(image), edit progress)
 }
 
 test "a label is placed on its lattice by any three sides of its frame" {
