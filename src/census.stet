@@ -25,11 +25,9 @@ import ./pose
 import ./profile { Pattern }
 import ./ruling
 import ./scan { Attempt, Survey }
+import ./tally { Count }
 import ./trial { Outline }
 import ./view
-
-// Labels that have the same text count as one.
-pub type Count = no_label | one(Find) | several
 
 // A region's first turn has a few outlines, which are nearly always right. Later ones have this
 // many.
@@ -53,8 +51,8 @@ const max_label_stretch = 1.4
 pub spec fn was_seen(text: Str) -> Bool { scan.was_seen(text) or placing.was_seen(text) }
 
 // Whether the count is borne out. Its one text passed its checksum, or two different ones did.
-spec fn Count.is_seen(self) -> Bool {
-  match self {
+spec fn is_borne_out(count: Count) -> Bool {
+  match count {
     :no_label => true
     :one(sure) => was_seen(sure.reading.text)
     :several => any a: LabelText {
@@ -63,24 +61,19 @@ spec fn Count.is_seen(self) -> Bool {
   }
 }
 
-// Whether the count has taken in a label with this text.
-spec fn Count.includes(self, text: LabelText) -> Bool {
-  self is :several or (self is :one(sure) and sure.reading.text == text)
-}
-
 // Whether it has taken in all that the straight and the crooked search of the whole photo found.
-spec fn Count.includes_first_finds(self) -> Bool {
+spec fn includes_first_finds(count: Count) -> Bool {
   (every scan.find_label returned first {
-    if first.found is some(seen) { @includes(seen.reading.text) }
+    if first.found is some(seen) { count.includes(seen.reading.text) }
   })
     and (every crooked.find_labels returned finds {
-      every found in finds { @includes(found.reading.text) }
+      every found in finds { count.includes(found.reading.text) }
     })
     and every count_straight returned counted {
       match counted {
         :no_label => true
-        :one(found) => @includes(found.reading.text)
-        :several => self is :several
+        :one(found) => count.includes(found.reading.text)
+        :several => count is :several
       }
     }
 }
@@ -90,7 +83,7 @@ pub fn count_labels<P: Photo>(image: P) -> Count {
 
   // No text is shown if another was found, straight or crooked, at first or on a closer look.
   claim if succeeds {
-    result.includes_first_finds() and every look_closely returned later {
+    includes_first_finds(result) and every look_closely returned later {
       if later is some(found) { result.includes(found.reading.text) }
     }
   }
@@ -105,40 +98,35 @@ pub fn count_labels<P: Photo>(image: P) -> Count {
   var known = Ledger(image)
   var count = count_at_large(image, edit known)
   while count is not :several {
-    invariant count.is_seen(), count.includes_first_finds()
+    invariant is_borne_out(count), includes_first_finds(count)
     invariant every look_closely returned later {
       if later is some(found) { count.includes(found.reading.text) }
     }
 
     found = look_closely(image, known) else break
     known.add(found)
-    count = count.plus(found)
+    count.add(found)
   }
 
-  if count is :one(shown) and known.unexplained.has_edges_outside_scars() {
-    uncluttered(image, shown)
-  } else {
-    count
+  if count is :one(shown)
+      and known.unexplained.has_edges_outside_scars()
+      and uncluttered(image, shown) is some(again) {
+    is_better = again.reading.spoiled_patches() < shown.reading.spoiled_patches()
+    if is_better { count.prefer(again) } else { count.add(again) }
   }
-}
 
-fn Count.plus(take self, take found: Find) -> Count {
-  match take self {
-    :no_label => :one(found)
-    :one(shown) => if shown.reading.text == found.reading.text { :one(shown) } else { :several }
-    :several => :several
-  }
+  count
 }
 
 fn count_at_large<P: Photo>(image: P, edit known: Ledger) -> Count {
-  claim if succeeds { result.is_seen() and result.includes_first_finds() }
+  claim if succeeds { is_borne_out(result) and includes_first_finds(result) }
 
   // Each search is slowest on the other's labels, so the likelier one goes first.
   whole = if known.unexplained.has_upright_edge() { some(scan.find_label(image)) } else { none }
   if whole?.found is some(first) and is_settled(image, first) { known.add(first) }
 
   finds = crooked.find_labels(image, edit known)
-  if finds.any(found => found.reading.text != finds[0].reading.text) { return :several }
+  if tally.of(finds) is :several { return :several }
 
   // A straight label's repair report always comes from the straight search. If there's no sign of
   // one, that only looks around the crooked labels, for one that's too faint for the glance.
@@ -150,17 +138,10 @@ fn count_at_large<P: Photo>(image: P, edit known: Ledger) -> Count {
   places = askew.map(found => found.bounds)
   survey = whole else if is_all_crooked { scan.survey(image) } else { scan.find_label(image) }
   plan = first_plan(image, survey, places, is_all_crooked)
-  straight = count_straight(image, survey, plan, edit known)
-  other = finds.first() else return straight
-  match take straight {
-    :no_label => :one(other)
-    :one(shown) => if shown.reading.text == other.reading.text {
-      :one(truest(shown, askew))
-    } else {
-      :several
-    }
-    :several => :several
-  }
+  var count = count_straight(image, survey, plan, edit known)
+  if count is :one(shown) and truer_than(shown, askew) is some(truer) { count.prefer(truer) }
+  count.add_all(finds)
+  count
 }
 
 // In dots. Ink that's any farther off comes so near the straight search's samples that they show a
@@ -182,17 +163,17 @@ fn is_settled<P: Photo>(image: P, found: Find) -> Bool {
 
 // Returns the crooked search's reading of the same label, if it shows no more wear. Where the tilt
 // is in doubt, so that the label may be exactly straight, it has to show less.
-fn truest(shown: Find, askew: [Find]) -> Find {
-  claim result.reading == shown.reading or any found in askew { result.reading == found.reading }
+fn truer_than(shown: Find, askew: [Find]) -> Find? {
+  claim if result is some(truer) {
+    any found in askew { truer.reading == found.reading }
+  }
 
   wear = shown.reading.spoiled_patches()
-  truer = askew.first_where(found => {
+  askew.first_where(found => {
     own = found.reading.spoiled_patches()
     shown.pose.covers(found.pose.center())
       and if found.pose.is_clearly_crooked() { own <= wear } else { own < wear }
   })
-
-  truer else shown
 }
 
 // Where to look after a search of the whole photo. The crooked labels that have been read are at
@@ -246,28 +227,21 @@ fn count_straight<P: Photo>(
     }
   }
 
-  var shown = whole.found
-  if shown is some(first) { known.add(first) }
-  while plan.next_job() is some(job) {
-    invariant if shown is some(sure) {
-      scan.was_seen(sure.reading.text) or whole.found?.reading.text == sure.reading.text
-    }
+  var count = Count.no_label
+  if whole.found is some(first) {
+    known.add(first)
+    count.add(first)
+  }
 
-    invariant every take_turn returned later {
-      if later is some(seen) { shown?.reading.text == seen.reading.text }
-    }
-
+  while count is not :several and plan.next_job() is some(job) {
     if not may_have_label(whole, job.region) { continue }
     found = take_turn(image, job, edit plan) else continue
     plan.exclude(found.bounds)
     known.add(found)
-    match shown {
-      some(first) => if found.reading.text != first.reading.text { return :several }
-      none => shown = found
-    }
+    count.add(found)
   }
 
-  if shown is some(only) { :one(only) } else { :no_label }
+  count
 }
 
 fn take_turn<P: Photo>(image: P, job: Job, edit plan: Agenda) -> Find? {
@@ -349,25 +323,16 @@ fn with_margin<P: Photo>(image: P, island: Region) -> Region {
 }
 
 // Clutter in line with a straight label moves the lines that it's read by, and it then shows wear
-// that isn't there. So a worn one is read again by itself, and whichever shows less counts.
-fn uncluttered<P: Photo>(image: P, shown: Find) -> Count {
+// that isn't there. So a worn one is read again by itself.
+fn uncluttered<P: Photo>(image: P, shown: Find) -> Find? {
+  claim if succeeds and result is some(sure) { scan.was_seen(sure.reading.text) }
   claim if succeeds {
-    result.includes(shown.reading.text) and every scan.find_label returned again {
-      if again.found is some(seen) { result.includes(seen.reading.text) }
-    }
+    every scan.find_label returned again { again.found == result }
   }
 
-  claim if succeeds and result is :several {
-    any other: LabelText { other != shown.reading.text and scan.was_seen(other) }
-  }
-
-  if shown.reading.spoiled_patches() == 0 or not shown.pose.is_straight() { return :one(shown) }
+  if shown.reading.spoiled_patches() == 0 or not shown.pose.is_straight() { return none }
   region = view.region_of(image, shown.pose, 3.0 * shown.pose.dot_pixels())
-  part = crop.of(image, region) else return :one(shown)
-  again = scan.find_label(part).found else return :one(shown)
-  if again.reading.text != shown.reading.text { return :several }
-  is_better = again.reading.spoiled_patches() < shown.reading.spoiled_patches()
-  :one(if is_better { again } else { shown })
+  scan.find_label(try crop.of(image, region)).found
 }
 
 // Tries the first few outlines, and leaves the rest for another turn of this job.

@@ -12,6 +12,7 @@ import ./placing { Progress }
 import ./projection { Point }
 import ./ruling { Mesh }
 import ./seeding { Seed }
+import ./tally { Count }
 import ./view { View }
 import ./lattice
 
@@ -48,11 +49,13 @@ pub fn find_labels<P: Photo>(image: P, edit known: Ledger) -> List<Find> {
   if seeds.is_empty() { return finds }
 
   views = all_views(image)
+  var count = Count.no_label
   var search = Search(effort_for(image, known.budget()), min(image.width(), image.height()))
   while search.next_label(views, known, seeds) is some(found) {
     known.add(found)
     finds.push(found)
-    if finds[0].reading.text != finds[finds.size - 1].reading.text { break }
+    count.add(found)
+    if count is :several { break }
     seeds = seeding.all_in(known.unexplained)
     search.progress.effort_left = effort_for(image, known.budget())
   }

@@ -14,6 +14,7 @@ import ./note { Notes }
 import ./photo { Photo }
 import ./picture { Extent, Zoom }
 import ./straightened { Straightened }
+import ./tally { Count }
 
 // This covers the whole program, and all that it calls.
 must not panic
@@ -196,7 +197,7 @@ fn save(made: Straightened, notes: Notes, path: Path) {
   io.save_with(path, add => made.write(notes, add))
 }
 
-data Outcome { count: census.Count, straightened: Straightened?, notes: Notes }
+data Outcome { count: Count, straightened: Straightened?, notes: Notes }
 
 spec fn Outcome.is_sound(self) -> Bool {
   if @count is :one(sure) {
