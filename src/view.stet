@@ -59,6 +59,16 @@ pub fn region_of<P: Photo>(image: P, place: Pose, margin: F64) -> Region {
   }
 }
 
+// A region, and as much of the photo as is within this many pixels of it.
+pub fn widened<P: Photo>(image: P, region: Region, margin: F64) -> Region {
+  Region {
+    columns: lines_near(span_of(region.columns), margin, image.width()),
+    rows: lines_near(span_of(region.rows), margin, image.height()),
+  }
+}
+
+fn span_of(range: Range) -> Span { Span { start: F64(range.start), end: F64(range.end) } }
+
 // The columns or rows of a photo that are under a span, or within this many pixels of it.
 pub fn lines_near(span: Span, margin: F64, extent: Extent) -> Range {
   start = (span.start - margin).to_int_clamped(0, extent)
