@@ -1,16 +1,17 @@
 // Looks for every label in a photo, so that one isn't shown in place of another.
 //
-// The straight search, in scan.stet and sweep.stet, only finds labels that are straight, or very
-// nearly. The search in crooked.stet finds the rest, and closeup.stet looks at whatever is left.
+// Each search finds labels that the others miss, so their finds are counted together. They run in
+// the five steps of `count_labels`, and stop once the count is more than one.
 import ./closeup
 import ./crooked
 import ./false_wear
+import ./find { Find }
 import ./ledger { Ledger }
 import ./message { LabelText }
 import ./photo { Photo }
 import ./placing
 import ./scan
-import ./sweep
+import ./sweep { Scope }
 import ./tally { Count }
 
 // Whether either search sampled a grid that bears this text, with its checksum.
@@ -62,7 +63,33 @@ pub fn count_labels<P: Photo>(image: P) -> Count {
   }
 
   var known = Ledger(image)
-  var count = count_at_large(image, edit known)
+
+  // 1. If the photo has an upright edge, it's scanned for a straight label. Each search is slowest
+  // on the other's labels, so the likelier one goes first.
+  early = if known.unexplained.has_upright_edge() { some(scan.find_label(image)) } else { none }
+  if early?.found is some(first) and false_wear.is_settled(image, first) { known.add(first) }
+
+  // 2. Any edges that are left are searched for labels at any angle.
+  finds = crooked.find_labels(image, edit known)
+  if tally.of(finds) is :several { return :several }
+
+  // 3. Every photo is swept for straight labels. That carries on from step 1, or makes up for it.
+  scope = scope_after(finds, known)
+  whole = early else match scope {
+    :anywhere => scan.find_label(image)
+    :around_labels => scan.survey(image)
+  }
+
+  var count = sweep.count_labels(image, whole, scope, finds, edit known)
+
+  // The repair report is the straight search's, unless it took a tilt for wear, or found nothing.
+  if count is :one(shown) and false_wear.truer_than(shown, finds) is some(truer) {
+    count.prefer(truer)
+  }
+
+  count.add_all(finds)
+
+  // 4. Any islands that are still unexplained get a close look.
   while count is not :several {
     invariant is_borne_out(count), includes_first_finds(count)
     invariant every closeup.next_label returned later {
@@ -74,6 +101,7 @@ pub fn count_labels<P: Photo>(image: P) -> Count {
     count.add(found)
   }
 
+  // 5. If there's clutter, a worn, straight label is read again without it.
   if count is :one(shown)
       and known.unexplained.has_edges_outside_scars()
       and false_wear.read_alone(image, shown) is some(again) {
@@ -84,31 +112,9 @@ pub fn count_labels<P: Photo>(image: P) -> Count {
   count
 }
 
-fn count_at_large<P: Photo>(image: P, edit known: Ledger) -> Count {
-  claim if succeeds { is_borne_out(result) and includes_first_finds(result) }
-
-  // Each search is slowest on the other's labels, so the likelier one goes first.
-  whole = if known.unexplained.has_upright_edge() { some(scan.find_label(image)) } else { none }
-  if whole?.found is some(first) and false_wear.is_settled(image, first) { known.add(first) }
-
-  finds = crooked.find_labels(image, edit known)
-  if tally.of(finds) is :several { return :several }
-
-  // A straight label's repair report always comes from the straight search. If there's no sign of
-  // one, that only looks around the crooked labels, for one that's too faint for the glance.
-  are_crooked = not finds.is_empty() and finds.all(found => found.pose.is_clearly_crooked())
-  is_all_crooked =
-    whole?.found is none and are_crooked and not known.unexplained.has_edges_outside_scars()
-
-  askew = finds.filter(found => not found.pose.is_straight())
-  places = askew.map(found => found.bounds)
-  survey = whole else if is_all_crooked { scan.survey(image) } else { scan.find_label(image) }
-  plan = sweep.first_plan(image, survey, places, is_all_crooked)
-  var count = sweep.count_labels(image, survey, plan, edit known)
-  if count is :one(shown) and false_wear.truer_than(shown, askew) is some(truer) {
-    count.prefer(truer)
-  }
-
-  count.add_all(finds)
-  count
+// If clearly crooked labels account for the photo's edges, there's no sign of a straight one. Then
+// the sweep only looks around them, for one that's too faint for the glance.
+fn scope_after(finds: [Find], known: Ledger) -> Scope {
+  if finds.is_empty() or known.unexplained.has_edges_outside_scars() { return :anywhere }
+  if finds.all(found => found.pose.is_clearly_crooked()) { :around_labels } else { :anywhere }
 }

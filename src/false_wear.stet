@@ -27,15 +27,16 @@ pub fn is_settled<P: Photo>(image: P, found: Find) -> Bool {
 
 // Returns the crooked search's reading of the same label, if it shows no more wear. Where the tilt
 // is in doubt, so that the label may be exactly straight, it has to show less.
-pub fn truer_than(shown: Find, askew: [Find]) -> Find? {
+pub fn truer_than(shown: Find, finds: [Find]) -> Find? {
   claim if result is some(truer) {
-    any found in askew { truer.reading == found.reading }
+    any found in finds { truer.reading == found.reading }
   }
 
   wear = shown.reading.spoiled_patches()
-  askew.first_where(found => {
+  finds.first_where(found => {
     own = found.reading.spoiled_patches()
-    shown.pose.covers(found.pose.center())
+    not found.pose.is_straight()
+      and shown.pose.covers(found.pose.center())
       and if found.pose.is_clearly_crooked() { own <= wear } else { own < wear }
   })
 }

@@ -30,11 +30,17 @@ const clear_prominence = 7.0
 // How many times as far one label's lines may reach one way as the other.
 const max_label_stretch = 1.4
 
-// Carries on from a search of the whole photo.
+// The sweep always looks around the labels that have been read. With `anywhere`, it also cuts up a
+// photo in which the first scan read nothing.
+pub type Scope = anywhere | around_labels
+
+// Counts the straight labels, starting with any that a scan of the whole photo read. `others` are
+// what the crooked search found.
 pub fn count_labels<P: Photo>(
   image: P,
   whole: Survey,
-  take plan: Agenda,
+  scope: Scope,
+  others: [Find],
   edit known: Ledger,
 ) -> Count {
   claim if succeeds and result is :one(sure) {
@@ -69,6 +75,7 @@ pub fn count_labels<P: Photo>(
     count.add(first)
   }
 
+  var plan = first_plan(image, whole, scope, others)
   while count is not :several and plan.next_job() is some(job) {
     if not may_have_label(whole, job.region) { continue }
     found = take_turn(image, job, edit plan) else continue
@@ -100,19 +107,13 @@ fn take_turn<P: Photo>(image: P, job: Job, edit plan: Agenda) -> Find? {
   try_outlines(part, rest, seen.outlines, scan.likely_outlines, edit plan)
 }
 
-// Where to look after a search of the whole photo. The crooked labels that have been read are at
-// `others`.
-pub fn first_plan<P: Photo>(
-  image: P,
-  whole: Survey,
-  others: [Region],
-  is_all_crooked: Bool,
-) -> Agenda {
+fn first_plan<P: Photo>(image: P, whole: Survey, scope: Scope, others: [Find]) -> Agenda {
   everything = Region.of_all(image)
-  var plan = Agenda(everything, others)
+  askew = others.filter_map(found => if found.pose.is_straight() { none } else { found.bounds })
+  var plan = Agenda(everything, askew)
   if whole.found is some(first) {
     plan.exclude(first.bounds)
-  } else if not is_all_crooked {
+  } else if scope is :anywhere {
     // In a large photo, this leaves no effort for long shots.
     for _ in 0..failed_search_passes { plan.spend_on_pass(everything) }
     if profile.patterns(whole.column_grays, whole.row_grays) is some(patterns) {
