@@ -1,5 +1,8 @@
 #!/usr/bin/env python3
-"""Makes and times a day's inspection round, which is the load in TICKET.md.
+"""Makes and times a day's inspection round.
+
+A round reads 50 photographs of 12 megapixels, and prints their labels. Each has one straight label, of
+any size up to the largest. Most are worn, and five are past repair.
 
     bench/round.py make FOLDER PROGRAM       writes the 50 photographs (600 MB)
     bench/round.py time FOLDER PROGRAM...    times the programs in turn, and compares their output

@@ -23,7 +23,7 @@ pub type Agenda {
 }
 
 // This is the smallest label's patches, at a pixel for each dot.
-const min_extent = min_side * patch.side
+const min_region_side = min_side * patch.side
 
 // Effort is counted in trials, and one takes about as long as fetching this many pixels. Each row
 // of a crop is a fetch of its own.
@@ -63,7 +63,7 @@ fn patience_for(photo: Region) -> Size {
 }
 
 pub fn Agenda.add(edit self, take job: Job) {
-  if job.region.shorter_side() < min_extent { return }
+  if job.region.shorter_side() < min_region_side { return }
   if job.is_long_shot { @long_shots.push_back(job) } else { @jobs.push_back(job) }
 }
 
@@ -95,7 +95,10 @@ pub fn Agenda.exclude(edit self, label: Region) {
   parts.sort_by(part => -part.pixel_count())
   @free.retain(region => not region.overlaps(label))
   for part in parts {
-    if part.shorter_side() < min_extent or @free.any(region => region.contains(part)) { continue }
+    if part.shorter_side() < min_region_side or @free.any(region => region.contains(part)) {
+      continue
+    }
+
     @free.push(part)
     @add(Job { region: part })
   }

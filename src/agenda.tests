@@ -19,7 +19,7 @@ test "room for a label is left to search unless one was found there" (
   var plan = Agenda(square(0, 0, 300))
   plan.add(Job { region: square(0, 0, 300) })
   for label in labels { plan.exclude(label) }
-  room = square(x, y, min_extent)
+  room = square(x, y, min_region_side)
   expect plan.regions().any(region => region.contains(room))
     == not labels.any(label => label.overlaps(room))
 }

@@ -218,7 +218,8 @@ fn Search.follow(edit self, views: [View], known: Ledger, seed: Seed, guess: Mes
   if grown.tiles.is_empty() { return none }
 
   // Halving blurs the dots, so they're sampled at twice the size that they were found at.
-  found = placing.read_label(coarse, views[max(seed.halvings - 1, 0)], grown, known, edit @progress)
+  found =
+    placing.read_on_lattice(coarse, views[max(seed.halvings - 1, 0)], grown, known, edit @progress)
   if found is none {
     for tile in grown.tiles { @failures.get_or_insert(Seed { ..seed, tile }, 0.0) += 1.0 }
     for cell in Set.of(grown.tiles.map(tile => @cell_of(Seed { ..seed, tile }))) {

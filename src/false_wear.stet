@@ -50,6 +50,6 @@ pub fn read_alone<P: Photo>(image: P, shown: Find) -> Find? {
   }
 
   if shown.reading.spoiled_patches() == 0 or not shown.pose.is_straight() { return none }
-  region = view.region_of(image, shown.pose, 3.0 * shown.pose.dot_pixels())
-  scan.find_label(try crop.of(image, region)).found
+  part = try crop.of(image, view.region_around(image, shown.pose))
+  scan.find_label(part).found
 }

@@ -24,20 +24,20 @@ pub data Frame { across: Span, down: Span, gauge: Gauge }
 data Mark { position: F64, depth: F64 }
 
 // A dark line right across the picture. Its middle is only as deep as its shallower edge.
-data Line { first_edge: Mark, middle: Mark, last_edge: Mark }
+data DarkLine { first_edge: Mark, middle: Mark, last_edge: Mark }
 
 // Where a span starts if this is the frame's left or top side.
-fn Line.start(self, gauge: Gauge) -> Mark {
+fn DarkLine.start(self, gauge: Gauge) -> Mark {
   if gauge is :middles { @middle } else { @last_edge }
 }
 
 // Where a span ends if this is the frame's right or bottom side.
-fn Line.end(self, gauge: Gauge) -> Mark {
+fn DarkLine.end(self, gauge: Gauge) -> Mark {
   if gauge is :middles { @middle } else { @first_edge }
 }
 
 // The lines that may be sides of the frame.
-pub type Lines { vertical: List<Line>, horizontal: List<Line> }
+pub type DarkLines { vertical: List<DarkLine>, horizontal: List<DarkLine> }
   where vertical.size <= max_lines and horizontal.size <= max_lines
 
 // How many lines are tried on each axis. The frame is usually among the deepest, unless there are
@@ -61,12 +61,12 @@ const max_whole_frames = max_pairs * max_pairs
 const max_open_frames = 2 * pairs_to_complete * 2 * max_lines
 
 // Takes the average gray of each of the picture's columns, and of each row.
-pub fn find_lines(column_grays: [F64], row_grays: [F64]) -> Lines {
-  Lines { vertical: likely_lines(column_grays), horizontal: likely_lines(row_grays) }
+pub fn find_lines(column_grays: [F64], row_grays: [F64]) -> DarkLines {
+  DarkLines { vertical: likely_lines(column_grays), horizontal: likely_lines(row_grays) }
 }
 
 // Returns the frames to try, with the likeliest first.
-pub fn Lines.frames(self) -> List<Frame> {
+pub fn DarkLines.frames(self) -> List<Frame> {
   claim result.size <= 2 * (max_whole_frames + max_open_frames)
 
   @whole_frames(:middles)
@@ -76,7 +76,7 @@ pub fn Lines.frames(self) -> List<Frame> {
 }
 
 // Returns the squares that four of the lines make, with the darkest first.
-fn Lines.whole_frames(self, gauge: Gauge) -> List<Frame> {
+fn DarkLines.whole_frames(self, gauge: Gauge) -> List<Frame> {
   claim result.size <= max_whole_frames
 
   vertical_pairs = pairs(@vertical, gauge)
@@ -96,7 +96,7 @@ fn Lines.whole_frames(self, gauge: Gauge) -> List<Frame> {
 }
 
 // Returns the squares that three of the lines imply, for a frame whose fourth side has worn away.
-fn Lines.open_frames(self, gauge: Gauge) -> List<Frame> {
+fn DarkLines.open_frames(self, gauge: Gauge) -> List<Frame> {
   claim result.size <= max_open_frames
 
   var frames = List<Frame>()
@@ -122,7 +122,7 @@ fn Lines.open_frames(self, gauge: Gauge) -> List<Frame> {
 pub fn Span.length(self) -> F64 { @end - @start }
 
 // Returns each span of this length that starts or ends at one of the lines.
-fn spans_from(lines: [Line], length: F64, gauge: Gauge) -> List<Span> {
+fn spans_from(lines: [DarkLine], length: F64, gauge: Gauge) -> List<Span> {
   claim result.size == 2 * lines.size
 
   lines.flat_map(line => [
@@ -132,7 +132,7 @@ fn spans_from(lines: [Line], length: F64, gauge: Gauge) -> List<Span> {
 }
 
 // Returns each pair of the lines and its total depth, with the deepest first.
-fn pairs(lines: [Line], gauge: Gauge) -> List<(Span, F64)> {
+fn pairs(lines: [DarkLine], gauge: Gauge) -> List<(Span, F64)> {
   require lines.size <= max_lines
 
   claim result.size <= max_pairs
@@ -152,10 +152,10 @@ fn pairs(lines: [Line], gauge: Gauge) -> List<(Span, F64)> {
 }
 
 // A long picture can have millions of lines, so no others are kept.
-fn likely_lines(grays: [F64]) -> List<Line> {
+fn likely_lines(grays: [F64]) -> List<DarkLine> {
   claim result.size <= max_lines
 
-  var likely = List<Line>(), outermost = List<Line>()
+  var likely = List<DarkLine>(), outermost = List<DarkLine>()
   each_dark_line(grays, line => {
     place = likely.count(kept => kept.middle.depth >= line.middle.depth)
     likely.insert(place, line)
@@ -170,7 +170,7 @@ fn likely_lines(grays: [F64]) -> List<Line> {
 
 // Visits the valleys, in order. Each one's middle is halfway between its walls, at half its depth,
 // which blur and spreading ink don't move.
-inline fn each_dark_line(grays: [F64], visit: fn(Line)) {
+inline fn each_dark_line(grays: [F64], visit: fn(DarkLine)) {
   // Paper is added at both ends, for a picture that's cropped right up to the frame.
   lightest = grays.max_by(gray => gray) else return
   darkest = grays.min_by(gray => gray) else return
@@ -186,7 +186,7 @@ inline fn each_dark_line(grays: [F64], visit: fn(Line)) {
     // wall is only the added paper, so it gets no credit for its depth.
     runs_off = start < 1.0 or end > F64(grays.size)
 
-    visit(Line {
+    visit(DarkLine {
       first_edge: edge(padded, bottom, before),
       middle: mark_at((start + end) / 2.0, if runs_off { 0.0 } else { valley.depth(padded) }),
       last_edge: edge(padded, bottom, after),

@@ -1,8 +1,8 @@
 import ./basement { painted }
 import ./plain_scan
 
-fn dark_lines(grays: [F64]) -> List<Line> {
-  var lines = List<Line>()
+fn dark_lines(grays: [F64]) -> List<DarkLine> {
+  var lines = List<DarkLine>()
   each_dark_line(grays, line => lines.push(line))
   lines
 }

@@ -1,10 +1,12 @@
 // Follows the lines between a label's dots outward from one tile, correcting the projection as it
 // goes. Every edge on the label helps, so this needs no corner, and goes around tears and rust.
 import ./crop { Region }
+import ./drawing
 import ./edges { Edge, Tile }
 import ./fit { Crossing, Fit }
 import ./frame { Span }
 import ./layout
+import ./patch
 import ./photo { Photo }
 import ./picture { Extent, Picture }
 import ./pose { Pose }
@@ -12,15 +14,15 @@ import ./projection { Point }
 import ./view { View }
 import ./ruling { Mesh }
 
-// No part of a label is more than this many dots from any other, across or down.
-pub const max_reach = 3 * 255 + 8
+// A lattice may start anywhere on a label, so it has to reach the width of the largest, in dots.
+pub const max_reach = layout.max_side * patch.side + 2 * drawing.border
 
 // The weight of a line's edges that have the lighter dot after them, and of those that have the
 // darker.
-pub data Totals { lighter: F64 = 0.0, darker: F64 = 0.0 }
+pub data EdgeWeights { lighter: F64 = 0.0, darker: F64 = 0.0 }
 
 // These are for each line from `-max_reach` on.
-pub type Rises = [Totals; 2 * max_reach + 1]
+pub type Rises = [EdgeWeights; 2 * max_reach + 1]
 
 pub data Lattice {
   mesh: Mesh,         // in the view's pixels
@@ -62,8 +64,8 @@ pub fn grow(
     mesh: guess,
     tiles: [],
     tiles_seen: 0.0,
-    upright_rises: [Totals {}; 2 * max_reach + 1],
-    level_rises: [Totals {}; 2 * max_reach + 1],
+    upright_rises: [EdgeWeights {}; 2 * max_reach + 1],
+    level_rises: [EdgeWeights {}; 2 * max_reach + 1],
   }
 
   var fitted = Fit(guess)
@@ -109,11 +111,11 @@ pub fn grow(
 fn Lattice.add_rises(edit self, crossings: [Crossing]) {
   for crossing in crossings {
     at = (crossing.line + F64(max_reach)).to_int(0, 2 * max_reach) else continue
-    edit totals = if crossing.is_upright { @upright_rises[at] } else { @level_rises[at] }
+    edit weights = if crossing.is_upright { @upright_rises[at] } else { @level_rises[at] }
     if crossing.rise > 0.0 {
-      totals.lighter += crossing.rise
+      weights.lighter += crossing.rise
     } else {
-      totals.darker -= crossing.rise
+      weights.darker -= crossing.rise
     }
   }
 }

@@ -39,7 +39,7 @@ const sure_votes = 8
 
 // Returns a label that isn't known yet. The lattice was grown in `coarse`, and the dots
 // are sampled in `fine`.
-pub fn read_label(
+pub fn read_on_lattice(
   coarse: View,
   fine: View,
   grown: Lattice,
@@ -70,7 +70,8 @@ pub fn read_label(
 // Where a label's printed corner may be, in the lattice's dots.
 data Square { corner: Point, side: Side, strength: F64 }
 
-data Line { at: F64, strength: F64 }
+// A line of the lattice that may be the inner edge of a side of the frame.
+data InnerEdge { at: F64, strength: F64 }
 
 // Returns the squares to try, with the likeliest first.
 fn squares(grown: Lattice) -> List<Square> {
@@ -96,7 +97,7 @@ fn squares_between(across: Rises, down: Rises) -> List<Square> {
     for right in rights {
       width = right.at - left.at
       side = side_within(width) else continue
-      var ends = bottoms.map(bottom => Line { ..bottom, at: bottom.at - width })
+      var ends = bottoms.map(bottom => InnerEdge { ..bottom, at: bottom.at - width })
       ends.extend(tops)
       for top in ends {
         corner = Point { x: left.at - F64(inset), y: top.at - F64(inset) }
@@ -118,17 +119,17 @@ fn side_within(dots: F64) -> Side? {
 // line with a side of the frame, so this share of a line's own edges always counts.
 const uncanceled_share = 1.0 / 3.0
 
-fn strongest(rises: Rises, gets_lighter: Bool) -> List<Line> {
-  var lines = List<Line>()
-  for i, totals in rises {
+fn strongest(rises: Rises, gets_lighter: Bool) -> List<InnerEdge> {
+  var lines = List<InnerEdge>()
+  for i, weights in rises {
     (own, other) = if gets_lighter {
-      (totals.lighter, totals.darker)
+      (weights.lighter, weights.darker)
     } else {
-      (totals.darker, totals.lighter)
+      (weights.darker, weights.lighter)
     }
 
     if own > 0.0 {
-      lines.push(Line {
+      lines.push(InnerEdge {
         at: F64(i - max_reach),
         strength: max(own - other, uncanceled_share * own),
       })

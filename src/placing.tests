@@ -18,7 +18,7 @@ fn read_from_middle(sticker: Picture, roll: F64) -> Find? {
   guess = lattice.guess_at(image, start) else panic("it has no ruling")
   var progress = Progress { effort_left: 10_000.0 }
   grown = lattice.grow(image, start, guess, fit.usual_tolerance, _ => false)
-  read_label(seen, seen, grown, Ledger(image), edit progress)
+  read_on_lattice(seen, seen, grown, Ledger(image), edit progress)
 }
 
 test "a label is placed on its lattice by any three sides of its frame" {

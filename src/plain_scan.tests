@@ -36,7 +36,7 @@ pub fn find_label(image: Picture) -> Reading? {
 
   for i, outline in outlines {
     for side in layout.min_side..=layout.max_side {
-      reading = read_label(image, outline, side) else continue
+      reading = read_trial(image, outline, side) else continue
       return improved(image, reading, outline, outlines[i + 1..])
     }
   }
@@ -50,7 +50,7 @@ fn improved(image: Picture, take best: Reading, used: Outline, others: [Outline]
   for outline in others {
     if best.spoiled_patches() == 0 { break }
     if is_like(image, outline, used, best.layout.side) { continue }
-    reading = read_label(image, outline, best.layout.side) else continue
+    reading = read_trial(image, outline, best.layout.side) else continue
     if reading.text == best.text and reading.spoiled_patches() < best.spoiled_patches() {
       best = reading
     }
@@ -72,7 +72,7 @@ fn is_like(image: Picture, outline: Outline, used: Outline, side: Side) -> Bool 
   })
 }
 
-fn read_label(image: Picture, outline: Outline, side: Side) -> Reading? {
+fn read_trial(image: Picture, outline: Outline, side: Side) -> Reading? {
   across = Ruler(outline.across, outline.inset, side, image.width)
   down = Ruler(outline.down, outline.inset, side, image.height)
   if min(across.dot_pixels, down.dot_pixels) < min_dot_pixels { return none }
@@ -133,7 +133,7 @@ pub fn read_patch(image: Picture, rows: Samples, columns: Samples) -> Pattern {
   patch.from_grays(grays)
 }
 
-pub fn find_lines(image: Picture) -> frame.Lines {
+pub fn find_lines(image: Picture) -> frame.DarkLines {
   (column_grays, row_grays) = average_grays(image)
   frame.find_lines(column_grays, row_grays)
 }

@@ -49,7 +49,7 @@ pub fn has_line(all: [F64], range: Range) -> Bool {
 pub data Lane { span: Span, prominence: F64 }
 
 // How far it is from the first dark line to the last, and the lane among them that stands out most.
-pub data Pattern { length: F64, lane: Lane? }
+pub data Profile { length: F64, lane: Lane? }
 
 // Any label makes at least this many lines, so a lane needs as many on each side.
 const min_lines = 3.0
@@ -58,14 +58,14 @@ const min_lines = 3.0
 // margin, and leaves out most of a larger neighbor's.
 const kept_widths = 3.0
 
-// Returns the pattern across and the one down, unless either way has no lines.
-pub fn patterns(column_grays: [F64], row_grays: [F64]) -> (Pattern, Pattern)? {
-  (try pattern_of(column_grays), try pattern_of(row_grays))
+// Returns the profile across and the one down, unless either way has no lines.
+pub fn both_ways(column_grays: [F64], row_grays: [F64]) -> (Profile, Profile)? {
+  (try of(column_grays), try of(row_grays))
 }
 
 // A lane is the top of a peak or the bottom of a valley. It stands out by its width times its
 // height, and its prominence is how many times the average that is.
-fn pattern_of(grays: [F64]) -> Pattern? {
+fn of(grays: [F64]) -> Profile? {
   noise = noise_in(grays)
   first = try line_after(grays, 0, noise)
   var last = first, count = 1.0
@@ -98,5 +98,5 @@ fn pattern_of(grays: [F64]) -> Pattern? {
   }
 
   if edit best is some(lane) { lane.prominence /= total / (2.0 * (count - 1.0)) }
-  Pattern { length: last.span(grays).end - first.span(grays).start, lane: best }
+  Profile { length: last.span(grays).end - first.span(grays).start, lane: best }
 }

@@ -23,7 +23,7 @@ test "dots of one pixel aren't taken for noise" {
 test "the lane is between two labels, on a light tank or a dark one" {
   dots = List.filled_by(40, at => if at / 2 % 2 == 0 { 220.0 } else { 100.0 }) + [220.0, 220.0]
   grays = dots + List.filled(30, each(220.0, 20.0)) + dots
-  lane = pattern_of(grays)?.lane else panic("there's a gap")
+  lane = of(grays)?.lane else panic("there's a gap")
   expect lane.span.end >= 42.0 and lane.span.start <= 72.0
   expect lane.span.end <= 74.0 and lane.span.start >= 40.0
 }

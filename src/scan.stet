@@ -1,6 +1,6 @@
-// Reads a label from a straightened photo. It tries each outline in turn, and each size of label in
-// it, until one makes sense. The trials are sampled in batches, which doesn't change which one
-// wins.
+// The straight search, which reads a label whose sides are square to the photo's. It tries each
+// outline in turn, and each size of label in it, until one makes sense. The trials are sampled in
+// batches, which doesn't change which one wins.
 import ./drawing
 import ./find { Find }
 import ./frame { Frame, Span }
@@ -24,7 +24,7 @@ pub const likely_outlines = 5
 
 // The least of a label that can be read is a side of its frame, the gap and two rows of patches.
 // The search keeps a few numbers for every row and column, which would outweigh a thinner picture.
-const min_extent = 7
+const min_photo_side = 7
 
 // Whether a grid that was sampled from the photo bears this text, with its checksum.
 pub spec fn was_seen(text: Str) -> Bool {
@@ -48,7 +48,7 @@ pub fn find_label<P: Photo>(image: P) -> Survey {
 
   claim before Candidate.grid<P>(_, sampled, _) { identical(sampled, image) }
 
-  if min(image.width(), image.height()) < min_extent {
+  if min(image.width(), image.height()) < min_photo_side {
     return Survey { column_grays: [], row_grays: [], outlines: [], found: none }
   }
 
@@ -140,7 +140,7 @@ fn first_find<P: Photo>(
 
   thin_out(edit candidates, image)
   for candidate in candidates {
-    found = read_label(image, candidate, outlines[candidate.outline], none) else continue
+    found = read_candidate(image, candidate, outlines[candidate.outline], none) else continue
     return (found, candidate.outline)
   }
 
@@ -167,7 +167,7 @@ fn improved<P: Photo>(image: P, take best: Find, used: Outline, others: [Outline
   for candidate in candidates {
     if spoiled_headers(candidate) >= best.reading.spoiled_patches() { continue }
     outline = outlines[candidate.outline]
-    found = read_label(image, candidate, outline, best.reading.spoiled_patches()) else continue
+    found = read_candidate(image, candidate, outline, best.reading.spoiled_patches()) else continue
 
     // Another text is another label, which isn't where `used` says.
     if found.reading.text != best.reading.text { continue }
@@ -200,7 +200,12 @@ fn thin_out<P: Photo>(edit candidates: List<Candidate>, image: P) {
 }
 
 // It may return none in place of a reading with `to_beat` or more spoiled patches.
-fn read_label<P: Photo>(image: P, candidate: Candidate, outline: Outline, to_beat: Size?) -> Find? {
+fn read_candidate<P: Photo>(
+  image: P,
+  candidate: Candidate,
+  outline: Outline,
+  to_beat: Size?,
+) -> Find? {
   proved require candidate.suits(image.width(), image.height())
 
   claim if succeeds and result is some(sure) { was_seen(sure.reading.text) }

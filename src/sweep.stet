@@ -10,7 +10,7 @@ import ./frame { Span }
 import ./ledger { Ledger }
 import ./message { LabelText }
 import ./photo { Photo }
-import ./profile { Pattern }
+import ./profile { Profile }
 import ./scan { Attempt, Survey }
 import ./tally { Count }
 import ./trial { Outline }
@@ -99,7 +99,7 @@ fn take_turn<P: Photo>(image: P, job: Job, edit plan: Agenda) -> Find? {
   seen = scan.survey(part)
   if seen.found is not none { return seen.found }
   if not may_have_label(seen, Region.of_all(part)) { return none }
-  (across, down) = try profile.patterns(seen.column_grays, seen.row_grays)
+  (across, down) = try profile.both_ways(seen.column_grays, seen.row_grays)
   cut(job, (across, down), edit plan)
 
   is_square = max(across.length, down.length) <= max_label_stretch * min(across.length, down.length)
@@ -116,8 +116,8 @@ fn first_plan<P: Photo>(image: P, whole: Survey, scope: Scope, others: [Find]) -
   } else if scope is :anywhere {
     // In a large photo, this leaves no effort for long shots.
     for _ in 0..failed_search_passes { plan.spend_on_pass(everything) }
-    if profile.patterns(whole.column_grays, whole.row_grays) is some(patterns) {
-      cut(Job { region: everything }, patterns, edit plan)
+    if profile.both_ways(whole.column_grays, whole.row_grays) is some(profiles) {
+      cut(Job { region: everything }, profiles, edit plan)
     }
   }
 
@@ -151,8 +151,8 @@ pub fn try_outlines<P: Photo>(
 
 // Adds the two sides of the region's most prominent lane. That may be a scratch through a label,
 // but once any other is found, the search goes back to all that's around that one.
-fn cut(job: Job, patterns: (Pattern, Pattern), edit plan: Agenda) {
-  (across, down) = (patterns.0.lane, patterns.1.lane)
+fn cut(job: Job, profiles: (Profile, Profile), edit plan: Agenda) {
+  (across, down) = (profiles.0.lane, profiles.1.lane)
   is_across = (across?.prominence else 0.0) >= (down?.prominence else 0.0)
   lane = (if is_across { across } else { down }) else return
   if not (lane.prominence >= min_prominence) { return }

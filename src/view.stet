@@ -2,6 +2,7 @@
 // dots don't keep to rows, so they can't be fetched as a straight one's are.
 import ./crop { Region }
 import ./frame { Span }
+import ./patch
 import ./photo { Photo }
 import ./picture { Extent, Picture }
 import ./pose { Pose }
@@ -38,11 +39,15 @@ pub fn of<P: Photo>(image: P, region: Region, halvings: Halvings) -> View? {
   View { picture: Picture { width, height, pixels }, region, scale: F64(scale) }
 }
 
-// Returns a view of a label and a patch's width around it, with at least this many pixels to a dot
-// if the photo has them.
+// A label and a patch's width around it. Its pose may be a little off, and this leaves room for all
+// of its border even so, while taking in little of whatever is next to it.
+pub fn region_around<P: Photo>(image: P, place: Pose) -> Region {
+  region_of(image, place, F64(patch.side) * place.dot_pixels())
+}
+
+// Returns a view of that region, with at least this many pixels to a dot if the photo has them.
 pub fn around<P: Photo>(image: P, place: Pose, dot_pixels: F64) -> View? {
-  region = region_of(image, place, 3.0 * place.dot_pixels())
-  of(image, region, halvings_for(place, dot_pixels))
+  of(image, region_around(image, place), halvings_for(place, dot_pixels))
 }
 
 // How many times a label can be halved while each dot keeps this many pixels.

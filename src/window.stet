@@ -14,12 +14,12 @@ pub const band_bytes = 64 * 1024
 const no_job = u32.max_value()
 
 // A column or a row of a picture, or the one just past its end.
-pub type Line = Int where 0 <= it < 1 << 31
+pub type Coordinate = Int where 0 <= it < 1 << 31
 
 // The columns, or the rows, from `start` up to `end`.
-pub data Range { start: Line, end: Line } where start <= end
+pub data Range { start: Coordinate, end: Coordinate } where start <= end
 
-pub inline fn Range.size(self) -> Line { @end - @start }
+pub inline fn Range.size(self) -> Coordinate { @end - @start }
 
 // What's known of one of the picture's rows.
 data Row {
