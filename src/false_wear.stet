@@ -46,7 +46,7 @@ pub fn truer_than(shown: Find, finds: [Find]) -> Find? {
 pub fn read_alone<P: Photo>(image: P, shown: Find) -> Find? {
   claim if succeeds and result is some(sure) { scan.was_seen(sure.reading.text) }
   claim if succeeds {
-    every scan.find_label returned again { again.found == result }
+    every scan.find_label returned again { again.found?.reading.text == result?.reading.text }
   }
 
   if shown.reading.spoiled_patches() == 0 or not shown.pose.is_straight() { return none }

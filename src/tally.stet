@@ -13,6 +13,10 @@ pub spec fn Count.includes(self, text: LabelText) -> Bool {
 
 // The report stays with the first label that was added.
 pub fn Count.add(edit self, found: Find) {
+  claim @follows_from(old self, [found])
+  claim if old self is :one(shown) and self is :one(sure) { sure.reading == shown.reading }
+  claim if old self is :no_label and self is :one(sure) { sure.reading == found.reading }
+
   match self {
     :no_label => self = :one(found)
     :one(shown) => if shown.reading.text != found.reading.text { self = :several }
@@ -22,12 +26,42 @@ pub fn Count.add(edit self, found: Find) {
 
 // Like `add`, but the report goes to this label.
 pub fn Count.prefer(edit self, found: Find) {
+  claim @follows_from(old self, [found])
+
   @add(found)
   if self is :one(_) { self = :one(found) }
 }
 
 pub fn Count.add_all(edit self, finds: [Find]) {
-  for found in finds { @add(found) }
+  claim @follows_from(old self, finds)
+
+  for done, found in finds {
+    invariant @follows_from(old self, finds[..done])
+
+    @add(found)
+  }
+}
+
+// Whether it's right for these labels, on top of those that were counted before.
+spec fn Count.follows_from(self, before: Count, finds: [Find]) -> Bool {
+  match before {
+    :no_label => if finds.is_empty() {
+      self is :no_label
+    } else {
+      @is_right_for(finds[0].reading.text, finds)
+    }
+    :one(shown) => @is_right_for(shown.reading.text, finds)
+    :several => self is :several
+  }
+}
+
+// Whether it has this text if all the labels do, and is otherwise several.
+spec fn Count.is_right_for(self, text: LabelText, finds: [Find]) -> Bool {
+  if every found in finds { found.reading.text == text } {
+    self is :one(sure) and sure.reading.text == text
+  } else {
+    self is :several
+  }
 }
 
 pub fn of(finds: [Find]) -> Count {
