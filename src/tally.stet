@@ -35,11 +35,7 @@ pub fn Count.prefer(edit self, found: Find) {
 pub fn Count.add_all(edit self, finds: [Find]) {
   claim @follows_from(old self, finds)
 
-  for done, found in finds {
-    invariant @follows_from(old self, finds[..done])
-
-    @add(found)
-  }
+  for found in finds { @add(found) }
 }
 
 // Whether it's right for these labels, on top of those that were counted before.
