@@ -31,7 +31,7 @@ The limits that README.md gives, including its rare misses, are accepted as limi
 - A label has 6 to 255 patches on a side, since the header holds that number in a byte.
 - A dot is 1 to 64 pixels wide, which keeps the largest picture under 2.5 GB.
 - `print` replaces its output file whole, and states the allowance on standard error.
-- `read` takes binary and text PGM of up to 16 bits, and only the first picture in a file.
+- `read` takes binary and text PGM of up to 16 bits.
 - A comment may directly follow the white level in a text PGM. In a binary one it's refused, since it
   would be unclear where the pixels begin.
 - A picture that's under 7 pixels wide or high has no label, and isn't searched.
