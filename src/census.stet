@@ -45,6 +45,7 @@ spec fn includes_first_finds(count: Count) -> Bool {
     }
 }
 
+// It takes a whole photo, and not a crop, whose labels would be placed in the photo around it.
 pub fn count_labels<P: Photo>(image: P) -> Count {
   claim if succeeds and result is :one(sure) { was_seen(sure.reading.text) }
 

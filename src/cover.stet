@@ -3,10 +3,10 @@
 import ./averages { Totals }
 import ./crop { Region }
 import ./drawing
+import ./find { Find }
 import ./grid { GridSide }
 import ./patch
 import ./photo { Photo }
-import ./find { Find }
 import ./pose { Pose }
 import ./projection { Point, Projection }
 import ./view

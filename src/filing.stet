@@ -4,11 +4,11 @@
 // and a label at the end of its allowance can't spare one. Any such patch is touched up.
 import parallel
 import ./census
+import ./find { Find }
 import ./lattice
 import ./message { LabelText }
 import ./patch { Pattern }
 import ./photo { Photo }
-import ./find { Find }
 import ./pose { Pose }
 import ./ruling
 import ./scan

@@ -37,8 +37,8 @@ pub data Progress { ruined: List<Pose> = [], effort_left: F64 }
 // have.
 const sure_votes = 8
 
-// Returns a label that isn't known yet. The lattice was grown in `coarse`, and the dots
-// are sampled in `fine`.
+// Returns a label that isn't known yet. The lattice was grown in `coarse`, and the dots are sampled
+// in `fine`.
 pub fn read_on_lattice(
   coarse: View,
   fine: View,

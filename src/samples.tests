@@ -3,6 +3,7 @@ import random
 import ./camera { Shot, snapshot }
 import ./census
 import ./drawing
+import ./find { Find }
 import ./grid { Grid }
 import ./header { Guess }
 import ./label { Reading }
@@ -11,7 +12,6 @@ import ./message { LabelText }
 import ./patch
 import ./photo { CoreCount, Photo }
 import ./picture { Extent, Picture, Zoom }
-import ./find { Find }
 
 pub const heater: LabelText = "WH-204817\nInstalled 2024-03-18\nAnode rod due 2028"
 pub const heater_layout = Layout { side: 11, protection: :medium }
